@@ -1,0 +1,46 @@
+// The test of one pair of mirrors: where the caster's shadow falls on the receiver.
+import vectors { vec3 }
+import ./tracking { Outline, Vector }
+
+// A caster has to be more than this many meters away. Otherwise rounding would decide whether two
+// mirrors in the same plane shade each other.
+const least_distance = 1e-6
+
+// The ray from the receiver's point (s, t) to the sun meets the caster's plane at
+// `middle + s * per_s + t * per_t`. There, x and y are the caster's own s and t, and z is how far
+// the ray has gone.
+pub type Shadow { middle: Vector, per_s: Vector, per_t: Vector }
+
+// Returns none if the caster is edge-on to the sun.
+pub inline fn Shadow.cast(caster: Outline, receiver: Outline) -> Shadow? {
+  if caster.is_edge_on { return none }
+
+  per_area = 1.0 / caster.across.xy().cross(caster.up.xy())
+  Shadow {
+    middle: follow_ray(receiver.center - caster.center, caster, per_area),
+    per_s: follow_ray(receiver.across, caster, per_area),
+    per_t: follow_ray(receiver.up, caster, per_area),
+  }
+}
+
+inline fn follow_ray(from_center: Vector, caster: Outline, per_area: F64) -> Vector {
+  s = from_center.xy().cross(caster.up.xy()) * per_area
+  t = caster.across.xy().cross(from_center.xy()) * per_area
+  vec3(s, t, s * caster.across.z + t * caster.up.z - from_center.z)
+}
+
+// Returns the distance from the receiver's point (s, t) to the caster, toward the sun, or infinity
+// if the caster doesn't shade that point.
+pub inline fn Shadow.distance_at(self, s: F64, t: F64) -> F64 {
+  hit = @middle + @per_s.scale(s) + @per_t.scale(t)
+  is_shaded = (hit.x.abs() <= 1.0) & (hit.y.abs() <= 1.0) & (hit.z > least_distance)
+  if is_shaded { hit.z } else { F64.infinity() }
+}
+
+// Returns true if the whole receiver is beside the caster or in front of it. The sums are in the
+// same order as in `distance_at`, so rounding can't make the two disagree.
+pub inline fn Shadow.misses(self) -> Bool {
+  (@middle.x.abs() - @per_s.x.abs() - @per_t.x.abs() > 1.0)
+    | (@middle.y.abs() - @per_s.y.abs() - @per_t.y.abs() > 1.0)
+    | (@middle.z + @per_s.z.abs() + @per_t.z.abs() <= least_distance)
+}
