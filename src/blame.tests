@@ -1,0 +1,19 @@
+fn blame_of(additions: [(u32, Int)]) -> Blame {
+  var blame = Blame.new()
+  for (neighbor, points) in additions { blame.add(neighbor, points) }
+  blame
+}
+
+test "neighbors are ranked by their totals, and then by their order in the field" {
+  blame = blame_of([(7, 5), (2, 3), (9, 1), (4, 6), (2, 3)])
+  expect blame.shaded_points() == 18
+  expect blame.worst(3).map(share => (share.neighbor, share.points)) == [(2, 6), (4, 6), (7, 5)]
+  expect blame.worst(9).size == 4
+  expect blame.worst(0).is_empty()
+}
+
+test "a cleared blame has no shaded points" {
+  var blame = blame_of([(1, 2)])
+  blame.clear()
+  expect blame.shaded_points() == 0 and blame.worst(1).is_empty()
+}
