@@ -1,0 +1,166 @@
+import random
+import vectors { vec3 }
+import ./tracking { Vector }
+
+// For each mirror, how many of its points are blamed on each neighbor.
+type Counts = List<Map<Int, Int>>
+
+fn Survey.counts(self) -> Counts {
+  @blames.map(blame => Map.of(blame.shares, share => (Int(share.neighbor), Int(share.points))))
+}
+
+fn counts_for(field: Field, per_side: PerSide, suns: [Sun]) -> Counts {
+  var survey = Survey.new(field, per_side)
+  for sun in suns { survey.add_sun(sun) }
+  survey.counts()
+}
+
+fn field_of(shape: Shape, centers: [Vector], tower: Vector) -> Field {
+  Field { shape, mirrors: centers.filter_map(center => Mirror.at(center, tower)) }
+}
+
+// Asks `distance` about every point of every mirror and every other mirror, and blames the nearest.
+fn count_every_pair(count: Int, per_side: Int, distance: fn(Int, Int, F64, F64) -> F64) -> Counts {
+  steps = List.filled_by(per_side, step => F64(2 * step + 1 - per_side) / F64(per_side))
+  var counts = List.filled_by(count, _ => Map<Int, Int>())
+  for receiver in 0..count {
+    for s in steps {
+      for t in steps {
+        var nearest = F64.infinity(), blamed: Int? = none
+        for caster in 0..count {
+          if caster == receiver { continue }
+          found = distance(caster, receiver, s, t)
+          if found < nearest { (nearest, blamed) = (found, caster) }
+        }
+
+        if blamed is some(neighbor) { counts[receiver].increment(neighbor) }
+      }
+    }
+  }
+
+  counts
+}
+
+// The plain version has the same pair test, so it has to agree even on a shadow's very edge. It has
+// no grid, no boxes and no shortcut for a miss.
+fn plain_counts(field: Field, per_side: Int, sun: Sun) -> Counts {
+  outlines = field.mirrors.map(mirror => mirror.outline(field.shape, View.from(sun)))
+  count_every_pair(outlines.size, per_side, (caster, receiver, s, t) => {
+    shadow = Shadow.cast(outlines[caster], outlines[receiver]) else return F64.infinity()
+    shadow.distance_at(s, t)
+  })
+}
+
+// The model shares no geometry with the program. It follows rays in ground coordinates.
+fn ray_counts(shape: Shape, centers: [Vector], tower: Vector, per_side: Int, sun: Sun) -> Counts {
+  (azimuth, zenith) = (sun.azimuth.to_radians(), (90.0 - sun.elevation).to_radians())
+  ray = vec3(zenith.sin() * azimuth.sin(), zenith.sin() * azimuth.cos(), zenith.cos())
+  normals = centers.map(center => (ray + (tower - center).normalize_or_zero()).normalize_or_zero())
+  levels = normals.map(normal => vec3(0.0, 0.0, 1.0).cross(normal).normalize_or_zero())
+  slopes = List.filled_by(centers.size, i => normals[i].cross(levels[i]))
+  count_every_pair(centers.size, per_side, (caster, receiver, s, t) => {
+    point = centers[receiver]
+      + levels[receiver].scale(s * shape.width / 2.0)
+      + slopes[receiver].scale(t * shape.height / 2.0)
+    distance = (centers[caster] - point).dot(normals[caster]) / ray.dot(normals[caster])
+    hit = point + ray.scale(distance) - centers[caster]
+    is_inside = hit.dot(levels[caster]).abs() <= shape.width / 2.0
+      and hit.dot(slopes[caster]).abs() <= shape.height / 2.0
+    if is_inside and distance > 0.0 { distance } else { F64.infinity() }
+  })
+}
+
+// Mirrors on a patch of rough ground, so close together that most are shaded and some collide.
+fn scattered(edit rng: random.Rng, count: Size, spread: F64) -> List<Vector> {
+  var centers = List<Vector>()
+  for _ in 0..count {
+    centers.push(
+      vec3((rng.float() - 0.5) * spread, (rng.float() - 0.5) * spread, rng.float() * 4.0)
+    )
+  }
+
+  centers
+}
+
+// Most are low, where the shadows are long.
+fn random_sun(edit rng: random.Rng) -> Sun {
+  Sun { azimuth: rng.float() * 360.0, elevation: rng.float().powi(3) * 90.0 }
+}
+
+type FewPerSide = Int where 1 <= it <= 5
+const heliostat = Shape { width: 12.0, height: 10.0 }
+
+test "the counts are those from following every ray to every mirror" (
+  seed: u32,
+  per_side: FewPerSide,
+) {
+  var rng = random.new(seed)
+  shape = Shape { width: 1.0 + rng.float() * 12.0, height: 1.0 + rng.float() * 12.0 }
+  tower = vec3(rng.float() * 100.0, rng.float() * 100.0, rng.float() * 100.0 - 10.0)
+  centers = scattered(edit rng, 30, 60.0)
+  sun = random_sun(edit rng)
+  expect counts_for(field_of(shape, centers, tower), per_side, [sun])
+    == ray_counts(shape, centers, tower, per_side, sun)
+}
+
+// A small lattice makes ties: mirrors in one place, in one plane or edge-on, and points on edges.
+type Step = Int where -2 <= it <= 2
+type Spots = List<(Step, Step, Step)> where it.size <= 24
+
+test "the counts are those from testing every pair, even with ties" (
+  spots: Spots,
+  turn: u8,
+  per_side: FewPerSide,
+) {
+  centers = spots.map(((x, y, z)) => vec3(F64(x), F64(y), F64(z)))
+  tower = vec3(0.0, 0.0, each(0.0, 1e8))
+  field = field_of(Shape { width: 4.0, height: 2.0 }, centers, tower)
+  sun = Sun { azimuth: F64(turn % 8) * 45.0, elevation: each(0.0, 45.0, 90.0) }
+  expect counts_for(field, per_side, [sun]) == plain_counts(field, per_side, sun)
+}
+
+test "the counts are those from testing every pair, at the limits of size and distance" (
+  seed: u32,
+  sun: Sun,
+) {
+  var rng = random.new(seed)
+  shape = Shape { width: each(0.001, 1000.0), height: each(0.001, 1000.0) }
+  corner = vec3(0.9999e8, 0.9999e8, 0.9999e8)
+  centers = scattered(edit rng, 12, 2.0).map(center => corner + center.scale(shape.height))
+  field = field_of(shape, centers, each(corner.scale(-1.0), corner + vec3(0.0, 0.0, 9000.0)))
+  expect counts_for(field, 2, [sun]) == plain_counts(field, 2, sun)
+}
+
+test "a field of several batches agrees with testing every pair" {
+  var rng = random.new(1)
+  field = field_of(heliostat, scattered(edit rng, 2 * batch_size + 9, 600.0), vec3(0.0, 0.0, 150.0))
+  sun = Sun { azimuth: 110.0, elevation: 8.0 }
+  counts = counts_for(field, 1, [sun])
+  expect counts == plain_counts(field, 1, sun)
+  expect counts.count(shares => shares.size > 0) > 300
+}
+
+test "earlier suns don't affect a later one, and the totals add them all up" (seed: u32) {
+  var rng = random.new(seed)
+  field = field_of(heliostat, scattered(edit rng, 40, 100.0), vec3(0.0, -80.0, 60.0))
+  suns = List.filled_by(5, _ => random_sun(edit rng))
+  var survey = Survey.new(field, 3), totals = List.filled_by(40, _ => Map<Int, Int>())
+  for sun in suns {
+    survey.clear_blames()
+    survey.add_sun(sun)
+    alone = counts_for(field, 3, [sun])
+    expect survey.counts() == alone
+    for mirror, shares in alone {
+      for neighbor, points in shares { totals[mirror].get_or_insert(neighbor, 0) += points }
+    }
+  }
+
+  expect counts_for(field, 3, suns) == totals
+}
+
+test "an empty field, and a mirror by itself, have no shade" {
+  suns = [Sun { azimuth: 180.0, elevation: 0.0 }]
+  tower = vec3(0.0, 0.0, 100.0)
+  expect counts_for(field_of(heliostat, [], tower), 8, suns).is_empty()
+  expect counts_for(field_of(heliostat, [vec3(0.0, 50.0, 0.0)], tower), 8, suns) == [Map()]
+}
