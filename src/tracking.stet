@@ -2,6 +2,7 @@
 //
 // Lengths are in meters. On the ground, x is east, y is north and z is up. In the sun's view, x is
 // to the right, y is up and z is toward the sun, so a point can only be shaded from a greater z.
+import csv
 import vectors { Vec3, vec3 }
 
 pub type Vector = Vec3<F64>
@@ -16,6 +17,8 @@ pub type Elevation = F64 where 0.0 <= it <= 90.0, "must be from 0 to 90 degrees"
 
 // The azimuth is clockwise from north, and the elevation is above the horizon.
 pub data Sun { azimuth: Azimuth, elevation: Elevation }
+
+pub Sun is csv.Csv
 
 // Every mirror is a flat rectangle of this size, whose top and bottom edges stay level.
 pub data Shape { width: Side, height: Side }
