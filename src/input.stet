@@ -68,7 +68,7 @@ fn at_line(line: Int, problem: Str) -> BadInput {
 }
 
 // Reads X,Y,Z, as it's written on the command line.
-Point is FromText {
+pub Point is FromText {
   misfit = "must be X,Y,Z, each from -100000000 to 100000000 meters"
 
   fn read(text: Str) -> Point? {
@@ -77,7 +77,7 @@ Point is FromText {
   }
 }
 
-Point is Shown {
+pub Point is Shown {
   fn text(self) -> Text { "{@x},{@y},{@z}" }
 }
 

@@ -66,6 +66,8 @@ pub fn Survey.add_sun(edit self, sun: Sun) {
   })
 }
 
+pub fn Survey.shaded_points(self) -> Int { @blames.sum(blame => blame.shaded_points()) }
+
 pub fn Survey.clear_blames(edit self) {
   for edit blame in @blames { blame.clear() }
 }

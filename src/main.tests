@@ -1,0 +1,94 @@
+// These tests run the real main on a simulated machine.
+import server/scenarios { CommandResult, run_command }
+
+// The tower is far to the south, so with the sun on the southern horizon the mirrors stand upright
+// and face it. Then front covers the east half of middle, and the east quarter of back. Middle
+// covers the east three quarters of back, and is nearer to it.
+const mirrors = "id,x,y,z\nfront,3,0,0\nmiddle,1,10,0\nback,0,20,0\naside,50,0,0\n"
+const plant = "--tower 0,-1000000,0 --width 4 --height 2"
+
+fn with_files(scene: fn()) {
+  files = [
+    ("mirrors", mirrors),
+    ("suns", "azimuth,elevation\n180,0\n180,60\n180,0\n"),
+    ("no-suns", "azimuth,elevation\n"),
+    ("no-mirrors", "id,x,y,z\n"),
+    ("night", "azimuth,elevation\n180,10\n0,-20\n"),
+  ]
+  scenarios.run(main, autostart: false, files: files.map(x => (x.0, x.1.bytes)), scene)
+}
+
+test "the report adds up all the suns" with scenarios {
+  with_files(() => {
+    expect run_command("mirrors suns {plant}") == CommandResult {
+      stdout: """
+        id,samples,shaded,neighbor_1,points_1,neighbor_2,points_2,neighbor_3,points_3
+        front,192,0,,,,,,
+        middle,192,64,front,64,,,,
+        back,192,96,middle,96,,,,
+        aside,192,0,,,,,,
+
+        """,
+      stderr: "4 mirrors, 3 suns: 160 of 768 points shaded (20.833%)\n",
+    }
+  })
+}
+
+test "each sun can be reported by itself" with scenarios {
+  with_files(() => {
+    low = "180,0,front,16,0,,\n180,0,middle,16,8,front,8\n180,0,back,16,12,middle,12\n180,0,aside,16,0,,\n"
+    high = "180,60,front,16,0,,\n180,60,middle,16,0,,\n180,60,back,16,0,,\n180,60,aside,16,0,,\n"
+    expect run_command("mirrors suns {plant} --each-sun --samples 4 --top 1") == CommandResult {
+      stdout: "azimuth,elevation,id,samples,shaded,neighbor_1,points_1\n{low}{high}{low}",
+      stderr: "4 mirrors, 3 suns: 40 of 192 points shaded (20.833%)\n",
+    }
+  })
+}
+
+test "either list can be empty" with scenarios {
+  with_files(() => {
+    expect run_command("no-mirrors suns {plant} --top 0") == CommandResult {
+      stdout: "id,samples,shaded\n",
+      stderr: "0 mirrors, 3 suns: no points to test\n",
+    }
+
+    expect run_command("mirrors no-suns {plant} --top 0") == CommandResult {
+      stdout: "id,samples,shaded\nfront,0,0\nmiddle,0,0\nback,0,0\naside,0,0\n",
+      stderr: "4 mirrors, 0 suns: no points to test\n",
+    }
+  })
+}
+
+fn expect_refused(arguments: Str, message: Str) {
+  result = run_command(arguments)
+  expect result.exit_code == 2 and result.stdout == ""
+  expect result.stderr.lines()[0] == "shadows: {message}"
+}
+
+test "a bad file is refused, with no report" with scenarios {
+  with_files(() => {
+    expect_refused("nothing suns {plant}", "nothing: no such file or folder")
+    expect_refused("mirrors nothing {plant}", "nothing: no such file or folder")
+    expect_refused("suns mirrors {plant}", "suns: the header has no id column")
+    expect_refused(
+      "mirrors night {plant} --each-sun",
+      "night: elevation: must be from 0 to 90 degrees, on line 3",
+    )
+  })
+}
+
+test "a bad option is refused, with no report" with scenarios {
+  with_files(() => {
+    expect_refused("mirrors suns --width 4 --height 2", "--tower is needed (see --help)")
+    expect_refused(
+      "mirrors suns --width 4 --height 2 --tower 1,2",
+      "--tower must be X,Y,Z, each from -100000000 to 100000000 meters (see --help)",
+    )
+    expect_refused(
+      "mirrors suns --width 0 --height 2 --tower 1,2,3",
+      "--width: must be from 0.001 to 1000 meters (see --help)",
+    )
+    expect_refused("mirrors suns {plant} --samples 0", "--samples must be 1 to 1000 (see --help)")
+    expect_refused("mirrors suns {plant} --top -1", "--top must be 0 to 1000 (see --help)")
+  })
+}
