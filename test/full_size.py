@@ -1,0 +1,104 @@
+#!/usr/bin/env python3
+"""Runs the built program on 50,000 mirrors, and checks some of them against all the others."""
+import csv
+import os
+import random
+import subprocess
+import sys
+from collections import Counter
+from math import cos, radians, sin, sqrt
+
+sys.dont_write_bytecode = True
+sys.path.insert(0, os.path.join(os.path.dirname(os.path.abspath(__file__)), "..", "demo"))
+import plant
+
+TOWER, WIDTH, HEIGHT, PER_SIDE, TOP = (0, 0, 250), 12, 10, 8, 3
+MIRRORS = list(plant.mirrors(50_000))
+SUNS = [(97.3, 0.0), (251.8, 0.7), (118.2, 6.0), (205.5, 24.0)]
+
+
+def run(suns, *options, cores=None):
+    plant.write("suns.csv", ("azimuth", "elevation"), suns)
+    command = [os.environ["PROGRAM"], "mirrors.csv", "suns.csv", "--tower", "0,0,250"]
+    command += ["--width", str(WIDTH), "--height", str(HEIGHT), *options]
+    env = {**os.environ, "STET_CORES": cores} if cores else None
+    done = subprocess.run(command, env=env, check=True, stdout=subprocess.PIPE, text=True)
+    return list(csv.reader(done.stdout.splitlines()))[1:]
+
+
+def dot(a, b):
+    return a[0] * b[0] + a[1] * b[1] + a[2] * b[2]
+
+
+def cross(a, b):
+    return a[1] * b[2] - a[2] * b[1], a[2] * b[0] - a[0] * b[2], a[0] * b[1] - a[1] * b[0]
+
+
+def plus(a, b, times=1):
+    return a[0] + times * b[0], a[1] + times * b[1], a[2] + times * b[2]
+
+
+def unit(a):
+    return plus((0, 0, 0), a, 1 / sqrt(dot(a, a)))
+
+
+def axes(center, ray):
+    normal = unit(plus(ray, unit(plus(TOWER, center, -1))))
+    level = unit(cross((0, 0, 1), normal))
+    return normal, level, cross(normal, level)
+
+
+def expected_row(receiver, sun):
+    azimuth, elevation = map(radians, sun)
+    ray = sin(azimuth) * cos(elevation), cos(azimuth) * cos(elevation), sin(elevation)
+    center = MIRRORS[receiver][1:]
+
+    # No ray can join two mirrors whose centers are more than a diagonal apart, seen along it.
+    casters = []
+    for index, mirror in enumerate(MIRRORS):
+        aside = cross(plus(mirror[1:], center, -1), ray)
+        if index != receiver and dot(aside, aside) <= WIDTH**2 + HEIGHT**2:
+            casters.append((index, mirror[1:], *axes(mirror[1:], ray)))
+
+    _, own_level, own_slope = axes(center, ray)
+    steps = [(step + 0.5) / PER_SIDE - 0.5 for step in range(PER_SIDE)]
+    blame = Counter()
+    for s in steps:
+        for t in steps:
+            point = plus(plus(center, own_level, s * WIDTH), own_slope, t * HEIGHT)
+            hits = []
+            for index, other, normal, level, slope in casters:
+                offset = plus(point, other, -1)
+                distance = -dot(offset, normal) / dot(ray, normal)
+                hit = plus(offset, ray, distance)
+                if abs(dot(hit, level)) <= WIDTH / 2 and abs(dot(hit, slope)) <= HEIGHT / 2:
+                    if distance > 0:
+                        hits.append((distance, index))
+            if hits:
+                blame[min(hits)[1]] += 1
+
+    row = [MIRRORS[receiver][0], str(PER_SIDE**2), str(sum(blame.values()))]
+    for index in sorted(blame, key=lambda index: (-blame[index], index))[:TOP]:
+        row += [MIRRORS[index][0], str(blame[index])]
+    return row + [""] * (3 + 2 * TOP - len(row))
+
+
+plant.write("mirrors.csv", ("id", "x", "y", "z"), MIRRORS)
+count = len(MIRRORS)
+rows = run(SUNS, "--each-sun")
+assert len(rows) == count * len(SUNS)
+by_sun = [rows[at : at + count] for at in range(0, len(rows), count)]
+
+chooser = random.Random(1)
+for sun, found in zip(SUNS, by_sun):
+    receivers = [0, 1, count - 1] + chooser.sample(range(count), 20)
+    assert any(found[receiver][4] != "0" for receiver in receivers), "nothing was shaded"
+    for receiver in receivers:
+        expected = expected_row(receiver, sun)
+        assert found[receiver][2:] == expected, (sun, found[receiver], expected)
+
+# Neither the order of the suns nor the number of cores changes a row.
+assert run(SUNS[::-1], "--each-sun", cores="1") == sum(by_sun[::-1], [])
+
+totals = [int(row[2]) for row in run(SUNS)]
+assert totals == [sum(int(found[mirror][4]) for found in by_sun) for mirror in range(count)]
