@@ -20,8 +20,6 @@ pub fn Blame.add(edit self, neighbor: MirrorIndex, points: Size) {
   }
 }
 
-pub fn Blame.clear(edit self) { @shares.clear() }
-
 // Returns up to `count` shares, largest first. Ties go to the neighbor that's listed first.
 pub fn Blame.worst(self, count: Size) -> List<Share> {
   var ranked = @shares.sorted_by(share => (-share.points, share.neighbor))

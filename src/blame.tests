@@ -11,9 +11,3 @@ test "neighbors are ranked by their totals, and then by their order in the field
   expect blame.worst(9).size == 4
   expect blame.worst(0).is_empty()
 }
-
-test "a cleared blame has no shaded points" {
-  var blame = blame_of([(1, 2)])
-  blame.clear()
-  expect blame.shaded_points() == 0 and blame.worst(1).is_empty()
-}

@@ -3,7 +3,6 @@
 // Each slot of the table leads to a chain of entries, and counts only if it was written in the
 // current generation. So the whole table is emptied by adding 1 to that number. Slots don't store
 // their cells. Two cells that hash alike share a chain, and comparing boxes sorts them out.
-import ./blame { MirrorIndex }
 
 const cell_bits = 8
 pub const ticks_per_cell = 1 << cell_bits
@@ -21,7 +20,7 @@ const end_of_chain: Link = 0
 
 // No generation has the number 0, so a slot that has it is empty.
 type Slot { generation: u32 = 0, newest: Link = end_of_chain }
-type Entry { bounds: Bounds, mirror: MirrorIndex, older: Link }
+type Entry { bounds: Bounds, id: u32, older: Link }
 
 pub type Grid { slots: List<Slot>, entries: List<Entry>, generation: u32 } where slots.size > 0
 
@@ -43,27 +42,27 @@ pub fn Grid.clear(edit self) {
   @generation += 1
 }
 
-// Lists the mirror in every cell that its box touches.
-pub fn Grid.insert(edit self, mirror: MirrorIndex, bounds: Bounds) {
+// Lists the box in every cell that it touches.
+pub fn Grid.insert(edit self, id: u32, bounds: Bounds) {
   for row in cell_of(bounds.bottom)..=cell_of(bounds.top) {
     for column in cell_of(bounds.left)..=cell_of(bounds.right) {
       slot = slot_of(column, row, @slots.size)
-      @entries.push(Entry { bounds, mirror, older: @newest_in(slot) })
+      @entries.push(Entry { bounds, id, older: @newest_in(slot) })
       @slots[slot] = Slot { generation: @generation, newest: u32(@entries.size) }
     }
   }
 }
 
-// Replaces `found` with the mirrors whose boxes overlap this one. A mirror can be there more than
+// Replaces `found` with the ids of the boxes that overlap this one. A box can be there more than
 // once, if two of its own cells hash alike.
-pub fn Grid.find_overlaps(self, bounds: Bounds, edit found: List<MirrorIndex>) {
+pub fn Grid.find_overlaps(self, bounds: Bounds, edit found: List<u32>) {
   found.clear()
   for row in cell_of(bounds.bottom)..=cell_of(bounds.top) {
     for column in cell_of(bounds.left)..=cell_of(bounds.right) {
       var link = @newest_in(slot_of(column, row, @slots.size))
       while link != end_of_chain {
         entry = @entries[link - 1]
-        if meet_in_cell(bounds, entry.bounds, column, row) { found.push(entry.mirror) }
+        if meet_in_cell(bounds, entry.bounds, column, row) { found.push(entry.id) }
         link = entry.older
       }
     }

@@ -10,14 +10,14 @@ fn square(left: i32, bottom: i32, side: i32) -> Bounds {
   Bounds { left, bottom, right: left + side, top: bottom + side }
 }
 
-fn Grid.overlaps_of(self, bounds: Bounds) -> List<MirrorIndex> {
-  var found: List<MirrorIndex> = [999]
+fn Grid.overlaps_of(self, bounds: Bounds) -> List<u32> {
+  var found: List<u32> = [999]
   @find_overlaps(bounds, edit found)
   found.sorted()
 }
 
-fn plain_overlaps(boxes: [Bounds], query: Bounds) -> Set<MirrorIndex> {
-  var found = Set<MirrorIndex>()
+fn plain_overlaps(boxes: [Bounds], query: Bounds) -> Set<u32> {
+  var found = Set<u32>()
   for index, box in boxes {
     if max(box.left, query.left) <= min(box.right, query.right)
         and max(box.bottom, query.bottom) <= min(box.top, query.top) {
@@ -69,11 +69,11 @@ test "old slots stay empty when the generation number starts again" {
   var grid = Grid.new(64)
   grid.insert(0, square(0, 0, 10))
   grid.generation = u32.max_value() - 1
-  for mirror in 1..4 {
+  for id in 1..4 {
     grid.clear()
     expect grid.overlaps_of(square(0, 0, 2000)).is_empty()
-    grid.insert(u32(mirror), square(1000, 1000, 10))
-    expect grid.overlaps_of(square(0, 0, 2000)) == [u32(mirror)]
+    grid.insert(u32(id), square(1000, 1000, 10))
+    expect grid.overlaps_of(square(0, 0, 2000)) == [u32(id)]
   }
 
   expect grid.generation == 2

@@ -69,15 +69,16 @@ fn print_report(layout: Layout, suns: [Sun], options: Options) -> Int {
     print(table.header(options.each_sun))
     if options.each_sun {
       for sun in suns {
-        survey.clear_blames()
         survey.add_sun(sun)
-        print(table.rows(survey.blames, samples, sun))
-        shaded += survey.shaded_points()
+        blames = survey.take_blames()
+        print(table.rows(blames, samples, sun))
+        shaded += blames.sum(blame => blame.shaded_points())
       }
     } else {
       for sun in suns { survey.add_sun(sun) }
-      print(table.rows(survey.blames, samples * suns.size, none))
-      shaded = survey.shaded_points()
+      blames = survey.take_blames()
+      print(table.rows(blames, samples * suns.size, none))
+      shaded = blames.sum(blame => blame.shaded_points())
     }
   })
 

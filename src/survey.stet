@@ -11,29 +11,43 @@ pub data Field { shape: Shape, mirrors: List<Mirror> }
 // A core takes this many mirrors at a time, and they share its scratch space.
 const batch_size = 512
 
-// The outlines, the bounds and the grid are rebuilt for each sun position. They're only kept here
-// so that their memory is reused.
+// Each list here has an item for each mirror, in an order that keeps neighbors close in memory. A
+// position in these lists is called a place, and `indexes` has each place's index in the field.
+//
+// The grid is rebuilt for each sun position, and is only kept here so that its slots are reused.
 pub type Survey {
-  field: Field,
+  shape: Shape,
   per_side: PerSide,
   ticks_per_meter: F64,
-  outlines: List<Outline>,
-  bounds: List<Bounds>,
+  indexes: List<MirrorIndex>,
+  mirrors: List<Mirror>,
+  blames: List<Blame>,
   grid: Grid,
-  pub readonly blames: List<Blame>,  // There's one for each mirror.
 }
 
-pub fn Survey.new(take field: Field, per_side: PerSide) -> Survey {
-  count = field.mirrors.size
+pub fn Survey.new(field: Field, per_side: PerSide) -> Survey {
+  indexes = order_by_strips(field)
   Survey {
+    shape: field.shape,
     per_side,
     ticks_per_meter: ticks_per_meter(field),
-    outlines: [],
-    bounds: [],
-    grid: Grid.new(count),
-    blames: List.filled_by(count, _ => Blame.new()),
-    field,
+    mirrors: indexes.map(index => field.mirrors[index]),
+    blames: indexes.map(_ => Blame.new()),
+    grid: Grid.new(indexes.size),
+    indexes,
   }
+}
+
+// Goes through the field from west to east, in strips that are a few mirrors wide.
+fn order_by_strips(field: Field) -> List<MirrorIndex> {
+  strip_width = 8.0 * field.shape.diagonal()
+  var indexes = List.filled_by(field.mirrors.size, index => u32(index))
+  indexes.sort_by(index => {
+    center = field.mirrors[index].from_tower
+    ((center.y / strip_width).floor(), center.x)
+  })
+
+  indexes
 }
 
 // A cell is as wide as a mirror's diagonal, so an outline touches few cells from any direction. If
@@ -48,47 +62,37 @@ fn ticks_per_meter(field: Field) -> F64 {
 // Adds the points that are shaded from this direction to each mirror's blame.
 pub fn Survey.add_sun(edit self, sun: Sun) {
   view = View.from(sun)
-  @outlines = parallel.map(@field.mirrors, mirror => mirror.outline(@field.shape, view))
-  @bounds = parallel.map(@outlines, outline => bounds_of(outline, @ticks_per_meter))
+  outlines = parallel.map(@mirrors, mirror => mirror.outline(@shape, view))
+  boxes = parallel.map(outlines, outline => bounds_of(outline, @ticks_per_meter))
 
   @grid.clear()
-  for mirror, bounds in @bounds { @grid.insert(u32(mirror), bounds) }
+  for place, bounds in boxes { @grid.insert(u32(place), bounds) }
 
   @blames.parallel_chunks(batch_size, (first, edit blames) => {
-    var samples = Samples.new(@per_side), neighbors = List<MirrorIndex>()
+    var samples = Samples.new(@per_side), neighbors = List<u32>()
     for offset in 0..blames.size {
       receiver = first + offset
-      @grid.find_overlaps(@bounds[receiver], edit neighbors)
-      if add_shadows(@outlines, receiver, neighbors, edit samples) {
-        samples.move_to(edit blames[offset])
+      @grid.find_overlaps(boxes[receiver], edit neighbors)
+
+      var has_shadow = false
+      for caster in neighbors {
+        if caster == receiver { continue }
+        shadow = Shadow.cast(outlines[caster], outlines[receiver]) else continue
+        if shadow.misses() { continue }
+        samples.add_shadow(shadow, @indexes[caster])
+        has_shadow = true
       }
+
+      if has_shadow { samples.move_to(edit blames[offset]) }
     }
   })
 }
 
-pub fn Survey.shaded_points(self) -> Int { @blames.sum(blame => blame.shaded_points()) }
-
-pub fn Survey.clear_blames(edit self) {
-  for edit blame in @blames { blame.clear() }
-}
-
-// Returns false if no shadow came near the receiver.
-fn add_shadows(
-  outlines: [Outline],
-  receiver: Int,
-  neighbors: [MirrorIndex],
-  edit samples: Samples,
-) -> Bool {
-  var has_shadow = false
-  for caster in neighbors {
-    if caster == receiver { continue }
-    shadow = Shadow.cast(outlines[caster], outlines[receiver]) else continue
-    if shadow.misses() { continue }
-    samples.add_shadow(shadow, caster)
-    has_shadow = true
-  }
-
-  has_shadow
+// Returns each mirror's blame in the field's order, and starts counting again from nothing.
+pub fn Survey.take_blames(edit self) -> List<Blame> {
+  var blames = List.filled_by(@blames.size, _ => Blame.new())
+  for place, index in @indexes { swap(edit blames[index], edit @blames[place]) }
+  blames
 }
 
 // The box has a tick to spare on each side, which is far more than the pair test's rounding errors.

@@ -5,14 +5,15 @@ import ./tracking { Vector }
 // For each mirror, how many of its points are blamed on each neighbor.
 type Counts = List<Map<Int, Int>>
 
-fn Survey.counts(self) -> Counts {
-  @blames.map(blame => Map.of(blame.shares, share => (Int(share.neighbor), Int(share.points))))
+fn Survey.take_counts(edit self) -> Counts {
+  @take_blames()
+    .map(blame => Map.of(blame.shares, share => (Int(share.neighbor), Int(share.points))))
 }
 
 fn counts_for(field: Field, per_side: PerSide, suns: [Sun]) -> Counts {
   var survey = Survey.new(field, per_side)
   for sun in suns { survey.add_sun(sun) }
-  survey.counts()
+  survey.take_counts()
 }
 
 fn field_of(shape: Shape, centers: [Vector], tower: Vector) -> Field {
@@ -146,10 +147,9 @@ test "earlier suns don't affect a later one, and the totals add them all up" (se
   suns = List.filled_by(5, _ => random_sun(edit rng))
   var survey = Survey.new(field, 3), totals = List.filled_by(40, _ => Map<Int, Int>())
   for sun in suns {
-    survey.clear_blames()
     survey.add_sun(sun)
     alone = counts_for(field, 3, [sun])
-    expect survey.counts() == alone
+    expect survey.take_counts() == alone
     for mirror, shares in alone {
       for neighbor, points in shares { totals[mirror].get_or_insert(neighbor, 0) += points }
     }
