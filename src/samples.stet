@@ -40,9 +40,18 @@ pub simd fn Samples.add_shadow(edit self, shadow: Shadow, caster: MirrorIndex) {
 
 // Adds each shaded point to the blame once, and leaves every point in the sun for the next mirror.
 pub fn Samples.move_to(edit self, edit blame: Blame) {
+  // Points that follow one another tend to have the same caster, so they're added together.
+  var caster: MirrorIndex = 0, run: Size = 0
   for point in 0..@distances.size {
-    if @distances[point] < F64.infinity() { blame.add(@casters[point], 1) }
+    is_shaded = @distances[point] < F64.infinity()
+    if is_shaded & (@casters[point] != caster) {
+      if run > 0 { blame.add(caster, run) }
+      (caster, run) = (@casters[point], 0)
+    }
+
+    run += Int(is_shaded)
   }
 
+  if run > 0 { blame.add(caster, run) }
   @distances.fill(F64.infinity())
 }
