@@ -33,8 +33,7 @@ test "each generation finds its own overlaps, and no others" (generations: List<
   var grid = Grid.new(each(0, 2, 64))
   for small_boxes in generations {
     boxes = small_boxes.map(box => box.bounds())
-    grid.clear()
-    for index, box in boxes { grid.insert(u32(index), box) }
+    grid.rebuild(boxes)
     for box in boxes {
       expect Set.of(grid.overlaps_of(box)) == plain_overlaps(boxes, box)
     }
@@ -43,38 +42,14 @@ test "each generation finds its own overlaps, and no others" (generations: List<
 
 test "boxes that share four cells are found once" {
   var grid = Grid.new(64)
-  grid.insert(0, square(-100, -100, 200))
-  grid.insert(1, square(-50, -50, 200))
+  grid.rebuild([square(-100, -100, 200), square(-50, -50, 200)])
   expect grid.overlaps_of(square(-70, -70, 200)) == [0, 1]
 }
 
 test "boxes that only touch overlap, at the edge of a cell and at the ends of the range" {
   corner: i32 = each(-1, 0, 255, 256, i32.min_value() + 10, i32.max_value() - 11)
   var grid = Grid.new(64)
-  grid.insert(5, square(corner - 10, corner - 10, 10))
-  expect grid.overlaps_of(square(corner, corner, 10)) == [5]
+  grid.rebuild([square(corner - 10, corner - 10, 10)])
+  expect grid.overlaps_of(square(corner, corner, 10)) == [0]
   expect grid.overlaps_of(square(corner + 1, corner, 10)).is_empty()
-}
-
-test "clearing doesn't write to the slots" {
-  var grid = Grid.new(4)
-  grid.insert(0, square(0, 0, 10))
-  before = copy grid.slots
-  grid.clear()
-  expect grid.slots == before
-  expect grid.overlaps_of(square(0, 0, 10)).is_empty()
-}
-
-test "old slots stay empty when the generation number starts again" {
-  var grid = Grid.new(64)
-  grid.insert(0, square(0, 0, 10))
-  grid.generation = u32.max_value() - 1
-  for id in 1..4 {
-    grid.clear()
-    expect grid.overlaps_of(square(0, 0, 2000)).is_empty()
-    grid.insert(u32(id), square(1000, 1000, 10))
-    expect grid.overlaps_of(square(0, 0, 2000)) == [u32(id)]
-  }
-
-  expect grid.generation == 2
 }

@@ -64,9 +64,7 @@ pub fn Survey.add_sun(edit self, sun: Sun) {
   view = View.from(sun)
   outlines = parallel.map(@mirrors, mirror => mirror.outline(@shape, view))
   boxes = parallel.map(outlines, outline => bounds_of(outline, @ticks_per_meter))
-
-  @grid.clear()
-  for place, bounds in boxes { @grid.insert(u32(place), bounds) }
+  @grid.rebuild(boxes)
 
   @blames.parallel_chunks(batch_size, (first, edit blames) => {
     var samples = Samples.new(@per_side), neighbors = List<u32>()
