@@ -1,5 +1,5 @@
 // The sample points of one mirror, and the nearest caster that has been found for each.
-import ./blame { Blame, MirrorIndex }
+import ./blame { Blame, MirrorIndex, points_of, total_points }
 import ./shadow { Shadow }
 
 pub type PerSide = Int where 1 <= it <= 1000
@@ -28,6 +28,16 @@ fn position(step: Int, per_side: PerSide) -> F64 { F64(2 * step + 1 - per_side) 
 // Gives the caster each point that it shades, unless a nearer one has it. Ties go to the lower
 // index, so it doesn't matter in what order shadows are added, or how often.
 pub simd fn Samples.add_shadow(edit self, shadow: Shadow, caster: MirrorIndex) {
+  claim every point in 0..@s.size {
+    distance = shadow.distance_at(@s[point], @t[point])
+    (nearest, blamed) = ((old @distances)[point], (old @casters)[point])
+    if distance < nearest or (distance == nearest and caster < blamed) {
+      identical(@distances[point], distance) and @casters[point] == caster
+    } else {
+      identical(@distances[point], nearest) and @casters[point] == blamed
+    }
+  }
+
   for point in 0..@s.size {
     distance = shadow.distance_at(@s[point], @t[point])
     nearest = @distances[point]
@@ -40,9 +50,29 @@ pub simd fn Samples.add_shadow(edit self, shadow: Shadow, caster: MirrorIndex) {
 
 // Adds each shaded point to the blame once, and leaves every point in the sun for the next mirror.
 pub fn Samples.move_to(edit self, edit blame: Blame) {
+  claim total_points(blame.shares)
+    == total_points(old blame.shares)
+      + (old @distances).count(distance => distance < F64.infinity())
+  claim every neighbor: MirrorIndex {
+    points_of(blame.shares, neighbor)
+      == points_of(old blame.shares, neighbor)
+        + points_shaded_by(neighbor, old @distances, old @casters, @s.size)
+  }
+
+  claim every distance in @distances { distance == F64.infinity() }
+
   // Points that follow one another tend to have the same caster, so they're added together.
   var caster: MirrorIndex = 0, run: Size = 0
   for point in 0..@distances.size {
+    invariant total_points(blame.shares) + run
+      == total_points(old blame.shares)
+        + @distances[..point].count(distance => distance < F64.infinity())
+    invariant every neighbor: MirrorIndex {
+      points_of(blame.shares, neighbor) + (if neighbor == caster { run } else { 0 })
+        == points_of(old blame.shares, neighbor)
+          + points_shaded_by(neighbor, @distances, @casters, point)
+    }
+
     is_shaded = @distances[point] < F64.infinity()
     if is_shaded & (@casters[point] != caster) {
       if run > 0 { blame.add(caster, run) }
@@ -54,4 +84,16 @@ pub fn Samples.move_to(edit self, edit blame: Blame) {
 
   if run > 0 { blame.add(caster, run) }
   @distances.fill(F64.infinity())
+}
+
+// How many of the first `count` points are shaded, with this neighbor as the nearest caster.
+spec fn points_shaded_by(
+  neighbor: MirrorIndex,
+  distances: [F64],
+  casters: [MirrorIndex],
+  count: Int,
+) -> Int {
+  if count <= 0 or count > distances.size or count > casters.size { return 0 }
+  is_its = distances[count - 1] < F64.infinity() and casters[count - 1] == neighbor
+  points_shaded_by(neighbor, distances, casters, count - 1) + Int(is_its)
 }
