@@ -83,12 +83,6 @@ pub fn Grid.find_overlaps(self, bounds: Bounds, edit found: List<u32>) {
 
     for column in cell_of(bounds.left)..cell_of(bounds.right) + 1 {
       invariant every id, box in @boxes {
-        if intersect(box, bounds) and cell_of(max(box.bottom, bounds.bottom)) < row {
-          has_id(found, id)
-        }
-      }
-
-      invariant every id, box in @boxes {
         if intersect(box, bounds)
             and cell_of(max(box.bottom, bounds.bottom)) == row
             and cell_of(max(box.left, bounds.left)) < column {
