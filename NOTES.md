@@ -13,3 +13,13 @@
 4. Nothing from an earlier sun position affects a later one, even when the generation number runs out and starts again.
 5. The neighbors that are listed are the ones most to blame.
 6. Input that can't be understood is refused, and never turned into a report.
+
+## Other rules
+- The sample points are the centers of N by N equal rectangles.
+- A point on the very edge of a shadow is shaded, though rounding can put it on either side.
+- A mirror shades a point only from more than a micrometer away, so two mirrors in one place don't shade each other. Mirrors that would collide aren't refused.
+- A mirror that lies flat has its width running east and west. One that's exactly between the sun and the tower is edge-on, and casts no shadow.
+- Rows are in the order of the input. Neighbors with equal blame are too, and `shaded` includes the points of those that aren't listed.
+- Column names can be in any order or case, other columns are ignored, and spaces around a cell are dropped. A file with only its header is an empty list.
+- A blank or repeated id is refused, and so is a mirror within a millimeter of the tower's point.
+- To keep rounding harmless, coordinates are limited to 100,000 km either way, and a mirror's sides to between 1 mm and 1 km. An azimuth is from -360 to 360, `--samples` from 1 to 1000, and `--top` from 0 to 1000.

@@ -1,0 +1,4 @@
+azimuth,elevation
+130,10
+180,35
+235,8

@@ -1,0 +1,27 @@
+#!/bin/sh
+# Runs the example in README.md, and checks that a report that can't be written isn't a success.
+set -eu
+
+demo="$(dirname "$0")/../demo"
+run() {
+  "$PROGRAM" "$demo/mirrors.csv" "$demo/suns.csv" --tower 0,0,120 --width 12 --height 10 --top 2
+}
+
+run > report 2> summary
+diff - report <<END
+id,samples,shaded,neighbor_1,points_1,neighbor_2,points_2
+A1,192,4,A2,4,,
+A2,192,7,A1,7,,
+B1,192,41,A1,23,A2,12
+B2,192,57,A2,26,A1,24
+B3,192,48,A2,21,A1,20
+C1,192,92,B1,35,B3,35
+END
+echo "6 mirrors, 3 suns: 249 of 1152 points shaded (21.615%)" | diff - summary
+
+if [ -w /dev/full ]; then
+  code=0
+  run > /dev/full 2> problem || code=$?
+  [ "$code" = 3 ]
+  grep -q "the report is incomplete" problem
+fi
