@@ -11,10 +11,12 @@ pub const ticks_per_cell = 1 << cell_bits
 pub data Bounds { left: i32, bottom: i32, right: i32, top: i32 }
 
 pub inline fn Bounds.overlaps(self, other: Bounds) -> Bool {
+  claim if intersect(self, self) and intersect(other, other) { result == intersect(self, other) }
+
   (@left <= other.right) & (other.left <= @right) & (@bottom <= other.top) & (other.bottom <= @top)
 }
 
-// Two boxes have a point in common.
+// Two boxes have a point in common. Only an empty box has none in common with itself.
 pub spec fn intersect(a: Bounds, b: Bounds) -> Bool {
   max(a.left, b.left) <= min(a.right, b.right) and max(a.bottom, b.bottom) <= min(a.top, b.top)
 }
