@@ -1,23 +1,43 @@
 """Writes mirrors.csv and suns.csv for a made-up plant near Ouarzazate, in the current folder.
 
-usage: python3 plant.py MIRRORS DAYS
+usage: python3 plant.py MIRRORS DAYS [spiral | rings]
 
-The mirrors are 12 by 10 meters, and spiral out from a tower at 0,0,250 over gentle hills. The suns
-are the daylight hours of DAYS days that are spread over a year.
+The mirrors are 12 by 10 meters, around a tower at 0,0,250. They spiral out over gentle hills, or
+stand in staggered rings on level ground. The suns are the daylight hours of DAYS days that are
+spread over a year.
 """
 import sys
+from itertools import islice
 from math import asin, atan2, cos, degrees, pi, radians, sin, sqrt
 
 LATITUDE = radians(31)
 
 
-def mirrors(count):
+def spiral(count):
     golden_angle = pi * (3 - sqrt(5))
     for index in range(count):
         radius = 7 * (index + 100) ** 0.57
         x, y = radius * sin(index * golden_angle), radius * cos(index * golden_angle)
         z = 6 + 4 * sin(x / 170) * cos(y / 230)
         yield f"m{index + 1}", round(x, 3), round(y, 3), round(z, 3)
+
+
+def rings(count):
+    for index, (x, y) in enumerate(islice(ring_positions(), count)):
+        yield f"m{index + 1}", round(x, 3), round(y, 3), 6
+
+
+def ring_positions():
+    """Each ring has as many mirrors as the last, until there's room for twice that."""
+    radius, per_ring, stagger = 190, 0, 0
+    while True:
+        room = int(2 * pi * radius / 17)
+        if room >= 2 * per_ring:
+            per_ring, stagger = room, 0
+        for step in range(per_ring):
+            angle = 2 * pi * (step + stagger) / per_ring
+            yield radius * sin(angle), radius * cos(angle)
+        radius, stagger = radius + max(14.5, radius / 50), 0.5 - stagger
 
 
 def suns(days):
@@ -39,5 +59,6 @@ def write(name, header, rows):
 
 
 if __name__ == "__main__":
-    write("mirrors.csv", ("id", "x", "y", "z"), mirrors(int(sys.argv[1])))
+    layout = {"spiral": spiral, "rings": rings}[sys.argv[3] if len(sys.argv) > 3 else "spiral"]
+    write("mirrors.csv", ("id", "x", "y", "z"), layout(int(sys.argv[1])))
     write("suns.csv", ("azimuth", "elevation"), suns(int(sys.argv[2])))

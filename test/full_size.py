@@ -13,7 +13,7 @@ sys.path.insert(0, os.path.join(os.path.dirname(os.path.abspath(__file__)), ".."
 import plant
 
 TOWER, WIDTH, HEIGHT, PER_SIDE, TOP = (0, 0, 250), 12, 10, 8, 3
-MIRRORS = list(plant.mirrors(50_000))
+MIRRORS = list(plant.spiral(50_000))
 SUNS = [(97.3, 0.0), (251.8, 0.7), (118.2, 6.0), (205.5, 24.0)]
 
 
