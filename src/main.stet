@@ -4,10 +4,11 @@
 import cli
 import io
 import system
+import ./field { Field }
 import ./input { BadInput, Layout, Point }
 import ./report { Table, Top }
 import ./samples { PerSide }
-import ./survey { Field, Survey }
+import ./survey
 import ./tracking { Shape, Side, Sun }
 
 // Finds which solar mirrors shade one another. Lengths are in meters, with x east, y north, z up.
@@ -63,20 +64,19 @@ fn print_report(layout: Layout, suns: [Sun], options: Options) -> Int {
   shape = Shape { width: options.width, height: options.height }
   table = Table { ids: layout.ids, top: options.top }
   samples = options.samples.pow(2)
-  var survey = Survey.new(Field { shape, mirrors: layout.mirrors }, options.samples), shaded = 0
+  plant = Field.new(shape, layout.mirrors)
+  var shaded = 0
 
   io.with_stdout(print => {
     print(table.header(options.each_sun))
     if options.each_sun {
       for sun in suns {
-        survey.add_sun(sun)
-        blames = survey.take_blames()
+        blames = survey.blames_for(plant, options.samples, [sun])
         print(table.rows(blames, samples, sun))
         shaded += blames.sum(blame => blame.shaded_points())
       }
     } else {
-      for sun in suns { survey.add_sun(sun) }
-      blames = survey.take_blames()
+      blames = survey.blames_for(plant, options.samples, suns)
       print(table.rows(blames, samples * suns.size, none))
       shaded = blames.sum(blame => blame.shaded_points())
     }

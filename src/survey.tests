@@ -1,23 +1,22 @@
 import random
 import vectors { vec3 }
-import ./tracking { Vector }
+import ./tracking { Mirror, Shape, Vector }
 
 // For each mirror, how many of its points are blamed on each neighbor.
 type Counts = List<Map<Int, Int>>
 
-fn Survey.take_counts(edit self) -> Counts {
-  @take_blames()
-    .map(blame => Map.of(blame.shares, share => (Int(share.neighbor), Int(share.points))))
+data Plant { shape: Shape, mirrors: List<Mirror> }
+
+fn counts_of(blame: Blame) -> Map<Int, Int> {
+  Map.of(blame.shares, share => (Int(share.neighbor), Int(share.points)))
 }
 
-fn counts_for(field: Field, per_side: PerSide, suns: [Sun]) -> Counts {
-  var survey = Survey.new(field, per_side)
-  for sun in suns { survey.add_sun(sun) }
-  survey.take_counts()
+fn counts_for(plant: Plant, per_side: PerSide, suns: [Sun]) -> Counts {
+  blames_for(Field.new(plant.shape, plant.mirrors), per_side, suns).map(blame => counts_of(blame))
 }
 
-fn field_of(shape: Shape, centers: [Vector], tower: Vector) -> Field {
-  Field { shape, mirrors: centers.filter_map(center => Mirror.at(center, tower)) }
+fn plant_of(shape: Shape, centers: [Vector], tower: Vector) -> Plant {
+  Plant { shape, mirrors: centers.filter_map(center => Mirror.at(center, tower)) }
 }
 
 // Asks `distance` about every point of every mirror and every other mirror, and blames the nearest.
@@ -44,8 +43,8 @@ fn count_every_pair(count: Int, per_side: Int, distance: fn(Int, Int, F64, F64) 
 
 // The plain version has the same pair test, so it has to agree even on a shadow's very edge. It has
 // no grid, no boxes and no shortcut for a miss.
-fn plain_counts(field: Field, per_side: Int, sun: Sun) -> Counts {
-  outlines = field.mirrors.map(mirror => mirror.outline(field.shape, View.from(sun)))
+fn plain_counts(plant: Plant, per_side: Int, sun: Sun) -> Counts {
+  outlines = plant.mirrors.map(mirror => mirror.outline(plant.shape, View.from(sun)))
   count_every_pair(outlines.size, per_side, (caster, receiver, s, t) => {
     shadow = Shadow.cast(outlines[caster], outlines[receiver]) else return F64.infinity()
     shadow.distance_at(s, t)
@@ -100,7 +99,7 @@ test "the counts are those from following every ray to every mirror" (
   tower = vec3(rng.float() * 100.0, rng.float() * 100.0, rng.float() * 100.0 - 10.0)
   centers = scattered(edit rng, 30, 60.0)
   sun = random_sun(edit rng)
-  expect counts_for(field_of(shape, centers, tower), per_side, [sun])
+  expect counts_for(plant_of(shape, centers, tower), per_side, [sun])
     == ray_counts(shape, centers, tower, per_side, sun)
 }
 
@@ -115,9 +114,9 @@ test "the counts are those from testing every pair, even with ties" (
 ) {
   centers = spots.map(((x, y, z)) => vec3(F64(x), F64(y), F64(z)))
   tower = vec3(0.0, 0.0, each(0.0, 1e8))
-  field = field_of(Shape { width: 4.0, height: 2.0 }, centers, tower)
+  plant = plant_of(Shape { width: 4.0, height: 2.0 }, centers, tower)
   sun = Sun { azimuth: F64(turn % 8) * 45.0, elevation: each(0.0, 45.0, 90.0) }
-  expect counts_for(field, per_side, [sun]) == plain_counts(field, per_side, sun)
+  expect counts_for(plant, per_side, [sun]) == plain_counts(plant, per_side, sun)
 }
 
 test "the counts are those from testing every pair, at the limits of size and distance" (
@@ -128,39 +127,41 @@ test "the counts are those from testing every pair, at the limits of size and di
   shape = Shape { width: each(0.001, 1000.0), height: each(0.001, 1000.0) }
   corner = vec3(0.9999e8, 0.9999e8, 0.9999e8)
   centers = scattered(edit rng, 12, 2.0).map(center => corner + center.scale(shape.height))
-  field = field_of(shape, centers, each(corner.scale(-1.0), corner + vec3(0.0, 0.0, 9000.0)))
-  expect counts_for(field, 2, [sun]) == plain_counts(field, 2, sun)
+  plant = plant_of(shape, centers, each(corner.scale(-1.0), corner + vec3(0.0, 0.0, 9000.0)))
+  expect counts_for(plant, 2, [sun]) == plain_counts(plant, 2, sun)
 }
 
-test "a field of several batches agrees with testing every pair" {
+test "a field of several tiles agrees with testing every pair" {
   var rng = random.new(1)
-  field = field_of(heliostat, scattered(edit rng, 2 * batch_size + 9, 600.0), vec3(0.0, 0.0, 150.0))
+  plant = plant_of(heliostat, scattered(edit rng, 1033, 600.0), vec3(0.0, 0.0, 150.0))
   sun = Sun { azimuth: 110.0, elevation: 8.0 }
-  counts = counts_for(field, 1, [sun])
-  expect counts == plain_counts(field, 1, sun)
+  counts = counts_for(plant, 1, [sun])
+  expect counts == plain_counts(plant, 1, sun)
   expect counts.count(shares => shares.size > 0) > 300
 }
 
 test "earlier suns don't affect a later one, and the totals add them all up" (seed: u32) {
   var rng = random.new(seed)
-  field = field_of(heliostat, scattered(edit rng, 40, 100.0), vec3(0.0, -80.0, 60.0))
+  plant = plant_of(heliostat, scattered(edit rng, 40, 100.0), vec3(0.0, -80.0, 60.0))
   suns = List.filled_by(5, _ => random_sun(edit rng))
-  var survey = Survey.new(field, 3), totals = List.filled_by(40, _ => Map<Int, Int>())
+  whole = Field.new(plant.shape, plant.mirrors)
+  var survey = Survey.new(whole, 3), totals = List.filled_by(40, _ => Map<Int, Int>())
   for sun in suns {
-    survey.add_sun(sun)
-    alone = counts_for(field, 3, [sun])
-    expect survey.take_counts() == alone
+    var blames = List.filled_by(40, _ => Blame.new())
+    survey.add_sun(whole, whole.tiles[0], View.from(sun), edit blames)
+    alone = counts_for(plant, 3, [sun])
+    expect whole.places.map(place => counts_of(blames[place])) == alone
     for mirror, shares in alone {
       for neighbor, points in shares { totals[mirror].get_or_insert(neighbor, 0) += points }
     }
   }
 
-  expect counts_for(field, 3, suns) == totals
+  expect counts_for(plant, 3, suns) == totals
 }
 
 test "an empty field, and a mirror by itself, have no shade" {
   suns = [Sun { azimuth: 180.0, elevation: 0.0 }]
   tower = vec3(0.0, 0.0, 100.0)
-  expect counts_for(field_of(heliostat, [], tower), 8, suns).is_empty()
-  expect counts_for(field_of(heliostat, [vec3(0.0, 50.0, 0.0)], tower), 8, suns) == [Map()]
+  expect counts_for(plant_of(heliostat, [], tower), 8, suns).is_empty()
+  expect counts_for(plant_of(heliostat, [vec3(0.0, 50.0, 0.0)], tower), 8, suns) == [Map()]
 }

@@ -26,19 +26,22 @@ pub data Shape { width: Side, height: Side }
 pub fn Shape.diagonal(self) -> F64 { @width.hypot(@height) }
 
 // Where a mirror's center is. It's measured from the tower, so that large map coordinates cost no
-// precision later.
-pub type Mirror { pub readonly from_tower: Vector, aim: Vector }
+// precision later. `per_distance` is 1 over its distance from there.
+pub data Mirror { from_tower: Vector, per_distance: F64 }
 
 // Returns none if the mirror is within a millimeter of the tower, where it has nothing to aim at.
 pub fn Mirror.at(center: Vector, tower: Vector) -> Mirror? {
   from_tower = center - tower
   distance = from_tower.length()
   if distance < 0.001 { return none }
-  Mirror { from_tower, aim: from_tower.scale(-1.0 / distance) }
+  Mirror { from_tower, per_distance: 1.0 / distance }
 }
 
+// The direction of the tower.
+pub inline fn Mirror.aim(self) -> Vector { @from_tower.scale(-@per_distance) }
+
 // The axes of the sun's view, in ground coordinates.
-pub type View { right: Vector, up: Vector, sunward: Vector }
+pub data View { right: Vector, up: Vector, sunward: Vector }
 
 pub fn View.from(sun: Sun) -> View {
   azimuth = sun.azimuth.to_radians()
@@ -48,7 +51,7 @@ pub fn View.from(sun: Sun) -> View {
   View { right, up: sunward.cross(right), sunward }
 }
 
-inline fn View.project(self, ground: Vector) -> Vector {
+pub inline fn View.project(self, ground: Vector) -> Vector {
   vec3(ground.dot(@right), ground.dot(@up), ground.dot(@sunward))
 }
 
@@ -62,7 +65,7 @@ const tiny_angle = 1e-6
 pub inline fn Mirror.outline(self, shape: Shape, view: View) -> Outline {
   // The mirror faces halfway between the sun and the tower. If those are opposite each other, any
   // direction at right angles to them would do, so it takes the highest.
-  halfway = view.sunward + @aim
+  halfway = view.sunward + @aim()
   length = halfway.length()
   is_edge_on = length < tiny_angle
   normal = if is_edge_on { view.up } else { halfway.scale(1.0 / length) }

@@ -1,0 +1,57 @@
+import random
+import ./tracking { Sun, View }
+
+const heliostat = Shape { width: 12.0, height: 10.0 }
+
+fn scattered(seed: u32, count: Size) -> List<Mirror> {
+  var rng = random.new(seed), mirrors = List<Mirror>()
+  for _ in 0..count {
+    center = vec3(rng.float() * 900.0, rng.float() * 600.0, rng.float() * 30.0)
+    mirrors.push(Mirror.at(center, vec3(400.0, 0.0, 200.0)) else panic("the tower is higher"))
+  }
+
+  mirrors
+}
+
+test "every mirror has a place of its own, in one tile" {
+  mirrors = scattered(1, each(0, 1, 16, 17, 64, 65, 257, 4200))
+  field = Field.new(heliostat, mirrors)
+  for index, place in field.places {
+    block = field.blocks[place / lanes]
+    expect place % lanes < block.size and block.indexes[place % lanes] == index
+    expect block.mirror(place % lanes) == mirrors[index]
+    tile = field.tiles[place / field.tile_size]
+    expect tile.first_block <= place / lanes < tile.end_block
+  }
+
+  expect field.blocks.sum(block => block.size) == mirrors.size
+  expect field.tiles.sum(tile => tile.size) == mirrors.size
+}
+
+test "a tile's view has each block that could shade it, once" (seed: u32, sun: Sun) {
+  mirrors = scattered(seed, 300)
+  field = Field.new(heliostat, mirrors)
+  view = View.from(sun)
+  tile = field.tiles[seed % 5]
+  var found: List<u32> = [999]
+  field.blocks_in_view(tile, view.sunward, edit found)
+  expect Set.of(found).size == found.size
+
+  for receiver, place in field.places {
+    if place / field.tile_size != seed % 5 { continue }
+    expect found[place / lanes - tile.first_block] == place / lanes
+    for caster, mirror in mirrors {
+      offset = view.project(mirror.from_tower - mirrors[receiver].from_tower)
+      if offset.xy().length() <= heliostat.diagonal() and offset.z > -heliostat.diagonal() {
+        expect found.has(field.places[caster] / lanes)
+      }
+    }
+  }
+}
+
+test "a high sun leaves most blocks out of a tile's view" {
+  field = Field.new(heliostat, scattered(1, 2000))
+  var found = List<u32>()
+  field.blocks_in_view(field.tiles[7], vec3(0.0, 0.6, 0.8), edit found)
+  expect found.size < field.blocks.size / 4
+}
