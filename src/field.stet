@@ -66,6 +66,7 @@ pub data Tile { first_block: Size, end_block: Size, size: Size, extent: Extent }
 
 pub type Field {
   pub readonly shape: Shape,
+  pub readonly diagonal: F64,
   pub readonly blocks: List<Block>,
   pub readonly tiles: List<Tile>,
 
@@ -108,7 +109,15 @@ pub fn Field.new(shape: Shape, mirrors: [Mirror]) -> Field {
     Tile { first_block, end_block: first_block + count, size, extent }
   })
 
-  Field { shape, blocks, tiles, tile_size, places, levels: levels_over(extents) }
+  Field {
+    shape,
+    diagonal: shape.diagonal(),
+    blocks,
+    tiles,
+    tile_size,
+    places,
+    levels: levels_over(extents),
+  }
 }
 
 // While the mirrors are arranged, an item has a mirror's index below the key that it's sorted by.
@@ -160,9 +169,13 @@ fn levels_over(take extents: List<Extent>) -> List<List<Node>> {
   }
 }
 
+pub inline fn Field.mirror(self, place: u32) -> Mirror {
+  @blocks[place / lanes].mirror(place % lanes)
+}
+
 // No ray joins two mirrors whose centers are this far apart, as seen along it. The 1% is far more
 // than any rounding error.
-pub fn Field.reach(self) -> F64 { 1.01 * @shape.diagonal() }
+pub fn Field.reach(self) -> F64 { 1.01 * @diagonal }
 
 // Replaces `found` with the tile's own blocks, and then the others that could shade it.
 pub fn Field.blocks_in_view(self, tile: Tile, sunward: Vector, edit found: List<u32>) {

@@ -1,152 +1,266 @@
-// A hashed grid of square cells, which finds the boxes that overlap a given one.
+// A hashed grid, which finds the boxes that overlap a given one.
 //
-// The table doesn't store cells. Two that hash alike share a chain, and comparing boxes sorts them
-// out.
-import ./chains { Chains, end_of_chain }
+// Each box is listed once, in the cell that has its lower left corner. A box is never larger than
+// `largest_side`, so those that can reach a query are all in a few cells of two columns. A column's
+// cells have consecutive slots, and the entries are in order of slot, so a query only has to test
+// two runs of entries, which it does 16 at a time.
+//
+// Lengths are in ticks, and wrap around. The table doesn't store cells, and keeps only 15 bits of
+// an edge, so now and then it finds a box that's a multiple of 32,768 ticks away as well.
+import masks
+import ./pairs { Depth, Pairs }
+import ./slots { Slots }
 
-const cell_bits = 8
-pub const ticks_per_cell = 1 << cell_bits
+pub const largest_side = 256
+const column_width = 2 * largest_side
+const row_height = 128
 
-// A box in the sun's view, in ticks. It includes its edges.
-pub data Bounds { left: i32, bottom: i32, right: i32, top: i32 }
+// A query looks at no more cells of a column than this.
+const most_rows = 2 * largest_side / row_height + 1
 
-pub inline fn Bounds.overlaps(self, other: Bounds) -> Bool {
-  claim if intersect(self, self) and intersect(other, other) { result == intersect(self, other) }
+// A box in the sun's view. It includes its edges.
+pub data Bounds { left: u32, bottom: u32, right: u32, top: u32 }
 
-  (@left <= other.right) & (other.left <= @right) & (@bottom <= other.top) & (other.bottom <= @top)
+// Boxes and their depths, with a list for each part so that loops over them are vectorized.
+pub data Boxes {
+  left: List<u32> = [],
+  bottom: List<u32> = [],
+  right: List<u32> = [],
+  top: List<u32> = [],
+  depths: List<Depth> = [],
+} where left.size == bottom.size == right.size == top.size == depths.size
+
+pub fn Boxes.with_room(count: Size) -> Boxes {
+  zeros = List.filled(count, u32(0))
+  Boxes { left: zeros, bottom: zeros, right: zeros, top: zeros, depths: List.filled(count, 0) }
 }
 
-// Two boxes have a point in common. Only an empty box has none in common with itself.
-pub spec fn intersect(a: Bounds, b: Bounds) -> Bool {
-  max(a.left, b.left) <= min(a.right, b.right) and max(a.bottom, b.bottom) <= min(a.top, b.top)
+pub inline fn Boxes.at(self, id: Int) -> Bounds {
+  Bounds { left: @left[id], bottom: @bottom[id], right: @right[id], top: @top[id] }
+}
+
+pub inline fn Boxes.set(edit self, id: Int, bounds: Bounds, depth: Depth) {
+  @left[id] = bounds.left
+  @bottom[id] = bounds.bottom
+  @right[id] = bounds.right
+  @top[id] = bounds.top
+  @depths[id] = depth
+}
+
+// A corner has 15 bits of x and of y in one word. A high corner has a 1 above each, so that a low
+// one can be subtracted from it with no borrow between the two.
+inline fn Bounds.low_corner(self) -> u32 { (@left & 0x7fff) | ((@bottom & 0x7fff) << 16) }
+
+inline fn Bounds.high_corner(self) -> u32 { (@right & 0xffff) | (@top <<% 16) | 0x8000_8000 }
+
+inline fn corners_overlap(low: u32, high: u32, other_low: u32, other_high: u32) -> Bool {
+  ((high -% other_low) | (other_high -% low)) & 0x4000_4000 == 0
 }
 
 // The id is the box's position in the list that the grid was built from.
-type Item { bounds: Bounds, id: u32 }
+type Entries {
+  lows: List<u32> = [],
+  highs: List<u32> = [],
+  depths: List<Depth> = [],
+  ids: List<u32> = [],
+} where lows.size == highs.size == depths.size == ids.size
 
-pub type Grid { chains: Chains<Item>, pub readonly boxes: ProofOnly<List<Bounds>> }
-  claim @chains.slots.size > 0
+type SlotBits = Int where 6 <= it <= 31
 
-  // The table has the latest boxes, and nothing else.
-  claim every entry in @chains.entries { @boxes.get(entry.item.id) == entry.item.bounds }
-  claim every id, box in @boxes { is_listed(@chains, id, box) }
+pub type Grid {
+  slots: Slots = Slots.new(),
+  slot_bits: SlotBits = 6,
+  widest: u32 = 0,
+  tallest: u32 = 0,
 
-spec fn is_listed(chains: Chains<Item>, id: Int, box: Bounds) -> Bool {
-  every row in cell_of(box.bottom)..=cell_of(box.top) {
-    every column in cell_of(box.left)..=cell_of(box.right) { is_in_cell(chains, id, column, row) }
+  // Where each slot's entries start. The first few slots are repeated after the last, along with
+  // their entries, so that no run wraps around.
+  starts: List<u32> = [],
+  entries: Entries = Entries {},
+
+  // These are only used while the grid is rebuilt, and have an item for each box.
+  lows: List<u32> = [],
+  highs: List<u32> = [],
+  homes: List<u32> = [],
+  ranks: List<u32> = [],
+}
+
+pub fn Grid.new() -> Grid { Grid {} }
+
+// Each column starts at a scattered slot. From one to the next is 2^32 over the golden ratio.
+inline fn slot_of(x: u32, y: u32, slot_bits: SlotBits) -> u32 {
+  column_start = ((x & ~u32(column_width - 1)) *% (0x9e37_79b9 / column_width)) >> (32 - slot_bits)
+  (column_start +% y / row_height) & ((u32(1) << slot_bits) - 1)
+}
+
+// Forgets the earlier boxes, and lists the first `count` of these.
+pub fn Grid.rebuild(edit self, boxes: Boxes, count: Size) {
+  @slot_bits = max(count, 63).bit_width()
+  slot_count = 1 << @slot_bits
+  @lows.grow_to(count, 0)
+  @highs.grow_to(count, 0)
+  @homes.grow_to(count, 0)
+  @ranks.grow_to(count, 0)
+  @starts.grow_to(slot_count + most_rows, 0)
+
+  (@widest, @tallest) =
+    pack(boxes, @slot_bits, edit @lows[..count], edit @highs[..count], edit @homes[..count])
+  @slots.refill(@homes[..count], edit @ranks[..count], edit @starts[..slot_count])
+  for slot in 0..most_rows { @starts[slot_count + slot] = u32(count + @starts[slot]) }
+
+  // A search may read 16 entries from the very end.
+  repeated = Int(@starts[most_rows - 1])
+  room = count + repeated + 16
+  if @entries.ids.size < room { @entries = Entries.with_room(room + room / 8) }
+  @place_entries(boxes.depths[..count])
+  @entries.lows.copy_items(0, count, repeated)
+  @entries.highs.copy_items(0, count, repeated)
+  @entries.depths.copy_items(0, count, repeated)
+  @entries.ids.copy_items(0, count, repeated)
+}
+
+fn Entries.with_room(count: Size) -> Entries {
+  zeros = List.filled(count, u32(0))
+  Entries { lows: zeros, highs: zeros, depths: List.filled(count, 0), ids: zeros }
+}
+
+// Works out each box's corners and slot, and returns the greatest width and height.
+simd fn pack(
+  boxes: Boxes,
+  slot_bits: SlotBits,
+  edit lows: [u32],
+  edit highs: [u32],
+  edit homes: [u32],
+) -> (u32, u32) {
+  require lows.size == highs.size == homes.size, lows.size <= boxes.left.size
+
+  var widest: u32 = 0, tallest: u32 = 0
+  for id in 0..lows.size {
+    box = boxes.at(id)
+    lows[id] = box.low_corner()
+    highs[id] = box.high_corner()
+    homes[id] = slot_of(box.left, box.bottom, slot_bits)
+    widest = max(widest, box.right -% box.left)
+    tallest = max(tallest, box.top -% box.bottom)
+  }
+
+  if max(widest, tallest) > largest_side { panic("a box is too large for the grid") }
+  (widest, tallest)
+}
+
+fn Grid.place_entries(edit self, depths: [Depth]) {
+  count = depths.size
+  (lows, highs) = (@lows[..count], @highs[..count])
+  (homes, ranks) = (@homes[..count], @ranks[..count])
+  for id in 0..count {
+    at = Int(@starts[homes[id]]) + ranks[id]
+    @entries.lows[at] = lows[id]
+    @entries.highs[at] = highs[id]
+    @entries.depths[at] = depths[id]
+    @entries.ids[at] = u32.wrap(id)
   }
 }
 
-spec fn is_in_cell(chains: Chains<Item>, id: Int, column: Int, row: Int) -> Bool {
-  chains.slots.size > 0 and any entry in chains.entries {
-    entry.item.id == id and entry.slot == slot_of(column, row, chains.slots.size)
-  }
+pub const most_queries = pairs.most_receivers
+
+// Each query is a box that's no larger than `largest_side`, and the least depth to look at.
+pub type Queries {
+  pub size: Int where 0 <= it <= most_queries = 0,
+  left: [u32; most_queries] = [0; most_queries],
+  bottom: [u32; most_queries] = [0; most_queries],
+  right: [u32; most_queries] = [0; most_queries],
+  top: [u32; most_queries] = [0; most_queries],
+  nearest: [Depth; most_queries] = [0; most_queries],
+
+  // `aim` works these out. The two runs are from slots [0] to [1], and from [2] to [3].
+  lows: [u32; most_queries] = [0; most_queries],
+  highs: [u32; most_queries] = [0; most_queries],
+  slots: [[u32; most_queries]; 4] = [[0; most_queries]; 4],
 }
 
-// Any number of boxes fit, but the chains are short only up to about `expected_boxes`.
-pub fn Grid.new(expected_boxes: Size) -> Grid {
-  var slot_count = 1
-  while slot_count < 4 * expected_boxes { slot_count *= 2 }
-  Grid { chains: Chains<Item>.new(slot_count), boxes: proof_only([]) }
+pub fn Queries.new() -> Queries { Queries {} }
+
+pub inline fn Queries.set(edit self, query: Int, bounds: Bounds, nearest: Depth) {
+  @left[query] = bounds.left
+  @bottom[query] = bounds.bottom
+  @right[query] = bounds.right
+  @top[query] = bounds.top
+  @nearest[query] = nearest
 }
 
-// Forgets the earlier boxes, and lists each of these in every cell that it touches.
-pub fn Grid.rebuild(edit self, boxes: [Bounds]) {
-  claim @boxes == boxes
+pub inline fn Queries.push(edit self, bounds: Bounds, nearest: Depth) {
+  @set(@size, bounds, nearest)
+  @size += 1
+}
 
-  @chains.clear()
-  for id, bounds in boxes {
-    for row in cell_of(bounds.bottom)..cell_of(bounds.top) + 1 {
-      for column in cell_of(bounds.left)..cell_of(bounds.right) + 1 {
-        @chains.add(slot_of(column, row, @chains.slots.size), Item { bounds, id: u32(id) })
-      }
+// Works out which slots each query has to look in.
+simd fn Queries.aim(edit self, grid: Grid) {
+  (widest, tallest, slot_bits) = (grid.widest, grid.tallest, grid.slot_bits)
+  for query in 0..@size {
+    box = Bounds {
+      left: @left[query],
+      bottom: @bottom[query],
+      right: @right[query],
+      top: @top[query],
     }
-  }
 
-  @boxes = proof_only(boxes)
+    (x, y) = (box.left -% widest, box.bottom -% tallest)
+    rows = (box.top -% (y & ~u32(row_height - 1))) / row_height + 1
+    (first, second) = (slot_of(x, y, slot_bits), slot_of(box.right, y, slot_bits))
+    @lows[query] = box.low_corner()
+    @highs[query] = box.high_corner()
+    @slots[0][query] = first
+    @slots[1][query] = first +% rows
+    @slots[2][query] = second
+    @slots[3][query] = if first == second { second } else { second +% rows }
+  }
 }
 
-// Replaces `found` with the ids of the boxes that overlap this one. A box can be there more than
-// once, if two of its own cells hash alike.
-pub fn Grid.find_overlaps(self, bounds: Bounds, edit found: List<u32>) {
-  claim every id, box in @boxes {
-    if intersect(box, bounds) { has_id(found, id) }
+// A search hands over its pairs when it has this many, so that they stay in the cache.
+const enough_pairs = 2048
+
+// Pairs each query with every box that overlaps it, from its least depth on. It passes them to
+// `handle` some whole queries at a time, in order of query and then of depth.
+pub inline fn Grid.search(self, edit queries: Queries, edit found: Pairs, handle: fn(Pairs)) {
+  queries.aim(self)
+  var next = 0
+  while next < queries.size {
+    found.clear()
+    next = @search_from(next, queries, edit found)
+    found.sort()
+    handle(found)
   }
+}
 
-  claim every id in found { id < @boxes.size and bounds.overlaps(@boxes[id]) }
-
-  found.clear()
-  for row in cell_of(bounds.bottom)..cell_of(bounds.top) + 1 {
-    invariant every id, box in @boxes {
-      if intersect(box, bounds) and cell_of(max(box.bottom, bounds.bottom)) < row {
-        has_id(found, id)
-      }
-    }
-
-    for column in cell_of(bounds.left)..cell_of(bounds.right) + 1 {
-      invariant every id, box in @boxes {
-        if intersect(box, bounds)
-            and cell_of(max(box.bottom, bounds.bottom)) == row
-            and cell_of(max(box.left, bounds.left)) < column {
-          has_id(found, id)
+// Returns the first query that's left for the next call.
+simd fn Grid.search_from(self, from: Size, queries: Queries, edit found: Pairs) -> Int {
+  for query in from..queries.size {
+    (low, high, nearest) = (queries.lows[query], queries.highs[query], queries.nearest[query])
+    first_pair = found.size
+    for run in 0..2 {
+      var at = Int(@starts[queries.slots[2 * run][query]])
+      end = Int(@starts[queries.slots[2 * run + 1][query]])
+      while at < end {
+        (lows, highs) = (@entries.lows[at..at + 16], @entries.highs[at..at + 16])
+        (depths, ids) = (@entries.depths[at..at + 16], @entries.ids[at..at + 16])
+        var hits = u64(
+          masks.bitmask_x16(
+            k => corners_overlap(low, high, lows[k], highs[k]) & (depths[k] >= nearest)
+          )
+        ) & ((u64(1) << min(end - at, 16)) - 1)
+        while hits != 0 {
+          lane = masks.first_set_bit(hits)
+          hits = masks.clear_first_set_bit(hits)
+          found.push(u8(query), depths[lane], ids[lane])
         }
-      }
 
-      @search_cell(bounds, column, row, edit found)
-    }
-  }
-}
-
-inline fn Grid.search_cell(self, bounds: Bounds, column: Int, row: Int, edit found: List<u32>) {
-  claim every id, box in @boxes {
-    if intersect(box, bounds) and meet_in_cell(bounds, box, column, row) { has_id(found, id) }
-  }
-
-  claim every id in old found { found.has(id) }
-  claim every id in found {
-    (old found).has(id) or (id < @boxes.size and bounds.overlaps(@boxes[id]))
-  }
-
-  slot = slot_of(column, row, @chains.slots.size)
-  var link = @chains.newest_in(slot)
-  while link != end_of_chain {
-    invariant link == end_of_chain
-      or (link <= @chains.entries.size and @chains.entries[link - 1].slot == slot)
-    invariant every at, entry in @chains.entries {
-      if at >= link
-          and entry.slot == slot
-          and meet_in_cell(bounds, entry.item.bounds, column, row) {
-        found.has(entry.item.id)
+        at += 16
       }
     }
 
-    decreases link
-
-    entry = @chains.entries[link - 1]
-    if meet_in_cell(bounds, entry.item.bounds, column, row) { found.push(entry.item.id) }
-    link = entry.older
+    found.end_run(first_pair)
+    if found.size >= enough_pairs { return query + 1 }
   }
-}
 
-spec fn has_id(found: [u32], id: Int) -> Bool {
-  any each in found { each == id }
-}
-
-// Two boxes can share several cells, so they only meet in the one that has the lower left corner
-// of their overlap.
-inline fn meet_in_cell(a: Bounds, b: Bounds, column: Int, row: Int) -> Bool {
-  a.overlaps(b)
-    & (cell_of(max(a.left, b.left)) == column)
-    & (cell_of(max(a.bottom, b.bottom)) == row)
-}
-
-inline fn cell_of(ticks: i32) -> Int { Int(ticks) >> cell_bits }
-
-// Each row starts at a scattered slot, and its cells follow in order, so neighbors tend to share a
-// cache line. The factor is 2^64 over the golden ratio.
-inline fn slot_of(column: Int, row: Int, slot_count: Size) -> Int {
-  require slot_count > 0
-
-  row_start = (u64.wrap(row) *% 0x9e37_79b9_7f4a_7c15) >> 32
-  Int((row_start +% u64.wrap(column)) & u64(slot_count - 1))
+  queries.size
 }

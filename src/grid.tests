@@ -1,55 +1,88 @@
-// Boxes of up to three cells a side, crowded around the origin.
-data SmallBox { x: i8, y: i8, width: u8, height: u8 }
+// Boxes of any size that fits, crowded around the origin, where the ticks wrap.
+data SmallBox { x: i8, y: i8, width: u8, height: u8, depth: u8 }
 
-fn SmallBox.bounds(self) -> Bounds {
-  (left, bottom) = (i32(@x) * 8, i32(@y) * 8)
-  Bounds { left, bottom, right: left + i32(@width) * 2, top: bottom + i32(@height) * 2 }
+fn SmallBox.bounds(self) -> Bounds { box(Int(@x) * 8, Int(@y) * 8, @width + 0, @height + 0) }
+
+fn SmallBox.overlaps(self, other: SmallBox) -> Bool {
+  (dx, dy) = (8 * (Int(other.x) - @x), 8 * (Int(other.y) - @y))
+  -Int(other.width) <= dx <= @width and -Int(other.height) <= dy <= @height
 }
 
-fn square(left: i32, bottom: i32, side: i32) -> Bounds {
-  Bounds { left, bottom, right: left + side, top: bottom + side }
-}
-
-fn Grid.overlaps_of(self, bounds: Bounds) -> List<u32> {
-  var found: List<u32> = [999]
-  @find_overlaps(bounds, edit found)
-  found.sorted()
-}
-
-fn plain_overlaps(boxes: [Bounds], query: Bounds) -> Set<u32> {
-  var found = Set<u32>()
-  for index, box in boxes {
-    if max(box.left, query.left) <= min(box.right, query.right)
-        and max(box.bottom, query.bottom) <= min(box.top, query.top) {
-      found.add(u32(index))
-    }
+fn box(left: Int, bottom: Int, width: Int, height: Int) -> Bounds {
+  Bounds {
+    left: u32.wrap(left),
+    bottom: u32.wrap(bottom),
+    right: u32.wrap(left + width),
+    top: u32.wrap(bottom + height),
   }
-
-  found
 }
 
-// With no boxes expected there's one slot, so all the cells collide.
+fn square(left: Int, bottom: Int, side: Int) -> Bounds { box(left, bottom, side, side) }
+
+fn Grid.fill(edit self, items: [(Bounds, Depth)]) {
+  var boxes = Boxes.with_room(items.size)
+  for id, (bounds, depth) in items { boxes.set(id, bounds, depth) }
+  @rebuild(boxes, items.size)
+}
+
+// Returns the ids that were found for each query.
+fn Grid.overlaps_of(self, wanted: [(Bounds, Depth)]) -> List<List<u32>> {
+  var queries = Queries.new(), pairs = Pairs.new(), ids = wanted.map(_ => List<u32>())
+  for (bounds, nearest) in wanted { queries.push(bounds, nearest) }
+  @search(edit queries, edit pairs, found => {
+    for pair in 0..found.size { ids[found.receiver(pair)].push(found.casters[pair]) }
+  })
+
+  ids
+}
+
 test "each generation finds its own overlaps, and no others" (generations: List<List<SmallBox>>) {
-  var grid = Grid.new(each(0, 2, 64))
-  for small_boxes in generations {
-    boxes = small_boxes.map(box => box.bounds())
-    grid.rebuild(boxes)
-    for box in boxes {
-      expect Set.of(grid.overlaps_of(box)) == plain_overlaps(boxes, box)
+  var grid = Grid.new()
+  for boxes in generations {
+    items: List<(Bounds, Depth)> = boxes.map(box => (box.bounds(), u32(box.depth)))
+    grid.fill(items)
+    for query, ids in grid.overlaps_of(items.first_items(most_queries)) {
+      var expected = List<u32>()
+      for id, box in boxes {
+        if box.overlaps(boxes[query]) and box.depth >= boxes[query].depth { expected.push(u32(id)) }
+      }
+
+      expect ids.sorted() == expected
+      expect ids.map(id => boxes[id].depth).is_sorted()
     }
   }
 }
 
 test "boxes that share four cells are found once" {
-  var grid = Grid.new(64)
-  grid.rebuild([square(-100, -100, 200), square(-50, -50, 200)])
-  expect grid.overlaps_of(square(-70, -70, 200)) == [0, 1]
+  var grid = Grid.new()
+  grid.fill([(square(-100, -100, 200), 0), (square(-50, -50, 200), 1)])
+  expect grid.overlaps_of([(square(-70, -70, 200), 0)]) == [[0, 1]]
 }
 
 test "boxes that only touch overlap, at the edge of a cell and at the ends of the range" {
-  corner: i32 = each(-1, 0, 255, 256, i32.min_value() + 10, i32.max_value() - 11)
-  var grid = Grid.new(64)
-  grid.rebuild([square(corner - 10, corner - 10, 10)])
-  expect grid.overlaps_of(square(corner, corner, 10)) == [0]
-  expect grid.overlaps_of(square(corner + 1, corner, 10)).is_empty()
+  corner = each(-1, 0, 127, 128, 255, 256, 511, 512, 1 << 14, 1 << 15, 1 << 16, 1 << 31)
+  side = each(10, largest_side)
+  var grid = Grid.new()
+  grid.fill([(square(corner - side, corner - side, side), 0)])
+  expect grid.overlaps_of([(square(corner, corner, side), 0)]) == [[0]]
+  expect grid.overlaps_of([(square(corner + 1, corner, side), 0)]) == [[]]
+}
+
+test "a box is found in every slot, and so where a run passes the end of the table" {
+  var grid = Grid.new()
+  for row in 0..64 {
+    grid.fill([(square(0, row * row_height, largest_side), 0)])
+    queries: List<(Bounds, Depth)> =
+      [-256, 0, 256].map(up => (square(0, row * row_height + up, largest_side), u32(0)))
+    expect grid.overlaps_of(queries) == [[0], [0], [0]]
+  }
+}
+
+test "a heap of boxes makes more pairs than are handed over at once" {
+  items: List<(Bounds, Depth)> = List.filled_by(70, id => (square(id, id, 100), u32(70 - id)))
+  var grid = Grid.new()
+  grid.fill(items)
+  for query, ids in grid.overlaps_of(items) {
+    expect ids == List.filled_by(query + 1, at => u32(query - at))
+  }
 }

@@ -145,7 +145,7 @@ test "earlier suns don't affect a later one, and the totals add them all up" (se
   plant = plant_of(heliostat, scattered(edit rng, 40, 100.0), vec3(0.0, -80.0, 60.0))
   suns = List.filled_by(5, _ => random_sun(edit rng))
   whole = Field.new(plant.shape, plant.mirrors)
-  var survey = Survey.new(whole, 3), totals = List.filled_by(40, _ => Map<Int, Int>())
+  var survey = Survey.new(3), totals = List.filled_by(40, _ => Map<Int, Int>())
   for sun in suns {
     var blames = List.filled_by(40, _ => Blame.new())
     survey.add_sun(whole, whole.tiles[0], View.from(sun), edit blames)
