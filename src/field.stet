@@ -20,6 +20,9 @@ pub data Block {
   per_distance: [F64; lanes],
   indexes: [MirrorIndex; lanes],
   size: Int where 1 <= it <= lanes,
+
+  // This has a bit for each mirror that has another's center within reach of its own.
+  crowded: u16 = 0,
 }
 
 pub inline fn Block.mirror(self, lane: Int) -> Mirror {
@@ -109,7 +112,7 @@ pub fn Field.new(shape: Shape, mirrors: [Mirror]) -> Field {
     Tile { first_block, end_block: first_block + count, size, extent }
   })
 
-  Field {
+  var field = Field {
     shape,
     diagonal: shape.diagonal(),
     blocks,
@@ -118,6 +121,10 @@ pub fn Field.new(shape: Shape, mirrors: [Mirror]) -> Field {
     places,
     levels: levels_over(extents),
   }
+
+  crowded = parallel.filled_by(extents.size, block => field.crowded_in(block, extents[block]))
+  for number, edit block in field.blocks { block.crowded = crowded[number] }
+  field
 }
 
 // While the mirrors are arranged, an item has a mirror's index below the key that it's sorted by.
@@ -169,13 +176,38 @@ fn levels_over(take extents: List<Extent>) -> List<List<Node>> {
   }
 }
 
-pub inline fn Field.mirror(self, place: u32) -> Mirror {
+pub inline fn Field.mirror(self, index: MirrorIndex) -> Mirror {
+  place = @places[index]
   @blocks[place / lanes].mirror(place % lanes)
 }
 
 // No ray joins two mirrors whose centers are this far apart, as seen along it. The 1% is far more
 // than any rounding error.
 pub fn Field.reach(self) -> F64 { 1.01 * @diagonal }
+
+fn Field.crowded_in(self, number: Int, extent: Extent) -> u16 {
+  var crowded: u16 = 0
+  @search(@levels.size - 1, 0, @beam(extent, vec3(0.0, 0.0, 0.0)), other => {
+    if crowded != u16.max_value() {
+      crowded |= @blocks[number].near(@blocks[other], other == number, @reach())
+    }
+  })
+
+  crowded & u16((1 << @blocks[number].size) - 1)
+}
+
+// Returns a bit for each mirror that's within reach of a different one in the other block.
+simd fn Block.near(self, other: Block, is_same: Bool, reach: F64) -> u16 {
+  var found: u16 = 0
+  for lane in 0..other.size {
+    center = other.mirror(lane).from_tower
+    near =
+      masks.bitmask_x16(k => (@mirror(k).from_tower - center).length_squared() <= reach * reach)
+    found |= near & ~(u16(is_same) << lane)
+  }
+
+  found
+}
 
 // Replaces `found` with the tile's own blocks, and then the others that could shade it.
 pub fn Field.blocks_in_view(self, tile: Tile, sunward: Vector, edit found: List<u32>) {

@@ -55,3 +55,13 @@ test "a high sun leaves most blocks out of a tile's view" {
   field.blocks_in_view(field.tiles[7], vec3(0.0, 0.6, 0.8), edit found)
   expect found.size < field.blocks.size / 4
 }
+
+test "a mirror is crowded if another is within reach" (seed: u32, count: u8) {
+  mirrors = scattered(seed, count)
+  field = Field.new(heliostat, mirrors)
+  for index, place in field.places {
+    center = mirrors[index].from_tower
+    within_reach = mirrors.count(other => (other.from_tower - center).length() <= field.reach())
+    expect ((field.blocks[place / lanes].crowded >> (place % lanes)) & 1 == 1) == (within_reach > 1)
+  }
+}

@@ -23,6 +23,14 @@ pub fn Pairs.new() -> Pairs { Pairs {} }
 
 pub inline fn Pairs.receiver(self, pair: Int) -> u8 { u8(@keys[short_run + pair] >> depth_bits) }
 
+// The receivers and casters of 16 pairs. Any that are past the last have 0 for both.
+pub inline fn Pairs.row(self, at: Size) -> ([u8; 16], [u32]) {
+  keys = @keys[short_run + at..][..16]
+  var receivers = [u8(0); 16]
+  for k in 0..16 { receivers[k] = u8(keys[k] >> depth_bits) }
+  (receivers, @casters[at..][..16])
+}
+
 pub fn Pairs.clear(edit self) { @size = 0 }
 
 // Receivers have to be added in order, with a call of `end_run` after each.
@@ -84,4 +92,7 @@ pub simd fn Pairs.sort(edit self) {
 
     for k in 0..min(@size - first, 16) { @casters[first + k + moves[k]] = @unsorted[first + k] }
   }
+
+  @keys[short_run + @size..][..16].fill(0)
+  @casters[@size..][..16].fill(0)
 }

@@ -48,6 +48,15 @@ pub simd fn Samples.add_shadow(edit self, shadow: Shadow, caster: MirrorIndex) {
   }
 }
 
+// Puts each point back in the sun unless `keep` is true of its column and row.
+pub inline fn Samples.keep_only(edit self, per_side: PerSide, keep: fn(Int, Int) -> Bool) {
+  for row in 0..per_side {
+    for column, edit distance in @distances.chunk(row, per_side) {
+      distance = if keep(column, row) { distance } else { F64.infinity() }
+    }
+  }
+}
+
 // Adds each shaded point to the blame once, and leaves every point in the sun for the next mirror.
 pub fn Samples.move_to(edit self, edit blame: Blame) {
   claim total_points(blame.shares)

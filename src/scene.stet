@@ -11,47 +11,67 @@ import ./tracking { Vector, View }
 // With its margins, the box around an outline still fits the grid.
 const ticks_per_diagonal = 248.0
 
-const steps_per_diagonal = 64.0
-const deepest = (1 << depth_bits) - 1
+const steps_per_tick = 0.25
+pub const deepest = (1 << depth_bits) - 1
 
 // A mirror that's more than this many steps behind another can't shade it.
-pub const depth_reach = 66
+pub const depth_reach = 64
+
+// A silhouette's lengths are in units that are this much finer than a tick.
+const units_per_tick = 4096.0
+
+// Beyond this many ticks from the tile's middle, the offset between two centers could overflow. A
+// depth can go 64 times as far before it's clamped.
+const farthest = 250_000.0
+
+// What's needed to find a mirror's shadow, in one row so that it takes one load:
+// - 0 and 1 are the center, as integers that wrap around.
+// - 2 and 3 are `across`, and 4 and 5 are `up`, as the bits of F32s.
+// - 6 is all ones if the mirror is unusual, and otherwise 0. It's unusual if it's crowded, nearly
+//   flat or edge-on, or very far from the tile's middle. Only the exact test can be used on it
+//   then.
+// - 7 is its index in the input.
+pub type Silhouette = [u32; 8]
 
 pub type Scene {
   pub readonly size: Size = 0,
   pub readonly boxes: Boxes = Boxes {},
-  pub readonly places: List<u32> = [],
-  pub readonly indexes: List<MirrorIndex> = [],
+  pub readonly silhouettes: List<Silhouette> = [],
   blocks: List<u32> = [],
+
+  // Each of the blocks has a bit here for each of its mirrors that's unusual.
+  pub readonly unusual: List<u16> = [],
+}
+
+pub inline fn Scene.index_of(self, id: Int) -> MirrorIndex { @silhouettes[id][7] }
+
+// Half a mirror's width and height, in a silhouette's units.
+pub fn half_sides(field: Field) -> (F32, F32) {
+  scale = units_per_tick * ticks_per_diagonal / field.diagonal / 2.0
+  (F32(field.shape.width * scale), F32(field.shape.height * scale))
 }
 
 pub fn Scene.new() -> Scene { Scene {} }
 
 // All that's needed to project a mirror. Positions are measured from the middle of the tile.
-type Camera {
-  view: View,
-  origin: Vector,
-  ticks_per_meter: F64,
-  steps_per_meter: F64,
-  half_width: F32,
-  half_height: F32,
-}
+type Camera { view: View, origin: Vector, ticks_per_meter: F64, half_width: F32, half_height: F32 }
 
 pub fn Scene.project(edit self, field: Field, tile: Tile, view: View) {
   field.blocks_in_view(tile, view.sunward, edit @blocks)
   room = @blocks.size * lanes
-  if @places.size < room { @boxes = Boxes.with_room(room + room / 8) }
-  @places.grow_to(@boxes.depths.size, 0)
-  @indexes.grow_to(@boxes.depths.size, 0)
+  if @silhouettes.size < room {
+    @boxes = Boxes.with_room(room + room / 8)
+    @silhouettes = List.filled(room + room / 8, [0; 8])
+  }
 
-  ticks_per_meter = ticks_per_diagonal / field.diagonal
+  @unusual.clear()
+  (half_width, half_height) = half_sides(field)
   @project_blocks(field.blocks, Camera {
     view,
     origin: view.project(tile.extent.middle()),
-    ticks_per_meter,
-    steps_per_meter: steps_per_diagonal / field.diagonal,
-    half_width: F32(field.shape.width / 2.0 * ticks_per_meter),
-    half_height: F32(field.shape.height / 2.0 * ticks_per_meter),
+    ticks_per_meter: ticks_per_diagonal / field.diagonal,
+    half_width,
+    half_height,
   })
 }
 
@@ -67,14 +87,18 @@ simd fn Scene.project_blocks(edit self, blocks: [Block], camera: Camera) {
   for number in @blocks {
     block = blocks[number]
     var x = [u32(0); lanes], y = [u32(0); lanes], depth = [u32(0); lanes]
+    var parts = [[u32(0); lanes]; 8], spread = [F32(0); lanes]
     var east = [F32(0); lanes], north = [F32(0); lanes], rise = [F32(0); lanes]
     for k in 0..lanes {
       mirror = block.mirror(k)
-      center = camera.view.project(mirror.from_tower) - camera.origin
-      x[k] = round_and_wrap(center.x * camera.ticks_per_meter)
-      y[k] = round_and_wrap(center.y * camera.ticks_per_meter)
+      center =
+        (camera.view.project(mirror.from_tower) - camera.origin).scale(camera.ticks_per_meter)
+      (x[k], y[k]) = (round_and_wrap(center.x, 1.0), round_and_wrap(center.y, 1.0))
+      parts[0][k] = round_and_wrap(center.x, units_per_tick)
+      parts[1][k] = round_and_wrap(center.y, units_per_tick)
       depth[k] =
-        u32((center.z * camera.steps_per_meter + F64(deepest) / 2.0).to_int_clamped(0, deepest))
+        u32(center.z.mul_add(steps_per_tick, F64(deepest) / 2.0).to_int_clamped(0, deepest))
+      spread[k] = F32(max(max(center.x.abs(), center.y.abs()), center.z.abs() / 64.0))
 
       // The two directions can nearly cancel, so they're added before they're rounded.
       halfway = (camera.view.sunward + mirror.aim()).to_f32()
@@ -93,22 +117,30 @@ simd fn Scene.project_blocks(edit self, blocks: [Block], camera: Camera) {
       across_y = width * east[k].mul_add(up.y, -north[k] * up.x)
       up_x = lean * east[k].mul_add(right.x, north[k] * right.y)
       up_y = lean.mul_add(east[k].mul_add(up.x, north[k] * up.y), height * up.z)
+      (parts[2][k], parts[3][k]) = (across_x.bits(), across_y.bits())
+      (parts[4][k], parts[5][k]) = (up_x.bits(), up_y.bits())
 
-      is_odd = level_squared <= least_level_squared
-      half_x[k] =
-        half_side(if is_odd { F32(ticks_per_diagonal / 2.0) } else { across_x.abs() + up_x.abs() })
-      half_y[k] =
-        half_side(if is_odd { F32(ticks_per_diagonal / 2.0) } else { across_y.abs() + up_y.abs() })
+      may_turn = level_squared <= least_level_squared
+      half_x[k] = half_side(across_x.abs() + up_x.abs(), may_turn)
+      half_y[k] = half_side(across_y.abs() + up_y.abs(), may_turn)
+      is_unusual =
+        may_turn | (spread[k] > F32(farthest)) | (u32(block.crowded) & (u32(1) << k) != 0)
+      parts[6][k] = if is_unusual { u32.max_value() } else { 0 }
+      parts[7][k] = block.indexes[k]
     }
 
+    edit silhouettes = @silhouettes[at..at + lanes]
+    for k in 0..lanes {
+      for part in 0..8 { silhouettes[k][part] = parts[part][k] }
+    }
+
+    @unusual.push(masks.bitmask_x16(k => parts[6][k] != 0))
     edit boxes = @boxes
     store(edit boxes.left, at, k => x[k] -% half_x[k])
     store(edit boxes.bottom, at, k => y[k] -% half_y[k])
     store(edit boxes.right, at, k => x[k] +% half_x[k])
     store(edit boxes.top, at, k => y[k] +% half_y[k])
     store(edit boxes.depths, at, k => depth[k])
-    store(edit @places, at, k => (number <<% 4) +% u32(k))
-    store(edit @indexes, at, k => block.indexes[k])
     at += block.size
   }
 
@@ -120,8 +152,15 @@ inline fn store<T: Plain>(edit list: [T], at: Size, item: fn(Lane16) -> T) {
   for k in 0..lanes { row[k] = item(k) }
 }
 
-// Adding 1.5 times 2^52 leaves the nearest integer in a float's low bits, if it's under 2^51.
-inline fn round_and_wrap(number: F64) -> u32 { u32.wrap((number + 6_755_399_441_055_744.0).bits()) }
+// Adding 1.5 times 2^52 leaves the nearest integer in a float's low bits, if it's under 2^51. Any
+// number of ticks is, and so is any number of units for a mirror that isn't unusual.
+inline fn round_and_wrap(number: F64, scale: F64) -> u32 {
+  u32.wrap(number.mul_add(scale, 6_755_399_441_055_744.0).bits())
+}
 
-// This adds at least 0.6 ticks, of which 0.5 are for rounding the center.
-inline fn half_side(ticks: F32) -> u32 { u32((ticks + 1.6).to_int_clamped(0, 1000)) }
+// Returns half a box's side in ticks, with at least 0.6 to spare, of which 0.5 are for rounding the
+// center. If the mirror may be turned any way, the box holds it however it is.
+inline fn half_side(units: F32, may_turn: Bool) -> u32 {
+  ticks = if may_turn { F32(ticks_per_diagonal / 2.0) } else { units / F32(units_per_tick) }
+  u32((ticks + 1.6).to_int_clamped(0, grid.largest_side))
+}

@@ -25,8 +25,7 @@ test "a mirror's box holds its outline" (seed: u32, any_sun: Sun) {
 
   scale = ticks_per_diagonal / field.diagonal
   for id in 0..scene.size {
-    expect field.places[scene.indexes[id]] == scene.places[id]
-    outline = field.mirror(scene.places[id]).outline(field.shape, view)
+    outline = field.mirror(scene.index_of(id)).outline(field.shape, view)
     center = outline.center - view.project(field.tiles[0].extent.middle())
     half = outline.across.abs() + outline.up.abs()
     (low, high, box) =

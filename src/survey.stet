@@ -1,19 +1,22 @@
 // Finds the shaded points of one tile, one sun position at a time.
+import masks
 import ./blame { Blame }
+import ./cover { Lattice, PerRow }
 import ./field { Field, Tile, lanes }
 import ./grid { Grid, Queries, most_queries }
+import ./light { Light }
 import ./pairs { Pairs }
 import ./samples { PerSide, Samples }
 import ./scene { Scene, depth_reach }
 import ./shadow { Shadow }
-import ./tracking { Sun, View }
+import ./tracking { Outline, Sun, View }
 
 // Returns each mirror's blame for all of these suns, in the order of the input.
 pub fn blames_for(field: Field, per_side: PerSide, suns: [Sun]) -> List<Blame> {
   views = suns.map(sun => View.from(sun))
   var by_place = List.filled_by(field.places.size, _ => Blame.new())
   by_place.parallel_chunks(field.tile_size, (first, edit blames) => {
-    var survey = Survey.new(per_side)
+    var survey = Survey.new(field, per_side)
     for view in views {
       survey.add_sun(field, field.tiles[first / field.tile_size], view, edit blames)
     }
@@ -26,45 +29,109 @@ pub fn blames_for(field: Field, per_side: PerSide, suns: [Sun]) -> List<Blame> {
 
 // Everything here is rebuilt for each sun position, and is only kept so that its memory is reused.
 type Survey {
+  per_side: PerSide,
+  light: Light?,  // It's none if a row has too many points for the quick test.
   samples: Samples,
   scene: Scene = Scene.new(),
   grid: Grid = Grid.new(),
   queries: Queries = Queries.new(),
   pairs: Pairs = Pairs.new(),
+
+  // The ids of the receivers that need the exact test.
+  doubted: List<u32> = [],
 }
 
-fn Survey.new(per_side: PerSide) -> Survey { Survey { samples: Samples.new(per_side) } }
+fn Survey.new(field: Field, per_side: PerSide) -> Survey {
+  (half_width, half_height) = scene.half_sides(field)
+  light = PerRow.of(per_side)
+    .map(per_row => Light.new(Lattice { per_side: per_row, half_width, half_height }))
+  Survey { per_side, light, samples: Samples.new(per_side) }
+}
 
 // Adds the points that are shaded in this view to the blame of each of the tile's mirrors.
 fn Survey.add_sun(edit self, field: Field, tile: Tile, view: View, edit blames: [Blame]) {
   @scene.project(field, tile, view)
   @grid.rebuild(@scene.boxes, @scene.size)
-
   for first in 0..tile.size by most_queries {
-    @queries.size = 0
-    for id in first..min(first + most_queries, tile.size) {
-      @queries.push(@scene.boxes.at(id), @scene.boxes.depths[id].saturating_sub(depth_reach))
-    }
-
-    @grid.search(edit @queries, edit @pairs, pairs => {
-      var has_shadow = false
-      for pair in 0..pairs.size {
-        (receiver, caster) = (first + pairs.receiver(pair), pairs.casters[pair])
-        if caster != receiver
-            and Shadow.cast(
-              field.mirror(@scene.places[caster]).outline(field.shape, view),
-              field.mirror(@scene.places[receiver]).outline(field.shape, view),
-            ) is some(shadow)
-            and not shadow.misses() {
-          @samples.add_shadow(shadow, @scene.indexes[caster])
-          has_shadow = true
-        }
-
-        if has_shadow and (pair + 1 == pairs.size or first + pairs.receiver(pair + 1) != receiver) {
-          @samples.move_to(edit blames[receiver])
-          has_shadow = false
-        }
-      }
-    })
+    end = min(first + most_queries, tile.size)
+    @test_quickly(first, edit blames[first..end])
+    @test_exactly(field, view, first, edit blames[first..end])
   }
+}
+
+// Blames the points that single precision can decide, and lists the receivers that have others.
+fn Survey.test_quickly(edit self, first: Size, edit blames: [Blame]) {
+  @doubted.clear()
+  edit light = @light else {
+    for receiver in 0..blames.size { @doubted.push(u32(receiver)) }
+    return
+  }
+
+  light.reset()
+  @queries.size = blames.size
+  for receiver in 0..blames.size {
+    @queries.set(
+      receiver,
+      @scene.boxes.at(first + receiver),
+      min(@scene.boxes.depths[first + receiver] + 1, scene.deepest),
+    )
+  }
+
+  for block in 0..blames.size.ceil_div(lanes) {
+    var unusual = u64(@scene.unusual[first / lanes + block])
+    while unusual != 0 {
+      receiver = block * lanes + masks.first_set_bit(unusual)
+      unusual = masks.clear_first_set_bit(unusual)
+      if receiver < blames.size {
+        light.doubt(u8(receiver))
+        @queries.set(receiver, @scene.boxes.at(first + receiver), scene.deepest)
+      }
+    }
+  }
+
+  @grid.search(edit @queries, edit @pairs, pairs => {
+    light.add_shadows(@scene.silhouettes, first, pairs, found => {
+      blames[found.receiver].add(found.caster, found.points)
+    })
+  })
+
+  light.each_doubted(receiver => @doubted.push(receiver))
+}
+
+// Blames the doubtful points, with the same arithmetic as testing every pair.
+fn Survey.test_exactly(edit self, field: Field, view: View, first: Size, edit blames: [Blame]) {
+  if @doubted.is_empty() { return }
+
+  @queries.size = 0
+  for receiver in @doubted {
+    id = first + receiver
+    @queries.push(@scene.boxes.at(id), @scene.boxes.depths[id].saturating_sub(depth_reach))
+  }
+
+  @grid.search(edit @queries, edit @pairs, pairs => {
+    var pair = 0
+    while pair < pairs.size {
+      query = pairs.receiver(pair)
+      receiver = @doubted[query]
+      own = @scene.index_of(first + receiver)
+      outline = field.mirror(own).outline(field.shape, view)
+      var has_shadow = false
+      while pair < pairs.size and pairs.receiver(pair) == query {
+        caster = @scene.index_of(pairs.casters[pair])
+        pair += 1
+        if caster == own { continue }
+        shadow = Shadow.cast(field.mirror(caster).outline(field.shape, view), outline) else continue
+        if shadow.misses() { continue }
+        @samples.add_shadow(shadow, caster)
+        has_shadow = true
+      }
+
+      if not has_shadow { continue }
+      if @light is some(light) {
+        @samples.keep_only(@per_side, (column, row) => light.is_doubtful(u8(receiver), column, row))
+      }
+
+      @samples.move_to(edit blames[receiver])
+    }
+  })
 }

@@ -145,7 +145,7 @@ test "earlier suns don't affect a later one, and the totals add them all up" (se
   plant = plant_of(heliostat, scattered(edit rng, 40, 100.0), vec3(0.0, -80.0, 60.0))
   suns = List.filled_by(5, _ => random_sun(edit rng))
   whole = Field.new(plant.shape, plant.mirrors)
-  var survey = Survey.new(3), totals = List.filled_by(40, _ => Map<Int, Int>())
+  var survey = Survey.new(whole, 3), totals = List.filled_by(40, _ => Map<Int, Int>())
   for sun in suns {
     var blames = List.filled_by(40, _ => Blame.new())
     survey.add_sun(whole, whole.tiles[0], View.from(sun), edit blames)
@@ -164,4 +164,71 @@ test "an empty field, and a mirror by itself, have no shade" {
   tower = vec3(0.0, 0.0, 100.0)
   expect counts_for(plant_of(heliostat, [], tower), 8, suns).is_empty()
   expect counts_for(plant_of(heliostat, [vec3(0.0, 50.0, 0.0)], tower), 8, suns) == [Map()]
+}
+
+// Mirrors in rows, which is how a real plant has them. With no jitter, many points are on edges.
+fn in_rows(
+  edit rng: random.Rng,
+  columns: Int,
+  rows: Int,
+  spacing: F64,
+  jitter: F64,
+) -> List<Vector> {
+  var centers = List<Vector>()
+  for at in 0..columns * rows {
+    spot = vec3(F64(at % columns), F64(at / columns), 0.0).scale(spacing)
+    centers.push(spot + vec3(rng.float(), rng.float(), rng.float()).scale(jitter))
+  }
+
+  centers
+}
+
+test "the counts are those from testing every pair, for mirrors that have room to turn" (
+  seed: u32,
+  per_side: FewPerSide,
+) {
+  var rng = random.new(seed)
+  shape = Shape { width: 1.0 + rng.float() * 12.0, height: 1.0 + rng.float() * 12.0 }
+  tower = vec3(rng.float() * 100.0, rng.float() * 100.0, rng.float() * 100.0 - 10.0)
+  centers = in_rows(edit rng, 6, 6, shape.diagonal() * (1.0 + rng.float() / 2.0), rng.float() * 4.0)
+  plant = plant_of(shape, centers, tower)
+  sun = random_sun(edit rng)
+  expect counts_for(plant, per_side, [sun]) == plain_counts(plant, per_side, sun)
+}
+
+test "the counts are those from testing every pair, for each size of a set of points" {
+  per_side = each(7, 8, 9, 16, 17, 31, 32)
+  var rng = random.new(per_side)
+  plant = plant_of(heliostat, in_rows(edit rng, 2, 5, 18.0, 3.0), vec3(30.0, -200.0, 90.0))
+  sun = Sun { azimuth: 172.0, elevation: 5.0 }
+  counts = counts_for(plant, per_side, [sun])
+  expect counts == plain_counts(plant, per_side, sun)
+  expect counts.count(shares => shares.size > 0) >= 8
+}
+
+// The tower is overhead, level with the mirrors, or so far off that they're all but parallel.
+test "the counts are those from testing every pair, for exact rows" {
+  var rng = random.new(1)
+  centers = in_rows(edit rng, 4, 4, 5.0, 0.0)
+  tower = each(vec3(5.0, 5.0, 9.0), vec3(5.0, -30.0, 0.0), vec3(0.0, 1e8, 0.0), vec3(0.0, 0.0, 1e8))
+  plant = plant_of(Shape { width: 4.0, height: 2.0 }, centers, tower)
+  sun = Sun {
+    azimuth: each(0.0, 45.0, 90.0, 180.0, 0.25.atan().to_degrees()),
+    elevation: each(0.0, 0.05.atan().to_degrees(), 0.15.asin().to_degrees(), 90.0),
+  }
+
+  expect counts_for(plant, 4, [sun]) == plain_counts(plant, 4, sun)
+}
+
+// The distances are where the grid's ticks, the silhouettes' units and the depths wrap or end.
+test "the counts are those from testing every pair, for groups that are far apart" (seed: u32) {
+  var rng = random.new(seed)
+  sun = random_sun(edit rng)
+  view = View.from(sun)
+  distance = (1 << rng.below(16)) * 16_384
+  way = [view.right, view.up, view.sunward][rng.below(3)]
+  offset = way.scale(F64(distance) * heliostat.diagonal() / 248.0)
+  group = in_rows(edit rng, 3, 3, 19.0, 3.0)
+  plant = plant_of(heliostat, group + group.map(center => center + offset), vec3(0.0, -80.0, 60.0))
+  expect counts_for(plant, 3, [sun]) == plain_counts(plant, 3, sun)
 }

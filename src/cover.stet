@@ -1,0 +1,153 @@
+// Finds which sample points a shadow covers, as a bit for each, for 16 pairs of mirrors at a time.
+//
+// It works in single precision, with a bound on its errors. It draws each shadow twice, a little
+// too large and a little too small, and is only sure of the answer if both cover the same points.
+import masks
+import ./field { lanes }
+import ./scene { Silhouette }
+
+// A set of points has a bit for each, row by row. It takes 1, 4 or 16 words, for rows of 8, 16 or
+// 32 bits. A row has fewer than 32 points, so that its end is a valid shift.
+pub const most_per_side = 31
+pub type PerRow = Int where 1 <= it <= most_per_side
+
+pub inline fn row_bits(words: Int) -> Int {
+  if words == 1 { 8 } else if words == 4 { 16 } else { 32 }
+}
+
+pub fn words_for(per_side: PerRow) -> Int {
+  if per_side <= 8 { 1 } else if per_side <= 16 { 4 } else { 16 }
+}
+
+// The sample points of a mirror. Its half width and half height are in the silhouettes' units.
+pub data Lattice { per_side: PerRow, half_width: F32, half_height: F32 }
+
+// Each pair's set holds every point that's shaded. If its bit in `unsure` is set, it may hold
+// others too. It may also have bits beyond the last row.
+pub data Covers<words> { points: [[u64; lanes]; words], unsure: u16, casters: [u32; lanes] }
+
+// Whether a point is between two opposite edges of a caster depends on a cross product, of its
+// offset from the center and one of the caster's half sides. This bounds the error in that, as a
+// share of that half side's length times half the diagonal. In units of 2^-24, up to 93 come from
+// the offset, 168 from the half side, 62 from the area that it's compared with, and 90 from the
+// arithmetic here. It's 512 in all.
+const error_bound: F32 = 1.0 / 32_768.0
+
+// The points between two opposite edges. In row `j`, they're within `outer` of the column
+// `middle + j * slope`, and certainly include those within `inner`. Columns are counted from 1.
+data Band { middle: F32, slope: F32, outer: F32, inner: F32 }
+
+// The cross product is `at_center + s * per_s + t * per_t`, and has to be within `area` of 0.
+inline fn band(at_center: F32, per_s: F32, per_t: F32, area: F32, error: F32, side: F32) -> Band {
+  // An edge that runs exactly along a row is turned by far less than the error.
+  least = error / 64.0
+  per_column = 1.0 / (if per_s.abs() < least { least } else { per_s })
+  slope = -per_t * per_column
+  columns = per_column * (side / 2.0)
+  Band {
+    middle: slope.mul_add((1.0 - side) / 2.0, at_center.mul_add(-columns, (side + 1.0) / 2.0)),
+    slope,
+    outer: (area + error) * columns.abs(),
+    inner: (area - error) * columns.abs(),
+  }
+}
+
+inline fn cross(a: (F32, F32), b: (F32, F32)) -> F32 { a.0.mul_add(b.1, -a.1 * b.0) }
+
+pub inline fn covers<words>(
+  silhouettes: [Silhouette],
+  receivers: fn(Int) -> Int,
+  casters: fn(Int) -> Int,
+  lattice: Lattice,
+) -> Covers<words> {
+  var rows = [[u32(0); 16]; lanes]
+  for pair in 0..lanes {
+    (receiver, caster) = (silhouettes[receivers(pair)], silhouettes[casters(pair)])
+    for k in 0..16 {
+      rows[pair][k] = if k < 8 { receiver[k & 7] } else { caster[k & 7] }
+    }
+  }
+
+  var parts = [[u32(0); lanes]; 16]
+  for part in 0..16 {
+    for k in 0..lanes { parts[part][k] = rows[k][part] }
+  }
+
+  side = F32(lattice.per_side)
+  half_diagonal =
+    lattice.half_width.mul_add(lattice.half_width, lattice.half_height * lattice.half_height).sqrt()
+  var middles = [[F32(0); lanes]; 2], slopes = [[F32(0); lanes]; 2]
+  var outers = [[F32(0); lanes]; 2], inners = [[F32(0); lanes]; 2]
+  for k in 0..lanes {
+    offset = (F32(i32.wrap(parts[0][k] -% parts[8][k])), F32(i32.wrap(parts[1][k] -% parts[9][k])))
+    per_s = (F32.from_bits(parts[2][k]), F32.from_bits(parts[3][k]))
+    per_t = (F32.from_bits(parts[4][k]), F32.from_bits(parts[5][k]))
+    across = (F32.from_bits(parts[10][k]), F32.from_bits(parts[11][k]))
+    up = (F32.from_bits(parts[12][k]), F32.from_bits(parts[13][k]))
+    area = cross(across, up)
+
+    // The grid can pair mirrors that are far apart, and then the errors are larger.
+    error = error_bound * max(half_diagonal, (offset.0.abs() + offset.1.abs()) / 4.0)
+    first = band(
+      cross(offset, up),
+      cross(per_s, up),
+      cross(per_t, up),
+      area,
+      error * lattice.half_height,
+      side,
+    )
+    second = band(
+      cross(offset, across),
+      cross(per_s, across),
+      cross(per_t, across),
+      area,
+      error * lattice.half_width,
+      side,
+    )
+    (middles[0][k], slopes[0][k], outers[0][k], inners[0][k]) =
+      (first.middle, first.slope, first.outer, first.inner)
+    (middles[1][k], slopes[1][k], outers[1][k], inners[1][k]) =
+      (second.middle, second.slope, second.outer, second.inner)
+  }
+
+  var points = [[u64(0); lanes]; words], doubts = [u32(0); lanes]
+  bits = row_bits(words)
+  for word in 0..words {
+    var halves = [[u32(0); lanes]; 2]
+    for half in 0..2 {
+      for step in 0..32 / bits {
+        row = F32((2 * word + half) * (32 / bits) + step)
+        ones = u32.max_value() <<% (step * bits)
+        for k in 0..lanes {
+          (a, b) =
+            (slopes[0][k].mul_add(row, middles[0][k]), slopes[1][k].mul_add(row, middles[1][k]))
+          start = column(max(a - outers[0][k], b - outers[1][k]), side)
+          end = column(min(a + outers[0][k], b + outers[1][k]), side)
+          sure_start = column(max(a - inners[0][k], b - inners[1][k]), side)
+          sure_end = column(min(a + inners[0][k], b + inners[1][k]), side)
+          doubts[k] |= (start ^ sure_start) | (end ^ sure_end)
+          halves[half][k] |= (ones <<% Int(start)) & ~(ones <<% Int(end))
+        }
+      }
+    }
+
+    for k in 0..lanes {
+      // Any point at all may be shaded by an unusual mirror.
+      unusual = parts[14][k]
+      points[word][k] = u64(halves[0][k] | unusual) | (u64(halves[1][k] | unusual) << 32)
+    }
+  }
+
+  Covers {
+    points,
+    unsure: masks.bitmask_x16(k => doubts[k] | parts[14][k] != 0),
+    casters: parts[15],
+  }
+}
+
+type Column = u32 where it <= most_per_side
+
+// How many columns come before this position in a row.
+inline fn column(position: F32, side: F32) -> Column {
+  u32(min(position, side).to_int_clamped(0, most_per_side))
+}
