@@ -23,7 +23,7 @@ pub fn words_for(per_side: PerRow) -> Int {
 pub data Lattice { per_side: PerRow, half_width: F32, half_height: F32 }
 
 // Each pair's set holds every point that's shaded. If its bit in `unsure` is set, it may hold
-// others too. It may also have bits beyond the last row.
+// others too. It may also have bits beyond the last column or row.
 pub data Covers<words> { points: [[u64; lanes]; words], unsure: u16, casters: [u32; lanes] }
 
 // Whether a point is between two opposite edges of a caster depends on a cross product, of its
@@ -121,10 +121,10 @@ pub inline fn covers<words>(
         for k in 0..lanes {
           (a, b) =
             (slopes[0][k].mul_add(row, middles[0][k]), slopes[1][k].mul_add(row, middles[1][k]))
-          start = column(max(a - outers[0][k], b - outers[1][k]), side)
-          end = column(min(a + outers[0][k], b + outers[1][k]), side)
-          sure_start = column(max(a - inners[0][k], b - inners[1][k]), side)
-          sure_end = column(min(a + inners[0][k], b + inners[1][k]), side)
+          start = column(max(a - outers[0][k], b - outers[1][k]), bits)
+          end = column(min(a + outers[0][k], b + outers[1][k]), bits)
+          sure_start = column(max(a - inners[0][k], b - inners[1][k]), bits)
+          sure_end = column(min(a + inners[0][k], b + inners[1][k]), bits)
           doubts[k] |= (start ^ sure_start) | (end ^ sure_end)
           halves[half][k] |= (ones <<% Int(start)) & ~(ones <<% Int(end))
         }
@@ -148,6 +148,6 @@ pub inline fn covers<words>(
 type Column = u32 where it <= most_per_side
 
 // How many columns come before this position in a row.
-inline fn column(position: F32, side: F32) -> Column {
-  u32(min(position, side).to_int_clamped(0, most_per_side))
+inline fn column(position: F32, bits: Int) -> Column {
+  u32(position.to_int_clamped(0, min(bits, most_per_side)))
 }

@@ -8,7 +8,7 @@
 // Lengths are in ticks, and wrap around. The table doesn't store cells, and keeps only 15 bits of
 // an edge, so now and then it finds a box that's a multiple of 32,768 ticks away as well.
 import masks
-import ./pairs { Depth, Pairs }
+import ./pairs { Depth, Hits, Pairs }
 import ./slots { Slots }
 
 pub const largest_side = 256
@@ -163,24 +163,50 @@ fn Grid.place_entries(edit self, depths: [Depth]) {
 
 pub const most_queries = pairs.most_receivers
 
-// Each query is a box that's no larger than `largest_side`, and the least depth to look at.
+type Column = [u32; most_queries]
+
+// Each query is a receiver, a box that's no larger than `largest_side`, and the least depth to look
+// at. They're in order of receiver.
 pub type Queries {
-  pub size: Int where 0 <= it <= most_queries = 0,
-  left: [u32; most_queries] = [0; most_queries],
-  bottom: [u32; most_queries] = [0; most_queries],
-  right: [u32; most_queries] = [0; most_queries],
-  top: [u32; most_queries] = [0; most_queries],
-  nearest: [Depth; most_queries] = [0; most_queries],
+  pub readonly size: Int where 0 <= it <= most_queries = 0,
+  receivers: Column = [0; most_queries],
+  left: Column = [0; most_queries],
+  bottom: Column = [0; most_queries],
+  right: Column = [0; most_queries],
+  top: Column = [0; most_queries],
+  nearest: Column = [0; most_queries],
 
   // `aim` works these out. The two runs are from slots [0] to [1], and from [2] to [3].
-  lows: [u32; most_queries] = [0; most_queries],
-  highs: [u32; most_queries] = [0; most_queries],
-  slots: [[u32; most_queries]; 4] = [[0; most_queries]; 4],
+  lows: Column = [0; most_queries],
+  highs: Column = [0; most_queries],
+  slots: [Column; 4] = [[0; most_queries]; 4],
+
+  // The queries that overlap boxes beyond the layer that was searched.
+  unfinished: List<u8> = [],
 }
 
 pub fn Queries.new() -> Queries { Queries {} }
 
-pub inline fn Queries.set(edit self, query: Int, bounds: Bounds, nearest: Depth) {
+// Makes a query for each receiver up to `count`, of a box and a least depth.
+pub inline fn Queries.fill(edit self, count: Size, query: fn(Int) -> (Bounds, u32)) {
+  require count <= most_queries
+
+  @size = count
+  for receiver in 0..count {
+    (bounds, nearest) = query(receiver)
+    @set(receiver, u32(receiver), bounds, nearest)
+  }
+}
+
+pub fn Queries.clear(edit self) { @size = 0 }
+
+pub inline fn Queries.push(edit self, receiver: u8, bounds: Bounds, nearest: u32) {
+  @set(@size, receiver, bounds, nearest)
+  @size += 1
+}
+
+inline fn Queries.set(edit self, query: Int, receiver: u32, bounds: Bounds, nearest: u32) {
+  @receivers[query] = receiver
   @left[query] = bounds.left
   @bottom[query] = bounds.bottom
   @right[query] = bounds.right
@@ -188,9 +214,15 @@ pub inline fn Queries.set(edit self, query: Int, bounds: Bounds, nearest: Depth)
   @nearest[query] = nearest
 }
 
-pub inline fn Queries.push(edit self, bounds: Bounds, nearest: Depth) {
-  @set(@size, bounds, nearest)
-  @size += 1
+// Moves on to what's beyond the layer that was just searched. `narrow` gives the box that's still
+// of interest for a receiver, or none if there's no need to go on.
+pub inline fn Queries.go_deeper(edit self, thickness: u32, narrow: fn(u8) -> Bounds?) {
+  @size = 0
+  for at in 0..@unfinished.size {
+    query = @unfinished[at]
+    receiver = u8(@receivers[query])
+    if narrow(receiver) is some(bounds) { @push(receiver, bounds, @nearest[query] + thickness) }
+  }
 }
 
 // Works out which slots each query has to look in.
@@ -214,53 +246,99 @@ simd fn Queries.aim(edit self, grid: Grid) {
     @slots[2][query] = second
     @slots[3][query] = if first == second { second } else { second +% rows }
   }
+
+  @unfinished.clear()
 }
 
-// A search hands over its pairs when it has this many, so that they stay in the cache.
-const enough_pairs = 2048
+// A layer of this thickness has every depth.
+pub const every_depth: u32 = 1 << pairs.depth_bits
 
-// Pairs each query with every box that overlaps it, from its least depth on. It passes them to
-// `handle` some whole queries at a time, in order of query and then of depth.
-pub inline fn Grid.search(self, edit queries: Queries, edit found: Pairs, handle: fn(Pairs)) {
+// Pairs each query's receiver with every box that overlaps it, from its least depth on. It passes
+// them to `handle` some whole queries at a time, in order of receiver and then of depth.
+//
+// Where there are many boxes, it stops at the end of a layer of this thickness. `go_deeper` then
+// makes the queries for the rest.
+pub inline fn Grid.search(
+  self,
+  edit queries: Queries,
+  thickness: u32,
+  edit found: Pairs,
+  handle: fn(Pairs),
+) {
   queries.aim(self)
   var next = 0
   while next < queries.size {
-    found.clear()
-    next = @search_from(next, queries, edit found)
-    found.sort()
+    (end, count) = @find_hits(next, edit queries, thickness, edit found.hits)
+    found.list(count, @entries.depths, @entries.ids)
     handle(found)
+    next = end
   }
 }
 
-// Returns the first query that's left for the next call.
-simd fn Grid.search_from(self, from: Size, queries: Queries, edit found: Pairs) -> Int {
+// A search hands over its pairs when it has this many hits, so that they stay in the cache.
+const enough_hits = 1024
+
+// If a query's runs have no more entries than this, it isn't worth searching them by layers.
+const few_entries = 48
+
+// Returns the first query that's left for the next call, and the number of hits.
+simd fn Grid.find_hits(
+  self,
+  from: Size,
+  edit queries: Queries,
+  thickness: u32,
+  edit all_hits: List<Hits>,
+) -> (Int, Size) {
+  all_hits.grow_to(enough_hits + 2 * most_queries + @entries.ids.size / 8 + 4, 0)
+  edit hits = all_hits[..]
+  starts = @starts[..]
+  var count: Size = 0
   for query in from..queries.size {
     (low, high, nearest) = (queries.lows[query], queries.highs[query], queries.nearest[query])
-    first_pair = found.size
-    for run in 0..2 {
-      var at = Int(@starts[queries.slots[2 * run][query]])
-      end = Int(@starts[queries.slots[2 * run + 1][query]])
-      while at < end {
-        (lows, highs) = (@entries.lows[at..at + 16], @entries.highs[at..at + 16])
-        (depths, ids) = (@entries.depths[at..at + 16], @entries.ids[at..at + 16])
-        var hits = u64(
-          masks.bitmask_x16(
-            k => corners_overlap(low, high, lows[k], highs[k]) & (depths[k] >= nearest)
-          )
-        ) & ((u64(1) << min(end - at, 16)) - 1)
-        while hits != 0 {
-          lane = masks.first_set_bit(hits)
-          hits = masks.clear_first_set_bit(hits)
-          found.push(u8(query), depths[lane], ids[lane])
-        }
+    receiver = u8.wrap(queries.receivers[query])
+    runs = [
+      (starts[queries.slots[0][query]], starts[queries.slots[1][query]]),
+      (starts[queries.slots[2][query]], starts[queries.slots[3][query]]),
+    ]
+    sizes = [runs[0].1 -% runs[0].0, runs[1].1 -% runs[1].0]
+    if sizes[0] | sizes[1] < 16 {
+      for run in 0..2 {
+        at = runs[run].0
+        found = @entries.test(at, low, high, nearest) & first_lanes(sizes[run] & 15)
+        hits[count] = pairs.hits(receiver, at, found)
+        count += Int(found != 0)
+      }
 
-        at += 16
+      continue
+    }
+
+    end_of_layer =
+      nearest +% (if Int(sizes[0]) + sizes[1] <= few_entries { every_depth } else { thickness })
+    var beyond: u32 = 0
+    for run in 0..2 {
+      for at in runs[run].0..runs[run].1 by 16 {
+        ahead =
+          @entries.test(u32(at), low, high, nearest) & first_lanes(u32(min(runs[run].1 - at, 16)))
+        depths = @entries.depths[at..at + 16]
+        found = ahead & masks.bitmask_x16(k => depths[k] < end_of_layer)
+        hits[count] = pairs.hits(receiver, u32(at), found)
+        count += Int(found != 0)
+        beyond |= ahead ^ found
       }
     }
 
-    found.end_run(first_pair)
-    if found.size >= enough_pairs { return query + 1 }
+    if beyond != 0 { queries.unfinished.push(u8(query)) }
+    if count >= enough_hits { return (query + 1, count) }
   }
 
-  queries.size
+  (queries.size, count)
+}
+
+inline fn first_lanes(count: u32) -> u32 { (u32(1) << count) - 1 }
+
+// Returns a bit for each of 16 entries that overlaps the box and is at least this deep.
+inline fn Entries.test(self, at: u32, low: u32, high: u32, nearest: u32) -> u32 {
+  (start, end) = (Int(at), Int(at) + 16)
+  (lows, highs, depths) = (@lows[start..end], @highs[start..end], @depths[start..end])
+  masks.bitmask_x16(k => corners_overlap(low, high, lows[k], highs[k]) & (depths[k] >= nearest))
 }

@@ -28,10 +28,16 @@ fn Grid.fill(edit self, items: [(Bounds, Depth)]) {
 // Returns the ids that were found for each query.
 fn Grid.overlaps_of(self, wanted: [(Bounds, Depth)]) -> List<List<u32>> {
   var queries = Queries.new(), pairs = Pairs.new(), ids = wanted.map(_ => List<u32>())
-  for (bounds, nearest) in wanted { queries.push(bounds, nearest) }
-  @search(edit queries, edit pairs, found => {
-    for pair in 0..found.size { ids[found.receiver(pair)].push(found.casters[pair]) }
-  })
+  queries.fill(wanted.size, at => (wanted[at].0, wanted[at].1))
+  var thickness: u32 = 7
+  while queries.size > 0 {
+    @search(edit queries, thickness, edit pairs, found => {
+      for pair in 0..found.size { ids[found.receiver(pair)].push(found.casters[pair]) }
+    })
+
+    queries.go_deeper(thickness, receiver => wanted[receiver].0)
+    thickness *= 8
+  }
 
   ids
 }
@@ -78,8 +84,9 @@ test "a box is found in every slot, and so where a run passes the end of the tab
   }
 }
 
-test "a heap of boxes makes more pairs than are handed over at once" {
-  items: List<(Bounds, Depth)> = List.filled_by(70, id => (square(id, id, 100), u32(70 - id)))
+test "a heap of boxes is searched by layers, and makes more pairs than are handed over at once" {
+  items: List<(Bounds, Depth)> =
+    List.filled_by(250, id => (square(id / 4, id / 4, 100), u32(250 - id)))
   var grid = Grid.new()
   grid.fill(items)
   for query, ids in grid.overlaps_of(items) {

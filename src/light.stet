@@ -9,8 +9,8 @@ import masks
 import ./blame { MirrorIndex }
 import ./cover { Lattice, covers, row_bits, words_for }
 import ./field { lanes }
-import ./pairs { Pairs, most_receivers }
-import ./scene { Silhouette }
+import ./pairs { Pairs, most_receivers, receiver_of }
+import ./scene { Patch, Silhouette }
 
 // Some points of one of the batch's mirrors, and the caster that's to blame for them.
 pub data Claim { caster: MirrorIndex, points: u16, receiver: u8 }
@@ -76,6 +76,36 @@ pub inline fn Light.is_doubtful(self, receiver: u8, column: Int, row: Int) -> Bo
   (@doubtful[receiver * @words + bit / 64] >> (bit % 64)) & 1 == 1
 }
 
+// The smallest patch that holds the receiver's lit points, or none if it has none.
+pub fn Light.lit_patch(self, receiver: u8) -> Patch? {
+  bits = row_bits(@words)
+  var columns: u64 = 0, first_bit = 64 * @words, end_bit = 0
+  for word, points in @lit.chunk(receiver, @words) {
+    columns |= points
+    if points != 0 {
+      first_bit = min(first_bit, 64 * word + points.trailing_zeros())
+      end_bit = 64 * word + points.bit_width()
+    }
+  }
+
+  if columns == 0 { return none }
+  columns |= columns >> 32
+  if bits <= 16 { columns |= columns >> 16 }
+  if bits <= 8 { columns |= columns >> 8 }
+  columns &= (u64(1) << bits) - 1
+
+  shift = bits.bit_width() - 1
+  per_step = 1.0 / F32(@lattice.per_side)
+  (left, right) = (columns.trailing_zeros(), columns.bit_width() - 1)
+  (bottom, top) = (first_bit >> shift, (end_bit - 1) >> shift)
+  Patch {
+    s: F32(left + right + 1) * per_step - 1.0,
+    t: F32(bottom + top + 1) * per_step - 1.0,
+    half_s: F32(right - left) * per_step,
+    half_t: F32(top - bottom) * per_step,
+  }
+}
+
 // Adds each pair's shadow, and passes on the points that it's sure to be the nearest for. The
 // batch's receivers have the ids from `first` on.
 pub inline fn Light.add_shadows(
@@ -106,12 +136,12 @@ simd fn Light.claim_points<words>(
   lattice = @lattice
   var count: Size = 0
   for at in 0..pairs.size by lanes {
-    (receivers, casters) = pairs.row(at)
-    found = covers<words>(silhouettes, k => first + receivers[k], k => casters[k], lattice)
+    (keys, casters) = pairs.row(at)
+    found = covers<words>(silhouettes, k => first + receiver_of(keys[k]), k => casters[k], lattice)
     edit claims = @claims[count..count + lanes]
     var made: Size = 0
     for k in 0..min(pairs.size - at, lanes) {
-      receiver = receivers[k]
+      receiver = receiver_of(keys[k])
       if (found.unsure >> k) & 1 == 1 {
         hint.cold_path()
         for word in 0..words {

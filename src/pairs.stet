@@ -1,5 +1,6 @@
 // The casters that were found for a batch of receivers, which are then put in order of depth.
 import masks
+import sorted/numbers
 
 // How far toward the sun a mirror's center is, in steps.
 pub const depth_bits = 24
@@ -7,87 +8,93 @@ pub type Depth = u32 where it < 1 << depth_bits
 
 pub const most_receivers = 256
 
-// A receiver's pairs are a run. `sort` only orders runs of up to this many.
+// Which of 16 entries were found for a receiver. From the top, it has the first entry's position,
+// the receiver, 8 spare bits, and a bit for each entry.
+pub type Hits = u64
+
+pub inline fn hits(receiver: u8, first: u32, found: u32) -> Hits {
+  (u64(first) << 32) | (u64(receiver) << depth_bits) | u64(found)
+}
+
+// A receiver's pairs are a run. Those of up to this many are sorted with vector instructions.
 const short_run = 32
 
 // A key is the receiver's number in its batch, above the caster's depth. There are `short_run`
-// spare keys before the first, and both lists have room for `sort` to read past the last.
+// spare keys before the first, and the lists have room to read past the last.
 pub type Pairs {
+  pub hits: List<Hits> = [],
   pub readonly size: Size = 0,
-  keys: List<u32> = List.filled(short_run, 0),
+  keys: List<u32> = [],
   unsorted: List<u32> = [],
   pub readonly casters: List<u32> = [],
 }
 
 pub fn Pairs.new() -> Pairs { Pairs {} }
 
-pub inline fn Pairs.receiver(self, pair: Int) -> u8 { u8(@keys[short_run + pair] >> depth_bits) }
+pub inline fn Pairs.receiver(self, pair: Int) -> u8 { receiver_of(@keys[short_run + pair]) }
 
-// The receivers and casters of 16 pairs. Any that are past the last have 0 for both.
-pub inline fn Pairs.row(self, at: Size) -> ([u8; 16], [u32]) {
-  keys = @keys[short_run + at..][..16]
-  var receivers = [u8(0); 16]
-  for k in 0..16 { receivers[k] = u8(keys[k] >> depth_bits) }
-  (receivers, @casters[at..][..16])
+// The keys and casters of 16 pairs. Any that are past the last have 0 for both.
+pub inline fn Pairs.row(self, at: Size) -> ([u32], [u32]) {
+  (@keys[short_run + at..][..16], @casters[at..][..16])
 }
 
-pub fn Pairs.clear(edit self) { @size = 0 }
+pub inline fn receiver_of(key: u32) -> u8 { u8(key >> depth_bits) }
 
-// Receivers have to be added in order, with a call of `end_run` after each.
-pub inline fn Pairs.push(edit self, receiver: u8, depth: Depth, caster: u32) {
-  if @size >= @unsorted.size { @grow() }
-  @keys[short_run + @size] = (u32(receiver) << depth_bits) | depth
-  @unsorted[@size] = caster
-  @size += 1
-}
+// Replaces the pairs with those of the first `count` hits, which are in order of receiver. None of
+// them is empty, and there's a spare one after them.
+pub simd fn Pairs.list(edit self, count: Size, depths: [Depth], ids: [u32]) {
+  require depths.size == ids.size
 
-fn Pairs.grow(edit self) {
-  room = max(2 * @unsorted.size, 256)
-  @unsorted.grow_to(room, 0)
-  @casters.grow_to(room + 16, 0)
-  @keys.grow_to(room + 16 + 2 * short_run, 0)
-}
+  hits = @hits[..count + 1]
+  var size: Size = 0
+  for one in hits[..count] { size += (one & 0xffff).count_ones() }
+  @size = size
+  if size == 0 { return }
 
-// Ends the run that began with this pair.
-pub inline fn Pairs.end_run(edit self, first: Size) {
-  if @size - first > short_run { @sort_long_run(first) }
-}
+  @unsorted.grow_to(size, 0)
+  @casters.grow_to(size + 16, 0)
+  @keys.grow_to(size + 16 + 2 * short_run, 0)
+  edit keys = @keys[short_run..][..size]
+  edit unsorted = @unsorted[..size]
 
-fn Pairs.sort_long_run(edit self, first: Size) {
-  var run = List.filled_by(
-    @size - first,
-    at => (u64(@keys[short_run + first + at]) << 32) | u64(@unsorted[first + at]),
-  )
-  run.sort()
-  for at, pair in run {
-    @keys[short_run + first + at] = u32(pair >> 32)
-    @unsorted[first + at] = u32.wrap(pair)
+  // This has no branch on how many entries each one has, which couldn't be predicted.
+  var next = 1, current = hits[0]
+  for pair in 0..size {
+    entry = Int(current >> 32) + current.trailing_zeros()
+    keys[pair] = (u32.wrap(current) & 0xff00_0000) | depths[entry]
+    unsorted[pair] = ids[entry]
+    rest = current & (current -% 1)
+    is_done = rest & 0xffff == 0
+    current = rest ^ ((rest ^ hits[next]) & (0 -% u64(is_done)))
+    next += Int(is_done)
   }
+
+  @sort()
 }
 
 // Fills `casters`, with each receiver's in order of depth. A pair moves one place for each pair of
 // its run that's on the wrong side of it, and those are counted for 16 pairs at a time.
-pub simd fn Pairs.sort(edit self) {
-  if @size == 0 { return }
-
+inline fn Pairs.sort(edit self) {
   @keys[short_run + @size..][..16 + short_run].fill(u32.max_value())
+  var sorted_until: Size = 0
   for first in 0..@size by 16 {
+    present = (u32(1) << min(@size - first, 16)) - 1
+    if present & same_run(@keys[first + short_run..], short_run) != 0 {
+      sorted_until = @sort_long_runs(max(first, sorted_until), first + 16)
+    }
+
     around = @keys[first..first + 16 + 2 * short_run]
+    keys = around[short_run..][..16]
     var moves = [i32(0); 16]
     for gap in 1..short_run {
-      var in_run: u16 = 0
-      (keys, before, after) = (
-        around[short_run..][..16],
-        around[short_run - gap..][..16],
-        around[short_run + gap..][..16],
-      )
+      (before, after) = (around[short_run - gap..][..16], around[short_run + gap..][..16])
       for k in 0..16 {
         moves[k] = moves[k] +% i32(after[k] < keys[k]) -% i32(before[k] > keys[k])
       }
 
       in_run =
         masks.bitmask_x16(k => min(keys[k] ^ before[k], keys[k] ^ after[k]) < 1 << depth_bits)
-      if u32(in_run) & ((u32(1) << min(@size - first, 16)) - 1) == 0 { break }
+      if present & in_run == 0 { break }
     }
 
     for k in 0..min(@size - first, 16) { @casters[first + k + moves[k]] = @unsorted[first + k] }
@@ -95,4 +102,30 @@ pub simd fn Pairs.sort(edit self) {
 
   @keys[short_run + @size..][..16].fill(0)
   @casters[@size..][..16].fill(0)
+}
+
+// Returns a bit for each of 16 keys that's in the same run as the one this far after it.
+inline fn same_run(keys: [u32], gap: Size) -> u32 {
+  (these, those) = (keys[..16], keys[gap..][..16])
+  masks.bitmask_x16(k => these[k] ^ those[k] < 1 << depth_bits)
+}
+
+// Sorts each long run that starts in this range, and returns where the last of them ends.
+fn Pairs.sort_long_runs(edit self, from: Size, until: Size) -> Size {
+  var first = from
+  while first < min(until, @size) {
+    var end = first + 1
+    while end < @size and @receiver(end) == @receiver(first) { end += 1 }
+    if end - first > short_run {
+      edit keys = @keys[short_run + first..short_run + end]
+      edit casters = @unsorted[first..end]
+      var run = List.filled_by(keys.size, at => (u64(keys[at]) << 32) | u64(casters[at]))
+      numbers.sort_u64s(edit run)
+      for at, pair in run { (keys[at], casters[at]) = (u32(pair >> 32), u32.wrap(pair)) }
+    }
+
+    first = end
+  }
+
+  first
 }

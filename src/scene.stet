@@ -12,7 +12,7 @@ import ./tracking { Vector, View }
 const ticks_per_diagonal = 248.0
 
 const steps_per_tick = 0.25
-pub const deepest = (1 << depth_bits) - 1
+const deepest = (1 << depth_bits) - 1
 
 // A mirror that's more than this many steps behind another can't shade it.
 pub const depth_reach = 64
@@ -44,6 +44,45 @@ pub type Scene {
 }
 
 pub inline fn Scene.index_of(self, id: Int) -> MirrorIndex { @silhouettes[id][7] }
+
+// A rectangle on a mirror, by its middle and half its sides. The whole mirror is from -1 to 1.
+pub data Patch { s: F32, t: F32, half_s: F32, half_t: F32 }
+
+// The box around a patch of a mirror that isn't unusual.
+pub inline fn Scene.bounds_of(self, id: Int, patch: Patch) -> Bounds {
+  (box, parts) = (@boxes.at(id), @silhouettes[id])
+  (left, right) = patch.span(box.left, box.right, F32.from_bits(parts[2]), F32.from_bits(parts[4]))
+  (bottom, top) = patch.span(box.bottom, box.top, F32.from_bits(parts[3]), F32.from_bits(parts[5]))
+  Bounds { left, bottom, right, top }
+}
+
+// The patch's ends along one axis, given the whole box's. Like those, they have 0.6 ticks to spare.
+inline fn Patch.span(self, low: u32, high: u32, across: F32, up: F32) -> (u32, u32) {
+  middle = (@s * across + @t * up) / F32(units_per_tick) + F32(high -% low) / 2.0
+  half = (@half_s * across.abs() + @half_t * up.abs()) / F32(units_per_tick)
+  (
+    low +% u32((middle - half - 0.6).to_int_clamped(0, grid.largest_side)),
+    low +% u32((middle + half + 1.6).to_int_clamped(0, grid.largest_side)),
+  )
+}
+
+// The box around a mirror's sample points, if it isn't unusual. `border` is the share of half its
+// width or height that's outside them, in 256ths.
+pub inline fn Scene.bounds_of_points(self, id: Int, border: u32) -> Bounds {
+  box = @boxes.at(id)
+
+  // Up to 2 ticks of each half are spare, and aren't part of the outline.
+  x = ((max(box.right -% box.left, 4) - 4) *% border) / 512
+  y = ((max(box.top -% box.bottom, 4) - 4) *% border) / 512
+  Bounds { left: box.left +% x, bottom: box.bottom +% y, right: box.right -% x, top: box.top -% y }
+}
+
+// About how deep a layer has to be to have a few casters for each of the tile's mirrors.
+pub fn layer_thickness(field: Field, tile: Tile) -> u32 {
+  sides = (tile.extent.high - tile.extent.low).scale(1.0 / field.diagonal)
+  room_each = (sides.x + 1.0) * (sides.y + 1.0) / F64(tile.size)
+  u32((3.0 * room_each * ticks_per_diagonal * steps_per_tick).to_int_clamped(1, deepest))
+}
 
 // Half a mirror's width and height, in a silhouette's units.
 pub fn half_sides(field: Field) -> (F32, F32) {

@@ -38,7 +38,7 @@ type Survey {
   pairs: Pairs = Pairs.new(),
 
   // The ids of the receivers that need the exact test.
-  doubted: List<u32> = [],
+  doubted: List<u8> = [],
 }
 
 fn Survey.new(field: Field, per_side: PerSide) -> Survey {
@@ -52,71 +52,93 @@ fn Survey.new(field: Field, per_side: PerSide) -> Survey {
 fn Survey.add_sun(edit self, field: Field, tile: Tile, view: View, edit blames: [Blame]) {
   @scene.project(field, tile, view)
   @grid.rebuild(@scene.boxes, @scene.size)
+  thickness = scene.layer_thickness(field, tile)
   for first in 0..tile.size by most_queries {
     end = min(first + most_queries, tile.size)
-    @test_quickly(first, edit blames[first..end])
+    @test_quickly(first, thickness, edit blames[first..end])
     @test_exactly(field, view, first, edit blames[first..end])
   }
 }
 
 // Blames the points that single precision can decide, and lists the receivers that have others.
-fn Survey.test_quickly(edit self, first: Size, edit blames: [Blame]) {
+fn Survey.test_quickly(edit self, first: Size, first_thickness: u32, edit blames: [Blame]) {
   @doubted.clear()
   edit light = @light else {
-    for receiver in 0..blames.size { @doubted.push(u32(receiver)) }
+    for receiver in 0..blames.size { @doubted.push(u8(receiver)) }
     return
   }
 
   light.reset()
-  @queries.size = blames.size
-  for receiver in 0..blames.size {
-    @queries.set(
-      receiver,
-      @scene.boxes.at(first + receiver),
-      min(@scene.boxes.depths[first + receiver] + 1, scene.deepest),
-    )
-  }
-
   for block in 0..blames.size.ceil_div(lanes) {
     var unusual = u64(@scene.unusual[first / lanes + block])
     while unusual != 0 {
       receiver = block * lanes + masks.first_set_bit(unusual)
       unusual = masks.clear_first_set_bit(unusual)
-      if receiver < blames.size {
-        light.doubt(u8(receiver))
-        @queries.set(receiver, @scene.boxes.at(first + receiver), scene.deepest)
-      }
+      if receiver < blames.size { light.doubt(u8(receiver)) }
     }
   }
 
-  @grid.search(edit @queries, edit @pairs, pairs => {
-    light.add_shadows(@scene.silhouettes, first, pairs, found => {
-      blames[found.receiver].add(found.caster, found.points)
+  // Under a low sun, the nearest casters hide most of the others. So it goes a layer at a time, and
+  // only looks for casters of the points that are still lit.
+  ask_about_points(@scene, first, blames.size, u32(256 / @per_side), edit @queries)
+  var thickness = first_thickness
+  while @queries.size > 0 {
+    @grid.search(edit @queries, thickness, edit @pairs, pairs => {
+      light.add_shadows(@scene.silhouettes, first, pairs, found => {
+        blames[found.receiver].add(found.caster, found.points)
+      })
     })
-  })
+
+    @queries.go_deeper(
+      thickness,
+      receiver => @scene.bounds_of(first + receiver, try light.lit_patch(receiver)),
+    )
+    thickness = min(3 * thickness, grid.every_depth)
+  }
 
   light.each_doubted(receiver => @doubted.push(receiver))
+}
+
+simd fn ask_about_points(
+  seen: Scene,
+  first: Size,
+  count: Size,
+  border: u32,
+  edit queries: Queries,
+) {
+  require count <= most_queries, first + count <= seen.boxes.depths.size
+
+  queries.fill(
+    count,
+    receiver => (
+      seen.bounds_of_points(first + receiver, border),
+      seen.boxes.depths[first + receiver] + 1,
+    ),
+  )
 }
 
 // Blames the doubtful points, with the same arithmetic as testing every pair.
 fn Survey.test_exactly(edit self, field: Field, view: View, first: Size, edit blames: [Blame]) {
   if @doubted.is_empty() { return }
 
-  @queries.size = 0
+  @queries.clear()
   for receiver in @doubted {
     id = first + receiver
-    @queries.push(@scene.boxes.at(id), @scene.boxes.depths[id].saturating_sub(depth_reach))
+    @queries.push(
+      receiver,
+      @scene.boxes.at(id),
+      @scene.boxes.depths[id].saturating_sub(depth_reach),
+    )
   }
 
-  @grid.search(edit @queries, edit @pairs, pairs => {
+  @grid.search(edit @queries, grid.every_depth, edit @pairs, pairs => {
     var pair = 0
     while pair < pairs.size {
-      query = pairs.receiver(pair)
-      receiver = @doubted[query]
+      receiver = pairs.receiver(pair)
       own = @scene.index_of(first + receiver)
       outline = field.mirror(own).outline(field.shape, view)
       var has_shadow = false
-      while pair < pairs.size and pairs.receiver(pair) == query {
+      while pair < pairs.size and pairs.receiver(pair) == receiver {
         caster = @scene.index_of(pairs.casters[pair])
         pair += 1
         if caster == own { continue }
@@ -128,7 +150,7 @@ fn Survey.test_exactly(edit self, field: Field, view: View, first: Size, edit bl
 
       if not has_shadow { continue }
       if @light is some(light) {
-        @samples.keep_only(@per_side, (column, row) => light.is_doubtful(u8(receiver), column, row))
+        @samples.keep_only(@per_side, (column, row) => light.is_doubtful(receiver, column, row))
       }
 
       @samples.move_to(edit blames[receiver])

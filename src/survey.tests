@@ -232,3 +232,12 @@ test "the counts are those from testing every pair, for groups that are far apar
   plant = plant_of(heliostat, group + group.map(center => center + offset), vec3(0.0, -80.0, 60.0))
   expect counts_for(plant, 3, [sun]) == plain_counts(plant, 3, sun)
 }
+
+test "the counts are those from testing every pair, down long rows toward a low sun" {
+  seed = each(0..4)
+  var rng = random.new(seed)
+  plant = plant_of(heliostat, in_rows(edit rng, 2, 45, 24.0, 7.0), vec3(300.0, 400.0, 150.0))
+  sun = Sun { azimuth: 180.0 + rng.float(), elevation: rng.float() / 4.0 }
+  per_side = [3, 4, 5, 9][seed]
+  expect counts_for(plant, per_side, [sun]) == plain_counts(plant, per_side, sun)
+}
