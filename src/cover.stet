@@ -23,8 +23,14 @@ pub fn words_for(per_side: PerRow) -> Int {
 pub data Lattice { per_side: PerRow, half_width: F32, half_height: F32 }
 
 // Each pair's set holds every point that's shaded. If its bit in `unsure` is set, it may hold
-// others too. It may also have bits beyond the last column or row.
-pub data Covers<words> { points: [[u64; lanes]; words], unsure: u16, casters: [u32; lanes] }
+// others too. It may also have bits beyond the last column or row. An unusual caster is
+// never sure.
+pub data Covers<words> {
+  points: [[u64; lanes]; words],
+  unsure: u16,
+  unusual: u16,
+  casters: [u32; lanes],
+}
 
 // Whether a point is between two opposite edges of a caster depends on a cross product, of its
 // offset from the center and one of the caster's half sides. This bounds the error in that, as a
@@ -132,15 +138,15 @@ pub inline fn covers<words>(
     }
 
     for k in 0..lanes {
-      // Any point at all may be shaded by an unusual mirror.
-      unusual = parts[14][k]
-      points[word][k] = u64(halves[0][k] | unusual) | (u64(halves[1][k] | unusual) << 32)
+      anywhere = if parts[14][k] == scene.inexact { u32.max_value() } else { 0 }
+      points[word][k] = u64(halves[0][k] | anywhere) | (u64(halves[1][k] | anywhere) << 32)
     }
   }
 
   Covers {
     points,
     unsure: masks.bitmask_x16(k => doubts[k] | parts[14][k] != 0),
+    unusual: masks.bitmask_x16(k => parts[14][k] != 0),
     casters: parts[15],
   }
 }

@@ -1,15 +1,17 @@
 // Tracks which sample points of a batch of mirrors are still in the sun, as shadows are added from
 // the nearest to the farthest.
 //
-// Two mirrors that aren't unusual have bounding spheres that don't touch, so every ray that meets
-// both meets them in the order of their centers' depths. So a point belongs to the first shadow
-// that covers it. If that shadow isn't sure, the point is set aside for the exact test.
+// If a mirror isn't crowded, its bounding sphere touches no other. So a ray that meets it and
+// another meets them in the order of their centers' depths, and a point belongs to the first shadow
+// that covers it. If that's an unusual mirror's, the point is set aside for the exact test.
 import hint
 import masks
 import ./blame { MirrorIndex }
 import ./cover { Lattice, covers, row_bits, words_for }
 import ./field { lanes }
 import ./pairs { Pairs, most_receivers, receiver_of }
+import ./samples { position }
+import ./shadow { Shadow }
 import ./scene { Patch, Silhouette }
 
 // Some points of one of the batch's mirrors, and the caster that's to blame for them.
@@ -61,11 +63,22 @@ pub fn Light.doubt(edit self, receiver: u8) {
   @doubted[receiver / 64] |= u64(1) << (receiver % 64)
 }
 
-pub inline fn Light.each_doubted(self, visit: fn(u8)) {
-  for word, all in @doubted {
+inline fn Light.set_aside(edit self, receiver: u8, set: [u64]) {
+  for word, points in set {
+    @lit[receiver * set.size + word] ^= points
+    @doubtful[receiver * set.size + word] |= points
+  }
+
+  @doubted[receiver / 64] |= u64(1) << (receiver % 64)
+}
+
+pub inline fn Light.each_doubted(self, visit: fn(u8)) { each_bit(@doubted, bit => visit(u8(bit))) }
+
+inline fn each_bit(words: [u64], visit: fn(Int)) {
+  for word, all in words {
     var bits = all
     while bits != 0 {
-      visit(u8(64 * word + masks.first_set_bit(bits)))
+      visit(64 * word + masks.first_set_bit(bits))
       bits = masks.clear_first_set_bit(bits)
     }
   }
@@ -107,19 +120,21 @@ pub fn Light.lit_patch(self, receiver: u8) -> Patch? {
 }
 
 // Adds each pair's shadow, and passes on the points that it's sure to be the nearest for. The
-// batch's receivers have the ids from `first` on.
+// batch's receivers have the ids from `first` on, and `exact_shadow` takes a caster's id and then a
+// receiver's.
 pub inline fn Light.add_shadows(
   edit self,
   silhouettes: [Silhouette],
   first: Size,
   pairs: Pairs,
+  exact_shadow: fn(Int, Int) -> Shadow?,
   blame: fn(Claim),
 ) {
   @claims.grow_to(pairs.size + lanes, Claim { caster: 0, points: 0, receiver: 0 })
   count = match @words {
-    1 => @claim_points<1>(silhouettes, first, pairs)
-    4 => @claim_points<4>(silhouettes, first, pairs)
-    else => @claim_points<16>(silhouettes, first, pairs)
+    1 => @claim_points<1>(silhouettes, first, pairs, exact_shadow)
+    4 => @claim_points<4>(silhouettes, first, pairs, exact_shadow)
+    else => @claim_points<16>(silhouettes, first, pairs, exact_shadow)
   }
 
   for found in @claims[..count] { blame(found) }
@@ -131,42 +146,53 @@ simd fn Light.claim_points<words>(
   silhouettes: [Silhouette],
   first: Size,
   pairs: Pairs,
+  exact_shadow: fn(Int, Int) -> Shadow?,
 ) -> Size {
-  edit lit = @lit[..words * most_receivers]
   lattice = @lattice
   var count: Size = 0
   for at in 0..pairs.size by lanes {
     (keys, casters) = pairs.row(at)
     found = covers<words>(silhouettes, k => first + receiver_of(keys[k]), k => casters[k], lattice)
-    edit claims = @claims[count..count + lanes]
-    var made: Size = 0
     for k in 0..min(pairs.size - at, lanes) {
       receiver = receiver_of(keys[k])
-      if (found.unsure >> k) & 1 == 1 {
+      var taken = [u64(0); words]
+      for word in 0..words {
+        taken[word] = @lit[receiver * words + word] & found.points[word][k]
+      }
+
+      if (found.unsure >> k) & 1 == 1 and taken.any(points => points != 0) {
         hint.cold_path()
-        for word in 0..words {
-          taken = lit[receiver * words + word] & found.points[word][k]
-          lit[receiver * words + word] ^= taken
-          @doubtful[receiver * words + word] |= taken
-          if taken != 0 { @doubted[receiver / 64] |= u64(1) << (receiver % 64) }
+        if (found.unusual >> k) & 1 == 1 {
+          @set_aside(receiver, taken)
+          continue
         }
 
-        continue
+        taken =
+          shaded_among<words>(taken, exact_shadow(casters[k], first + receiver), lattice.per_side)
       }
 
       var points = 0
       for word in 0..words {
-        taken = lit[receiver * words + word] & found.points[word][k]
-        lit[receiver * words + word] ^= taken
-        points += taken.count_ones()
+        @lit[receiver * words + word] ^= taken[word]
+        points += taken[word].count_ones()
       }
 
-      claims[made] = Claim { caster: found.casters[k], points: u16(points), receiver }
-      made += Int(points > 0)
+      @claims[count] = Claim { caster: found.casters[k], points: u16(points), receiver }
+      count += Int(points > 0)
     }
-
-    count += made
   }
 
   count
+}
+
+fn shaded_among<words>(points: [u64; words], cast: Shadow?, per_side: Int) -> [u64; words] {
+  var shaded = [u64(0); words]
+  shadow = cast else return shaded
+  each_bit(points, bit => {
+    (column, row) = (bit % row_bits(words), bit / row_bits(words))
+    distance = shadow.distance_at(position(column, per_side), position(row, per_side))
+    shaded[bit / 64] |= u64(distance < F64.infinity()) << (bit % 64)
+  })
+
+  shaded
 }

@@ -23,7 +23,9 @@ pub fn Samples.new(per_side: PerSide) -> Samples {
   }
 }
 
-fn position(step: Int, per_side: PerSide) -> F64 { F64(2 * step + 1 - per_side) / F64(per_side) }
+pub fn position(step: Int, per_side: PerSide) -> F64 {
+  F64(2 * step + 1 - per_side) / F64(per_side)
+}
 
 // Gives the caster each point that it shades, unless a nearer one has it. Ties go to the lower
 // index, so it doesn't matter in what order shadows are added, or how often.

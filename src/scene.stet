@@ -6,7 +6,7 @@ import ./blame { MirrorIndex }
 import ./field { Block, Field, Tile, lanes }
 import ./grid { Bounds, Boxes }
 import ./pairs { Depth, depth_bits }
-import ./tracking { Vector, View }
+import ./tracking { Outline, Vector, View }
 
 // With its margins, the box around an outline still fits the grid.
 const ticks_per_diagonal = 248.0
@@ -27,11 +27,16 @@ const farthest = 250_000.0
 // What's needed to find a mirror's shadow, in one row so that it takes one load:
 // - 0 and 1 are the center, as integers that wrap around.
 // - 2 and 3 are `across`, and 4 and 5 are `up`, as the bits of F32s.
-// - 6 is all ones if the mirror is unusual, and otherwise 0. It's unusual if it's crowded, nearly
-//   flat or edge-on, or very far from the tile's middle. Only the exact test can be used on it
-//   then.
+// - 6 is 0 unless the mirror is unusual, and then has `crowded` or `inexact`.
 // - 7 is its index in the input.
 pub type Silhouette = [u32; 8]
+
+// Another mirror is so near that their centers may not show which is in front.
+pub const crowded: u32 = 1
+
+// The mirror is nearly flat or edge-on, or very far from the tile's middle, so its silhouette can't
+// be trusted.
+pub const inexact: u32 = 2
 
 pub type Scene {
   pub readonly size: Size = 0,
@@ -44,6 +49,11 @@ pub type Scene {
 }
 
 pub inline fn Scene.index_of(self, id: Int) -> MirrorIndex { @silhouettes[id][7] }
+
+// The outline that testing every pair would use.
+pub inline fn Scene.outline(self, id: Int, field: Field, view: View) -> Outline {
+  field.mirror(@index_of(id)).outline(field.shape, view)
+}
 
 // A rectangle on a mirror, by its middle and half its sides. The whole mirror is from -1 to 1.
 pub data Patch { s: F32, t: F32, half_s: F32, half_t: F32 }
@@ -162,9 +172,15 @@ simd fn Scene.project_blocks(edit self, blocks: [Block], camera: Camera) {
       may_turn = level_squared <= least_level_squared
       half_x[k] = half_side(across_x.abs() + up_x.abs(), may_turn)
       half_y[k] = half_side(across_y.abs() + up_y.abs(), may_turn)
-      is_unusual =
-        may_turn | (spread[k] > F32(farthest)) | (u32(block.crowded) & (u32(1) << k) != 0)
-      parts[6][k] = if is_unusual { u32.max_value() } else { 0 }
+      is_crowded = u32(block.crowded) & (u32(1) << k) != 0
+      parts[6][k] = if may_turn | (spread[k] > F32(farthest)) {
+        inexact
+      } else if is_crowded {
+        crowded
+      } else {
+        0
+      }
+
       parts[7][k] = block.indexes[k]
     }
 

@@ -55,13 +55,20 @@ fn Survey.add_sun(edit self, field: Field, tile: Tile, view: View, edit blames: 
   thickness = scene.layer_thickness(field, tile)
   for first in 0..tile.size by most_queries {
     end = min(first + most_queries, tile.size)
-    @test_quickly(first, thickness, edit blames[first..end])
+    @test_quickly(field, view, first, thickness, edit blames[first..end])
     @test_exactly(field, view, first, edit blames[first..end])
   }
 }
 
 // Blames the points that single precision can decide, and lists the receivers that have others.
-fn Survey.test_quickly(edit self, first: Size, first_thickness: u32, edit blames: [Blame]) {
+fn Survey.test_quickly(
+  edit self,
+  field: Field,
+  view: View,
+  first: Size,
+  first_thickness: u32,
+  edit blames: [Blame],
+) {
   @doubted.clear()
   edit light = @light else {
     for receiver in 0..blames.size { @doubted.push(u8(receiver)) }
@@ -84,9 +91,16 @@ fn Survey.test_quickly(edit self, first: Size, first_thickness: u32, edit blames
   var thickness = first_thickness
   while @queries.size > 0 {
     @grid.search(edit @queries, thickness, edit @pairs, pairs => {
-      light.add_shadows(@scene.silhouettes, first, pairs, found => {
-        blames[found.receiver].add(found.caster, found.points)
-      })
+      light.add_shadows(
+        @scene.silhouettes,
+        first,
+        pairs,
+        (caster, receiver) => Shadow.cast(
+          @scene.outline(caster, field, view),
+          @scene.outline(receiver, field, view),
+        ),
+        found => blames[found.receiver].add(found.caster, found.points),
+      )
     })
 
     @queries.go_deeper(
@@ -136,7 +150,7 @@ fn Survey.test_exactly(edit self, field: Field, view: View, first: Size, edit bl
     while pair < pairs.size {
       receiver = pairs.receiver(pair)
       own = @scene.index_of(first + receiver)
-      outline = field.mirror(own).outline(field.shape, view)
+      outline = @scene.outline(first + receiver, field, view)
       var has_shadow = false
       while pair < pairs.size and pairs.receiver(pair) == receiver {
         caster = @scene.index_of(pairs.casters[pair])
