@@ -20,6 +20,12 @@ pub spec fn total_points(shares: [Share]) -> Int { shares.sum(share => share.poi
 
 pub fn Blame.new() -> Blame { Blame {} }
 
+pub fn Blame.clear(edit self) {
+  claim @shares.is_empty()
+
+  @shares.clear()
+}
+
 pub fn Blame.shaded_points(self) -> Int {
   claim result == total_points(@shares)
 

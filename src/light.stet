@@ -120,7 +120,7 @@ pub fn Light.lit_patch(self, receiver: u8) -> Patch? {
 }
 
 // Adds each pair's shadow, and passes on the points that it's sure to be the nearest for. The
-// batch's receivers have the ids from `first` on, and `exact_shadow` takes a caster's id and then a
+// batch's receivers have the ids from `first` on, and `exact_shadow` takes a caster's id and a
 // receiver's.
 pub inline fn Light.add_shadows(
   edit self,
@@ -128,7 +128,7 @@ pub inline fn Light.add_shadows(
   first: Size,
   pairs: Pairs,
   exact_shadow: fn(Int, Int) -> Shadow?,
-  blame: fn(Claim),
+  handle: fn([Claim]),
 ) {
   @claims.grow_to(pairs.size + lanes, Claim { caster: 0, points: 0, receiver: 0 })
   count = match @words {
@@ -137,7 +137,7 @@ pub inline fn Light.add_shadows(
     else => @claim_points<16>(silhouettes, first, pairs, exact_shadow)
   }
 
-  for found in @claims[..count] { blame(found) }
+  handle(@claims[..count])
 }
 
 // Returns how many claims it made.

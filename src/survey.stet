@@ -4,7 +4,8 @@ import ./blame { Blame }
 import ./cover { Lattice, PerRow }
 import ./field { Field, Tile, lanes }
 import ./grid { Grid, Queries, most_queries }
-import ./light { Light }
+import ./ledger { Ledger }
+import ./light { Claim, Light }
 import ./pairs { Pairs }
 import ./samples { PerSide, Samples }
 import ./scene { Scene, depth_reach }
@@ -13,13 +14,16 @@ import ./tracking { Outline, Sun, View }
 
 // Returns each mirror's blame for all of these suns, in the order of the input.
 pub fn blames_for(field: Field, per_side: PerSide, suns: [Sun]) -> List<Blame> {
-  views = suns.map(sun => View.from(sun))
+  // Suns that follow one another then blame the same neighbors.
+  views = suns.sorted_by(sun => sun.azimuth).map(sun => View.from(sun))
   var by_place = List.filled_by(field.places.size, _ => Blame.new())
   by_place.parallel_chunks(field.tile_size, (first, edit blames) => {
     var survey = Survey.new(field, per_side)
     for view in views {
-      survey.add_sun(field, field.tiles[first / field.tile_size], view, edit blames)
+      survey.add_sun(field, field.tiles[first / field.tile_size], view)
     }
+
+    survey.ledger.drain((mirror, blame) => { blames[mirror] = blame })
   })
 
   var blames = List.filled_by(by_place.size, _ => Blame.new())
@@ -27,11 +31,13 @@ pub fn blames_for(field: Field, per_side: PerSide, suns: [Sun]) -> List<Blame> {
   blames
 }
 
-// Everything here is rebuilt for each sun position, and is only kept so that its memory is reused.
+// All but the ledger is rebuilt for each sun position, and is only kept so that its memory is
+// reused.
 type Survey {
   per_side: PerSide,
   light: Light?,  // It's none if a row has too many points for the quick test.
   samples: Samples,
+  ledger: Ledger,
   scene: Scene = Scene.new(),
   grid: Grid = Grid.new(),
   queries: Queries = Queries.new(),
@@ -45,18 +51,18 @@ fn Survey.new(field: Field, per_side: PerSide) -> Survey {
   (half_width, half_height) = scene.half_sides(field)
   light = PerRow.of(per_side)
     .map(per_row => Light.new(Lattice { per_side: per_row, half_width, half_height }))
-  Survey { per_side, light, samples: Samples.new(per_side) }
+  Survey { per_side, light, samples: Samples.new(per_side), ledger: Ledger.new(field.tile_size) }
 }
 
 // Adds the points that are shaded in this view to the blame of each of the tile's mirrors.
-fn Survey.add_sun(edit self, field: Field, tile: Tile, view: View, edit blames: [Blame]) {
+fn Survey.add_sun(edit self, field: Field, tile: Tile, view: View) {
   @scene.project(field, tile, view)
   @grid.rebuild(@scene.boxes, @scene.size)
   thickness = scene.layer_thickness(field, tile)
   for first in 0..tile.size by most_queries {
-    end = min(first + most_queries, tile.size)
-    @test_quickly(field, view, first, thickness, edit blames[first..end])
-    @test_exactly(field, view, first, edit blames[first..end])
+    count = min(most_queries, tile.size - first)
+    @test_quickly(field, view, first, count, thickness)
+    @test_exactly(field, view, first)
   }
 }
 
@@ -66,28 +72,28 @@ fn Survey.test_quickly(
   field: Field,
   view: View,
   first: Size,
+  count: Size,
   first_thickness: u32,
-  edit blames: [Blame],
 ) {
   @doubted.clear()
   edit light = @light else {
-    for receiver in 0..blames.size { @doubted.push(u8(receiver)) }
+    for receiver in 0..count { @doubted.push(u8(receiver)) }
     return
   }
 
   light.reset()
-  for block in 0..blames.size.ceil_div(lanes) {
+  for block in 0..count.ceil_div(lanes) {
     var unusual = u64(@scene.unusual[first / lanes + block])
     while unusual != 0 {
       receiver = block * lanes + masks.first_set_bit(unusual)
       unusual = masks.clear_first_set_bit(unusual)
-      if receiver < blames.size { light.doubt(u8(receiver)) }
+      if receiver < count { light.doubt(u8(receiver)) }
     }
   }
 
   // Under a low sun, the nearest casters hide most of the others. So it goes a layer at a time, and
   // only looks for casters of the points that are still lit.
-  ask_about_points(@scene, first, blames.size, u32(256 / @per_side), edit @queries)
+  ask_about_points(@scene, first, count, u32(256 / @per_side), edit @queries)
   var thickness = first_thickness
   while @queries.size > 0 {
     @grid.search(edit @queries, thickness, edit @pairs, pairs => {
@@ -99,7 +105,7 @@ fn Survey.test_quickly(
           @scene.outline(caster, field, view),
           @scene.outline(receiver, field, view),
         ),
-        found => blames[found.receiver].add(found.caster, found.points),
+        claims => enter(claims, first, edit @ledger),
       )
     })
 
@@ -111,6 +117,12 @@ fn Survey.test_quickly(
   }
 
   light.each_doubted(receiver => @doubted.push(receiver))
+}
+
+simd fn enter(claims: [Claim], first: Size, edit ledger: Ledger) {
+  for found in claims {
+    ledger.add(first + found.receiver, found.caster, found.points)
+  }
 }
 
 simd fn ask_about_points(
@@ -132,7 +144,7 @@ simd fn ask_about_points(
 }
 
 // Blames the doubtful points, with the same arithmetic as testing every pair.
-fn Survey.test_exactly(edit self, field: Field, view: View, first: Size, edit blames: [Blame]) {
+fn Survey.test_exactly(edit self, field: Field, view: View, first: Size) {
   if @doubted.is_empty() { return }
 
   @queries.clear()
@@ -167,7 +179,7 @@ fn Survey.test_exactly(edit self, field: Field, view: View, first: Size, edit bl
         @samples.keep_only(@per_side, (column, row) => light.is_doubtful(receiver, column, row))
       }
 
-      @samples.move_to(edit blames[receiver])
+      @ledger.edit_blame(first + receiver, (edit blame) => @samples.move_to(edit blame))
     }
   })
 }

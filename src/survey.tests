@@ -148,7 +148,8 @@ test "earlier suns don't affect a later one, and the totals add them all up" (se
   var survey = Survey.new(whole, 3), totals = List.filled_by(40, _ => Map<Int, Int>())
   for sun in suns {
     var blames = List.filled_by(40, _ => Blame.new())
-    survey.add_sun(whole, whole.tiles[0], View.from(sun), edit blames)
+    survey.add_sun(whole, whole.tiles[0], View.from(sun))
+    survey.ledger.drain((mirror, blame) => { blames[mirror] = blame })
     alone = counts_for(plant, 3, [sun])
     expect whole.places.map(place => counts_of(blames[place])) == alone
     for mirror, shares in alone {

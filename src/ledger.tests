@@ -1,0 +1,33 @@
+fn Ledger.take_totals(edit self) -> Map<(Int, u32), Int> {
+  var totals = Map<(Int, u32), Int>()
+  @drain((mirror, blame) => {
+    for share in blame.shares { totals[(mirror, share.neighbor)] = share.points }
+  })
+
+  totals
+}
+
+test "the totals are those of what was added since the last drain" (rounds: List<List<(u8, u16)>>) {
+  var ledger = Ledger.new(70)
+  for additions in rounds {
+    var expected = Map<(Int, u32), Int>()
+    for (choice, points) in additions {
+      // Each addition goes to several neighbors, so that some totals have to make way.
+      mirror = [0, 63, 64, 69][choice % 4]
+      for step in 0..choice % 23 {
+        neighbor = u32(choice / 16 + step)
+        ledger.add(mirror, neighbor, points)
+        if points > 0 { expected.get_or_insert((mirror, neighbor), 0) += points }
+      }
+    }
+
+    expect ledger.take_totals() == expected
+  }
+}
+
+test "a total can outgrow 32 bits, and includes what was added directly" {
+  var ledger = Ledger.new(1)
+  for _ in 0..70_000 { ledger.add(0, 5, 65_000) }
+  ledger.edit_blame(0, (edit blame) => blame.add(5, 1))
+  expect ledger.take_totals() == Map.of_pairs([((0, u32(5)), 70_000 * 65_000 + 1)])
+}
