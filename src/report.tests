@@ -8,17 +8,77 @@ fn three_blames() -> List<Blame> {
   blames
 }
 
+// The mirrors are in tiles of two, in the opposite order.
+fn Table.rows(self, blames: [Blame], sun: Sun?) -> Text {
+  places = List.filled_by(blames.size, mirror => u32(blames.size - 1 - mirror))
+  var tiles = List.filled_by(blames.size.ceil_div(2), _ => @new_endings(2)), out = List<u8>()
+  for mirror, blame in blames {
+    place = places[mirror]
+    if not blame.shares.is_empty() { @add_ending(edit tiles[place / 2], place % 2, blame) }
+  }
+
+  @print_rows(sun, places, 2, tiles, bytes => out.extend(bytes))
+  out.into_text() else panic("the report isn't UTF-8")
+}
+
+// The plain version writes each cell with the library.
+fn plain_rows(names: [Text], top: Top, samples: Int, blames: [Blame], sun: Sun?) -> Text {
+  sun_cells: List<Text> = if sun is some(one) { ["{one.azimuth}", "{one.elevation}"] } else { [] }
+  var out = csv.Writer.for_programs(',', line_ending: :lf)
+  for mirror, blame in blames {
+    for cell in sun_cells { out.write_cell(cell) }
+    out.write_cell(names[mirror])
+    out.write_cell("{samples}")
+    out.write_cell("{blame.shaded_points()}")
+
+    worst = blame.worst(top)
+    for share in worst {
+      out.write_cell(names[share.neighbor])
+      out.write_cell("{share.points}")
+    }
+
+    for _ in 2 * worst.size..2 * top { out.write_cell("") }
+    out.end_row()
+  }
+
+  out.take_text()
+}
+
+test "the rows are the plain version's" (
+  more_names: List<Text>,
+  shares: List<(u8, u8, u16)>,
+  sun: Sun?,
+  top: u8,
+  samples: u32,
+) {
+  awkward: List<Text> = [`\.`, "\u{feff}a", "b\"", "c\r", "d\n", "=é", "long".repeat(20)]
+  names = more_names + awkward
+  var blames = List.filled_by(names.size, _ => Blame.new())
+  for (mirror, neighbor, points) in shares {
+    blames[mirror % names.size].add(u32(neighbor % names.size), points)
+  }
+
+  expect Table.new(names, top % 5, samples).rows(blames, sun)
+    == plain_rows(names, top % 5, samples, blames, sun)
+}
+
+test "a report that's printed in several parts is whole" {
+  names = List.filled_by(150, mirror => "m{mirror}")
+  blames = List.filled_by(150, _ => Blame.new())
+  expect Table.new(names, 1000, 64).rows(blames, none) == plain_rows(names, 1000, 64, blames, none)
+}
+
 test "every row has the header's columns" {
-  table = Table { ids, top: 2 }
+  table = Table.new(ids, 2, 16)
   expect table.header(false) == "id,samples,shaded,neighbor_1,points_1,neighbor_2,points_2\n"
-  expect table.rows(three_blames(), 16, none)
+  expect table.rows(three_blames(), none)
     == "a,16,9,\"b,c\",5,d,4\n\"b,c\",16,1,d,1,,\nd,16,0,,,,\n"
 }
 
 test "the shaded count includes neighbors that aren't listed" {
-  table = Table { ids, top: 0 }
+  table = Table.new(ids, 0, 16)
   expect table.header(true) == "azimuth,elevation,id,samples,shaded\n"
-  expect table.rows(three_blames(), 16, Sun { azimuth: 90.0, elevation: 7.5 })
+  expect table.rows(three_blames(), Sun { azimuth: 90.0, elevation: 7.5 })
     == "90,7.5,a,16,9\n90,7.5,\"b,c\",16,1\n90,7.5,d,16,0\n"
 }
 

@@ -12,28 +12,14 @@ import ./scene { Scene, depth_reach }
 import ./shadow { Shadow }
 import ./tracking { Outline, Sun, View }
 
-// Returns each mirror's blame for all of these suns, in the order of the input.
-pub fn blames_for(field: Field, per_side: PerSide, suns: [Sun]) -> List<Blame> {
-  // Suns that follow one another then blame the same neighbors.
-  views = suns.sorted_by(sun => sun.azimuth).map(sun => View.from(sun))
-  var by_place = List.filled_by(field.places.size, _ => Blame.new())
-  by_place.parallel_chunks(field.tile_size, (first, edit blames) => {
-    var survey = Survey.new(field, per_side)
-    for view in views {
-      survey.add_sun(field, field.tiles[first / field.tile_size], view)
-    }
-
-    survey.ledger.drain((mirror, blame) => { blames[mirror] = blame })
-  })
-
-  var blames = List.filled_by(by_place.size, _ => Blame.new())
-  for index, place in field.places { swap(edit blames[index], edit by_place[place]) }
-  blames
+// Suns that follow one another in this order tend to blame the same neighbors.
+pub fn views_of(suns: [Sun]) -> List<View> {
+  suns.sorted_by(sun => sun.azimuth).map(sun => View.from(sun))
 }
 
 // All but the ledger is rebuilt for each sun position, and is only kept so that its memory is
 // reused.
-type Survey {
+pub type Survey {
   per_side: PerSide,
   light: Light?,  // It's none if a row has too many points for the quick test.
   samples: Samples,
@@ -47,11 +33,18 @@ type Survey {
   doubted: List<u8> = [],
 }
 
-fn Survey.new(field: Field, per_side: PerSide) -> Survey {
+pub fn Survey.new(field: Field, per_side: PerSide) -> Survey {
   (half_width, half_height) = scene.half_sides(field)
   light = PerRow.of(per_side)
     .map(per_row => Light.new(Lattice { per_side: per_row, half_width, half_height }))
   Survey { per_side, light, samples: Samples.new(per_side), ledger: Ledger.new(field.tile_size) }
+}
+
+// Passes on the blame of each of the tile's mirrors that may have any, over all of these views. A
+// mirror is given by its place in the tile.
+pub simd fn Survey.run(edit self, field: Field, tile: Tile, views: [View], visit: fn(Int, Blame)) {
+  for view in views { @add_sun(field, tile, view) }
+  @ledger.drain(visit)
 }
 
 // Adds the points that are shaded in this view to the blame of each of the tile's mirrors.

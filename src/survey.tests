@@ -12,7 +12,20 @@ fn counts_of(blame: Blame) -> Map<Int, Int> {
 }
 
 fn counts_for(plant: Plant, per_side: PerSide, suns: [Sun]) -> Counts {
-  blames_for(Field.new(plant.shape, plant.mirrors), per_side, suns).map(blame => counts_of(blame))
+  whole = Field.new(plant.shape, plant.mirrors)
+  var survey = Survey.new(whole, per_side)
+  survey.counts(whole, suns)
+}
+
+fn Survey.counts(edit self, whole: Field, suns: [Sun]) -> Counts {
+  var by_place = List.filled_by(whole.places.size, _ => Map<Int, Int>())
+  for tile in whole.tiles {
+    @run(whole, tile, views_of(suns), (mirror, blame) => {
+      by_place[tile.first_block * lanes + mirror] = counts_of(blame)
+    })
+  }
+
+  whole.places.map(place => by_place[place])
 }
 
 fn plant_of(shape: Shape, centers: [Vector], tower: Vector) -> Plant {
@@ -147,11 +160,8 @@ test "earlier suns don't affect a later one, and the totals add them all up" (se
   whole = Field.new(plant.shape, plant.mirrors)
   var survey = Survey.new(whole, 3), totals = List.filled_by(40, _ => Map<Int, Int>())
   for sun in suns {
-    var blames = List.filled_by(40, _ => Blame.new())
-    survey.add_sun(whole, whole.tiles[0], View.from(sun))
-    survey.ledger.drain((mirror, blame) => { blames[mirror] = blame })
     alone = counts_for(plant, 3, [sun])
-    expect whole.places.map(place => counts_of(blames[place])) == alone
+    expect survey.counts(whole, [sun]) == alone
     for mirror, shares in alone {
       for neighbor, points in shares { totals[mirror].get_or_insert(neighbor, 0) += points }
     }
