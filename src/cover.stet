@@ -3,7 +3,7 @@
 // It works in single precision, with a bound on its errors. It draws each shadow twice, a little
 // too large and a little too small, and is only sure of the answer if both cover the same points.
 import masks
-import ./field { lanes }
+import ./block { lanes }
 import ./scene { Silhouette }
 
 // A set of points has a bit for each, row by row. It takes 1, 4 or 16 words, for rows of 8, 16 or

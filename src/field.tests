@@ -34,16 +34,20 @@ test "a tile's view has each block that could shade it, once" (seed: u32, sun: S
   view = View.from(sun)
   tile = field.tiles[seed % 5]
   var found: List<u32> = [999]
-  field.blocks_in_view(tile, view.sunward, edit found)
+  own = field.blocks_in_view(tile, view.sunward, edit found)
   expect Set.of(found).size == found.size
+  own_blocks = found.filter(block => tile.first_block <= block < tile.end_block)
+  expect found[..own_blocks.size] == own_blocks.sorted()
+  expect own == own_blocks.sum(block => field.blocks[block].size)
 
   for receiver, place in field.places {
     if place / field.tile_size != seed % 5 { continue }
-    expect found[place / lanes - tile.first_block] == place / lanes
     for caster, mirror in mirrors {
       offset = view.project(mirror.from_tower - mirrors[receiver].from_tower)
-      if offset.xy().length() <= heliostat.diagonal() and offset.z > -heliostat.diagonal() {
-        expect found.has(field.places[caster] / lanes)
+      if caster != receiver
+          and offset.xy().length() <= heliostat.diagonal()
+          and offset.z > -heliostat.diagonal() {
+        expect found.has(place / lanes) and found.has(field.places[caster] / lanes)
       }
     }
   }
@@ -52,7 +56,7 @@ test "a tile's view has each block that could shade it, once" (seed: u32, sun: S
 test "a high sun leaves most blocks out of a tile's view" {
   field = Field.new(heliostat, scattered(1, 2000))
   var found = List<u32>()
-  field.blocks_in_view(field.tiles[7], vec3(0.0, 0.6, 0.8), edit found)
+  _ = field.blocks_in_view(field.tiles[7], vec3(0.0, 0.6, 0.8), edit found)
   expect found.size < field.blocks.size / 4
 }
 
@@ -61,7 +65,8 @@ test "a mirror is crowded if another is within reach" (seed: u32, count: u8) {
   field = Field.new(heliostat, mirrors)
   for index, place in field.places {
     center = mirrors[index].from_tower
-    within_reach = mirrors.count(other => (other.from_tower - center).length() <= field.reach())
+    within_reach =
+      mirrors.count(other => (other.from_tower - center).length() <= reach_of(field.diagonal))
     expect ((field.blocks[place / lanes].crowded >> (place % lanes)) & 1 == 1) == (within_reach > 1)
   }
 }

@@ -8,7 +8,7 @@ import hint
 import masks
 import ./blame { MirrorIndex }
 import ./cover { Lattice, covers, row_bits, words_for }
-import ./field { lanes }
+import ./block { lanes }
 import ./pairs { Pairs, most_receivers, receiver_of }
 import ./samples { position }
 import ./shadow { Shadow }

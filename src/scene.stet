@@ -1,9 +1,11 @@
 // The mirrors that matter to one tile, as the sun sees them. They're projected 16 at a time.
 //
-// A mirror's position in these lists is its id, and the tile's own mirrors come first.
+// A mirror's position in these lists is its id, and the tile's own mirrors, which are the
+// receivers, come first.
 import masks { Lane16 }
 import ./blame { MirrorIndex }
-import ./field { Block, Field, Tile, lanes }
+import ./block { Block, lanes }
+import ./field { Field, Tile }
 import ./grid { Bounds, Boxes }
 import ./pairs { Depth, depth_bits }
 import ./tracking { Outline, Vector, View }
@@ -40,6 +42,7 @@ pub const inexact: u32 = 2
 
 pub type Scene {
   pub readonly size: Size = 0,
+  pub readonly receivers: Size = 0,
   pub readonly boxes: Boxes = Boxes {},
   pub readonly silhouettes: List<Silhouette> = [],
   blocks: List<u32> = [],
@@ -49,6 +52,11 @@ pub type Scene {
 }
 
 pub inline fn Scene.index_of(self, id: Int) -> MirrorIndex { @silhouettes[id][7] }
+
+// A receiver's place in the field.
+pub inline fn Scene.place_of(self, id: Size) -> Int {
+  Int(@blocks[id / lanes]) * lanes + id % lanes
+}
 
 // The outline that testing every pair would use.
 pub inline fn Scene.outline(self, id: Int, field: Field, view: View) -> Outline {
@@ -106,7 +114,7 @@ pub fn Scene.new() -> Scene { Scene {} }
 type Camera { view: View, origin: Vector, ticks_per_meter: F64, half_width: F32, half_height: F32 }
 
 pub fn Scene.project(edit self, field: Field, tile: Tile, view: View) {
-  field.blocks_in_view(tile, view.sunward, edit @blocks)
+  @receivers = field.blocks_in_view(tile, view.sunward, edit @blocks)
   room = @blocks.size * lanes
   if @silhouettes.size < room {
     @boxes = Boxes.with_room(room + room / 8)

@@ -6,12 +6,14 @@ import ./tracking { Mirror, Shape, Sun }
 // northern horizon.
 fn field_of(seed: u32) -> Field {
   var rng = random.new(seed), centers = [vec3(0.0, 0.0, -50.0), vec3(0.0, 50.0, 0.0)].map(x => x)
-  for _ in 0..40 {
+
+  // Each mirror has a twin in the same spot, so that none is left out for being in the clear.
+  for _ in 0..20 {
     centers.push(vec3(rng.float() - 0.5, rng.float() - 0.5, rng.float() - 0.8).scale(300.0))
   }
 
   shape = Shape { width: 0.1 + rng.float() * 12.0, height: 0.1 + rng.float() * 12.0 }
-  Field.new(shape, centers.filter_map(center => Mirror.at(center, vec3(0.0, 0.0, 0.0))))
+  Field.new(shape, (centers + centers).filter_map(center => Mirror.at(center, vec3(0.0, 0.0, 0.0))))
 }
 
 test "a mirror's box holds its outline" (seed: u32, any_sun: Sun) {

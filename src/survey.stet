@@ -1,8 +1,9 @@
 // Finds the shaded points of one tile, one sun position at a time.
 import masks
 import ./blame { Blame }
+import ./block { lanes }
 import ./cover { Lattice, PerRow }
-import ./field { Field, Tile, lanes }
+import ./field { Field, Tile }
 import ./grid { Grid, Queries, most_queries }
 import ./ledger { Ledger }
 import ./light { Claim, Light }
@@ -50,10 +51,12 @@ pub simd fn Survey.run(edit self, field: Field, tile: Tile, views: [View], visit
 // Adds the points that are shaded in this view to the blame of each of the tile's mirrors.
 fn Survey.add_sun(edit self, field: Field, tile: Tile, view: View) {
   @scene.project(field, tile, view)
+  if @scene.receivers == 0 { return }
+
   @grid.rebuild(@scene.boxes, @scene.size)
   thickness = scene.layer_thickness(field, tile)
-  for first in 0..tile.size by most_queries {
-    count = min(most_queries, tile.size - first)
+  for first in 0..@scene.receivers by most_queries {
+    count = min(most_queries, @scene.receivers - first)
     @test_quickly(field, view, first, count, thickness)
     @test_exactly(field, view, first)
   }
@@ -98,7 +101,7 @@ fn Survey.test_quickly(
           @scene.outline(caster, field, view),
           @scene.outline(receiver, field, view),
         ),
-        claims => enter(claims, first, edit @ledger),
+        claims => enter(claims, @scene, first, field.tile_size, edit @ledger),
       )
     })
 
@@ -112,9 +115,9 @@ fn Survey.test_quickly(
   light.each_doubted(receiver => @doubted.push(receiver))
 }
 
-simd fn enter(claims: [Claim], first: Size, edit ledger: Ledger) {
+simd fn enter(claims: [Claim], seen: Scene, first: Size, tile_size: Size, edit ledger: Ledger) {
   for found in claims {
-    ledger.add(first + found.receiver, found.caster, found.points)
+    ledger.add(seen.place_of(first + found.receiver) & (tile_size - 1), found.caster, found.points)
   }
 }
 
@@ -172,7 +175,10 @@ fn Survey.test_exactly(edit self, field: Field, view: View, first: Size) {
         @samples.keep_only(@per_side, (column, row) => light.is_doubtful(receiver, column, row))
       }
 
-      @ledger.edit_blame(first + receiver, (edit blame) => @samples.move_to(edit blame))
+      @ledger.edit_blame(
+        @scene.place_of(first + receiver) % field.tile_size,
+        (edit blame) => @samples.move_to(edit blame),
+      )
     }
   })
 }

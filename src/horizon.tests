@@ -1,0 +1,54 @@
+import random
+import vectors { vec3 }
+import ./extents { extent_of, point }
+import ./tracking { Mirror, Sun, View }
+
+// Five blocks of mirrors in a line, at this spacing and on a slope. The reach is 1.
+fn blocks_on_slope(edit rng: random.Rng, spacing: F64, slope: F64) -> List<Block> {
+  var mirrors = List<Mirror>()
+  for at in 0..75 {
+    (x, y) = (F64(at / 4) + 0.2 * rng.float(), F64(at % 4) + 0.2 * rng.float())
+    center = vec3(x, y, slope * (x + rng.float())).scale(spacing)
+    mirrors.push(Mirror { from_tower: center, per_distance: 1.0 })
+  }
+
+  List.filled_by(
+    5,
+    at => Block.of(mirrors, min(lanes, 75 - at * lanes), lane => u32(at * lanes + lane)),
+  )
+}
+
+fn horizon_in(blocks: [Block], number: Int) -> Horizon {
+  boxes = blocks.map(block => extent_of(block.size, lane => point(block.mirror(lane).from_tower)))
+  Horizon.of(number, blocks, boxes, Tree.over(boxes), 1.0)
+}
+
+// For each pair, it tries a sun from which they're only just in reach.
+test "the horizon is above every sun for which two mirrors are in reach" (seed: u32) {
+  var rng = random.new(seed)
+  blocks = blocks_on_slope(edit rng, 1.0 + 6.0 * rng.float().powi(2), 2.0 * rng.float().powi(4))
+  number = seed % 5
+  horizon = horizon_in(blocks, number)
+  own = blocks[number].mirror(rng.below(blocks[number].size)).from_tower
+  for block in blocks {
+    for lane in 0..block.size {
+      offset = block.mirror(lane).from_tower - own
+      if offset == vec3(0.0, 0.0, 0.0) { continue }
+      toward = offset.scale(if offset.z < 0.0 { -1.0 } else { 1.0 }).normalize_or_zero()
+      edge = min(0.99 / offset.length(), 1.0)
+      level = vec3(-toward.y, toward.x, 0.0).normalize_or_zero()
+      turn = (rng.float() - 0.5) * pi
+      aside = toward.cross(level).scale(turn.cos()) + level.scale(turn.sin())
+      sunward = toward.scale((1.0 - edge * edge).sqrt()) + aside.scale(edge)
+      expect horizon.is_above(SkySpot.of(sunward))
+    }
+  }
+}
+
+test "on level ground, a sun is clear once it's a little above the nearest neighbor" {
+  var rng = random.new(1)
+  horizon = horizon_in(blocks_on_slope(edit rng, 2.0, 0.0), 2)
+  azimuth = each(0.0, 45.0, 90.0, 180.0, 300.0, 360.0)
+  expect horizon.is_above(SkySpot.of(View.from(Sun { azimuth, elevation: 15.0 }).sunward))
+  expect not horizon.is_above(SkySpot.of(View.from(Sun { azimuth, elevation: 40.0 }).sunward))
+}
