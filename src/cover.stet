@@ -145,8 +145,8 @@ pub inline fn covers<words>(
 
   Covers {
     points,
-    unsure: masks.bitmask_x16(k => doubts[k] | parts[14][k] != 0),
-    unusual: masks.bitmask_x16(k => parts[14][k] != 0),
+    unsure: masks.bitmask_x16(k => (doubts[k] != 0) | (parts[14][k] >= scene.tangled)),
+    unusual: masks.bitmask_x16(k => parts[14][k] >= scene.tangled),
     casters: parts[15],
   }
 }

@@ -1,9 +1,9 @@
 // Tracks which sample points of a batch of mirrors are still in the sun, as shadows are added from
 // the nearest to the farthest.
 //
-// If a mirror isn't crowded, its bounding sphere touches no other. So a ray that meets it and
-// another meets them in the order of their centers' depths, and a point belongs to the first shadow
-// that covers it. If that's an unusual mirror's, the point is set aside for the exact test.
+// The shadows come in the order of their casters' centers, and a point belongs to the first that
+// covers it. If that's an unusual mirror's, the order can't be trusted, and the point is set aside
+// for the exact test.
 import hint
 import masks
 import ./blame { MirrorIndex }

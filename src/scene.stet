@@ -8,7 +8,7 @@ import ./block { Block, lanes }
 import ./field { Field, Tile }
 import ./grid { Bounds, Boxes }
 import ./pairs { Depth, depth_bits }
-import ./tracking { Outline, Vector, View }
+import ./tracking { Vector, View }
 
 // With its margins, the box around an outline still fits the grid.
 const ticks_per_diagonal = 248.0
@@ -16,7 +16,7 @@ const ticks_per_diagonal = 248.0
 const steps_per_tick = 0.25
 const deepest = (1 << depth_bits) - 1
 
-// A mirror that's more than this many steps behind another can't shade it.
+// Two mirrors whose depths are this many steps apart have bounding spheres that don't touch.
 pub const depth_reach = 64
 
 // A silhouette's lengths are in units that are this much finer than a tick.
@@ -29,16 +29,21 @@ const farthest = 250_000.0
 // What's needed to find a mirror's shadow, in one row so that it takes one load:
 // - 0 and 1 are the center, as integers that wrap around.
 // - 2 and 3 are `across`, and 4 and 5 are `up`, as the bits of F32s.
-// - 6 is 0 unless the mirror is unusual, and then has `crowded` or `inexact`.
+// - 6 is its `Status`.
 // - 7 is its index in the input.
 pub type Silhouette = [u32; 8]
 
-// Another mirror is so near that their centers may not show which is in front.
-pub const crowded: u32 = 1
-
-// The mirror is nearly flat or edge-on, or very far from the tile's middle, so its silhouette can't
-// be trusted.
-pub const inexact: u32 = 2
+// A mirror that's `usual` or `crowded` meets every ray in the order of its center's depth, among
+// all the mirrors on that ray. For the first, that's because its bounding sphere touches no other.
+// The second is only so once a survey has checked its neighbors, and marked it `tangled` otherwise.
+//
+// An `inexact` mirror is nearly flat or edge-on, or very far from the tile's middle, so its
+// silhouette can't be trusted. That and a tangled one are unusual, and need the exact test.
+pub type Status = u32
+pub const usual: Status = 0
+pub const crowded: Status = 1
+pub const tangled: Status = 2
+pub const inexact: Status = 3
 
 pub type Scene {
   pub readonly size: Size = 0,
@@ -47,8 +52,8 @@ pub type Scene {
   pub readonly silhouettes: List<Silhouette> = [],
   blocks: List<u32> = [],
 
-  // Each of the blocks has a bit here for each of its mirrors that's unusual.
-  pub readonly unusual: List<u16> = [],
+  // The ids of the mirrors whose status isn't `usual`, in order.
+  pub readonly suspects: List<u32> = [],
 }
 
 pub inline fn Scene.index_of(self, id: Int) -> MirrorIndex { @silhouettes[id][7] }
@@ -58,9 +63,10 @@ pub inline fn Scene.place_of(self, id: Size) -> Int {
   Int(@blocks[id / lanes]) * lanes + id % lanes
 }
 
-// The outline that testing every pair would use.
-pub inline fn Scene.outline(self, id: Int, field: Field, view: View) -> Outline {
-  field.mirror(@index_of(id)).outline(field.shape, view)
+pub inline fn Scene.status_of(self, id: Int) -> Status { @silhouettes[id][6] }
+
+pub inline fn Scene.mark_tangled(edit self, id: Int) {
+  @silhouettes[id][6] = max(@status_of(id), tangled)
 }
 
 // A rectangle on a mirror, by its middle and half its sides. The whole mirror is from -1 to 1.
@@ -121,7 +127,7 @@ pub fn Scene.project(edit self, field: Field, tile: Tile, view: View) {
     @silhouettes = List.filled(room + room / 8, [0; 8])
   }
 
-  @unusual.clear()
+  @suspects.clear()
   (half_width, half_height) = half_sides(field)
   @project_blocks(field.blocks, Camera {
     view,
@@ -186,7 +192,7 @@ simd fn Scene.project_blocks(edit self, blocks: [Block], camera: Camera) {
       } else if is_crowded {
         crowded
       } else {
-        0
+        usual
       }
 
       parts[7][k] = block.indexes[k]
@@ -197,7 +203,12 @@ simd fn Scene.project_blocks(edit self, blocks: [Block], camera: Camera) {
       for part in 0..8 { silhouettes[k][part] = parts[part][k] }
     }
 
-    @unusual.push(masks.bitmask_x16(k => parts[6][k] != 0))
+    var suspects = u64(masks.bitmask_x16(k => parts[6][k] != usual)) & ((u64(1) << block.size) - 1)
+    while suspects != 0 {
+      @suspects.push(u32(at + masks.first_set_bit(suspects)))
+      suspects = masks.clear_first_set_bit(suspects)
+    }
+
     edit boxes = @boxes
     store(edit boxes.left, at, k => x[k] -% half_x[k])
     store(edit boxes.bottom, at, k => y[k] -% half_y[k])
@@ -216,7 +227,7 @@ inline fn store<T: Plain>(edit list: [T], at: Size, item: fn(Lane16) -> T) {
 }
 
 // Adding 1.5 times 2^52 leaves the nearest integer in a float's low bits, if it's under 2^51. Any
-// number of ticks is, and so is any number of units for a mirror that isn't unusual.
+// number of ticks is, and so is any number of units for a mirror that isn't `inexact`.
 inline fn round_and_wrap(number: F64, scale: F64) -> u32 {
   u32.wrap(number.mul_add(scale, 6_755_399_441_055_744.0).bits())
 }

@@ -44,3 +44,12 @@ pub inline fn Shadow.misses(self) -> Bool {
     | (@middle.y.abs() - @per_s.y.abs() - @per_t.y.abs() > 1.0)
     | (@middle.z + @per_s.z.abs() + @per_t.z.abs() <= least_distance)
 }
+
+// Returns true if the caster is well to one side of the whole receiver.
+pub inline fn Shadow.is_well_aside(self) -> Bool {
+  (@middle.x.abs() - @per_s.x.abs() - @per_t.x.abs() > 1.01)
+    | (@middle.y.abs() - @per_s.y.abs() - @per_t.y.abs() > 1.01)
+}
+
+// The least distance toward the sun from any point of the receiver to the caster's plane.
+pub inline fn Shadow.least_gap(self) -> F64 { @middle.z - @per_s.z.abs() - @per_t.z.abs() }

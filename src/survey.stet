@@ -1,17 +1,15 @@
 // Finds the shaded points of one tile, one sun position at a time.
-import masks
 import ./blame { Blame }
-import ./block { lanes }
 import ./cover { Lattice, PerRow }
 import ./field { Field, Tile }
 import ./grid { Grid, Queries, most_queries }
 import ./ledger { Ledger }
 import ./light { Claim, Light }
+import ./outlines { Outlines }
 import ./pairs { Pairs }
 import ./samples { PerSide, Samples }
-import ./scene { Scene, depth_reach }
-import ./shadow { Shadow }
-import ./tracking { Outline, Sun, View }
+import ./scene { Scene, crowded, depth_reach, tangled, usual }
+import ./tracking { Sun, View }
 
 // Suns that follow one another in this order tend to blame the same neighbors.
 pub fn views_of(suns: [Sun]) -> List<View> {
@@ -26,6 +24,7 @@ pub type Survey {
   samples: Samples,
   ledger: Ledger,
   scene: Scene = Scene.new(),
+  outlines: Outlines = Outlines.new(),
   grid: Grid = Grid.new(),
   queries: Queries = Queries.new(),
   pairs: Pairs = Pairs.new(),
@@ -54,23 +53,58 @@ fn Survey.add_sun(edit self, field: Field, tile: Tile, view: View) {
   if @scene.receivers == 0 { return }
 
   @grid.rebuild(@scene.boxes, @scene.size)
+  @outlines.reset(view)
+  if @light is not none { @find_tangles(field) }
+
   thickness = scene.layer_thickness(field, tile)
   for first in 0..@scene.receivers by most_queries {
     count = min(most_queries, @scene.receivers - first)
-    @test_quickly(field, view, first, count, thickness)
-    @test_exactly(field, view, first)
+    @test_quickly(field, first, count, thickness)
+    @test_exactly(field, first)
   }
 }
 
+// Marks each crowded mirror that may overlap another, and not be on the side of it that their
+// centers' depths say. In a heap of mirrors, the first few mark all the rest, so it takes a few at
+// a time and skips those that are marked.
+simd fn Survey.find_tangles(edit self, field: Field) {
+  // This is far more than the rounding errors, and than the least distance at which a mirror
+  // shades.
+  clear_gap = field.diagonal / 1000.0 + 1e-5
+  for first in 0..@scene.suspects.size by 32 {
+    @queries.clear()
+    for at in first..min(first + 32, @scene.suspects.size) {
+      id = @scene.suspects[at]
+      if @scene.status_of(id) == crowded { @ask_about_all(u8(at - first), id) }
+    }
+
+    @grid.search(edit @queries, 2 * depth_reach, edit @pairs, pairs => {
+      for pair in 0..pairs.size {
+        (one, other) = (@scene.suspects[first + pairs.receiver(pair)], pairs.casters[pair])
+        steps = Int(@scene.boxes.depths[other]) - @scene.boxes.depths[one]
+        status = @scene.status_of(other)
+        is_settled = status == usual or (status == crowded and other <= one) or steps >= depth_reach
+        if is_settled or min(status, @scene.status_of(one)) >= tangled { continue }
+
+        (back, front) = if steps > 0 { (one, other) } else { (other, one) }
+        is_clear = @outlines.shadow(front, back, field, @scene) is some(shadow)
+          and (shadow.is_well_aside() or (steps != 0 and shadow.least_gap() > clear_gap))
+        if not is_clear {
+          @scene.mark_tangled(front)
+          @scene.mark_tangled(back)
+        }
+      }
+    })
+  }
+}
+
+// Adds a query for every mirror that could shade this one, wherever its center is.
+inline fn Survey.ask_about_all(edit self, receiver: u8, id: Int) {
+  @queries.push(receiver, @scene.boxes.at(id), @scene.boxes.depths[id].saturating_sub(depth_reach))
+}
+
 // Blames the points that single precision can decide, and lists the receivers that have others.
-fn Survey.test_quickly(
-  edit self,
-  field: Field,
-  view: View,
-  first: Size,
-  count: Size,
-  first_thickness: u32,
-) {
+fn Survey.test_quickly(edit self, field: Field, first: Size, count: Size, first_thickness: u32) {
   @doubted.clear()
   edit light = @light else {
     for receiver in 0..count { @doubted.push(u8(receiver)) }
@@ -78,13 +112,9 @@ fn Survey.test_quickly(
   }
 
   light.reset()
-  for block in 0..count.ceil_div(lanes) {
-    var unusual = u64(@scene.unusual[first / lanes + block])
-    while unusual != 0 {
-      receiver = block * lanes + masks.first_set_bit(unusual)
-      unusual = masks.clear_first_set_bit(unusual)
-      if receiver < count { light.doubt(u8(receiver)) }
-    }
+  for id in @scene.suspects[@scene.suspects.partition_point(id => id < first)..] {
+    if id >= first + count { break }
+    if @scene.status_of(id) >= tangled { light.doubt(u8(id - first)) }
   }
 
   // Under a low sun, the nearest casters hide most of the others. So it goes a layer at a time, and
@@ -97,10 +127,7 @@ fn Survey.test_quickly(
         @scene.silhouettes,
         first,
         pairs,
-        (caster, receiver) => Shadow.cast(
-          @scene.outline(caster, field, view),
-          @scene.outline(receiver, field, view),
-        ),
+        (caster, receiver) => @outlines.shadow(caster, receiver, field, @scene),
         claims => enter(claims, @scene, first, field.tile_size, edit @ledger),
       )
     })
@@ -140,33 +167,23 @@ simd fn ask_about_points(
 }
 
 // Blames the doubtful points, with the same arithmetic as testing every pair.
-fn Survey.test_exactly(edit self, field: Field, view: View, first: Size) {
+simd fn Survey.test_exactly(edit self, field: Field, first: Size) {
   if @doubted.is_empty() { return }
 
   @queries.clear()
-  for receiver in @doubted {
-    id = first + receiver
-    @queries.push(
-      receiver,
-      @scene.boxes.at(id),
-      @scene.boxes.depths[id].saturating_sub(depth_reach),
-    )
-  }
-
+  for at in 0..@doubted.size { @ask_about_all(@doubted[at], first + @doubted[at]) }
   @grid.search(edit @queries, grid.every_depth, edit @pairs, pairs => {
     var pair = 0
     while pair < pairs.size {
       receiver = pairs.receiver(pair)
-      own = @scene.index_of(first + receiver)
-      outline = @scene.outline(first + receiver, field, view)
       var has_shadow = false
       while pair < pairs.size and pairs.receiver(pair) == receiver {
-        caster = @scene.index_of(pairs.casters[pair])
+        caster = pairs.casters[pair]
         pair += 1
-        if caster == own { continue }
-        shadow = Shadow.cast(field.mirror(caster).outline(field.shape, view), outline) else continue
+        if caster == first + receiver { continue }
+        shadow = @outlines.shadow(caster, first + receiver, field, @scene) else continue
         if shadow.misses() { continue }
-        @samples.add_shadow(shadow, caster)
+        @samples.add_shadow(shadow, @scene.index_of(caster))
         has_shadow = true
       }
 

@@ -1,6 +1,8 @@
 import random
 import vectors { vec3 }
+import ./block { lanes }
 import ./tracking { Mirror, Shape, Vector }
+import ./shadow { Shadow }
 
 // For each mirror, how many of its points are blamed on each neighbor.
 type Counts = List<Map<Int, Int>>
@@ -251,4 +253,14 @@ test "the counts are those from testing every pair, down long rows toward a low 
   sun = Sun { azimuth: 180.0 + rng.float(), elevation: rng.float() / 4.0 }
   per_side = [3, 4, 5, 9][seed]
   expect counts_for(plant, per_side, [sun]) == plain_counts(plant, per_side, sun)
+}
+
+test "the counts are those from testing every pair, for mirrors that nearly collide" (seed: u32) {
+  var rng = random.new(seed)
+  shape = Shape { width: 2.0 + rng.float() * 10.0, height: 2.0 + rng.float() * 10.0 }
+  tower = vec3(rng.float() * 100.0 - 30.0, rng.float() * 100.0 - 30.0, rng.float() * 60.0)
+  spacing = shape.diagonal() * (0.3 + 0.7 * rng.float())
+  plant = plant_of(shape, in_rows(edit rng, 6, 6, spacing, spacing * rng.float() / 2.0), tower)
+  sun = random_sun(edit rng)
+  expect counts_for(plant, 4, [sun]) == plain_counts(plant, 4, sun)
 }
