@@ -49,3 +49,12 @@ pub simd fn Block.near(self, other: Block, is_same: Bool, reach: F64) -> u16 {
 
   found & u16((1 << @size) - 1)
 }
+
+// These take one vector instruction, where `max` and `min` take three to deal with NaNs.
+pub inline fn higher<T: Ordered + Plain>(a: T, b: T) -> T {
+  if a > b { a } else { b }
+}
+
+pub inline fn lower<T: Ordered + Plain>(a: T, b: T) -> T {
+  if a < b { a } else { b }
+}

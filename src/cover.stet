@@ -3,7 +3,7 @@
 // It works in single precision, with a bound on its errors. It draws each shadow twice, a little
 // too large and a little too small, and is only sure of the answer if both cover the same points.
 import masks
-import ./block { lanes }
+import ./block { higher, lanes, lower }
 import ./scene { Silhouette }
 
 // A set of points has a bit for each, row by row. It takes 1, 4 or 16 words, for rows of 8, 16 or
@@ -61,14 +61,15 @@ inline fn band(at_center: F32, per_s: F32, per_t: F32, area: F32, error: F32, si
 inline fn cross(a: (F32, F32), b: (F32, F32)) -> F32 { a.0.mul_add(b.1, -a.1 * b.0) }
 
 pub inline fn covers<words>(
-  silhouettes: [Silhouette],
-  receivers: fn(Int) -> Int,
-  casters: fn(Int) -> Int,
+  receivers: [Silhouette],
+  receiver_at: fn(Int) -> Int,
+  casters: [Silhouette],
+  caster_at: fn(Int) -> Int,
   lattice: Lattice,
 ) -> Covers<words> {
   var rows = [[u32(0); 16]; lanes]
   for pair in 0..lanes {
-    (receiver, caster) = (silhouettes[receivers(pair)], silhouettes[casters(pair)])
+    (receiver, caster) = (receivers[receiver_at(pair)], casters[caster_at(pair)])
     for k in 0..16 {
       rows[pair][k] = if k < 8 { receiver[k & 7] } else { caster[k & 7] }
     }
@@ -93,7 +94,7 @@ pub inline fn covers<words>(
     area = cross(across, up)
 
     // The grid can pair mirrors that are far apart, and then the errors are larger.
-    error = error_bound * max(half_diagonal, (offset.0.abs() + offset.1.abs()) / 4.0)
+    error = error_bound * higher(half_diagonal, (offset.0.abs() + offset.1.abs()) / 4.0)
     first = band(
       cross(offset, up),
       cross(per_s, up),
@@ -127,10 +128,10 @@ pub inline fn covers<words>(
         for k in 0..lanes {
           (a, b) =
             (slopes[0][k].mul_add(row, middles[0][k]), slopes[1][k].mul_add(row, middles[1][k]))
-          start = column(max(a - outers[0][k], b - outers[1][k]), bits)
-          end = column(min(a + outers[0][k], b + outers[1][k]), bits)
-          sure_start = column(max(a - inners[0][k], b - inners[1][k]), bits)
-          sure_end = column(min(a + inners[0][k], b + inners[1][k]), bits)
+          start = column(higher(a - outers[0][k], b - outers[1][k]), bits)
+          end = column(lower(a + outers[0][k], b + outers[1][k]), bits)
+          sure_start = column(higher(a - inners[0][k], b - inners[1][k]), bits)
+          sure_end = column(lower(a + inners[0][k], b + inners[1][k]), bits)
           doubts[k] |= (start ^ sure_start) | (end ^ sure_end)
           halves[half][k] |= (ones <<% Int(start)) & ~(ones <<% Int(end))
         }

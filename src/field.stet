@@ -31,7 +31,7 @@ pub type Field {
 }
 
 // A larger tile has less border for its area, but has to fit in a core's cache.
-const largest_tile = 2048
+const largest_tile = 1024
 const smallest_tile = 64
 
 // A small field has smaller tiles, so that there are enough to share among the cores.

@@ -13,7 +13,7 @@ import ./slots { Slots }
 
 pub const largest_side = 256
 const column_width = 2 * largest_side
-const row_height = 128
+const row_height = 64
 
 // A query looks at no more cells of a column than this.
 const most_rows = 2 * largest_side / row_height + 1
@@ -278,9 +278,6 @@ pub inline fn Grid.search(
 // A search hands over its pairs when it has this many hits, so that they stay in the cache.
 const enough_hits = 1024
 
-// If a query's runs have no more entries than this, it isn't worth searching them by layers.
-const few_entries = 48
-
 // Returns the first query that's left for the next call, and the number of hits.
 simd fn Grid.find_hits(
   self,
@@ -312,8 +309,7 @@ simd fn Grid.find_hits(
       continue
     }
 
-    end_of_layer =
-      nearest +% (if Int(sizes[0]) + sizes[1] <= few_entries { every_depth } else { thickness })
+    end_of_layer = nearest +% thickness
     var beyond: u32 = 0
     for run in 0..2 {
       for at in runs[run].0..runs[run].1 by 16 {

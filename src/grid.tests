@@ -32,7 +32,7 @@ fn Grid.overlaps_of(self, wanted: [(Bounds, Depth)]) -> List<List<u32>> {
   var thickness: u32 = 7
   while queries.size > 0 {
     @search(edit queries, thickness, edit pairs, found => {
-      for pair in 0..found.size { ids[found.receiver(pair)].push(found.casters[pair]) }
+      for pair in 0..found.size { ids[found.receiver(pair)].push(found.caster(pair)) }
     })
 
     queries.go_deeper(thickness, receiver => wanted[receiver].0)
@@ -66,7 +66,7 @@ test "boxes that share four cells are found once" {
 }
 
 test "boxes that only touch overlap, at the edge of a cell and at the ends of the range" {
-  corner = each(-1, 0, 127, 128, 255, 256, 511, 512, 1 << 14, 1 << 15, 1 << 16, 1 << 31)
+  corner = each(-1, 0, 63, 64, 127, 128, 255, 256, 511, 512, 1 << 14, 1 << 15, 1 << 16, 1 << 31)
   side = each(10, largest_side)
   var grid = Grid.new()
   grid.fill([(square(corner - side, corner - side, side), 0)])

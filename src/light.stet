@@ -4,7 +4,6 @@
 // The shadows come in the order of their casters' centers, and a point belongs to the first that
 // covers it. If that's an unusual mirror's, the order can't be trusted, and the point is set aside
 // for the exact test.
-import hint
 import masks
 import ./blame { MirrorIndex }
 import ./cover { Lattice, covers, row_bits, words_for }
@@ -13,9 +12,6 @@ import ./pairs { Pairs, most_receivers, receiver_of }
 import ./samples { position }
 import ./shadow { Shadow }
 import ./scene { Patch, Silhouette }
-
-// Some points of one of the batch's mirrors, and the caster that's to blame for them.
-pub data Claim { caster: MirrorIndex, points: u16, receiver: u8 }
 
 pub type Light {
   lattice: Lattice,
@@ -28,7 +24,10 @@ pub type Light {
 
   // The receivers that have doubtful points.
   doubted: [u64; most_receivers / 64] = [0; most_receivers / 64],
-  claims: List<Claim> = [],
+
+  // For each of the latest pairs, its caster and how many points it's to blame for.
+  blamed: List<MirrorIndex> = [],
+  counts: List<u32> = [],
 }
 
 pub fn Light.new(lattice: Lattice) -> Light {
@@ -119,70 +118,100 @@ pub fn Light.lit_patch(self, receiver: u8) -> Patch? {
   }
 }
 
-// Adds each pair's shadow, and passes on the points that it's sure to be the nearest for. The
-// batch's receivers have the ids from `first` on, and `exact_shadow` takes a caster's id and a
-// receiver's.
+// Adds each pair's shadow, and counts the points that it's sure to be the nearest for. The batch's
+// receivers have the ids from `first` on, and `exact_shadow` takes a caster's id and a receiver's.
 pub inline fn Light.add_shadows(
   edit self,
   silhouettes: [Silhouette],
   first: Size,
   pairs: Pairs,
   exact_shadow: fn(Int, Int) -> Shadow?,
-  handle: fn([Claim]),
 ) {
-  @claims.grow_to(pairs.size + lanes, Claim { caster: 0, points: 0, receiver: 0 })
-  count = match @words {
-    1 => @claim_points<1>(silhouettes, first, pairs, exact_shadow)
-    4 => @claim_points<4>(silhouettes, first, pairs, exact_shadow)
-    else => @claim_points<16>(silhouettes, first, pairs, exact_shadow)
+  @blamed.grow_to(pairs.size.round_up(64), 0)
+  @counts.grow_to(pairs.size.round_up(64), 0)
+  match @words {
+    1 => @add_shadows_of<1>(silhouettes, first, pairs, exact_shadow)
+    4 => @add_shadows_of<4>(silhouettes, first, pairs, exact_shadow)
+    else => @add_shadows_of<16>(silhouettes, first, pairs, exact_shadow)
   }
-
-  handle(@claims[..count])
 }
 
-// Returns how many claims it made.
-simd fn Light.claim_points<words>(
+// Visits the receiver, the caster and the count of each of those pairs that has any points.
+pub inline fn Light.each_blame(self, pairs: Pairs, visit: fn(u8, MirrorIndex, u16)) {
+  for at in 0..pairs.size by 64 {
+    (counts, blamed) = (@counts[at..at + 64], @blamed[at..at + 64])
+    present = u64.max_value() >> (64 - min(pairs.size - at, 64))
+    each_bit(
+      [masks.bitmask_x64(k => counts[k] != 0) & present],
+      k => visit(pairs.receiver(at + k), blamed[k], u16(counts[k])),
+    )
+  }
+}
+
+simd fn Light.add_shadows_of<words>(
   edit self,
   silhouettes: [Silhouette],
   first: Size,
   pairs: Pairs,
   exact_shadow: fn(Int, Int) -> Shadow?,
-) -> Size {
+) {
   lattice = @lattice
-  var count: Size = 0
   for at in 0..pairs.size by lanes {
     (keys, casters) = pairs.row(at)
-    found = covers<words>(silhouettes, k => first + receiver_of(keys[k]), k => casters[k], lattice)
-    for k in 0..min(pairs.size - at, lanes) {
+    found = covers<words>(
+      silhouettes[first..],
+      k => receiver_of(keys[k]),
+      silhouettes,
+      k => casters[k],
+      lattice,
+    )
+    @blamed[at..at + lanes].copy_from(found.casters)
+    size = min(pairs.size - at, lanes)
+    if size == lanes and found.unsure == 0 {
+      edit lit = @lit[..words * most_receivers]
+      edit counts = @counts[at..at + lanes]
+      for k in 0..lanes {
+        counts[k] =
+          take_points<words>(edit lit, receiver_of(keys[k]), word => found.points[word][k])
+      }
+
+      continue
+    }
+
+    for k in 0..size {
       receiver = receiver_of(keys[k])
-      var taken = [u64(0); words]
+      var points = [u64(0); words]
       for word in 0..words {
-        taken[word] = @lit[receiver * words + word] & found.points[word][k]
+        points[word] = @lit[receiver * words + word] & found.points[word][k]
       }
 
-      if (found.unsure >> k) & 1 == 1 and taken.any(points => points != 0) {
-        hint.cold_path()
+      if (found.unsure >> k) & 1 == 1 and points.any(word => word != 0) {
         if (found.unusual >> k) & 1 == 1 {
-          @set_aside(receiver, taken)
-          continue
+          @set_aside(receiver, points)
+        } else {
+          points = shaded_among<words>(
+            points,
+            exact_shadow(casters[k], first + receiver),
+            lattice.per_side,
+          )
         }
-
-        taken =
-          shaded_among<words>(taken, exact_shadow(casters[k], first + receiver), lattice.per_side)
       }
 
-      var points = 0
-      for word in 0..words {
-        @lit[receiver * words + word] ^= taken[word]
-        points += taken[word].count_ones()
-      }
-
-      @claims[count] = Claim { caster: found.casters[k], points: u16(points), receiver }
-      count += Int(points > 0)
+      @counts[at + k] = take_points<words>(edit @lit, receiver, word => points[word])
     }
   }
+}
 
-  count
+// Puts these points of a receiver in the shade, and returns how many of them were lit.
+inline fn take_points<words>(edit lit: [u64], receiver: u8, points: fn(Int) -> u64) -> u32 {
+  var count = 0
+  for word in 0..words {
+    taken = lit[receiver * words + word] & points(word)
+    lit[receiver * words + word] ^= taken
+    count += taken.count_ones()
+  }
+
+  u32(count)
 }
 
 fn shaded_among<words>(points: [u64; words], cast: Shadow?, per_side: Int) -> [u64; words] {

@@ -20,22 +20,24 @@ pub inline fn hits(receiver: u8, first: u32, found: u32) -> Hits {
 const short_run = 32
 
 // A key is the receiver's number in its batch, above the caster's depth. There are `short_run`
-// spare keys before the first, and the lists have room to read past the last.
+// spare keys and casters before the first, and the lists have room to read past the last.
 pub type Pairs {
   pub hits: List<Hits> = [],
   pub readonly size: Size = 0,
   keys: List<u32> = [],
   unsorted: List<u32> = [],
-  pub readonly casters: List<u32> = [],
+  casters: List<u32> = [],
 }
 
 pub fn Pairs.new() -> Pairs { Pairs {} }
 
 pub inline fn Pairs.receiver(self, pair: Int) -> u8 { receiver_of(@keys[short_run + pair]) }
 
+pub inline fn Pairs.caster(self, pair: Int) -> u32 { @casters[short_run + pair] }
+
 // The keys and casters of 16 pairs. Any that are past the last have 0 for both.
 pub inline fn Pairs.row(self, at: Size) -> ([u32], [u32]) {
-  (@keys[short_run + at..][..16], @casters[at..][..16])
+  (@keys[short_run + at..][..16], @casters[short_run + at..][..16])
 }
 
 pub inline fn receiver_of(key: u32) -> u8 { u8(key >> depth_bits) }
@@ -51,8 +53,8 @@ pub simd fn Pairs.list(edit self, count: Size, depths: [Depth], ids: [u32]) {
   @size = size
   if size == 0 { return }
 
-  @unsorted.grow_to(size, 0)
-  @casters.grow_to(size + 16, 0)
+  @unsorted.grow_to(size + 16, 0)
+  @casters.grow_to(size + 128, 0)
   @keys.grow_to(size + 16 + 2 * short_run, 0)
   edit keys = @keys[short_run..][..size]
   edit unsorted = @unsorted[..size]
@@ -97,11 +99,17 @@ inline fn Pairs.sort(edit self) {
       if present & in_run == 0 { break }
     }
 
-    for k in 0..min(@size - first, 16) { @casters[first + k + moves[k]] = @unsorted[first + k] }
+    // The spare keys after the last stay where they are. No move needs the mask, which saves a
+    // guard.
+    edit window = @casters[first..first + 128]
+    unsorted = @unsorted[first..first + 16]
+    var targets = [u32(0); 16]
+    for k in 0..16 { targets[k] = u32.wrap(moves[k]) +% u32(short_run + k) }
+    for k in 0..16 { window[targets[k] & 127] = unsorted[k] }
   }
 
   @keys[short_run + @size..][..16].fill(0)
-  @casters[@size..][..16].fill(0)
+  @casters[short_run + @size..][..16].fill(0)
 }
 
 // Returns a bit for each of 16 keys that's in the same run as the one this far after it.

@@ -22,5 +22,5 @@ test "each receiver's casters are put in order of depth" (runs: List<List<u8>>, 
 
   found.hits.push(0)
   found.list(found.hits.size - 1, depths, List.filled_by(depths.size, id => u32(id)))
-  expect List.filled_by(found.size, pair => (found.receiver(pair), found.casters[pair])) == expected
+  expect List.filled_by(found.size, pair => (found.receiver(pair), found.caster(pair))) == expected
 }

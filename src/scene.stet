@@ -4,7 +4,7 @@
 // receivers, come first.
 import masks { Lane16 }
 import ./blame { MirrorIndex }
-import ./block { Block, lanes }
+import ./block { Block, higher, lanes }
 import ./field { Field, Tile }
 import ./grid { Bounds, Boxes }
 import ./pairs { Depth, depth_bits }
@@ -161,7 +161,7 @@ simd fn Scene.project_blocks(edit self, blocks: [Block], camera: Camera) {
       parts[1][k] = round_and_wrap(center.y, units_per_tick)
       depth[k] =
         u32(center.z.mul_add(steps_per_tick, F64(deepest) / 2.0).to_int_clamped(0, deepest))
-      spread[k] = F32(max(max(center.x.abs(), center.y.abs()), center.z.abs() / 64.0))
+      spread[k] = F32(higher(higher(center.x.abs(), center.y.abs()), center.z.abs() / 64.0))
 
       // The two directions can nearly cancel, so they're added before they're rounded.
       halfway = (camera.view.sunward + mirror.aim()).to_f32()
@@ -170,7 +170,7 @@ simd fn Scene.project_blocks(edit self, blocks: [Block], camera: Camera) {
 
     var half_x = [u32(0); lanes], half_y = [u32(0); lanes]
     for k in 0..lanes {
-      level_squared = max(east[k].mul_add(east[k], north[k] * north[k]), least_level_squared)
+      level_squared = higher(east[k].mul_add(east[k], north[k] * north[k]), least_level_squared)
       (level, length) = (level_squared.sqrt(), rise[k].mul_add(rise[k], level_squared).sqrt())
       per_both = 1.0 / (level * length)
       width = camera.half_width * (length * per_both)

@@ -4,7 +4,7 @@ import ./cover { Lattice, PerRow }
 import ./field { Field, Tile }
 import ./grid { Grid, Queries, most_queries }
 import ./ledger { Ledger }
-import ./light { Claim, Light }
+import ./light { Light }
 import ./outlines { Outlines }
 import ./pairs { Pairs }
 import ./samples { PerSide, Samples }
@@ -80,7 +80,7 @@ simd fn Survey.find_tangles(edit self, field: Field) {
 
     @grid.search(edit @queries, 2 * depth_reach, edit @pairs, pairs => {
       for pair in 0..pairs.size {
-        (one, other) = (@scene.suspects[first + pairs.receiver(pair)], pairs.casters[pair])
+        (one, other) = (@scene.suspects[first + pairs.receiver(pair)], pairs.caster(pair))
         steps = Int(@scene.boxes.depths[other]) - @scene.boxes.depths[one]
         status = @scene.status_of(other)
         is_settled = status == usual or (status == crowded and other <= one) or steps >= depth_reach
@@ -128,8 +128,8 @@ fn Survey.test_quickly(edit self, field: Field, first: Size, count: Size, first_
         first,
         pairs,
         (caster, receiver) => @outlines.shadow(caster, receiver, field, @scene),
-        claims => enter(claims, @scene, first, field.tile_size, edit @ledger),
       )
+      enter(light, pairs, @scene, first, field.tile_size, edit @ledger)
     })
 
     @queries.go_deeper(
@@ -142,10 +142,17 @@ fn Survey.test_quickly(edit self, field: Field, first: Size, count: Size, first_
   light.each_doubted(receiver => @doubted.push(receiver))
 }
 
-simd fn enter(claims: [Claim], seen: Scene, first: Size, tile_size: Size, edit ledger: Ledger) {
-  for found in claims {
-    ledger.add(seen.place_of(first + found.receiver) & (tile_size - 1), found.caster, found.points)
-  }
+simd fn enter(
+  light: Light,
+  pairs: Pairs,
+  seen: Scene,
+  first: Size,
+  tile_size: Size,
+  edit ledger: Ledger,
+) {
+  light.each_blame(pairs, (receiver, caster, points) => {
+    ledger.add(seen.place_of(first + receiver) & (tile_size - 1), caster, points)
+  })
 }
 
 simd fn ask_about_points(
@@ -178,7 +185,7 @@ simd fn Survey.test_exactly(edit self, field: Field, first: Size) {
       receiver = pairs.receiver(pair)
       var has_shadow = false
       while pair < pairs.size and pairs.receiver(pair) == receiver {
-        caster = pairs.casters[pair]
+        caster = pairs.caster(pair)
         pair += 1
         if caster == first + receiver { continue }
         shadow = @outlines.shadow(caster, first + receiver, field, @scene) else continue
