@@ -9,6 +9,7 @@
 // an edge, so now and then it finds a box that's a multiple of 32,768 ticks away as well.
 import masks
 import ./pairs { Depth, Hits, Pairs }
+import ./scratch { grow, grown }
 import ./slots { Slots }
 
 pub const largest_side = 256
@@ -30,9 +31,15 @@ pub data Boxes {
   depths: List<Depth> = [],
 } where left.size == bottom.size == right.size == top.size == depths.size
 
-pub fn Boxes.with_room(count: Size) -> Boxes {
-  zeros = List.filled(count, u32(0))
-  Boxes { left: zeros, bottom: zeros, right: zeros, top: zeros, depths: List.filled(count, 0) }
+pub fn Boxes.grown(take self, size: Size) -> Boxes {
+  Boxes { left, bottom, right, top, depths } = take self
+  Boxes {
+    left: grown(left, size, 0),
+    bottom: grown(bottom, size, 0),
+    right: grown(right, size, 0),
+    top: grown(top, size, 0),
+    depths: grown(depths, size, 0),
+  }
 }
 
 pub inline fn Boxes.at(self, id: Int) -> Bounds {
@@ -97,11 +104,11 @@ inline fn slot_of(x: u32, y: u32, slot_bits: SlotBits) -> u32 {
 pub fn Grid.rebuild(edit self, boxes: Boxes, count: Size) {
   @slot_bits = max(count, 63).bit_width()
   slot_count = 1 << @slot_bits
-  @lows.grow_to(count, 0)
-  @highs.grow_to(count, 0)
-  @homes.grow_to(count, 0)
-  @ranks.grow_to(count, 0)
-  @starts.grow_to(slot_count + most_rows, 0)
+  grow(edit @lows, count, 0)
+  grow(edit @highs, count, 0)
+  grow(edit @homes, count, 0)
+  grow(edit @ranks, count, 0)
+  grow(edit @starts, slot_count + most_rows, 0)
 
   (@widest, @tallest) =
     pack(boxes, @slot_bits, edit @lows[..count], edit @highs[..count], edit @homes[..count])
@@ -111,7 +118,7 @@ pub fn Grid.rebuild(edit self, boxes: Boxes, count: Size) {
   // A search may read 16 entries from the very end.
   repeated = Int(@starts[most_rows - 1])
   room = count + repeated + 16
-  if @entries.ids.size < room { @entries = Entries.with_room(room + room / 8) }
+  if @entries.ids.size < room { @entries = replace(edit @entries, Entries {}).grown(room) }
   @place_entries(boxes.depths[..count])
   @entries.lows.copy_items(0, count, repeated)
   @entries.highs.copy_items(0, count, repeated)
@@ -119,9 +126,14 @@ pub fn Grid.rebuild(edit self, boxes: Boxes, count: Size) {
   @entries.ids.copy_items(0, count, repeated)
 }
 
-fn Entries.with_room(count: Size) -> Entries {
-  zeros = List.filled(count, u32(0))
-  Entries { lows: zeros, highs: zeros, depths: List.filled(count, 0), ids: zeros }
+fn Entries.grown(take self, size: Size) -> Entries {
+  Entries { lows, highs, depths, ids } = take self
+  Entries {
+    lows: grown(lows, size, 0),
+    highs: grown(highs, size, 0),
+    depths: grown(depths, size, 0),
+    ids: grown(ids, size, 0),
+  }
 }
 
 // Works out each box's corners and slot, and returns the greatest width and height.

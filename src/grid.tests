@@ -20,7 +20,7 @@ fn box(left: Int, bottom: Int, width: Int, height: Int) -> Bounds {
 fn square(left: Int, bottom: Int, side: Int) -> Bounds { box(left, bottom, side, side) }
 
 fn Grid.fill(edit self, items: [(Bounds, Depth)]) {
-  var boxes = Boxes.with_room(items.size)
+  var boxes = Boxes {}.grown(items.size)
   for id, (bounds, depth) in items { boxes.set(id, bounds, depth) }
   @rebuild(boxes, items.size)
 }

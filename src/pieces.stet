@@ -3,7 +3,7 @@
 import hint
 
 // A piece of up to this many bytes is copied with one fixed move, so buffers have this much spare.
-const quick_size = 32
+const quick_size = 64
 
 // The bytes of a buffer that's being filled.
 pub type Buffer { bytes: List<u8> = [], pub readonly size: Size = 0 }
@@ -20,7 +20,7 @@ inline fn Buffer.make_room(edit self, more: Size) {
 
 fn Buffer.grow(edit self, more: Size) {
   hint.no_inline()
-  @bytes.grow_to(@size + @size / 2 + more + 2 * quick_size, 0)
+  @bytes.grow_to(@size + more + 4096, 0)
 }
 
 pub inline fn Buffer.push(edit self, byte: u8) {
@@ -35,21 +35,33 @@ pub fn Buffer.add(edit self, bytes: [u8]) {
   @size += bytes.size
 }
 
-pub inline fn Buffer.add_piece(edit self, pieces: Pieces, number: Int) {
-  start = pieces.starts[number]
-  size = pieces.starts[number + 1] - start
-  @make_room(size)
-  edit to = @bytes[@size..]
-  from = pieces.text.bytes[start..]
-  if size <= quick_size {
-    to[..quick_size].copy_from(from[..quick_size])
-  } else if size <= 2 * quick_size {
-    to[..2 * quick_size].copy_from(from[..2 * quick_size])
+pub inline fn Buffer.add_piece(edit self, piece: Piece) {
+  @make_room(piece.size)
+  if piece.size <= quick_size {
+    @bytes[@size..@size + quick_size].copy_from(piece.padded())
   } else {
-    to[..size].copy_from(from[..size])
+    @bytes[@size..@size + piece.size].copy_from(piece.bytes())
   }
 
-  @size += size
+  @size += piece.size
+}
+
+// This is quicker than adding them one by one, if the first two are at most half of `quick_size`.
+pub inline fn Buffer.add_three(edit self, a: Piece, b: Piece, c: Piece) {
+  half = quick_size / 2
+  if a.size <= half
+      and b.size <= half
+      and c.size <= quick_size
+      and @size + 3 * quick_size <= @bytes.size {
+    edit to = @bytes[@size..@size + 2 * quick_size]
+    to[..half].copy_from(a.padded()[..half])
+    to[a.size..a.size + half].copy_from(b.padded()[..half])
+    to[a.size + b.size..a.size + b.size + quick_size].copy_from(c.padded())
+    @size += a.size + b.size + c.size
+  } else {
+    hint.cold_path()
+    for piece in [a, b, c] { @add(piece.bytes()) }
+  }
 }
 
 pub inline fn Buffer.add_number(edit self, number: Size) {
@@ -85,6 +97,41 @@ pub fn Pieces.add(edit self, piece: [u8]) {
   @end_piece()
 }
 
-pub inline fn Pieces.at(self, number: Int) -> [u8] {
-  @text.bytes[@starts[number]..@starts[number + 1]]
+pub inline fn Pieces.at(self, number: Int) -> Piece {
+  start = @starts[number]
+  Piece { buffer: @text.bytes, start, size: @starts[number + 1] - start }
+}
+
+pub type Piece { buffer: [u8], start: Size, size: Size }
+
+pub inline fn Piece.bytes(self) -> [u8] { @buffer[@start..@start + @size] }
+
+inline fn Piece.padded(self) -> [u8] { @buffer[@start..@start + quick_size] }
+
+pub inline fn Piece.last(self, size: Size) -> Piece {
+  require size <= @size
+
+  Piece { buffer: @buffer, start: @start + @size - size, size }
+}
+
+pub fn Pieces.clear(edit self) {
+  @text.clear()
+  @starts.truncate(1)
+}
+
+// A copy that takes no more memory than it needs.
+pub fn Pieces.trimmed(self) -> Pieces {
+  text = Buffer { bytes: copy @text.bytes.first_items(@text.size + quick_size), size: @text.size }
+  Pieces { text, starts: copy @starts[..] }
+}
+
+pub inline fn Pieces.prefetch(self, number: Int) { @text.bytes.prefetch(@starts[number]) }
+
+pub fn Pieces.prefetch_all(self) {
+  prefetch_all(@text.bytes, 1)
+  prefetch_all(@starts, 8)
+}
+
+pub fn prefetch_all<T: Plain>(items: [T], item_bytes: Size) {
+  for at in 0..items.size by 64 / item_bytes { items.prefetch(at) }
 }

@@ -3,7 +3,7 @@
 // A row's ending is all that follows the mirror's id. The cores write those as they survey their
 // tiles, and the rows are then put together in the order of the input.
 import csv
-import ./blame { Blame }
+import ./blame { Blame, Share }
 import ./pieces { Buffer, Pieces }
 import ./tracking { Sun }
 
@@ -14,10 +14,10 @@ pub type Table {
   ids: Pieces,
 
   // How many neighbors each row has room for.
-  top: Top,
+  pub readonly top: Top,
 
   // The first of these is the cell for how many points were tested on each mirror, with its commas.
-  // The second is the cells of a neighbor that's missing.
+  // The second is the end of a row that has no neighbors.
   fixed: Pieces,
 }
 
@@ -29,7 +29,7 @@ pub fn Table.new(ids: [Text], top: Top, samples: Int) -> Table {
   }
 
   fixed.add(",{samples},")
-  fixed.add(",,")
+  fixed.add(",,".repeat(top) + "\n")
   Table { ids: cells, top, fixed }
 }
 
@@ -45,33 +45,63 @@ pub fn Table.header(self, has_sun: Bool) -> Text {
   header + "\n"
 }
 
-// The endings of one tile's rows. Those of mirrors with no shade all share the first piece.
-pub type Endings { pieces: Pieces, chosen: List<u16>, pub readonly shaded: Int = 0 }
-
-pub fn Table.new_endings(self, mirrors: Size) -> Endings {
-  var endings = Endings { pieces: Pieces.new(), chosen: List.filled(mirrors, 0) }
-  @add_ending(edit endings, 0, Blame.new())
-  endings
+// The mirrors of a tile that have shade, each with its neighbors that are most to blame.
+pub type Rankings {
+  mirrors: List<Ranking> = [],
+  shares: List<Share> = [],
+  text: Pieces = Pieces.new(),
 }
 
-pub fn Table.add_ending(self, edit endings: Endings, mirror: Int, blame: Blame) {
-  shaded = blame.shaded_points()
-  worst = blame.worst(@top)
-  edit out = endings.pieces.text
-  out.add_piece(@fixed, 0)
+data Ranking { mirror: Size, shaded: Size, listed: Size }
+
+pub fn Rankings.new() -> Rankings { Rankings {} }
+
+pub inline fn Rankings.add(edit self, mirror: Int, blame: Blame, top: Top) {
+  listed = min(blame.shares.size, top)
+  @mirrors.push(Ranking { mirror, shaded: blame.shaded_points(), listed })
+  if blame.shares.size == 1 and top > 0 {
+    @shares.push(blame.shares[0])
+  } else {
+    for share in blame.worst(top) { @shares.push(share) }
+  }
+}
+
+// The endings of one tile's rows. Those of mirrors with no shade all share the first piece.
+pub type Endings { pieces: Pieces, chosen: List<u16>, pub readonly shaded: Int }
+
+// Writes the endings of a tile of this many mirrors, and empties the rankings.
+pub simd fn Table.take_endings(self, edit rankings: Rankings, mirrors: Size) -> Endings {
+  // The neighbors' ids can be anywhere in memory, so they're all asked for at once.
+  for share in rankings.shares { @ids.prefetch(share.neighbor) }
+
+  var chosen = List.filled(mirrors, u16(0)), shaded = 0, first = 0
+  rankings.text.clear()
+  @add_ending(edit rankings.text, 0, [])
+  for ranking in rankings.mirrors {
+    chosen[ranking.mirror] = u16(rankings.text.count())
+    @add_ending(edit rankings.text, ranking.shaded, rankings.shares[first..][..ranking.listed])
+    shaded += ranking.shaded
+    first += ranking.listed
+  }
+
+  rankings.mirrors.clear()
+  rankings.shares.clear()
+  Endings { pieces: rankings.text.trimmed(), chosen, shaded }
+}
+
+inline fn Table.add_ending(self, edit endings: Pieces, shaded: Size, worst: [Share]) {
+  edit out = endings.text
+  out.add_piece(@fixed.at(0))
   out.add_number(shaded)
   for share in worst {
     out.push(',')
-    out.add_piece(@ids, share.neighbor)
+    out.add_piece(@ids.at(share.neighbor))
     out.push(',')
     out.add_number(share.points)
   }
 
-  for _ in worst.size..@top { out.add_piece(@fixed, 1) }
-  out.push('\n')
-  endings.chosen[mirror] = u16(endings.pieces.count())
-  endings.pieces.end_piece()
-  endings.shaded += shaded
+  out.add_piece(@fixed.at(1).last(2 * (@top - worst.size) + 1))
+  endings.end_piece()
 }
 
 // Rows are printed about this many bytes at a time, which stay in the cache.
@@ -90,19 +120,26 @@ pub simd fn Table.print_rows<E>(
 
   var start = Pieces.new(), out = Buffer.new()
   start.add(if sun is some(one) { "{one.azimuth},{one.elevation}," } else { "" })
-  tile_bits = tile_size.trailing_zeros()
-  for mirror, place in places {
-    out.add_piece(start, 0)
 
-    // At the start of a line, this would end a Postgres COPY.
-    if sun is none and @ids.at(mirror) == `\.` {
+  // Other cores wrote the endings, and it's far quicker to fetch them in order than as they come.
+  for endings in tiles {
+    endings.pieces.prefetch_all()
+    pieces.prefetch_all(endings.chosen, 2)
+  }
+
+  tile_bits = tile_size.trailing_zeros()
+  prefix = start.at(0)
+  for mirror, place in places {
+    endings = tiles[place >> tile_bits]
+    ending = endings.pieces.at(endings.chosen[place & (tile_size - 1)])
+    if sun is none and @ids.at(mirror).bytes() == `\.` {
+      // At the start of a line, this id would end a Postgres COPY.
       out.add(`"\."`)
+      out.add(ending.bytes())
     } else {
-      out.add_piece(@ids, mirror)
+      out.add_three(prefix, @ids.at(mirror), ending)
     }
 
-    endings = tiles[place >> tile_bits]
-    out.add_piece(endings.pieces, endings.chosen[place & (tile_size - 1)])
     if out.size >= print_size {
       print(out.contents())
       out.clear()

@@ -11,10 +11,14 @@ fn three_blames() -> List<Blame> {
 // The mirrors are in tiles of two, in the opposite order.
 fn Table.rows(self, blames: [Blame], sun: Sun?) -> Text {
   places = List.filled_by(blames.size, mirror => u32(blames.size - 1 - mirror))
-  var tiles = List.filled_by(blames.size.ceil_div(2), _ => @new_endings(2)), out = List<u8>()
-  for mirror, blame in blames {
-    place = places[mirror]
-    if not blame.shares.is_empty() { @add_ending(edit tiles[place / 2], place % 2, blame) }
+  var rankings = Rankings.new(), tiles = List<Endings>(), out = List<u8>()
+  for first in 0..blames.size by 2 {
+    for place in first..min(first + 2, blames.size) {
+      blame = blames[blames.size - 1 - place]
+      if not blame.shares.is_empty() { rankings.add(place % 2, blame, @top) }
+    }
+
+    tiles.push(@take_endings(edit rankings, 2))
   }
 
   @print_rows(sun, places, 2, tiles, bytes => out.extend(bytes))

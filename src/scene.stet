@@ -8,6 +8,7 @@ import ./block { Block, higher, lanes }
 import ./field { Field, Tile }
 import ./grid { Bounds, Boxes }
 import ./pairs { Depth, depth_bits }
+import ./scratch
 import ./tracking { Vector, View }
 
 // With its margins, the box around an outline still fits the grid.
@@ -123,8 +124,8 @@ pub fn Scene.project(edit self, field: Field, tile: Tile, view: View) {
   @receivers = field.blocks_in_view(tile, view.sunward, edit @blocks)
   room = @blocks.size * lanes
   if @silhouettes.size < room {
-    @boxes = Boxes.with_room(room + room / 8)
-    @silhouettes = List.filled(room + room / 8, [0; 8])
+    @boxes = replace(edit @boxes, Boxes {}).grown(room)
+    scratch.grow(edit @silhouettes, room, [0; 8])
   }
 
   @suspects.clear()
