@@ -1,6 +1,8 @@
 // Reads the mirrors and the sun directions, which are CSV files with a header row.
 import csv
 import vectors { vec3 }
+import sorted/numbers
+import ./pieces { Pieces }
 import ./tracking { Coordinate, Mirror, Sun, Vector }
 
 pub data Point { x: Coordinate, y: Coordinate, z: Coordinate }
@@ -12,28 +14,94 @@ data MirrorRow { id: Text, x: Coordinate, y: Coordinate, z: Coordinate }
 MirrorRow is csv.Csv
 
 // The two lists are in the file's order.
-pub data Layout { ids: List<Text>, mirrors: List<Mirror> }
+pub data Layout { ids: Pieces, mirrors: List<Mirror> }
 
 pub data BadInput { message: Text }
 
 const trimmed = csv.RecordOptions { trim_cells: true }
 
+const mirror_columns: [Str] = ["id", "x", "y", "z"]
+
 pub fn read_layout(text: Str, tower: Point) -> Layout {
-  var ids = Set<Text>(), mirrors = List<Mirror>()
-  each_row(text, ["id", "x", "y", "z"], reader => {
+  read_simple_layout(text, tower) else read_any_layout(text, tower)
+}
+
+fn read_any_layout(text: Str, tower: Point) -> Layout {
+  var taken = Set<Text>(), ids = Pieces.new(), mirrors = List<Mirror>()
+  each_row(text, mirror_columns, reader => {
     row = reader.decode<MirrorRow>(trimmed)
     if row.id.is_empty() { fail at_line(reader.line, "the id is blank") }
-    if ids.has(row.id) {
+    if taken.has(row.id) {
       fail at_line(reader.line, "the id {row.id} is already taken")
     }
 
     mirror = Mirror.at(vec3(row.x, row.y, row.z), tower.vector())
       else fail at_line(reader.line, "the mirror is at the tower, so it can't aim at it")
+    taken.add(row.id)
     ids.add(row.id)
     mirrors.push(mirror)
   })
 
-  Layout { ids: ids.keys(), mirrors }
+  Layout { ids, mirrors }
+}
+
+// Reads a file that has no quotes, without copying its cells. It returns none if anything is wrong
+// or in doubt, and leaves `read_any_layout` to say what.
+simd fn read_simple_layout(text: Str, tower: Point) -> Layout? {
+  if text.has('"') { return none }
+  (header, some(body)) = text.cut('\n') else return none
+  reader = open(text[..header.size + 1], mirror_columns) catch _ { return none }
+
+  // Each column's position in `mirror_columns`, or a later one if it isn't needed.
+  roles = reader.names.map(name => mirror_columns.find(name) else mirror_columns.size)
+
+  var ids = Pieces.new(), mirrors = List<Mirror>(), hashes = List<u64>()
+  rows = body.bytes.count(byte => byte == '\n') + 1
+  ids.reserve(rows, body.size)
+  mirrors.reserve(rows)
+  hashes.reserve(rows)
+
+  var at = 0
+  while at < body.size {
+    end = at + body[at..].find_or_end('\n')
+    line = if end < body.size { body[at..end].trim_suffix("\r") } else { body[at..] }
+    at = end + 1
+    if line.is_empty() { continue }
+    if line.has('\r') { return none }
+
+    var center = [0.0; 3], column = 0
+    for whole in line.split(',') {
+      role = try roles.get(column)
+      cell = whole.trim_chars(blanks)
+      column += 1
+      if role == 0 {
+        if cell.is_empty() { return none }
+        ids.add(cell)
+        hashes.push(hash(cell))
+      } else if role <= 3 {
+        center[role - 1] = try Coordinate.of(try cell.to_float())
+      }
+    }
+
+    if column != roles.size { return none }
+    mirrors.push(try Mirror.at(vec3(center[0], center[1], center[2]), tower.vector()))
+  }
+
+  numbers.sort_u64s(edit hashes)
+  for later in 1..hashes.size {
+    if hashes[later] == hashes[later - 1] { return none }
+  }
+
+  Layout { ids, mirrors }
+}
+
+const blanks = ascii_set(" \t")
+
+// This is FNV-1a.
+fn hash(bytes: [u8]) -> u64 {
+  var state: u64 = 0xcbf2_9ce4_8422_2325
+  for byte in bytes { state = (state ^ u64(byte)) *% 0x100_0000_01b3 }
+  state
 }
 
 pub fn read_suns(text: Str) -> List<Sun> {
@@ -43,16 +111,21 @@ pub fn read_suns(text: Str) -> List<Sun> {
 }
 
 // The header is checked first, so that the wrong file is refused even if it has no other rows.
+fn open(text: Str, columns: [Str]) -> csv.Reader {
+  var reader = csv.named_reader(text, ',')
+  reader.rename_columns(name => name.trim().lower_ascii())
+  for column in columns {
+    if not reader.names.has(column) {
+      fail BadInput { message: "the header has no {column} column" }
+    }
+  }
+
+  reader
+}
+
 fn each_row(text: Str, columns: [Str], visit: fn(csv.Reader) fails BadInput | csv.RecordError) {
   {
-    var reader = csv.named_reader(text, ',')
-    reader.rename_columns(name => name.trim().lower_ascii())
-    for column in columns {
-      if not reader.names.has(column) {
-        fail BadInput { message: "the header has no {column} column" }
-      }
-    }
-
+    var reader = open(text, columns)
     while reader.next() { visit(reader) }
   } catch e {
     fail match e {

@@ -1,4 +1,10 @@
+import sim
+
 const tower = Point { x: 0.0, y: 0.0, z: 100.0 }
+
+fn Layout.names(self) -> List<Text> {
+  List.filled_by(@ids.count(), mirror => @ids.at(mirror).bytes().utf8_lossy())
+}
 
 fn layout_problem(text: Str) -> Text {
   _ = read_layout(text, tower) catch e { return e.message }
@@ -13,7 +19,7 @@ fn suns_problem(text: Str) -> Text {
 test "columns are found by name, and others are ignored" {
   layout =
     read_layout("\u{feff}Z, y ,X,ring,ID\r\n1.5, 20 ,-3e1,a, north 1\r\n\r\n0,0,7,b,\"a,b\"", tower)
-  expect layout.ids == ["north 1", "a,b"]
+  expect layout.names() == ["north 1", "a,b"]
   expect layout.mirrors.map(mirror => mirror.from_tower)
     == [vec3(-30.0, 20.0, -98.5), vec3(7.0, 0.0, -100.0)]
   expect read_suns("time,elevation,azimuth\n09:00,0,-90\n12:00,90,360\n")
@@ -45,4 +51,79 @@ test suns_problem {
 test "a point is three numbers in range" {
   expect Point.read("-1, 2.5,3") == Point { x: -1.0, y: 2.5, z: 3.0 }
   expect Point.read(each("", "1,2", "1,2,3,4", "1,2,x", "1,2,inf", "1e9,2,3")) is none
+}
+
+// Checks that the quick reader agrees with the library's, and returns whether it answered.
+fn compare_readers(text: Str) -> Bool {
+  quick = read_simple_layout(text, tower) else return false
+  plain = read_any_layout(text, tower)
+  expect quick.names() == plain.names() and quick.mirrors == plain.mirrors
+  true
+}
+
+test "the quick reader takes an ordinary file" {
+  ending = each("\n", "\r\n", "\n\n")
+  expect compare_readers(
+    "\u{feff}Z, y ,X,ring,ID{ending}1.5, 20 ,-3e1,a, north 1{ending}0,0,7,,é{each("", ending)}"
+  )
+}
+
+const odd_cells: List<Text> = [
+  "",
+  " ",
+  "a",
+  " 1\t",
+  "1 2",
+  "+1",
+  "-0",
+  ".5",
+  "5.",
+  "1.500",
+  "1e3",
+  "1E-400",
+  "1e9",
+  "0x10",
+  "1_000",
+  "007",
+  "inf",
+  "nan",
+  "-",
+  "'1",
+  "=1",
+  "#",
+  "\"1\"",
+  "\"",
+  "1,2",
+  "1\r",
+  "\r1",
+  "1\n",
+  "\u{0}",
+  "\u{b}1",
+  "1\u{c}",
+  "\u{a0}1",
+  "\u{feff}1",
+  "100",
+]
+
+test "the quick reader agrees on an odd cell in any column" {
+  var cells: List<Text> = ["m", "0", "0", "7", "note"]
+  cells[each(0..5)] = each(odd_cells)
+  _ = compare_readers("id,x,y,z,note\na,1,2,3,\n{cells.join(",")}{each("", "\n")}")
+}
+
+test "the quick reader agrees on generated files" (rows: u8, other: Text) {
+  header =
+    sim.one_of(["id,x,y,z", "z,id,y,x", " X,y,z,Id,", "id,x,y,z,x", "\nid,x,y,z", "id,x,y,z\r"])
+  var text = "{header}"
+  for _ in 0..rows % 5 {
+    cells = header.split(',').map(_ => match Sim.below(20) {
+      0 => sim.one_of(odd_cells)
+      1 => other
+      else => "{Sim.below(30)}"
+    })
+
+    text.add("{sim.one_of(["\n", "\n", "\r\n", "\n\n", "\n\r\n", "\n \n"])}{cells.join(",")}")
+  }
+
+  _ = compare_readers(text)
 }

@@ -49,7 +49,7 @@ fn main() -> u8 {
     }
   }
 
-  mirrors = layout.ids.size
+  mirrors = layout.mirrors.size
   shaded = print_report(layout, suns, options) catch e {
     return io.report(3, "shadows: the report is incomplete: {e}")
   }

@@ -114,6 +114,11 @@ pub inline fn Piece.last(self, size: Size) -> Piece {
   Piece { buffer: @buffer, start: @start + @size - size, size }
 }
 
+pub fn Pieces.reserve(edit self, count: Size, bytes: Size) {
+  @starts.reserve(count)
+  @text.bytes.reserve(bytes)
+}
+
 pub fn Pieces.clear(edit self) {
   @text.clear()
   @starts.truncate(1)

@@ -21,17 +21,31 @@ pub type Table {
   fixed: Pieces,
 }
 
-pub fn Table.new(ids: [Text], top: Top, samples: Int) -> Table {
-  var cells = Pieces.new(), fixed = Pieces.new()
-  for id in ids {
-    is_plain = id.bytes.all(byte => byte is ' ' | '#'..='+' | '-'..='~')
-    if is_plain { cells.add(id) } else { cells.add(row_of(["", id])[1..]) }
-  }
-
+pub fn Table.new(take ids: Pieces, top: Top, samples: Int) -> Table {
+  var fixed = Pieces.new()
   fixed.add(",{samples},")
   fixed.add(",,".repeat(top) + "\n")
-  Table { ids: cells, top, fixed }
+  Table { ids: as_cells(ids), top, fixed }
 }
+
+fn as_cells(take ids: Pieces) -> Pieces {
+  if is_plain(ids.text.contents()) { return ids }
+
+  var cells = Pieces.new()
+  for mirror in 0..ids.count() {
+    id = ids.at(mirror).bytes()
+    if is_plain(id) {
+      cells.add(id)
+    } else {
+      cells.add(row_of(["", id.utf8() else panic("an id is text")])[1..])
+    }
+  }
+
+  cells
+}
+
+// Text that's plain is sure not to need quotes.
+fn is_plain(text: [u8]) -> Bool { text.all(byte => byte is ' ' | '#'..='+' | '-'..='~') }
 
 fn row_of(cells: [Text]) -> Text {
   var out = csv.Writer.for_programs(',', line_ending: :lf)

@@ -8,6 +8,12 @@ fn three_blames() -> List<Blame> {
   blames
 }
 
+fn table_of(names: [Text], top: Top, samples: Int) -> Table {
+  var all = Pieces.new()
+  for name in names { all.add(name) }
+  Table.new(all, top, samples)
+}
+
 // The mirrors are in tiles of two, in the opposite order.
 fn Table.rows(self, blames: [Blame], sun: Sun?) -> Text {
   places = List.filled_by(blames.size, mirror => u32(blames.size - 1 - mirror))
@@ -62,25 +68,25 @@ test "the rows are the plain version's" (
     blames[mirror % names.size].add(u32(neighbor % names.size), points)
   }
 
-  expect Table.new(names, top % 5, samples).rows(blames, sun)
+  expect table_of(names, top % 5, samples).rows(blames, sun)
     == plain_rows(names, top % 5, samples, blames, sun)
 }
 
 test "a report that's printed in several parts is whole" {
   names = List.filled_by(150, mirror => "m{mirror}")
   blames = List.filled_by(150, _ => Blame.new())
-  expect Table.new(names, 1000, 64).rows(blames, none) == plain_rows(names, 1000, 64, blames, none)
+  expect table_of(names, 1000, 64).rows(blames, none) == plain_rows(names, 1000, 64, blames, none)
 }
 
 test "every row has the header's columns" {
-  table = Table.new(ids, 2, 16)
+  table = table_of(ids, 2, 16)
   expect table.header(false) == "id,samples,shaded,neighbor_1,points_1,neighbor_2,points_2\n"
   expect table.rows(three_blames(), none)
     == "a,16,9,\"b,c\",5,d,4\n\"b,c\",16,1,d,1,,\nd,16,0,,,,\n"
 }
 
 test "the shaded count includes neighbors that aren't listed" {
-  table = Table.new(ids, 0, 16)
+  table = table_of(ids, 0, 16)
   expect table.header(true) == "azimuth,elevation,id,samples,shaded\n"
   expect table.rows(three_blames(), Sun { azimuth: 90.0, elevation: 7.5 })
     == "90,7.5,a,16,9\n90,7.5,\"b,c\",16,1\n90,7.5,d,16,0\n"
