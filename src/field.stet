@@ -46,7 +46,7 @@ pub fn Field.new(shape: Shape, mirrors: [Mirror]) -> Field {
   var places = List.filled(mirrors.size, u32(0))
   for place, item in order { places[index_of(item)] = u32(place) }
 
-  var blocks = parallel.filled_by(order.size.ceil_div(lanes), block => {
+  var blocks = List.filled_by(order.size.ceil_div(lanes), block => {
     first = block * lanes
     Block.of(mirrors, min(lanes, order.size - first), lane => index_of(order[first + lane]))
   })

@@ -8,7 +8,11 @@ const quick_size = 64
 // The bytes of a buffer that's being filled.
 pub type Buffer { bytes: List<u8> = [], pub readonly size: Size = 0 }
 
-pub fn Buffer.new() -> Buffer { Buffer {} }
+pub fn Buffer.with_capacity(bytes: Size) -> Buffer {
+  var buffer = Buffer {}
+  buffer.bytes.reserve(bytes)
+  buffer
+}
 
 pub inline fn Buffer.contents(self) -> [u8] { @bytes[..@size] }
 

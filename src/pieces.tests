@@ -1,5 +1,5 @@
 test "pieces of any size are copied whole" (sizes: List<u8>, number: u16) {
-  var pieces = Pieces.new(), out = Buffer.new(), expected = List<u8>()
+  var pieces = Pieces.new(), out = Buffer.with_capacity(100), expected = List<u8>()
   texts = sizes.map(size => List.filled_by(size % 140, at => u8.wrap(size + at)))
   for text in texts { pieces.add(text) }
   for at, text in reverse texts {

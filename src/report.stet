@@ -132,7 +132,7 @@ pub simd fn Table.print_rows<E>(
 ) {
   require places.size == @ids.count(), tile_size.is_power_of_two()
 
-  var start = Pieces.new(), out = Buffer.new()
+  var start = Pieces.new(), out = Buffer.with_capacity(print_size + 16_384)
   start.add(if sun is some(one) { "{one.azimuth},{one.elevation}," } else { "" })
 
   // Other cores wrote the endings, and it's far quicker to fetch them in order than as they come.
