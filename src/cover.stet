@@ -3,6 +3,7 @@
 // It works in single precision, with a bound on its errors. It draws each shadow twice, a little
 // too large and a little too small, and is only sure of the answer if both cover the same points.
 import masks
+import ./blame { MirrorIndex }
 import ./block { higher, lanes, lower }
 import ./scene { Silhouette }
 
@@ -25,12 +26,7 @@ pub data Lattice { per_side: PerRow, half_width: F32, half_height: F32 }
 // Each pair's set holds every point that's shaded. If its bit in `unsure` is set, it may hold
 // others too. It may also have bits beyond the last column or row. An unusual caster is
 // never sure.
-pub data Covers<words> {
-  points: [[u64; lanes]; words],
-  unsure: u16,
-  unusual: u16,
-  casters: [u32; lanes],
-}
+pub data Covers<words> { points: [[u64; lanes]; words], unsure: u16, unusual: u16 }
 
 // Whether a point is between two opposite edges of a caster depends on a cross product, of its
 // offset from the center and one of the caster's half sides. This bounds the error in that, as a
@@ -60,13 +56,33 @@ inline fn band(at_center: F32, per_s: F32, per_t: F32, area: F32, error: F32, si
 
 inline fn cross(a: (F32, F32), b: (F32, F32)) -> F32 { a.0.mul_add(b.1, -a.1 * b.0) }
 
-pub inline fn covers<words>(
+// Where each of 16 shadows' edges are, which is all that's needed to draw them.
+pub type Edges {
+  bands: [Bands; 2],
+  statuses: [scene.Status; lanes],
+  pub readonly casters: [MirrorIndex; lanes],
+}
+
+// A `Band` for each lane.
+type Bands {
+  middles: [F32; lanes],
+  slopes: [F32; lanes],
+  outers: [F32; lanes],
+  inners: [F32; lanes],
+}
+
+inline fn Bands.set(edit self, lane: Int, one: Band) {
+  (@middles[lane], @slopes[lane]) = (one.middle, one.slope)
+  (@outers[lane], @inners[lane]) = (one.outer, one.inner)
+}
+
+pub inline fn Edges.of(
   receivers: [Silhouette],
   receiver_at: fn(Int) -> Int,
   casters: [Silhouette],
   caster_at: fn(Int) -> Int,
   lattice: Lattice,
-) -> Covers<words> {
+) -> Edges {
   var rows = [[u32(0); 16]; lanes]
   for pair in 0..lanes {
     (receiver, caster) = (receivers[receiver_at(pair)], casters[caster_at(pair)])
@@ -83,8 +99,8 @@ pub inline fn covers<words>(
   side = F32(lattice.per_side)
   half_diagonal =
     lattice.half_width.mul_add(lattice.half_width, lattice.half_height * lattice.half_height).sqrt()
-  var middles = [[F32(0); lanes]; 2], slopes = [[F32(0); lanes]; 2]
-  var outers = [[F32(0); lanes]; 2], inners = [[F32(0); lanes]; 2]
+  zeros = [F32(0); lanes]
+  var bands = [Bands { middles: zeros, slopes: zeros, outers: zeros, inners: zeros }; 2]
   for k in 0..lanes {
     offset = (F32(i32.wrap(parts[0][k] -% parts[8][k])), F32(i32.wrap(parts[1][k] -% parts[9][k])))
     per_s = (F32.from_bits(parts[2][k]), F32.from_bits(parts[3][k]))
@@ -111,12 +127,15 @@ pub inline fn covers<words>(
       error * lattice.half_width,
       side,
     )
-    (middles[0][k], slopes[0][k], outers[0][k], inners[0][k]) =
-      (first.middle, first.slope, first.outer, first.inner)
-    (middles[1][k], slopes[1][k], outers[1][k], inners[1][k]) =
-      (second.middle, second.slope, second.outer, second.inner)
+    bands[0].set(k, first)
+    bands[1].set(k, second)
   }
 
+  Edges { bands, statuses: parts[14], casters: parts[15] }
+}
+
+pub inline fn Edges.draw<words>(self) -> Covers<words> {
+  (first, second) = (@bands[0], @bands[1])
   var points = [[u64(0); lanes]; words], doubts = [u32(0); lanes]
   bits = row_bits(words)
   for word in 0..words {
@@ -126,12 +145,14 @@ pub inline fn covers<words>(
         row = F32((2 * word + half) * (32 / bits) + step)
         ones = u32.max_value() <<% (step * bits)
         for k in 0..lanes {
-          (a, b) =
-            (slopes[0][k].mul_add(row, middles[0][k]), slopes[1][k].mul_add(row, middles[1][k]))
-          start = column(higher(a - outers[0][k], b - outers[1][k]), bits)
-          end = column(lower(a + outers[0][k], b + outers[1][k]), bits)
-          sure_start = column(higher(a - inners[0][k], b - inners[1][k]), bits)
-          sure_end = column(lower(a + inners[0][k], b + inners[1][k]), bits)
+          (a, b) = (
+            first.slopes[k].mul_add(row, first.middles[k]),
+            second.slopes[k].mul_add(row, second.middles[k]),
+          )
+          start = column(higher(a - first.outers[k], b - second.outers[k]), bits)
+          end = column(lower(a + first.outers[k], b + second.outers[k]), bits)
+          sure_start = column(higher(a - first.inners[k], b - second.inners[k]), bits)
+          sure_end = column(lower(a + first.inners[k], b + second.inners[k]), bits)
           doubts[k] |= (start ^ sure_start) | (end ^ sure_end)
           halves[half][k] |= (ones <<% Int(start)) & ~(ones <<% Int(end))
         }
@@ -139,16 +160,15 @@ pub inline fn covers<words>(
     }
 
     for k in 0..lanes {
-      anywhere = if parts[14][k] == scene.inexact { u32.max_value() } else { 0 }
+      anywhere = if @statuses[k] == scene.inexact { u32.max_value() } else { 0 }
       points[word][k] = u64(halves[0][k] | anywhere) | (u64(halves[1][k] | anywhere) << 32)
     }
   }
 
   Covers {
     points,
-    unsure: masks.bitmask_x16(k => (doubts[k] != 0) | (parts[14][k] >= scene.tangled)),
-    unusual: masks.bitmask_x16(k => parts[14][k] >= scene.tangled),
-    casters: parts[15],
+    unsure: masks.bitmask_x16(k => (doubts[k] != 0) | (@statuses[k] >= scene.tangled)),
+    unusual: masks.bitmask_x16(k => @statuses[k] >= scene.tangled),
   }
 }
 

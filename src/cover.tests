@@ -26,11 +26,12 @@ fn compare<words>(field: Field, view: View, per_side: PerRow) -> Int {
   seen.project(field, field.tiles[0], view)
   (half_width, half_height) = scene.half_sides(field)
   lattice = Lattice { per_side, half_width, half_height }
-  found = covers<words>(seen.silhouettes, _ => 0, seen.silhouettes, k => k, lattice)
+  edges = Edges.of(seen.silhouettes, _ => 0, seen.silhouettes, k => k, lattice)
+  found = edges.draw<words>()
 
   steps = List.filled_by(per_side, step => F64(2 * step + 1 - per_side) / F64(per_side))
   for caster in 1..lanes {
-    expect found.casters[caster] == caster
+    expect edges.casters[caster] == caster
     shadow = Shadow.cast(
       field.mirror(u32(caster)).outline(field.shape, view),
       field.mirror(0).outline(field.shape, view),

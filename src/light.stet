@@ -6,7 +6,7 @@
 // for the exact test.
 import masks
 import ./blame { MirrorIndex }
-import ./cover { Lattice, covers, row_bits, words_for }
+import ./cover { Edges, Lattice, row_bits, words_for }
 import ./block { lanes }
 import ./pairs { Pairs, most_receivers, receiver_of }
 import ./samples { position }
@@ -155,17 +155,21 @@ simd fn Light.add_shadows_of<words>(
   pairs: Pairs,
   exact_shadow: fn(Int, Int) -> Shadow?,
 ) {
+  if pairs.size == 0 { return }
+
+  // Finding edges is one long chain of steps, so it's done a row early, to overlap with the
+  // drawing.
   lattice = @lattice
+  var next = edges_at(0, silhouettes, first, pairs, lattice)
   for at in 0..pairs.size by lanes {
+    edges = next
+    if at + lanes < pairs.size {
+      next = edges_at(at + lanes, silhouettes, first, pairs, lattice)
+    }
+
+    found = edges.draw<words>()
     (keys, casters) = pairs.row(at)
-    found = covers<words>(
-      silhouettes[first..],
-      k => receiver_of(keys[k]),
-      silhouettes,
-      k => casters[k],
-      lattice,
-    )
-    @blamed[at..at + lanes].copy_from(found.casters)
+    @blamed[at..at + lanes].copy_from(edges.casters)
     size = min(pairs.size - at, lanes)
     if size == lanes and found.unsure == 0 {
       edit lit = @lit[..words * most_receivers]
@@ -200,6 +204,17 @@ simd fn Light.add_shadows_of<words>(
       @counts[at + k] = take_points<words>(edit @lit, receiver, word => points[word])
     }
   }
+}
+
+inline fn edges_at(
+  at: Size,
+  silhouettes: [Silhouette],
+  first: Size,
+  pairs: Pairs,
+  lattice: Lattice,
+) -> Edges {
+  (keys, casters) = pairs.row(at)
+  Edges.of(silhouettes[first..], k => receiver_of(keys[k]), silhouettes, k => casters[k], lattice)
 }
 
 // Puts these points of a receiver in the shade, and returns how many of them were lit.
