@@ -24,8 +24,7 @@ pub fn words_for(per_side: PerRow) -> Int {
 pub data Lattice { per_side: PerRow, half_width: F32, half_height: F32 }
 
 // Each pair's set holds every point that's shaded. If its bit in `unsure` is set, it may hold
-// others too. It may also have bits beyond the last column or row. An unusual caster is
-// never sure.
+// others too. It may also have bits beyond the last column or row. An unusual caster is never sure.
 pub data Covers<words> { points: [[u64; lanes]; words], unsure: u16, unusual: u16 }
 
 // Whether a point is between two opposite edges of a caster depends on a cross product, of its

@@ -4,12 +4,12 @@
 import cli
 import io
 import system
-import ./field { Field, Tile }
+import ./field { Field }
 import ./input { BadInput, Layout, Point }
 import ./job { Job }
-import ./report { Endings, Table, Top }
+import ./report { Table, Top }
 import ./samples { PerSide }
-import ./tracking { Shape, Side, Sun, View }
+import ./tracking { Shape, Side, Sun }
 
 // Finds which solar mirrors shade one another. Lengths are in meters, with x east, y north, z up.
 data Options {

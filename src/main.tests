@@ -45,6 +45,28 @@ test "each sun can be reported by itself" with scenarios {
   })
 }
 
+// A row of mirrors that runs north, in no order. Each is wholly in the shade of the one before it
+// when the sun is on the southern horizon, and in the sun when it's high.
+test "several cores work on a field of several tiles, and the rows stay in order" with scenarios {
+  count = 200
+  steps = List.filled_by(count, at => at * 37 % count)
+  layout = "id,x,y,z\n" + steps.map(step => "m{step},0,{10 * step},0\n").join("")
+  files = [("mirrors", layout), ("suns", "azimuth,elevation\n180,0\n180,60\n180,0\n")]
+  var low = "", high = "", totals = ""
+  for step in steps {
+    low.add(if step == 0 { "180,0,m0,4,0,,\n" } else { "180,0,m{step},4,4,m{step - 1},4\n" })
+    high.add("180,60,m{step},4,0,,\n")
+    totals.add(if step == 0 { "m0,12,0,,\n" } else { "m{step},12,8,m{step - 1},8\n" })
+  }
+
+  scenarios.run(main, autostart: false, files: files.map(x => (x.0, x.1.bytes)), () => {
+    header = "id,samples,shaded,neighbor_1,points_1\n"
+    expect run_command("mirrors suns {plant} --samples 2 --top 1").stdout == header + totals
+    expect run_command("mirrors suns {plant} --samples 2 --top 1 --each-sun").stdout
+      == "azimuth,elevation,{header}{low}{high}{low}"
+  })
+}
+
 test "either list can be empty" with scenarios {
   with_files(() => {
     expect run_command("no-mirrors suns {plant} --top 0") == CommandResult {

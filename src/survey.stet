@@ -1,4 +1,7 @@
 // Finds the shaded points of one tile, one sun position at a time.
+//
+// For each sun it projects the mirrors, rebuilds the grid, and takes the receivers in batches. The
+// quick test settles nearly every point, and the exact test gets the few that it can't be sure of.
 import ./blame { Blame }
 import ./cover { Lattice, PerRow }
 import ./field { Field, Tile }
@@ -29,7 +32,7 @@ pub type Survey {
   queries: Queries = Queries.new(),
   pairs: Pairs = Pairs.new(),
 
-  // The ids of the receivers that need the exact test.
+  // The receivers of this batch that need the exact test.
   doubted: List<u8> = [],
 }
 
@@ -142,6 +145,7 @@ fn Survey.test_quickly(edit self, field: Field, first: Size, count: Size, first_
   light.each_doubted(receiver => @doubted.push(receiver))
 }
 
+// Adds the latest pairs' counts to the ledger.
 simd fn enter(
   light: Light,
   pairs: Pairs,
@@ -155,6 +159,7 @@ simd fn enter(
   })
 }
 
+// Makes a query for what's in front of each receiver's sample points.
 simd fn ask_about_points(
   seen: Scene,
   first: Size,

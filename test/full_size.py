@@ -12,8 +12,7 @@ sys.dont_write_bytecode = True
 sys.path.insert(0, os.path.join(os.path.dirname(os.path.abspath(__file__)), "..", "demo"))
 import plant
 
-TOWER, WIDTH, HEIGHT, PER_SIDE, TOP = (0, 0, 250), 12, 10, 8, 3
-MIRRORS = list(plant.spiral(50_000))
+TOWER, WIDTH, HEIGHT, TOP = (0, 0, 250), 12, 10, 3
 SUNS = [(97.3, 0.0), (251.8, 0.7), (118.2, 6.0), (205.5, 24.0)]
 
 
@@ -48,20 +47,20 @@ def axes(center, ray):
     return normal, level, cross(normal, level)
 
 
-def expected_row(receiver, sun):
+def expected_row(mirrors, per_side, receiver, sun):
     azimuth, elevation = map(radians, sun)
     ray = sin(azimuth) * cos(elevation), cos(azimuth) * cos(elevation), sin(elevation)
-    center = MIRRORS[receiver][1:]
+    center = mirrors[receiver][1:]
 
     # No ray can join two mirrors whose centers are more than a diagonal apart, seen along it.
     casters = []
-    for index, mirror in enumerate(MIRRORS):
+    for index, mirror in enumerate(mirrors):
         aside = cross(plus(mirror[1:], center, -1), ray)
         if index != receiver and dot(aside, aside) <= WIDTH**2 + HEIGHT**2:
             casters.append((index, mirror[1:], *axes(mirror[1:], ray)))
 
     _, own_level, own_slope = axes(center, ray)
-    steps = [(step + 0.5) / PER_SIDE - 0.5 for step in range(PER_SIDE)]
+    steps = [(step + 0.5) / per_side - 0.5 for step in range(per_side)]
     blame = Counter()
     for s in steps:
         for t in steps:
@@ -77,28 +76,36 @@ def expected_row(receiver, sun):
             if hits:
                 blame[min(hits)[1]] += 1
 
-    row = [MIRRORS[receiver][0], str(PER_SIDE**2), str(sum(blame.values()))]
+    row = [mirrors[receiver][0], str(per_side**2), str(sum(blame.values()))]
     for index in sorted(blame, key=lambda index: (-blame[index], index))[:TOP]:
-        row += [MIRRORS[index][0], str(blame[index])]
+        row += [mirrors[index][0], str(blame[index])]
     return row + [""] * (3 + 2 * TOP - len(row))
 
 
-plant.write("mirrors.csv", ("id", "x", "y", "z"), MIRRORS)
-count = len(MIRRORS)
-rows = run(SUNS, "--each-sun")
-assert len(rows) == count * len(SUNS)
-by_sun = [rows[at : at + count] for at in range(0, len(rows), count)]
+def check(mirrors, per_side, also=()):
+    samples = "--samples", str(per_side)
+    plant.write("mirrors.csv", ("id", "x", "y", "z"), mirrors)
+    count = len(mirrors)
+    rows = run(SUNS, *samples, "--each-sun")
+    assert len(rows) == count * len(SUNS)
+    by_sun = [rows[at : at + count] for at in range(0, len(rows), count)]
 
-chooser = random.Random(1)
-for sun, found in zip(SUNS, by_sun):
-    receivers = [0, 1, count - 1] + chooser.sample(range(count), 20)
-    assert any(found[receiver][4] != "0" for receiver in receivers), "nothing was shaded"
-    for receiver in receivers:
-        expected = expected_row(receiver, sun)
-        assert found[receiver][2:] == expected, (sun, found[receiver], expected)
+    chooser = random.Random(1)
+    for sun, found in zip(SUNS, by_sun):
+        receivers = [0, 1, count - 1, *also] + chooser.sample(range(count), 20)
+        assert any(found[receiver][4] != "0" for receiver in receivers), "nothing was shaded"
+        for receiver in receivers:
+            expected = expected_row(mirrors, per_side, receiver, sun)
+            assert found[receiver][2:] == expected, (sun, found[receiver], expected)
 
-# Neither the order of the suns nor the number of cores changes a row.
-assert run(SUNS[::-1], "--each-sun", cores="1") == sum(by_sun[::-1], [])
+    # Neither the order of the suns nor the number of cores changes a row.
+    assert run(SUNS[::-1], *samples, "--each-sun", cores="1") == sum(by_sun[::-1], [])
 
-totals = [int(row[2]) for row in run(SUNS)]
-assert totals == [sum(int(found[mirror][4]) for found in by_sun) for mirror in range(count)]
+    totals = [int(row[2]) for row in run(SUNS, *samples)]
+    assert totals == [sum(int(found[mirror][4]) for found in by_sun) for mirror in range(count)]
+
+
+check(list(plant.spiral(50_000)), 8)
+
+# Where the rings first double, some mirrors are closer together than their diagonal.
+check(list(plant.rings(50_000)), 16, also=range(910, 1120, 35))
