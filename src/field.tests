@@ -44,9 +44,10 @@ test "a tile's view has each block that could shade it, once" (seed: u32, sun: S
     if place / field.tile_size != seed % 5 { continue }
     for caster, mirror in mirrors {
       offset = view.project(mirror.from_tower - mirrors[receiver].from_tower)
-      if caster != receiver
-          and offset.xy().length() <= heliostat.diagonal()
-          and offset.z > -heliostat.diagonal() {
+
+      // One that's behind can only shade the receiver if their bounding spheres meet.
+      from_ray = if offset.z > 0.0 { offset.xy().length() } else { offset.length() }
+      if caster != receiver and from_ray <= heliostat.diagonal() {
         expect found.has(place / lanes) and found.has(field.places[caster] / lanes)
       }
     }
