@@ -1,5 +1,4 @@
 // Sixteen mirrors that are near one another, laid out to fill the lanes of a vector.
-import arrays
 import masks
 import vectors { vec3 }
 import ./blame { MirrorIndex }
@@ -26,15 +25,16 @@ pub inline fn Block.mirror(self, lane: Int) -> Mirror {
 
 // `index_at` says which of the mirrors goes in each lane.
 pub fn Block.of(mirrors: [Mirror], size: Size, index_at: fn(Int) -> MirrorIndex) -> Block {
-  indexes: [MirrorIndex; lanes] = arrays.filled_by(lane => index_at(min(lane, size - 1)))
-  Block {
-    x: arrays.map(indexes, index => mirrors[index].from_tower.x),
-    y: arrays.map(indexes, index => mirrors[index].from_tower.y),
-    z: arrays.map(indexes, index => mirrors[index].from_tower.z),
-    per_distance: arrays.map(indexes, index => mirrors[index].per_distance),
-    indexes,
-    size,
+  zeros = [0.0; lanes]
+  var block = Block { x: zeros, y: zeros, z: zeros, per_distance: zeros, indexes: [0; lanes], size }
+  for lane in 0..lanes {
+    index = index_at(min(lane, size - 1))
+    Mirror { from_tower, per_distance } = mirrors[index]
+    (block.x[lane], block.y[lane], block.z[lane]) = (from_tower.x, from_tower.y, from_tower.z)
+    (block.per_distance[lane], block.indexes[lane]) = (per_distance, index)
   }
+
+  block
 }
 
 // Returns a bit for each mirror that's within reach of a different one in the other block.

@@ -4,7 +4,6 @@
 // Lengths here are in reaches. Say that one mirror is `aside` from another across the sun's
 // azimuth, `along` it, and `rise` higher or lower. Their outlines can only overlap if `aside` is
 // under 1, and the sine of the sun's elevation is under (sqrt(1 - aside^2) + rise) / along.
-import arrays
 import masks
 import math { pi }
 import ./block { Block, lanes }
@@ -62,17 +61,23 @@ pub fn Horizon.of(
     },
   )
 
-  Horizon {
-    sines: arrays.map(
-      sines,
-      sine => u8((max(F64(sine), all_around) * steps).to_int_clamped(0, 255)),
-    ),
+  var rounded = [u8(0); sectors]
+  for k, sine in sines {
+    rounded[k] = u8((max(F64(sine), all_around) * steps).to_int_clamped(0, 255))
   }
+
+  Horizon { sines: rounded }
+}
+
+fn of_each_middle(part: fn(F64) -> F64) -> [F32; sectors] {
+  var parts = [F32(0); sectors]
+  for k in 0..sectors { parts[k] = F32(part((F64(k) + 0.5) * sector_angle)) }
+  parts
 }
 
 // The direction of each sector's middle, and how far its edges are from that, with 1% to spare.
-const easts: [F32; sectors] = arrays.filled_by(k => F32(((F64(k) + 0.5) * sector_angle).sin()))
-const norths: [F32; sectors] = arrays.filled_by(k => F32(((F64(k) + 0.5) * sector_angle).cos()))
+const easts = of_each_middle(azimuth => azimuth.sin())
+const norths = of_each_middle(azimuth => azimuth.cos())
 const edge_sine = F32((0.505 * sector_angle).sin())
 const edge_cosine = F32((0.505 * sector_angle).cos())
 

@@ -1,7 +1,5 @@
 // Many short pieces of text in one buffer, from which they can be copied quickly.
 
-import hint
-
 // A piece of up to this many bytes is copied with one fixed move, so buffers have this much spare.
 const quick_size = 64
 
@@ -22,10 +20,7 @@ inline fn Buffer.make_room(edit self, more: Size) {
   if @size + more + quick_size > @bytes.size { @grow(more) }
 }
 
-fn Buffer.grow(edit self, more: Size) {
-  hint.no_inline()
-  @bytes.grow_to(@size + more + 4096, 0)
-}
+fn Buffer.grow(edit self, more: Size) { @bytes.grow_to(@size + more + 4096, 0) }
 
 pub inline fn Buffer.push(edit self, byte: u8) {
   @make_room(1)
@@ -63,7 +58,6 @@ pub inline fn Buffer.add_three(edit self, a: Piece, b: Piece, c: Piece) {
     to[a.size + b.size..a.size + b.size + quick_size].copy_from(c.padded())
     @size += a.size + b.size + c.size
   } else {
-    hint.cold_path()
     for piece in [a, b, c] { @add(piece.bytes()) }
   }
 }
