@@ -108,4 +108,4 @@ def check(mirrors, per_side, also=()):
 check(list(plant.spiral(50_000)), 8)
 
 # Where the rings first double, some mirrors are closer together than their diagonal.
-check(list(plant.rings(50_000)), 16, also=range(910, 1120, 35))
+check(list(plant.rings(50_000)), 16, also=range(910, 1120, 34))
