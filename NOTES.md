@@ -5,6 +5,7 @@
 - **Which shading mirror is "the nearest"?** It's the first one that a ray meets on its way from the point to the sun, and not the one whose center is closest. If two are equally near, it's the one that's listed first.
 - **Is the report for each sun direction, or for all of them?** It adds them all up, with equal weight, unless `--each-sun` asks for them one by one.
 - **What about a sun below the horizon?** It's refused, since skipping it would hide a mistake such as a wrong sign.
+- **Does every mirror have to go into one grid?** The grid is rebuilt for each sun and each tile of the field, and a mirror is left out of it only if it can't shade or be shaded there. The counts are the same either way.
 
 ## Rules that must always hold
 1. No shadow is missed or made up: the counts are those from testing every pair of mirrors at the same sample points.
