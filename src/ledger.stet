@@ -4,10 +4,15 @@
 // which one vector instruction searches, and its whole list is only needed when one has to make
 // way.
 import masks
-import ./blame { Blame, MirrorIndex }
+import ./blame { Blame, MirrorIndex, points_of }
 
 // A total of 0 is free, whichever neighbor it last had.
 type Recent { neighbors: [MirrorIndex; 16] = [0; 16], points: [u32; 16] = [0; 16] }
+
+spec fn Recent.points_of(self, neighbor: MirrorIndex, lanes: Int) -> Int {
+  range_list(0, min(lanes, 16))
+    .sum(k => if @neighbors[k] == neighbor { Int(@points[k]) } else { 0 })
+}
 
 pub type Ledger {
   recent: List<Recent>,
@@ -19,8 +24,30 @@ pub type Ledger {
   // It's 1 for each mirror that may have blame, and has a multiple of 64 items.
   touched: List<u8>,
 }
+  claim @recent.size == @older.size and @older.size <= @touched.size and @touched.size % 64 == 0
+  claim every mirror in 0..@older.size {
+    if @touched[mirror] == 0 { is_blank(@recent[mirror], @older[mirror]) }
+  }
+
+spec fn is_blank(recent: Recent, older: Blame) -> Bool {
+  older.shares.is_empty() and every points in recent.points { points == 0 }
+}
+
+// How many of a mirror's points the ledger blames on this neighbor.
+pub spec fn Ledger.points(self, mirror: Int, neighbor: MirrorIndex) -> Int {
+  if not 0 <= mirror < @older.size { return 0 }
+  points_of(@older[mirror].shares, neighbor) + @recent[mirror].points_of(neighbor, 16)
+}
+
+pub spec fn Ledger.is_empty(self) -> Bool {
+  every mirror: Int {
+    every neighbor: MirrorIndex { @points(mirror, neighbor) == 0 }
+  }
+}
 
 pub fn Ledger.new(mirrors: Size) -> Ledger {
+  claim result.is_empty()
+
   Ledger {
     recent: List.filled(mirrors, Recent {}),
     older: List.filled_by(mirrors, _ => Blame.new()),
@@ -30,6 +57,14 @@ pub fn Ledger.new(mirrors: Size) -> Ledger {
 }
 
 pub inline fn Ledger.add(edit self, mirror: Int, neighbor: MirrorIndex, points: u16) {
+  claim every one: Int {
+    every other: MirrorIndex {
+      @points(one, other)
+        == (old self).points(one, other)
+          + if one == mirror and other == neighbor { points } else { 0 }
+    }
+  }
+
   edit recent = @recent[mirror]
   @touched[mirror] = 1
   matches = masks.bitmask_x16(k => recent.neighbors[k] == neighbor)
@@ -58,27 +93,107 @@ pub inline fn Ledger.edit_blame(edit self, mirror: Int, change: fn(edit Blame)) 
 
 // Passes on the blame of each mirror that may have any, in order, and starts again from nothing.
 pub inline fn Ledger.drain(edit self, visit: fn(Int, Blame)) {
+  // Each mirror that has blame is passed on once, with just what the ledger held for it.
+  claim before pass_on(mirror, blame, _) {
+    every neighbor: MirrorIndex {
+      points_of(blame.shares, neighbor) == (old self).points(mirror, neighbor)
+    }
+  }
+
+  claim before pass_on(mirror, _, _) {
+    every pass_on(earlier, _, _) returned _ { earlier < mirror }
+  }
+
+  claim every mirror: Int {
+    every neighbor: MirrorIndex {
+      (old self).points(mirror, neighbor) == 0 or pass_on(mirror) returned _
+    }
+  }
+
+  claim @is_empty()
+
+  spec before = self
+  spec var done = 0
   var whole = Blame.new()
   for first in 0..@touched.size by 64 {
+    invariant done <= first and whole.shares.is_empty()
+    invariant is_drained_until(first, @recent, @older, before)
+    invariant every mirror in first..@touched.size { @touched[mirror] == before.touched[mirror] }
+    invariant every pass_on(mirror, _, _) returned _ { mirror < done }
+    invariant every mirror in 0..first { before.touched[mirror] == 0 or pass_on(mirror) returned _ }
+
     edit touched = @touched[first..first + 64]
     var mirrors = masks.bitmask_x64(k => touched[k] != 0)
     touched.fill(0)
+    spec done = first
     while mirrors != 0 {
-      mirror = first + masks.first_set_bit(mirrors)
-      mirrors = masks.clear_first_set_bit(mirrors)
-      if not @older[mirror].shares.is_empty() { whole = replace(edit @older[mirror], Blame.new()) }
-
-      edit recent = @recent[mirror]
-      var totals = u64(masks.bitmask_x16(k => recent.points[k] != 0))
-      while totals != 0 {
-        lane = masks.first_set_bit(totals)
-        totals = masks.clear_first_set_bit(totals)
-        whole.add(recent.neighbors[lane], recent.points[lane])
+      invariant first <= done <= first + 64 and whole.shares.is_empty()
+      invariant every k in 0..64 {
+        has_bit(mirrors, k) == (first + k >= done and before.touched[first + k] != 0)
       }
 
-      recent.points = [0; 16]
-      visit(mirror, whole)
+      invariant is_drained_until(done, @recent, @older, before)
+      invariant every pass_on(mirror, _, _) returned _ { mirror < done }
+      invariant every mirror in 0..done {
+        before.touched[mirror] == 0 or pass_on(mirror) returned _
+      }
+
+      mirror = first + masks.first_set_bit(mirrors)
+      prove every skipped in done..mirror {
+        not has_bit(mirrors, skipped - first) and before.touched[skipped] == 0
+      }
+
+      mirrors = masks.clear_first_set_bit(mirrors)
+      if not @older[mirror].shares.is_empty() { whole = replace(edit @older[mirror], Blame.new()) }
+      @recent[mirror].move_to(edit whole)
+      pass_on(mirror, whole, visit)
       whole.clear()
+      spec done = mirror + 1
+    }
+
+    prove every skipped in done..first + 64 {
+      not has_bit(mirrors, skipped - first) and before.touched[skipped] == 0
     }
   }
+}
+
+// The mirrors before this one are blank, and the rest are as they were.
+spec fn is_drained_until(end: Int, recent: [Recent], older: [Blame], before: Ledger) -> Bool {
+  recent.size == older.size == before.older.size and every mirror in 0..older.size {
+    if mirror < end {
+      is_blank(recent[mirror], older[mirror])
+    } else {
+      recent[mirror] == before.recent[mirror] and older[mirror] == before.older[mirror]
+    }
+  }
+}
+
+// Claims can't name the calls of `visit`, so they name this function's.
+inline fn pass_on(mirror: Int, blame: Blame, visit: fn(Int, Blame)) { visit(mirror, blame) }
+
+inline fn Recent.move_to(edit self, edit blame: Blame) {
+  claim every neighbor: MirrorIndex {
+    points_of(blame.shares, neighbor)
+      == points_of(old blame.shares, neighbor) + (old self).points_of(neighbor, 16)
+  }
+
+  claim every points in @points { points == 0 }
+
+  var totals = u64(masks.bitmask_x16(k => @points[k] != 0))
+  spec var from = 0
+  while totals != 0 {
+    invariant 0 <= from <= 16
+    invariant every k in 0..64 { has_bit(totals, k) == (from <= k < 16 and @points[k] != 0) }
+    invariant every neighbor: MirrorIndex {
+      points_of(blame.shares, neighbor)
+        == points_of(old blame.shares, neighbor) + @points_of(neighbor, from)
+    }
+
+    lane = masks.first_set_bit(totals)
+    totals = masks.clear_first_set_bit(totals)
+    blame.add(@neighbors[lane], @points[lane])
+    spec from = lane + 1
+  }
+
+  @points = [0; 16]
 }
