@@ -8,7 +8,7 @@
 // Lengths are in ticks, and wrap around. The table doesn't store cells, and keeps only 15 bits of
 // an edge, so now and then it finds a box that's a multiple of 32,768 ticks away as well.
 import masks
-import ./pairs { Depth, Hits, Pairs }
+import ./pairs { Depth, Hits, Pairs, can_list, receiver_in }
 import ./scratch { grow, grown }
 import ./slots { Slots }
 
@@ -196,6 +196,10 @@ pub type Queries {
   // The queries that overlap boxes beyond the layer that was searched.
   unfinished: List<u8> = [],
 }
+  claim every later in 0..@size {
+    @receivers[later] < most_queries
+      and every earlier in 0..later { @receivers[earlier] < @receivers[later] }
+  }
 
 pub fn Queries.new() -> Queries { Queries {} }
 
@@ -203,21 +207,27 @@ pub fn Queries.new() -> Queries { Queries {} }
 pub inline fn Queries.fill(edit self, count: Size, query: fn(Int) -> (Bounds, u32)) {
   require count <= most_queries
 
-  @size = count
+  @size = 0
   for receiver in 0..count {
     (bounds, nearest) = query(receiver)
     @set(receiver, u32(receiver), bounds, nearest)
   }
+
+  @size = count
 }
 
 pub fn Queries.clear(edit self) { @size = 0 }
 
 pub inline fn Queries.push(edit self, receiver: u8, bounds: Bounds, nearest: u32) {
+  require @size == 0 or @receivers[@size - 1] < receiver
+
   @set(@size, receiver, bounds, nearest)
   @size += 1
 }
 
 inline fn Queries.set(edit self, query: Int, receiver: u32, bounds: Bounds, nearest: u32) {
+  proved require query >= @size
+
   @receivers[query] = receiver
   @left[query] = bounds.left
   @bottom[query] = bounds.bottom
@@ -298,11 +308,18 @@ simd fn Grid.find_hits(
   thickness: u32,
   edit all_hits: List<Hits>,
 ) -> (Int, Size) {
+  claim result.1 <= all_hits.size and can_list(all_hits[..result.1])
+
   all_hits.grow_to(enough_hits + 2 * most_queries + @entries.ids.size / 8 + 4, 0)
   edit hits = all_hits[..]
   starts = @starts[..]
   var count: Size = 0
   for query in from..queries.size {
+    invariant count <= hits.size and can_list(hits[..count])
+    invariant every one in hits[..count] {
+      query > 0 and receiver_in(one) <= queries.receivers[query - 1]
+    }
+
     (low, high, nearest) = (queries.lows[query], queries.highs[query], queries.nearest[query])
     receiver = u8.wrap(queries.receivers[query])
     runs = [
@@ -312,6 +329,9 @@ simd fn Grid.find_hits(
     sizes = [runs[0].1 -% runs[0].0, runs[1].1 -% runs[1].0]
     if sizes[0] | sizes[1] < 16 {
       for run in 0..2 {
+        invariant count <= hits.size and can_list(hits[..count])
+        invariant every one in hits[..count] { receiver_in(one) <= receiver }
+
         at = runs[run].0
         found = @entries.test(at, low, high, nearest) & first_lanes(sizes[run] & 15)
         hits[count] = pairs.hits(receiver, at, found)
@@ -324,7 +344,13 @@ simd fn Grid.find_hits(
     end_of_layer = nearest +% thickness
     var beyond: u32 = 0
     for run in 0..2 {
+      invariant count <= hits.size and can_list(hits[..count])
+      invariant every one in hits[..count] { receiver_in(one) <= receiver }
+
       for at in runs[run].0..runs[run].1 by 16 {
+        invariant count <= hits.size and can_list(hits[..count])
+        invariant every one in hits[..count] { receiver_in(one) <= receiver }
+
         ahead =
           @entries.test(u32(at), low, high, nearest) & first_lanes(u32(min(runs[run].1 - at, 16)))
         depths = @entries.depths[at..at + 16]
