@@ -7,10 +7,12 @@
 //
 // Lengths are in ticks, and wrap around. The table doesn't store cells, and keeps only 15 bits of
 // an edge, so now and then it finds a box that's a multiple of 32,768 ticks away as well.
+part proofs/grid
+
 import masks
 import ./pairs { Depth, Hits, Pairs, can_list, receiver_in }
 import ./scratch { grow, grown }
-import ./slots { Slots }
+import ./slots { Slots, items_before, items_in }
 
 pub const largest_side = 256
 const column_width = 2 * largest_side
@@ -21,6 +23,13 @@ const most_rows = 2 * largest_side / row_height + 1
 
 // A box in the sun's view. It includes its edges.
 pub data Bounds { left: u32, bottom: u32, right: u32, top: u32 }
+
+spec fn Bounds.fits(self, width: Int, height: Int) -> Bool {
+  @right -% @left <= width and @top -% @bottom <= height
+}
+
+// One of the boxes that a grid was built from.
+pub spec data Listed { bounds: Bounds, depth: Depth }
 
 // Boxes and their depths, with a list for each part so that loops over them are vectorized.
 pub data Boxes {
@@ -44,6 +53,20 @@ pub fn Boxes.grown(take self, size: Size) -> Boxes {
 
 pub inline fn Boxes.at(self, id: Int) -> Bounds {
   Bounds { left: @left[id], bottom: @bottom[id], right: @right[id], top: @top[id] }
+}
+
+pub spec fn Boxes.first(self, count: Int) -> List<Listed> {
+  require 0 <= count <= @left.size
+  claim result.size == count
+  claim every id, box in result {
+    box.bounds == Bounds { left: @left[id], bottom: @bottom[id], right: @right[id], top: @top[id] }
+      and box.depth == @depths[id]
+  }
+
+  range_list(0, count).map(id => Listed {
+    bounds: Bounds { left: @left[id], bottom: @bottom[id], right: @right[id], top: @top[id] },
+    depth: @depths[id],
+  })
 }
 
 pub inline fn Boxes.set(edit self, id: Int, bounds: Bounds, depth: Depth) {
@@ -72,7 +95,10 @@ type Entries {
   ids: List<u32> = [],
 } where lows.size == highs.size == depths.size == ids.size
 
-type SlotBits = Int where 6 <= it <= 31
+// With more slots than a column has rows, its cells wouldn't be consecutive where the ticks wrap.
+const most_slot_bits = 26
+
+type SlotBits = Int where 6 <= it <= most_slot_bits
 
 pub type Grid {
   slots: Slots = Slots.new(),
@@ -82,7 +108,7 @@ pub type Grid {
 
   // Where each slot's entries start. The first few slots are repeated after the last, along with
   // their entries, so that no run wraps around.
-  starts: List<u32> = [],
+  starts: List<u32> = List.filled((1 << 6) + most_rows, 0),
   entries: Entries = Entries {},
 
   // These are only used while the grid is rebuilt, and have an item for each box.
@@ -90,19 +116,31 @@ pub type Grid {
   highs: List<u32> = [],
   homes: List<u32> = [],
   ranks: List<u32> = [],
+
+  // What it was last built from.
+  pub readonly boxes: ProofOnly<List<Listed>> = proof_only([]),
 }
+  claim max(@widest, @tallest) <= largest_side
+  claim every box in @boxes { box.bounds.fits(@widest, @tallest) }
+
+  // The slots have each of those boxes, and nothing else.
+  claim is_table_of(@boxes, @slot_bits, @starts, @entries)
 
 pub fn Grid.new() -> Grid { Grid {} }
 
 // Each column starts at a scattered slot. From one to the next is 2^32 over the golden ratio.
 inline fn slot_of(x: u32, y: u32, slot_bits: SlotBits) -> u32 {
+  claim result < 1 << slot_bits
+
   column_start = ((x & ~u32(column_width - 1)) *% (0x9e37_79b9 / column_width)) >> (32 - slot_bits)
   (column_start +% y / row_height) & ((u32(1) << slot_bits) - 1)
 }
 
 // Forgets the earlier boxes, and lists the first `count` of these.
 pub fn Grid.rebuild(edit self, boxes: Boxes, count: Size) {
-  @slot_bits = max(count, 63).bit_width()
+  claim count <= boxes.left.size and @boxes == boxes.first(count)
+
+  @slot_bits = min(max(count, 63).bit_width(), most_slot_bits)
   slot_count = 1 << @slot_bits
   grow(edit @lows, count, 0)
   grow(edit @highs, count, 0)
@@ -112,18 +150,31 @@ pub fn Grid.rebuild(edit self, boxes: Boxes, count: Size) {
 
   (@widest, @tallest) =
     pack(boxes, @slot_bits, edit @lows[..count], edit @highs[..count], edit @homes[..count])
-  @slots.refill(@homes[..count], edit @ranks[..count], edit @starts[..slot_count])
-  for slot in 0..most_rows { @starts[slot_count + slot] = u32(count + @starts[slot]) }
+  homes = @homes[..count]
+  @slots.refill(homes, edit @ranks[..count], edit @starts[..slot_count])
+  for slot in 0..most_rows {
+    invariant every early in 0..slot_count + slot {
+      @starts[early] == start_of(homes, slot_count, early)
+    }
+
+    @starts[slot_count + slot] = u32(count + @starts[slot])
+  }
 
   // A search may read 16 entries from the very end.
   repeated = Int(@starts[most_rows - 1])
   room = count + repeated + 16
   if @entries.ids.size < room { @entries = replace(edit @entries, Entries {}).grown(room) }
-  @place_entries(boxes.depths[..count])
-  @entries.lows.copy_items(0, count, repeated)
-  @entries.highs.copy_items(0, count, repeated)
-  @entries.depths.copy_items(0, count, repeated)
-  @entries.ids.copy_items(0, count, repeated)
+  @entries.place(
+    @lows[..count],
+    @highs[..count],
+    boxes.depths[..count],
+    homes,
+    @ranks[..count],
+    @starts[..slot_count],
+  )
+  @entries.repeat(count, repeated)
+  @boxes = proof_only(boxes.first(count))
+  proof placed_boxes_make_a_table(@boxes, @slot_bits, homes, @starts, @entries)
 }
 
 fn Entries.grown(take self, size: Size) -> Entries {
@@ -145,6 +196,13 @@ simd fn pack(
   edit homes: [u32],
 ) -> (u32, u32) {
   require lows.size == highs.size == homes.size, lows.size <= boxes.left.size
+  claim max(result.0, result.1) <= largest_side
+  claim every id, box in boxes.first(lows.size) {
+    box.bounds.fits(result.0, result.1)
+      and lows[id] == box.bounds.low_corner()
+      and highs[id] == box.bounds.high_corner()
+      and homes[id] == box.home(slot_bits)
+  }
 
   var widest: u32 = 0, tallest: u32 = 0
   for id in 0..lows.size {
@@ -160,17 +218,57 @@ simd fn pack(
   (widest, tallest)
 }
 
-fn Grid.place_entries(edit self, depths: [Depth]) {
-  count = depths.size
-  (lows, highs) = (@lows[..count], @highs[..count])
-  (homes, ranks) = (@homes[..count], @ranks[..count])
-  for id in 0..count {
-    at = Int(@starts[homes[id]]) + ranks[id]
-    @entries.lows[at] = lows[id]
-    @entries.highs[at] = highs[id]
-    @entries.depths[at] = depths[id]
-    @entries.ids[at] = u32.wrap(id)
+// Writes each box's entry, after those of the earlier boxes in its slot.
+fn Entries.place(
+  edit self,
+  lows: [u32],
+  highs: [u32],
+  depths: [Depth],
+  homes: [u32],
+  ranks: [u32],
+  starts: [u32],
+) {
+  require lows.size == highs.size == depths.size == homes.size == ranks.size
+  proved require homes.size <= min(@ids.size, u32.max_value())
+  proved require every id, home in homes { ranks[id] == items_in(homes[..id], home) }
+  proved require every slot, start in starts { start == items_before(homes, slot) }
+  claim @ids.size == old @ids.size
+  claim every id in 0..homes.size {
+    @has(spot_of(homes, id), id, lows[id], highs[id], depths[id])
   }
+
+  proof spots_are_distinct(homes)
+  for id in 0..homes.size {
+    invariant @ids.size == old @ids.size
+    invariant every done in 0..id {
+      @has(spot_of(homes, done), done, lows[done], highs[done], depths[done])
+    }
+
+    at = Int(starts[homes[id]]) + ranks[id]
+    prove at == spot_of(homes, id) by { unfold spot_of(homes, id) }
+    @lows[at] = lows[id]
+    @highs[at] = highs[id]
+    @depths[at] = depths[id]
+    @ids[at] = u32.wrap(id)
+  }
+}
+
+// Copies the first few entries to just after the last.
+inline fn Entries.repeat(edit self, count: Size, repeated: Size) {
+  proved require repeated <= count and count + repeated <= @ids.size
+  claim @ids.size == old @ids.size
+  claim every at in 0..count {
+    @has(at, (old @ids)[at], (old @lows)[at], (old @highs)[at], (old @depths)[at])
+  }
+
+  claim every at in 0..repeated {
+    @has(count + at, @ids[at], @lows[at], @highs[at], @depths[at])
+  }
+
+  @lows.copy_items(0, count, repeated)
+  @highs.copy_items(0, count, repeated)
+  @depths.copy_items(0, count, repeated)
+  @ids.copy_items(0, count, repeated)
 }
 
 pub const most_queries = pairs.most_receivers

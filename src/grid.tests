@@ -93,3 +93,9 @@ test "a heap of boxes is searched by layers, and makes more pairs than are hande
     expect ids == List.filled_by(query + 1, at => u32(query - at))
   }
 }
+
+test "a column's cells have consecutive slots where the ticks wrap, however large the table is" {
+  slot_bits: SlotBits = each(6, most_slot_bits)
+  (below, above) = (slot_of(0, u32.max_value(), slot_bits), slot_of(0, 0, slot_bits))
+  expect (below + 1) % (1 << slot_bits) == above
+}
