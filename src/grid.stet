@@ -7,7 +7,7 @@
 //
 // Lengths are in ticks, and wrap around. The table doesn't store cells, and keeps only 15 bits of
 // an edge, so now and then it finds a box that's a multiple of 32,768 ticks away as well.
-part proofs/grid
+part proofs/grid, proofs/search
 
 import masks
 import ./pairs { Depth, Hits, Pairs, can_list, receiver_in }
@@ -26,6 +26,20 @@ pub data Bounds { left: u32, bottom: u32, right: u32, top: u32 }
 
 spec fn Bounds.fits(self, width: Int, height: Int) -> Bool {
   @right -% @left <= width and @top -% @bottom <= height
+}
+
+// Two boxes have a point in common.
+pub spec fn Bounds.overlaps(self, other: Bounds) -> Bool { @meets(other, u32.max_value()) }
+
+// They would have, if one were moved by a multiple of 32,768 ticks along each axis.
+pub spec fn Bounds.overlaps_echo_of(self, other: Bounds) -> Bool { @meets(other, 0x7fff) }
+
+// Along each axis, one of the two starts within the other, going by these bits of the ticks.
+spec fn Bounds.meets(self, other: Bounds, bits: u32) -> Bool {
+  ((other.left -% @left) & bits <= @right -% @left
+      or (@left -% other.left) & bits <= other.right -% other.left)
+    and ((other.bottom -% @bottom) & bits <= @top -% @bottom
+      or (@bottom -% other.bottom) & bits <= other.top -% other.bottom)
 }
 
 // One of the boxes that a grid was built from.
@@ -299,6 +313,32 @@ pub type Queries {
       and every earlier in 0..later { @receivers[earlier] < @receivers[later] }
   }
 
+pub spec data Query { receiver: Int, bounds: Bounds, nearest: Int }
+
+pub spec fn Queries.at(self, query: Int) -> Query {
+  require 0 <= query < most_queries
+
+  bounds = Bounds {
+    left: @left[query],
+    bottom: @bottom[query],
+    right: @right[query],
+    top: @top[query],
+  }
+
+  Query { receiver: @receivers[query], bounds, nearest: @nearest[query] }
+}
+
+// They ask the same things.
+pub spec fn Queries.are_as_in(self, other: Queries) -> Bool {
+  @size == other.size
+    and @receivers == other.receivers
+    and @nearest == other.nearest
+    and @left == other.left
+    and @bottom == other.bottom
+    and @right == other.right
+    and @top == other.top
+}
+
 pub fn Queries.new() -> Queries { Queries {} }
 
 // Makes a query for each receiver up to `count`, of a box and a least depth.
@@ -347,8 +387,21 @@ pub inline fn Queries.go_deeper(edit self, thickness: u32, narrow: fn(u8) -> Bou
 
 // Works out which slots each query has to look in.
 simd fn Queries.aim(edit self, grid: Grid) {
+  claim @are_as_in(old self) and @unfinished.is_empty() and @are_aimed_at(grid)
+
   (widest, tallest, slot_bits) = (grid.widest, grid.tallest, grid.slot_bits)
+  var longest: u32 = 0
   for query in 0..@size {
+    invariant every done in 0..query { @at(done).bounds.fits(longest, longest) }
+    invariant every done in 0..query {
+      @lows[done] == @at(done).bounds.low_corner()
+        and @highs[done] == @at(done).bounds.high_corner()
+    }
+
+    invariant every done in 0..query {
+      @slots_at(done) == slots_around(@at(done).bounds, widest, tallest, slot_bits)
+    }
+
     box = Bounds {
       left: @left[query],
       bottom: @bottom[query],
@@ -356,18 +409,34 @@ simd fn Queries.aim(edit self, grid: Grid) {
       top: @top[query],
     }
 
-    (x, y) = (box.left -% widest, box.bottom -% tallest)
-    rows = (box.top -% (y & ~u32(row_height - 1))) / row_height + 1
-    (first, second) = (slot_of(x, y, slot_bits), slot_of(box.right, y, slot_bits))
+    slots = slots_around(box, widest, tallest, slot_bits)
     @lows[query] = box.low_corner()
     @highs[query] = box.high_corner()
-    @slots[0][query] = first
-    @slots[1][query] = first +% rows
-    @slots[2][query] = second
-    @slots[3][query] = if first == second { second } else { second +% rows }
+    @slots[0][query] = slots.0
+    @slots[1][query] = slots.1
+    @slots[2][query] = slots.2
+    @slots[3][query] = slots.3
+    longest = max(longest, max(box.right -% box.left, box.top -% box.bottom))
   }
 
+  if longest > largest_side { panic("a query's box is too large for the grid") }
   @unfinished.clear()
+  prove every query in 0..@size { @is_aimed_at(query, grid) } by {
+    slots_have_every_overlap(@at(query).bounds, grid)
+  }
+}
+
+// The ends of two runs of slots, which have every box of up to this size that overlaps this one.
+inline fn slots_around(
+  box: Bounds,
+  widest: u32,
+  tallest: u32,
+  slot_bits: SlotBits,
+) -> (u32, u32, u32, u32) {
+  (x, y) = (box.left -% widest, box.bottom -% tallest)
+  rows = (box.top -% (y & ~u32(row_height - 1))) / row_height + 1
+  (first, second) = (slot_of(x, y, slot_bits), slot_of(box.right, y, slot_bits))
+  (first, first +% rows, second, if first == second { second } else { second +% rows })
 }
 
 // A layer of this thickness has every depth.
