@@ -10,7 +10,7 @@
 part proofs/grid, proofs/search
 
 import masks
-import ./pairs { Depth, Hits, Pairs, can_list, receiver_in }
+import ./pairs { Depth, Hits, Pair, Pairs, can_list, is_hit, receiver_in }
 import ./scratch { grow, grown }
 import ./slots { Slots, items_before, items_in }
 
@@ -305,7 +305,8 @@ pub type Queries {
   highs: Column = [0; most_queries],
   slots: [Column; 4] = [[0; most_queries]; 4],
 
-  // The queries that overlap boxes beyond the layer that was searched.
+  // The layer that was searched, and the queries that overlap boxes beyond it.
+  thickness: u32 = 0,
   unfinished: List<u8> = [],
 }
   claim every later in 0..@size {
@@ -337,6 +338,41 @@ pub spec fn Queries.are_as_in(self, other: Queries) -> Bool {
     and @bottom == other.bottom
     and @right == other.right
     and @top == other.top
+}
+
+// The search stopped at the end of the layer for this query.
+pub spec fn Queries.is_unfinished(self, query: Int) -> Bool {
+  any each in @unfinished { each == query }
+}
+
+// The search for this query went over this depth.
+pub spec fn Queries.has_searched(self, query: Int, depth: Int) -> Bool {
+  require 0 <= query < most_queries
+
+  @nearest[query] <= depth and (depth < @nearest[query] + @thickness or not @is_unfinished(query))
+}
+
+// A search has to pair this query with this box.
+pub spec fn Queries.needs(self, query: Int, box: Listed) -> Bool {
+  require 0 <= query < most_queries
+
+  @at(query).bounds.overlaps(box.bounds) and @has_searched(query, box.depth)
+}
+
+pub spec fn Queries.pair(self, query: Int, id: Int, box: Listed) -> Pair {
+  require 0 <= query < most_queries
+
+  Pair { receiver: @receivers[query], depth: box.depth, caster: id }
+}
+
+// A search may give this pair for one of these queries.
+pub spec fn Queries.allows(self, pair: Pair, boxes: [Listed], from: Int, end: Int) -> Bool {
+  0 <= pair.caster < boxes.size and any query in max(from, 0)..min(end, @size) {
+    box = boxes[pair.caster]
+    pair == @pair(query, pair.caster, box)
+      and @at(query).bounds.overlaps_echo_of(box.bounds)
+      and @has_searched(query, box.depth)
+  }
 }
 
 pub fn Queries.new() -> Queries { Queries {} }
@@ -376,17 +412,18 @@ inline fn Queries.set(edit self, query: Int, receiver: u32, bounds: Bounds, near
 
 // Moves on to what's beyond the layer that was just searched. `narrow` gives the box that's still
 // of interest for a receiver, or none if there's no need to go on.
-pub inline fn Queries.go_deeper(edit self, thickness: u32, narrow: fn(u8) -> Bounds?) {
+pub inline fn Queries.go_deeper(edit self, narrow: fn(u8) -> Bounds?) {
   @size = 0
   for at in 0..@unfinished.size {
     query = @unfinished[at]
     receiver = u8(@receivers[query])
-    if narrow(receiver) is some(bounds) { @push(receiver, bounds, @nearest[query] + thickness) }
+    if narrow(receiver) is some(bounds) { @push(receiver, bounds, @nearest[query] + @thickness) }
   }
 }
 
 // Works out which slots each query has to look in.
-simd fn Queries.aim(edit self, grid: Grid) {
+simd fn Queries.aim(edit self, grid: Grid, thickness: u32) {
+  claim @thickness == thickness
   claim @are_as_in(old self) and @unfinished.is_empty() and @are_aimed_at(grid)
 
   (widest, tallest, slot_bits) = (grid.widest, grid.tallest, grid.slot_bits)
@@ -420,6 +457,7 @@ simd fn Queries.aim(edit self, grid: Grid) {
   }
 
   if longest > largest_side { panic("a query's box is too large for the grid") }
+  @thickness = thickness
   @unfinished.clear()
   prove every query in 0..@size { @is_aimed_at(query, grid) } by {
     slots_have_every_overlap(@at(query).bounds, grid)
@@ -454,14 +492,98 @@ pub inline fn Grid.search(
   edit found: Pairs,
   handle: fn(Pairs),
 ) {
-  queries.aim(self)
-  var next = 0
-  while next < queries.size {
-    (end, count) = @find_hits(next, edit queries, thickness, edit found.hits)
-    found.list(count, @entries.depths, @entries.ids)
-    handle(found)
-    next = end
+  claim queries.are_as_in(old queries)
+
+  // No box that overlaps a query is missed, among the depths that were searched.
+  claim every query in 0..queries.size {
+    every id, box in @boxes {
+      if queries.needs(query, box) {
+        any hand_over(batch, _) returned _ { batch.items.has(queries.pair(query, id, box)) }
+      }
+    }
   }
+
+  // No other box is found, unless it's a multiple of 32,768 ticks from overlapping.
+  claim every hand_over(batch, _) returned _ {
+    every pair in batch.items { queries.allows(pair, @boxes, 0, queries.size) }
+  }
+
+  // A receiver's pairs all come at once.
+  claim before hand_over(batch, _) {
+    every hand_over(earlier, _) returned _ {
+      every done in earlier.items {
+        every pair in batch.items { done.receiver < pair.receiver }
+      }
+    }
+  }
+
+  // It only stops early if there can be more depths after the layer.
+  claim if thickness >= every_depth {
+    every query in 0..queries.size { not queries.is_unfinished(query) }
+  }
+
+  queries.aim(self, thickness)
+  var next: Size = 0
+  while next < queries.size {
+    invariant queries.are_as_in(old queries)
+      and queries.is_ready_for(next, self)
+      and queries.thickness == thickness
+    invariant every query in 0..next {
+      every id, box in @boxes {
+        if queries.needs(query, box) {
+          any hand_over(batch, _) returned _ { batch.items.has(queries.pair(query, id, box)) }
+        }
+      }
+    }
+
+    invariant every hand_over(batch, _) returned _ {
+      every pair in batch.items { queries.allows(pair, @boxes, 0, next) }
+    }
+
+    next = @find_pairs(next, edit queries, edit found)
+    hand_over(found, handle)
+  }
+}
+
+// Claims can't name the calls of `handle`, so they name this function's.
+inline fn hand_over(batch: Pairs, handle: fn(Pairs)) { handle(batch) }
+
+// Replaces the pairs with those of the next few queries, and returns the first query that's left.
+inline fn Grid.find_pairs(self, from: Size, edit queries: Queries, edit found: Pairs) -> Size {
+  proved require from < queries.size and queries.is_ready_for(from, self)
+  claim from < result
+    and queries.is_ready_for(result, self)
+    and queries.continues(old queries, from)
+  claim every query in from..result {
+    every id, box in @boxes {
+      if queries.needs(query, box) { found.items.has(queries.pair(query, id, box)) }
+    }
+  }
+
+  claim every pair in found.items { queries.allows(pair, @boxes, from, result) }
+
+  (end, count) = @find_hits(from, edit queries, edit found.hits)
+  found.list(count, @entries.depths, @entries.ids)
+  prove every query in from..end {
+    every id, box in @boxes {
+      if queries.needs(query, box) { found.items.has(queries.pair(query, id, box)) }
+    }
+  } by {
+    overlap_has_a_match(self, queries, query, id)
+  }
+
+  prove every query in from..end {
+    every at in 0..@entries.ids.size {
+      if @matches(queries, query, at) {
+        @entries.has_box(at, @entries.ids[at], @boxes)
+          and queries.at(query).bounds.overlaps_echo_of(@boxes[@entries.ids[at]].bounds)
+      }
+    }
+  } by {
+    match_is_an_overlap(self, queries, query, at)
+  }
+
+  end
 }
 
 // A search hands over its pairs when it has this many hits, so that they stay in the cache.
@@ -472,74 +594,191 @@ simd fn Grid.find_hits(
   self,
   from: Size,
   edit queries: Queries,
-  thickness: u32,
   edit all_hits: List<Hits>,
-) -> (Int, Size) {
+) -> (Size, Size) {
+  proved require from < queries.size and queries.is_ready_for(from, self)
+  claim from < result.0
+    and queries.is_ready_for(result.0, self)
+    and queries.continues(old queries, from)
   claim result.1 <= all_hits.size and can_list(all_hits[..result.1])
+  claim @has_hits(all_hits[..result.1], queries, from, result.0)
 
   all_hits.grow_to(enough_hits + 2 * most_queries + @entries.ids.size / 8 + 4, 0)
   edit hits = all_hits[..]
   starts = @starts[..]
   var count: Size = 0
   for query in from..queries.size {
-    invariant count <= hits.size and can_list(hits[..count])
-    invariant every one in hits[..count] {
-      query > 0 and receiver_in(one) <= queries.receivers[query - 1]
-    }
+    invariant queries.is_ready_for(query, self) and queries.continues(old queries, from)
+    invariant is_listed_until(
+      hits,
+      count,
+      if query > 0 { queries.receivers[query - 1] } else { -1 },
+    )
+    invariant @has_hits(hits[..count], queries, from, query)
 
     (low, high, nearest) = (queries.lows[query], queries.highs[query], queries.nearest[query])
-    receiver = u8.wrap(queries.receivers[query])
+    probe = Probe { receiver: u8.wrap(queries.receivers[query]), low, high, nearest }
     runs = [
       (starts[queries.slots[0][query]], starts[queries.slots[1][query]]),
       (starts[queries.slots[2][query]], starts[queries.slots[3][query]]),
     ]
-    sizes = [runs[0].1 -% runs[0].0, runs[1].1 -% runs[1].0]
-    if sizes[0] | sizes[1] < 16 {
-      for run in 0..2 {
-        invariant count <= hits.size and can_list(hits[..count])
-        invariant every one in hits[..count] { receiver_in(one) <= receiver }
+    spec (listed, earlier) = (hits[..count], queries)
+    prove probe == queries.probe(query)
+      and queries.is_aimed_at(query, self)
+      and not queries.is_unfinished(query)
+    prove runs[0].0 <= runs[0].1 and runs[1].0 <= runs[1].1
+    prove every at: Int {
+      @matches(queries, query, at)
+        == (@entries.matches(probe, runs[0], at) or @entries.matches(probe, runs[1], at))
+    }
 
-        at = runs[run].0
-        found = @entries.test(at, low, high, nearest) & first_lanes(sizes[run] & 15)
-        hits[count] = pairs.hits(receiver, at, found)
-        count += Int(found != 0)
-      }
-
+    if (runs[0].1 -% runs[0].0) | (runs[1].1 -% runs[1].0) < 16 {
+      count = @entries.scan_short_run(runs[0], probe, edit hits, count)
+      count = @entries.scan_short_run(runs[1], probe, edit hits, count)
+      proof one_more_query(self, listed, hits[..count], earlier, queries, from, query)
       continue
     }
 
-    end_of_layer = nearest +% thickness
-    var beyond: u32 = 0
-    for run in 0..2 {
-      invariant count <= hits.size and can_list(hits[..count])
-      invariant every one in hits[..count] { receiver_in(one) <= receiver }
-
-      for at in runs[run].0..runs[run].1 by 16 {
-        invariant count <= hits.size and can_list(hits[..count])
-        invariant every one in hits[..count] { receiver_in(one) <= receiver }
-
-        ahead =
-          @entries.test(u32(at), low, high, nearest) & first_lanes(u32(min(runs[run].1 - at, 16)))
-        depths = @entries.depths[at..at + 16]
-        found = ahead & masks.bitmask_x16(k => depths[k] < end_of_layer)
-        hits[count] = pairs.hits(receiver, u32(at), found)
-        count += Int(found != 0)
-        beyond |= ahead ^ found
-      }
-    }
-
-    if beyond != 0 { queries.unfinished.push(u8(query)) }
+    end_of_layer = nearest.saturating_add(queries.thickness)
+    first = @entries.scan_run(runs[0], probe, end_of_layer, edit hits, count)
+    second = @entries.scan_run(runs[1], probe, end_of_layer, edit hits, first.count)
+    count = second.count
+    if first.has_more | second.has_more { queries.unfinished.push(u8(query)) }
+    prove queries.is_unfinished(query) == (first.has_more or second.has_more)
+    prove queries.continues(earlier, query)
+    proof one_more_query(self, listed, hits[..count], earlier, queries, from, query)
     if count >= enough_hits { return (query + 1, count) }
   }
 
   (queries.size, count)
 }
 
+// What a query's entries are tested against.
+data Probe { receiver: u8, low: u32, high: u32, nearest: u32 }
+
+// Adds the hits of a run of fewer than 16 entries after the first `count`, and returns the total.
+inline fn Entries.scan_short_run(
+  self,
+  run: (u32, u32),
+  probe: Probe,
+  edit hits: [Hits],
+  count: Size,
+) -> Size {
+  proved require run.0 <= run.1 < run.0 + 16 and is_listed_until(hits, count, probe.receiver)
+  claim is_listed_until(hits, result, probe.receiver)
+  claim every receiver: Int {
+    every at: Int {
+      is_hit(hits[..result], receiver, at)
+        == (is_hit((old hits)[..count], receiver, at)
+          or (receiver == probe.receiver and @matches(probe, run, at)))
+    }
+  }
+
+  add_hits(probe.receiver, run.0, @test(run.0, (run.1 -% run.0) & 15, probe), edit hits, count)
+}
+
+// How many hits there are in all, and whether some entries were left out for being too deep.
+data Scanned { count: Size, has_more: Bool }
+
+// The same for a run of any length, but only as far as the end of a layer.
+inline fn Entries.scan_run(
+  self,
+  run: (u32, u32),
+  probe: Probe,
+  end_of_layer: u32,
+  edit hits: [Hits],
+  count: Size,
+) -> Scanned {
+  proved require is_listed_until(hits, count, probe.receiver)
+  claim is_listed_until(hits, result.count, probe.receiver)
+  claim every receiver: Int {
+    every at: Int {
+      is_hit(hits[..result.count], receiver, at)
+        == (is_hit((old hits)[..count], receiver, at)
+          or (receiver == probe.receiver
+            and @matches(probe, run, at)
+            and @depths[at] < end_of_layer))
+    }
+  }
+
+  claim every at: Int {
+    if @matches(probe, run, at) and @depths[at] >= end_of_layer { result.has_more }
+  }
+
+  claim if result.has_more { end_of_layer < every_depth }
+
+  var total = count, beyond: u32 = 0, first = Int(run.0)
+  while first < run.1 {
+    invariant first >= run.0 and is_listed_until(hits, total, probe.receiver)
+    invariant every receiver: Int {
+      every at: Int {
+        is_hit(hits[..total], receiver, at)
+          == (is_hit((old hits)[..count], receiver, at)
+            or (receiver == probe.receiver
+              and at < first
+              and @matches(probe, run, at)
+              and @depths[at] < end_of_layer))
+      }
+    }
+
+    invariant every at in 0..first {
+      if @matches(probe, run, at) and @depths[at] >= end_of_layer { beyond != 0 }
+    }
+
+    invariant if beyond != 0 { end_of_layer < every_depth }
+
+    ahead = @test(u32(first), u32(min(run.1 - first, 16)), probe)
+    depths = @depths[first..first + 16]
+    in_layer = u32(masks.bitmask_x16(k => depths[k] < end_of_layer))
+    found = ahead & in_layer
+    proof bits_in_both(ahead, in_layer)
+    prove every at: Int {
+      has_bit(found, at - first)
+        == (first <= at < first + 16 and @matches(probe, run, at) and @depths[at] < end_of_layer)
+    }
+
+    total = add_hits(probe.receiver, u32(first), found, edit hits, total)
+    beyond |= ahead ^ found
+    first += 16
+  }
+
+  Scanned { count: total, has_more: beyond != 0 }
+}
+
+// It's always written, but only counted if it has an entry, so that there's no branch.
+inline fn add_hits(receiver: u8, first: u32, found: u32, edit hits: [Hits], count: Size) -> Size {
+  proved require found < 1 << 16 and is_listed_until(hits, count, receiver)
+  claim is_listed_until(hits, result, receiver)
+  claim every other: Int {
+    every at: Int {
+      is_hit(hits[..result], other, at)
+        == (is_hit((old hits)[..count], other, at)
+          or (other == receiver and has_bit(found, at - first)))
+    }
+  }
+
+  hits[count] = pairs.hits(receiver, first, found)
+  count + Int(found != 0)
+}
+
 inline fn first_lanes(count: u32) -> u32 { (u32(1) << count) - 1 }
 
-// Returns a bit for each of 16 entries that overlaps the box and is at least this deep.
-inline fn Entries.test(self, at: u32, low: u32, high: u32, nearest: u32) -> u32 {
-  (start, end) = (Int(at), Int(at) + 16)
+// Returns a bit for each of up to 16 entries that overlaps the box and is deep enough.
+inline fn Entries.test(self, first: u32, size: u32, probe: Probe) -> u32 {
+  proved require size <= 16
+  claim result < 1 << 16
+  claim every at: Int {
+    has_bit(result, at - first) == (first <= at < first + size and @passes(probe, at))
+  }
+
+  (start, end) = (Int(first), Int(first) + 16)
   (lows, highs, depths) = (@lows[start..end], @highs[start..end], @depths[start..end])
-  masks.bitmask_x16(k => corners_overlap(low, high, lows[k], highs[k]) & (depths[k] >= nearest))
+  passed = u32(
+    masks.bitmask_x16(
+      k => corners_overlap(probe.low, probe.high, lows[k], highs[k]) & (depths[k] >= probe.nearest)
+    )
+  )
+  proof bits_in_both(passed, first_lanes(size))
+  prove every k in 0..64 { has_bit(first_lanes(size), k) == (k < size) }
+  passed & first_lanes(size)
 }

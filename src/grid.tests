@@ -35,7 +35,7 @@ fn Grid.overlaps_of(self, wanted: [(Bounds, Depth)]) -> List<List<u32>> {
       for pair in 0..found.size { ids[found.receiver(pair)].push(found.caster(pair)) }
     })
 
-    queries.go_deeper(thickness, receiver => wanted[receiver].0)
+    queries.go_deeper(receiver => wanted[receiver].0)
     thickness *= 8
   }
 

@@ -136,8 +136,7 @@ fn Survey.test_quickly(edit self, field: Field, first: Size, count: Size, first_
     })
 
     @queries.go_deeper(
-      thickness,
-      receiver => @scene.bounds_of(first + receiver, try light.lit_patch(receiver)),
+      receiver => @scene.bounds_of(first + receiver, try light.lit_patch(receiver))
     )
     thickness = min(3 * thickness, grid.every_depth)
   }

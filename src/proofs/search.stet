@@ -98,3 +98,147 @@ proof fn slots_have_every_overlap(bounds: Bounds, grid: Grid) {
     unfold box.home(grid.slot_bits)
   }
 }
+
+proof fn bits_in_both(a: u32, b: u32) {
+  claim every k in 0..64 { has_bit(a & b, k) == (has_bit(a, k) and has_bit(b, k)) }
+  claim (a ^ (a & b) != 0) == any k in 0..32 { has_bit(a, k) and not has_bit(b, k) }
+}
+
+// The queries before `next` have been searched, and the rest are waiting.
+spec fn Queries.is_ready_for(self, next: Int, grid: Grid) -> Bool {
+  0 <= next <= @size
+    and @are_aimed_at(grid)
+    and (@unfinished.is_empty() or @thickness < every_depth)
+    and every later, query in @unfinished {
+      query < next and every earlier in 0..later { @unfinished[earlier] < query }
+    }
+}
+
+// It's the same search, and nothing has changed for the queries before `from`.
+spec fn Queries.continues(self, earlier: Queries, from: Int) -> Bool {
+  @are_as_in(earlier)
+    and @thickness == earlier.thickness
+    and @lows == earlier.lows
+    and @highs == earlier.highs
+    and @slots == earlier.slots
+    and every query in 0..from { @is_unfinished(query) == earlier.is_unfinished(query) }
+}
+
+spec fn is_listed_until(hits: [Hits], count: Int, receiver: Int) -> Bool {
+  0 <= count <= hits.size
+    and can_list(hits[..count])
+    and every at in 0..count { receiver_in(hits[at]) <= receiver }
+}
+
+spec fn Queries.probe(self, query: Int) -> Probe {
+  require 0 <= query < most_queries
+
+  Probe {
+    receiver: u8.wrap(@receivers[query]),
+    low: @lows[query],
+    high: @highs[query],
+    nearest: @nearest[query],
+  }
+}
+
+spec fn Entries.passes(self, probe: Probe, at: Int) -> Bool {
+  0 <= at < @ids.size
+    and corners_overlap(probe.low, probe.high, @lows[at], @highs[at])
+    and @depths[at] >= probe.nearest
+}
+
+spec fn Entries.matches(self, probe: Probe, run: (u32, u32), at: Int) -> Bool {
+  run.0 <= at < run.1 and @passes(probe, at)
+}
+
+// The entry is in one of the query's runs, and passes its test.
+spec fn Grid.matches(self, queries: Queries, query: Int, at: Int) -> Bool {
+  require 0 <= query < most_queries
+
+  (a, b, c, d) = queries.slots_at(query)
+  max(max(a, b), max(c, d)) < @starts.size
+    and is_in_runs(at, (@starts[a], @starts[b], @starts[c], @starts[d]))
+    and @entries.passes(queries.probe(query), at)
+}
+
+spec fn Grid.is_found(self, queries: Queries, query: Int, at: Int) -> Bool {
+  require 0 <= query < most_queries
+
+  @matches(queries, query, at) and queries.has_searched(query, @entries.depths[at])
+}
+
+// The hits are just the entries that are to be found for these queries.
+spec fn Grid.has_hits(self, hits: [Hits], queries: Queries, from: Int, end: Int) -> Bool {
+  0 <= from and end <= queries.size and every receiver: Int {
+    every at: Int {
+      is_hit(hits, receiver, at) == any query in from..end {
+        queries.receivers[query] == receiver and @is_found(queries, query, at)
+      }
+    }
+  }
+}
+
+proof fn one_more_query(
+  grid: Grid,
+  listed: [Hits],
+  hits: [Hits],
+  earlier: Queries,
+  queries: Queries,
+  from: Int,
+  query: Int,
+) {
+  require 0 <= from <= query < queries.size, queries.continues(earlier, query)
+  require grid.has_hits(listed, earlier, from, query)
+  require every receiver: Int {
+    every at: Int {
+      is_hit(hits, receiver, at)
+        == (is_hit(listed, receiver, at)
+          or (receiver == queries.receivers[query] and grid.is_found(queries, query, at)))
+    }
+  }
+
+  claim grid.has_hits(hits, queries, from, query + 1)
+
+  prove every done in from..query {
+    every at: Int {
+      grid.is_found(queries, done, at) == grid.is_found(earlier, done, at)
+    }
+  }
+}
+
+proof fn overlap_has_a_match(grid: Grid, queries: Queries, query: Int, id: Int) {
+  require 0 <= query < queries.size, 0 <= id < grid.boxes.size, queries.is_aimed_at(query, grid)
+
+  spec box = grid.boxes[id]
+  claim if queries.needs(query, box) {
+    any at in 0..grid.entries.ids.size {
+      grid.is_found(queries, query, at) and grid.entries.has_box(at, id, grid.boxes)
+    }
+  }
+
+  corners_show_overlap(queries.at(query).bounds, box.bounds)
+  home = box.home(grid.slot_bits)
+  slot = if is_in_runs(home, queries.slots_at(query)) { home } else { (1 << grid.slot_bits) + home }
+  if queries.needs(query, box) {
+    prove is_in_runs(slot, queries.slots_at(query))
+      and is_in_slot(id, slot, grid.starts, grid.entries.ids)
+    prove every at in grid.starts[slot]..grid.starts[slot + 1] {
+      if at < grid.entries.ids.size and grid.entries.ids[at] == id {
+        grid.entries.has_box(at, id, grid.boxes) and grid.is_found(queries, query, at)
+      }
+    }
+  }
+}
+
+proof fn match_is_an_overlap(grid: Grid, queries: Queries, query: Int, at: Int) {
+  require 0 <= query < queries.size, queries.is_aimed_at(query, grid)
+  claim if grid.matches(queries, query, at) {
+    grid.entries.has_box(at, grid.entries.ids[at], grid.boxes)
+      and queries.at(query).bounds.overlaps_echo_of(grid.boxes[grid.entries.ids[at]].bounds)
+  }
+
+  if grid.matches(queries, query, at) {
+    prove grid.entries.has_box(at, grid.entries.ids[at], grid.boxes)
+    corners_show_overlap(queries.at(query).bounds, grid.boxes[grid.entries.ids[at]].bounds)
+  }
+}
