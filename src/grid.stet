@@ -345,6 +345,13 @@ pub spec fn Queries.is_unfinished(self, query: Int) -> Bool {
   any each in @unfinished { each == query }
 }
 
+// A search leaves its unfinished queries in order.
+pub spec fn Queries.were_searched(self) -> Bool {
+  every later, query in @unfinished {
+    query < @size and every earlier in 0..later { @unfinished[earlier] < query }
+  }
+}
+
 // The search for this query went over this depth.
 pub spec fn Queries.has_searched(self, query: Int, depth: Int) -> Bool {
   require 0 <= query < most_queries
@@ -380,9 +387,18 @@ pub fn Queries.new() -> Queries { Queries {} }
 // Makes a query for each receiver up to `count`, of a box and a least depth.
 pub inline fn Queries.fill(edit self, count: Size, query: fn(Int) -> (Bounds, u32)) {
   require count <= most_queries
+  claim @size == count
+  claim every receiver in 0..count {
+    @at(receiver) == Query { receiver, bounds: query(receiver).0, nearest: query(receiver).1 }
+  }
 
   @size = 0
   for receiver in 0..count {
+    invariant @size == 0
+    invariant every done in 0..receiver {
+      @at(done) == Query { receiver: done, bounds: query(done).0, nearest: query(done).1 }
+    }
+
     (bounds, nearest) = query(receiver)
     @set(receiver, u32(receiver), bounds, nearest)
   }
@@ -394,6 +410,8 @@ pub fn Queries.clear(edit self) { @size = 0 }
 
 pub inline fn Queries.push(edit self, receiver: u8, bounds: Bounds, nearest: u32) {
   require @size == 0 or @receivers[@size - 1] < receiver
+  claim @size == old @size + 1 and @at(old @size) == Query { receiver, bounds, nearest }
+  claim every query in 0..most_queries { query == old @size or @at(query) == (old self).at(query) }
 
   @set(@size, receiver, bounds, nearest)
   @size += 1
@@ -410,11 +428,49 @@ inline fn Queries.set(edit self, query: Int, receiver: u32, bounds: Bounds, near
   @nearest[query] = nearest
 }
 
+// What a query still has to ask, after its layer.
+spec fn Queries.beyond(self, query: u8, bounds: Bounds) -> Query {
+  Query { receiver: @receivers[query], bounds, nearest: @nearest[query] + @thickness }
+}
+
 // Moves on to what's beyond the layer that was just searched. `narrow` gives the box that's still
 // of interest for a receiver, or none if there's no need to go on.
 pub inline fn Queries.go_deeper(edit self, narrow: fn(u8) -> Bounds?) {
+  proved require @were_searched()
+  spec before = old self
+
+  // Each unfinished query goes on from just where its layer ended, and there are no others.
+  claim every query in before.unfinished {
+    if narrow(u8(before.receivers[query])) is some(bounds) {
+      any next in 0..@size { @at(next) == before.beyond(query, bounds) }
+    }
+  }
+
+  claim every next in 0..@size {
+    any query in before.unfinished {
+      narrow(u8(before.receivers[query])) is some(bounds)
+        and @at(next) == before.beyond(query, bounds)
+    }
+  }
+
   @size = 0
   for at in 0..@unfinished.size {
+    invariant @unfinished == before.unfinished and @thickness == before.thickness
+    invariant @size <= if at == 0 { 0 } else { @unfinished[at - 1] + 1 }
+    invariant every query in @size..most_queries { @at(query) == before.at(query) }
+    invariant every query in before.unfinished[..at] {
+      if narrow(u8(before.receivers[query])) is some(bounds) {
+        any next in 0..@size { @at(next) == before.beyond(query, bounds) }
+      }
+    }
+
+    invariant every next in 0..@size {
+      any query in before.unfinished {
+        narrow(u8(before.receivers[query])) is some(bounds)
+          and @at(next) == before.beyond(query, bounds)
+      }
+    }
+
     query = @unfinished[at]
     receiver = u8(@receivers[query])
     if narrow(receiver) is some(bounds) { @push(receiver, bounds, @nearest[query] + @thickness) }
@@ -493,6 +549,8 @@ pub inline fn Grid.search(
   handle: fn(Pairs),
 ) {
   claim queries.are_as_in(old queries)
+    and queries.were_searched()
+    and queries.thickness == thickness
 
   // No box that overlaps a query is missed, among the depths that were searched.
   claim every query in 0..queries.size {
