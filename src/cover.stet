@@ -27,6 +27,12 @@ pub data Lattice { per_side: PerRow, half_width: F32, half_height: F32 }
 // others too. It may also have bits beyond the last column or row. An unusual caster is never sure.
 pub data Covers<words> { points: [[u64; lanes]; words], unsure: u16, unusual: u16 }
 
+pub inline fn Covers.of_pair(self, lane: Int) -> [u64; words] {
+  var set = [u64(0); words]
+  for word in 0..words { set[word] = @points[word][lane] }
+  set
+}
+
 // Whether a point is between two opposite edges of a caster depends on a cross product, of its
 // offset from the center and one of the caster's half sides. This bounds the error in that, as a
 // share of that half side's length times half the diagonal. In units of 2^-24, up to 93 come from

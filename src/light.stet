@@ -4,9 +4,11 @@
 // The shadows come in the order of their casters' centers, and a point belongs to the first that
 // covers it. If that's an unusual mirror's, the order can't be trusted, and the point is set aside
 // for the exact test.
+part proofs/light
+
 import masks
 import ./blame { MirrorIndex }
-import ./cover { Edges, Lattice, row_bits, words_for }
+import ./cover { Covers, Edges, Lattice, row_bits, words_for }
 import ./block { lanes }
 import ./pairs { Pairs, most_receivers, receiver_of }
 import ./samples { position }
@@ -14,8 +16,8 @@ import ./shadow { Shadow }
 import ./scene { Patch, Silhouette }
 
 pub type Light {
-  lattice: Lattice,
-  words: Size,
+  pub readonly lattice: Lattice,
+  words: Int where it == 1 or it == 4 or it == 16,
   every_point: List<u64>,
 
   // Each has a set of points for every receiver.
@@ -29,12 +31,65 @@ pub type Light {
   blamed: List<MirrorIndex> = [],
   counts: List<u32> = [],
 }
+  claim @words == words_for(@lattice.per_side) and @every_point.size == @words
+  claim @lit.size == @words * most_receivers and @doubtful.size == @lit.size
+  claim every bit in 0..64 * @words {
+    has_point(@every_point, bit) == is_sample(bit, @lattice.per_side, @words)
+  }
+
+  // Only sample points are lit or doubtful, and none is both.
+  claim every at, points in @lit {
+    points & @doubtful[at] == 0 and (points | @doubtful[at]) & ~@every_point[at % @words] == 0
+  }
+
+  claim every at, points in @doubtful { points == 0 or has_point(@doubted, at / @words) }
+
+  // A point's fate is final, once it isn't lit. So the exact test never gets one that was counted.
+  claim every method except [reset] { @follows(old self) }
+
+// A point that's neither lit nor doubtful has been counted by the quick test.
+pub spec type Fate = lit | doubtful | counted
+
+// A point is given by its bit in a set.
+pub spec fn Light.fate(self, receiver: Int, bit: Int) -> Fate {
+  if not 0 <= bit < 64 * @words { return :counted }
+  at = receiver * @words + bit / 64
+  if has_bit(@lit.get(at) else 0, bit % 64) { return :lit }
+  if has_bit(@doubtful.get(at) else 0, bit % 64) { :doubtful } else { :counted }
+}
+
+pub spec fn Light.bits(self) -> Int { 64 * @words }
+
+// How many of a receiver's sample points have this fate.
+pub spec fn Light.points(self, receiver: Int, fate: Fate) -> Int {
+  range_list(0, 64 * @words)
+    .count(bit => is_sample(bit, @lattice.per_side, @words) and @fate(receiver, bit) == fate)
+}
+
+pub spec fn Light.follows(self, earlier: Light) -> Bool {
+  identical(@lattice, earlier.lattice)
+    and @words == earlier.words
+    and every receiver in 0..most_receivers {
+      every bit in 0..64 * @words {
+        earlier.fate(receiver, bit) is :lit or @fate(receiver, bit) == earlier.fate(receiver, bit)
+      }
+    }
+}
 
 pub fn Light.new(lattice: Lattice) -> Light {
+  claim identical(result.lattice, lattice)
+
   words = words_for(lattice.per_side)
   var every_point = List.filled(words, u64(0))
   for row in 0..lattice.per_side {
+    invariant every_point.size == words
+    invariant every bit in 0..64 * words {
+      has_point(every_point, bit)
+        == (bit < row * row_bits(words) and is_sample(bit, lattice.per_side, words))
+    }
+
     bit = row * row_bits(words)
+    proof adding_a_row(every_point[bit / 64], bit % 64, lattice.per_side)
     every_point[bit / 64] |= ((u64(1) << lattice.per_side) - 1) << (bit % 64)
   }
 
@@ -44,31 +99,65 @@ pub fn Light.new(lattice: Lattice) -> Light {
 
 // Puts every point in the sun.
 pub fn Light.reset(edit self) {
+  claim identical(@lattice, old @lattice)
+  claim every receiver in 0..most_receivers {
+    every bit in 0..@bits() {
+      (@fate(receiver, bit) is :lit) == is_sample(bit, @lattice.per_side, @words)
+    }
+  }
+
+  claim every receiver in 0..most_receivers {
+    @points(receiver, :counted) == 0 and @points(receiver, :doubtful) == 0
+  }
+
   @lit[..@words].copy_from(@every_point)
   var filled = @words
   while filled < @lit.size {
+    invariant filled > 0 and filled % @words == 0 and @lit.size == @words * most_receivers
+    invariant every at in 0..min(filled, @lit.size) { @lit[at] == @every_point[at % @words] }
+
     @lit.copy_items(0, filled, filled)
     filled *= 2
   }
 
   if @doubted.any(bits => bits != 0) { @doubtful.fill(0) }
+  prove every points in @doubtful { points == 0 }
   @doubted.fill(0)
 }
 
-// Sets aside all of a receiver's points.
+const every_bit = [u64.max_value(); 16]
+
+// Sets aside all of a receiver's lit points.
 pub fn Light.doubt(edit self, receiver: u8) {
-  @doubtful.chunk(receiver, @words).copy_from(@every_point)
-  @lit.chunk(receiver, @words).fill(0)
-  @doubted[receiver / 64] |= u64(1) << (receiver % 64)
+  claim @sets_aside(old self, receiver, every_bit)
+  claim every bit in 0..@bits() { @fate(receiver, bit) is not :lit }
+
+  @set_aside(receiver, every_bit[..@words])
 }
 
+// Makes those of these points that are lit doubtful.
 inline fn Light.set_aside(edit self, receiver: u8, set: [u64]) {
+  require set.size == @words
+  claim @sets_aside(old self, receiver, set)
+  claim @blamed == old @blamed and @counts == old @counts
+
+  spec first = receiver * @words
   for word, points in set {
-    @lit[receiver * set.size + word] ^= points
-    @doubtful[receiver * set.size + word] |= points
+    invariant @lit.size == old @lit.size and @doubtful.size == @lit.size
+    invariant every at in 0..@lit.size {
+      moved = if first <= at < first + word { (old @lit)[at] & set[at - first] } else { 0 }
+      @lit[at] == (old @lit)[at] ^ moved and @doubtful[at] == (old @doubtful)[at] | moved
+    }
+
+    moved = @lit[receiver * set.size + word] & points
+    @lit[receiver * set.size + word] ^= moved
+    @doubtful[receiver * set.size + word] |= moved
   }
 
   @doubted[receiver / 64] |= u64(1) << (receiver % 64)
+  prove every other in 0..most_receivers {
+    has_point(@doubted, other) == (other == receiver or has_point(old @doubted, other))
+  }
 }
 
 pub inline fn Light.each_doubted(self, visit: fn(u8)) { each_bit(@doubted, bit => visit(u8(bit))) }
@@ -84,6 +173,10 @@ inline fn each_bit(words: [u64], visit: fn(Int)) {
 }
 
 pub inline fn Light.is_doubtful(self, receiver: u8, column: Int, row: Int) -> Bool {
+  claim if 0 <= column < @lattice.per_side and 0 <= row < @lattice.per_side {
+    result == (@fate(receiver, row * row_bits(@words) + column) is :doubtful)
+  }
+
   bit = row * row_bits(@words) + column
   (@doubtful[receiver * @words + bit / 64] >> (bit % 64)) & 1 == 1
 }
@@ -155,6 +248,8 @@ simd fn Light.add_shadows_of<words>(
   pairs: Pairs,
   exact_shadow: fn(Int, Int) -> Shadow?,
 ) {
+  proved require @words == words
+
   if pairs.size == 0 { return }
 
   // Finding edges is one long chain of steps, so it's done a row early, to overlap with the
@@ -162,47 +257,57 @@ simd fn Light.add_shadows_of<words>(
   lattice = @lattice
   var next = edges_at(0, silhouettes, first, pairs, lattice)
   for at in 0..pairs.size by lanes {
+    invariant @follows(old self)
+
     edges = next
     if at + lanes < pairs.size {
       next = edges_at(at + lanes, silhouettes, first, pairs, lattice)
     }
 
-    found = edges.draw<words>()
-    (keys, casters) = pairs.row(at)
     @blamed[at..at + lanes].copy_from(edges.casters)
-    size = min(pairs.size - at, lanes)
-    if size == lanes and found.unsure == 0 {
-      edit lit = @lit[..words * most_receivers]
-      edit counts = @counts[at..at + lanes]
-      for k in 0..lanes {
-        counts[k] =
-          take_points<words>(edit lit, receiver_of(keys[k]), word => found.points[word][k])
-      }
+    @add_row<words>(edges.draw<words>(), at, first, pairs, exact_shadow)
+  }
+}
 
-      continue
+// Adds the shadows of up to 16 pairs, from `at` on.
+inline fn Light.add_row<words>(
+  edit self,
+  found: Covers<words>,
+  at: Size,
+  first: Size,
+  pairs: Pairs,
+  exact_shadow: fn(Int, Int) -> Shadow?,
+) {
+  proved require @words == words
+
+  (keys, casters) = pairs.row(at)
+  size = min(pairs.size - at, lanes)
+  if size == lanes and found.unsure == 0 {
+    for k in 0..lanes {
+      invariant @follows(old self)
+
+      @counts[at + k] = @take_points<words>(receiver_of(keys[k]), found.of_pair(k))
     }
 
-    for k in 0..size {
-      receiver = receiver_of(keys[k])
-      var points = [u64(0); words]
-      for word in 0..words {
-        points[word] = @lit[receiver * words + word] & found.points[word][k]
-      }
+    return
+  }
 
-      if (found.unsure >> k) & 1 == 1 and points.any(word => word != 0) {
-        if (found.unusual >> k) & 1 == 1 {
-          @set_aside(receiver, points)
-        } else {
-          points = shaded_among<words>(
-            points,
-            exact_shadow(casters[k], first + receiver),
-            lattice.per_side,
-          )
-        }
-      }
+  for k in 0..size {
+    invariant @follows(old self)
 
-      @counts[at + k] = take_points<words>(edit @lit, receiver, word => points[word])
+    receiver = receiver_of(keys[k])
+    var points = found.of_pair(k)
+    for word in 0..words { points[word] &= @lit[receiver * words + word] }
+    if (found.unsure >> k) & 1 == 1 and points.any(word => word != 0) {
+      if (found.unusual >> k) & 1 == 1 {
+        @set_aside(receiver, points)
+      } else {
+        points =
+          shaded_among<words>(points, exact_shadow(casters[k], first + receiver), @lattice.per_side)
+      }
     }
+
+    @counts[at + k] = @take_points<words>(receiver, points)
   }
 }
 
@@ -218,10 +323,42 @@ inline fn edges_at(
 }
 
 // Puts these points of a receiver in the shade, and returns how many of them were lit.
-inline fn take_points<words>(edit lit: [u64], receiver: u8, points: fn(Int) -> u64) -> u32 {
+inline fn Light.take_points<words>(edit self, receiver: u8, set: [u64; words]) -> u32 {
+  proved require @words == words
+  claim @takes(old self, receiver, set)
+  claim result == range_list(0, 64 * words)
+    .count(bit => has_point(set, bit) and (old self).fate(receiver, bit) is :lit)
+  claim @blamed == old @blamed and @counts == old @counts
+
+  edit lit = @lit[..words * most_receivers]
+  spec first = receiver * words
+  spec before = old self
   var count = 0
   for word in 0..words {
-    taken = lit[receiver * words + word] & points(word)
+    invariant every at in 0..lit.size {
+      lit[at]
+        == if first <= at < first + word {
+          before.lit[at] & ~set[at - first]
+        } else {
+          before.lit[at]
+        }
+    }
+
+    invariant count == range_list(0, 64 * word)
+      .count(bit => has_point(set, bit) and before.fate(receiver, bit) is :lit)
+
+    taken = lit[receiver * words + word] & set[word]
+    prove taken == before.lit[first + word] & set[word]
+    prove every bit in 64 * word..64 * word + 64 {
+      has_bit(taken, bit - 64 * word)
+        == (has_point(set, bit) and before.fate(receiver, bit) is :lit)
+    }
+
+    proof ones_are_counted(
+      taken,
+      64 * word,
+      bit => has_point(set, bit) and before.fate(receiver, bit) is :lit,
+    )
     lit[receiver * words + word] ^= taken
     count += taken.count_ones()
   }

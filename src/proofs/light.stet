@@ -1,0 +1,81 @@
+// Why the quick test counts a point once, for the first shadow that covers it.
+part of light
+
+spec fn has_point(set: [u64], bit: Int) -> Bool {
+  0 <= bit < 64 * set.size and has_bit(set[bit / 64], bit % 64)
+}
+
+// The other bits are past the last column or row.
+spec fn is_sample(bit: Int, per_side: Int, words: Int) -> Bool {
+  if words == 1 { return bit % 8 < per_side and bit / 8 < per_side }
+  if words == 4 { return bit % 16 < per_side and bit / 16 < per_side }
+  bit % 32 < per_side and bit / 32 < per_side
+}
+
+proof fn adding_a_row(word: u64, shift: Int, size: Int) {
+  require 0 <= shift, 0 < size < 32, shift + size <= 64
+  claim every k in 0..64 {
+    has_bit(word | (((u64(1) <<% size) -% 1) <<% shift), k)
+      == (has_bit(word, k) or shift <= k < shift + size)
+  }
+}
+
+// The receiver's lit points that are in the set now have this fate, and the rest are as they were.
+spec fn Light.settles(self, earlier: Light, receiver: Int, set: [u64], fate: Fate) -> Bool {
+  identical(@lattice, earlier.lattice)
+    and @words == earlier.words
+    and every other in 0..most_receivers {
+      every bit in 0..64 * @words {
+        was = earlier.fate(other, bit)
+        @fate(other, bit)
+          == if other == receiver and was is :lit and has_point(set, bit) { fate } else { was }
+      }
+    }
+}
+
+spec fn Light.sets_aside(self, earlier: Light, receiver: Int, set: [u64]) -> Bool {
+  @settles(earlier, receiver, set, :doubtful)
+}
+
+spec fn Light.takes(self, earlier: Light, receiver: Int, set: [u64]) -> Bool {
+  @settles(earlier, receiver, set, :counted)
+}
+
+proof fn low_ones_are_counted(word: u64, first: Int, size: Int, is_in: fn(Int) -> Bool) {
+  require 0 <= size <= 64,
+    0 <= first,
+    every bit in first..first + 64 { has_bit(word, bit - first) == is_in(bit) }
+  decreases size
+  claim range_list(0, first + size).count(is_in)
+    == range_list(0, first).count(is_in) + low_ones(word, size)
+
+  if size > 0 {
+    low_ones_are_counted(word, first, size - 1, is_in)
+    one_more_bit(word, size - 1)
+  }
+}
+
+spec fn low_ones(word: u64, size: Int) -> Int {
+  if size <= 0 {
+    0
+  } else if size >= 64 {
+    word.count_ones()
+  } else {
+    (word & ((u64(1) <<% size) -% 1)).count_ones()
+  }
+}
+
+proof fn one_more_bit(word: u64, size: Int) {
+  require 0 <= size < 64
+  claim low_ones(word, size + 1) == low_ones(word, size) + Int(has_bit(word, size)) by {
+    cases size
+  }
+}
+
+proof fn ones_are_counted(word: u64, first: Int, is_in: fn(Int) -> Bool) {
+  require 0 <= first, every bit in first..first + 64 { has_bit(word, bit - first) == is_in(bit) }
+  claim range_list(0, first + 64).count(is_in)
+    == range_list(0, first).count(is_in) + word.count_ones()
+
+  low_ones_are_counted(word, first, 64, is_in)
+}
