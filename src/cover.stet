@@ -28,6 +28,10 @@ pub data Lattice { per_side: PerRow, half_width: F32, half_height: F32 }
 pub data Covers<words> { points: [[u64; lanes]; words], unsure: u16, unusual: u16 }
 
 pub inline fn Covers.of_pair(self, lane: Int) -> [u64; words] {
+  claim if 0 <= lane < lanes {
+    every word in 0..words { result[word] == @points[word][lane] }
+  }
+
   var set = [u64(0); words]
   for word in 0..words { set[word] = @points[word][lane] }
   set
@@ -88,6 +92,10 @@ pub inline fn Edges.of(
   caster_at: fn(Int) -> Int,
   lattice: Lattice,
 ) -> Edges {
+  claim every k in 0..lanes {
+    0 <= caster_at(k) < casters.size and result.casters[k] == casters[caster_at(k)][7]
+  }
+
   var rows = [[u32(0); 16]; lanes]
   for pair in 0..lanes {
     (receiver, caster) = (receivers[receiver_at(pair)], casters[caster_at(pair)])

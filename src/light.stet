@@ -10,7 +10,7 @@ import masks
 import ./blame { MirrorIndex }
 import ./cover { Covers, Edges, Lattice, row_bits, words_for }
 import ./block { lanes }
-import ./pairs { Pairs, most_receivers, receiver_of }
+import ./pairs { Pair, Pairs, most_receivers, receiver_of }
 import ./samples { position }
 import ./shadow { Shadow }
 import ./scene { Patch, Silhouette }
@@ -30,6 +30,9 @@ pub type Light {
   // For each of the latest pairs, its caster and how many points it's to blame for.
   blamed: List<MirrorIndex> = [],
   counts: List<u32> = [],
+
+  // Every shadow that was added since the last reset, in order.
+  pub readonly shades: ProofOnly<List<Shade>> = proof_only([]),
 }
   claim @words == words_for(@lattice.per_side) and @every_point.size == @words
   claim @lit.size == @words * most_receivers and @doubtful.size == @lit.size
@@ -44,8 +47,58 @@ pub type Light {
 
   claim every at, points in @doubtful { points == 0 or has_point(@doubted, at / @words) }
 
+  // A point is lit until a shadow covers it, and then belongs to that shadow and no other.
+  claim every receiver in 0..most_receivers {
+    every bit in 0..64 * @words {
+      (@fate(receiver, bit) is :lit)
+        == (is_sample(bit, @lattice.per_side, @words) and is_clear(@shades, receiver, bit))
+    }
+  }
+  claim every at, shade in @shades {
+    0 <= shade.pair.receiver < most_receivers
+      and shade.taken.size == @words
+      and every bit in 0..64 * @words {
+        has_point(shade.taken, bit)
+          == (is_sample(bit, @lattice.per_side, @words)
+            and has_point(shade.covered, bit)
+            and is_clear(@shades[..at], shade.pair.receiver, bit))
+      }
+  }
+
+  // The shadows' counts add up to the points that are neither lit nor doubtful.
+  claim every receiver in 0..most_receivers {
+    @points(receiver, :counted) == counted_for(@shades, receiver)
+  }
+
   // A point's fate is final, once it isn't lit. So the exact test never gets one that was counted.
   claim every method except [reset] { @follows(old self) }
+
+// A pair's shadow covered some points, and took those that were lit. An unusual one sets them
+// aside, and any other counts them.
+pub spec data Shade { pair: Pair, covered: List<u64>, taken: List<u64>, is_unusual: Bool }
+
+pub spec fn Shade.count(self) -> Int {
+  opaque
+
+  claim result >= 0
+
+  if @is_unusual {
+    0
+  } else {
+    range_list(0, 64 * @taken.size).count(bit => has_point(@taken, bit))
+  }
+}
+
+pub spec fn counted_for(shades: [Shade], receiver: Int) -> Int {
+  shades.sum(shade => if shade.pair.receiver == receiver { shade.count() } else { 0 })
+}
+
+// None of these shadows covers the receiver's point.
+spec fn is_clear(shades: [Shade], receiver: Int, bit: Int) -> Bool {
+  every shade in shades {
+    shade.pair.receiver != receiver or not has_point(shade.covered, bit)
+  }
+}
 
 // A point that's neither lit nor doubtful has been counted by the quick test.
 pub spec type Fate = lit | doubtful | counted
@@ -57,8 +110,6 @@ pub spec fn Light.fate(self, receiver: Int, bit: Int) -> Fate {
   if has_bit(@lit.get(at) else 0, bit % 64) { return :lit }
   if has_bit(@doubtful.get(at) else 0, bit % 64) { :doubtful } else { :counted }
 }
-
-pub spec fn Light.bits(self) -> Int { 64 * @words }
 
 // How many of a receiver's sample points have this fate.
 pub spec fn Light.points(self, receiver: Int, fate: Fate) -> Int {
@@ -93,22 +144,14 @@ pub fn Light.new(lattice: Lattice) -> Light {
     every_point[bit / 64] |= ((u64(1) << lattice.per_side) - 1) << (bit % 64)
   }
 
-  sets = List.filled(words * most_receivers, u64(0))
-  Light { lattice, words, every_point, lit: sets, doubtful: sets }
+  lit = List.filled_by(words * most_receivers, at => every_point[at % words])
+  Light { lattice, words, every_point, lit, doubtful: List.filled(lit.size, u64(0)) }
 }
 
 // Puts every point in the sun.
 pub fn Light.reset(edit self) {
   claim identical(@lattice, old @lattice)
-  claim every receiver in 0..most_receivers {
-    every bit in 0..@bits() {
-      (@fate(receiver, bit) is :lit) == is_sample(bit, @lattice.per_side, @words)
-    }
-  }
-
-  claim every receiver in 0..most_receivers {
-    @points(receiver, :counted) == 0 and @points(receiver, :doubtful) == 0
-  }
+  claim @shades.is_empty()
 
   @lit[..@words].copy_from(@every_point)
   var filled = @words
@@ -123,40 +166,64 @@ pub fn Light.reset(edit self) {
   if @doubted.any(bits => bits != 0) { @doubtful.fill(0) }
   prove every points in @doubtful { points == 0 }
   @doubted.fill(0)
+  @shades = proof_only([])
+  prove every receiver in 0..most_receivers {
+    every bit in 0..64 * @words {
+      (@fate(receiver, bit) is :lit) == is_sample(bit, @lattice.per_side, @words)
+    }
+  }
+
+  prove every receiver in 0..most_receivers { @points(receiver, :counted) == 0 }
 }
 
 const every_bit = [u64.max_value(); 16]
 
-// Sets aside all of a receiver's lit points.
+// Sets aside all of a receiver's lit points, as an unusual shadow in front of all others would.
 pub fn Light.doubt(edit self, receiver: u8) {
-  claim @sets_aside(old self, receiver, every_bit)
-  claim every bit in 0..@bits() { @fate(receiver, bit) is not :lit }
+  spec pair = Pair { receiver, depth: -1, caster: -1 }
+  claim @shades == old @shades + [(old self).shade_of(pair, every_bit[..@words], true)]
 
-  @set_aside(receiver, every_bit[..@words])
+  @set_aside(receiver, every_bit[..@words], proof_only(pair))
 }
 
 // Makes those of these points that are lit doubtful.
-inline fn Light.set_aside(edit self, receiver: u8, set: [u64]) {
+inline fn Light.set_aside(edit self, receiver: u8, set: [u64], pair: ProofOnly<Pair>) {
   require set.size == @words
-  claim @sets_aside(old self, receiver, set)
+  proved require pair.receiver == receiver
+  claim @shades == old @shades + [(old self).shade_of(pair, set, true)]
   claim @blamed == old @blamed and @counts == old @counts
 
-  spec first = receiver * @words
+  spec (before, first) = (self, receiver * @words)
+  var all_moved: u64 = 0
   for word, points in set {
-    invariant @lit.size == old @lit.size and @doubtful.size == @lit.size
+    invariant @lit.size == before.lit.size and @doubtful.size == @lit.size
     invariant every at in 0..@lit.size {
-      moved = if first <= at < first + word { (old @lit)[at] & set[at - first] } else { 0 }
-      @lit[at] == (old @lit)[at] ^ moved and @doubtful[at] == (old @doubtful)[at] | moved
+      moved = if first <= at < first + word { before.lit[at] & set[at - first] } else { 0 }
+      @lit[at] == before.lit[at] ^ moved
+        and @doubtful[at] == before.doubtful[at] | moved
+        and (all_moved != 0 or moved == 0)
     }
 
     moved = @lit[receiver * set.size + word] & points
     @lit[receiver * set.size + word] ^= moved
     @doubtful[receiver * set.size + word] |= moved
+    all_moved |= moved
   }
 
-  @doubted[receiver / 64] |= u64(1) << (receiver % 64)
+  @doubted[receiver / 64] |= u64(all_moved != 0) << (receiver % 64)
   prove every other in 0..most_receivers {
-    has_point(@doubted, other) == (other == receiver or has_point(old @doubted, other))
+    has_point(@doubted, other)
+      == ((other == receiver and all_moved != 0) or has_point(old @doubted, other))
+  }
+
+  @shades = proof_only(@shades + [before.shade_of(pair, set, true)])
+  prove @settles(before, receiver, set, :doubtful)
+  prove every other in 0..most_receivers {
+    @points(other, :counted) == before.points(other, :counted)
+  }
+
+  prove before.shade_of(pair, set, true).count() == 0 by {
+    unfold before.shade_of(pair, set, true).count()
   }
 }
 
@@ -211,6 +278,31 @@ pub fn Light.lit_patch(self, receiver: u8) -> Patch? {
   }
 }
 
+// After the earlier shadows come those of the first few pairs, in order, and their counts are kept.
+pub spec fn Light.has_added(self, earlier: [Shade], pairs: Pairs, size: Int) -> Bool {
+  0 <= size <= min(pairs.size, @counts.size)
+    and @shades.size == earlier.size + size
+    and @shades[..earlier.size] == earlier
+    and every at in 0..size {
+      shade = @shades[earlier.size + at]
+      shade.pair == pairs.items[at] and @counts[at] == shade.count()
+    }
+}
+
+spec fn is_as_drawn<words>(shade: Shade, found: Covers<words>, lane: Int) -> Bool {
+  0 <= lane < lanes
+    and shade.is_unusual == has_bit(found.unusual, lane)
+    and shade.covered.size == words
+    and every word, points in shade.covered {
+      drawn = found.points[word][lane]
+      if has_bit(found.unsure, lane) and not shade.is_unusual {
+        points & ~drawn == 0
+      } else {
+        points == drawn
+      }
+    }
+}
+
 // Adds each pair's shadow, and counts the points that it's sure to be the nearest for. The batch's
 // receivers have the ids from `first` on, and `exact_shadow` takes a caster's id and a receiver's.
 pub inline fn Light.add_shadows(
@@ -220,6 +312,13 @@ pub inline fn Light.add_shadows(
   pairs: Pairs,
   exact_shadow: fn(Int, Int) -> Shadow?,
 ) {
+  claim @has_added(old @shades, pairs, pairs.size)
+  claim every at, pair in pairs.items {
+    at < @blamed.size
+      and pair.caster < silhouettes.size
+      and @blamed[at] == silhouettes[pair.caster][7]
+  }
+
   @blamed.grow_to(pairs.size.round_up(64), 0)
   @counts.grow_to(pairs.size.round_up(64), 0)
   match @words {
@@ -249,6 +348,12 @@ simd fn Light.add_shadows_of<words>(
   exact_shadow: fn(Int, Int) -> Shadow?,
 ) {
   proved require @words == words
+  claim @has_added(old @shades, pairs, pairs.size)
+  claim every at, pair in pairs.items {
+    at < @blamed.size
+      and pair.caster < silhouettes.size
+      and @blamed[at] == silhouettes[pair.caster][7]
+  }
 
   if pairs.size == 0 { return }
 
@@ -257,7 +362,18 @@ simd fn Light.add_shadows_of<words>(
   lattice = @lattice
   var next = edges_at(0, silhouettes, first, pairs, lattice)
   for at in 0..pairs.size by lanes {
-    invariant @follows(old self)
+    invariant @follows(old self) and @has_added(old @shades, pairs, min(at, pairs.size))
+    invariant every done, pair in pairs.items {
+      done >= at
+        or (done < @blamed.size
+          and pair.caster < silhouettes.size
+          and @blamed[done] == silhouettes[pair.caster][7])
+    }
+
+    invariant every k in 0..min(pairs.size - at, lanes) {
+      pairs.items[at + k].caster < silhouettes.size
+        and next.casters[k] == silhouettes[pairs.items[at + k].caster][7]
+    }
 
     edges = next
     if at + lanes < pairs.size {
@@ -278,36 +394,55 @@ inline fn Light.add_row<words>(
   pairs: Pairs,
   exact_shadow: fn(Int, Int) -> Shadow?,
 ) {
-  proved require @words == words
+  proved require @words == words and at < pairs.size and at <= @shades.size
+  spec earlier = (old @shades)[..old @shades.size - at]
+  proved require @has_added(earlier, pairs, at)
+  claim @has_added(earlier, pairs, min(at + lanes, pairs.size)) and @blamed == old @blamed
+
+  // Each covers what was drawn for it, unless that's unsure.
+  claim every k in 0..min(pairs.size - at, lanes) {
+    is_as_drawn<words>(@shades[earlier.size + at + k], found, k)
+  }
 
   (keys, casters) = pairs.row(at)
   size = min(pairs.size - at, lanes)
-  if size == lanes and found.unsure == 0 {
+  if size == lanes and found.unsure | found.unusual == 0 {
     for k in 0..lanes {
-      invariant @follows(old self)
+      invariant @follows(old self) and @has_added(earlier, pairs, at + k) and @blamed == old @blamed
+      invariant every done in 0..k {
+        is_as_drawn<words>(@shades[earlier.size + at + done], found, done)
+      }
 
-      @counts[at + k] = @take_points<words>(receiver_of(keys[k]), found.of_pair(k))
+      @counts[at + k] =
+        @take_points<words>(receiver_of(keys[k]), found.of_pair(k), proof_only(pairs.items[at + k]))
     }
 
     return
   }
 
   for k in 0..size {
-    invariant @follows(old self)
+    invariant @follows(old self) and @has_added(earlier, pairs, at + k) and @blamed == old @blamed
+    invariant every done in 0..k {
+      is_as_drawn<words>(@shades[earlier.size + at + done], found, done)
+    }
 
     receiver = receiver_of(keys[k])
     var points = found.of_pair(k)
-    for word in 0..words { points[word] &= @lit[receiver * words + word] }
-    if (found.unsure >> k) & 1 == 1 and points.any(word => word != 0) {
-      if (found.unusual >> k) & 1 == 1 {
-        @set_aside(receiver, points)
-      } else {
+    if (found.unusual >> k) & 1 == 1 {
+      @set_aside(receiver, points, proof_only(pairs.items[at + k]))
+      @counts[at + k] = 0
+      continue
+    }
+
+    if (found.unsure >> k) & 1 == 1 {
+      for word in 0..words { points[word] &= @lit[receiver * words + word] }
+      if points.any(word => word != 0) {
         points =
           shaded_among<words>(points, exact_shadow(casters[k], first + receiver), @lattice.per_side)
       }
     }
 
-    @counts[at + k] = @take_points<words>(receiver, points)
+    @counts[at + k] = @take_points<words>(receiver, points, proof_only(pairs.items[at + k]))
   }
 }
 
@@ -318,16 +453,25 @@ inline fn edges_at(
   pairs: Pairs,
   lattice: Lattice,
 ) -> Edges {
+  claim every k in 0..min(pairs.size - at, lanes) {
+    pairs.items[at + k].caster < silhouettes.size
+      and result.casters[k] == silhouettes[pairs.items[at + k].caster][7]
+  }
+
   (keys, casters) = pairs.row(at)
   Edges.of(silhouettes[first..], k => receiver_of(keys[k]), silhouettes, k => casters[k], lattice)
 }
 
 // Puts these points of a receiver in the shade, and returns how many of them were lit.
-inline fn Light.take_points<words>(edit self, receiver: u8, set: [u64; words]) -> u32 {
-  proved require @words == words
-  claim @takes(old self, receiver, set)
-  claim result == range_list(0, 64 * words)
-    .count(bit => has_point(set, bit) and (old self).fate(receiver, bit) is :lit)
+inline fn Light.take_points<words>(
+  edit self,
+  receiver: u8,
+  set: [u64; words],
+  pair: ProofOnly<Pair>,
+) -> u32 {
+  proved require @words == words and pair.receiver == receiver
+  claim @shades == old @shades + [(old self).shade_of(pair, set, false)]
+  claim result == (old self).shade_of(pair, set, false).count()
   claim @blamed == old @blamed and @counts == old @counts
 
   edit lit = @lit[..words * most_receivers]
@@ -363,10 +507,21 @@ inline fn Light.take_points<words>(edit self, receiver: u8, set: [u64; words]) -
     count += taken.count_ones()
   }
 
+  spec shade = before.shade_of(pair, set, false)
+  @shades = proof_only(@shades + [shade])
+  prove @settles(before, receiver, set, :counted)
+  prove count == shade.count() by { unfold shade.count() }
+  prove every other in 0..most_receivers {
+    other == receiver or @points(other, :counted) == before.points(other, :counted)
+  }
+
+  prove @points(receiver, :counted) == before.points(receiver, :counted) + count
   u32(count)
 }
 
 fn shaded_among<words>(points: [u64; words], cast: Shadow?, per_side: Int) -> [u64; words] {
+  claim every word in 0..words { result[word] & ~points[word] == 0 }
+
   var shaded = [u64(0); words]
   shadow = cast else return shaded
   each_bit(points, bit => {
@@ -375,5 +530,6 @@ fn shaded_among<words>(points: [u64; words], cast: Shadow?, per_side: Int) -> [u
     shaded[bit / 64] |= u64(distance < F64.infinity()) << (bit % 64)
   })
 
+  for word in 0..words { shaded[word] &= points[word] }
   shaded
 }

@@ -33,12 +33,24 @@ spec fn Light.settles(self, earlier: Light, receiver: Int, set: [u64], fate: Fat
     }
 }
 
-spec fn Light.sets_aside(self, earlier: Light, receiver: Int, set: [u64]) -> Bool {
-  @settles(earlier, receiver, set, :doubtful)
-}
+// What a shadow that covers these points would take, if it were added next.
+spec fn Light.shade_of(self, pair: Pair, covered: [u64], is_unusual: Bool) -> Shade {
+  opaque
 
-spec fn Light.takes(self, earlier: Light, receiver: Int, set: [u64]) -> Bool {
-  @settles(earlier, receiver, set, :counted)
+  require 0 <= pair.receiver < most_receivers, covered.size == @words
+  claim result.pair == pair
+    and result.covered == covered
+    and result.is_unusual == is_unusual
+    and result.taken.size == @words
+  claim every bit in 0..64 * @words {
+    has_point(result.taken, bit) == (has_point(covered, bit) and @fate(pair.receiver, bit) is :lit)
+  }
+
+  claim if is_unusual { result.count() == 0 }
+
+  taken = range_list(0, @words)
+    .map(word => (covered.get(word) else 0) & (@lit.get(pair.receiver * @words + word) else 0))
+  Shade { pair, covered, taken, is_unusual }
 }
 
 proof fn low_ones_are_counted(word: u64, first: Int, size: Int, is_in: fn(Int) -> Bool) {
