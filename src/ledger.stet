@@ -4,7 +4,7 @@
 // which one vector instruction searches, and its whole list is only needed when one has to make
 // way.
 import masks
-import ./blame { Blame, MirrorIndex, points_of }
+import ./blame { Blame, MirrorIndex, points_of, total_points }
 
 // A total of 0 is free, whichever neighbor it last had.
 type Recent { neighbors: [MirrorIndex; 16] = [0; 16], points: [u32; 16] = [0; 16] }
@@ -39,6 +39,12 @@ pub spec fn Ledger.points(self, mirror: Int, neighbor: MirrorIndex) -> Int {
   points_of(@older[mirror].shares, neighbor) + @recent[mirror].points_of(neighbor, 16)
 }
 
+// The same, for all of its neighbors together.
+pub spec fn Ledger.total(self, mirror: Int) -> Int {
+  if not 0 <= mirror < @older.size { return 0 }
+  total_points(@older[mirror].shares) + @recent[mirror].points.sum()
+}
+
 pub spec fn Ledger.is_empty(self) -> Bool {
   every mirror: Int {
     every neighbor: MirrorIndex { @points(mirror, neighbor) == 0 }
@@ -63,6 +69,10 @@ pub inline fn Ledger.add(edit self, mirror: Int, neighbor: MirrorIndex, points: 
         == (old self).points(one, other)
           + if one == mirror and other == neighbor { points } else { 0 }
     }
+  }
+
+  claim every one: Int {
+    @total(one) == (old self).total(one) + if one == mirror { points } else { 0 }
   }
 
   edit recent = @recent[mirror]

@@ -10,10 +10,11 @@ import masks
 import ./blame { MirrorIndex }
 import ./cover { Covers, Edges, Lattice, row_bits, words_for }
 import ./block { lanes }
+import ./ledger { Ledger }
 import ./pairs { Pair, Pairs, most_receivers, receiver_of }
 import ./samples { position }
 import ./shadow { Shadow }
-import ./scene { Patch, Silhouette }
+import ./scene { Patch, Scene, Silhouette }
 
 pub type Light {
   pub readonly lattice: Lattice,
@@ -289,6 +290,14 @@ pub spec fn Light.has_added(self, earlier: [Shade], pairs: Pairs, size: Int) -> 
     }
 }
 
+// Each of the first few pairs is blamed on its own caster.
+pub spec fn Light.blames(self, pairs: Pairs, silhouettes: [Silhouette], size: Int) -> Bool {
+  size <= min(pairs.size, @blamed.size) and every at in 0..size {
+    caster = pairs.items[at].caster
+    caster < silhouettes.size and @blamed[at] == silhouettes[caster][7]
+  }
+}
+
 spec fn is_as_drawn<words>(shade: Shade, found: Covers<words>, lane: Int) -> Bool {
   0 <= lane < lanes
     and shade.is_unusual == has_bit(found.unusual, lane)
@@ -313,11 +322,7 @@ pub inline fn Light.add_shadows(
   exact_shadow: fn(Int, Int) -> Shadow?,
 ) {
   claim @has_added(old @shades, pairs, pairs.size)
-  claim every at, pair in pairs.items {
-    at < @blamed.size
-      and pair.caster < silhouettes.size
-      and @blamed[at] == silhouettes[pair.caster][7]
-  }
+  claim @blames(pairs, silhouettes, pairs.size)
 
   @blamed.grow_to(pairs.size.round_up(64), 0)
   @counts.grow_to(pairs.size.round_up(64), 0)
@@ -328,15 +333,77 @@ pub inline fn Light.add_shadows(
   }
 }
 
-// Visits the receiver, the caster and the count of each of those pairs that has any points.
-pub inline fn Light.each_blame(self, pairs: Pairs, visit: fn(u8, MirrorIndex, u16)) {
-  for at in 0..pairs.size by 64 {
+// Each of these shadows' counts has gone to its receiver and its caster, and nothing else has.
+pub spec fn are_entered(
+  shades: [Shade],
+  seen: Scene,
+  first: Int,
+  before: Ledger,
+  after: Ledger,
+) -> Bool {
+  every mirror: Int {
+    after.total(mirror)
+        == before.total(mirror) + shades.sum(shade => shade.count_on(mirror, seen, first))
+      and every neighbor: MirrorIndex {
+        after.points(mirror, neighbor)
+          == before.points(mirror, neighbor)
+            + shades.sum(shade => if seen.neighbor(shade.pair.caster) == neighbor {
+              shade.count_on(mirror, seen, first)
+            } else {
+              0
+            })
+      }
+  }
+}
+
+pub spec fn Shade.count_on(self, mirror: Int, seen: Scene, first: Int) -> Int {
+  if seen.place(first + @pair.receiver) == mirror { @count() } else { 0 }
+}
+
+// Adds the counts of the pairs that `add_shadows` was just given to the ledger.
+pub simd fn Light.enter(self, pairs: Pairs, seen: Scene, first: Size, edit ledger: Ledger) {
+  proved require pairs.size <= @shades.size
+  spec start = @shades.size - pairs.size
+  proved require @has_added(@shades[..start], pairs, pairs.size)
+    and @blames(pairs, seen.silhouettes, pairs.size)
+  claim are_entered(@shades[start..], seen, first, old ledger, ledger)
+
+  spec latest = @shades[start..]
+  spec var done = 0
+  var at: Size = 0
+  while at < pairs.size {
+    invariant done == min(at, pairs.size)
+      and are_entered(latest[..done], seen, first, old ledger, ledger)
+
     (counts, blamed) = (@counts[at..at + 64], @blamed[at..at + 64])
+    spec end = min(at + 64, pairs.size)
     present = u64.max_value() >> (64 - min(pairs.size - at, 64))
-    each_bit(
-      [masks.bitmask_x64(k => counts[k] != 0) & present],
-      k => visit(pairs.receiver(at + k), blamed[k], u16(counts[k])),
-    )
+    var left = masks.bitmask_x64(k => counts[k] != 0) & present
+    prove every k in 0..64 { has_bit(present, k) == (at + k < end) }
+    while left != 0 {
+      invariant at <= done <= end and are_entered(latest[..done], seen, first, old ledger, ledger)
+      invariant every k in 0..64 {
+        has_bit(left, k) == (done <= at + k < end and counts[k] != 0)
+      }
+
+      k = masks.first_set_bit(left)
+      prove every skipped in done..at + k {
+        not has_bit(left, skipped - at) and latest[skipped].count() == 0
+      }
+
+      proof blank_shades_add_nothing(latest, done, at + k, seen, first, old ledger, ledger)
+      left = masks.clear_first_set_bit(left)
+      ledger.add(seen.place_of(first + pairs.receiver(at + k)), blamed[k], u16(counts[k]))
+      spec done = at + k + 1
+    }
+
+    prove every skipped in done..end {
+      not has_bit(left, skipped - at) and latest[skipped].count() == 0
+    }
+
+    proof blank_shades_add_nothing(latest, done, end, seen, first, old ledger, ledger)
+    spec done = end
+    at += 64
   }
 }
 
@@ -349,11 +416,7 @@ simd fn Light.add_shadows_of<words>(
 ) {
   proved require @words == words
   claim @has_added(old @shades, pairs, pairs.size)
-  claim every at, pair in pairs.items {
-    at < @blamed.size
-      and pair.caster < silhouettes.size
-      and @blamed[at] == silhouettes[pair.caster][7]
-  }
+  claim @blames(pairs, silhouettes, pairs.size)
 
   if pairs.size == 0 { return }
 
@@ -363,12 +426,7 @@ simd fn Light.add_shadows_of<words>(
   var next = edges_at(0, silhouettes, first, pairs, lattice)
   for at in 0..pairs.size by lanes {
     invariant @follows(old self) and @has_added(old @shades, pairs, min(at, pairs.size))
-    invariant every done, pair in pairs.items {
-      done >= at
-        or (done < @blamed.size
-          and pair.caster < silhouettes.size
-          and @blamed[done] == silhouettes[pair.caster][7])
-    }
+    invariant @blames(pairs, silhouettes, min(at, pairs.size))
 
     invariant every k in 0..min(pairs.size - at, lanes) {
       pairs.items[at + k].caster < silhouettes.size

@@ -52,16 +52,36 @@ pub type Scene {
   pub readonly boxes: Boxes = Boxes {},
   pub readonly silhouettes: List<Silhouette> = [],
   blocks: List<u32> = [],
+  first_block: u32 = 0,  // This is the tile's, which may not be in the scene.
 
   // The ids of the mirrors whose status isn't `usual`, in order.
   pub readonly suspects: List<u32> = [],
 }
 
-pub inline fn Scene.index_of(self, id: Int) -> MirrorIndex { @silhouettes[id][7] }
+pub inline fn Scene.index_of(self, id: Int) -> MirrorIndex {
+  claim result == @neighbor(id)
 
-// A receiver's place in the field.
+  @silhouettes[id][7]
+}
+
+// A receiver's place in its tile.
 pub inline fn Scene.place_of(self, id: Size) -> Int {
-  Int(@blocks[id / lanes]) * lanes + id % lanes
+  claim result == @place(id)
+
+  (Int(@blocks[id / lanes]) - @first_block) * lanes + id % lanes
+}
+
+// These are the same for claims, which need an answer for any id.
+pub spec fn Scene.neighbor(self, id: Int) -> Int {
+  if 0 <= id < @silhouettes.size { @silhouettes[id][7] } else { -1 }
+}
+
+pub spec fn Scene.place(self, id: Int) -> Int {
+  if 0 <= id < @blocks.size * lanes {
+    (@blocks[id / lanes] - @first_block) * lanes + id % lanes
+  } else {
+    -1
+  }
 }
 
 pub inline fn Scene.status_of(self, id: Int) -> Status { @silhouettes[id][6] }
@@ -122,6 +142,7 @@ type Camera { view: View, origin: Vector, ticks_per_meter: F64, half_width: F32,
 
 pub fn Scene.project(edit self, field: Field, tile: Tile, view: View) {
   @receivers = field.blocks_in_view(tile, view.sunward, edit @blocks)
+  @first_block = u32(tile.first_block)
   room = @blocks.size * lanes
   if @silhouettes.size < room {
     @boxes = replace(edit @boxes, Boxes {}).grown(room)

@@ -7,7 +7,7 @@ import ./cover { Lattice, PerRow }
 import ./field { Field, Tile }
 import ./grid { Grid, Queries, most_queries }
 import ./ledger { Ledger }
-import ./light { Light }
+import ./light { Light, are_entered }
 import ./outlines { Outlines }
 import ./pairs { Pairs }
 import ./samples { PerSide, Samples }
@@ -108,6 +108,10 @@ inline fn Survey.ask_about_all(edit self, receiver: u8, id: Int) {
 
 // Blames the points that single precision can decide, and lists the receivers that have others.
 fn Survey.test_quickly(edit self, field: Field, first: Size, count: Size, first_thickness: u32) {
+  claim if @light is some(light) {
+    are_entered(light.shades, @scene, first, old @ledger, @ledger)
+  }
+
   @doubted.clear()
   edit light = @light else {
     for receiver in 0..count { @doubted.push(u8(receiver)) }
@@ -116,6 +120,8 @@ fn Survey.test_quickly(edit self, field: Field, first: Size, count: Size, first_
 
   light.reset()
   for id in @scene.suspects[@scene.suspects.partition_point(id => id < first)..] {
+    invariant are_entered(light.shades, @scene, first, old @ledger, @ledger)
+
     if id >= first + count { break }
     if @scene.status_of(id) >= tangled { light.doubt(u8(id - first)) }
   }
@@ -125,14 +131,18 @@ fn Survey.test_quickly(edit self, field: Field, first: Size, count: Size, first_
   ask_about_points(@scene, first, count, u32(256 / @per_side), edit @queries)
   var thickness = first_thickness
   while @queries.size > 0 {
+    invariant are_entered(light.shades, @scene, first, old @ledger, @ledger)
+
     @grid.search(edit @queries, thickness, edit @pairs, pairs => {
+      invariant are_entered(light.shades, @scene, first, old @ledger, @ledger)
+
       light.add_shadows(
         @scene.silhouettes,
         first,
         pairs,
         (caster, receiver) => @outlines.shadow(caster, receiver, field, @scene),
       )
-      enter(light, pairs, @scene, first, field.tile_size, edit @ledger)
+      light.enter(pairs, @scene, first, edit @ledger)
     })
 
     @queries.go_deeper(
@@ -142,20 +152,6 @@ fn Survey.test_quickly(edit self, field: Field, first: Size, count: Size, first_
   }
 
   light.each_doubted(receiver => @doubted.push(receiver))
-}
-
-// Adds the latest pairs' counts to the ledger.
-simd fn enter(
-  light: Light,
-  pairs: Pairs,
-  seen: Scene,
-  first: Size,
-  tile_size: Size,
-  edit ledger: Ledger,
-) {
-  light.each_blame(pairs, (receiver, caster, points) => {
-    ledger.add(seen.place_of(first + receiver) & (tile_size - 1), caster, points)
-  })
 }
 
 // Makes a query for what's in front of each receiver's sample points.
@@ -204,7 +200,7 @@ simd fn Survey.test_exactly(edit self, field: Field, first: Size) {
       }
 
       @ledger.edit_blame(
-        @scene.place_of(first + receiver) % field.tile_size,
+        @scene.place_of(first + receiver),
         (edit blame) => @samples.move_to(edit blame),
       )
     }

@@ -91,3 +91,22 @@ proof fn ones_are_counted(word: u64, first: Int, is_in: fn(Int) -> Bool) {
 
   low_ones_are_counted(word, first, 64, is_in)
 }
+
+proof fn blank_shades_add_nothing(
+  shades: [Shade],
+  from: Int,
+  end: Int,
+  seen: Scene,
+  first: Int,
+  before: Ledger,
+  after: Ledger,
+) {
+  require 0 <= from <= end <= shades.size, every at in from..end { shades[at].count() == 0 }
+  require are_entered(shades[..from], seen, first, before, after)
+  decreases end - from
+  claim are_entered(shades[..end], seen, first, before, after)
+
+  if from < end {
+    blank_shades_add_nothing(shades, from, end - 1, seen, first, before, after)
+  }
+}
