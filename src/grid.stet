@@ -306,7 +306,7 @@ pub type Queries {
   slots: [Column; 4] = [[0; most_queries]; 4],
 
   // The layer that was searched, and the queries that overlap boxes beyond it.
-  thickness: u32 = 0,
+  pub readonly thickness: u32 = 0,
   unfinished: List<u8> = [],
 }
   claim every later in 0..@size {
@@ -350,6 +350,25 @@ pub spec fn Queries.were_searched(self) -> Bool {
   every later, query in @unfinished {
     query < @size and every earlier in 0..later { @unfinished[earlier] < query }
   }
+}
+
+// The queries before `next` have been searched in this grid, and the rest are waiting. A layer that
+// has every depth leaves none unfinished.
+pub spec fn Queries.is_ready_for(self, next: Int, grid: Grid) -> Bool {
+  0 <= next <= @size
+    and @are_aimed_at(grid)
+    and @were_searched()
+    and every query in @unfinished { query < next and @thickness < every_depth }
+}
+
+// It's the same search, and nothing has changed for the queries before `from`.
+pub spec fn Queries.continues(self, earlier: Queries, from: Int) -> Bool {
+  @are_as_in(earlier)
+    and @thickness == earlier.thickness
+    and @lows == earlier.lows
+    and @highs == earlier.highs
+    and @slots == earlier.slots
+    and every query in 0..from { @is_unfinished(query) == earlier.is_unfinished(query) }
 }
 
 // The search for this query went over this depth.
@@ -477,10 +496,10 @@ pub inline fn Queries.go_deeper(edit self, narrow: fn(u8) -> Bounds?) {
   }
 }
 
-// Works out which slots each query has to look in.
-simd fn Queries.aim(edit self, grid: Grid, thickness: u32) {
+// Starts a search of a layer of this thickness, by working out which slots each query looks in.
+pub simd fn Queries.aim(edit self, grid: Grid, thickness: u32) {
   claim @thickness == thickness
-  claim @are_as_in(old self) and @unfinished.is_empty() and @are_aimed_at(grid)
+  claim @are_as_in(old self) and @is_ready_for(0, grid)
 
   (widest, tallest, slot_bits) = (grid.widest, grid.tallest, grid.slot_bits)
   var longest: u32 = 0
@@ -536,88 +555,25 @@ inline fn slots_around(
 // A layer of this thickness has every depth.
 pub const every_depth: u32 = 1 << pairs.depth_bits
 
-// Pairs each query's receiver with every box that overlaps it, from its least depth on. It passes
-// them to `handle` some whole queries at a time, in order of receiver and then of depth.
-//
-// Where there are many boxes, it stops at the end of a layer of this thickness. `go_deeper` then
-// makes the queries for the rest.
-pub inline fn Grid.search(
-  self,
-  edit queries: Queries,
-  thickness: u32,
-  edit found: Pairs,
-  handle: fn(Pairs),
-) {
-  claim queries.are_as_in(old queries)
-    and queries.were_searched()
-    and queries.thickness == thickness
-
-  // No box that overlaps a query is missed, among the depths that were searched.
-  claim every query in 0..queries.size {
-    every id, box in @boxes {
-      if queries.needs(query, box) {
-        any hand_over(batch, _) returned _ { batch.items.has(queries.pair(query, id, box)) }
-      }
-    }
-  }
-
-  // No other box is found, unless it's a multiple of 32,768 ticks from overlapping.
-  claim every hand_over(batch, _) returned _ {
-    every pair in batch.items { queries.allows(pair, @boxes, 0, queries.size) }
-  }
-
-  // A receiver's pairs all come at once.
-  claim before hand_over(batch, _) {
-    every hand_over(earlier, _) returned _ {
-      every done in earlier.items {
-        every pair in batch.items { done.receiver < pair.receiver }
-      }
-    }
-  }
-
-  // It only stops early if there can be more depths after the layer.
-  claim if thickness >= every_depth {
-    every query in 0..queries.size { not queries.is_unfinished(query) }
-  }
-
-  queries.aim(self, thickness)
-  var next: Size = 0
-  while next < queries.size {
-    invariant queries.are_as_in(old queries)
-      and queries.is_ready_for(next, self)
-      and queries.thickness == thickness
-    invariant every query in 0..next {
-      every id, box in @boxes {
-        if queries.needs(query, box) {
-          any hand_over(batch, _) returned _ { batch.items.has(queries.pair(query, id, box)) }
-        }
-      }
-    }
-
-    invariant every hand_over(batch, _) returned _ {
-      every pair in batch.items { queries.allows(pair, @boxes, 0, next) }
-    }
-
-    next = @find_pairs(next, edit queries, edit found)
-    hand_over(found, handle)
-  }
-}
-
-// Claims can't name the calls of `handle`, so they name this function's.
-inline fn hand_over(batch: Pairs, handle: fn(Pairs)) { handle(batch) }
-
 // Replaces the pairs with those of the next few queries, and returns the first query that's left.
-inline fn Grid.find_pairs(self, from: Size, edit queries: Queries, edit found: Pairs) -> Size {
+// Each query's receiver is paired with every box that overlaps it, from its least depth on.
+//
+// Where there are many boxes, it stops at the end of the layer that `aim` was given. `go_deeper`
+// then makes the queries for the rest.
+pub inline fn Grid.search(self, from: Size, edit queries: Queries, edit found: Pairs) -> Size {
   proved require from < queries.size and queries.is_ready_for(from, self)
   claim from < result
     and queries.is_ready_for(result, self)
     and queries.continues(old queries, from)
+
+  // No box that overlaps a query is missed, among the depths that were searched.
   claim every query in from..result {
     every id, box in @boxes {
       if queries.needs(query, box) { found.items.has(queries.pair(query, id, box)) }
     }
   }
 
+  // No other box is found, unless it's a multiple of 32,768 ticks from overlapping.
   claim every pair in found.items { queries.allows(pair, @boxes, from, result) }
 
   (end, count) = @find_hits(from, edit queries, edit found.hits)

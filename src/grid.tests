@@ -31,9 +31,12 @@ fn Grid.overlaps_of(self, wanted: [(Bounds, Depth)]) -> List<List<u32>> {
   queries.fill(wanted.size, at => (wanted[at].0, wanted[at].1))
   var thickness: u32 = 7
   while queries.size > 0 {
-    @search(edit queries, thickness, edit pairs, found => {
-      for pair in 0..found.size { ids[found.receiver(pair)].push(found.caster(pair)) }
-    })
+    queries.aim(self, thickness)
+    var next: Size = 0
+    while next < queries.size {
+      next = @search(next, edit queries, edit pairs)
+      for pair in 0..pairs.size { ids[pairs.receiver(pair)].push(pairs.caster(pair)) }
+    }
 
     queries.go_deeper(receiver => wanted[receiver].0)
     thickness *= 8

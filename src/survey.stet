@@ -81,9 +81,14 @@ simd fn Survey.find_tangles(edit self, field: Field) {
       if @scene.status_of(id) == crowded { @ask_about_all(u8(at - first), id) }
     }
 
-    @grid.search(edit @queries, 2 * depth_reach, edit @pairs, pairs => {
-      for pair in 0..pairs.size {
-        (one, other) = (@scene.suspects[first + pairs.receiver(pair)], pairs.caster(pair))
+    @queries.aim(@grid, 2 * depth_reach)
+    var next: Size = 0
+    while next < @queries.size {
+      invariant @queries.is_ready_for(next, @grid)
+
+      next = @grid.search(next, edit @queries, edit @pairs)
+      for pair in 0..@pairs.size {
+        (one, other) = (@scene.suspects[first + @pairs.receiver(pair)], @pairs.caster(pair))
         steps = Int(@scene.boxes.depths[other]) - @scene.boxes.depths[one]
         status = @scene.status_of(other)
         is_settled = status == usual or (status == crowded and other <= one) or steps >= depth_reach
@@ -97,7 +102,7 @@ simd fn Survey.find_tangles(edit self, field: Field) {
           @scene.mark_tangled(back)
         }
       }
-    })
+    }
   }
 }
 
@@ -133,17 +138,21 @@ fn Survey.test_quickly(edit self, field: Field, first: Size, count: Size, first_
   while @queries.size > 0 {
     invariant are_entered(light.shades, @scene, first, old @ledger, @ledger)
 
-    @grid.search(edit @queries, thickness, edit @pairs, pairs => {
+    @queries.aim(@grid, thickness)
+    var next: Size = 0
+    while next < @queries.size {
+      invariant @queries.is_ready_for(next, @grid)
       invariant are_entered(light.shades, @scene, first, old @ledger, @ledger)
 
+      next = @grid.search(next, edit @queries, edit @pairs)
       light.add_shadows(
         @scene.silhouettes,
         first,
-        pairs,
+        @pairs,
         (caster, receiver) => @outlines.shadow(caster, receiver, field, @scene),
       )
-      light.enter(pairs, @scene, first, edit @ledger)
-    })
+      light.enter(@pairs, @scene, first, edit @ledger)
+    }
 
     @queries.go_deeper(
       receiver => @scene.bounds_of(first + receiver, try light.lit_patch(receiver))
@@ -179,13 +188,18 @@ simd fn Survey.test_exactly(edit self, field: Field, first: Size) {
 
   @queries.clear()
   for at in 0..@doubted.size { @ask_about_all(@doubted[at], first + @doubted[at]) }
-  @grid.search(edit @queries, grid.every_depth, edit @pairs, pairs => {
+  @queries.aim(@grid, grid.every_depth)
+  var next: Size = 0
+  while next < @queries.size {
+    invariant @queries.is_ready_for(next, @grid)
+
+    next = @grid.search(next, edit @queries, edit @pairs)
     var pair = 0
-    while pair < pairs.size {
-      receiver = pairs.receiver(pair)
+    while pair < @pairs.size {
+      receiver = @pairs.receiver(pair)
       var has_shadow = false
-      while pair < pairs.size and pairs.receiver(pair) == receiver {
-        caster = pairs.caster(pair)
+      while pair < @pairs.size and @pairs.receiver(pair) == receiver {
+        caster = @pairs.caster(pair)
         pair += 1
         if caster == first + receiver { continue }
         shadow = @outlines.shadow(caster, first + receiver, field, @scene) else continue
@@ -204,5 +218,5 @@ simd fn Survey.test_exactly(edit self, field: Field, first: Size) {
         (edit blame) => @samples.move_to(edit blame),
       )
     }
-  })
+  }
 }

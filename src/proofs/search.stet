@@ -104,26 +104,6 @@ proof fn bits_in_both(a: u32, b: u32) {
   claim (a ^ (a & b) != 0) == any k in 0..32 { has_bit(a, k) and not has_bit(b, k) }
 }
 
-// The queries before `next` have been searched, and the rest are waiting.
-spec fn Queries.is_ready_for(self, next: Int, grid: Grid) -> Bool {
-  0 <= next <= @size
-    and @are_aimed_at(grid)
-    and (@unfinished.is_empty() or @thickness < every_depth)
-    and every later, query in @unfinished {
-      query < next and every earlier in 0..later { @unfinished[earlier] < query }
-    }
-}
-
-// It's the same search, and nothing has changed for the queries before `from`.
-spec fn Queries.continues(self, earlier: Queries, from: Int) -> Bool {
-  @are_as_in(earlier)
-    and @thickness == earlier.thickness
-    and @lows == earlier.lows
-    and @highs == earlier.highs
-    and @slots == earlier.slots
-    and every query in 0..from { @is_unfinished(query) == earlier.is_unfinished(query) }
-}
-
 spec fn is_listed_until(hits: [Hits], count: Int, receiver: Int) -> Bool {
   0 <= count <= hits.size
     and can_list(hits[..count])
