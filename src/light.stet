@@ -90,6 +90,9 @@ pub spec fn Shade.count(self) -> Int {
   }
 }
 
+// It stands for a call of `doubt`, and has no caster.
+pub spec fn Shade.is_doubt(self) -> Bool { @is_unusual and @pair.depth == -1 }
+
 pub spec fn counted_for(shades: [Shade], receiver: Int) -> Int {
   shades.sum(shade => if shade.pair.receiver == receiver { shade.count() } else { 0 })
 }

@@ -7,9 +7,9 @@ import ./cover { Lattice, PerRow }
 import ./field { Field, Tile }
 import ./grid { Grid, Queries, most_queries }
 import ./ledger { Ledger }
-import ./light { Light, are_entered }
+import ./light { Light, Shade, are_entered }
 import ./outlines { Outlines }
-import ./pairs { Pairs }
+import ./pairs { Pair, Pairs }
 import ./samples { PerSide, Samples }
 import ./scene { Scene, crowded, depth_reach, tangled, usual }
 import ./tracking { Sun, View }
@@ -61,6 +61,8 @@ fn Survey.add_sun(edit self, field: Field, tile: Tile, view: View) {
 
   thickness = scene.layer_thickness(field, tile)
   for first in 0..@scene.receivers by most_queries {
+    invariant is_grid_of(@scene, @grid)
+
     count = min(most_queries, @scene.receivers - first)
     @test_quickly(field, first, count, thickness)
     @test_exactly(field, first)
@@ -113,8 +115,13 @@ inline fn Survey.ask_about_all(edit self, receiver: u8, id: Int) {
 
 // Blames the points that single precision can decide, and lists the receivers that have others.
 fn Survey.test_quickly(edit self, field: Field, first: Size, count: Size, first_thickness: u32) {
+  proved require is_grid_of(@scene, @grid)
+
+  // The ledger gets what the shadows counted. They came nearest first, and all from in front.
   claim if @light is some(light) {
     are_entered(light.shades, @scene, first, old @ledger, @ledger)
+      and are_nearest_first(light.shades)
+      and are_from_in_front(light.shades, @scene, first, count)
   }
 
   @doubted.clear()
@@ -126,6 +133,7 @@ fn Survey.test_quickly(edit self, field: Field, first: Size, count: Size, first_
   light.reset()
   for id in @scene.suspects[@scene.suspects.partition_point(id => id < first)..] {
     invariant are_entered(light.shades, @scene, first, old @ledger, @ledger)
+    invariant every shade in light.shades { shade.is_doubt() and shade.pair.receiver < count }
 
     if id >= first + count { break }
     if @scene.status_of(id) >= tangled { light.doubt(u8(id - first)) }
@@ -137,13 +145,22 @@ fn Survey.test_quickly(edit self, field: Field, first: Size, count: Size, first_
   var thickness = first_thickness
   while @queries.size > 0 {
     invariant are_entered(light.shades, @scene, first, old @ledger, @ledger)
+    invariant are_nearest_first(light.shades)
+      and are_from_in_front(light.shades, @scene, first, count)
+    invariant look_in_front(@queries, @scene, first, count)
+      and are_searched(light.shades, @queries, 0)
 
     @queries.aim(@grid, thickness)
     var next: Size = 0
     while next < @queries.size {
       invariant @queries.is_ready_for(next, @grid)
       invariant are_entered(light.shades, @scene, first, old @ledger, @ledger)
+      invariant are_nearest_first(light.shades)
+        and are_from_in_front(light.shades, @scene, first, count)
+      invariant look_in_front(@queries, @scene, first, count)
+        and are_searched(light.shades, @queries, next)
 
+      spec (from, earlier) = (next, light.shades)
       next = @grid.search(next, edit @queries, edit @pairs)
       light.add_shadows(
         @scene.silhouettes,
@@ -152,6 +169,10 @@ fn Survey.test_quickly(edit self, field: Field, first: Size, count: Size, first_
         (caster, receiver) => @outlines.shadow(caster, receiver, field, @scene),
       )
       light.enter(@pairs, @scene, first, edit @ledger)
+      prove every at in earlier.size..light.shades.size {
+        light.shades[at].pair == @pairs.items[at - earlier.size]
+          and @queries.allows(light.shades[at].pair, @grid.boxes, from, next)
+      }
     }
 
     @queries.go_deeper(
@@ -163,6 +184,55 @@ fn Survey.test_quickly(edit self, field: Field, first: Size, count: Size, first_
   light.each_doubted(receiver => @doubted.push(receiver))
 }
 
+// The grid has this sun's mirrors.
+spec fn is_grid_of(seen: Scene, table: Grid) -> Bool {
+  seen.size <= seen.boxes.depths.size and table.boxes == seen.boxes.first(seen.size)
+}
+
+spec fn are_nearest_first(shades: [Shade]) -> Bool {
+  every later, shade in shades {
+    every earlier in 0..later {
+      shades[earlier].pair.receiver != shade.pair.receiver
+        or shades[earlier].pair.depth <= shade.pair.depth
+    }
+  }
+}
+
+// Each pair has its caster's depth, which is greater than its receiver's. So no mirror shades
+// itself.
+spec fn are_from_in_front(shades: [Shade], seen: Scene, first: Int, count: Int) -> Bool {
+  depths = seen.boxes.depths
+  every shade in shades {
+    Pair { receiver, depth, caster } = shade.pair
+    receiver < count
+      and (shade.is_doubt()
+        or (depths.get(caster) == depth
+          and depths.get(first + receiver) is some(own)
+          and own < depth))
+  }
+}
+
+spec fn look_in_front(queries: Queries, seen: Scene, first: Int, count: Int) -> Bool {
+  every at in 0..queries.size {
+    query = queries.at(at)
+    query.receiver < count
+      and seen.boxes.depths.get(first + query.receiver) is some(own)
+      and own < query.nearest
+  }
+}
+
+// Each shadow is from an earlier layer, or from this one if its query is before `next`.
+spec fn are_searched(shades: [Shade], queries: Queries, next: Int) -> Bool {
+  every shade in shades {
+    every at in 0..queries.size {
+      query = queries.at(at)
+      shade.pair.receiver != query.receiver
+        or shade.pair.depth < query.nearest
+        or (at < next and queries.has_searched(at, shade.pair.depth))
+    }
+  }
+}
+
 // Makes a query for what's in front of each receiver's sample points.
 simd fn ask_about_points(
   seen: Scene,
@@ -172,6 +242,12 @@ simd fn ask_about_points(
   edit queries: Queries,
 ) {
   require count <= most_queries, first + count <= seen.boxes.depths.size
+  claim queries.size == count and look_in_front(queries, seen, first, count)
+
+  // It leaves out no caster that's in front.
+  claim every at in 0..count {
+    queries.at(at).receiver == at and queries.at(at).nearest == seen.boxes.depths[first + at] + 1
+  }
 
   queries.fill(
     count,
