@@ -5,6 +5,7 @@
 // way.
 import masks
 import ./blame { Blame, MirrorIndex, points_of, total_points }
+import ./samples { Samples }
 
 // A total of 0 is free, whichever neighbor it last had.
 type Recent { neighbors: [MirrorIndex; 16] = [0; 16], points: [u32; 16] = [0; 16] }
@@ -95,10 +96,26 @@ pub inline fn Ledger.add(edit self, mirror: Int, neighbor: MirrorIndex, points: 
   (recent.neighbors[turn], recent.points[turn]) = (neighbor, points)
 }
 
-// Lets `change` add to a mirror's blame directly.
-pub inline fn Ledger.edit_blame(edit self, mirror: Int, change: fn(edit Blame)) {
+// Adds each shaded point to a mirror's blame, and leaves every point in the sun.
+pub inline fn Ledger.add_samples(edit self, mirror: Int, edit samples: Samples) {
+  claim every one: Int {
+    every neighbor: MirrorIndex {
+      @points(one, neighbor)
+        == (old self).points(one, neighbor)
+          + if one == mirror { (old samples).shaded_by(neighbor) } else { 0 }
+    }
+  }
+
+  claim every one: Int {
+    @total(one) == (old self).total(one) + if one == mirror { (old samples).shaded() } else { 0 }
+  }
+
+  claim every per_side: Int {
+    samples.are_fresh(per_side) == (old samples).has_side(per_side)
+  }
+
   @touched[mirror] = 1
-  change(edit @older[mirror])
+  samples.move_to(edit @older[mirror])
 }
 
 // Passes on the blame of each mirror that may have any, in order, and starts again from nothing.

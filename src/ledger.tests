@@ -1,3 +1,7 @@
+import vectors { vec3 }
+import ./shadow { Shadow }
+import ./tracking { Outline }
+
 fn Ledger.take_totals(edit self) -> Map<(Int, u32), Int> {
   var totals = Map<(Int, u32), Int>()
   @drain((mirror, blame) => {
@@ -25,9 +29,16 @@ test "the totals are those of what was added since the last drain" (rounds: List
   }
 }
 
+fn square_at(z: F64) -> Outline {
+  (across, up) = (vec3(1.0, 0.0, 0.0), vec3(0.0, 1.0, 0.0))
+  Outline { center: vec3(0.0, 0.0, z), across, up, is_edge_on: false }
+}
+
 test "a total can outgrow 32 bits, and includes what was added directly" {
   var ledger = Ledger.new(1)
   for _ in 0..70_000 { ledger.add(0, 5, 65_000) }
-  ledger.edit_blame(0, (edit blame) => blame.add(5, 1))
+  var samples = Samples.new(1)
+  samples.add_shadow(Shadow.cast(square_at(9.0), square_at(0.0)) else panic("it isn't edge-on"), 5)
+  ledger.add_samples(0, edit samples)
   expect ledger.take_totals() == Map.of_pairs([((0, u32(5)), 70_000 * 65_000 + 1)])
 }

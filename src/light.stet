@@ -8,7 +8,7 @@ part proofs/light
 
 import masks
 import ./blame { MirrorIndex }
-import ./cover { Covers, Edges, Lattice, row_bits, words_for }
+import ./cover { Covers, Edges, Lattice, PerRow, row_bits, words_for }
 import ./block { lanes }
 import ./ledger { Ledger }
 import ./pairs { Pair, Pairs, most_receivers, receiver_of }
@@ -231,7 +231,26 @@ inline fn Light.set_aside(edit self, receiver: u8, set: [u64], pair: ProofOnly<P
   }
 }
 
-pub inline fn Light.each_doubted(self, visit: fn(u8)) { each_bit(@doubted, bit => visit(u8(bit))) }
+// Adds those of the first `count` receivers that have doubtful points to an empty list, in order.
+pub fn Light.list_doubted(self, count: Size, edit receivers: List<u8>) {
+  proved require receivers.is_empty()
+  claim every receiver in receivers { receiver < count }
+  claim every receiver in 0..min(count, most_receivers) {
+    every bit: Int {
+      if @fate(receiver, bit) is :doubtful { receivers.has(u8(receiver)) }
+    }
+  }
+
+  if @doubted.all(bits => bits == 0) { return }
+  for receiver in 0..count {
+    invariant every listed in receivers { listed < count }
+    invariant every done in 0..min(receiver, most_receivers) {
+      if has_point(@doubted, done) { receivers.has(u8(done)) }
+    }
+
+    if (@doubted[receiver / 64] >> (receiver % 64)) & 1 == 1 { receivers.push(u8(receiver)) }
+  }
+}
 
 inline fn each_bit(words: [u64], visit: fn(Int)) {
   for word, all in words {
@@ -243,9 +262,32 @@ inline fn each_bit(words: [u64], visit: fn(Int)) {
   }
 }
 
+pub spec fn Light.doubts(self, receiver: Int, column: Int, row: Int) -> Bool {
+  @fate(receiver, row * row_bits(@words) + column) is :doubtful
+}
+
+// The points that were counted and those that are doubtful are different ones.
+pub proof fn Light.leaves_room(self, receiver: Int) {
+  require 0 <= receiver < most_receivers
+
+  spec side = @lattice.per_side
+  claim counted_for(@shades, receiver)
+      + range_list(0, side * side).count(point => @doubts(receiver, point % side, point / side))
+    <= side * side
+
+  bits_are_points(side, @words, bit => @fate(receiver, bit) is :counted)
+  prove @points(receiver, :counted) == range_list(0, side * side)
+    .count(point => @fate(receiver, bit_of(point, side, @words)) is :counted)
+  counts_overlap(
+    range_list(0, side * side),
+    point => @fate(receiver, bit_of(point, side, @words)) is :counted,
+    point => @doubts(receiver, point % side, point / side),
+  )
+}
+
 pub inline fn Light.is_doubtful(self, receiver: u8, column: Int, row: Int) -> Bool {
   claim if 0 <= column < @lattice.per_side and 0 <= row < @lattice.per_side {
-    result == (@fate(receiver, row * row_bits(@words) + column) is :doubtful)
+    result == @doubts(receiver, column, row)
   }
 
   bit = row * row_bits(@words) + column

@@ -13,7 +13,30 @@ pub type Samples {
   casters: List<MirrorIndex>,
 } where s.size == t.size == distances.size == casters.size
 
+// Every one of this many by this many points is in the sun.
+pub spec fn Samples.are_fresh(self, per_side: Int) -> Bool {
+  @has_side(per_side) and every distance in @distances { distance == F64.infinity() }
+}
+
+pub spec fn Samples.has_side(self, per_side: Int) -> Bool { @s.size == per_side * per_side }
+
+pub spec fn Samples.is_shaded(self, point: Int) -> Bool {
+  0 <= point < @s.size and @distances[point] < F64.infinity()
+}
+
+pub spec fn Samples.shaded(self) -> Int {
+  claim result == range_list(0, @s.size).count(point => @is_shaded(point))
+
+  @distances.count(distance => distance < F64.infinity())
+}
+
+pub spec fn Samples.shaded_by(self, neighbor: MirrorIndex) -> Int {
+  points_shaded_by(neighbor, @distances, @casters, @s.size)
+}
+
 pub fn Samples.new(per_side: PerSide) -> Samples {
+  claim result.are_fresh(per_side)
+
   count = per_side * per_side
   Samples {
     s: List.filled_by(count, point => position(point % per_side, per_side)),
@@ -52,8 +75,44 @@ pub simd fn Samples.add_shadow(edit self, shadow: Shadow, caster: MirrorIndex) {
 
 // Puts each point back in the sun unless `keep` is true of its column and row.
 pub inline fn Samples.keep_only(edit self, per_side: PerSide, keep: fn(Int, Int) -> Bool) {
+  proved require @has_side(per_side)
+  claim @has_side(per_side) and @casters == old @casters
+  claim every point, distance in @distances {
+    identical(
+      distance,
+      if keep(point % per_side, point / per_side) {
+        (old @distances)[point]
+      } else {
+        F64.infinity()
+      },
+    )
+  }
+
   for row in 0..per_side {
-    for column, edit distance in @distances.chunk(row, per_side) {
+    invariant every point, distance in @distances {
+      identical(
+        distance,
+        if point >= row * per_side or keep(point % per_side, point / per_side) {
+          (old @distances)[point]
+        } else {
+          F64.infinity()
+        },
+      )
+    }
+
+    for column in 0..per_side {
+      invariant every point, distance in @distances {
+        identical(
+          distance,
+          if point >= row * per_side + column or keep(point % per_side, point / per_side) {
+            (old @distances)[point]
+          } else {
+            F64.infinity()
+          },
+        )
+      }
+
+      edit distance = @distances[row * per_side + column]
       distance = if keep(column, row) { distance } else { F64.infinity() }
     }
   }
@@ -61,13 +120,10 @@ pub inline fn Samples.keep_only(edit self, per_side: PerSide, keep: fn(Int, Int)
 
 // Adds each shaded point to the blame once, and leaves every point in the sun for the next mirror.
 pub fn Samples.move_to(edit self, edit blame: Blame) {
-  claim total_points(blame.shares)
-    == total_points(old blame.shares)
-      + (old @distances).count(distance => distance < F64.infinity())
+  claim total_points(blame.shares) == total_points(old blame.shares) + (old self).shaded()
   claim every neighbor: MirrorIndex {
     points_of(blame.shares, neighbor)
-      == points_of(old blame.shares, neighbor)
-        + points_shaded_by(neighbor, old @distances, old @casters, @s.size)
+      == points_of(old blame.shares, neighbor) + (old self).shaded_by(neighbor)
   }
 
   claim every distance in @distances { distance == F64.infinity() }

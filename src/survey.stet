@@ -7,7 +7,7 @@ import ./cover { Lattice, PerRow }
 import ./field { Field, Tile }
 import ./grid { Grid, Queries, most_queries }
 import ./ledger { Ledger }
-import ./light { Light, Shade, are_entered }
+import ./light { Light, Shade, are_entered, counted_for }
 import ./outlines { Outlines }
 import ./pairs { Pair, Pairs }
 import ./samples { PerSide, Samples }
@@ -35,6 +35,10 @@ pub type Survey {
   // The receivers of this batch that need the exact test.
   doubted: List<u8> = [],
 }
+  claim if @light is some(light) { light.lattice.per_side == @per_side }
+
+  // No shadow is left on the samples from an earlier mirror or sun.
+  claim @samples.are_fresh(@per_side)
 
 pub fn Survey.new(field: Field, per_side: PerSide) -> Survey {
   (half_width, half_height) = scene.half_sides(field)
@@ -46,6 +50,9 @@ pub fn Survey.new(field: Field, per_side: PerSide) -> Survey {
 // Passes on the blame of each of the tile's mirrors that may have any, over all of these views. A
 // mirror is given by its place in the tile.
 pub simd fn Survey.run(edit self, field: Field, tile: Tile, views: [View], visit: fn(Int, Blame)) {
+  // Nothing is left for the next tile or sun.
+  claim @ledger.is_empty()
+
   for view in views { @add_sun(field, tile, view) }
   @ledger.drain(visit)
 }
@@ -63,10 +70,55 @@ fn Survey.add_sun(edit self, field: Field, tile: Tile, view: View) {
   for first in 0..@scene.receivers by most_queries {
     invariant is_grid_of(@scene, @grid)
 
-    count = min(most_queries, @scene.receivers - first)
-    @test_quickly(field, first, count, thickness)
-    @test_exactly(field, first)
+    @test_batch(field, first, min(most_queries, @scene.receivers - first), thickness)
   }
+}
+
+// Blames the shaded points of `count` receivers, from the id `first` on.
+fn Survey.test_batch(edit self, field: Field, first: Size, count: Size, thickness: u32) {
+  require count <= most_queries
+  proved require is_grid_of(@scene, @grid)
+
+  // The two tests together never blame more points than a mirror has.
+  claim every receiver in 0..count {
+    if has_own_place(@scene, first, count, receiver) {
+      gain(old @ledger, @ledger, @scene.place(first + receiver)) <= @per_side * @per_side
+    }
+  }
+
+  @test_quickly(field, first, count, thickness)
+  prove every receiver in 0..count {
+    if has_own_place(@scene, first, count, receiver) {
+      gain(old @ledger, @ledger, @scene.place(first + receiver)) + @left_for_exact(receiver)
+        <= @per_side * @per_side
+    }
+  } by {
+    if @light is some(light) {
+      light.leaves_room(receiver)
+      prove light.shades.sum(shade => shade.count_on(@scene.place(first + receiver), @scene, first))
+        == counted_for(light.shades, receiver)
+    }
+  }
+
+  @test_exactly(field, first, proof_only(count))
+}
+
+spec fn gain(before: Ledger, after: Ledger, mirror: Int) -> Int {
+  after.total(mirror) - before.total(mirror)
+}
+
+// No other receiver of the batch is the same mirror.
+spec fn has_own_place(seen: Scene, first: Int, count: Int, receiver: Int) -> Bool {
+  every other in 0..count {
+    other == receiver or seen.place(first + other) != seen.place(first + receiver)
+  }
+}
+
+// How many of a receiver's points the quick test has passed on.
+spec fn Survey.left_for_exact(self, receiver: Int) -> Int {
+  side = @per_side
+  light = @light else return side * side
+  range_list(0, side * side).count(point => light.doubts(receiver, point % side, point / side))
 }
 
 // Marks each crowded mirror that may overlap another, and not be on the side of it that their
@@ -122,6 +174,14 @@ fn Survey.test_quickly(edit self, field: Field, first: Size, count: Size, first_
     are_entered(light.shades, @scene, first, old @ledger, @ledger)
       and are_nearest_first(light.shades)
       and are_from_in_front(light.shades, @scene, first, count)
+  }
+
+  claim if @light is none { identical(@ledger, old @ledger) }
+
+  // Every receiver that has a point left for the exact test is listed.
+  claim every receiver in @doubted { receiver < count }
+  claim every receiver in 0..min(count, most_queries) {
+    @left_for_exact(receiver) == 0 or @doubted.has(u8(receiver))
   }
 
   @doubted.clear()
@@ -181,7 +241,7 @@ fn Survey.test_quickly(edit self, field: Field, first: Size, count: Size, first_
     thickness = min(3 * thickness, grid.every_depth)
   }
 
-  light.each_doubted(receiver => @doubted.push(receiver))
+  light.list_doubted(count, edit @doubted)
 }
 
 // The grid has this sun's mirrors.
@@ -259,40 +319,87 @@ simd fn ask_about_points(
 }
 
 // Blames the doubtful points, with the same arithmetic as testing every pair.
-simd fn Survey.test_exactly(edit self, field: Field, first: Size) {
+simd fn Survey.test_exactly(edit self, field: Field, first: Size, count: ProofOnly<Int>) {
+  proved require every receiver in @doubted { receiver < count }
+  claim every receiver in 0..count {
+    if has_own_place(@scene, first, count, receiver) {
+      gain(old @ledger, @ledger, @scene.place(first + receiver)) <= @left_for_exact(receiver)
+    }
+  }
+
   if @doubted.is_empty() { return }
 
   @queries.clear()
-  for at in 0..@doubted.size { @ask_about_all(@doubted[at], first + @doubted[at]) }
+  for at in 0..@doubted.size {
+    invariant every query in 0..@queries.size { @queries.at(query).receiver < count }
+
+    @ask_about_all(@doubted[at], first + @doubted[at])
+  }
+
   @queries.aim(@grid, grid.every_depth)
   var next: Size = 0
+  spec var done = 0
   while next < @queries.size {
-    invariant @queries.is_ready_for(next, @grid)
+    invariant @queries.is_ready_for(next, @grid) and @has_tested(done, old @ledger, first, count)
+    invariant every query in next..@queries.size { done <= @queries.at(query).receiver < count }
 
     next = @grid.search(next, edit @queries, edit @pairs)
-    var pair = 0
+    var pair: Size = 0
     while pair < @pairs.size {
-      receiver = @pairs.receiver(pair)
-      var has_shadow = false
-      while pair < @pairs.size and @pairs.receiver(pair) == receiver {
-        caster = @pairs.caster(pair)
-        pair += 1
-        if caster == first + receiver { continue }
-        shadow = @outlines.shadow(caster, first + receiver, field, @scene) else continue
-        if shadow.misses() { continue }
-        @samples.add_shadow(shadow, @scene.index_of(caster))
-        has_shadow = true
-      }
+      invariant @has_tested(done, old @ledger, first, count)
+      invariant every at in pair..@pairs.size { done <= @pairs.items[at].receiver < count }
+      invariant every query in next..@queries.size { done <= @queries.at(query).receiver }
 
-      if not has_shadow { continue }
-      if @light is some(light) {
-        @samples.keep_only(@per_side, (column, row) => light.is_doubtful(receiver, column, row))
-      }
-
-      @ledger.edit_blame(
-        @scene.place_of(first + receiver),
-        (edit blame) => @samples.move_to(edit blame),
-      )
+      spec done = @pairs.items[pair].receiver + 1
+      pair = @test_receiver(field, first, pair)
     }
   }
+}
+
+// The receivers before `done` have had their turn, and the rest have gained nothing.
+spec fn Survey.has_tested(self, done: Int, before: Ledger, first: Int, count: Int) -> Bool {
+  every receiver in 0..count {
+    if has_own_place(@scene, first, count, receiver) {
+      gain(before, @ledger, @scene.place(first + receiver))
+        <= if receiver < done { @left_for_exact(receiver) } else { 0 }
+    }
+  }
+}
+
+// Blames the doubtful points of the receiver whose pairs start here, and returns where they end.
+inline fn Survey.test_receiver(edit self, field: Field, first: Size, start: Size) -> Size {
+  proved require start < @pairs.size
+  spec own = (old @pairs).items[start].receiver
+  claim start < result and every at in result..@pairs.size { @pairs.items[at].receiver > own }
+  claim every mirror: Int {
+    gain(old @ledger, @ledger, mirror)
+      <= if mirror == @scene.place(first + own) { @left_for_exact(own) } else { 0 }
+  }
+
+  receiver = @pairs.receiver(start)
+  var pair = start, has_shadow = false
+  while pair < @pairs.size and @pairs.receiver(pair) == receiver {
+    invariant start <= pair
+      and @samples.has_side(@per_side)
+      and (has_shadow or @samples.are_fresh(@per_side))
+
+    caster = @pairs.caster(pair)
+    pair += 1
+    if caster == first + receiver { continue }
+    shadow = @outlines.shadow(caster, first + receiver, field, @scene) else continue
+    if shadow.misses() { continue }
+    @samples.add_shadow(shadow, @scene.index_of(caster))
+    has_shadow = true
+  }
+
+  if not has_shadow { return pair }
+  if @light is some(light) {
+    @samples.keep_only(@per_side, (column, row) => light.is_doubtful(receiver, column, row))
+    prove every point in 0..@per_side * @per_side {
+      if @samples.is_shaded(point) { light.doubts(receiver, point % @per_side, point / @per_side) }
+    }
+  }
+
+  @ledger.add_samples(@scene.place_of(first + receiver), edit @samples)
+  pair
 }

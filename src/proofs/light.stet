@@ -110,3 +110,41 @@ proof fn blank_shades_add_nothing(
     blank_shades_add_nothing(shades, from, end - 1, seen, first, before, after)
   }
 }
+
+// The points go row by row, as in `Samples`.
+spec fn bit_of(point: Int, per_side: Int, words: Int) -> Int {
+  require per_side > 0
+
+  point / per_side * (if words == 1 { 8 } else if words == 4 { 16 } else { 32 }) + point % per_side
+}
+
+proof fn first_bits_are_points(count: Int, per_side: PerRow, words: Int, is_in: fn(Int) -> Bool) {
+  require 0 <= count <= per_side * per_side, words == words_for(per_side)
+  decreases count
+  claim range_list(0, bit_of(count, per_side, words))
+      .count(bit => is_sample(bit, per_side, words) and is_in(bit))
+    == range_list(0, count).count(point => is_in(bit_of(point, per_side, words)))
+
+  if count > 0 {
+    first_bits_are_points(count - 1, per_side, words, is_in)
+    (last, next) = (bit_of(count - 1, per_side, words), bit_of(count, per_side, words))
+    prove 0 <= last < next and is_sample(last, per_side, words) by { cases per_side }
+    prove every bit in last + 1..next { not is_sample(bit, per_side, words) } by { cases per_side }
+    prove range_list(last + 1, next).count(bit => is_sample(bit, per_side, words) and is_in(bit))
+      == 0
+    range_list_join(0, last + 1, next)
+  }
+}
+
+proof fn bits_are_points(per_side: PerRow, words: Int, is_in: fn(Int) -> Bool) {
+  require words == words_for(per_side)
+  claim range_list(0, 64 * words).count(bit => is_sample(bit, per_side, words) and is_in(bit))
+    == range_list(0, per_side * per_side).count(point => is_in(bit_of(point, per_side, words)))
+
+  first_bits_are_points(per_side * per_side, per_side, words, is_in)
+  end = bit_of(per_side * per_side, per_side, words)
+  prove end == per_side * row_bits(words) by { cases per_side }
+  prove range_list(end, 64 * words).count(bit => is_sample(bit, per_side, words) and is_in(bit))
+    == 0
+  range_list_join(0, end, 64 * words)
+}
