@@ -721,8 +721,8 @@ inline fn Entries.scan_run(
 
   claim if result.has_more { end_of_layer < every_depth }
 
-  var total = count, beyond: u32 = 0, first = Int(run.0)
-  while first < run.1 {
+  var total = count, beyond: u32 = 0
+  for first in run.0..run.1 by 16 {
     invariant first >= run.0 and is_listed_until(hits, total, probe.receiver)
     invariant every receiver: Int {
       every at: Int {
@@ -753,7 +753,6 @@ inline fn Entries.scan_run(
 
     total = add_hits(probe.receiver, u32(first), found, edit hits, total)
     beyond |= ahead ^ found
-    first += 16
   }
 
   Scanned { count: total, has_more: beyond != 0 }
