@@ -106,7 +106,7 @@ pub inline fn Field.mirror(self, index: MirrorIndex) -> Mirror {
 
 // No ray joins two mirrors whose centers are this far apart, as seen along it. The 1% is far more
 // than any rounding error.
-fn reach_of(diagonal: F64) -> F64 { 1.01 * diagonal }
+pub fn reach_of(diagonal: F64) -> F64 { 1.01 * diagonal }
 
 fn crowded_in(number: Int, blocks: [Block], extent: Extent, tree: Tree, reach: F64) -> u16 {
   around = Beam.new(extent, reach, vec3(0.0, 0.0, 0.0))

@@ -81,6 +81,11 @@ const norths = of_each_middle(azimuth => azimuth.cos())
 const edge_sine = F32((0.505 * sector_angle).sin())
 const edge_cosine = F32((0.505 * sector_angle).cos())
 
+// The sectors' edges meet or overlap, even after rounding, so no azimuth is left out.
+const half_sector = ((sector_angle / 2.0).sin(), (sector_angle / 2.0).cos())
+
+claim F64(edge_sine) >= half_sector.0 + 1e-5 and F64(edge_cosine) <= half_sector.1 - 1e-5
+
 // Raises each sector's sine to clear every pair of a mirror from each block.
 simd fn raise(edit sines: [F32; sectors], block: Block, other: Block, is_same: Bool, reach: F64) {
   var highest = sines

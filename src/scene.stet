@@ -20,12 +20,44 @@ const deepest = (1 << depth_bits) - 1
 // Two mirrors whose depths are this many steps apart have bounding spheres that don't touch.
 pub const depth_reach = 64
 
+// No mirror is this many ticks from a tile, even at the limits of size and distance.
+type Ticks = F64 where it.abs() <= 1e15
+
+inline fn depth_of(ticks: F64) -> Depth {
+  u32(ticks.mul_add(steps_per_tick, F64(deepest) / 2.0).to_int_clamped(0, deepest))
+}
+
+// Mirrors that could touch are within `depth_reach`, with a tick to spare for rounding.
+pub proof fn depth_reach_is_enough(back: Ticks, front: Ticks) {
+  claim if front - back <= ticks_per_diagonal + 1.0 {
+    depth_of(front) - depth_of(back) < depth_reach
+  }
+}
+
+// Take two mirrors on one ray, which aren't crowded or too far away. Their centers are at most a
+// diagonal apart as the sun sees them, so the one in front has the greater depth.
+pub proof fn uncrowded_depths_differ(back: Ticks, front: Ticks) {
+  require max(back.abs(), front.abs()) <= 64.0 * farthest + 2.0
+
+  spec reach = field.reach_of(ticks_per_diagonal)
+  spec (ahead, aside) = (front - back, ticks_per_diagonal + 1.0)
+  claim if ahead > 0.0 and ahead * ahead + aside * aside >= reach * reach {
+    depth_of(front) > depth_of(back)
+  }
+
+  two_steps = 2.0 / steps_per_tick
+  prove if 0.0 < ahead < two_steps { ahead * ahead + aside * aside < reach * reach }
+  prove if ahead >= two_steps { depth_of(front) > depth_of(back) }
+}
+
 // A silhouette's lengths are in units that are this much finer than a tick.
 const units_per_tick = 4096.0
 
 // Beyond this many ticks from the tile's middle, the offset between two centers could overflow. A
 // depth can go 64 times as far before it's clamped.
 const farthest = 250_000.0
+
+claim 2.0 * (farthest + 1.0) * units_per_tick < F64(i32.max_value())
 
 // What's needed to find a mirror's shadow, in one row so that it takes one load:
 // - 0 and 1 are the center, as integers that wrap around.
@@ -164,6 +196,9 @@ pub fn Scene.project(edit self, field: Field, tile: Tile, view: View) {
 // edge-on, and `Mirror.outline` has a rule of its own for it.
 const least_level_squared: F32 = 1e-10
 
+// That vector is at most 2 long, and this leaves as much again for rounding.
+claim F64(least_level_squared) >= 16.0 * tracking.tiny_angle * tracking.tiny_angle
+
 // This is `Mirror.outline` in single precision. Each part of `across` is off by less than 16 units
 // of 2^-24 of half the width, and of `up` by less than 28 such units of half the height.
 simd fn Scene.project_blocks(edit self, blocks: [Block], camera: Camera) {
@@ -181,8 +216,7 @@ simd fn Scene.project_blocks(edit self, blocks: [Block], camera: Camera) {
       (x[k], y[k]) = (round_and_wrap(center.x, 1.0), round_and_wrap(center.y, 1.0))
       parts[0][k] = round_and_wrap(center.x, units_per_tick)
       parts[1][k] = round_and_wrap(center.y, units_per_tick)
-      depth[k] =
-        u32(center.z.mul_add(steps_per_tick, F64(deepest) / 2.0).to_int_clamped(0, deepest))
+      depth[k] = depth_of(center.z)
       spread[k] = F32(higher(higher(center.x.abs(), center.y.abs()), center.z.abs() / 64.0))
 
       // The two directions can nearly cancel, so they're added before they're rounded.
@@ -257,6 +291,11 @@ inline fn round_and_wrap(number: F64, scale: F64) -> u32 {
 // Returns half a box's side in ticks, with at least 0.6 to spare, of which 0.5 are for rounding the
 // center. If the mirror may be turned any way, the box holds it however it is.
 inline fn half_side(units: F32, may_turn: Bool) -> u32 {
+  spec wanted = if may_turn { ticks_per_diagonal / 2.0 } else { F64(units) / units_per_tick }
+  claim if 0.0 <= wanted <= ticks_per_diagonal / 2.0 + 1.0 {
+    F64(result) >= wanted + 0.59 and 2 * result <= grid.largest_side
+  }
+
   ticks = if may_turn { F32(ticks_per_diagonal / 2.0) } else { units / F32(units_per_tick) }
   u32((ticks + 1.6).to_int_clamped(0, grid.largest_side))
 }

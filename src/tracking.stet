@@ -60,7 +60,7 @@ pub inline fn View.project(self, ground: Vector) -> Vector {
 pub data Outline { center: Vector, across: Vector, up: Vector, is_edge_on: Bool }
 
 // An angle of less than this many radians is treated as none.
-const tiny_angle = 1e-6
+pub const tiny_angle = 1e-6
 
 pub inline fn Mirror.outline(self, shape: Shape, view: View) -> Outline {
   // The mirror faces halfway between the sun and the tower. If those are opposite each other, any
