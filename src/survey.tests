@@ -264,3 +264,77 @@ test "the counts are those from testing every pair, for mirrors that nearly coll
   sun = random_sun(edit rng)
   expect counts_for(plant, 4, [sun]) == plain_counts(plant, 4, sun)
 }
+
+// A number from `least` to 1, which is as likely to be of one order of magnitude as of another.
+fn of_any_order(edit rng: random.Rng, least: F64) -> F64 { least.pow(rng.float()) }
+
+fn either_sign(edit rng: random.Rng) -> F64 { F64(2 * rng.below(2) - 1) }
+
+// The mirror whose point (s, t) is at this spot of the sun's view. How it's turned depends on where
+// it is, so that takes a few tries.
+fn mirror_through(spot: Vector, s: F64, t: F64, shape: Shape, view: View) -> Mirror {
+  var center = spot
+  for _ in 0..4 {
+    outline = mirror_at(center, view).outline(shape, view)
+    center = spot - outline.across.scale(s) - outline.up.scale(t)
+  }
+
+  mirror_at(center, view)
+}
+
+fn mirror_at(center: Vector, view: View) -> Mirror {
+  ground = view.right.scale(center.x) + view.up.scale(center.y) + view.sunward.scale(center.z)
+  Mirror.at(ground, vec3(0.0, 0.0, 0.0)) else panic("the mirror is at the tower")
+}
+
+// Each caster has a corner on the ray from a corner sample of the first mirror, so their centers
+// are as far apart as they can be. Some only just shade it, or are only just in front of another.
+fn corner_to_corner(edit rng: random.Rng, per_side: PerSide, view: View) -> Plant {
+  (long, short) = (14.0, 14.0 * of_any_order(edit rng, 0.003))
+  shape = [Shape { width: long, height: short }, Shape { width: short, height: long }][rng.below(2)]
+
+  // Mirrors lie along the rays when the sun is behind the tower's far side, and across them when
+  // it's behind the tower.
+  skew = vec3(rng.float() - 0.5, rng.float() - 0.5, 0.0).scale(4.0 * of_any_order(edit rng, 0.01))
+  center = (skew + vec3(0.0, 0.0, either_sign(edit rng))).scale(2e4)
+  var mirrors = [mirror_at(center, view)].map(mirror => mirror)
+
+  first = mirrors[0].outline(shape, view)
+  corner = samples.position(per_side - 1, per_side)
+  (s, t) = (either_sign(edit rng), either_sign(edit rng))
+  var spot = first.center + first.across.scale(s * corner) + first.up.scale(t * corner)
+  for _ in 0..=rng.below(3) {
+    spot += vec3(0.0, 0.0, [1.0, 200.0][rng.below(2)] * of_any_order(edit rng, 1e-4))
+    inside = (1.0 - of_any_order(edit rng, 1e-7) / 10.0) * [-1.0, -1.0, 1.0][rng.below(3)]
+    mirrors.push(mirror_through(spot, s * inside, t * inside, shape, view))
+  }
+
+  Plant { shape, mirrors }
+}
+
+test "the counts are those from testing every pair, for mirrors that meet corner to corner" (
+  seed: u32,
+) {
+  var rng = random.new(seed)
+  per_side = [2, 8, 16, 31, 32][rng.below(5)]
+  sun = random_sun(edit rng)
+  plant = corner_to_corner(edit rng, per_side, View.from(sun))
+  expect counts_for(plant, per_side, [sun]) == plain_counts(plant, per_side, sun)
+}
+
+// They lie along the rays and overlap like roof tiles, with their centers 0.98 diagonals apart.
+test "a long mirror is shaded by the tip of one whose center is far behind its own" {
+  sun = Sun { azimuth: 0.0, elevation: 0.0 }
+  (view, shape, per_side) = (View.from(sun), Shape { width: 14.0, height: 0.6 }, each(16, 31, 32))
+  receiver = mirror_at(vec3(2e3, 0.0, 2e4), view)
+  outline = receiver.outline(shape, view)
+  back = -outline.across.z.abs() / outline.across.z
+  spot = outline.center + outline.across.scale(back * samples.position(per_side - 1, per_side))
+  caster = mirror_through(spot + vec3(0.0, 0.0, 0.01), -0.999 * back, 0.0, shape, view)
+  expect view.project(receiver.from_tower - caster.from_tower).z > 0.96 * shape.diagonal()
+
+  plant = Plant { shape, mirrors: [receiver, caster] }
+  counts = counts_for(plant, per_side, [sun])
+  expect counts == plain_counts(plant, per_side, sun)
+  expect counts[0].has(1)
+}
