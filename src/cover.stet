@@ -44,6 +44,9 @@ pub inline fn Covers.of_pair(self, lane: Int) -> [u64; words] {
 // arithmetic here. It's 512 in all.
 const error_bound: F32 = 1.0 / 32_768.0
 
+// Those four parts are worked out by hand. This only keeps the bound from falling below their sum.
+claim F64(error_bound) * F64(1 << 24) >= 93.0 + 168.0 + 62.0 + 90.0
+
 // The points between two opposite edges. In row `j`, they're within `outer` of the column
 // `middle + j * slope`, and certainly include those within `inner`. Columns are counted from 1.
 data Band { middle: F32, slope: F32, outer: F32, inner: F32 }

@@ -1,6 +1,7 @@
 import random
 import vectors { vec3 }
 import ./field { Field }
+import ./samples
 import ./scene { Scene }
 import ./shadow { Shadow }
 import ./tracking { Mirror, Shape, Sun, View }
@@ -81,4 +82,35 @@ test "a cover whose edge is on a point isn't sure" {
   )
   mirrors = centers.filter_map(center => Mirror.at(center, vec3(0.0, 1e8, 0.0)))
   expect compare<1>(Field.new(Shape { width: 4.0, height: 2.0 }, mirrors), view, 4) == 0
+}
+
+// Moves each caster sideways, until one of its edges is next to a sample point of the first mirror.
+fn on_edges(edit rng: random.Rng, field: Field, view: View, per_side: PerRow) -> Field {
+  own = field.mirror(0).outline(field.shape, view)
+  var mirrors = List.filled_by(lanes, index => field.mirror(u32(index)))
+  for edit mirror in mirrors[1..] {
+    [s, t] =
+      [0, 1].map(_ => samples.position(rng.below(per_side), per_side)) else panic("there are two")
+    point = own.center + own.across.scale(s) + own.up.scale(t)
+    (edge, along) =
+      (1.0 + (rng.float() - 0.5) * 1e-7.pow(rng.float()) / 100.0, 2.0 * rng.float() - 1.0)
+    (across, up) = [(edge, along), (-edge, along), (along, edge), (along, -edge)][rng.below(4)]
+    for _ in 0..6 {
+      outline = mirror.outline(field.shape, view)
+      miss = point - outline.center - outline.across.scale(across) - outline.up.scale(up)
+      center = mirror.from_tower + view.right.scale(miss.x) + view.up.scale(miss.y)
+      mirror = Mirror.at(center, vec3(0.0, 0.0, 0.0)) else panic("the mirror is at the tower")
+    }
+  }
+
+  Field.new(field.shape, mirrors)
+}
+
+test "a cover is only sure if it's right, however near its edge is to a point" (
+  seed: u32,
+  sun: Sun,
+) {
+  var rng = random.new(seed)
+  (view, per_side) = (View.from(sun), 1 + rng.below(8))
+  _ = compare<1>(on_edges(edit rng, in_line(edit rng, view), view, per_side), view, per_side)
 }

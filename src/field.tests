@@ -71,3 +71,17 @@ test "a mirror is crowded if another is within reach" (seed: u32, count: u8) {
     expect ((field.blocks[place / lanes].crowded >> (place % lanes)) & 1 == 1) == (within_reach > 1)
   }
 }
+
+// Each tile is a heap in one spot, so its box adds nothing to the margin.
+test "a tile's view has mirrors that are a whole diagonal beside its rays, or behind it" {
+  sun = Sun { azimuth: each(0.0, 90.0, 180.0, 200.0), elevation: each(0.0, 30.0, 90.0) }
+  view = View.from(sun)
+  aside = each(view.right, view.up).scale(each(-1.0, 1.0) * heliostat.diagonal())
+  offset = each(aside, aside + view.sunward.scale(900.0), view.sunward.scale(-heliostat.diagonal()))
+  heap = vec3(300.0, 200.0, -100.0)
+  centers = List.filled(smallest_tile, heap) + List.filled(smallest_tile, heap + offset)
+  field = Field.new(heliostat, centers.filter_map(center => Mirror.at(center, vec3(0.0, 0.0, 0.0))))
+  var found = List<u32>()
+  _ = field.blocks_in_view(field.tiles[field.places[0] / field.tile_size], view.sunward, edit found)
+  expect found.size == field.blocks.size
+}

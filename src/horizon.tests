@@ -52,3 +52,37 @@ test "on level ground, a sun is clear once it's a little above the nearest neigh
   expect horizon.is_above(SkySpot.of(View.from(Sun { azimuth, elevation: 15.0 }).sunward))
   expect not horizon.is_above(SkySpot.of(View.from(Sun { azimuth, elevation: 40.0 }).sunward))
 }
+
+// The highest sun at this azimuth, or the opposite one, from which the offset is within reach.
+fn highest_in_reach(offset: Vector, azimuth: F64) -> Vector? {
+  (east, north) = (azimuth.sin(), azimuth.cos())
+  (aside, along) = (offset.x * north - offset.y * east, offset.x * east + offset.y * north)
+  room = 0.9999 - aside * aside
+  if room <= 0.0 { return none }
+  turn = min(room.sqrt() / along.hypot(offset.z), 1.0).asin()
+  elevation = min(offset.z.abs().atan2(along.abs()) + turn, pi / 2.0)
+  vec3(east * elevation.cos(), north * elevation.cos(), elevation.sin())
+}
+
+// With only two mirrors, no other pair's shadow hides a margin that's too small.
+test "a lone pair's horizon covers each sector from edge to edge" (seed: u32) {
+  var rng = random.new(seed)
+  (run, bearing) = (1.0 + 12.0 * rng.float().powi(3), 2.0 * pi * rng.float())
+  rise = run * [0.0, 0.05, -0.3, 2.0][rng.below(4)] * rng.float()
+  offset = vec3(run * bearing.sin(), run * bearing.cos(), rise)
+  mirrors =
+    [vec3(0.0, 0.0, 0.0), offset].map(center => Mirror { from_tower: center, per_distance: 1.0 })
+  blocks = if rng.below(2) == 0 {
+    List.filled_by(1, _ => Block.of(mirrors, 2, lane => u32(lane)))
+  } else {
+    List.filled_by(2, at => Block.of(mirrors, 1, _ => u32(at)))
+  }
+
+  horizon = horizon_in(blocks, 0)
+  for sector in 0..2 * sectors {
+    for share in [1e-9, 0.25, 0.5, 0.75, 1.0 - 1e-9] {
+      sunward = highest_in_reach(offset, (F64(sector) + share) * sector_angle) else continue
+      expect horizon.is_above(SkySpot.of(sunward))
+    }
+  }
+}

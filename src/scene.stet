@@ -8,6 +8,7 @@ import ./block { Block, higher, lanes }
 import ./field { Field, Tile }
 import ./grid { Bounds, Boxes }
 import ./pairs { Depth, depth_bits }
+import ./samples { PerSide }
 import ./scratch
 import ./tracking { Vector, View }
 
@@ -52,6 +53,9 @@ pub proof fn uncrowded_depths_differ(back: Ticks, front: Ticks) {
 
 // A silhouette's lengths are in units that are this much finer than a tick.
 const units_per_tick = 4096.0
+
+// The quick test's error bound takes a unit to be at most a millionth of the diagonal.
+claim units_per_tick * ticks_per_diagonal >= 1e6
 
 // Beyond this many ticks from the tile's middle, the offset between two centers could overflow. A
 // depth can go 64 times as far before it's clamped.
@@ -143,10 +147,12 @@ inline fn Patch.span(self, low: u32, high: u32, across: F32, up: F32) -> (u32, u
   )
 }
 
-// The box around a mirror's sample points, if it isn't unusual. `border` is the share of half its
-// width or height that's outside them, in 256ths.
-pub inline fn Scene.bounds_of_points(self, id: Int, border: u32) -> Bounds {
+// The box around a mirror's sample points, if it isn't unusual.
+pub inline fn Scene.bounds_of_points(self, id: Int, per_side: PerSide) -> Bounds {
   box = @boxes.at(id)
+
+  // This is the share of half its width or height that's outside them, in 256ths.
+  border = u32(256 / per_side)
 
   // Up to 2 ticks of each half are spare, and aren't part of the outline.
   x = ((max(box.right -% box.left, 4) - 4) *% border) / 512

@@ -1,5 +1,6 @@
 import random
 import vectors { vec3 }
+import ./cover
 import ./tracking { Mirror, Shape, Sun }
 
 // The first mirror lies flat under a sun that's overhead, and the second is edge-on to one on the
@@ -34,5 +35,81 @@ test "a mirror's box holds its outline" (seed: u32, any_sun: Sun) {
       ((center - half).scale(scale), (center + half).scale(scale), scene.boxes.at(id))
     expect F64(i32.wrap(box.left)) < low.x and high.x < F64(i32.wrap(box.right))
     expect F64(i32.wrap(box.bottom)) < low.y and high.y < F64(i32.wrap(box.top))
+  }
+}
+
+// Where a point of a mirror is, in ticks.
+fn ticks_of(field: Field, view: View, index: MirrorIndex, s: F64, t: F64) -> Vector {
+  outline = field.mirror(index).outline(field.shape, view)
+  point = outline.center + outline.across.scale(s) + outline.up.scale(t)
+  (point - view.project(field.tiles[0].extent.middle())).scale(ticks_per_diagonal / field.diagonal)
+}
+
+fn holds(box: Bounds, point: Vector) -> Bool {
+  F64(i32.wrap(box.left)) <= point.x <= F64(i32.wrap(box.right))
+    and F64(i32.wrap(box.bottom)) <= point.y <= F64(i32.wrap(box.top))
+}
+
+test "a query's box holds the corners of its patch, or of all the sample points" (
+  seed: u32,
+  sun: Sun,
+  per_side: cover.PerRow,
+) {
+  (field, view) = (field_of(seed), View.from(sun))
+  var scene = Scene.new(), rng = random.new(seed)
+  scene.project(field, field.tiles[0], view)
+  for id in 0..scene.size {
+    if scene.status_of(id) == inexact { continue }
+    steps = List.filled_by(4, _ => samples.position(rng.below(per_side), per_side))
+    patch = Patch {
+      s: F32((steps[0] + steps[1]) / 2.0),
+      t: F32((steps[2] + steps[3]) / 2.0),
+      half_s: F32((steps[0] - steps[1]).abs() / 2.0),
+      half_t: F32((steps[2] - steps[3]).abs() / 2.0),
+    }
+
+    (index, ends) =
+      (scene.index_of(id), [0, per_side - 1].map(step => samples.position(step, per_side)))
+    for (a, b) in [(0, 0), (0, 1), (1, 0), (1, 1)] {
+      expect holds(scene.bounds_of(id, patch), ticks_of(field, view, index, steps[a], steps[2 + b]))
+      expect holds(
+        scene.bounds_of_points(id, per_side),
+        ticks_of(field, view, index, ends[a], ends[b]),
+      )
+    }
+  }
+}
+
+// The errors are worst for a mirror that's nearly flat or edge-on, so most of these are.
+test "a silhouette is within the errors that the quick test allows for" (seed: u32, sun: Sun) {
+  var rng = random.new(seed), mirrors = List<Mirror>()
+  view = View.from(sun)
+  for _ in 0..lanes {
+    nudge = vec3(rng.float() - 0.5, rng.float() - 0.5, rng.float() - 0.5)
+      .scale(1e-7.pow(rng.float()) * 4.0)
+    center =
+      vec3(view.sunward.x, view.sunward.y, view.sunward.z * F64(2 * rng.below(2) - 1)) + nudge
+    mirror = Mirror.at(center.scale(100.0), vec3(0.0, 0.0, 0.0)) else continue
+    mirrors.extend([mirror, mirror])
+  }
+
+  field =
+    Field.new(Shape { width: 0.1 + rng.float() * 12.0, height: 0.1 + rng.float() * 12.0 }, mirrors)
+  var scene = Scene.new()
+  scene.project(field, field.tiles[0], view)
+  (half_width, half_height) = half_sides(field)
+  for id in 0..scene.size {
+    if scene.status_of(id) == inexact { continue }
+    parts = scene.silhouettes[id]
+    [center, right, top] = [(0.0, 0.0), (1.0, 0.0), (0.0, 1.0)].map(
+      ((s, t)) => ticks_of(field, view, scene.index_of(id), s, t).scale(units_per_tick)
+    ) else panic("there are three")
+    for axis in 0..2 {
+      across = F64(F32.from_bits(parts[2 + axis])) - (right - center).component(axis)
+      up = F64(F32.from_bits(parts[4 + axis])) - (top - center).component(axis)
+      expect (F64(i32.wrap(parts[axis])) - center.component(axis)).abs() < 0.501
+      expect across.abs() < 16.0 * F64(half_width) / F64(1 << 24)
+      expect up.abs() < 28.0 * F64(half_height) / F64(1 << 24)
+    }
   }
 }

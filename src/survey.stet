@@ -201,7 +201,7 @@ fn Survey.test_quickly(edit self, field: Field, first: Size, count: Size, first_
 
   // Under a low sun, the nearest casters hide most of the others. So it goes a layer at a time, and
   // only looks for casters of the points that are still lit.
-  ask_about_points(@scene, first, count, u32(256 / @per_side), edit @queries)
+  ask_about_points(@scene, first, count, @per_side, edit @queries)
   var thickness = first_thickness
   while @queries.size > 0 {
     invariant are_entered(light.shades, @scene, first, old @ledger, @ledger)
@@ -298,7 +298,7 @@ simd fn ask_about_points(
   seen: Scene,
   first: Size,
   count: Size,
-  border: u32,
+  per_side: PerSide,
   edit queries: Queries,
 ) {
   require count <= most_queries, first + count <= seen.boxes.depths.size
@@ -312,7 +312,7 @@ simd fn ask_about_points(
   queries.fill(
     count,
     receiver => (
-      seen.bounds_of_points(first + receiver, border),
+      seen.bounds_of_points(first + receiver, per_side),
       seen.boxes.depths[first + receiver] + 1,
     ),
   )
