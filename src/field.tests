@@ -85,3 +85,13 @@ test "a tile's view has mirrors that are a whole diagonal beside its rays, or be
   _ = field.blocks_in_view(field.tiles[field.places[0] / field.tile_size], view.sunward, edit found)
   expect found.size == field.blocks.size
 }
+
+test "two lone mirrors are in view when the sun sees them a whole diagonal apart" {
+  view = View.from(Sun { azimuth: each(0.0, 95.0, 200.0), elevation: each(20.0, 40.0, 60.0) })
+  ahead = view.up.z / view.sunward.z
+  level = (view.sunward.scale(ahead) - view.up).scale(heliostat.diagonal())
+  centers = [vec3(300.0, 200.0, -100.0), vec3(300.0, 200.0, -100.0) + level]
+  field = Field.new(heliostat, centers.filter_map(center => Mirror.at(center, vec3(0.0, 0.0, 0.0))))
+  var found = List<u32>()
+  expect field.blocks_in_view(field.tiles[0], view.sunward, edit found) == 2
+}

@@ -113,3 +113,22 @@ test "a silhouette is within the errors that the quick test allows for" (seed: u
     }
   }
 }
+
+test "each receiver has its own mirror's place in the tile" (seed: u32, sun: Sun) {
+  var rng = random.new(seed), mirrors = List<Mirror>()
+  for _ in 0..150 {
+    center = vec3(rng.float() * 2000.0, rng.float() * 2000.0, -100.0)
+    mirrors.push(Mirror.at(center, vec3(0.0, 0.0, 0.0)) else panic("the tower is higher"))
+  }
+
+  field = Field.new(Shape { width: 12.0, height: 10.0 }, mirrors)
+  var scene = Scene.new()
+  for tile in field.tiles {
+    scene.project(field, tile, View.from(sun))
+    places = List.filled_by(scene.receivers, id => scene.place_of(id))
+    expect Set.of(places).size == places.size
+    for id, place in places {
+      expect field.places[scene.index_of(id)] == tile.first_block * lanes + place
+    }
+  }
+}

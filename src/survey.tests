@@ -287,7 +287,7 @@ fn mirror_at(center: Vector, view: View) -> Mirror {
   Mirror.at(ground, vec3(0.0, 0.0, 0.0)) else panic("the mirror is at the tower")
 }
 
-// Each caster has a corner on the ray from a corner sample of the first mirror, so their centers
+// Each caster has a corner on the ray from a corner sample of one mirror, so their centers
 // are as far apart as they can be. Some only just shade it, or are only just in front of another.
 fn corner_to_corner(edit rng: random.Rng, per_side: PerSide, view: View) -> Plant {
   (long, short) = (14.0, 14.0 * of_any_order(edit rng, 0.003))
@@ -309,6 +309,7 @@ fn corner_to_corner(edit rng: random.Rng, per_side: PerSide, view: View) -> Plan
     mirrors.push(mirror_through(spot, s * inside, t * inside, shape, view))
   }
 
+  rng.shuffle(edit mirrors)
   Plant { shape, mirrors }
 }
 
@@ -333,8 +334,13 @@ test "a long mirror is shaded by the tip of one whose center is far behind its o
   caster = mirror_through(spot + vec3(0.0, 0.0, 0.01), -0.999 * back, 0.0, shape, view)
   expect view.project(receiver.from_tower - caster.from_tower).z > 0.96 * shape.diagonal()
 
-  plant = Plant { shape, mirrors: [receiver, caster] }
+  shaded = each(0, 1)
+  plant = Plant {
+    shape,
+    mirrors: if shaded == 0 { [receiver, caster] } else { [caster, receiver] },
+  }
+
   counts = counts_for(plant, per_side, [sun])
   expect counts == plain_counts(plant, per_side, sun)
-  expect counts[0].has(1)
+  expect counts[shaded].has(1 - shaded)
 }
