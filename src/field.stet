@@ -34,10 +34,8 @@ pub type Field {
 const largest_tile = 1024
 const smallest_tile = 64
 
-// A small field has smaller tiles, so that there are enough to share among the cores.
-const least_tiles = 16
-
-pub fn Field.new(shape: Shape, mirrors: [Mirror]) -> Field {
+// A small field has smaller tiles, so that there are `least_tiles` to share among the cores.
+pub fn Field.new(shape: Shape, mirrors: [Mirror], least_tiles: Size = 16) -> Field {
   var tile_size = largest_tile
   while tile_size > smallest_tile and mirrors.size < least_tiles * tile_size { tile_size /= 2 }
 

@@ -89,8 +89,7 @@ test "a lone pair's horizon covers each sector from edge to edge" (seed: u32) {
 
 // The blocks fill more than one node of the tree, and the steepest is the last to be searched.
 test "the search goes on until no block can raise the horizon" {
-  step = each(0.1, 0.3, 2.0)
-  rises = List.filled_by(40, at => F64(at) * step)
+  rises = [0.0] + List.filled(38, each(1.0, 3.2, 3.9, 9.0)) + [50.0]
   centers = rises.map(rise => vec3(0.0, if rise == 0.0 { 0.0 } else { 5.0 }, rise))
   mirrors = centers.map(center => Mirror { from_tower: center, per_distance: 1.0 })
   horizon = horizon_in(List.filled_by(40, at => Block.of(mirrors, 1, _ => u32(at))), 0)

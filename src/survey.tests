@@ -344,3 +344,35 @@ test "a long mirror is shaded by the tip of one whose center is far behind its o
   expect counts == plain_counts(plant, per_side, sun)
   expect counts[shaded].has(1 - shaded)
 }
+
+// Only a field of 8,192 mirrors or more would have such a tile. Mirrors that collide need the exact
+// test, and exact rows put points on the edges of shadows.
+test "the counts are those from testing every pair, in a tile of several batches" {
+  set_time_limit(120s)
+  var rng = random.new(1)
+  (centers, tower, sun) = each(
+    (
+      scattered(edit rng, 300, 160.0),
+      vec3(0.0, -90.0, 40.0),
+      Sun { azimuth: 110.0, elevation: 2.0 },
+    ),
+    (
+      in_rows(edit rng, 3, 100, 7.0, 2.0),
+      vec3(0.0, -90.0, 40.0),
+      Sun { azimuth: 181.0, elevation: 0.1 },
+    ),
+    (
+      in_rows(edit rng, 20, 15, 5.0, 0.0),
+      vec3(0.0, 1e8, 0.0),
+      Sun { azimuth: 0.0, elevation: 0.1.asin().to_degrees() },
+    ),
+  )
+  plant = plant_of(Shape { width: 4.0, height: 2.0 }, centers, tower)
+  whole = Field.new(plant.shape, plant.mirrors, least_tiles: 0)
+  expect whole.tiles.size == 1 and whole.tiles[0].size > most_queries
+
+  var survey = Survey.new(whole, 2)
+  counts = survey.counts(whole, [sun])
+  expect counts == plain_counts(plant, 2, sun)
+  expect counts.count(shares => shares.size > 0) > 150
+}
