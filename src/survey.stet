@@ -376,6 +376,11 @@ inline fn Survey.test_receiver(edit self, field: Field, first: Size, start: Size
       <= if mirror == @scene.place(first + own) { @left_for_exact(own) } else { 0 }
   }
 
+  // It's never tested against itself.
+  claim before Outlines.shadow(_, caster, shaded, _, _) {
+    shaded == first + own and caster != shaded
+  }
+
   receiver = @pairs.receiver(start)
   var pair = start, has_shadow = false
   while pair < @pairs.size and @pairs.receiver(pair) == receiver {

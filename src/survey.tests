@@ -345,28 +345,8 @@ test "a long mirror is shaded by the tip of one whose center is far behind its o
   expect counts[shaded].has(1 - shaded)
 }
 
-// Only a field of 8,192 mirrors or more would have such a tile. Mirrors that collide need the exact
-// test, and exact rows put points on the edges of shadows.
-test "the counts are those from testing every pair, in a tile of several batches" {
-  set_time_limit(120s)
-  var rng = random.new(1)
-  (centers, tower, sun) = each(
-    (
-      scattered(edit rng, 300, 160.0),
-      vec3(0.0, -90.0, 40.0),
-      Sun { azimuth: 110.0, elevation: 2.0 },
-    ),
-    (
-      in_rows(edit rng, 3, 100, 7.0, 2.0),
-      vec3(0.0, -90.0, 40.0),
-      Sun { azimuth: 181.0, elevation: 0.1 },
-    ),
-    (
-      in_rows(edit rng, 20, 15, 5.0, 0.0),
-      vec3(0.0, 1e8, 0.0),
-      Sun { azimuth: 0.0, elevation: 0.1.asin().to_degrees() },
-    ),
-  )
+// Only a field of 8,192 mirrors or more would have such a tile.
+fn expect_every_pair_in_one_tile(centers: [Vector], tower: Vector, sun: Sun) {
   plant = plant_of(Shape { width: 4.0, height: 2.0 }, centers, tower)
   whole = Field.new(plant.shape, plant.mirrors, least_tiles: 0)
   expect whole.tiles.size == 1 and whole.tiles[0].size > most_queries
@@ -375,4 +355,29 @@ test "the counts are those from testing every pair, in a tile of several batches
   counts = survey.counts(whole, [sun])
   expect counts == plain_counts(plant, 2, sun)
   expect counts.count(shares => shares.size > 0) > 150
+}
+
+test "a tile of several batches agrees with testing every pair, for mirrors that collide" {
+  var rng = random.new(1)
+  (spread, elevation) = each((160.0, 2.0), (30.0, 50.0))
+  expect_every_pair_in_one_tile(scattered(edit rng, 300, spread), vec3(0.0, -90.0, 40.0), Sun {
+    azimuth: 110.0,
+    elevation,
+  })
+}
+
+test "a tile of several batches agrees with testing every pair, down long rows" {
+  var rng = random.new(1)
+  expect_every_pair_in_one_tile(in_rows(edit rng, 3, 100, 7.0, 2.0), vec3(0.0, -90.0, 40.0), Sun {
+    azimuth: 181.0,
+    elevation: 0.1,
+  })
+}
+
+// Every other row is shifted so that its shadows' edges are a hair past a column of points.
+test "a tile of several batches agrees with testing every pair, on the edges of shadows" {
+  var rng = random.new(1), centers = in_rows(edit rng, 20, 15, 5.0, 0.0)
+  for at, edit center in centers { center.x += F64(at / 20 % 2) * (1.0 - 1e-7) }
+  sun = Sun { azimuth: 0.0, elevation: each(0.0, 0.1.asin().to_degrees()) }
+  expect_every_pair_in_one_tile(centers, vec3(0.0, 1e8, 0.0), sun)
 }
