@@ -32,6 +32,10 @@ Options is cli.Cli {
 }
 
 fn main() -> u8 {
+  // There's no report unless both files were understood.
+  claim before print_report(_, _, _) { input.read_layout returned _ and input.read_suns returned _ }
+  claim if refuse called { print_report never called and result == 2 }
+
   options = cli.read<Options>("shadows") catch e { return cli.report(e) }
 
   // Both files are read in full first, so bad input never leaves half a report.

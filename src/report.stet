@@ -71,6 +71,12 @@ data Ranking { mirror: Size, shaded: Size, listed: Size }
 pub fn Rankings.new() -> Rankings { Rankings {} }
 
 pub inline fn Rankings.add(edit self, mirror: Int, blame: Blame, top: Top) {
+  // The row gets the whole count, and the neighbors that are most to blame.
+  claim @mirrors
+    == old @mirrors
+      + [Ranking { mirror, shaded: blame.shaded_points(), listed: blame.worst(top).size }]
+  claim @shares == old @shares + blame.worst(top)
+
   listed = min(blame.shares.size, top)
   @mirrors.push(Ranking { mirror, shaded: blame.shaded_points(), listed })
   if blame.shares.size == 1 and top > 0 {
