@@ -376,6 +376,16 @@ inline fn Survey.test_receiver(edit self, field: Field, first: Size, start: Size
       <= if mirror == @scene.place(first + own) { @left_for_exact(own) } else { 0 }
   }
 
+  // It only counts points that the quick test set aside, and so didn't count.
+  claim before Ledger.add_samples(_, _, shaded) {
+    side = old @per_side
+    every point in 0..side * side {
+      if old @light is some(light) and shaded.is_shaded(point) {
+        light.doubts(own, point % side, point / side)
+      }
+    }
+  }
+
   // It's never tested against itself.
   claim before Outlines.shadow(_, caster, shaded, _, _) {
     shaded == first + own and caster != shaded
