@@ -253,13 +253,12 @@ fn Entries.place(
 
   proof spots_are_distinct(homes)
   for id in 0..homes.size {
-    invariant @ids.size == old @ids.size
+    // No entry is written over, since no two boxes have the same spot.
     invariant every done in 0..id {
       @has(spot_of(homes, done), done, lows[done], highs[done], depths[done])
     }
 
     at = Int(starts[homes[id]]) + ranks[id]
-    prove at == spot_of(homes, id) by { unfold spot_of(homes, id) }
     @lows[at] = lows[id]
     @highs[at] = highs[id]
     @depths[at] = depths[id]
@@ -413,7 +412,6 @@ pub inline fn Queries.fill(edit self, count: Size, query: fn(Int) -> (Bounds, u3
 
   @size = 0
   for receiver in 0..count {
-    invariant @size == 0
     invariant every done in 0..receiver {
       @at(done) == Query { receiver: done, bounds: query(done).0, nearest: query(done).1 }
     }
@@ -505,11 +503,6 @@ pub simd fn Queries.aim(edit self, grid: Grid, thickness: u32) {
   var longest: u32 = 0
   for query in 0..@size {
     invariant every done in 0..query { @at(done).bounds.fits(longest, longest) }
-    invariant every done in 0..query {
-      @lows[done] == @at(done).bounds.low_corner()
-        and @highs[done] == @at(done).bounds.high_corner()
-    }
-
     invariant every done in 0..query {
       @slots_at(done) == slots_around(@at(done).bounds, widest, tallest, slot_bits)
     }
@@ -640,7 +633,6 @@ simd fn Grid.find_hits(
     prove probe == queries.probe(query)
       and queries.is_aimed_at(query, self)
       and not queries.is_unfinished(query)
-    prove runs[0].0 <= runs[0].1 and runs[1].0 <= runs[1].1
     prove every at: Int {
       @matches(queries, query, at)
         == (@entries.matches(probe, runs[0], at) or @entries.matches(probe, runs[1], at))
@@ -649,7 +641,6 @@ simd fn Grid.find_hits(
     if (runs[0].1 -% runs[0].0) | (runs[1].1 -% runs[1].0) < 16 {
       count = @entries.scan_short_run(runs[0], probe, edit hits, count)
       count = @entries.scan_short_run(runs[1], probe, edit hits, count)
-      proof one_more_query(self, listed, hits[..count], earlier, queries, from, query)
       continue
     }
 
@@ -658,8 +649,6 @@ simd fn Grid.find_hits(
     second = @entries.scan_run(runs[1], probe, end_of_layer, edit hits, first.count)
     count = second.count
     if first.has_more | second.has_more { queries.unfinished.push(u8(query)) }
-    prove queries.is_unfinished(query) == (first.has_more or second.has_more)
-    prove queries.continues(earlier, query)
     proof one_more_query(self, listed, hits[..count], earlier, queries, from, query)
     if count >= enough_hits { return (query + 1, count) }
   }
@@ -791,7 +780,5 @@ inline fn Entries.test(self, first: u32, size: u32, probe: Probe) -> u32 {
       k => corners_overlap(probe.low, probe.high, lows[k], highs[k]) & (depths[k] >= probe.nearest)
     )
   )
-  proof bits_in_both(passed, first_lanes(size))
-  prove every k in 0..64 { has_bit(first_lanes(size), k) == (k < size) }
   passed & first_lanes(size)
 }

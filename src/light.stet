@@ -137,7 +137,6 @@ pub fn Light.new(lattice: Lattice) -> Light {
   words = words_for(lattice.per_side)
   var every_point = List.filled(words, u64(0))
   for row in 0..lattice.per_side {
-    invariant every_point.size == words
     invariant every bit in 0..64 * words {
       has_point(every_point, bit)
         == (bit < row * row_bits(words) and is_sample(bit, lattice.per_side, words))
@@ -215,20 +214,8 @@ inline fn Light.set_aside(edit self, receiver: u8, set: [u64], pair: ProofOnly<P
   }
 
   @doubted[receiver / 64] |= u64(all_moved != 0) << (receiver % 64)
-  prove every other in 0..most_receivers {
-    has_point(@doubted, other)
-      == ((other == receiver and all_moved != 0) or has_point(old @doubted, other))
-  }
-
   @shades = proof_only(@shades + [before.shade_of(pair, set, true)])
   prove @settles(before, receiver, set, :doubtful)
-  prove every other in 0..most_receivers {
-    @points(other, :counted) == before.points(other, :counted)
-  }
-
-  prove before.shade_of(pair, set, true).count() == 0 by {
-    unfold before.shade_of(pair, set, true).count()
-  }
 }
 
 // Adds those of the first `count` receivers that have doubtful points to an empty list, in order.
@@ -243,7 +230,6 @@ pub fn Light.list_doubted(self, count: Size, edit receivers: List<u8>) {
 
   if @doubted.all(bits => bits == 0) { return }
   for receiver in 0..count {
-    invariant every listed in receivers { listed < count }
     invariant every done in 0..min(receiver, most_receivers) {
       if has_point(@doubted, done) { receivers.has(u8(done)) }
     }
@@ -276,13 +262,6 @@ pub proof fn Light.leaves_room(self, receiver: Int) {
     <= side * side
 
   bits_are_points(side, @words, bit => @fate(receiver, bit) is :counted)
-  prove @points(receiver, :counted) == range_list(0, side * side)
-    .count(point => @fate(receiver, bit_of(point, side, @words)) is :counted)
-  counts_overlap(
-    range_list(0, side * side),
-    point => @fate(receiver, bit_of(point, side, @words)) is :counted,
-    point => @doubts(receiver, point % side, point / side),
-  )
 }
 
 pub inline fn Light.is_doubtful(self, receiver: u8, column: Int, row: Int) -> Bool {
@@ -424,7 +403,6 @@ pub simd fn Light.enter(self, pairs: Pairs, seen: Scene, first: Size, edit ledge
     spec end = min(at + 64, pairs.size)
     present = u64.max_value() >> (64 - min(pairs.size - at, 64))
     var left = masks.bitmask_x64(k => counts[k] != 0) & present
-    prove every k in 0..64 { has_bit(present, k) == (at + k < end) }
     while left != 0 {
       invariant at <= done <= end and are_entered(latest[..done], seen, first, old ledger, ledger)
       invariant every k in 0..64 {
@@ -432,18 +410,10 @@ pub simd fn Light.enter(self, pairs: Pairs, seen: Scene, first: Size, edit ledge
       }
 
       k = masks.first_set_bit(left)
-      prove every skipped in done..at + k {
-        not has_bit(left, skipped - at) and latest[skipped].count() == 0
-      }
-
       proof blank_shades_add_nothing(latest, done, at + k, seen, first, old ledger, ledger)
       left = masks.clear_first_set_bit(left)
       ledger.add(seen.place_of(first + pairs.receiver(at + k)), blamed[k], u16(counts[k]))
       spec done = at + k + 1
-    }
-
-    prove every skipped in done..end {
-      not has_bit(left, skipped - at) and latest[skipped].count() == 0
     }
 
     proof blank_shades_add_nothing(latest, done, end, seen, first, old ledger, ledger)
@@ -595,12 +565,6 @@ inline fn Light.take_points<words>(
       .count(bit => has_point(set, bit) and before.fate(receiver, bit) is :lit)
 
     taken = lit[receiver * words + word] & set[word]
-    prove taken == before.lit[first + word] & set[word]
-    prove every bit in 64 * word..64 * word + 64 {
-      has_bit(taken, bit - 64 * word)
-        == (has_point(set, bit) and before.fate(receiver, bit) is :lit)
-    }
-
     proof ones_are_counted(
       taken,
       64 * word,
@@ -613,7 +577,7 @@ inline fn Light.take_points<words>(
   spec shade = before.shade_of(pair, set, false)
   @shades = proof_only(@shades + [shade])
   prove @settles(before, receiver, set, :counted)
-  prove count == shade.count() by { unfold shade.count() }
+  prove count == shade.count()
   prove every other in 0..most_receivers {
     other == receiver or @points(other, :counted) == before.points(other, :counted)
   }

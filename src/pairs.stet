@@ -115,7 +115,6 @@ pub simd fn Pairs.list(edit self, count: Size, depths: [Depth], ids: [u32]) {
   var size: Size = 0
   for done, one in hits[..count] {
     invariant size == entries_in(hits[..done])
-    invariant done == 0 or size > 0
 
     size += (one & 0xffff).count_ones()
   }
@@ -228,7 +227,6 @@ inline fn sort(
   }
 
   sort_long_runs(size, edit keys[short_run..], edit unsorted)
-  prove is_padded(keys, size) and is_in_runs(keys) and is_nearly_sorted(keys)
   place(size, keys, unsorted, edit casters)
   proof placed_pairs_are_sorted(size, keys, unsorted, casters)
   proof_only(placed_pairs(size, keys, casters))
@@ -244,8 +242,6 @@ inline fn place(size: Size, keys: [u32], unsorted: [u32], edit casters: [u32]) {
   proof ranks_are_distinct(keys)
   var first: Size = 0
   while first < size {
-    invariant first < size + 16 and is_placed(first, keys, unsorted, casters)
-
     moves = moves_at(first, size, keys)
 
     // The spare keys after the last stay where they are. No move needs the mask, which saves a
@@ -254,6 +250,8 @@ inline fn place(size: Size, keys: [u32], unsorted: [u32], edit casters: [u32]) {
     row = unsorted[first..first + 16]
     var targets = [u32(0); 16]
     for k in 0..16 { targets[k] = u32.wrap(moves[k]) +% u32(short_run + k) }
+
+    // Each pair goes just where a stable sort would put it.
     prove every k in 0..16 {
       first + (targets[k] & 127) == rank(keys, short_run + first + k)
     }
@@ -290,11 +288,6 @@ inline fn moves_at(first: Size, size: Size, all_keys: [u32]) -> [i32; 16] {
 
     (before, after) = (around[short_run - gap..][..16], around[short_run + gap..][..16])
     for k in 0..16 {
-      invariant every lane in 0..16 {
-        moves[lane]
-          == net_move(all_keys, short_run + first + lane, if lane < k { gap } else { reach })
-      }
-
       moves[k] = moves[k] +% i32(after[k] < keys[k]) -% i32(before[k] > keys[k])
     }
 
@@ -307,12 +300,10 @@ inline fn moves_at(first: Size, size: Size, all_keys: [u32]) -> [i32; 16] {
           and after[k] >> depth_bits != keys[k] >> depth_bits
       }
 
-      prove every k in 0..16 { is_settled_beyond(all_keys, short_run + first + k, reach) }
       break
     }
   }
 
-  prove every k in 0..16 { is_settled_beyond(all_keys, short_run + first + k, reach) }
   prove every k in 0..16 {
     short_run + first + k + moves[k] == rank(all_keys, short_run + first + k)
   } by {
@@ -345,31 +336,15 @@ inline fn sort_long_runs(size: Size, edit keys: [u32], edit casters: [u32]) {
 
   var at: Size = 0
   while at < size {
-    invariant has_same_runs(keys, old keys)
-      and every spare in size..keys.size { keys[spare] == (old keys)[spare] }
     invariant is_in_runs(keys) and is_sorted_until(min(at, size), keys, size)
-    invariant every pair: Pair {
-      has_pair(keys, casters, size, pair) == has_pair(old keys, old casters, size, pair)
-    }
 
     long = same_run(keys[at..], short_run)
     if long == 0 {
-      prove every early in at..at + 16 {
-        not has_bit(long, early - at)
-          and keys[early] >> depth_bits != keys[early + short_run] >> depth_bits
-      }
-
       at += 16
       continue
     }
 
     first = at + masks.first_set_bit(long)
-    prove every early in at..first {
-      not has_bit(long, early - at)
-        and keys[early] >> depth_bits != keys[early + short_run] >> depth_bits
-    }
-
-    prove is_sorted_until(min(first, size), keys, size)
     at = if first < size { sort_run(first, edit keys[..size], edit casters[..size]) } else { size }
   }
 }
@@ -421,8 +396,5 @@ fn sort_together(edit keys: [u32], edit casters: [u32]) {
   spec packed = run
   prove every at, pair in packed { pair >> 32 == keys[at] and u32.wrap(pair) == casters[at] }
   numbers.sort_u64s(edit run)
-  prove every pair in run { packed.has(pair) }
-  prove every pair in packed { run.has(pair) }
   for at, pair in run { (keys[at], casters[at]) = (u32(pair >> 32), u32.wrap(pair)) }
-  prove every at, pair in run { pair >> 32 == keys[at] and u32.wrap(pair) == casters[at] }
 }

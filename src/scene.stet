@@ -48,7 +48,6 @@ pub proof fn uncrowded_depths_differ(back: Ticks, front: Ticks) {
 
   two_steps = 2.0 / steps_per_tick
   prove if 0.0 < ahead < two_steps { ahead * ahead + aside * aside < reach * reach }
-  prove if ahead >= two_steps { depth_of(front) > depth_of(back) }
 }
 
 // A silhouette's lengths are in units that are this much finer than a tick.

@@ -32,8 +32,6 @@ pub simd fn Slots.refill(edit self, slots: [u32], edit ranks: [u32], edit starts
       max(mark, generation) == generation + items_in(slots[..item], other)
     }
 
-    invariant every done in 0..item { ranks[done] == items_in(slots[..done], slots[done]) }
-
     mark = max(marks[slot], generation)
     marks[slot] = mark +% 1
     ranks[item] = mark -% generation

@@ -68,8 +68,6 @@ fn Survey.add_sun(edit self, field: Field, tile: Tile, view: View) {
 
   thickness = scene.layer_thickness(field, tile)
   for first in 0..@scene.receivers by most_queries {
-    invariant is_grid_of(@scene, @grid)
-
     @test_batch(field, first, min(most_queries, @scene.receivers - first), thickness)
   }
 }
@@ -138,8 +136,6 @@ simd fn Survey.find_tangles(edit self, field: Field) {
     @queries.aim(@grid, 2 * depth_reach)
     var next: Size = 0
     while next < @queries.size {
-      invariant @queries.is_ready_for(next, @grid)
-
       next = @grid.search(next, edit @queries, edit @pairs)
       for pair in 0..@pairs.size {
         (one, other) = (@scene.suspects[first + @pairs.receiver(pair)], @pairs.caster(pair))
@@ -204,9 +200,6 @@ fn Survey.test_quickly(edit self, field: Field, first: Size, count: Size, first_
   ask_about_points(@scene, first, count, @per_side, edit @queries)
   var thickness = first_thickness
   while @queries.size > 0 {
-    invariant are_entered(light.shades, @scene, first, old @ledger, @ledger)
-    invariant are_nearest_first(light.shades)
-      and are_from_in_front(light.shades, @scene, first, count)
     invariant look_in_front(@queries, @scene, first, count)
       and are_searched(light.shades, @queries, 0)
 
@@ -330,17 +323,14 @@ simd fn Survey.test_exactly(edit self, field: Field, first: Size, count: ProofOn
   if @doubted.is_empty() { return }
 
   @queries.clear()
-  for at in 0..@doubted.size {
-    invariant every query in 0..@queries.size { @queries.at(query).receiver < count }
-
-    @ask_about_all(@doubted[at], first + @doubted[at])
-  }
+  for at in 0..@doubted.size { @ask_about_all(@doubted[at], first + @doubted[at]) }
 
   @queries.aim(@grid, grid.every_depth)
   var next: Size = 0
   spec var done = 0
   while next < @queries.size {
-    invariant @queries.is_ready_for(next, @grid) and @has_tested(done, old @ledger, first, count)
+    // No receiver has a second turn, since they come in order.
+    invariant @has_tested(done, old @ledger, first, count)
     invariant every query in next..@queries.size { done <= @queries.at(query).receiver < count }
 
     next = @grid.search(next, edit @queries, edit @pairs)

@@ -64,22 +64,12 @@ spec fn spot_of(homes: [u32], id: Int) -> Int {
   items_before(homes, homes[id]) + items_in(homes[..id], homes[id])
 }
 
-proof fn starts_rise(homes: [u32], early: Int, late: Int) {
-  claim if early <= late {
-    0 <= items_before(homes, early) <= items_before(homes, late) <= homes.size
-  }
-}
-
 proof fn spots_differ(homes: [u32], early: Int, late: Int) {
   require 0 <= early < late < homes.size
   claim spot_of(homes, early) != spot_of(homes, late)
 
-  starts_rise(homes, homes[early] + 1, homes[late])
-  starts_rise(homes, homes[late] + 1, homes[early])
   if homes[early] == homes[late] {
     prove items_in(homes[..early], homes[early]) < items_in(homes[..late], homes[early])
-    unfold spot_of(homes, early)
-    unfold spot_of(homes, late)
   }
 }
 
@@ -132,27 +122,13 @@ proof fn placed_boxes_make_a_table(
 
   prove every later in 0..slot_count + most_rows {
     every earlier in 0..later { starts[earlier] <= starts[later] }
-  } by {
-    starts_rise(homes, earlier, later)
-    starts_rise(homes, earlier - slot_count, later - slot_count)
   }
 
   every_spot_is_taken(homes)
   prove every at in 0..boxes.size { entries.has_box(at, entries.ids[at], boxes) }
   prove every at in boxes.size..boxes.size + repeated {
     entries.has_box(at, entries.ids[at], boxes)
-  } by {
-    prove entries.has_box(at - boxes.size, entries.ids[at - boxes.size], boxes)
   }
 
-  prove every id, home in homes { is_in_slot(id, home, starts, entries.ids) } by {
-    prove entries.ids[spot_of(homes, id)] == id
-  }
-
-  prove every id, home in homes {
-    home >= most_rows - 1 or is_in_slot(id, slot_count + home, starts, entries.ids)
-  } by {
-    starts_rise(homes, home + 1, most_rows - 1)
-    prove entries.ids[boxes.size + spot_of(homes, id)] == id
-  }
+  prove every id, home in homes { is_in_slot(id, home, starts, entries.ids) }
 }

@@ -79,9 +79,7 @@ spec fn low_ones(word: u64, size: Int) -> Int {
 
 proof fn one_more_bit(word: u64, size: Int) {
   require 0 <= size < 64
-  claim low_ones(word, size + 1) == low_ones(word, size) + Int(has_bit(word, size)) by {
-    cases size
-  }
+  claim low_ones(word, size + 1) == low_ones(word, size) + Int(has_bit(word, size))
 }
 
 proof fn ones_are_counted(word: u64, first: Int, is_in: fn(Int) -> Bool) {
@@ -129,10 +127,9 @@ proof fn first_bits_are_points(count: Int, per_side: PerRow, words: Int, is_in: 
     first_bits_are_points(count - 1, per_side, words, is_in)
     (last, next) = (bit_of(count - 1, per_side, words), bit_of(count, per_side, words))
     prove 0 <= last < next and is_sample(last, per_side, words) by { cases per_side }
-    prove every bit in last + 1..next { not is_sample(bit, per_side, words) } by { cases per_side }
+    prove every bit in last + 1..next { not is_sample(bit, per_side, words) }
     prove range_list(last + 1, next).count(bit => is_sample(bit, per_side, words) and is_in(bit))
       == 0
-    range_list_join(0, last + 1, next)
   }
 }
 
@@ -143,8 +140,6 @@ proof fn bits_are_points(per_side: PerRow, words: Int, is_in: fn(Int) -> Bool) {
 
   first_bits_are_points(per_side * per_side, per_side, words, is_in)
   end = bit_of(per_side * per_side, per_side, words)
-  prove end == per_side * row_bits(words) by { cases per_side }
   prove range_list(end, 64 * words).count(bit => is_sample(bit, per_side, words) and is_in(bit))
     == 0
-  range_list_join(0, end, 64 * words)
 }

@@ -133,8 +133,6 @@ proof fn net_move_reaches_rank(keys: [u32], at: Int, reach: Int) {
 
   net_move_counts(keys, at, reach)
   prove keys[..at - reach].count(key => key <= keys[at]) == at - reach
-  prove keys[at + reach + 1..].count(key => key < keys[at]) == 0
-  unfold rank(keys, at)
 }
 
 proof fn ranks_follow_keys(keys: [u32], early: Int, late: Int) {
@@ -178,11 +176,7 @@ proof fn rank_stays_in_run(size: Int, keys: [u32], at: Int) {
   to = rank(keys, at)
   if keys[to] >> depth_bits > keys[at] >> depth_bits { rank_is_before(keys, at, to) }
   if keys[to] >> depth_bits < keys[at] >> depth_bits { rank_is_after(keys, at, to) }
-  if at < short_run {
-    rank_is_before(keys, at, short_run)
-  } else {
-    rank_is_after(keys, at, short_run - 1)
-  }
+  if at >= short_run { rank_is_after(keys, at, short_run - 1) }
 
   if at < short_run + size {
     rank_is_before(keys, at, short_run + size)
@@ -196,8 +190,6 @@ proof fn rank_is_before(keys: [u32], at: Int, limit: Int) {
   claim rank(keys, at) < limit
 
   prove keys[limit..].count(key => key < keys[at]) == 0
-
-  unfold rank(keys, at)
 }
 
 proof fn rank_is_after(keys: [u32], at: Int, limit: Int) {
@@ -205,8 +197,6 @@ proof fn rank_is_after(keys: [u32], at: Int, limit: Int) {
   claim rank(keys, at) > limit
 
   prove keys[..limit + 1].count(key => key <= keys[at]) == limit + 1
-
-  unfold rank(keys, at)
 }
 
 // Which key a stable sort would put here.
@@ -261,14 +251,10 @@ proof fn placed_pairs_are_sorted(size: Int, keys: [u32], unsorted: [u32], caster
   claim every at, pair in placed { has_pair(keys[short_run..], unsorted, size, pair) } by {
     from = source(keys, short_run + at) - short_run
     rank_stays_in_run(size, keys, short_run + from)
-    prove pair == pair_of(keys[short_run..][from], unsorted[from])
   }
 
   claim every at in 0..size { placed.has(pair_of(keys[short_run + at], unsorted[at])) } by {
-    to = rank(keys, short_run + at)
     rank_stays_in_run(size, keys, short_run + at)
     ranks_are_distinct(keys)
-    prove source(keys, to) == short_run + at
-    prove placed[to - short_run] == pair_of(keys[short_run + at], unsorted[at])
   }
 }

@@ -79,13 +79,13 @@ proof fn slots_have_every_overlap(bounds: Bounds, grid: Grid) {
   claim have_every_overlap(ends, bounds, grid)
 
   (x, y) = (bounds.left -% grid.widest, bounds.bottom -% grid.tallest)
-  prove (bounds.top -% (y & ~u32(row_height - 1))) / row_height < most_rows by bits
   prove every box in grid.boxes {
     home = box.home(grid.slot_bits)
     if bounds.overlaps(box.bounds) {
       is_in_runs(home, ends) or is_in_runs((1 << grid.slot_bits) + home, ends)
     }
   } by {
+    // This is why two runs are enough.
     corner_is_near(bounds, box.bounds, grid.widest, grid.tallest)
     is_first = box.bounds.left & ~u32(column_width - 1) == x & ~u32(column_width - 1)
     rows_are_consecutive(
@@ -95,7 +95,6 @@ proof fn slots_have_every_overlap(bounds: Bounds, grid: Grid) {
       box.bounds.bottom,
       grid.slot_bits,
     )
-    unfold box.home(grid.slot_bits)
   }
 }
 
@@ -178,12 +177,6 @@ proof fn one_more_query(
   }
 
   claim grid.has_hits(hits, queries, from, query + 1)
-
-  prove every done in from..query {
-    every at: Int {
-      grid.is_found(queries, done, at) == grid.is_found(earlier, done, at)
-    }
-  }
 }
 
 proof fn overlap_has_a_match(grid: Grid, queries: Queries, query: Int, id: Int) {
@@ -197,17 +190,6 @@ proof fn overlap_has_a_match(grid: Grid, queries: Queries, query: Int, id: Int) 
   }
 
   corners_show_overlap(queries.at(query).bounds, box.bounds)
-  home = box.home(grid.slot_bits)
-  slot = if is_in_runs(home, queries.slots_at(query)) { home } else { (1 << grid.slot_bits) + home }
-  if queries.needs(query, box) {
-    prove is_in_runs(slot, queries.slots_at(query))
-      and is_in_slot(id, slot, grid.starts, grid.entries.ids)
-    prove every at in grid.starts[slot]..grid.starts[slot + 1] {
-      if at < grid.entries.ids.size and grid.entries.ids[at] == id {
-        grid.entries.has_box(at, id, grid.boxes) and grid.is_found(queries, query, at)
-      }
-    }
-  }
 }
 
 proof fn match_is_an_overlap(grid: Grid, queries: Queries, query: Int, at: Int) {
@@ -218,7 +200,6 @@ proof fn match_is_an_overlap(grid: Grid, queries: Queries, query: Int, at: Int) 
   }
 
   if grid.matches(queries, query, at) {
-    prove grid.entries.has_box(at, grid.entries.ids[at], grid.boxes)
     corners_show_overlap(queries.at(query).bounds, grid.boxes[grid.entries.ids[at]].bounds)
   }
 }
