@@ -6,6 +6,7 @@
 - **Is the report for each sun direction, or for all of them?** It adds them all up, with equal weight, unless `--each-sun` asks for them one by one.
 - **What about a sun below the horizon?** It's refused, since skipping it would hide a mistake such as a wrong sign.
 - **Does every mirror have to go into one grid?** The grid is rebuilt for each sun and each tile of the field, and a mirror is left out of it only if it can't shade or be shaded there. The counts are the same either way.
+- **May the grid pair two mirrors that don't share a cell?** Now and then it does, since it keeps only 15 bits of an edge, and can't tell apart boxes that are a multiple of about 132 diagonals away. Such a pair is tested like any other, and casts no shadow.
 
 ## Rules that must always hold
 1. No shadow is missed or made up: the counts are those from testing every pair of mirrors at the same sample points.

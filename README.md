@@ -53,22 +53,49 @@ With only AVX2 it takes about a fifth longer. It's slower for each mirror if the
 ## How it works
 1. The field is cut into tiles of up to 1,024 mirrors, and each core takes a tile at a time (job.stet, field.stet).
 2. For each sun, the mirrors that could matter to the tile are projected (scene.stet). That leaves out those that aren't toward the sun from it, and those that are too far from any other to overlap it under so high a sun (horizon.stet).
-3. Their boxes go into a hashed grid, which is cleared by advancing a generation number. It gives each mirror's possible casters, nearest first (slots.stet, grid.stet, pairs.stet).
+3. Their boxes go into a hashed grid, which is cleared by advancing a generation number. It gives each mirror's possible casters, nearest first (slots.stet, grid.stet, queries.stet, search.stet, pairs.stet).
 4. The quick test draws each shadow as a set of bits, in single precision with a bound on its errors (cover.stet, light.stet).
 5. What that can't be sure of gets the exact test, in double precision: a point on the very edge of a shadow, or mirrors whose order isn't clear from their centers (shadow.stet, samples.stet).
 
 ## What's proved, and what's tested
-Proved:
-- Adding points to a neighbor's share of the blame changes that share and the total by just that many, and no neighbor has two shares.
-- The ranking puts neighbors in order of blame, and leaves out none that's more to blame than one that it keeps.
-- Where the exact test compares casters, each point keeps the nearer, or in a tie the one that's listed first. Each shaded point is then counted exactly once, for the caster that it kept, and every point is reset for the next mirror. In a real plant, the quick test settles nearly every point, and that is only tested.
+The bookkeeping is proved, and the geometry is tested. So it isn't proved that the counts are those from testing every pair. `stet prove --list-claims` lists the claims, and src/proofs/ has their lemmas.
 
-Only tested:
-- The geometry: aiming a mirror, where its shadow falls, and that its box holds all of that shadow.
-- That no mirror that matters is left out of the grid, that the grid finds every box that overlaps a given box, and that it holds nothing from an earlier sun, even when its generation number starts again.
-- That the quick test counts a point once, blames the nearest caster, and passes on all that it can't be sure of.
-- Adding up the counts over many suns, before they're ranked.
-- That the parts together give the counts from testing every pair, whatever suns came before. Generated fields are compared with a plain version that has no grid, and with a separate ray tracer. On 50,000 mirrors, test/full_size.py checks a sample of them against all the others.
-- Reading the input and writing the report.
+### Proved
+**The grid**
+- A rebuilt grid has each of the boxes that it was given, and nothing from an earlier sun, even when its generation number starts again. Each batch of mirrors starts with the grid of the sun at hand.
+- A search finds every box that overlaps the one that it's asked about, among the depths that it covers. If it stops at the end of a layer, the next layer starts just there.
+- It finds no other box, except an echo: one that would overlap if it were moved by a multiple of 32,768 ticks (about 132 mirror diagonals). That an echo casts no shadow is only tested.
+- Each mirror's casters come out in order of their centers' depths, nearest first.
 
-Indexes and sums that aren't proved safe are checked as the program runs.
+**Counting a point once**
+- The quick test gives a point to the first shadow that covers it, and to no other. That shadow either counts the point or sets it aside. What a shadow covers is only tested.
+- Its shadows come in order of their casters' centers, across all the layers, and each is from a mirror whose center is in front. That this is also the order in which a ray meets them is only tested.
+- The exact test never pairs a mirror with itself. Each point keeps the nearer of the casters that it's given, or in a tie the one that's listed first, and counts once for that one. Every point is then reset for the next mirror.
+- The two tests never both count a point. The exact one only counts points that were set aside, and each mirror that has any is listed for it. That it then counts all of those that are shaded is only tested.
+- For one sun, a batch blames no more points on a mirror's neighbors than the mirror has. This assumes that no mirror is in the batch twice, which is tested.
+
+**Adding up**
+- Adding to one total of the ledger changes no other, and each of the quick test's counts is added for its own mirror and caster. Working out where that mirror is in its tile is only tested.
+- Draining the ledger passes on each mirror that has blame, once, with just what was added for each neighbor. It leaves nothing for the next tile or sun.
+- No neighbor has two shares of a mirror's blame. A mirror's ranking has its whole count, and its neighbors in order of blame, and leaves out none that's more to blame than one that it keeps.
+- The report is only started once both files have been read without a refusal. Which files are refused is only tested.
+
+**Margins**
+
+These are proved of the constants and of one formula at a time, and not of the code that feeds them.
+- Two centers that are within a diagonal along the sun's rays are within `depth_reach`. Two mirrors on one ray that aren't crowded have different depths, unless they're very far from the tile.
+- Half a box's side has 0.59 ticks to spare, and the box still fits the grid.
+- A horizon's sectors leave no azimuth out.
+- The offset between two mirrors that the quick test trusts can't overflow, and its limit for a nearly flat or edge-on mirror is wider than the exact test's.
+
+### Only tested
+- That the parts together give the counts from testing every pair, whatever suns came before. Generated fields are compared with a plain version that has no grid, and with a separate ray tracer. They include mirrors that collide, mirrors that meet corner to corner, and tiles of several batches. On 50,000 mirrors, test/full_size.py checks a sample of them against all the others, and that the number of cores changes nothing.
+- The geometry: aiming a mirror, where its shadow falls, and that each box holds the outline or the points that it stands for.
+- That no mirror that matters is left out of the grid, by a horizon or a tile's beam. Each of those is tested on pairs that are only just in reach.
+- That the quick test is right whenever it's sure. Its error bound is worked out by hand. The tests check the errors that it allows for in a mirror's outline, and shadows whose edges all but touch a point. They don't reach its extra allowance for echoes.
+- Finding the mirrors whose order isn't clear from their centers.
+- That the projected mirrors and the exact test's outlines are all made anew for each sun.
+- Reading the input, sharing the work among the cores, and writing the report.
+
+### Checked as it runs
+No box may be too large for the grid, and a batch's mirrors have to be asked about in order. Indexes and sums that aren't proved safe are checked too. If a check fails, the program stops, and the proofs say nothing about that run.
