@@ -74,6 +74,8 @@ The bookkeeping is proved, and the geometry is tested. So it isn't proved that t
 - The two tests never both count a point. The exact one only counts points that were set aside, and each mirror that has any is listed for it. That it then counts all of those that are shaded is only tested.
 - For one sun, a batch blames no more points on a mirror's neighbors than the mirror has. This assumes that no mirror is in the batch twice, which is tested.
 
+These rule out counting too much. That the tests are given every shadow that the grid finds is only tested.
+
 **Adding up**
 - Adding to one total of the ledger changes no other, and each of the quick test's counts is added for its own mirror and caster. Working out where that mirror is in its tile is only tested.
 - Draining the ledger passes on each mirror that has blame, once, with just what was added for each neighbor. It leaves nothing for the next tile or sun.
