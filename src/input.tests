@@ -40,6 +40,12 @@ test layout_problem {
   "id,x,y,z\na,0,0,100\n"          => "the mirror is at the tower, so it can't aim at it, on line 2"
 }
 
+// A file that has quotes goes to the other reader.
+test "an id that's only white space is refused, whatever kind it is" {
+  id = each("\u{a0}", " \u{202f} ", "\u{c}", "\u{200b}", "\"\u{a0}\"", "\"\n\"")
+  expect layout_problem("id,x,y,z\n{id},1,2,3\n") == "the id is blank, on line 2"
+}
+
 test suns_problem {
   "azimuth,elevation\n"           => "none"
   "180,30\n"                      => "the header has no azimuth column"
