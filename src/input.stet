@@ -30,7 +30,7 @@ fn read_any_layout(text: Str, tower: Point) -> Layout {
   var taken = Set<Text>(), ids = Pieces.new(), mirrors = List<Mirror>()
   each_row(text, mirror_columns, reader => {
     row = reader.decode<MirrorRow>(trimmed)
-    if row.id.is_empty() { fail at_line(reader.line, "the id is blank") }
+    if row.id.is_blank() { fail at_line(reader.line, "the id is blank") }
     if taken.has(row.id) {
       fail at_line(reader.line, "the id {row.id} is already taken")
     }
@@ -75,7 +75,7 @@ simd fn read_simple_layout(text: Str, tower: Point) -> Layout? {
       cell = whole.trim_chars(blanks)
       column += 1
       if role == 0 {
-        if cell.is_empty() { return none }
+        if cell.is_blank() { return none }
         ids.add(cell)
         hashes.push(hash(cell))
       } else if role <= 3 {
