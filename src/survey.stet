@@ -174,6 +174,9 @@ fn Survey.test_quickly(edit self, field: Field, first: Size, count: Size, first_
 
   claim if @light is none { identical(@ledger, old @ledger) }
 
+  // It doesn't stop while a query is waiting for a deeper layer.
+  claim if @light is not none { @queries.size == 0 }
+
   // Every receiver that has a point left for the exact test is listed.
   claim every receiver in @doubted { receiver < count }
   claim every receiver in 0..min(count, most_queries) {
@@ -318,6 +321,11 @@ simd fn Survey.test_exactly(edit self, field: Field, first: Size, count: ProofOn
     if has_own_place(@scene, first, count, receiver) {
       gain(old @ledger, @ledger, @scene.place(first + receiver)) <= @left_for_exact(receiver)
     }
+  }
+
+  // No search stops short of the farthest caster.
+  claim if not @doubted.is_empty() {
+    every query in 0..@queries.size { not @queries.is_unfinished(query) }
   }
 
   if @doubted.is_empty() { return }

@@ -381,3 +381,21 @@ test "a tile of several batches agrees with testing every pair, on the edges of 
   sun = Sun { azimuth: 0.0, elevation: each(0.0, 0.1.asin().to_degrees()) }
   expect_every_pair_in_one_tile(centers, vec3(0.0, 1e8, 0.0), sun)
 }
+
+// The mirrors are strung out toward the sun, over any distance, and so far to each side that
+// the near ones don't hide the rest. With twins, every receiver needs the exact test.
+test "a shadow is counted however far away its caster is" (seed: u32, has_twins: Bool) {
+  var rng = random.new(seed), mirrors = List<Mirror>()
+
+  // A field that covers little ground is searched in many thin layers.
+  sun = each(random_sun(edit rng), Sun { azimuth: 0.0, elevation: 90.0 })
+  length = 1e8 * of_any_order(edit rng, 1e-5)
+  for _ in 0..30 {
+    center = vec3(rng.float() * 20.0, 100.0 + rng.float() * 20.0, -rng.float() * length)
+    mirror = mirror_at(center, View.from(sun))
+    mirrors.grow_by(if has_twins { 2 } else { 1 }, mirror)
+  }
+
+  plant = Plant { shape: heliostat, mirrors }
+  expect counts_for(plant, 3, [sun]) == plain_counts(plant, 3, sun)
+}
