@@ -399,3 +399,15 @@ test "a shadow is counted however far away its caster is" (seed: u32, has_twins:
   plant = Plant { shape: heliostat, mirrors }
   expect counts_for(plant, 3, [sun]) == plain_counts(plant, 3, sun)
 }
+
+// Its silhouette can't be trusted, and that mustn't be forgotten when it's marked as tangled.
+test "a nearly flat mirror that collides with another still casts its whole shadow" (seed: u32) {
+  var rng = random.new(seed)
+  sun = Sun { azimuth: rng.float() * 360.0, elevation: 10.0 + rng.float() * 80.0 }
+  sunward = View.from(sun).sunward
+  centers = scattered(edit rng, 2, 12.0)
+  tilt = vec3(rng.float() - 0.5, rng.float() - 0.5, 0.0).scale(2e-5)
+  tower = centers[0] + (vec3(-sunward.x, -sunward.y, sunward.z) + tilt).scale(100.0)
+  plant = plant_of(heliostat, centers + [centers[0] - sunward.scale(40.0)], tower)
+  expect counts_for(plant, 4, [sun]) == plain_counts(plant, 4, sun)
+}
