@@ -411,3 +411,15 @@ test "a nearly flat mirror that collides with another still casts its whole shad
   plant = plant_of(heliostat, centers + [centers[0] - sunward.scale(40.0)], tower)
   expect counts_for(plant, 4, [sun]) == plain_counts(plant, 4, sun)
 }
+
+// The plain version shares the least distance, so comparing with it can't show this.
+test "two mirrors in one place don't shade each other, however they're turned" (
+  seed: u32,
+  sun: Sun,
+  shape: Shape,
+) {
+  var rng = random.new(seed)
+  center = scattered(edit rng, 1, 1000.0)[0]
+  plant = plant_of(shape, [center, center], vec3(0.0, 0.0, 100.0))
+  expect counts_for(plant, 4, [sun]) == [Map(), Map()]
+}
