@@ -423,3 +423,21 @@ test "two mirrors in one place don't shade each other, however they're turned" (
   plant = plant_of(shape, [center, center], vec3(0.0, 0.0, 100.0))
   expect counts_for(plant, 4, [sun]) == [Map(), Map()]
 }
+
+// The two groups share their slots in the grid. Each mirror is seen as a sliver that points at the
+// other group, which is where rounding comes closest to making up a shadow.
+test "an echo casts no shadow, even if it's nearly edge-on" (seed: u32) {
+  var rng = random.new(seed), mirrors = List<Mirror>()
+  sun = random_sun(edit rng)
+  shape = Shape { width: 0.1, height: 0.1 * of_any_order(edit rng, 0.01) }
+  apart = F64(32_768 << rng.below(4)) * shape.diagonal() / 248.0
+  aside = 1e8 * of_any_order(edit rng, 1e-6)
+  for at in 0..8 {
+    center = vec3(aside, F64(at % 2) * apart, 1e8 + F64(at))
+    mirrors.push(mirror_at(center, View.from(sun)))
+  }
+
+  for mirror, shares in counts_for(Plant { shape, mirrors }, 8, [sun]) {
+    expect shares.all((neighbor, _) => neighbor % 2 == mirror % 2)
+  }
+}
