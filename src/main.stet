@@ -36,6 +36,10 @@ fn main() -> u8 {
   claim before print_report(_, _, _) { input.read_layout returned _ and input.read_suns returned _ }
   claim if refuse called { print_report never called and result == 2 }
 
+  // If both were, there is one, and it's only a success if all of it was written.
+  claim after input.read_suns(_) returned _ { print_report called }
+  claim if print_report returned _ { result == 0 } else { print_report never called or result == 3 }
+
   options = cli.read<Options>("shadows") catch e { return cli.report(e) }
 
   // Both files are read in full first, so bad input never leaves half a report.
