@@ -32,7 +32,7 @@ Both files are CSV with a header row. Lengths are in meters, with x east, y nort
 | `--top N` | List up to N neighbors (3 by default) |
 | `--each-sun` | Print a row for each sun and mirror, in place of the totals over all suns |
 
-It exits with 2 for bad input, before it prints any of the report, and with 3 if the report can't be written. NOTES.md has the finer rules.
+It exits with 2 for bad input, before it prints any of the report, and with 3 if the report can't be written. A closed pipe, as with `| head`, ends it quietly with 141. NOTES.md has the finer rules.
 
 ## At full size
 This makes a plant of 50,000 mirrors, with every daylight hour of a year (4,378 suns):

@@ -25,3 +25,14 @@ if [ -w /dev/full ]; then
   [ "$code" = 3 ]
   grep -q "the report is incomplete" problem
 fi
+
+# A closed pipe ends it quietly. This report is far larger than a pipe holds.
+{ echo azimuth,elevation; yes 180,35 | head -n 1000; } > suns
+{
+  code=0
+  "$PROGRAM" "$demo/mirrors.csv" suns --tower 0,0,120 --width 12 --height 10 --top 1000 --each-sun \
+    2> problem || code=$?
+  echo "$code" > code
+} | head -n 1 > /dev/null
+[ "$(cat code)" = 141 ]
+[ ! -s problem ]
