@@ -48,7 +48,7 @@ Add `rings` to plant.py's arguments for staggered rings on level ground. On four
 | The totals for the year | 1.5 s | 24 MB |
 | `--each-sun --samples 16` for twelve days (144 suns, a report of 258 MB) | 0.2 s | 27 MB |
 
-With only AVX2 it takes about a fifth longer. It's slower for each mirror if they'd collide, or with more than 31 by 31 samples, since those need the exact test below. `python3 demo/timing.py tmp/shadows` times these runs, and with `--unusual` some that are unlike a real plant.
+With only AVX2 it takes about a fifth longer. It's slower for each mirror if they'd collide, or with more than 31 by 31 samples, since those need the exact test below. If they're all in one heap, the time grows with the square of their number. `python3 demo/timing.py tmp/shadows` times these runs, and with `--unusual` some that are unlike a real plant.
 
 ## How it works
 1. The field is cut into tiles of up to 1,024 mirrors, and each core takes a tile at a time (job.stet, field.stet).
@@ -74,13 +74,13 @@ The bookkeeping is proved, and the geometry is tested. So it isn't proved that t
 - The two tests never both count a point. The exact one only counts points that were set aside, and each mirror that has any is listed for it. That it then counts all of those that are shaded is only tested.
 - For one sun, a batch blames no more points on a mirror's neighbors than the mirror has. This assumes that no mirror is in the batch twice, which is tested.
 
-These rule out counting too much. That the tests are given every shadow that the grid finds is only tested.
+These rule out counting too much. It's also proved that neither test stops while one of its queries has a deeper layer to search. That the tests are given every shadow that the grid finds is only tested.
 
 **Adding up**
 - Adding to one total of the ledger changes no other, and each of the quick test's counts is added for its own mirror and caster. Working out where that mirror is in its tile is only tested.
 - Draining the ledger passes on each mirror that has blame, once, with just what was added for each neighbor. It leaves nothing for the next tile or sun.
 - No neighbor has two shares of a mirror's blame. A mirror's ranking has its whole count, and its neighbors in order of blame, and leaves out none that's more to blame than one that it keeps.
-- The report is only started once both files have been read without a refusal. Which files are refused is only tested.
+- The report is only started once both files have been read without a refusal. It's then always started, and the exit code is 0 if writing it succeeds and 3 if that fails. Which files are refused is only tested.
 
 **Margins**
 
@@ -91,10 +91,10 @@ These are proved of the constants and of one formula at a time, and not of the c
 - The offset between two mirrors that the quick test trusts can't overflow, and its limit for a nearly flat or edge-on mirror is wider than the exact test's.
 
 ### Only tested
-- That the parts together give the counts from testing every pair, whatever suns came before. Generated fields are compared with a plain version that has no grid, and with a separate ray tracer. They include mirrors that collide, mirrors that meet corner to corner, and tiles of several batches. On 50,000 mirrors, test/full_size.py checks a sample of them against all the others, and that the number of cores changes nothing.
+- That the parts together give the counts from testing every pair, whatever suns came before. Generated fields are compared with a plain version that has no grid, and with a separate ray tracer. They include mirrors that collide, mirrors that meet corner to corner, casters up to 100,000 km away, and tiles of several batches. On 50,000 mirrors, test/full_size.py checks a sample of them against all the others, and that the number of cores changes nothing.
 - The geometry: aiming a mirror, where its shadow falls, and that each box holds the outline or the points that it stands for.
 - That no mirror that matters is left out of the grid, by a horizon or a tile's beam. Each of those is tested on pairs that are only just in reach.
-- That the quick test is right whenever it's sure. Its error bound is worked out by hand. The tests check the errors that it allows for in a mirror's outline, and shadows whose edges all but touch a point. They don't reach its extra allowance for echoes.
+- That the quick test is right whenever it's sure. Its error bound is worked out by hand. The tests check the errors that it allows for in a mirror's outline, and shadows whose edges all but touch a point. They also try echoes that are nearly edge-on, but none of those needs its extra allowance for echoes.
 - Finding the mirrors whose order isn't clear from their centers.
 - That the projected mirrors and the exact test's outlines are all made anew for each sun.
 - Reading the input, sharing the work among the cores, and writing the report.
