@@ -3,7 +3,10 @@
 // A mirror's position in the field's list.
 pub type MirrorIndex = u32
 
-pub data Share { neighbor: MirrorIndex, points: Size }
+// A total of points. One weighted sun can add 10^11 to a mirror's, so an Int would be too small.
+pub type Points = i128 where it >= 0
+
+pub data Share { neighbor: MirrorIndex, points: Points }
 
 // A mirror has few neighbors, so a short list is quicker than a Map.
 pub type Blame { pub readonly shares: List<Share> = [] }
@@ -26,13 +29,13 @@ pub fn Blame.clear(edit self) {
   @shares.clear()
 }
 
-pub fn Blame.shaded_points(self) -> Int {
+pub fn Blame.shaded_points(self) -> Points {
   claim result == total_points(@shares)
 
   @shares.sum(share => share.points)
 }
 
-pub fn Blame.add(edit self, neighbor: MirrorIndex, points: Size) {
+pub fn Blame.add(edit self, neighbor: MirrorIndex, points: Points) {
   claim total_points(@shares) == total_points(old @shares) + points
   claim every other: MirrorIndex {
     points_of(@shares, other)

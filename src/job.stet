@@ -1,6 +1,7 @@
 // Shares the tiles and suns among the cores, and prints the rows in order.
 import cores
 import io
+import ./blame { Points }
 import ./field { Field }
 import ./report { Endings, Rankings, Table }
 import ./samples { PerSide }
@@ -10,11 +11,11 @@ import ./tracking { Sun, View }
 pub data Job { plant: Field, table: Table, per_side: PerSide }
 
 // Both of these return how many points were shaded in all.
-pub fn Job.print_totals(self, suns: [Sun]) -> Int {
+pub fn Job.print_totals(self, suns: [Sun]) -> Points {
   @print_tables([none], survey.views_of(suns), suns.size, 1)
 }
 
-pub fn Job.print_each_sun(self, suns: [Sun]) -> Int {
+pub fn Job.print_each_sun(self, suns: [Sun]) -> Points {
   @print_tables(
     suns.map(sun => some(sun)),
     suns.map(sun => View.from(sun)),
@@ -28,7 +29,13 @@ const parts_per_sun = 4
 
 // Prints every mirror's row for each label, from the next `views_each` views. One label's rows are
 // printed while the other cores go on to the next, a part of this many tiles at a time.
-fn Job.print_tables(self, labels: [Sun?], views: [View], views_each: Size, part_size: Size) -> Int {
+fn Job.print_tables(
+  self,
+  labels: [Sun?],
+  views: [View],
+  views_each: Size,
+  part_size: Size,
+) -> Points {
   tiles = @plant.tiles.size
   parts = tiles.ceil_div(part_size)
   with Benches = Shelf {} {
@@ -55,7 +62,7 @@ fn Job.print_tables(self, labels: [Sun?], views: [View], views_each: Size, part_
   }
 }
 
-data Printed { labels: Size = 0, shaded: Int = 0, waiting: List<Endings> = [] }
+data Printed { labels: Size = 0, shaded: Points = 0, waiting: List<Endings> = [] }
 
 // A core's scratch space. It goes back on the shelf after each part, so it's only made once.
 data Bench { survey: Survey, rankings: Rankings }
@@ -87,7 +94,7 @@ fn Job.survey(self, first_tile: Size, end_tile: Size, views: [View]) -> List<End
 }
 
 // Returns how many points were shaded.
-fn Job.print_rows(self, sun: Sun?, tiles: [Endings]) -> Int {
+fn Job.print_rows(self, sun: Sun?, tiles: [Endings]) -> Points {
   io.with_stdout(print => @table.print_rows(sun, @plant.places, @plant.tile_size, tiles, print))
   tiles.sum(endings => endings.shaded)
 }

@@ -5,7 +5,7 @@ import ./tracking { Outline }
 fn Ledger.take_totals(edit self) -> Map<(Int, u32), Int> {
   var totals = Map<(Int, u32), Int>()
   @drain((mirror, blame) => {
-    for share in blame.shares { totals[(mirror, share.neighbor)] = share.points }
+    for share in blame.shares { totals[(mirror, share.neighbor)] = Int(share.points) }
   })
 
   totals

@@ -4,6 +4,7 @@
 import cli
 import io
 import system
+import ./blame { Points }
 import ./field { Field }
 import ./input { BadInput, Layout, Point }
 import ./job { Job }
@@ -69,7 +70,7 @@ fn main() -> u8 {
 fn refuse(message: Str) -> u8 { io.report(2, "shadows: {system.unquoted_line(message)}") }
 
 // Returns how many points were shaded in all.
-fn print_report(take layout: Layout, suns: [Sun], options: Options) -> Int {
+fn print_report(take layout: Layout, suns: [Sun], options: Options) -> Points {
   Layout { ids, mirrors } = take layout
   samples = options.samples.pow(2) * (if options.each_sun { 1 } else { suns.size })
   table = Table.new(ids, options.top, samples)

@@ -62,10 +62,10 @@ pub inline fn Buffer.add_three(edit self, a: Piece, b: Piece, c: Piece) {
   }
 }
 
-pub inline fn Buffer.add_number(edit self, number: Size) {
+pub inline fn Buffer.add_number(edit self, number: i128) {
   if number >= 1000 { return @add("{number}") }
   @make_room(4)
-  digits = small_numbers[number]
+  digits = small_numbers[Int(number)]
   @bytes.store_le32(@size, digits)
   @size += digits >> 24
 }

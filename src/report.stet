@@ -3,7 +3,7 @@
 // A row's ending is all that follows the mirror's id. The cores write those as they survey their
 // tiles, and the rows are then put together in the order of the input.
 import csv
-import ./blame { Blame, Share }
+import ./blame { Blame, Points, Share }
 import ./pieces { Buffer, Pieces }
 import ./tracking { Sun }
 
@@ -21,7 +21,7 @@ pub type Table {
   fixed: Pieces,
 }
 
-pub fn Table.new(take ids: Pieces, top: Top, samples: Int) -> Table {
+pub fn Table.new(take ids: Pieces, top: Top, samples: Points) -> Table {
   var fixed = Pieces.new()
   fixed.add(",{samples},")
   fixed.add(",,".repeat(top) + "\n")
@@ -66,7 +66,7 @@ pub type Rankings {
   text: Pieces = Pieces.new(),
 }
 
-data Ranking { mirror: Size, shaded: Size, listed: Size }
+data Ranking { mirror: Size, shaded: Points, listed: Size }
 
 pub fn Rankings.new() -> Rankings { Rankings {} }
 
@@ -87,14 +87,14 @@ pub inline fn Rankings.add(edit self, mirror: Int, blame: Blame, top: Top) {
 }
 
 // The endings of one tile's rows. Those of mirrors with no shade all share the first piece.
-pub type Endings { pieces: Pieces, chosen: List<u16>, pub readonly shaded: Int }
+pub type Endings { pieces: Pieces, chosen: List<u16>, pub readonly shaded: Points }
 
 // Writes the endings of a tile of this many mirrors, and empties the rankings.
 pub simd fn Table.take_endings(self, edit rankings: Rankings, mirrors: Size) -> Endings {
   // The neighbors' ids can be anywhere in memory, so they're all asked for at once.
   for share in rankings.shares { @ids.prefetch(share.neighbor) }
 
-  var chosen = List.filled(mirrors, u16(0)), shaded = 0, first = 0
+  var chosen = List.filled(mirrors, u16(0)), shaded: Points = 0, first = 0
   rankings.text.clear()
   @add_ending(edit rankings.text, 0, [])
   for ranking in rankings.mirrors {
@@ -109,7 +109,7 @@ pub simd fn Table.take_endings(self, edit rankings: Rankings, mirrors: Size) -> 
   Endings { pieces: rankings.text.trimmed(), chosen, shaded }
 }
 
-inline fn Table.add_ending(self, edit endings: Pieces, shaded: Size, worst: [Share]) {
+inline fn Table.add_ending(self, edit endings: Pieces, shaded: Points, worst: [Share]) {
   edit out = endings.text
   out.add_piece(@fixed.at(0))
   out.add_number(shaded)
@@ -170,9 +170,9 @@ pub simd fn Table.print_rows<E>(
 }
 
 // One line for the whole field, by which to compare layouts.
-pub fn summary(mirrors: Size, suns: Size, samples_each: Int, shaded: Int) -> Text {
+pub fn summary(mirrors: Size, suns: Size, samples_each: Int, shaded: Points) -> Text {
   counts = "{mirrors.with_noun("mirror", "mirrors")}, {suns.with_noun("sun", "suns")}"
-  samples = mirrors * suns * samples_each
+  samples = i128(mirrors) * suns * samples_each
   if samples == 0 { return "{counts}: no points to test" }
   percent = 100.0 * F64(shaded) / F64(samples)
   "{counts}: {shaded} of {samples} points shaded ({percent.to_fixed(3)}%)"

@@ -8,7 +8,7 @@ fn three_blames() -> List<Blame> {
   blames
 }
 
-fn table_of(names: [Text], top: Top, samples: Int) -> Table {
+fn table_of(names: [Text], top: Top, samples: Points) -> Table {
   var all = Pieces.new()
   for name in names { all.add(name) }
   Table.new(all, top, samples)
@@ -92,7 +92,24 @@ test "the shaded count includes neighbors that aren't listed" {
     == "90,7.5,a,16,9\n90,7.5,\"b,c\",16,1\n90,7.5,d,16,0\n"
 }
 
+test "the summary's total can outgrow 64 bits" {
+  expect summary(50_000, 200_000_000, 1_000_000, 9_500_000_000_000_000_000)
+    .ends_with("9500000000000000000 of 10000000000000000000 points shaded (95.000%)")
+}
+
 test summary {
   3, 1, 16, 10 => "3 mirrors, 1 sun: 10 of 48 points shaded (20.833%)"
   1, 0, 16, 0  => "1 mirror, 0 suns: no points to test"
+}
+
+test "totals that outgrow 64 bits are added, ranked and written exactly" {
+  huge: Points = 10_000_000_000_000_000_000
+  var blames = three_blames()
+  for _ in 0..2 {
+    blames[0].add(1, huge)
+    blames[0].add(2, huge + 1)
+  }
+
+  expect table_of(ids, 1, 5 * huge).rows(blames, none).lines()[0]
+    == "a,50000000000000000000,40000000000000000011,d,20000000000000000006"
 }

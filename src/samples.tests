@@ -20,7 +20,7 @@ fn shares_of(edit samples: Samples, casters: [(u32, F64, F64)]) -> List<(u32, In
 
   var blame = Blame.new()
   samples.move_to(edit blame)
-  blame.worst(casters.size + 1).map(share => (share.neighbor, share.points))
+  blame.worst(casters.size + 1).map(share => (share.neighbor, Int(share.points)))
 }
 
 test "the points are at the centers of equal rectangles" {
