@@ -3,7 +3,7 @@ import csv
 import vectors { vec3 }
 import sorted/numbers
 import ./pieces { Pieces }
-import ./tracking { Coordinate, Mirror, Sun, Vector }
+import ./tracking { Azimuth, Coordinate, Elevation, Mirror, Sun, Vector }
 
 pub data Point { x: Coordinate, y: Coordinate, z: Coordinate }
 
@@ -104,9 +104,17 @@ fn hash(bytes: [u8]) -> u64 {
   state
 }
 
+data SunRow { azimuth: Azimuth, elevation: Elevation }
+
+SunRow is csv.Csv
+
 pub fn read_suns(text: Str) -> List<Sun> {
   var suns = List<Sun>()
-  each_row(text, ["azimuth", "elevation"], reader => suns.push(reader.decode<Sun>(trimmed)))
+  each_row(text, ["azimuth", "elevation"], reader => {
+    SunRow { azimuth, elevation } = reader.decode<SunRow>(trimmed)
+    suns.push(Sun { azimuth, elevation })
+  })
+
   suns
 }
 

@@ -5,8 +5,8 @@ import ./blame { Points }
 import ./field { Field }
 import ./report { Endings, Rankings, Table }
 import ./samples { PerSide }
-import ./survey { Survey }
-import ./tracking { Sun, View }
+import ./survey { Survey, WeightedView }
+import ./tracking { Sun }
 
 pub data Job { plant: Field, table: Table, per_side: PerSide }
 
@@ -18,7 +18,7 @@ pub fn Job.print_totals(self, suns: [Sun]) -> Points {
 pub fn Job.print_each_sun(self, suns: [Sun]) -> Points {
   @print_tables(
     suns.map(sun => some(sun)),
-    suns.map(sun => View.from(sun)),
+    suns.map(sun => WeightedView.from(sun)),
     1,
     max(@plant.tiles.size.ceil_div(parts_per_sun), 1),
   )
@@ -32,7 +32,7 @@ const parts_per_sun = 4
 fn Job.print_tables(
   self,
   labels: [Sun?],
-  views: [View],
+  views: [WeightedView],
   views_each: Size,
   part_size: Size,
 ) -> Points {
@@ -75,9 +75,10 @@ fn Shelf.put_back(edit self, take bench: Bench) { @spare.push(bench) }
 
 locked port Benches = Shelf { borrow, put_back }
 
-fn Job.survey(self, first_tile: Size, end_tile: Size, views: [View]) -> List<Endings> {
+fn Job.survey(self, first_tile: Size, end_tile: Size, views: [WeightedView]) -> List<Endings> {
   var bench = Benches.borrow()
     else Bench { survey: Survey.new(@plant, @per_side), rankings: Rankings.new() }
+  samples = views.sum(sun => i128(sun.weight)) * @per_side.pow(2)
   var done = List<Endings>()
   for tile in @plant.tiles[first_tile..end_tile] {
     bench.survey.run(
@@ -86,7 +87,7 @@ fn Job.survey(self, first_tile: Size, end_tile: Size, views: [View]) -> List<End
       views,
       (mirror, blame) => bench.rankings.add(mirror, blame, @table.top),
     )
-    done.push(@table.take_endings(edit bench.rankings, tile.size))
+    done.push(@table.take_endings(edit bench.rankings, tile.size, samples))
   }
 
   Benches.put_back(bench)

@@ -6,6 +6,7 @@
 import masks
 import ./blame { Blame, MirrorIndex, points_of, total_points }
 import ./samples { Samples }
+import ./tracking { Weight }
 
 // A total of 0 is free, whichever neighbor it last had.
 type Recent { neighbors: [MirrorIndex; 16] = [0; 16], points: [u32; 16] = [0; 16] }
@@ -63,7 +64,10 @@ pub fn Ledger.new(mirrors: Size) -> Ledger {
   }
 }
 
-pub inline fn Ledger.add(edit self, mirror: Int, neighbor: MirrorIndex, points: u16) {
+// A running total only grows while it's under 2^31, so it has room for this much more.
+type Addition = u32 where it <= 1 << 31
+
+pub inline fn Ledger.add(edit self, mirror: Int, neighbor: MirrorIndex, points: Addition) {
   claim every one: Int {
     every other: MirrorIndex {
       @points(one, other)
@@ -96,18 +100,19 @@ pub inline fn Ledger.add(edit self, mirror: Int, neighbor: MirrorIndex, points: 
   (recent.neighbors[turn], recent.points[turn]) = (neighbor, points)
 }
 
-// Adds each shaded point to a mirror's blame, and leaves every point in the sun.
-pub inline fn Ledger.add_samples(edit self, mirror: Int, edit samples: Samples) {
+// Adds the weight to a mirror's blame for each shaded point, and leaves every point in the sun.
+pub inline fn Ledger.add_samples(edit self, mirror: Int, edit samples: Samples, weight: Weight) {
   claim every one: Int {
     every neighbor: MirrorIndex {
       @points(one, neighbor)
         == (old self).points(one, neighbor)
-          + if one == mirror { (old samples).shaded_by(neighbor) } else { 0 }
+          + if one == mirror { weight * (old samples).shaded_by(neighbor) } else { 0 }
     }
   }
 
   claim every one: Int {
-    @total(one) == (old self).total(one) + if one == mirror { (old samples).shaded() } else { 0 }
+    @total(one)
+      == (old self).total(one) + if one == mirror { weight * (old samples).shaded() } else { 0 }
   }
 
   claim every per_side: Int {
@@ -115,7 +120,7 @@ pub inline fn Ledger.add_samples(edit self, mirror: Int, edit samples: Samples) 
   }
 
   @touched[mirror] = 1
-  samples.move_to(edit @older[mirror])
+  samples.move_to(edit @older[mirror], weight)
 }
 
 // Passes on the blame of each mirror that may have any, in order, and starts again from nothing.

@@ -39,6 +39,13 @@ test "a total can outgrow 32 bits, and includes what was added directly" {
   for _ in 0..70_000 { ledger.add(0, 5, 65_000) }
   var samples = Samples.new(1)
   samples.add_shadow(Shadow.cast(square_at(9.0), square_at(0.0)) else panic("it isn't edge-on"), 5)
-  ledger.add_samples(0, edit samples)
+  ledger.add_samples(0, edit samples, 1)
   expect ledger.take_totals() == Map.of_pairs([((0, u32(5)), 70_000 * 65_000 + 1)])
+}
+
+test "a running total makes way before the largest addition can overflow it" {
+  var ledger = Ledger.new(1)
+  ledger.add(0, 5, (1 << 31) - 1)
+  for _ in 0..40 { ledger.add(0, 5, 1 << 31) }
+  expect ledger.take_totals() == Map.of_pairs([((0, u32(5)), (41 << 31) - 1)])
 }

@@ -15,6 +15,7 @@ import ./pairs { Pair, Pairs, most_receivers, receiver_of }
 import ./samples { position }
 import ./shadow { Shadow }
 import ./scene { Patch, Scene, Silhouette }
+import ./tracking { Weight }
 
 pub type Light {
   pub readonly lattice: Lattice,
@@ -357,21 +358,23 @@ pub inline fn Light.add_shadows(
   }
 }
 
-// Each of these shadows' counts has gone to its receiver and its caster, and nothing else has.
+// Each of these shadows' counts, times the weight, has gone to its receiver and its caster, and
+// nothing else has.
 pub spec fn are_entered(
   shades: [Shade],
   seen: Scene,
   first: Int,
+  weight: Int,
   before: Ledger,
   after: Ledger,
 ) -> Bool {
   every mirror: Int {
     after.total(mirror)
-        == before.total(mirror) + shades.sum(shade => shade.count_on(mirror, seen, first))
+        == before.total(mirror) + weight * shades.sum(shade => shade.count_on(mirror, seen, first))
       and every neighbor: MirrorIndex {
         after.points(mirror, neighbor)
           == before.points(mirror, neighbor)
-            + shades.sum(shade => if seen.neighbor(shade.pair.caster) == neighbor {
+            + weight * shades.sum(shade => if seen.neighbor(shade.pair.caster) == neighbor {
               shade.count_on(mirror, seen, first)
             } else {
               0
@@ -385,38 +388,46 @@ pub spec fn Shade.count_on(self, mirror: Int, seen: Scene, first: Int) -> Int {
 }
 
 // Adds the counts of the pairs that `add_shadows` was just given to the ledger.
-pub simd fn Light.enter(self, pairs: Pairs, seen: Scene, first: Size, edit ledger: Ledger) {
+pub simd fn Light.enter(
+  self,
+  pairs: Pairs,
+  seen: Scene,
+  first: Size,
+  weight: Weight,
+  edit ledger: Ledger,
+) {
   proved require pairs.size <= @shades.size
   spec start = @shades.size - pairs.size
   proved require @has_added(@shades[..start], pairs, pairs.size)
     and @blames(pairs, seen.silhouettes, pairs.size)
-  claim are_entered(@shades[start..], seen, first, old ledger, ledger)
+  claim are_entered(@shades[start..], seen, first, weight, old ledger, ledger)
 
   spec latest = @shades[start..]
   spec var done = 0
   var at: Size = 0
   while at < pairs.size {
     invariant done == min(at, pairs.size)
-      and are_entered(latest[..done], seen, first, old ledger, ledger)
+      and are_entered(latest[..done], seen, first, weight, old ledger, ledger)
 
     (counts, blamed) = (@counts[at..at + 64], @blamed[at..at + 64])
     spec end = min(at + 64, pairs.size)
     present = u64.max_value() >> (64 - min(pairs.size - at, 64))
     var left = masks.bitmask_x64(k => counts[k] != 0) & present
     while left != 0 {
-      invariant at <= done <= end and are_entered(latest[..done], seen, first, old ledger, ledger)
+      invariant at <= done <= end
+        and are_entered(latest[..done], seen, first, weight, old ledger, ledger)
       invariant every k in 0..64 {
         has_bit(left, k) == (done <= at + k < end and counts[k] != 0)
       }
 
       k = masks.first_set_bit(left)
-      proof blank_shades_add_nothing(latest, done, at + k, seen, first, old ledger, ledger)
+      proof blank_shades_add_nothing(latest, done, at + k, seen, first, weight, old ledger, ledger)
       left = masks.clear_first_set_bit(left)
-      ledger.add(seen.place_of(first + pairs.receiver(at + k)), blamed[k], u16(counts[k]))
+      ledger.add(seen.place_of(first + pairs.receiver(at + k)), blamed[k], u32(weight * counts[k]))
       spec done = at + k + 1
     }
 
-    proof blank_shades_add_nothing(latest, done, end, seen, first, old ledger, ledger)
+    proof blank_shades_add_nothing(latest, done, end, seen, first, weight, old ledger, ledger)
     spec done = end
     at += 64
   }

@@ -63,7 +63,7 @@ fn main() -> u8 {
     return io.report(3, "shadows: the report is incomplete: {e}")
   }
 
-  io.print_error(report.summary(mirrors, suns.size, options.samples.pow(2), shaded))
+  io.print_error(report.summary(mirrors, suns, options.samples.pow(2), shaded))
   0
 }
 
@@ -72,8 +72,7 @@ fn refuse(message: Str) -> u8 { io.report(2, "shadows: {system.unquoted_line(mes
 // Returns how many points were shaded in all.
 fn print_report(take layout: Layout, suns: [Sun], options: Options) -> Points {
   Layout { ids, mirrors } = take layout
-  samples = options.samples.pow(2) * (if options.each_sun { 1 } else { suns.size })
-  table = Table.new(ids, options.top, samples)
+  table = Table.new(ids, options.top)
   plant = Field.new(Shape { width: options.width, height: options.height }, mirrors)
   work = Job { plant, table, per_side: options.samples }
   io.with_stdout(print => print(work.table.header(options.each_sun)))

@@ -4,7 +4,7 @@
 // tiles, and the rows are then put together in the order of the input.
 import csv
 import ./blame { Blame, Points, Share }
-import ./pieces { Buffer, Pieces }
+import ./pieces { Buffer, Piece, Pieces }
 import ./tracking { Sun }
 
 pub type Top = Int where 0 <= it <= 1000
@@ -16,16 +16,14 @@ pub type Table {
   // How many neighbors each row has room for.
   pub readonly top: Top,
 
-  // The first of these is the cell for how many points were tested on each mirror, with its commas.
-  // The second is the end of a row that has no neighbors.
-  fixed: Pieces,
+  // Its one piece is the end of a row that has no neighbors.
+  blanks: Pieces,
 }
 
-pub fn Table.new(take ids: Pieces, top: Top, samples: Points) -> Table {
-  var fixed = Pieces.new()
-  fixed.add(",{samples},")
-  fixed.add(",,".repeat(top) + "\n")
-  Table { ids: as_cells(ids), top, fixed }
+pub fn Table.new(take ids: Pieces, top: Top) -> Table {
+  var blanks = Pieces.new()
+  blanks.add(",,".repeat(top) + "\n")
+  Table { ids: as_cells(ids), top, blanks }
 }
 
 fn as_cells(take ids: Pieces) -> Pieces {
@@ -89,17 +87,31 @@ pub inline fn Rankings.add(edit self, mirror: Int, blame: Blame, top: Top) {
 // The endings of one tile's rows. Those of mirrors with no shade all share the first piece.
 pub type Endings { pieces: Pieces, chosen: List<u16>, pub readonly shaded: Points }
 
-// Writes the endings of a tile of this many mirrors, and empties the rankings.
-pub simd fn Table.take_endings(self, edit rankings: Rankings, mirrors: Size) -> Endings {
+// Writes the endings of a tile of this many mirrors, and empties the rankings. `samples` is how
+// many points were tested on each.
+pub simd fn Table.take_endings(
+  self,
+  edit rankings: Rankings,
+  mirrors: Size,
+  samples: Points,
+) -> Endings {
   // The neighbors' ids can be anywhere in memory, so they're all asked for at once.
   for share in rankings.shares { @ids.prefetch(share.neighbor) }
 
+  var samples_cell = Pieces.new()
+  samples_cell.add(",{samples},")
+
   var chosen = List.filled(mirrors, u16(0)), shaded: Points = 0, first = 0
   rankings.text.clear()
-  @add_ending(edit rankings.text, 0, [])
+  @add_ending(edit rankings.text, samples_cell.at(0), 0, [])
   for ranking in rankings.mirrors {
     chosen[ranking.mirror] = u16(rankings.text.count())
-    @add_ending(edit rankings.text, ranking.shaded, rankings.shares[first..][..ranking.listed])
+    @add_ending(
+      edit rankings.text,
+      samples_cell.at(0),
+      ranking.shaded,
+      rankings.shares[first..][..ranking.listed],
+    )
     shaded += ranking.shaded
     first += ranking.listed
   }
@@ -109,9 +121,15 @@ pub simd fn Table.take_endings(self, edit rankings: Rankings, mirrors: Size) -> 
   Endings { pieces: rankings.text.trimmed(), chosen, shaded }
 }
 
-inline fn Table.add_ending(self, edit endings: Pieces, shaded: Points, worst: [Share]) {
+inline fn Table.add_ending(
+  self,
+  edit endings: Pieces,
+  samples: Piece,
+  shaded: Points,
+  worst: [Share],
+) {
   edit out = endings.text
-  out.add_piece(@fixed.at(0))
+  out.add_piece(samples)
   out.add_number(shaded)
   for share in worst {
     out.push(',')
@@ -120,7 +138,7 @@ inline fn Table.add_ending(self, edit endings: Pieces, shaded: Points, worst: [S
     out.add_number(share.points)
   }
 
-  out.add_piece(@fixed.at(1).last(2 * (@top - worst.size) + 1))
+  out.add_piece(@blanks.at(0).last(2 * (@top - worst.size) + 1))
   endings.end_piece()
 }
 
@@ -170,9 +188,9 @@ pub simd fn Table.print_rows<E>(
 }
 
 // One line for the whole field, by which to compare layouts.
-pub fn summary(mirrors: Size, suns: Size, samples_each: Int, shaded: Points) -> Text {
-  counts = "{mirrors.with_noun("mirror", "mirrors")}, {suns.with_noun("sun", "suns")}"
-  samples = i128(mirrors) * suns * samples_each
+pub fn summary(mirrors: Size, suns: [Sun], samples_each: Int, shaded: Points) -> Text {
+  counts = "{mirrors.with_noun("mirror", "mirrors")}, {suns.size.with_noun("sun", "suns")}"
+  samples = suns.sum(sun => i128(sun.weight)) * mirrors * samples_each
   if samples == 0 { return "{counts}: no points to test" }
   percent = 100.0 * F64(shaded) / F64(samples)
   "{counts}: {shaded} of {samples} points shaded ({percent.to_fixed(3)}%)"

@@ -8,14 +8,14 @@ fn three_blames() -> List<Blame> {
   blames
 }
 
-fn table_of(names: [Text], top: Top, samples: Points) -> Table {
+fn table_of(names: [Text], top: Top) -> Table {
   var all = Pieces.new()
   for name in names { all.add(name) }
-  Table.new(all, top, samples)
+  Table.new(all, top)
 }
 
 // The mirrors are in tiles of two, in the opposite order.
-fn Table.rows(self, blames: [Blame], sun: Sun?) -> Text {
+fn Table.rows(self, samples: Points, blames: [Blame], sun: Sun?) -> Text {
   places = List.filled_by(blames.size, mirror => u32(blames.size - 1 - mirror))
   var rankings = Rankings.new(), tiles = List<Endings>(), out = List<u8>()
   for first in 0..blames.size by 2 {
@@ -24,7 +24,7 @@ fn Table.rows(self, blames: [Blame], sun: Sun?) -> Text {
       if not blame.shares.is_empty() { rankings.add(place % 2, blame, @top) }
     }
 
-    tiles.push(@take_endings(edit rankings, 2))
+    tiles.push(@take_endings(edit rankings, 2, samples))
   }
 
   @print_rows(sun, places, 2, tiles, bytes => out.extend(bytes))
@@ -68,38 +68,43 @@ test "the rows are the plain version's" (
     blames[mirror % names.size].add(u32(neighbor % names.size), points)
   }
 
-  expect table_of(names, top % 5, samples).rows(blames, sun)
+  expect table_of(names, top % 5).rows(samples, blames, sun)
     == plain_rows(names, top % 5, samples, blames, sun)
 }
 
 test "a report that's printed in several parts is whole" {
   names = List.filled_by(150, mirror => "m{mirror}")
   blames = List.filled_by(150, _ => Blame.new())
-  expect table_of(names, 1000, 64).rows(blames, none) == plain_rows(names, 1000, 64, blames, none)
+  expect table_of(names, 1000).rows(64, blames, none) == plain_rows(names, 1000, 64, blames, none)
 }
 
 test "every row has the header's columns" {
-  table = table_of(ids, 2, 16)
+  table = table_of(ids, 2)
   expect table.header(false) == "id,samples,shaded,neighbor_1,points_1,neighbor_2,points_2\n"
-  expect table.rows(three_blames(), none)
+  expect table.rows(16, three_blames(), none)
     == "a,16,9,\"b,c\",5,d,4\n\"b,c\",16,1,d,1,,\nd,16,0,,,,\n"
 }
 
 test "the shaded count includes neighbors that aren't listed" {
-  table = table_of(ids, 0, 16)
+  table = table_of(ids, 0)
   expect table.header(true) == "azimuth,elevation,id,samples,shaded\n"
-  expect table.rows(three_blames(), Sun { azimuth: 90.0, elevation: 7.5 })
+  expect table.rows(16, three_blames(), Sun { azimuth: 90.0, elevation: 7.5 })
     == "90,7.5,a,16,9\n90,7.5,\"b,c\",16,1\n90,7.5,d,16,0\n"
 }
 
+fn suns_of(weights: [tracking.Weight]) -> List<Sun> {
+  weights.map(weight => Sun { azimuth: 180.0, elevation: 30.0, weight })
+}
+
 test "the summary's total can outgrow 64 bits" {
-  expect summary(50_000, 200_000_000, 1_000_000, 9_500_000_000_000_000_000)
+  expect summary(50_000, suns_of([100_000; 2000]), 1_000_000, 9_500_000_000_000_000_000)
     .ends_with("9500000000000000000 of 10000000000000000000 points shaded (95.000%)")
 }
 
 test summary {
-  3, 1, 16, 10 => "3 mirrors, 1 sun: 10 of 48 points shaded (20.833%)"
-  1, 0, 16, 0  => "1 mirror, 0 suns: no points to test"
+  3, suns_of([2, 5]), 16, 84 => "3 mirrors, 2 suns: 84 of 336 points shaded (25.000%)"
+  3, suns_of([1]), 16, 10    => "3 mirrors, 1 sun: 10 of 48 points shaded (20.833%)"
+  1, suns_of([]), 16, 0      => "1 mirror, 0 suns: no points to test"
 }
 
 test "totals that outgrow 64 bits are added, ranked and written exactly" {
@@ -110,6 +115,6 @@ test "totals that outgrow 64 bits are added, ranked and written exactly" {
     blames[0].add(2, huge + 1)
   }
 
-  expect table_of(ids, 1, 5 * huge).rows(blames, none).lines()[0]
+  expect table_of(ids, 1).rows(5 * huge, blames, none).lines()[0]
     == "a,50000000000000000000,40000000000000000011,d,20000000000000000006"
 }

@@ -1,6 +1,7 @@
 // The sample points of one mirror, and the nearest caster that has been found for each.
 import ./blame { Blame, MirrorIndex, points_of, total_points }
 import ./shadow { Shadow }
+import ./tracking { Weight }
 
 pub type PerSide = Int where 1 <= it <= 1000
 
@@ -118,12 +119,13 @@ pub inline fn Samples.keep_only(edit self, per_side: PerSide, keep: fn(Int, Int)
   }
 }
 
-// Adds each shaded point to the blame once, and leaves every point in the sun for the next mirror.
-pub fn Samples.move_to(edit self, edit blame: Blame) {
-  claim total_points(blame.shares) == total_points(old blame.shares) + (old self).shaded()
+// Adds the weight to the blame once for each shaded point, and leaves every point in the sun for
+// the next mirror.
+pub fn Samples.move_to(edit self, edit blame: Blame, weight: Weight) {
+  claim total_points(blame.shares) == total_points(old blame.shares) + weight * (old self).shaded()
   claim every neighbor: MirrorIndex {
     points_of(blame.shares, neighbor)
-      == points_of(old blame.shares, neighbor) + (old self).shaded_by(neighbor)
+      == points_of(old blame.shares, neighbor) + weight * (old self).shaded_by(neighbor)
   }
 
   claim every distance in @distances { distance == F64.infinity() }
@@ -131,25 +133,25 @@ pub fn Samples.move_to(edit self, edit blame: Blame) {
   // Points that follow one another tend to have the same caster, so they're added together.
   var caster: MirrorIndex = 0, run: Size = 0
   for point in 0..@distances.size {
-    invariant total_points(blame.shares) + run
+    invariant total_points(blame.shares) + weight * run
       == total_points(old blame.shares)
-        + @distances[..point].count(distance => distance < F64.infinity())
+        + weight * @distances[..point].count(distance => distance < F64.infinity())
     invariant every neighbor: MirrorIndex {
-      points_of(blame.shares, neighbor) + (if neighbor == caster { run } else { 0 })
+      points_of(blame.shares, neighbor) + (if neighbor == caster { weight * run } else { 0 })
         == points_of(old blame.shares, neighbor)
-          + points_shaded_by(neighbor, @distances, @casters, point)
+          + weight * points_shaded_by(neighbor, @distances, @casters, point)
     }
 
     is_shaded = @distances[point] < F64.infinity()
     if is_shaded & (@casters[point] != caster) {
-      if run > 0 { blame.add(caster, run) }
+      if run > 0 { blame.add(caster, weight * run) }
       (caster, run) = (@casters[point], 0)
     }
 
     run += Int(is_shaded)
   }
 
-  if run > 0 { blame.add(caster, run) }
+  if run > 0 { blame.add(caster, weight * run) }
   @distances.fill(F64.infinity())
 }
 

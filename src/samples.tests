@@ -19,7 +19,7 @@ fn shares_of(edit samples: Samples, casters: [(u32, F64, F64)]) -> List<(u32, In
   }
 
   var blame = Blame.new()
-  samples.move_to(edit blame)
+  samples.move_to(edit blame, 1)
   blame.worst(casters.size + 1).map(share => (share.neighbor, Int(share.points)))
 }
 

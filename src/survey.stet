@@ -12,11 +12,17 @@ import ./outlines { Outlines }
 import ./pairs { Pair, Pairs }
 import ./samples { PerSide, Samples }
 import ./scene { Scene, crowded, depth_reach, tangled, usual }
-import ./tracking { Sun, View }
+import ./tracking { Sun, View, Weight }
+
+pub data WeightedView { view: View, weight: Weight }
+
+pub fn WeightedView.from(sun: Sun) -> WeightedView {
+  WeightedView { view: View.from(sun), weight: sun.weight }
+}
 
 // Suns that follow one another in this order tend to blame the same neighbors.
-pub fn views_of(suns: [Sun]) -> List<View> {
-  suns.sorted_by(sun => sun.azimuth).map(sun => View.from(sun))
+pub fn views_of(suns: [Sun]) -> List<WeightedView> {
+  suns.sorted_by(sun => sun.azimuth).map(sun => WeightedView.from(sun))
 }
 
 // All but the ledger is rebuilt for each sun position, and is only kept so that its memory is
@@ -49,16 +55,22 @@ pub fn Survey.new(field: Field, per_side: PerSide) -> Survey {
 
 // Passes on the blame of each of the tile's mirrors that may have any, over all of these views. A
 // mirror is given by its place in the tile.
-pub simd fn Survey.run(edit self, field: Field, tile: Tile, views: [View], visit: fn(Int, Blame)) {
+pub simd fn Survey.run(
+  edit self,
+  field: Field,
+  tile: Tile,
+  views: [WeightedView],
+  visit: fn(Int, Blame),
+) {
   // Nothing is left for the next tile or sun.
   claim @ledger.is_empty()
 
-  for view in views { @add_sun(field, tile, view) }
+  for sun in views { @add_sun(field, tile, sun.view, sun.weight) }
   @ledger.drain(visit)
 }
 
 // Adds the points that are shaded in this view to the blame of each of the tile's mirrors.
-fn Survey.add_sun(edit self, field: Field, tile: Tile, view: View) {
+fn Survey.add_sun(edit self, field: Field, tile: Tile, view: View, weight: Weight) {
   @scene.project(field, tile, view)
   if @scene.receivers == 0 { return }
 
@@ -68,27 +80,35 @@ fn Survey.add_sun(edit self, field: Field, tile: Tile, view: View) {
 
   thickness = scene.layer_thickness(field, tile)
   for first in 0..@scene.receivers by most_queries {
-    @test_batch(field, first, min(most_queries, @scene.receivers - first), thickness)
+    @test_batch(field, first, min(most_queries, @scene.receivers - first), thickness, weight)
   }
 }
 
 // Blames the shaded points of `count` receivers, from the id `first` on.
-fn Survey.test_batch(edit self, field: Field, first: Size, count: Size, thickness: u32) {
+fn Survey.test_batch(
+  edit self,
+  field: Field,
+  first: Size,
+  count: Size,
+  thickness: u32,
+  weight: Weight,
+) {
   require count <= most_queries
   proved require is_grid_of(@scene, @grid)
 
-  // The two tests together never blame more points than a mirror has.
+  // The two tests together never blame more points than a mirror has, times the sun's weight.
   claim every receiver in 0..count {
     if has_own_place(@scene, first, count, receiver) {
-      gain(old @ledger, @ledger, @scene.place(first + receiver)) <= @per_side * @per_side
+      gain(old @ledger, @ledger, @scene.place(first + receiver)) <= weight * (@per_side * @per_side)
     }
   }
 
-  @test_quickly(field, first, count, thickness)
+  @test_quickly(field, first, count, thickness, weight)
   prove every receiver in 0..count {
     if has_own_place(@scene, first, count, receiver) {
-      gain(old @ledger, @ledger, @scene.place(first + receiver)) + @left_for_exact(receiver)
-        <= @per_side * @per_side
+      gain(old @ledger, @ledger, @scene.place(first + receiver))
+          + weight * @left_for_exact(receiver)
+        <= weight * (@per_side * @per_side)
     }
   } by {
     if @light is some(light) {
@@ -98,7 +118,7 @@ fn Survey.test_batch(edit self, field: Field, first: Size, count: Size, thicknes
     }
   }
 
-  @test_exactly(field, first, proof_only(count))
+  @test_exactly(field, first, proof_only(count), weight)
 }
 
 spec fn gain(before: Ledger, after: Ledger, mirror: Int) -> Int {
@@ -162,12 +182,19 @@ inline fn Survey.ask_about_all(edit self, receiver: u8, id: Int) {
 }
 
 // Blames the points that single precision can decide, and lists the receivers that have others.
-fn Survey.test_quickly(edit self, field: Field, first: Size, count: Size, first_thickness: u32) {
+fn Survey.test_quickly(
+  edit self,
+  field: Field,
+  first: Size,
+  count: Size,
+  first_thickness: u32,
+  weight: Weight,
+) {
   proved require is_grid_of(@scene, @grid)
 
   // The ledger gets what the shadows counted. They came nearest first, and all from in front.
   claim if @light is some(light) {
-    are_entered(light.shades, @scene, first, old @ledger, @ledger)
+    are_entered(light.shades, @scene, first, weight, old @ledger, @ledger)
       and are_nearest_first(light.shades)
       and are_from_in_front(light.shades, @scene, first, count)
   }
@@ -191,7 +218,7 @@ fn Survey.test_quickly(edit self, field: Field, first: Size, count: Size, first_
 
   light.reset()
   for id in @scene.suspects[@scene.suspects.partition_point(id => id < first)..] {
-    invariant are_entered(light.shades, @scene, first, old @ledger, @ledger)
+    invariant are_entered(light.shades, @scene, first, weight, old @ledger, @ledger)
     invariant every shade in light.shades { shade.is_doubt() and shade.pair.receiver < count }
 
     if id >= first + count { break }
@@ -210,7 +237,7 @@ fn Survey.test_quickly(edit self, field: Field, first: Size, count: Size, first_
     var next: Size = 0
     while next < @queries.size {
       invariant @queries.is_ready_for(next, @grid)
-      invariant are_entered(light.shades, @scene, first, old @ledger, @ledger)
+      invariant are_entered(light.shades, @scene, first, weight, old @ledger, @ledger)
       invariant are_nearest_first(light.shades)
         and are_from_in_front(light.shades, @scene, first, count)
       invariant look_in_front(@queries, @scene, first, count)
@@ -224,7 +251,7 @@ fn Survey.test_quickly(edit self, field: Field, first: Size, count: Size, first_
         @pairs,
         (caster, receiver) => @outlines.shadow(caster, receiver, field, @scene),
       )
-      light.enter(@pairs, @scene, first, edit @ledger)
+      light.enter(@pairs, @scene, first, weight, edit @ledger)
       prove every at in earlier.size..light.shades.size {
         light.shades[at].pair == @pairs.items[at - earlier.size]
           and @queries.allows(light.shades[at].pair, @grid.boxes, from, next)
@@ -315,11 +342,18 @@ simd fn ask_about_points(
 }
 
 // Blames the doubtful points, with the same arithmetic as testing every pair.
-simd fn Survey.test_exactly(edit self, field: Field, first: Size, count: ProofOnly<Int>) {
+simd fn Survey.test_exactly(
+  edit self,
+  field: Field,
+  first: Size,
+  count: ProofOnly<Int>,
+  weight: Weight,
+) {
   proved require every receiver in @doubted { receiver < count }
   claim every receiver in 0..count {
     if has_own_place(@scene, first, count, receiver) {
-      gain(old @ledger, @ledger, @scene.place(first + receiver)) <= @left_for_exact(receiver)
+      gain(old @ledger, @ledger, @scene.place(first + receiver))
+        <= weight * @left_for_exact(receiver)
     }
   }
 
@@ -338,44 +372,57 @@ simd fn Survey.test_exactly(edit self, field: Field, first: Size, count: ProofOn
   spec var done = 0
   while next < @queries.size {
     // No receiver has a second turn, since they come in order.
-    invariant @has_tested(done, old @ledger, first, count)
+    invariant @has_tested(done, old @ledger, first, count, weight)
     invariant every query in next..@queries.size { done <= @queries.at(query).receiver < count }
 
     next = @grid.search(next, edit @queries, edit @pairs)
     var pair: Size = 0
     while pair < @pairs.size {
-      invariant @has_tested(done, old @ledger, first, count)
+      invariant @has_tested(done, old @ledger, first, count, weight)
       invariant every at in pair..@pairs.size { done <= @pairs.items[at].receiver < count }
       invariant every query in next..@queries.size { done <= @queries.at(query).receiver }
 
       spec done = @pairs.items[pair].receiver + 1
-      pair = @test_receiver(field, first, pair)
+      pair = @test_receiver(field, first, pair, weight)
     }
   }
 }
 
 // The receivers before `done` have had their turn, and the rest have gained nothing.
-spec fn Survey.has_tested(self, done: Int, before: Ledger, first: Int, count: Int) -> Bool {
+spec fn Survey.has_tested(
+  self,
+  done: Int,
+  before: Ledger,
+  first: Int,
+  count: Int,
+  weight: Int,
+) -> Bool {
   every receiver in 0..count {
     if has_own_place(@scene, first, count, receiver) {
       gain(before, @ledger, @scene.place(first + receiver))
-        <= if receiver < done { @left_for_exact(receiver) } else { 0 }
+        <= if receiver < done { weight * @left_for_exact(receiver) } else { 0 }
     }
   }
 }
 
 // Blames the doubtful points of the receiver whose pairs start here, and returns where they end.
-inline fn Survey.test_receiver(edit self, field: Field, first: Size, start: Size) -> Size {
+inline fn Survey.test_receiver(
+  edit self,
+  field: Field,
+  first: Size,
+  start: Size,
+  weight: Weight,
+) -> Size {
   proved require start < @pairs.size
   spec own = (old @pairs).items[start].receiver
   claim start < result and every at in result..@pairs.size { @pairs.items[at].receiver > own }
   claim every mirror: Int {
     gain(old @ledger, @ledger, mirror)
-      <= if mirror == @scene.place(first + own) { @left_for_exact(own) } else { 0 }
+      <= if mirror == @scene.place(first + own) { weight * @left_for_exact(own) } else { 0 }
   }
 
   // It only counts points that the quick test set aside, and so didn't count.
-  claim before Ledger.add_samples(_, _, shaded) {
+  claim before Ledger.add_samples(_, _, shaded, _) {
     side = old @per_side
     every point in 0..side * side {
       if old @light is some(light) and shaded.is_shaded(point) {
@@ -383,6 +430,9 @@ inline fn Survey.test_receiver(edit self, field: Field, first: Size, start: Size
       }
     }
   }
+
+  // Those points weigh as much as the quick test's.
+  claim before Ledger.add_samples(_, _, _, used) { used == weight }
 
   // It's never tested against itself.
   claim before Outlines.shadow(_, caster, shaded, _, _) {
@@ -413,6 +463,6 @@ inline fn Survey.test_receiver(edit self, field: Field, first: Size, start: Size
     }
   }
 
-  @ledger.add_samples(@scene.place_of(first + receiver), edit @samples)
+  @ledger.add_samples(@scene.place_of(first + receiver), edit @samples, weight)
   pair
 }

@@ -35,7 +35,12 @@ fn plant_of(shape: Shape, centers: [Vector], tower: Vector) -> Plant {
 }
 
 // Asks `distance` about every point of every mirror and every other mirror, and blames the nearest.
-fn count_every_pair(count: Int, per_side: Int, distance: fn(Int, Int, F64, F64) -> F64) -> Counts {
+fn count_every_pair(
+  count: Int,
+  per_side: Int,
+  weight: Int,
+  distance: fn(Int, Int, F64, F64) -> F64,
+) -> Counts {
   steps = List.filled_by(per_side, step => F64(2 * step + 1 - per_side) / F64(per_side))
   var counts = List.filled_by(count, _ => Map<Int, Int>())
   for receiver in 0..count {
@@ -48,7 +53,7 @@ fn count_every_pair(count: Int, per_side: Int, distance: fn(Int, Int, F64, F64) 
           if found < nearest { (nearest, blamed) = (found, caster) }
         }
 
-        if blamed is some(neighbor) { counts[receiver].increment(neighbor) }
+        if blamed is some(neighbor) { counts[receiver].get_or_insert(neighbor, 0) += weight }
       }
     }
   }
@@ -60,7 +65,7 @@ fn count_every_pair(count: Int, per_side: Int, distance: fn(Int, Int, F64, F64) 
 // no grid, no boxes and no shortcut for a miss.
 fn plain_counts(plant: Plant, per_side: Int, sun: Sun) -> Counts {
   outlines = plant.mirrors.map(mirror => mirror.outline(plant.shape, View.from(sun)))
-  count_every_pair(outlines.size, per_side, (caster, receiver, s, t) => {
+  count_every_pair(outlines.size, per_side, sun.weight, (caster, receiver, s, t) => {
     shadow = Shadow.cast(outlines[caster], outlines[receiver]) else return F64.infinity()
     shadow.distance_at(s, t)
   })
@@ -73,7 +78,7 @@ fn ray_counts(shape: Shape, centers: [Vector], tower: Vector, per_side: Int, sun
   normals = centers.map(center => (ray + (tower - center).normalize_or_zero()).normalize_or_zero())
   levels = normals.map(normal => vec3(0.0, 0.0, 1.0).cross(normal).normalize_or_zero())
   slopes = List.filled_by(centers.size, i => normals[i].cross(levels[i]))
-  count_every_pair(centers.size, per_side, (caster, receiver, s, t) => {
+  count_every_pair(centers.size, per_side, sun.weight, (caster, receiver, s, t) => {
     point = centers[receiver]
       + levels[receiver].scale(s * shape.width / 2.0)
       + slopes[receiver].scale(t * shape.height / 2.0)
@@ -170,6 +175,23 @@ test "earlier suns don't affect a later one, and the totals add them all up" (se
   }
 
   expect counts_for(plant, 3, suns) == totals
+}
+
+// Some of the mirrors collide, so both the quick and the exact test count points.
+test "a sun of weight k counts as it would if it were listed k times" (seed: u32) {
+  var rng = random.new(seed)
+  plant = plant_of(heliostat, scattered(edit rng, 20, 80.0), vec3(0.0, -80.0, 60.0))
+  suns = List.filled_by(3, _ => Sun { ..random_sun(edit rng), weight: 1 + rng.below(5) })
+  repeated = suns.flat_map(sun => List.filled(sun.weight, Sun { ..sun, weight: 1 }))
+  expect counts_for(plant, 3, suns) == counts_for(plant, 3, repeated)
+}
+
+test "the heaviest suns add up exactly, on each side of the quick test's limit" {
+  per_side = each(31, 32)
+  plant = plant_of(heliostat, [vec3(0.0, 0.0, 0.0), vec3(0.0, 30.0, 0.0)], vec3(0.0, -1e6, 0.0))
+  suns = List.filled(100, Sun { azimuth: 180.0, elevation: 0.0, weight: 100_000 })
+  expect counts_for(plant, per_side, suns)
+    == [Map(), Map.of_pairs([(0, 100 * 100_000 * per_side * per_side)])]
 }
 
 test "an empty field, and a mirror by itself, have no shade" {

@@ -2,7 +2,6 @@
 //
 // Lengths are in meters. On the ground, x is east, y is north and z is up. In the sun's view, x is
 // to the right, y is up and z is toward the sun, so a point can only be shaded from a greater z.
-import csv
 import vectors { Vec3, vec3 }
 
 pub type Vector = Vec3<F64>
@@ -15,10 +14,11 @@ pub type Side = F64 where 0.001 <= it <= 1000.0, "must be from 0.001 to 1000 met
 pub type Azimuth = F64 where -360.0 <= it <= 360.0, "must be from -360 to 360 degrees"
 pub type Elevation = F64 where 0.0 <= it <= 90.0, "must be from 0 to 90 degrees"
 
-// The azimuth is clockwise from north, and the elevation is above the horizon.
-pub data Sun { azimuth: Azimuth, elevation: Elevation }
+// A sun counts as if it were listed this many times.
+pub type Weight = Int where 1 <= it <= 100_000
 
-pub Sun is csv.Csv
+// The azimuth is clockwise from north, and the elevation is above the horizon.
+pub data Sun { azimuth: Azimuth, elevation: Elevation, weight: Weight = 1 }
 
 // Every mirror is a flat rectangle of this size, whose top and bottom edges stay level.
 pub data Shape { width: Side, height: Side }

@@ -96,16 +96,17 @@ proof fn blank_shades_add_nothing(
   end: Int,
   seen: Scene,
   first: Int,
+  weight: Int,
   before: Ledger,
   after: Ledger,
 ) {
   require 0 <= from <= end <= shades.size, every at in from..end { shades[at].count() == 0 }
-  require are_entered(shades[..from], seen, first, before, after)
+  require are_entered(shades[..from], seen, first, weight, before, after)
   decreases end - from
-  claim are_entered(shades[..end], seen, first, before, after)
+  claim are_entered(shades[..end], seen, first, weight, before, after)
 
   if from < end {
-    blank_shades_add_nothing(shades, from, end - 1, seen, first, before, after)
+    blank_shades_add_nothing(shades, from, end - 1, seen, first, weight, before, after)
   }
 }
 
