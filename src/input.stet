@@ -3,7 +3,7 @@ import csv
 import vectors { vec3 }
 import sorted/numbers
 import ./pieces { Pieces }
-import ./tracking { Azimuth, Coordinate, Elevation, Mirror, Sun, Vector }
+import ./tracking { Azimuth, Coordinate, Elevation, Mirror, Sun, Vector, Weight }
 
 pub data Point { x: Coordinate, y: Coordinate, z: Coordinate }
 
@@ -108,20 +108,47 @@ data SunRow { azimuth: Azimuth, elevation: Elevation }
 
 SunRow is csv.Csv
 
-pub fn read_suns(text: Str) -> List<Sun> {
-  var suns = List<Sun>()
-  each_row(text, ["azimuth", "elevation"], reader => {
-    SunRow { azimuth, elevation } = reader.decode<SunRow>(trimmed)
-    suns.push(Sun { azimuth, elevation })
+// A row of weight 0 may be below the horizon.
+data WeightlessRow { azimuth: Azimuth, elevation: AnyElevation }
+type AnyElevation = F64 where -90.0 <= it <= 90.0, "must be from -90 to 90 degrees"
+
+WeightlessRow is csv.Csv
+
+const sun_columns: [Str] = ["azimuth", "elevation"]
+
+// A row of weight 0 is checked, and then left out.
+pub fn read_suns(text: Str, weights: WeightColumn?) -> List<Sun> {
+  var suns = List<Sun>(), columns = copy sun_columns
+  if weights is some(column) { columns.push(column.name) }
+  each_row(text, columns, reader => {
+    weight = if weights is some(column) { read_weight(reader, column) } else { 1 }
+    if weight == 0 {
+      _ = reader.decode<WeightlessRow>(trimmed)
+    } else {
+      SunRow { azimuth, elevation } = reader.decode<SunRow>(trimmed)
+      suns.push(Sun { azimuth, elevation, weight })
+    }
   })
 
   suns
 }
 
+// A float would round a tiny fraction away, and this never does.
+type WholeNumber = Decimal(0)
+
+fn read_weight(reader: csv.Reader, column: WeightColumn) -> Int {
+  cell = reader.get(column.name) else panic("the header was checked")
+  if WholeNumber.read(cell.trim_chars(blanks)) is some(number) {
+    if number.units == 0 or Weight.of(number.units) is not none { return number.units }
+  }
+
+  fail at_line(reader.line, "{column.name}: must be a whole number from 0 to 100000")
+}
+
 // The header is checked first, so that the wrong file is refused even if it has no other rows.
 fn open(text: Str, columns: [Str]) -> csv.Reader {
   var reader = csv.named_reader(text, ',')
-  reader.rename_columns(name => name.trim().lower_ascii())
+  reader.rename_columns(name => column_name(name))
   for column in columns {
     if not reader.names.has(column) {
       fail BadInput { message: "the header has no {column} column" }
@@ -130,6 +157,8 @@ fn open(text: Str, columns: [Str]) -> csv.Reader {
 
   reader
 }
+
+fn column_name(written: Str) -> Text { written.trim().lower_ascii() }
 
 fn each_row(text: Str, columns: [Str], visit: fn(csv.Reader) fails BadInput | csv.RecordError) {
   {
@@ -163,3 +192,20 @@ pub Point is Shown {
 }
 
 fn read_coordinate(text: Str) -> Coordinate? { Coordinate.of(try text.trim().to_float()) }
+
+// The column of the suns' file that has their weights.
+pub type WeightColumn { name: Text }
+
+pub WeightColumn is FromText {
+  misfit = "must name a column of SUNS other than azimuth and elevation"
+
+  fn read(text: Str) -> WeightColumn? {
+    name = column_name(text)
+    if name.is_blank() or sun_columns.has(name) { return none }
+    WeightColumn { name }
+  }
+}
+
+pub WeightColumn is Shown {
+  fn text(self) -> Text { @name }
+}

@@ -12,7 +12,7 @@ fn layout_problem(text: Str) -> Text {
 }
 
 fn suns_problem(text: Str) -> Text {
-  _ = read_suns(text) catch e { return e.message }
+  _ = read_suns(text, none) catch e { return e.message }
   "none"
 }
 
@@ -22,7 +22,7 @@ test "columns are found by name, and others are ignored" {
   expect layout.names() == ["north 1", "a,b"]
   expect layout.mirrors.map(mirror => mirror.from_tower)
     == [vec3(-30.0, 20.0, -98.5), vec3(7.0, 0.0, -100.0)]
-  expect read_suns("time,elevation,azimuth\n09:00,0,-90\n12:00,90,360\n")
+  expect read_suns("time,elevation,azimuth\n09:00,0,-90\n12:00,90,360\n", none)
     == [Sun { azimuth: -90.0, elevation: 0.0 }, Sun { azimuth: 360.0, elevation: 90.0 }]
 }
 
@@ -48,10 +48,45 @@ test "an id that's only white space is refused, whatever kind it is" {
 
 test suns_problem {
   "azimuth,elevation\n"           => "none"
+  "azimuth,elevation,note,Note\n" => "two columns have the same name, on line 1"
   "180,30\n"                      => "the header has no azimuth column"
   "azimuth,elevation\n180,-0.1\n" => "elevation: must be from 0 to 90 degrees, on line 2"
   "azimuth,elevation\n30,180\n"   => "elevation: must be from 0 to 90 degrees, on line 2"
   "azimuth,elevation\n361,30\n"   => "azimuth: must be from -360 to 360 degrees, on line 2"
+}
+
+fn weights_in(rows: Str) -> Text {
+  suns = read_suns("azimuth,elevation, DNI\n{rows}", WeightColumn.read("Dni ")) catch e {
+    return e.message
+  }
+
+  "{suns.map(sun => sun.weight)}"
+}
+
+test weights_in {
+  "0,5,1\n0,5,0\n0,5,100000" => "[1, 100000]"
+  "0,-90,0\n0,90,-0.0"       => "[]"
+  "0,-90.1,0"                => "elevation: must be from -90 to 90 degrees, on line 2"
+  "0,90.1,0"                 => "elevation: must be from -90 to 90 degrees, on line 2"
+  "0,,0"                     => "elevation: is empty, but must be a number, on line 2"
+  "361,-5,0"                 => "azimuth: must be from -360 to 360 degrees, on line 2"
+  "0,-5,0\n\n0,-0.1,1"       => "elevation: must be from 0 to 90 degrees, on line 4"
+}
+
+test "a weight is a whole number, however it's written" {
+  cell = each("850", "850.0", " 850\t", "\"850\"", "+850", "0850.", "8.500000000000000000000e+02")
+  expect weights_in("0,5,{cell}") == "[850]"
+}
+
+test "any other weight is refused, with its line" {
+  fractions: List<Text> = ["850.5", "850.00000000000000000001", "1e-400"]
+  cell = each(fractions + ["", " ", "-1", "100001", "1e30", "x", "nan", "inf", "\"1,000\""])
+  expect weights_in("0,5,1\n0,5,{cell}")
+    == "dni: must be a whole number from 0 to 100000, on line 3"
+}
+
+test "the weights can't be in a column that's blank or has the sun's direction" {
+  expect WeightColumn.read(each("", " ", "\u{a0}", "azimuth", " Elevation")) is none
 }
 
 test "a point is three numbers in range" {

@@ -6,7 +6,7 @@ import io
 import system
 import ./blame { Points }
 import ./field { Field }
-import ./input { BadInput, Layout, Point }
+import ./input { BadInput, Layout, Point, WeightColumn }
 import ./job { Job }
 import ./report { Table, Top }
 import ./samples { PerSide }
@@ -14,14 +14,15 @@ import ./tracking { Shape, Side, Sun }
 
 // Finds which solar mirrors shade one another. Lengths are in meters, with x east, y north, z up.
 data Options {
-  mirrors: cli.File,     // a CSV file with the columns id, x, y and z, for each mirror's center
-  suns: cli.File,        // a CSV file with the columns azimuth and elevation, in degrees
-  tower: Point,          // the point on the tower that the mirrors aim at
-  width: Side,           // the length of a mirror's level edge
-  height: Side,          // the length of its other edge
-  samples: PerSide = 8,  // test N by N points on each mirror
-  top: Top = 3,          // list the N neighbors that are most to blame
-  each_sun: Bool,        // report each sun direction by itself, in place of the totals
+  mirrors: cli.File,      // a CSV file with the columns id, x, y and z, for each mirror's center
+  suns: cli.File,         // a CSV file with the columns azimuth and elevation, in degrees
+  tower: Point,           // the point on the tower that the mirrors aim at
+  width: Side,            // the length of a mirror's level edge
+  height: Side,           // the length of its other edge
+  samples: PerSide = 8,   // test N by N points on each mirror
+  top: Top = 3,           // list the N neighbors that are most to blame
+  weight: WeightColumn?,  // multiply each sun's points by this column of SUNS, such as dni
+  each_sun: Bool,         // report each sun direction by itself, in place of the totals
 }
 
 Options is cli.Cli {
@@ -29,7 +30,8 @@ Options is cli.Cli {
   suns as "SUNS",
   tower as "--tower X,Y,Z",
   width as "--width METERS",
-  height as "--height METERS"
+  height as "--height METERS",
+  weight as "--weight COLUMN"
 }
 
 fn main() -> u8 {
@@ -38,7 +40,7 @@ fn main() -> u8 {
   claim if refuse called { print_report never called and result == 2 }
 
   // If both were, there is one, and it's only a success if all of it was written.
-  claim after input.read_suns(_) returned _ { print_report called }
+  claim after input.read_suns(_, _) returned _ { print_report called }
   claim if print_report returned _ { result == 0 } else { print_report never called or result == 3 }
 
   options = cli.read<Options>("shadows") catch e { return cli.report(e) }
@@ -51,7 +53,7 @@ fn main() -> u8 {
     }
   }
 
-  suns = input.read_suns(io.read_text(options.suns.path())) catch e {
+  suns = input.read_suns(io.read_text(options.suns.path()), options.weight) catch e {
     return match e {
       BadInput(problem) => refuse("{options.suns.text()}: {problem.message}")
       io.Error(problem) => refuse(problem.unquoted())
