@@ -51,7 +51,7 @@ def measure(program, options):
         done = subprocess.run(command, stdout=report, stderr=subprocess.PIPE, check=True)
         seconds = time.perf_counter() - start
     with open("report.csv", "rb") as report, open("memory") as memory:
-        answer = hashlib.file_digest(report, "sha256").digest(), done.stderr
+        answer = hashlib.file_digest(report, "sha256").digest(), done.stderr.splitlines()[-1]
         kilobytes = int(memory.read())
     os.remove("report.csv")
     return seconds, kilobytes / 1024, answer

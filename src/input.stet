@@ -13,8 +13,12 @@ data MirrorRow { id: Text, x: Coordinate, y: Coordinate, z: Coordinate }
 
 MirrorRow is csv.Csv
 
-// The two lists are in the file's order.
-pub data Layout { ids: Pieces, mirrors: List<Mirror> }
+// The lists are in the file's order.
+pub data Layout { ids: Pieces, centers: List<Point>, mirrors: List<Mirror> }
+
+pub fn Layout.id_of(self, mirror: Size) -> Str {
+  @ids.at(mirror).bytes().utf8() else panic("an id is text")
+}
 
 pub data BadInput { message: Text }
 
@@ -27,7 +31,7 @@ pub fn read_layout(text: Str, tower: Point) -> Layout {
 }
 
 fn read_any_layout(text: Str, tower: Point) -> Layout {
-  var taken = Set<Text>(), ids = Pieces.new(), mirrors = List<Mirror>()
+  var taken = Set<Text>(), ids = Pieces.new(), centers = List<Point>(), mirrors = List<Mirror>()
   each_row(text, mirror_columns, reader => {
     row = reader.decode<MirrorRow>(trimmed)
     if row.id.is_blank() { fail at_line(reader.line, "the id is blank") }
@@ -35,14 +39,16 @@ fn read_any_layout(text: Str, tower: Point) -> Layout {
       fail at_line(reader.line, "the id {row.id} is already taken")
     }
 
-    mirror = Mirror.at(vec3(row.x, row.y, row.z), tower.vector())
+    center = Point { x: row.x, y: row.y, z: row.z }
+    mirror = Mirror.at(center.vector(), tower.vector())
       else fail at_line(reader.line, "the mirror is at the tower, so it can't aim at it")
     taken.add(row.id)
     ids.add(row.id)
+    centers.push(center)
     mirrors.push(mirror)
   })
 
-  Layout { ids, mirrors }
+  Layout { ids, centers, mirrors }
 }
 
 // Reads a file that has no quotes, without copying its cells. It returns none if anything is wrong
@@ -55,9 +61,10 @@ simd fn read_simple_layout(text: Str, tower: Point) -> Layout? {
   // Each column's position in `mirror_columns`, or a later one if it isn't needed.
   roles = reader.names.map(name => mirror_columns.find(name) else mirror_columns.size)
 
-  var ids = Pieces.new(), mirrors = List<Mirror>(), hashes = List<u64>()
+  var ids = Pieces.new(), centers = List<Point>(), mirrors = List<Mirror>(), hashes = List<u64>()
   rows = body.bytes.count(byte => byte == '\n') + 1
   ids.reserve(rows, body.size)
+  centers.reserve(rows)
   mirrors.reserve(rows)
   hashes.reserve(rows)
 
@@ -84,6 +91,7 @@ simd fn read_simple_layout(text: Str, tower: Point) -> Layout? {
     }
 
     if column != roles.size { return none }
+    centers.push(Point { x: center[0], y: center[1], z: center[2] })
     mirrors.push(try Mirror.at(vec3(center[0], center[1], center[2]), tower.vector()))
   }
 
@@ -92,7 +100,7 @@ simd fn read_simple_layout(text: Str, tower: Point) -> Layout? {
     if hashes[later] == hashes[later - 1] { return none }
   }
 
-  Layout { ids, mirrors }
+  Layout { ids, centers, mirrors }
 }
 
 const blanks = ascii_set(" \t")

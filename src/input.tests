@@ -99,6 +99,7 @@ fn compare_readers(text: Str) -> Bool {
   quick = read_simple_layout(text, tower) else return false
   plain = read_any_layout(text, tower)
   expect quick.names() == plain.names() and quick.mirrors == plain.mirrors
+  expect quick.centers == plain.centers
   true
 }
 

@@ -5,6 +5,7 @@ import cli
 import io
 import system
 import ./blame { Points }
+import ./collisions
 import ./field { Field }
 import ./input { BadInput, Layout, Point, WeightColumn }
 import ./job { Job }
@@ -34,6 +35,8 @@ Options is cli.Cli {
   weight as "--weight COLUMN"
 }
 
+fn Options.shape(self) -> Shape { Shape { width: @width, height: @height } }
+
 fn main() -> u8 {
   // There's no report unless both files were understood.
   claim before print_report(_, _, _) { input.read_layout returned _ and input.read_suns returned _ }
@@ -60,6 +63,8 @@ fn main() -> u8 {
     }
   }
 
+  warn_of_collisions(layout, options.shape())
+
   mirrors = layout.mirrors.size
   shaded = print_report(layout, suns, options) catch e {
     return io.report(3, "shadows: the report is incomplete: {e}")
@@ -71,11 +76,18 @@ fn main() -> u8 {
 
 fn refuse(message: Str) -> u8 { io.report(2, "shadows: {system.unquoted_line(message)}") }
 
+fn warn_of_collisions(layout: Layout, shape: Shape) {
+  found = collisions.among(layout.centers, shape) else return
+  count = found.count.with_noun("mirror", "mirrors")
+  pair = "{layout.id_of(found.first)} and {layout.id_of(found.partner)}"
+  Log.line(system.unquoted_line("shadows: warning: {count} could collide, such as {pair}"))
+}
+
 // Returns how many points were shaded in all.
 fn print_report(take layout: Layout, suns: [Sun], options: Options) -> Points {
-  Layout { ids, mirrors } = take layout
+  Layout { ids, mirrors, .. } = take layout
   table = Table.new(ids, options.top)
-  plant = Field.new(Shape { width: options.width, height: options.height }, mirrors)
+  plant = Field.new(options.shape(), mirrors)
   work = Job { plant, table, per_side: options.samples }
   io.with_stdout(print => print(work.table.header(options.each_sun)))
   if options.each_sun { work.print_each_sun(suns) } else { work.print_totals(suns) }

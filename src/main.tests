@@ -148,7 +148,11 @@ test "weights multiply the totals, and decide the ranking" with scenarios {
         C1,83520,32045,B2,16120,B3,14700
 
         """,
-      stderr: "6 mirrors, 3 suns: 76080 of 501120 points shaded (15.182%)\n",
+      stderr: """
+        shadows: warning: 2 mirrors could collide, such as B2 and C1
+        6 mirrors, 3 suns: 76080 of 501120 points shaded (15.182%)
+
+        """,
     }
   })
 }
@@ -206,5 +210,56 @@ test "bad weights are refused, with no report" with scenarios {
   )
   with_input(two_mirrors, "azimuth,elevation{rest}", () => {
     expect_refused("mirrors suns {demo_plant} --weight dni", "suns: {message}")
+  })
+}
+
+// E1 and E2 are exactly a diagonal apart, and Up is well above P. The weights aren't asked for.
+test "mirrors that could collide get a warning, and the run goes on" with scenarios {
+  layout = "id,x,y,z\nE1,40,100,6\nE2,45,100,6\nP,0,100,6\nQ,4.5,100,6\nR,0,103,6\nUp,0,100,12\n"
+  with_input(layout, "azimuth,elevation,weight\n130,10,7\n185,20,x\n", () => {
+    expect run_command("mirrors suns --tower 0,0,120 --width 4 --height 3 --top 1")
+      == CommandResult {
+        stdout: """
+          id,samples,shaded,neighbor_1,points_1
+          E1,128,0,,
+          E2,128,0,,
+          P,128,14,Q,14
+          Q,128,0,,
+          R,128,86,P,61
+          Up,128,0,,
+
+          """,
+        stderr: """
+          shadows: warning: 3 mirrors could collide, such as P and Q
+          6 mirrors, 2 suns: 100 of 768 points shaded (13.021%)
+
+          """,
+      }
+  })
+}
+
+test "the warning comes even with no suns, and is one line whatever the ids" with scenarios {
+  with_input("id,x,y,z\n\"a,\nb\",0,9,0\n é\u{1b}[31m 2 ,0,9,0\n", "azimuth,elevation\n", () => {
+    expect run_command("mirrors suns {demo_plant}").stderr.lines() == [
+      `shadows: warning: 2 mirrors could collide, such as a,\x0ab and é\x1b[31m 2`,
+      "2 mirrors, 0 suns: no points to test",
+    ]
+  })
+}
+
+test "refused input gets no warning" with scenarios {
+  with_input(six_mirrors, "azimuth\n", () => {
+    expect run_command("mirrors suns {demo_plant}") == CommandResult {
+      exit_code: 2,
+      stderr: "shadows: suns: the header has no elevation column\n",
+    }
+  })
+}
+
+// Measured from this tower, they'd be 4.999999999999999 apart.
+test "the tower doesn't bring mirrors within a diagonal" with scenarios {
+  with_input("id,x,y,z\na,4,100,6\nb,9,100,6\n", "azimuth,elevation\n", () => {
+    expect run_command("mirrors suns --tower 0.3,0,120 --width 4 --height 3").stderr
+      == "2 mirrors, 0 suns: no points to test\n"
   })
 }

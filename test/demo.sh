@@ -17,16 +17,23 @@ B2,192,57,A2,26,A1,24
 B3,192,48,A2,21,A1,20
 C1,192,92,B1,35,B3,35
 END
-echo "6 mirrors, 3 suns: 249 of 1152 points shaded (21.615%)" | diff - summary
+diff - summary <<END
+shadows: warning: 2 mirrors could collide, such as B2 and C1
+6 mirrors, 3 suns: 249 of 1152 points shaded (21.615%)
+END
 
 if [ -w /dev/full ]; then
   code=0
   run > /dev/full 2> problem || code=$?
   [ "$code" = 3 ]
   grep -q "the report is incomplete" problem
+
+  # A warning that can't be written doesn't stop the run.
+  run > unwarned 2> /dev/full
+  diff report unwarned
 fi
 
-# A closed pipe ends it quietly. This report is far larger than a pipe holds.
+# A closed pipe ends it with only the warning. This report is far larger than a pipe holds.
 { echo azimuth,elevation; yes 180,35 | head -n 1000; } > suns
 {
   code=0
@@ -35,4 +42,4 @@ fi
   echo "$code" > code
 } | head -n 1 > /dev/null
 [ "$(cat code)" = 141 ]
-[ ! -s problem ]
+head -n 1 summary | diff - problem
