@@ -16,12 +16,13 @@ TOWER, WIDTH, HEIGHT, TOP = (0, 0, 250), 12, 10, 3
 SUNS = [(97.3, 0.0), (251.8, 0.7), (118.2, 6.0), (205.5, 24.0)]
 
 
-def run(suns, *options, cores=None):
-    plant.write("suns.csv", ("azimuth", "elevation"), suns)
+def run(suns, *options, cores=None, summary=None):
+    plant.write("suns.csv", ("azimuth", "elevation", "dni")[: len(suns[0])], suns)
     command = [os.environ["PROGRAM"], "mirrors.csv", "suns.csv", "--tower", "0,0,250"]
     command += ["--width", str(WIDTH), "--height", str(HEIGHT), *options]
     env = {**os.environ, "STET_CORES": cores} if cores else None
-    done = subprocess.run(command, env=env, check=True, stdout=subprocess.PIPE, text=True)
+    done = subprocess.run(command, env=env, check=True, capture_output=True, text=True)
+    assert summary in (None, done.stderr.splitlines()[-1]), done.stderr
     return list(csv.reader(done.stdout.splitlines()))[1:]
 
 
@@ -104,8 +105,19 @@ def check(mirrors, per_side, also=()):
     totals = [int(row[2]) for row in run(SUNS, *samples)]
     assert totals == [sum(int(found[mirror][4]) for found in by_sun) for mirror in range(count)]
 
+    weighted = [(*sun, weight) for sun, weight in zip(SUNS, (2, 0, 1, 7))]
+    repeated = [sun[:2] for sun in weighted for _ in range(sun[2])]
+    assert run(weighted, *samples, "--weight", "dni") == run(repeated, *samples)
+
 
 check(list(plant.spiral(50_000)), 8)
 
 # Where the rings first double, some mirrors are closer together than their diagonal.
 check(list(plant.rings(50_000)), 16, also=range(910, 1120, 34))
+
+# The summary's total outgrows 64 bits. These mirrors are far apart, which keeps the run short.
+spread_out = [(id, 9 * x, 9 * y, z) for id, x, y, z in plant.spiral(50_000)]
+plant.write("mirrors.csv", ("id", "x", "y", "z"), spread_out)
+total = f"50,000 mirrors, 4,000 suns: 0 of {2 * 10**19} points shaded (0.000%)"
+rows = run([(180, 80, 100_000)] * 4000, "--samples", "1000", "--weight", "dni", summary=total)
+assert {row[1] for row in rows} == {str(4 * 10**14)}
