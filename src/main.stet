@@ -46,6 +46,14 @@ fn main() -> u8 {
   claim after input.read_suns(_, _) returned _ { print_report called }
   claim if print_report returned _ { result == 0 } else { print_report never called or result == 3 }
 
+  // Refused input gets no warning, and any other is checked for collisions before its report.
+  claim before warn_of_collisions(_, _) {
+    input.read_layout returned _ and input.read_suns returned _
+  }
+
+  claim before print_report(_, _, _) { warn_of_collisions returned _ }
+  claim warn_of_collisions.calls.size <= 1
+
   options = cli.read<Options>("shadows") catch e { return cli.report(e) }
 
   // Both files are read in full first, so bad input never leaves half a report.
@@ -77,6 +85,9 @@ fn main() -> u8 {
 fn refuse(message: Str) -> u8 { io.report(2, "shadows: {system.unquoted_line(message)}") }
 
 fn warn_of_collisions(layout: Layout, shape: Shape) {
+  claim collisions.among called
+  claim Log.line.calls.size == if collisions.among returned none { 0 } else { 1 }
+
   found = collisions.among(layout.centers, shape) else return
   count = found.count.with_noun("mirror", "mirrors")
   pair = "{layout.id_of(found.first)} and {layout.id_of(found.partner)}"
