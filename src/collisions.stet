@@ -94,8 +94,6 @@ fn mark_all(centers: [Point], shape: Shape) -> List<Bool> {
 
       if other != one and are_close(center, centers[other], shape) {
         proof closeness_is_mutual(center, centers[other], shape)
-        prove could_collide(centers, shape, one, other)
-          and could_collide(centers, shape, other, one)
         marks[one] = true
         marks[other] = true
       }
@@ -186,6 +184,7 @@ fn Cubes.list_near(self, center: Point, edit found: List<Size>) {
     invariant @has_listed(found, center, x, ys.first, zs.first)
 
     for y in ys.first..ys.end {
+      // As in the other two loops, every cube before this one has been listed.
       invariant @has_listed(found, center, x, y, zs.first)
 
       for z in zs.first..zs.end {

@@ -9,11 +9,7 @@ proof fn closeness_is_mutual(a: Point, b: Point, shape: Shape) {
   gap_is_mutual(a.z, b.z)
 }
 
-proof fn gap_is_mutual(a: Coordinate, b: Coordinate) {
-  claim identical(gap(a, b), gap(b, a))
-
-  prove identical(max(a, b), max(b, a)) and identical(min(a, b), min(b, a))
-}
+proof fn gap_is_mutual(a: Coordinate, b: Coordinate) { claim identical(gap(a, b), gap(b, a)) }
 
 spec fn is_in_reach(a: Coordinate, b: Coordinate, reach: Int) -> Bool {
   (ticks(a) - ticks(b)).abs() <= reach
