@@ -15,8 +15,9 @@ That prints a row for each mirror, with the neighbors that are most to blame:
     B3,192,48,A2,21,A1,20
     C1,192,92,B1,35,B3,35
 
-The whole field's total, by which to compare layouts, goes to standard error:
+The whole field's total, by which to compare layouts, goes to standard error. If any mirrors' centers are less than a diagonal apart, a warning comes there first, before the shading is worked out:
 
+    shadows: warning: 2 mirrors could collide, such as B2 and C1
     6 mirrors, 3 suns: 249 of 1152 points shaded (21.615%)
 
 ## Input
@@ -30,6 +31,7 @@ Both files are CSV with a header row. Lengths are in meters, with x east, y nort
 | `--width`, `--height` | The size of every mirror. It's flat, and the edge along its width stays level |
 | `--samples N` | Test N by N points on each mirror (8 by default) |
 | `--top N` | List up to N neighbors (3 by default) |
+| `--weight COLUMN` | Multiply each sun's points by this column of `SUNS`, such as `dni`, so that low suns don't decide the total. A weight is a whole number from 0 to 100,000. A row of weight 0 is left out, and may be below the horizon |
 | `--each-sun` | Print a row for each sun and mirror, in place of the totals over all suns |
 
 It exits with 2 for bad input, before it prints any of the report, and with 3 if the report can't be written. A closed pipe, as with `| head`, ends it quietly with 141. NOTES.md has the finer rules.
@@ -45,10 +47,10 @@ Add `rings` to plant.py's arguments for staggered rings on level ground. On four
 
 | Run | Time | Memory |
 |-|-|-|
-| The totals for the year | 1.5 s | 24 MB |
-| `--each-sun --samples 16` for twelve days (144 suns, a report of 258 MB) | 0.2 s | 27 MB |
+| The totals for the year | 1.5 s | 26 MB |
+| `--each-sun --samples 16` for twelve days (144 suns, a report of 258 MB) | 0.2 s | 28 MB |
 
-With only AVX2 it takes about a fifth longer. It's slower for each mirror if they'd collide, or with more than 31 by 31 samples, since those need the exact test below. If they're all in one heap, the time grows with the square of their number. `python3 demo/timing.py tmp/shadows` times these runs, and with `--unusual` some that are unlike a real plant.
+With only AVX2 it takes about a fifth longer. It's slower for each mirror if they'd collide, or with more than 31 by 31 samples, since those need the exact test below. If they're all in one heap, the time grows with the square of their number, but the warning still comes at once. `python3 demo/timing.py tmp/shadows` times these runs, and with `--unusual` some that are unlike a real plant.
 
 ## How it works
 1. The field is cut into tiles of up to 1,024 mirrors, and each core takes a tile at a time (job.stet, field.stet).
@@ -56,6 +58,9 @@ With only AVX2 it takes about a fifth longer. It's slower for each mirror if the
 3. Their boxes go into a hashed grid, which is cleared by advancing a generation number. It gives each mirror's possible casters, nearest first (slots.stet, grid.stet, queries.stet, search.stet, pairs.stet).
 4. The quick test draws each shadow as a set of bits, in single precision with a bound on its errors (cover.stet, light.stet).
 5. What that can't be sure of gets the exact test, in double precision: a point on the very edge of a shadow, or mirrors whose order isn't clear from their centers (shadow.stet, samples.stet).
+6. Each count is multiplied by its sun's weight as it's added up, and the totals have 128 bits (ledger.stet, blame.stet).
+
+The warning has a search of its own, which puts the centers in cubes and only compares those that are near (collisions.stet).
 
 ## What's proved, and what's tested
 The bookkeeping is proved, and the geometry is tested. So it isn't proved that the counts are those from testing every pair. `stet prove --list-claims` lists the claims, and src/proofs/ has their lemmas.
@@ -72,15 +77,20 @@ The bookkeeping is proved, and the geometry is tested. So it isn't proved that t
 - Its shadows come in order of their casters' centers, across all the layers, and each is from a mirror whose center is in front. That this is also the order in which a ray meets them is only tested.
 - The exact test never pairs a mirror with itself. Each point keeps the nearer of the casters that it's given, or in a tie the one that's listed first, and counts once for that one. Every point is then reset for the next mirror.
 - The two tests never both count a point. The exact one only counts points that were set aside, and each mirror that has any is listed for it. That it then counts all of those that are shaded is only tested.
-- For one sun, a batch blames no more points on a mirror's neighbors than the mirror has. This assumes that no mirror is in the batch twice, which is tested.
+- For one sun, a batch blames no more points on a mirror's neighbors than the mirror has, times the sun's weight. This assumes that no mirror is in the batch twice, which is tested.
 
 These rule out counting too much. It's also proved that neither test stops while one of its queries has a deeper layer to search. That the tests are given every shadow that the grid finds is only tested.
 
 **Adding up**
 - Adding to one total of the ledger changes no other, and each of the quick test's counts is added for its own mirror and caster. Working out where that mirror is in its tile is only tested.
+- Both tests' counts are multiplied by the weight that their batch was given. That this is the sun's own weight is only tested.
 - Draining the ledger passes on each mirror that has blame, once, with just what was added for each neighbor. It leaves nothing for the next tile or sun.
 - No neighbor has two shares of a mirror's blame. A mirror's ranking has its whole count, and its neighbors in order of blame, and leaves out none that's more to blame than one that it keeps.
 - The report is only started once both files have been read without a refusal. It's then always started, and the exit code is 0 if writing it succeeds and 3 if that fails. Which files are refused is only tested.
+
+**Collisions**
+- The search gives the same count as comparing every pair of centers, so it misses no mirror that could collide, and counts none that couldn't. It names the first such mirror, and that one's first partner. That the comparison itself means "less than a diagonal apart" is only tested.
+- The check is made once, after both files are accepted and before the report is started. It prints one line if the search finds any, and otherwise none. That the search is given the file's centers, and what the line says, are only tested.
 
 **Margins**
 
@@ -92,6 +102,8 @@ These are proved of the constants and of one formula at a time, and not of the c
 
 ### Only tested
 - That the parts together give the counts from testing every pair, whatever suns came before. Generated fields are compared with a plain version that has no grid, and with a separate ray tracer. They include mirrors that collide, mirrors that meet corner to corner, casters up to 100,000 km away, and tiles of several batches. On 50,000 mirrors, test/full_size.py checks a sample of them against all the others, and that the number of cores changes nothing.
+- That a sun of weight k gives the same totals as listing it k times, including the samples and totals beyond 64 bits.
+- That the warning about 50,000 mirrors comes within two seconds, even for a heap or a stack (test/warning.py).
 - The geometry: aiming a mirror, where its shadow falls, and that each box holds the outline or the points that it stands for.
 - That no mirror that matters is left out of the grid, by a horizon or a tile's beam. Each of those is tested on pairs that are only just in reach.
 - That the quick test is right whenever it's sure. Its error bound is worked out by hand. The tests check the errors that it allows for in a mirror's outline, and shadows whose edges all but touch a point. They also try echoes that are nearly edge-on, but none of those needs its extra allowance for echoes.
