@@ -13,6 +13,9 @@ None.
 7. A sun of weight k adds to every total of points exactly what listing it k times would, however large the totals get.
 8. The warning misses no mirror that could collide, and counts none that couldn't.
 9. Without `--weight`, every sun weighs 1, whatever columns its file has.
+10. No blocked point is missed or made up: the counts and blame are those from testing every unshaded point's ray against every other mirror, whatever suns came before.
+11. No point counts as both shaded and blocked. A blocked point counts once, and is blamed on the first mirror along its ray, or in a tie on the first listed.
+12. `--blocking` changes no figure about shade. Without it, neither the report nor the summary says anything of blocking, and no time goes to it.
 
 ## Other rules
 - The tower casts no shadow, and `shaded` doesn't include light that's blocked on its way to the tower.
@@ -23,6 +26,11 @@ None.
 - A point on the very edge of a shadow is shaded, though rounding can put it on either side.
 - A mirror shades a point only from more than a micrometer away, so two mirrors in one place don't shade each other.
 - A mirror that lies flat has its width running east and west. One that's exactly between the sun and the tower is edge-on, and casts no shadow.
+- A mirror's reflected rays are parallel to the line from its center to the tower's point. Each starts at its sample point, and ends at the plane through the tower's point at right angles to it. Nothing at or past that plane blocks it, and what's within rounding of the plane is at it.
+- Any other mirror blocks a ray that meets it more than a micrometer away, on either face, however distant, and even if it's in shade. Its very edge blocks, though rounding may decide a near tie.
+- A mirror that's edge-on to a ray, to within a millionth of a radian, doesn't block it. One that's edge-on to the sun faces as high as it can, and blocks and is blocked like any other.
+- Blockers are ranked by blocked points alone, with ties in the order of the input, and `blocked` includes the points of those that aren't listed. A mirror may be in both of a row's lists.
+- Each of the summary's percentages is of all the points, and is rounded by itself. With no points to test, `--blocking` adds nothing to the summary.
 - Rows are in the order of the input. Neighbors with equal blame are too, and `shaded` includes the points of those that aren't listed.
 - Column names can be in any order or case, other columns are ignored, and ASCII spaces and tabs around a cell are dropped. A file with only its header is an empty list.
 - A repeated column name is refused even if it isn't used, as with `note` and `Note`. Any number of columns may have no name.
@@ -30,7 +38,7 @@ None.
 - To keep rounding harmless, coordinates are limited to 100,000 km either way, and a mirror's sides to between 1 mm and 1 km. An azimuth is from -360 to 360, `--samples` from 1 to 1000, and `--top` from 0 to 1000.
 - `--weight COLUMN` is matched like any other column name. It's refused if it's blank, missing from the header of SUNS, `azimuth` or `elevation`.
 - A weight is a whole number from 0 to 100,000, however it's written: `850.0` and `8.5e2` are 850. Anything else is refused with its line, even the tiniest fraction.
-- A weight multiplies its sun's samples, shaded points and neighbors' points, and neighbors are ranked by weighted points. The summary counts each sun once in its number of suns.
+- A weight multiplies its sun's samples, its shaded and blocked points, and each neighbor's and blocker's share of them. Both lists are ranked by weighted points. The summary counts each sun once in its number of suns.
 - A row of weight 0 is checked, and then left out as if it weren't in the file. Its elevation may be as low as -90. Any other sun below the horizon is refused.
 - Two mirrors could collide if their centers, in three dimensions, are less than a mirror's diagonal apart. Exactly a diagonal is clear, though rounding may decide a near tie.
 - The warning counts each such mirror once. It names the first-listed one, and the first-listed mirror that it could collide with, and shows their ids as refusals do.
