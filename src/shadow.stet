@@ -1,12 +1,14 @@
 // The test of one pair of mirrors: where the caster's shadow falls on the receiver.
+//
+// A mirror that blocks reflected light casts a shadow too, along the rays to the tower.
 import vectors { vec3 }
-import ./tracking { Outline, Vector }
+import ./tracking { Outline, Pose, Shape, Vector, tiny_angle }
 
 // A caster has to be more than this many meters away. Otherwise rounding would decide whether two
 // mirrors in the same plane shade each other.
 const least_distance = 1e-6
 
-// The ray from the receiver's point (s, t) to the sun meets the caster's plane at
+// The ray from the receiver's point (s, t) meets the caster's plane at
 // `middle + s * per_s + t * per_t`. There, x and y are the caster's own s and t, and z is how far
 // the ray has gone.
 pub type Shadow { middle: Vector, per_s: Vector, per_t: Vector }
@@ -29,7 +31,27 @@ inline fn follow_ray(from_center: Vector, caster: Outline, per_area: F64) -> Vec
   vec3(s, t, s * caster.across.z + t * caster.up.z - from_center.z)
 }
 
-// Returns the distance from the receiver's point (s, t) to the caster, toward the sun, or infinity
+// The same for rays in any direction. Returns none if the caster is edge-on to them.
+pub inline fn Shadow.along(ray: Vector, caster: Pose, receiver: Pose, shape: Shape) -> Shadow? {
+  area = caster.normal.dot(ray)
+  if area.abs() < tiny_angle * shape.width * shape.height / 4.0 { return none }
+
+  per_area = 1.0 / area
+  rows = [caster.up.cross(ray), ray.cross(caster.across), caster.normal]
+  Shadow {
+    middle: solve(receiver.center - caster.center, rows, per_area),
+    per_s: solve(receiver.across, rows, per_area),
+    per_t: solve(receiver.up, rows, per_area),
+  }
+}
+
+// Cramer's rule, for `from_center + z * ray == x * across + y * up`.
+inline fn solve(from_center: Vector, rows: [Vector; 3], per_area: F64) -> Vector {
+  vec3(from_center.dot(rows[0]), from_center.dot(rows[1]), -from_center.dot(rows[2]))
+    .scale(per_area)
+}
+
+// Returns the distance from the receiver's point (s, t) to the caster, along its ray, or infinity
 // if the caster doesn't shade that point.
 pub inline fn Shadow.distance_at(self, s: F64, t: F64) -> F64 {
   hit = @middle + @per_s.scale(s) + @per_t.scale(t)

@@ -61,3 +61,38 @@ test "a shadow that misses shades no point" (middle: [i8; 3], per_s: [i8; 3], pe
   shades_any = steps.any(s => steps.any(t => shadow.distance_at(s, t).is_finite()))
   expect not (shadow.misses() and shades_any)
 }
+
+const shape = Shape { width: 4.0, height: 2.0 }
+
+// A 4 by 2 mirror that lies flat, with its face up if `face` is 1 and down if it's -1.
+fn lying_at(x: F64, y: F64, z: F64, face: F64 = 1.0) -> Pose {
+  (across, up) = (vec3(2.0 * face, 0.0, 0.0), vec3(0.0, 1.0, 0.0))
+  Pose { center: vec3(x, y, z), across, up, normal: across.cross(up) }
+}
+
+fn distance_along(ray: Vector, caster: Pose, s: F64, t: F64) -> F64? {
+  Shadow.along(ray, caster, lying_at(0.0, 0.0, 0.0), shape).map(shadow => shadow.distance_at(s, t))
+}
+
+const upward = vec3(0.0, 0.0, 1.0)
+
+test "either face of a mirror blocks a ray, up to and including its edge" {
+  caster = lying_at(2.0, 1.0, 7.0, each(1.0, -1.0))
+  expect distance_along(upward, caster, 0.5, 0.5) == 7.0
+  expect distance_along(upward, caster, 0.0, 0.0) == 7.0
+  expect distance_along(upward, caster, -0.01, 0.5) == F64.infinity()
+  expect distance_along(upward, caster, 0.5, -0.01) == F64.infinity()
+}
+
+test "a mirror only blocks a ray from more than a micrometer ahead" {
+  expect distance_along(upward, lying_at(0.0, 0.0, 1.1e-6), 0.0, 0.0) == 1.1e-6
+  expect distance_along(upward, lying_at(0.0, 0.0, each(1e-6, 0.0, -7.0)), 0.0, 0.0)
+    == F64.infinity()
+}
+
+test "a mirror that's edge-on to a ray doesn't block it, but one that's nearly so does" {
+  expect distance_along(vec3(0.0, 1.0, each(0.0, 9e-7, -9e-7)), lying_at(0.0, 8.0, 0.0), 0.0, 0.0)
+    is none
+  expect distance_along(vec3(0.0, 1.0, 2e-6), lying_at(0.0, 8.0, 16e-6), 0.0, 0.0) is some(distance)
+    and distance.is_near(8.0, 1e-9)
+}

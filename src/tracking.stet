@@ -63,6 +63,29 @@ pub data Outline { center: Vector, across: Vector, up: Vector, is_edge_on: Bool 
 pub const tiny_angle = 1e-6
 
 pub inline fn Mirror.outline(self, shape: Shape, view: View) -> Outline {
+  Axes { level, slope, is_edge_on } = @axes(view)
+  Outline {
+    center: view.project(@from_tower),
+    across: view.project(level).scale(shape.width / 2.0),
+    up: view.project(slope).scale(shape.height / 2.0),
+    is_edge_on,
+  }
+}
+
+// The same rectangle as an outline, in ground coordinates. Its normal is `across.cross(up)`, whose
+// length is a quarter of its area.
+pub data Pose { center: Vector, across: Vector, up: Vector, normal: Vector }
+
+pub inline fn Mirror.pose(self, shape: Shape, view: View) -> Pose {
+  Axes { level, slope, .. } = @axes(view)
+  (across, up) = (level.scale(shape.width / 2.0), slope.scale(shape.height / 2.0))
+  Pose { center: @from_tower, across, up, normal: across.cross(up) }
+}
+
+// The directions of a mirror's edges, in ground coordinates.
+data Axes { level: Vector, slope: Vector, is_edge_on: Bool }
+
+inline fn Mirror.axes(self, view: View) -> Axes {
   // The mirror faces halfway between the sun and the tower. If those are opposite each other, any
   // direction at right angles to them would do, so it takes the highest.
   halfway = view.sunward + @aim()
@@ -78,10 +101,5 @@ pub inline fn Mirror.outline(self, shape: Shape, view: View) -> Outline {
     vec3(-normal.y, normal.x, 0.0).scale(1.0 / tilt)
   }
 
-  Outline {
-    center: view.project(@from_tower),
-    across: view.project(level).scale(shape.width / 2.0),
-    up: view.project(normal.cross(level)).scale(shape.height / 2.0),
-    is_edge_on,
-  }
+  Axes { level, slope: normal.cross(level), is_edge_on }
 }

@@ -48,3 +48,21 @@ test "a mirror between the sun and the tower is edge-on" {
 test "a mirror can't be at the tower" {
   expect Mirror.at(vec3(1.0, 2.0, 3.0), vec3(1.0, 2.0, 3.0)) is none
 }
+
+test "a mirror's pose is its outline on the ground, even if it's flat or edge-on" (
+  sun: Sun,
+  east: i16,
+) {
+  view = View.from(sun)
+  from = each(
+    vec3(F64(east), 70.0, -100.0),
+    view.sunward,
+    vec3(view.sunward.x, view.sunward.y, -view.sunward.z),
+  )
+  mirror = mirror_at(from.x, from.y, from.z)
+  (pose, outline) = (mirror.pose(shape, view), mirror.outline(shape, view))
+  expect is_near(view.project(pose.center), outline.center)
+  expect is_near(view.project(pose.across), outline.across)
+  expect is_near(view.project(pose.up), outline.up)
+  expect is_near(view.project(pose.normal), outline.across.cross(outline.up))
+}
