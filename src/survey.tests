@@ -1,17 +1,12 @@
 import random
 import vectors { vec3 }
 import ./block { lanes }
+import ./plants {
+  Counts, FewPerSide, Plant, count_every_pair, counts_of, either_sign, heliostat, in_rows,
+  of_any_order, plant_of, random_sun, scattered,
+}
 import ./tracking { Mirror, Shape, Vector }
 import ./shadow { Shadow }
-
-// For each mirror, how many of its points are blamed on each neighbor.
-type Counts = List<Map<Int, Int>>
-
-data Plant { shape: Shape, mirrors: List<Mirror> }
-
-fn counts_of(blame: Blame) -> Map<Int, Int> {
-  Map.of(blame.shares, share => (Int(share.neighbor), Int(share.points)))
-}
 
 fn counts_for(plant: Plant, per_side: PerSide, suns: [Sun]) -> Counts {
   whole = Field.new(plant.shape, plant.mirrors)
@@ -28,37 +23,6 @@ fn Survey.counts(edit self, whole: Field, suns: [Sun]) -> Counts {
   }
 
   whole.places.map(place => by_place[place])
-}
-
-fn plant_of(shape: Shape, centers: [Vector], tower: Vector) -> Plant {
-  Plant { shape, mirrors: centers.filter_map(center => Mirror.at(center, tower)) }
-}
-
-// Asks `distance` about every point of every mirror and every other mirror, and blames the nearest.
-fn count_every_pair(
-  count: Int,
-  per_side: Int,
-  weight: Int,
-  distance: fn(Int, Int, F64, F64) -> F64,
-) -> Counts {
-  steps = List.filled_by(per_side, step => F64(2 * step + 1 - per_side) / F64(per_side))
-  var counts = List.filled_by(count, _ => Map<Int, Int>())
-  for receiver in 0..count {
-    for s in steps {
-      for t in steps {
-        var nearest = F64.infinity(), blamed: Int? = none
-        for caster in 0..count {
-          if caster == receiver { continue }
-          found = distance(caster, receiver, s, t)
-          if found < nearest { (nearest, blamed) = (found, caster) }
-        }
-
-        if blamed is some(neighbor) { counts[receiver].get_or_insert(neighbor, 0) += weight }
-      }
-    }
-  }
-
-  counts
 }
 
 // The plain version has the same pair test, so it has to agree even on a shadow's very edge. It has
@@ -89,26 +53,6 @@ fn ray_counts(shape: Shape, centers: [Vector], tower: Vector, per_side: Int, sun
     if is_inside and distance > 0.0 { distance } else { F64.infinity() }
   })
 }
-
-// Mirrors on a patch of rough ground, so close together that most are shaded and some collide.
-fn scattered(edit rng: random.Rng, count: Size, spread: F64) -> List<Vector> {
-  var centers = List<Vector>()
-  for _ in 0..count {
-    centers.push(
-      vec3((rng.float() - 0.5) * spread, (rng.float() - 0.5) * spread, rng.float() * 4.0)
-    )
-  }
-
-  centers
-}
-
-// Most are low, where the shadows are long.
-fn random_sun(edit rng: random.Rng) -> Sun {
-  Sun { azimuth: rng.float() * 360.0, elevation: rng.float().powi(3) * 90.0 }
-}
-
-type FewPerSide = Int where 1 <= it <= 5
-const heliostat = Shape { width: 12.0, height: 10.0 }
 
 test "the counts are those from following every ray to every mirror" (
   seed: u32,
@@ -201,23 +145,6 @@ test "an empty field, and a mirror by itself, have no shade" {
   expect counts_for(plant_of(heliostat, [vec3(0.0, 50.0, 0.0)], tower), 8, suns) == [Map()]
 }
 
-// Mirrors in rows, which is how a real plant has them. With no jitter, many points are on edges.
-fn in_rows(
-  edit rng: random.Rng,
-  columns: Int,
-  rows: Int,
-  spacing: F64,
-  jitter: F64,
-) -> List<Vector> {
-  var centers = List<Vector>()
-  for at in 0..columns * rows {
-    spot = vec3(F64(at % columns), F64(at / columns), 0.0).scale(spacing)
-    centers.push(spot + vec3(rng.float(), rng.float(), rng.float()).scale(jitter))
-  }
-
-  centers
-}
-
 test "the counts are those from testing every pair, for mirrors that have room to turn" (
   seed: u32,
   per_side: FewPerSide,
@@ -286,11 +213,6 @@ test "the counts are those from testing every pair, for mirrors that nearly coll
   sun = random_sun(edit rng)
   expect counts_for(plant, 4, [sun]) == plain_counts(plant, 4, sun)
 }
-
-// A number from `least` to 1, which is as likely to be of one order of magnitude as of another.
-fn of_any_order(edit rng: random.Rng, least: F64) -> F64 { least.pow(rng.float()) }
-
-fn either_sign(edit rng: random.Rng) -> F64 { F64(2 * rng.below(2) - 1) }
 
 // The mirror whose point (s, t) is at this spot of the sun's view. How it's turned depends on where
 // it is, so that takes a few tries.
