@@ -97,8 +97,9 @@ fn arrange(edit order: [u64], mirrors: [Mirror]) {
   }
 }
 
-pub inline fn Field.mirror(self, index: MirrorIndex) -> Mirror {
-  place = @places[index]
+pub inline fn Field.mirror(self, index: MirrorIndex) -> Mirror { @mirror_at(@places[index]) }
+
+pub inline fn Field.mirror_at(self, place: Size) -> Mirror {
   @blocks[place / lanes].mirror(place % lanes)
 }
 
@@ -145,4 +146,9 @@ pub fn Field.blocks_in_view(self, tile: Tile, sunward: Vector, edit found: List<
   )
 
   own
+}
+
+// Visits each block whose box the beam touches.
+pub fn Field.search<T: Any>(self, beam: Beam, edit found: T, visit: fn(edit T, Int)) {
+  @tree.search(edit found, (_, node) => node.touched_by(beam), visit)
 }
