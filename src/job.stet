@@ -85,6 +85,7 @@ fn Job.survey(self, first_tile: Size, end_tile: Size, views: [WeightedView]) -> 
       @plant,
       tile,
       views,
+      (_, _) => {},
       (mirror, blame) => bench.rankings.add(mirror, blame, @table.top),
     )
     done.push(@table.take_endings(edit bench.rankings, tile.size, samples))

@@ -13,6 +13,7 @@ import ./block { lanes }
 import ./ledger { Ledger }
 import ./pairs { Pair, Pairs, most_receivers, receiver_of }
 import ./samples { position }
+import ./shade_map { ShadeMap }
 import ./shadow { Shadow }
 import ./scene { Patch, Scene, Silhouette }
 import ./tracking { Weight }
@@ -272,6 +273,14 @@ pub inline fn Light.is_doubtful(self, receiver: u8, column: Int, row: Int) -> Bo
 
   bit = row * row_bits(@words) + column
   (@doubtful[receiver * @words + bit / 64] >> (bit % 64)) & 1 == 1
+}
+
+// Adds the points of a receiver that the quick test has counted to this mirror's in the map.
+pub inline fn Light.add_to_map(self, receiver: Size, mirror: Int, edit map: ShadeMap) {
+  for word, points in @every_point {
+    at = receiver * @words + word
+    map.add(mirror, word, points & ~(@lit[at] | @doubtful[at]))
+  }
 }
 
 // The smallest patch that holds the receiver's lit points, or none if it has none.

@@ -12,6 +12,7 @@ import ./outlines { Outlines }
 import ./pairs { Pair, Pairs }
 import ./samples { PerSide, Samples }
 import ./scene { Scene, crowded, depth_reach, tangled, usual }
+import ./shade_map { ShadeMap }
 import ./tracking { Sun, View, Weight }
 
 pub data WeightedView { view: View, weight: Weight }
@@ -32,6 +33,7 @@ pub type Survey {
   light: Light?,  // It's none if a row has too many points for the quick test.
   samples: Samples,
   ledger: Ledger,
+  map: ShadeMap?,  // It's none unless it was asked for.
   scene: Scene = Scene.new(),
   outlines: Outlines = Outlines.new(),
   grid: Grid = Grid.new(),
@@ -46,26 +48,39 @@ pub type Survey {
   // No shadow is left on the samples from an earlier mirror or sun.
   claim @samples.are_fresh(@per_side)
 
-pub fn Survey.new(field: Field, per_side: PerSide) -> Survey {
+pub fn Survey.new(field: Field, per_side: PerSide, has_map: Bool = false) -> Survey {
   (half_width, half_height) = scene.half_sides(field)
   light = PerRow.of(per_side)
     .map(per_row => Light.new(Lattice { per_side: per_row, half_width, half_height }))
-  Survey { per_side, light, samples: Samples.new(per_side), ledger: Ledger.new(field.tile_size) }
+  map = if has_map { some(ShadeMap.new(field.tile_size)) } else { none }
+  Survey {
+    per_side,
+    light,
+    samples: Samples.new(per_side),
+    ledger: Ledger.new(field.tile_size),
+    map,
+  }
 }
 
 // Passes on the blame of each of the tile's mirrors that may have any, over all of these views. A
-// mirror is given by its place in the tile.
+// mirror is given by its place in the tile. A survey that has a map passes that on after each sun.
 pub simd fn Survey.run(
   edit self,
   field: Field,
   tile: Tile,
   views: [WeightedView],
+  visit_map: fn(WeightedView, ShadeMap),
   visit: fn(Int, Blame),
 ) {
   // Nothing is left for the next tile or sun.
   claim @ledger.is_empty()
 
-  for sun in views { @add_sun(field, tile, sun.view, sun.weight) }
+  for sun in views {
+    if edit @map is some(map) { map.clear() }
+    @add_sun(field, tile, sun.view, sun.weight)
+    if @map is some(map) { visit_map(sun, map) }
+  }
+
   @ledger.drain(visit)
 }
 
@@ -118,7 +133,17 @@ fn Survey.test_batch(
     }
   }
 
+  @map_quick_shade(first, count)
   @test_exactly(field, first, proof_only(count), weight)
+}
+
+// Adds the points that the quick test counted to the map, if there is one.
+fn Survey.map_quick_shade(edit self, first: Size, count: Size) {
+  light = @light else return
+  edit map = @map else return
+  for receiver in 0..count {
+    light.add_to_map(receiver, @scene.place_of(first + receiver), edit map)
+  }
 }
 
 spec fn gain(before: Ledger, after: Ledger, mirror: Int) -> Int {
@@ -463,6 +488,8 @@ inline fn Survey.test_receiver(
     }
   }
 
-  @ledger.add_samples(@scene.place_of(first + receiver), edit @samples, weight)
+  place = @scene.place_of(first + receiver)
+  if edit @map is some(map) { map.add_samples(place, @samples, @per_side) }
+  @ledger.add_samples(place, edit @samples, weight)
   pair
 }

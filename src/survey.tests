@@ -17,9 +17,15 @@ fn counts_for(plant: Plant, per_side: PerSide, suns: [Sun]) -> Counts {
 fn Survey.counts(edit self, whole: Field, suns: [Sun]) -> Counts {
   var by_place = List.filled_by(whole.places.size, _ => Map<Int, Int>())
   for tile in whole.tiles {
-    @run(whole, tile, views_of(suns), (mirror, blame) => {
-      by_place[tile.first_block * lanes + mirror] = counts_of(blame)
-    })
+    @run(
+      whole,
+      tile,
+      views_of(suns),
+      (_, _) => {},
+      (mirror, blame) => {
+        by_place[tile.first_block * lanes + mirror] = counts_of(blame)
+      },
+    )
   }
 
   whole.places.map(place => by_place[place])
@@ -383,5 +389,53 @@ test "an echo casts no shadow, even if it's nearly edge-on" (seed: u32) {
 
   for mirror, shares in counts_for(Plant { shape, mirrors }, 8, [sun]) {
     expect shares.all((neighbor, _) => neighbor % 2 == mirror % 2)
+  }
+}
+
+// The bits that a map should have for one mirror, from testing it against every other.
+fn plain_set(outlines: [tracking.Outline], receiver: Int, per_side: PerSide) -> List<u64> {
+  row_bits = shade_map.bits_per_row(per_side)
+  var set = List.filled(row_bits.pow(2).ceil_div(64), u64(0))
+  for caster, outline in outlines {
+    if caster == receiver { continue }
+    shadow = Shadow.cast(outline, outlines[receiver]) else continue
+    for row in 0..per_side {
+      for column in 0..per_side {
+        distance =
+          shadow.distance_at(samples.position(column, per_side), samples.position(row, per_side))
+        bit = row * row_bits + column
+        set[bit / 64] |= u64(distance.is_finite()) << (bit % 64)
+      }
+    }
+  }
+
+  set
+}
+
+// Some of the mirrors collide, so both the quick and the exact test find shade.
+test "each sun's map has just its shaded points, and keeping it changes no count" {
+  per_side = each(1, 5, 8, 9, 17, 31, 32, 33)
+  var rng = random.new(per_side)
+  plant = plant_of(heliostat, scattered(edit rng, 18, 80.0), vec3(0.0, -80.0, 60.0))
+  suns = List.filled_by(3, _ => random_sun(edit rng))
+  whole = Field.new(plant.shape, plant.mirrors)
+  var survey = Survey.new(whole, per_side, has_map: true), maps = List<(View, ShadeMap)>()
+  expect survey.counts(whole, suns) == counts_for(plant, per_side, suns)
+
+  survey.run(
+    whole,
+    whole.tiles[0],
+    views_of(suns),
+    (sun, map) => maps.push((sun.view, map)),
+    (_, _) => {},
+  )
+  expect maps.size == suns.size
+  for (view, map) in maps {
+    outlines = plant.mirrors.map(mirror => mirror.outline(plant.shape, view))
+    for receiver, place in whole.places {
+      for word, points in plain_set(outlines, receiver, per_side) {
+        expect map.shaded(place, word) == points
+      }
+    }
   }
 }

@@ -1,0 +1,44 @@
+// Which sample points of a tile's mirrors are shaded under one sun, as a bit for each.
+import ./cover { PerRow }
+import ./samples { PerSide, Samples }
+
+// A mirror's points go row by row, and a row takes this many bits. That's as in the quick test's
+// sets, for the sizes that it handles.
+pub fn bits_per_row(per_side: PerSide) -> PerSide {
+  per_row = PerRow.of(per_side) else return per_side
+  cover.row_bits(cover.words_for(per_row))
+}
+
+// It has a set for each place in the tile. A set ends with its last word that has any shade, so a
+// mirror in full sun costs nothing, however many points it has.
+pub type ShadeMap { sets: List<List<u64>> }
+
+pub fn ShadeMap.new(mirrors: Size) -> ShadeMap {
+  ShadeMap { sets: List.filled_by(mirrors, _ => List<u64>()) }
+}
+
+pub fn ShadeMap.clear(edit self) {
+  for edit set in @sets { set.clear() }
+}
+
+// The shaded points in one word of a mirror's set.
+pub inline fn ShadeMap.shaded(self, mirror: Int, word: Int) -> u64 {
+  @sets[mirror].get(word) else 0
+}
+
+pub inline fn ShadeMap.add(edit self, mirror: Int, word: Size, points: u64) {
+  if points == 0 { return }
+  edit set = @sets[mirror]
+  set.grow_to(word + 1, 0)
+  set[word] |= points
+}
+
+pub fn ShadeMap.add_samples(edit self, mirror: Int, samples: Samples, per_side: PerSide) {
+  row_bits = bits_per_row(per_side)
+  for point in 0..per_side * per_side {
+    if samples.has_caster(point) {
+      bit = point / per_side * row_bits + point % per_side
+      @add(mirror, bit / 64, u64(1) << (bit % 64))
+    }
+  }
+}
