@@ -1,0 +1,64 @@
+import vectors { vec3 }
+import ./tracking { Shape }
+
+const upward = vec3(0.0, 0.0, 1.0)
+
+// A 4 by 2 mirror that lies flat, at this height above one that's 20 below the tower.
+fn lying_at(x: F64, z: F64) -> Pose {
+  (across, up) = (vec3(2.0, 0.0, 0.0), vec3(0.0, 1.0, 0.0))
+  Pose { center: vec3(x, 0.0, z - 20.0), across, up, normal: across.cross(up) }
+}
+
+// Each blocker is its index, how far it is to the side, and how far it is above.
+fn shares_of(
+  others: [(u32, F64, F64)],
+  per_side: PerSide = 4,
+  shaded: u64 = 0,
+  weight: Weight = 1,
+  tilt: F64 = 0.0,
+) -> List<(u32, Int)> {
+  own = Pose { ..lying_at(0.0, 0.0), across: vec3(2.0, 0.0, tilt) }
+  blockers = others.map(((index, x, z)) => Blocker {
+    index,
+    shadow: Shadow.along(upward, lying_at(x, z), own, Shape { width: 4.0, height: 2.0 })
+      else panic("it isn't edge-on"),
+  })
+
+  var map = ShadeMap.new(1), ledger = Ledger.new(1), shares = List<(u32, Int)>()
+  map.add(0, 0, shaded)
+  Rays.new(per_side).trace(0, map, blockers, Lengths.of(upward, own), weight, edit ledger)
+  ledger.drain((_, blame) => {
+    shares = blame.worst(9).map(share => (share.neighbor, Int(share.points)))
+  })
+
+  shares
+}
+
+test "a ray that meets two mirrors counts once, for the nearer" {
+  near = (u32(8), 3.0, 5.0)
+  far = (u32(1), 1.0, 9.0)
+  expect shares_of([far]) == [(1, 12)]
+  expect shares_of(each([near, far], [far, near])) == [(1, 8), (8, 4)]
+}
+
+test "a tie goes to the earlier blocker, and the other has no share" {
+  expect shares_of([(3, 0.0, 5.0), (4, 0.0, 5.0)]) == [(3, 16)]
+}
+
+test "a shaded point isn't blocked" {
+  expect shares_of([(3, 2.0, 5.0)]) == [(3, 8)]
+  expect shares_of([(3, 2.0, 5.0)], shaded: 0x0703) == [(3, 7)]
+  expect shares_of([(3, 2.0, 5.0)], shaded: each(0x0c0c0c0c, 0x0f0f0f0f)).is_empty()
+}
+
+test "nothing at or past the tower's plane blocks a ray, wherever it starts" {
+  tilt = each(0.0, 2.0)
+  expect shares_of([(3, 0.0, 20.0 - 1e-9)], tilt: tilt) == [(3, 16)]
+  expect shares_of([(3, 0.0, each(20.0, 20.1))], tilt: tilt).is_empty()
+}
+
+test "every point has one ray, which counts as the sun's weight" {
+  per_side = each(1..=34)
+  expect shares_of([(3, 0.0, 5.0)], per_side, weight: 100_000)
+    == [(3, 100_000 * per_side * per_side)]
+}
