@@ -29,7 +29,7 @@ pub fn Blame.clear(edit self) {
   @shares.clear()
 }
 
-pub fn Blame.shaded_points(self) -> Points {
+pub fn Blame.total(self) -> Points {
   claim result == total_points(@shares)
 
   @shares.sum(share => share.points)

@@ -98,5 +98,5 @@ fn Job.survey(self, first_tile: Size, end_tile: Size, views: [WeightedView]) -> 
 // Returns how many points were shaded.
 fn Job.print_rows(self, sun: Sun?, tiles: [Endings]) -> Points {
   io.with_stdout(print => @table.print_rows(sun, @plant.places, @plant.tile_size, tiles, print))
-  tiles.sum(endings => endings.shaded)
+  tiles.sum(endings => endings.losses.shaded)
 }

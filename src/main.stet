@@ -78,7 +78,7 @@ fn main() -> u8 {
     return io.report(3, "shadows: the report is incomplete: {e}")
   }
 
-  io.print_error(report.summary(mirrors, suns, options.samples.pow(2), shaded))
+  io.print_error(report.summary(mirrors, suns, options.samples.pow(2), shaded, none))
   0
 }
 

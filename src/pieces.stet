@@ -112,6 +112,8 @@ pub inline fn Piece.last(self, size: Size) -> Piece {
   Piece { buffer: @buffer, start: @start + @size - size, size }
 }
 
+pub inline fn Piece.without_last_byte(self) -> Piece { Piece { ..self, size: @size - 1 } }
+
 pub fn Pieces.reserve(edit self, count: Size, bytes: Size) {
   @starts.reserve(count)
   @text.bytes.reserve(bytes)

@@ -1,4 +1,4 @@
-// Writes each mirror's shaded points, and the neighbors most to blame, as CSV.
+// Writes each mirror's shaded and blocked points, and the neighbors most to blame, as CSV.
 //
 // A row's ending is all that follows the mirror's id. The cores write those as they survey their
 // tiles, and the rows are then put together in the order of the input.
@@ -51,32 +51,36 @@ fn row_of(cells: [Text]) -> Text {
   out.take_text().trim_suffix("\n")
 }
 
-pub fn Table.header(self, has_sun: Bool) -> Text {
+pub fn Table.header(self, has_sun: Bool, has_blocking: Bool = false) -> Text {
   var header = if has_sun { "azimuth,elevation,id,samples,shaded" } else { "id,samples,shaded" }
   for rank in 1..=@top { header.add(",neighbor_{rank},points_{rank}") }
+  if has_blocking {
+    header.add(",blocked")
+    for rank in 1..=@top { header.add(",blocker_{rank},blocked_{rank}") }
+  }
+
   header + "\n"
 }
 
-// The mirrors of a tile that have shade, each with its neighbors that are most to blame.
+// The mirrors of a tile that have one kind of loss, each with its neighbors that are most to blame.
 pub type Rankings {
   mirrors: List<Ranking> = [],
   shares: List<Share> = [],
   text: Pieces = Pieces.new(),
 }
 
-data Ranking { mirror: Size, shaded: Points, listed: Size }
+data Ranking { mirror: Size, total: Points, listed: Size }
 
 pub fn Rankings.new() -> Rankings { Rankings {} }
 
 pub inline fn Rankings.add(edit self, mirror: Int, blame: Blame, top: Top) {
   // The row gets the whole count, and the neighbors that are most to blame.
   claim @mirrors
-    == old @mirrors
-      + [Ranking { mirror, shaded: blame.shaded_points(), listed: blame.worst(top).size }]
+    == old @mirrors + [Ranking { mirror, total: blame.total(), listed: blame.worst(top).size }]
   claim @shares == old @shares + blame.worst(top)
 
   listed = min(blame.shares.size, top)
-  @mirrors.push(Ranking { mirror, shaded: blame.shaded_points(), listed })
+  @mirrors.push(Ranking { mirror, total: blame.total(), listed })
   if blame.shares.size == 1 and top > 0 {
     @shares.push(blame.shares[0])
   } else {
@@ -84,53 +88,87 @@ pub inline fn Rankings.add(edit self, mirror: Int, blame: Blame, top: Top) {
   }
 }
 
-// The endings of one tile's rows. Those of mirrors with no shade all share the first piece.
-pub type Endings { pieces: Pieces, chosen: List<u16>, pub readonly shaded: Points }
+pub data Losses { shaded: Points = 0, blocked: Points = 0 }
+
+pub fn Losses.add(edit self, more: Losses) {
+  @shaded += more.shaded
+  @blocked += more.blocked
+}
+
+// The endings of one tile's rows.
+pub type Endings { cells: Cells, pub readonly losses: Losses }
+
+// The last cells of each of a tile's rows, with its newline. Rows may share a piece.
+type Cells { pieces: Pieces, chosen: List<u16> }
+
+inline fn Cells.of_row(self, mirror: Int) -> Piece { @pieces.at(@chosen[mirror]) }
 
 // Writes the endings of a tile of this many mirrors, and empties the rankings. `samples` is how
 // many points were tested on each.
-pub simd fn Table.take_endings(
+pub fn Table.take_endings(
   self,
   edit rankings: Rankings,
   mirrors: Size,
   samples: Points,
 ) -> Endings {
+  (cells, shaded) = @take_cells(edit rankings, mirrors, ",{samples},")
+  Endings { cells, losses: Losses { shaded } }
+}
+
+// Adds the columns for these rankings of blockers to each ending, and empties the rankings.
+pub fn Table.add_blocking(self, edit endings: Endings, edit rankings: Rankings) {
+  mirrors = endings.cells.chosen.size
+  (cells, blocked) = @take_cells(edit rankings, mirrors, ",")
+  edit joined = rankings.text
+  joined.clear()
+  for mirror in 0..mirrors {
+    joined.text.add_piece(endings.cells.of_row(mirror).without_last_byte())
+    joined.text.add_piece(cells.of_row(mirror))
+    joined.end_piece()
+  }
+
+  endings.cells = Cells { pieces: joined.trimmed(), chosen: List.filled_by(mirrors, at => u16(at)) }
+  endings.losses.blocked = blocked
+}
+
+// Writes each mirror's count and neighbors after `lead`, and also returns the sum of the counts.
+// Mirrors that have no ranking all share the first piece.
+simd fn Table.take_cells(
+  self,
+  edit rankings: Rankings,
+  mirrors: Size,
+  lead: Str,
+) -> (Cells, Points) {
   // The neighbors' ids can be anywhere in memory, so they're all asked for at once.
   for share in rankings.shares { @ids.prefetch(share.neighbor) }
 
-  var samples_cell = Pieces.new()
-  samples_cell.add(",{samples},")
+  var start = Pieces.new()
+  start.add(lead)
 
-  var chosen = List.filled(mirrors, u16(0)), shaded: Points = 0, first = 0
+  var chosen = List.filled(mirrors, u16(0)), total: Points = 0, first = 0
   rankings.text.clear()
-  @add_ending(edit rankings.text, samples_cell.at(0), 0, [])
+  @add_ending(edit rankings.text, start.at(0), 0, [])
   for ranking in rankings.mirrors {
     chosen[ranking.mirror] = u16(rankings.text.count())
     @add_ending(
       edit rankings.text,
-      samples_cell.at(0),
-      ranking.shaded,
+      start.at(0),
+      ranking.total,
       rankings.shares[first..][..ranking.listed],
     )
-    shaded += ranking.shaded
+    total += ranking.total
     first += ranking.listed
   }
 
   rankings.mirrors.clear()
   rankings.shares.clear()
-  Endings { pieces: rankings.text.trimmed(), chosen, shaded }
+  (Cells { pieces: rankings.text.trimmed(), chosen }, total)
 }
 
-inline fn Table.add_ending(
-  self,
-  edit endings: Pieces,
-  samples: Piece,
-  shaded: Points,
-  worst: [Share],
-) {
+inline fn Table.add_ending(self, edit endings: Pieces, lead: Piece, total: Points, worst: [Share]) {
   edit out = endings.text
-  out.add_piece(samples)
-  out.add_number(shaded)
+  out.add_piece(lead)
+  out.add_number(total)
   for share in worst {
     out.push(',')
     out.add_piece(@ids.at(share.neighbor))
@@ -161,15 +199,14 @@ pub simd fn Table.print_rows<E>(
 
   // Other cores wrote the endings, and it's far quicker to fetch them in order than as they come.
   for endings in tiles {
-    endings.pieces.prefetch_all()
-    pieces.prefetch_all(endings.chosen, 2)
+    endings.cells.pieces.prefetch_all()
+    pieces.prefetch_all(endings.cells.chosen, 2)
   }
 
   tile_bits = tile_size.trailing_zeros()
   prefix = start.at(0)
   for mirror, place in places {
-    endings = tiles[place >> tile_bits]
-    ending = endings.pieces.at(endings.chosen[place & (tile_size - 1)])
+    ending = tiles[place >> tile_bits].cells.of_row(place & (tile_size - 1))
     if sun is none and @ids.at(mirror).bytes() == `\.` {
       // At the start of a line, this id would end a Postgres COPY.
       out.add(`"\."`)
@@ -188,10 +225,22 @@ pub simd fn Table.print_rows<E>(
 }
 
 // One line for the whole field, by which to compare layouts.
-pub fn summary(mirrors: Size, suns: [Sun], samples_each: Int, shaded: Points) -> Text {
+pub fn summary(
+  mirrors: Size,
+  suns: [Sun],
+  samples_each: Int,
+  shaded: Points,
+  blocked: Points?,
+) -> Text {
   counts = "{mirrors.with_noun("mirror", "mirrors")}, {suns.size.with_noun("sun", "suns")}"
   samples = suns.sum(sun => i128(sun.weight)) * mirrors * samples_each
   if samples == 0 { return "{counts}: no points to test" }
-  percent = 100.0 * F64(shaded) / F64(samples)
-  "{counts}: {shaded} of {samples} points shaded ({percent.to_fixed(3)}%)"
+  shade = "{counts}: {shaded} of {samples} points shaded ({percent(shaded, samples)})"
+  points = blocked else return shade
+  lost = shaded + points
+  "{shade}, {points} blocked ({percent(points, samples)}), {lost} lost ({percent(lost, samples)})"
+}
+
+fn percent(part: Points, whole: Points) -> Text {
+  "{(100.0 * F64(part) / F64(whole)).to_fixed(3)}%"
 }

@@ -15,20 +15,29 @@ fn table_of(names: [Text], top: Top) -> Table {
 }
 
 // The mirrors are in tiles of two, in the opposite order.
-fn Table.rows(self, samples: Points, blames: [Blame], sun: Sun?) -> Text {
+fn Table.rows(self, samples: Points, blames: [Blame], sun: Sun?, blockers: [Blame] = []) -> Text {
   places = List.filled_by(blames.size, mirror => u32(blames.size - 1 - mirror))
   var rankings = Rankings.new(), tiles = List<Endings>(), out = List<u8>()
   for first in 0..blames.size by 2 {
-    for place in first..min(first + 2, blames.size) {
-      blame = blames[blames.size - 1 - place]
-      if not blame.shares.is_empty() { rankings.add(place % 2, blame, @top) }
+    rankings.add_tile(first, blames, @top)
+    var endings = @take_endings(edit rankings, 2, samples)
+    if not blockers.is_empty() {
+      rankings.add_tile(first, blockers, @top)
+      @add_blocking(edit endings, edit rankings)
     }
 
-    tiles.push(@take_endings(edit rankings, 2, samples))
+    tiles.push(endings)
   }
 
   @print_rows(sun, places, 2, tiles, bytes => out.extend(bytes))
   out.into_text() else panic("the report isn't UTF-8")
+}
+
+fn Rankings.add_tile(edit self, first: Int, blames: [Blame], top: Top) {
+  for place in first..min(first + 2, blames.size) {
+    blame = blames[blames.size - 1 - place]
+    if not blame.shares.is_empty() { @add(place % 2, blame, top) }
+  }
 }
 
 // The plain version writes each cell with the library.
@@ -39,7 +48,7 @@ fn plain_rows(names: [Text], top: Top, samples: Int, blames: [Blame], sun: Sun?)
     for cell in sun_cells { out.write_cell(cell) }
     out.write_cell(names[mirror])
     out.write_cell("{samples}")
-    out.write_cell("{blame.shaded_points()}")
+    out.write_cell("{blame.total()}")
 
     worst = blame.worst(top)
     for share in worst {
@@ -92,19 +101,47 @@ test "the shaded count includes neighbors that aren't listed" {
     == "90,7.5,a,16,9\n90,7.5,\"b,c\",16,1\n90,7.5,d,16,0\n"
 }
 
+test "blockers are ranked by themselves, after the columns for shade" {
+  table = table_of(ids, 2)
+  expect table.header(false, has_blocking: true)
+    == "id,samples,shaded,neighbor_1,points_1,neighbor_2,points_2,blocked,blocker_1,blocked_1,blocker_2,blocked_2\n"
+
+  var blockers = List.filled_by(3, _ => Blame.new())
+  for (mirror, blocker, points) in [(0, 1, 2), (0, 2, 3), (2, 1, 6), (2, 0, 6)] {
+    blockers[mirror].add(u32(blocker), points)
+  }
+
+  expect table.rows(16, three_blames(), none, blockers).lines()
+    == [`a,16,9,"b,c",5,d,4,5,d,3,"b,c",2`, `"b,c",16,1,d,1,,,0,,,,`, `d,16,0,,,,,12,a,6,"b,c",6`]
+
+  unlisted = table_of(ids, 0)
+  expect unlisted.header(true, has_blocking: true)
+    == "azimuth,elevation,id,samples,shaded,blocked\n"
+  expect unlisted.rows(16, three_blames(), none, blockers)
+    == "a,16,9,5\n\"b,c\",16,1,0\nd,16,0,12\n"
+}
+
 fn suns_of(weights: [tracking.Weight]) -> List<Sun> {
   weights.map(weight => Sun { azimuth: 180.0, elevation: 30.0, weight })
 }
 
 test "the summary's total can outgrow 64 bits" {
-  expect summary(50_000, suns_of([100_000; 2000]), 1_000_000, 9_500_000_000_000_000_000)
+  expect summary(50_000, suns_of([100_000; 2000]), 1_000_000, 9_500_000_000_000_000_000, none)
     .ends_with("9500000000000000000 of 10000000000000000000 points shaded (95.000%)")
+  expect summary(50_000, suns_of([100_000; 2000]), 1_000_000, 1, 9_500_000_000_000_000_000)
+    .ends_with("9500000000000000000 blocked (95.000%), 9500000000000000001 lost (95.000%)")
+}
+
+test "each of the summary's percentages is rounded by itself" {
+  expect summary(3, suns_of([1]), 1, 1, 1)
+    == "3 mirrors, 1 sun: 1 of 3 points shaded (33.333%), 1 blocked (33.333%), 2 lost (66.667%)"
 }
 
 test summary {
-  3, suns_of([2, 5]), 16, 84 => "3 mirrors, 2 suns: 84 of 336 points shaded (25.000%)"
-  3, suns_of([1]), 16, 10    => "3 mirrors, 1 sun: 10 of 48 points shaded (20.833%)"
-  1, suns_of([]), 16, 0      => "1 mirror, 0 suns: no points to test"
+  3, suns_of([2, 5]), 16, 84, none => "3 mirrors, 2 suns: 84 of 336 points shaded (25.000%)"
+  3, suns_of([1]), 16, 10, none    => "3 mirrors, 1 sun: 10 of 48 points shaded (20.833%)"
+  1, suns_of([]), 16, 0, none      => "1 mirror, 0 suns: no points to test"
+  1, suns_of([]), 16, 0, 0         => "1 mirror, 0 suns: no points to test"
 }
 
 test "totals that outgrow 64 bits are added, ranked and written exactly" {
