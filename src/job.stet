@@ -1,21 +1,23 @@
 // Shares the tiles and suns among the cores, and prints the rows in order.
 import cores
 import io
-import ./blame { Points }
+import ./blocking { Blocking }
 import ./field { Field }
-import ./report { Endings, Rankings, Table }
+import ./report { Endings, Losses, Rankings, Table }
 import ./samples { PerSide }
+import ./sightlines { Sightlines }
 import ./survey { Survey, WeightedView }
 import ./tracking { Sun }
 
-pub data Job { plant: Field, table: Table, per_side: PerSide }
+// Blocked points are only counted if it has sightlines.
+pub data Job { plant: Field, table: Table, per_side: PerSide, sightlines: Sightlines? }
 
-// Both of these return how many points were shaded in all.
-pub fn Job.print_totals(self, suns: [Sun]) -> Points {
+// Both of these return how many points were lost in all.
+pub fn Job.print_totals(self, suns: [Sun]) -> Losses {
   @print_tables([none], survey.views_of(suns), suns.size, 1)
 }
 
-pub fn Job.print_each_sun(self, suns: [Sun]) -> Points {
+pub fn Job.print_each_sun(self, suns: [Sun]) -> Losses {
   @print_tables(
     suns.map(sun => some(sun)),
     suns.map(sun => WeightedView.from(sun)),
@@ -35,7 +37,7 @@ fn Job.print_tables(
   views: [WeightedView],
   views_each: Size,
   part_size: Size,
-) -> Points {
+) -> Losses {
   tiles = @plant.tiles.size
   parts = tiles.ceil_div(part_size)
   with Benches = Shelf {} {
@@ -51,21 +53,21 @@ fn Job.print_tables(
       (edit printed, take endings) => {
         printed.waiting.append(endings)
         if printed.waiting.size == tiles {
-          printed.shaded += @print_rows(labels[printed.labels], printed.waiting)
+          printed.losses.add(@print_rows(labels[printed.labels], printed.waiting))
           printed.labels += 1
           printed.waiting.clear()
         }
       },
     )
 
-    printed.shaded
+    printed.losses
   }
 }
 
-data Printed { labels: Size = 0, shaded: Points = 0, waiting: List<Endings> = [] }
+data Printed { labels: Size = 0, losses: Losses = Losses {}, waiting: List<Endings> = [] }
 
 // A core's scratch space. It goes back on the shelf after each part, so it's only made once.
-data Bench { survey: Survey, rankings: Rankings }
+data Bench { survey: Survey, blocking: Blocking?, rankings: Rankings }
 
 type Shelf { spare: List<Bench> = [] }
 
@@ -75,9 +77,17 @@ fn Shelf.put_back(edit self, take bench: Bench) { @spare.push(bench) }
 
 locked port Benches = Shelf { borrow, put_back }
 
+fn Job.new_bench(self) -> Bench {
+  has_blocking = @sightlines is not none
+  Bench {
+    survey: Survey.new(@plant, @per_side, has_map: has_blocking),
+    blocking: if has_blocking { some(Blocking.new(@plant, @per_side)) } else { none },
+    rankings: Rankings.new(),
+  }
+}
+
 fn Job.survey(self, first_tile: Size, end_tile: Size, views: [WeightedView]) -> List<Endings> {
-  var bench = Benches.borrow()
-    else Bench { survey: Survey.new(@plant, @per_side), rankings: Rankings.new() }
+  var bench = Benches.borrow() else @new_bench()
   samples = views.sum(sun => i128(sun.weight)) * @per_side.pow(2)
   var done = List<Endings>()
   for tile in @plant.tiles[first_tile..end_tile] {
@@ -85,18 +95,30 @@ fn Job.survey(self, first_tile: Size, end_tile: Size, views: [WeightedView]) -> 
       @plant,
       tile,
       views,
-      (_, _) => {},
+      (sun, map) => {
+        if @sightlines is some(lines) and edit bench.blocking is some(blocking) {
+          blocking.add_sun(@plant, lines, tile, sun, map)
+        }
+      },
       (mirror, blame) => bench.rankings.add(mirror, blame, @table.top),
     )
-    done.push(@table.take_endings(edit bench.rankings, tile.size, samples))
+    var endings = @table.take_endings(edit bench.rankings, tile.size, samples)
+    if edit bench.blocking is some(blocking) {
+      blocking.drain((mirror, blame) => bench.rankings.add(mirror, blame, @table.top))
+      @table.add_blocking(edit endings, edit bench.rankings)
+    }
+
+    done.push(endings)
   }
 
   Benches.put_back(bench)
   done
 }
 
-// Returns how many points were shaded.
-fn Job.print_rows(self, sun: Sun?, tiles: [Endings]) -> Points {
+// Returns how many points were lost.
+fn Job.print_rows(self, sun: Sun?, tiles: [Endings]) -> Losses {
   io.with_stdout(print => @table.print_rows(sun, @plant.places, @plant.tile_size, tiles, print))
-  tiles.sum(endings => endings.losses.shaded)
+  var losses = Losses {}
+  for endings in tiles { losses.add(endings.losses) }
+  losses
 }

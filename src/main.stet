@@ -4,13 +4,13 @@
 import cli
 import io
 import system
-import ./blame { Points }
 import ./collisions
 import ./field { Field }
 import ./input { BadInput, Layout, Point, WeightColumn }
 import ./job { Job }
-import ./report { Table, Top }
+import ./report { Losses, Table, Top }
 import ./samples { PerSide }
+import ./sightlines { Sightlines }
 import ./tracking { Shape, Side, Sun }
 
 // Finds which solar mirrors shade one another. Lengths are in meters, with x east, y north, z up.
@@ -24,6 +24,7 @@ data Options {
   top: Top = 3,           // list the N neighbors that are most to blame
   weight: WeightColumn?,  // multiply each sun's points by this column of SUNS, such as dni
   each_sun: Bool,         // report each sun direction by itself, in place of the totals
+  blocking: Bool,         // also count the points whose reflected light another mirror blocks
 }
 
 Options is cli.Cli {
@@ -74,11 +75,12 @@ fn main() -> u8 {
   warn_of_collisions(layout, options.shape())
 
   mirrors = layout.mirrors.size
-  shaded = print_report(layout, suns, options) catch e {
+  losses = print_report(layout, suns, options) catch e {
     return io.report(3, "shadows: the report is incomplete: {e}")
   }
 
-  io.print_error(report.summary(mirrors, suns, options.samples.pow(2), shaded, none))
+  blocked = if options.blocking { some(losses.blocked) } else { none }
+  io.print_error(report.summary(mirrors, suns, options.samples.pow(2), losses.shaded, blocked))
   0
 }
 
@@ -94,12 +96,13 @@ fn warn_of_collisions(layout: Layout, shape: Shape) {
   Log.line(system.unquoted_line("shadows: warning: {count} could collide, such as {pair}"))
 }
 
-// Returns how many points were shaded in all.
-fn print_report(take layout: Layout, suns: [Sun], options: Options) -> Points {
+// Returns how many points were lost in all.
+fn print_report(take layout: Layout, suns: [Sun], options: Options) -> Losses {
   Layout { ids, mirrors, .. } = take layout
   table = Table.new(ids, options.top)
   plant = Field.new(options.shape(), mirrors)
-  work = Job { plant, table, per_side: options.samples }
-  io.with_stdout(print => print(work.table.header(options.each_sun)))
+  lines = if options.blocking { some(Sightlines.of(plant)) } else { none }
+  work = Job { plant, table, per_side: options.samples, sightlines: lines }
+  io.with_stdout(print => print(work.table.header(options.each_sun, options.blocking)))
   if options.each_sun { work.print_each_sun(suns) } else { work.print_totals(suns) }
 }

@@ -263,3 +263,201 @@ test "the tower doesn't bring mirrors within a diagonal" with scenarios {
       == "2 mirrors, 0 suns: no points to test\n"
   })
 }
+
+const demo_shape = "--width 12 --height 10"
+
+test "blocking adds its columns after those for shade, and goes on with the summary"
+    with scenarios {
+  options = "--tower 0,0,120 {demo_shape} --top 2"
+  with_input(six_mirrors, "azimuth,elevation\n130,10\n180,35\n235,8\n", () => {
+    expect run_command("mirrors suns {options} --blocking") == CommandResult {
+      stdout: """
+        id,samples,shaded,neighbor_1,points_1,neighbor_2,points_2,blocked,blocker_1,blocked_1,blocker_2,blocked_2
+        A1,192,4,A2,4,,,0,,,,
+        A2,192,7,A1,7,,,0,,,,
+        B1,192,41,A1,23,A2,12,3,A1,3,,
+        B2,192,57,A2,26,A1,24,0,,,,
+        B3,192,48,A2,21,A1,20,2,A2,2,,
+        C1,192,92,B1,35,B3,35,0,,,,
+
+        """,
+      stderr: """
+        shadows: warning: 2 mirrors could collide, such as B2 and C1
+        6 mirrors, 3 suns: 249 of 1152 points shaded (21.615%), 5 blocked (0.434%), 254 lost (22.049%)
+
+        """,
+    }
+  })
+}
+
+test "a mirror in full sun can be blocked" with scenarios {
+  options = "--tower 0,0,100 {demo_shape} --top 1"
+  layout = "id,x,y,z\nfront,0,500,0\nback,0,520,0\n"
+  with_input(layout, "azimuth,elevation\n180,90\n", () => {
+    expect run_command("mirrors suns {options} --blocking") == CommandResult {
+      stdout: """
+        id,samples,shaded,neighbor_1,points_1,blocked,blocker_1,blocked_1
+        front,64,0,,,0,,
+        back,64,0,,,32,front,32
+
+        """,
+      stderr: """
+        2 mirrors, 1 sun: 0 of 128 points shaded (0.000%), 32 blocked (25.000%), 32 lost (25.000%)
+
+        """,
+    }
+  })
+}
+
+test "a shaded point isn't blocked, but a shaded mirror blocks" with scenarios {
+  options = "--tower 0,0,60 {demo_shape}"
+  layout = "id,x,y,z\nfar,-3,900,1\nlast,0,960,0\nmid,5,920,0\nnear,-7,940,0\n"
+  with_input(layout, "azimuth,elevation\n170,12\n", () => {
+    expect run_command("mirrors suns {options} --blocking") == CommandResult {
+      stdout: """
+        id,samples,shaded,neighbor_1,points_1,neighbor_2,points_2,neighbor_3,points_3,blocked,blocker_1,blocked_1,blocker_2,blocked_2,blocker_3,blocked_3
+        far,64,0,,,,,,,0,,,,,,
+        last,64,11,mid,6,near,5,,,40,mid,26,near,14,,
+        mid,64,0,,,,,,,24,far,24,,,,
+        near,64,20,far,12,mid,8,,,26,far,26,,,,
+
+        """,
+      stderr: """
+        4 mirrors, 1 sun: 31 of 256 points shaded (12.109%), 90 blocked (35.156%), 121 lost (47.266%)
+
+        """,
+    }
+  })
+}
+
+test "a distant mirror blocks, unless it's past the tower" with scenarios {
+  options = "--tower 0,0,100 {demo_shape} --top 2"
+  layout = "id,x,y,z\nvalley,0,3000,0\nridge,5,600,82\nbeyond,0,-300,110\n"
+  with_input(layout, "azimuth,elevation\n100,50\n", () => {
+    expect run_command("mirrors suns {options} --blocking") == CommandResult {
+      stdout: """
+        id,samples,shaded,neighbor_1,points_1,neighbor_2,points_2,blocked,blocker_1,blocked_1,blocker_2,blocked_2
+        valley,64,0,,,,,24,ridge,24,,
+        ridge,64,0,,,,,0,,,,
+        beyond,64,0,,,,,0,,,,
+
+        """,
+      stderr: """
+        3 mirrors, 1 sun: 0 of 192 points shaded (0.000%), 24 blocked (12.500%), 24 lost (12.500%)
+
+        """,
+    }
+  })
+}
+
+test "of two blockers in one place, the first listed is blamed" with scenarios {
+  options = "--tower 0,0,100 {demo_shape} --samples 5 --top 2"
+  layout = "id,x,y,z\nback,2,520,0\ntwin2,0,500,0\ntwin1,0,500,0\n"
+  with_input(layout, "azimuth,elevation\n150,60\n", () => {
+    expect run_command("mirrors suns {options} --blocking") == CommandResult {
+      stdout: """
+        id,samples,shaded,neighbor_1,points_1,neighbor_2,points_2,blocked,blocker_1,blocked_1,blocker_2,blocked_2
+        back,25,0,,,,,12,twin2,12,,
+        twin2,25,0,,,,,0,,,,
+        twin1,25,0,,,,,0,,,,
+
+        """,
+      stderr: """
+        shadows: warning: 2 mirrors could collide, such as twin2 and twin1
+        3 mirrors, 1 sun: 0 of 75 points shaded (0.000%), 12 blocked (16.000%), 12 lost (16.000%)
+
+        """,
+    }
+  })
+}
+
+test "each sun's blocked points have its own weight" with scenarios {
+  options = "--tower 0,0,40 {demo_shape} --samples 4 --top 1 --each-sun --weight dni"
+  with_input(six_mirrors, "azimuth,elevation,dni\n20,-55,0\n130,10,420\n180,70,900\n", () => {
+    expect run_command("mirrors suns {options} --blocking") == CommandResult {
+      stdout: """
+        azimuth,elevation,id,samples,shaded,neighbor_1,points_1,blocked,blocker_1,blocked_1
+        130,10,A1,6720,0,,,0,,
+        130,10,A2,6720,0,,,0,,
+        130,10,B1,6720,4200,A1,2520,0,,
+        130,10,B2,6720,2520,A2,2520,840,A2,840
+        130,10,B3,6720,0,,,2100,A2,2100
+        130,10,C1,6720,4620,B3,4620,420,B2,420
+        180,70,A1,14400,0,,,0,,
+        180,70,A2,14400,0,,,0,,
+        180,70,B1,14400,0,,,3600,A1,3600
+        180,70,B2,14400,0,,,3600,A1,1800
+        180,70,B3,14400,0,,,3600,A2,3600
+        180,70,C1,14400,0,,,7200,B2,7200
+
+        """,
+      stderr: """
+        shadows: warning: 2 mirrors could collide, such as B2 and C1
+        6 mirrors, 2 suns: 11340 of 126720 points shaded (8.949%), 21360 blocked (16.856%), 32700 lost (25.805%)
+
+        """,
+    }
+  })
+}
+
+test "with no blockers listed, there's still the weighted total" with scenarios {
+  options = "--tower 0,0,40 {demo_shape} --top 0 --weight dni"
+  with_input(six_mirrors, "azimuth,elevation,dni\n130,10,420\n180,35,100000\n235,8,35\n", () => {
+    expect run_command("mirrors suns {options} --blocking") == CommandResult {
+      stdout: """
+        id,samples,shaded,blocked
+        A1,6429120,0,0
+        A2,6429120,245,0
+        B1,6429120,317220,1700630
+        B2,6429120,1210955,1805180
+        B3,6429120,301575,1706300
+        C1,6429120,817955,3200350
+
+        """,
+      stderr: """
+        shadows: warning: 2 mirrors could collide, such as B2 and C1
+        6 mirrors, 3 suns: 2647950 of 38574720 points shaded (6.864%), 8412460 blocked (21.808%), 11060410 lost (28.673%)
+
+        """,
+    }
+  })
+}
+
+test "with no points to test, blocking adds nothing to the summary" with scenarios {
+  options = "--tower 0,0,120 {demo_shape} --top 1"
+  layout = "id,x,y,z\nA1,-8,100,6\nA2,8,100,6\n"
+  with_input(layout, "azimuth,elevation\n", () => {
+    expect run_command("mirrors suns {options} --blocking") == CommandResult {
+      stdout: """
+        id,samples,shaded,neighbor_1,points_1,blocked,blocker_1,blocked_1
+        A1,0,0,,,0,,
+        A2,0,0,,,0,,
+
+        """,
+      stderr: """
+        2 mirrors, 0 suns: no points to test
+
+        """,
+    }
+  })
+}
+
+// This is the same row of mirrors as above. Under the high sun, each is wholly blocked instead.
+test "several cores count blocked points, and the rows stay in order" with scenarios {
+  steps = List.filled_by(200, at => at * 37 % 200)
+  layout = "id,x,y,z\n" + steps.map(step => "m{step},0,{10 * step},0\n").join("")
+  var low = "", high = "", totals = ""
+  for step in steps {
+    all = if step == 0 { "0,," } else { "4,m{step - 1},4" }
+    low.add("180,0,m{step},4,{all},0,,\n")
+    high.add("180,60,m{step},4,0,,,{all}\n")
+    totals.add("m{step},8,{all},{all}\n")
+  }
+
+  with_input(layout, "azimuth,elevation\n180,0\n180,60\n", () => {
+    command = "mirrors suns {plant} --samples 2 --top 1 --blocking"
+    header = "id,samples,shaded,neighbor_1,points_1,blocked,blocker_1,blocked_1\n"
+    expect run_command(command).stdout == header + totals
+    expect run_command("{command} --each-sun").stdout == "azimuth,elevation,{header}{low}{high}"
+  })
+}
