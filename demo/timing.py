@@ -1,9 +1,9 @@
 """Times builds of the program on a comparison of two layouts, and checks that their reports agree.
 
-usage: python3 timing.py [--runs N] [--unusual] PROGRAM...
+usage: python3 timing.py [--runs N] [--unusual] [--blocking] PROGRAM...
 
 It prints the best time of N runs, and the most memory, which GNU time measures. With --unusual, it
-runs loads that are unlike a real plant.
+runs loads that are unlike a real plant. With --blocking, every run gets that option.
 """
 import argparse
 import hashlib
@@ -46,6 +46,7 @@ def unusual():
 def measure(program, options):
     command = ["time", "-f", "%M", "-o", "memory", program, "mirrors.csv", "suns.csv", *options]
     command += ["--tower", "0,0,250", "--width", "12", "--height", "10"]
+    command += ["--blocking"] if arguments.blocking else []
     with open("report.csv", "wb") as report:
         start = time.perf_counter()
         done = subprocess.run(command, stdout=report, stderr=subprocess.PIPE, check=True)
@@ -60,6 +61,7 @@ def measure(program, options):
 parser = argparse.ArgumentParser()
 parser.add_argument("--runs", type=int, default=1)
 parser.add_argument("--unusual", action="store_true")
+parser.add_argument("--blocking", action="store_true")
 parser.add_argument("programs", nargs="+", type=os.path.abspath)
 arguments = parser.parse_args()
 

@@ -6,13 +6,14 @@ import random
 import subprocess
 import sys
 from collections import Counter
-from math import cos, radians, sin, sqrt
+from math import cos, inf, radians, sin, sqrt
 
 sys.dont_write_bytecode = True
 sys.path.insert(0, os.path.join(os.path.dirname(os.path.abspath(__file__)), "..", "demo"))
 import plant
 
 TOWER, WIDTH, HEIGHT, TOP = (0, 0, 250), 12, 10, 3
+BLOCKED = -1 - 2 * TOP  # The first column that --blocking adds, counted from the end.
 SUNS = [(97.3, 0.0), (251.8, 0.7), (118.2, 6.0), (205.5, 24.0)]
 
 
@@ -48,39 +49,56 @@ def axes(center, ray):
     return normal, level, cross(normal, level)
 
 
+def in_line(mirrors, receiver, ray, sunward):
+    """No ray can join two mirrors whose centers are more than a diagonal apart, seen along it."""
+    others = []
+    for index, mirror in enumerate(mirrors):
+        aside = cross(plus(mirror[1:], mirrors[receiver][1:], -1), ray)
+        if index != receiver and dot(aside, aside) <= WIDTH**2 + HEIGHT**2:
+            others.append((index, mirror[1:], *axes(mirror[1:], sunward)))
+    return others
+
+
+def hits(point, ray, others, end):
+    found = []
+    for index, other, normal, level, slope in others:
+        offset = plus(point, other, -1)
+        distance = -dot(offset, normal) / dot(ray, normal)
+        hit = plus(offset, ray, distance)
+        if abs(dot(hit, level)) <= WIDTH / 2 and abs(dot(hit, slope)) <= HEIGHT / 2:
+            if 0 < distance < end:
+                found.append((distance, index))
+    return found
+
+
+def cells(mirrors, blame):
+    row = [str(sum(blame.values()))]
+    for index in sorted(blame, key=lambda index: (-blame[index], index))[:TOP]:
+        row += [mirrors[index][0], str(blame[index])]
+    return row + [""] * (1 + 2 * TOP - len(row))
+
+
 def expected_row(mirrors, per_side, receiver, sun):
+    """Returns the row's cells, and those that --blocking adds."""
     azimuth, elevation = map(radians, sun)
     ray = sin(azimuth) * cos(elevation), cos(azimuth) * cos(elevation), sin(elevation)
     center = mirrors[receiver][1:]
-
-    # No ray can join two mirrors whose centers are more than a diagonal apart, seen along it.
-    casters = []
-    for index, mirror in enumerate(mirrors):
-        aside = cross(plus(mirror[1:], center, -1), ray)
-        if index != receiver and dot(aside, aside) <= WIDTH**2 + HEIGHT**2:
-            casters.append((index, mirror[1:], *axes(mirror[1:], ray)))
+    aim = unit(plus(TOWER, center, -1))
+    casters, blockers = in_line(mirrors, receiver, ray, ray), in_line(mirrors, receiver, aim, ray)
 
     _, own_level, own_slope = axes(center, ray)
     steps = [(step + 0.5) / per_side - 0.5 for step in range(per_side)]
-    blame = Counter()
+    shaded, blocked = Counter(), Counter()
     for s in steps:
         for t in steps:
             point = plus(plus(center, own_level, s * WIDTH), own_slope, t * HEIGHT)
-            hits = []
-            for index, other, normal, level, slope in casters:
-                offset = plus(point, other, -1)
-                distance = -dot(offset, normal) / dot(ray, normal)
-                hit = plus(offset, ray, distance)
-                if abs(dot(hit, level)) <= WIDTH / 2 and abs(dot(hit, slope)) <= HEIGHT / 2:
-                    if distance > 0:
-                        hits.append((distance, index))
-            if hits:
-                blame[min(hits)[1]] += 1
+            if found := hits(point, ray, casters, inf):
+                shaded[min(found)[1]] += 1
+            elif found := hits(point, aim, blockers, dot(plus(TOWER, point, -1), aim)):
+                blocked[min(found)[1]] += 1
 
-    row = [mirrors[receiver][0], str(per_side**2), str(sum(blame.values()))]
-    for index in sorted(blame, key=lambda index: (-blame[index], index))[:TOP]:
-        row += [mirrors[index][0], str(blame[index])]
-    return row + [""] * (3 + 2 * TOP - len(row))
+    row = [mirrors[receiver][0], str(per_side**2), *cells(mirrors, shaded)]
+    return row, cells(mirrors, blocked)
 
 
 def check(mirrors, per_side, also=()):
@@ -91,23 +109,36 @@ def check(mirrors, per_side, also=()):
     assert len(rows) == count * len(SUNS)
     by_sun = [rows[at : at + count] for at in range(0, len(rows), count)]
 
+    # Blocking changes no figure about shade, and no mirror loses more points than it has.
+    longer = run(SUNS, *samples, "--each-sun", "--blocking")
+    assert [row[:BLOCKED] for row in longer] == rows
+    assert all(int(row[4]) + int(row[BLOCKED]) <= per_side**2 for row in longer)
+    longer_by_sun = [longer[at : at + count] for at in range(0, len(rows), count)]
+
     chooser = random.Random(1)
-    for sun, found in zip(SUNS, by_sun):
+    for sun, found, with_blocking in zip(SUNS, by_sun, longer_by_sun):
         receivers = [0, 1, count - 1, *also] + chooser.sample(range(count), 20)
         assert any(found[receiver][4] != "0" for receiver in receivers), "nothing was shaded"
         for receiver in receivers:
-            expected = expected_row(mirrors, per_side, receiver, sun)
+            expected, added = expected_row(mirrors, per_side, receiver, sun)
             assert found[receiver][2:] == expected, (sun, found[receiver], expected)
+            assert with_blocking[receiver][BLOCKED:] == added, (sun, with_blocking[receiver], added)
+    assert any(with_blocking[receiver][BLOCKED] != "0" for receiver in receivers), "none blocked"
 
     # Neither the order of the suns nor the number of cores changes a row.
     assert run(SUNS[::-1], *samples, "--each-sun", cores="1") == sum(by_sun[::-1], [])
+    backward = run(SUNS[::-1], *samples, "--each-sun", "--blocking", cores="1")
+    assert backward == sum(longer_by_sun[::-1], [])
 
     totals = [int(row[2]) for row in run(SUNS, *samples)]
     assert totals == [sum(int(found[mirror][4]) for found in by_sun) for mirror in range(count)]
+    totals = [int(row[BLOCKED]) for row in run(SUNS, *samples, "--blocking")]
+    assert totals == [sum(int(row[BLOCKED]) for row in longer[at::count]) for at in range(count)]
 
     weighted = [(*sun, weight) for sun, weight in zip(SUNS, (2, 0, 1, 7))]
     repeated = [sun[:2] for sun in weighted for _ in range(sun[2])]
-    assert run(weighted, *samples, "--weight", "dni") == run(repeated, *samples)
+    for options in samples, (*samples, "--blocking"):
+        assert run(weighted, *options, "--weight", "dni") == run(repeated, *options)
 
 
 check(list(plant.spiral(50_000)), 8)

@@ -1,0 +1,30 @@
+#!/usr/bin/env python3
+"""Checks that a year of either 50,000-mirror demo takes at most 15 s with --blocking.
+
+usage: python3 year.py PROGRAM
+
+It needs four idle cores, and a program from `stet build`. A development build takes over a minute.
+"""
+import os
+import subprocess
+import sys
+import tempfile
+import time
+
+sys.dont_write_bytecode = True
+sys.path.insert(0, os.path.join(os.path.dirname(os.path.abspath(__file__)), "..", "demo"))
+import plant
+
+command = [os.path.abspath(sys.argv[1]), "mirrors.csv", "suns.csv", "--tower", "0,0,250"]
+command += ["--width", "12", "--height", "10", "--blocking"]
+with tempfile.TemporaryDirectory() as folder:
+    os.chdir(folder)
+    plant.write("suns.csv", ("azimuth", "elevation"), plant.suns(365))
+    for layout in plant.spiral, plant.rings:
+        plant.write("mirrors.csv", ("id", "x", "y", "z"), layout(50_000))
+        start = time.monotonic()
+        done = subprocess.run(command, check=True, capture_output=True, text=True)
+        seconds = time.monotonic() - start
+        print(f"{layout.__name__}, {seconds:.1f} s: {done.stderr.splitlines()[-1]}")
+        assert len(done.stdout.splitlines()) == 1 + 50_000
+        assert seconds <= 15
