@@ -1,9 +1,12 @@
 // Follows a mirror's reflected rays, 64 at a time, and blames each on the first mirror in its way.
 //
 // It's all in double precision, with the same arithmetic as testing every pair.
-import masks
+part proofs/rays
+
+import masks { Lane64 }
 import ./blame { MirrorIndex }
 import ./ledger { Ledger }
+import ./light
 import ./samples { PerSide, position }
 import ./shade_map { ShadeMap, bits_per_row }
 import ./shadow { Shadow }
@@ -45,12 +48,59 @@ fn Bundle.new(word: Size, per_side: PerSide) -> Bundle {
   Bundle { s, t, points }
 }
 
-// Returns the position of the first blocker along each ray, or -1 if the ray meets none.
+// How far the ray of this bit goes before it meets the blocker, if it goes on past the tower.
+spec fn Bundle.distance(self, bit: Lane64, blocker: Blocker) -> F64 {
+  blocker.shadow.distance_at(@s[bit], @t[bit])
+}
+
+spec fn Bundle.meets(self, bit: Lane64, blocker: Blocker, lengths: Lengths) -> Bool {
+  @distance(bit, blocker) < lengths.at(@s[bit], @t[bit])
+}
+
+// The ray meets the blocker at this position. No other is nearer, and no earlier one is as near.
+spec fn Bundle.meets_first(
+  self,
+  bit: Lane64,
+  at: Int,
+  blockers: [Blocker],
+  lengths: Lengths,
+) -> Bool {
+  0 <= at < blockers.size
+    and @meets(bit, blockers[at], lengths)
+    and every other, blocker in blockers {
+      (own, its) = (@distance(bit, blockers[at]), @distance(bit, blocker))
+      own < its or (own == its and at <= other)
+    }
+}
+
+// The hit is the first blocker along the ray, or -1 if the ray meets none.
+spec fn Bundle.is_hit(self, bit: Lane64, hit: Int, blockers: [Blocker], lengths: Lengths) -> Bool {
+  if hit == -1 {
+    every blocker in blockers { not @meets(bit, blocker, lengths) }
+  } else {
+    @meets_first(bit, hit, blockers, lengths)
+  }
+}
+
 inline fn Bundle.first_hits(self, blockers: [Blocker], lengths: Lengths) -> [Int; 64] {
+  claim every bit in 0..64 { @is_hit(bit, result[bit], blockers, lengths) }
+
   var nearest = [0.0; 64], hits = [-1; 64]
   for k in 0..64 { nearest[k] = lengths.at(@s[k], @t[k]) }
   for at, blocker in blockers {
+    invariant every bit in 0..64 {
+      @stops_at(bit, hits[bit], nearest[bit], blockers[..at], lengths)
+    }
+
     for k in 0..64 {
+      invariant every bit in 0..k {
+        @stops_at(bit, hits[bit], nearest[bit], blockers[..at + 1], lengths)
+      }
+
+      invariant every bit in k..64 {
+        @stops_at(bit, hits[bit], nearest[bit], blockers[..at], lengths)
+      }
+
       distance = blocker.shadow.distance_at(@s[k], @t[k])
       is_nearer = distance < nearest[k]
       nearest[k] = if is_nearer { distance } else { nearest[k] }
@@ -61,11 +111,119 @@ inline fn Bundle.first_hits(self, blockers: [Blocker], lengths: Lengths) -> [Int
   hits
 }
 
+spec fn Bundle.stops_at(
+  self,
+  bit: Lane64,
+  hit: Int,
+  distance: F64,
+  blockers: [Blocker],
+  lengths: Lengths,
+) -> Bool {
+  @is_hit(bit, hit, blockers, lengths)
+    and identical(
+      distance,
+      if hit == -1 { lengths.at(@s[bit], @t[bit]) } else { @distance(bit, blockers[hit]) },
+    )
+}
+
+// How many of the points that aren't shaded have a ray that meets a blocker.
+spec fn Bundle.blocked(self, shaded: u64, blockers: [Blocker], lengths: Lengths) -> Int {
+  range_list(0, 64).count(
+    bit => @is_lit(bit, shaded) and any blocker in blockers { @meets(bit, blocker, lengths) }
+  )
+}
+
+// How many of them meet this neighbor first.
+spec fn Bundle.blocked_by(
+  self,
+  neighbor: MirrorIndex,
+  shaded: u64,
+  blockers: [Blocker],
+  lengths: Lengths,
+) -> Int {
+  range_list(0, 64).count(
+    bit => @is_lit(bit, shaded) and any at, blocker in blockers {
+      blocker.index == neighbor and @meets_first(bit, at, blockers, lengths)
+    }
+  )
+}
+
+spec fn Bundle.is_lit(self, bit: Int, shaded: u64) -> Bool {
+  0 <= bit < 64 and has_bit(@points, bit) and not has_bit(shaded, bit)
+}
+
+inline fn Bundle.trace(
+  self,
+  mirror: Int,
+  shaded: u64,
+  blockers: [Blocker],
+  lengths: Lengths,
+  weight: Weight,
+  edit ledger: Ledger,
+) {
+  claim every one: Int {
+    ledger.total(one)
+      == (old ledger).total(one)
+        + if one == mirror { weight * @blocked(shaded, blockers, lengths) } else { 0 }
+  }
+
+  claim every one: Int {
+    every neighbor: MirrorIndex {
+      ledger.points(one, neighbor)
+        == (old ledger).points(one, neighbor)
+          + if one == mirror {
+            weight * @blocked_by(neighbor, shaded, blockers, lengths)
+          } else {
+            0
+          }
+    }
+  }
+
+  lit = @points & ~shaded
+  prove every bit in 0..64 { has_bit(lit, bit) == @is_lit(bit, shaded) }
+  if lit == 0 { return }
+
+  hits = @first_hits(blockers, lengths)
+  for at, blocker in blockers {
+    invariant every one: Int {
+      ledger.total(one)
+        == (old ledger).total(one)
+          + if one == mirror { weight * hits_before(at, hits, lit) } else { 0 }
+    }
+
+    invariant every one: Int {
+      every neighbor: MirrorIndex {
+        ledger.points(one, neighbor)
+          == (old ledger).points(one, neighbor)
+            + if one == mirror { weight * hits_on(neighbor, blockers, at, hits, lit) } else { 0 }
+      }
+    }
+
+    blocked = lit & masks.bitmask_x64(k => hits[k] == at)
+    proof one_more_blocker(blockers, at, hits, lit, blocked)
+    ledger.add(mirror, blocker.index, u32(weight * blocked.count_ones()))
+  }
+
+  proof @hits_are_blocked(shaded, blockers, lengths, hits, lit)
+}
+
 pub type Rays { bundles: List<Bundle> }
 
 pub fn Rays.new(per_side: PerSide) -> Rays {
   words = (bits_per_row(per_side) * per_side).ceil_div(64)
   Rays { bundles: List.filled_by(words, word => Bundle.new(word, per_side)) }
+}
+
+// Adds up a count over the first few bundles, each with its word of the mirror's shade.
+spec fn Rays.sum(
+  self,
+  words: Int,
+  mirror: Int,
+  map: ShadeMap,
+  count: fn(Bundle, u64) -> Int,
+) -> Int {
+  range_list(0, min(words, @bundles.size))
+    .sum(word => count(@bundles[word], map.word_of(mirror, word)))
 }
 
 // Adds the weight to a mirror's blame for each unshaded point whose ray is blocked. A tie goes to
@@ -79,14 +237,47 @@ pub inline fn Rays.trace(
   weight: Weight,
   edit ledger: Ledger,
 ) {
-  for word, bundle in @bundles {
-    lit = bundle.points & ~map.shaded(mirror, word)
-    if lit == 0 { continue }
+  claim @are_entered(@bundles.size, mirror, map, blockers, lengths, weight, old ledger, ledger)
 
-    hits = bundle.first_hits(blockers, lengths)
-    for at, blocker in blockers {
-      blocked = lit & masks.bitmask_x64(k => hits[k] == at)
-      ledger.add(mirror, blocker.index, u32(weight * blocked.count_ones()))
-    }
+  for word, bundle in @bundles {
+    invariant @are_entered(word, mirror, map, blockers, lengths, weight, old ledger, ledger)
+
+    bundle.trace(mirror, map.shaded(mirror, word), blockers, lengths, weight, edit ledger)
+  }
+}
+
+// Each blocked point of the first few bundles has counted once, for the first blocker along its
+// ray, and nothing else has.
+spec fn Rays.are_entered(
+  self,
+  words: Int,
+  mirror: Int,
+  map: ShadeMap,
+  blockers: [Blocker],
+  lengths: Lengths,
+  weight: Int,
+  before: Ledger,
+  after: Ledger,
+) -> Bool {
+  every one: Int {
+    times = if one == mirror { weight } else { 0 }
+    after.total(one)
+        == before.total(one)
+          + times * @sum(
+            words,
+            mirror,
+            map,
+            (bundle, shaded) => bundle.blocked(shaded, blockers, lengths),
+          )
+      and every neighbor: MirrorIndex {
+        after.points(one, neighbor)
+          == before.points(one, neighbor)
+            + times * @sum(
+              words,
+              mirror,
+              map,
+              (bundle, shaded) => bundle.blocked_by(neighbor, shaded, blockers, lengths),
+            )
+      }
   }
 }

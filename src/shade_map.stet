@@ -13,6 +13,11 @@ pub fn bits_per_row(per_side: PerSide) -> PerSide {
 // mirror in full sun costs nothing, however many points it has.
 pub type ShadeMap { sets: List<List<u64>> }
 
+// This is `shaded` for claims, which need an answer for any mirror.
+pub spec fn ShadeMap.word_of(self, mirror: Int, word: Int) -> u64 {
+  if 0 <= mirror < @sets.size and 0 <= word < @sets[mirror].size { @sets[mirror][word] } else { 0 }
+}
+
 pub fn ShadeMap.new(mirrors: Size) -> ShadeMap {
   ShadeMap { sets: List.filled_by(mirrors, _ => List<u64>()) }
 }
@@ -23,6 +28,8 @@ pub fn ShadeMap.clear(edit self) {
 
 // The shaded points in one word of a mirror's set.
 pub inline fn ShadeMap.shaded(self, mirror: Int, word: Int) -> u64 {
+  claim result == @word_of(mirror, word)
+
   @sets[mirror].get(word) else 0
 }
 

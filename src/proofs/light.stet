@@ -82,7 +82,7 @@ proof fn one_more_bit(word: u64, size: Int) {
   claim low_ones(word, size + 1) == low_ones(word, size) + Int(has_bit(word, size))
 }
 
-proof fn ones_are_counted(word: u64, first: Int, is_in: fn(Int) -> Bool) {
+pub proof fn ones_are_counted(word: u64, first: Int, is_in: fn(Int) -> Bool) {
   require 0 <= first, every bit in first..first + 64 { has_bit(word, bit - first) == is_in(bit) }
   claim range_list(0, first + 64).count(is_in)
     == range_list(0, first).count(is_in) + word.count_ones()
