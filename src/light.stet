@@ -275,9 +275,30 @@ pub inline fn Light.is_doubtful(self, receiver: u8, column: Int, row: Int) -> Bo
   (@doubtful[receiver * @words + bit / 64] >> (bit % 64)) & 1 == 1
 }
 
+pub spec fn Light.has_counted(self, receiver: Int, bit: Int) -> Bool {
+  0 <= bit < 64 * @words
+    and is_sample(bit, @lattice.per_side, @words)
+    and @fate(receiver, bit) is :counted
+}
+
 // Adds the points of a receiver that the quick test has counted to this mirror's in the map.
 pub inline fn Light.add_to_map(self, receiver: Size, mirror: Int, edit map: ShadeMap) {
+  claim every one: Int {
+    every bit: Int {
+      map.has(one, bit)
+        == ((old map).has(one, bit) or (one == mirror and @has_counted(receiver, bit)))
+    }
+  }
+
   for word, points in @every_point {
+    invariant every one: Int {
+      every bit: Int {
+        map.has(one, bit)
+          == ((old map).has(one, bit)
+            or (one == mirror and bit < 64 * word and @has_counted(receiver, bit)))
+      }
+    }
+
     at = receiver * @words + word
     map.add(mirror, word, points & ~(@lit[at] | @doubtful[at]))
   }

@@ -179,6 +179,10 @@ inline fn Bundle.trace(
     }
   }
 
+  // Whatever is in the way, a mirror can't lose more light than the shade left it.
+  claim ledger.total(mirror) - (old ledger).total(mirror)
+    <= weight * range_list(0, 64).count(bit => @is_lit(bit, shaded))
+
   lit = @points & ~shaded
   prove every bit in 0..64 { has_bit(lit, bit) == @is_lit(bit, shaded) }
   if lit == 0 { return }

@@ -47,7 +47,11 @@ pub fn Samples.new(per_side: PerSide) -> Samples {
   }
 }
 
-pub inline fn Samples.has_caster(self, point: Int) -> Bool { @distances[point] < F64.infinity() }
+pub inline fn Samples.has_caster(self, point: Int) -> Bool {
+  claim result == @is_shaded(point)
+
+  @distances[point] < F64.infinity()
+}
 
 pub fn position(step: Int, per_side: PerSide) -> F64 {
   F64(2 * step + 1 - per_side) / F64(per_side)

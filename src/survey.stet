@@ -118,6 +118,10 @@ fn Survey.test_batch(
     }
   }
 
+  // The map gets the quick test's points, once those are final.
+  claim Survey.map_quick_shade(_, first, count) returned _
+  claim before Survey.map_quick_shade(_, _, _) { Survey.test_quickly returned _ }
+
   @test_quickly(field, first, count, thickness, weight)
   prove every receiver in 0..count {
     if has_own_place(@scene, first, count, receiver) {
@@ -139,10 +143,36 @@ fn Survey.test_batch(
 
 // Adds the points that the quick test counted to the map, if there is one.
 fn Survey.map_quick_shade(edit self, first: Size, count: Size) {
+  claim if @light is some(light) and old @map is some(before) {
+    @map is some(after) and are_mapped(light, @scene, first, count, before, after)
+  }
+
   light = @light else return
   edit map = @map else return
+  spec before = map
   for receiver in 0..count {
+    invariant are_mapped(light, @scene, first, receiver, before, map)
+
     light.add_to_map(receiver, @scene.place_of(first + receiver), edit map)
+  }
+}
+
+// The map has gained the points that the quick test counted for these receivers, and no other.
+spec fn are_mapped(
+  light: Light,
+  seen: Scene,
+  first: Int,
+  count: Int,
+  before: ShadeMap,
+  after: ShadeMap,
+) -> Bool {
+  every mirror: Int {
+    every bit: Int {
+      after.has(mirror, bit)
+        == (before.has(mirror, bit) or any receiver in 0..count {
+          seen.place(first + receiver) == mirror and light.has_counted(receiver, bit)
+        })
+    }
   }
 }
 
@@ -458,6 +488,11 @@ inline fn Survey.test_receiver(
 
   // Those points weigh as much as the quick test's.
   claim before Ledger.add_samples(_, _, _, used) { used == weight }
+
+  // If there's a map, the same points go in it.
+  claim before Ledger.add_samples(_, mirror, shaded, _) {
+    old @map is none or ShadeMap.add_samples(_, mirror, shaded, old @per_side) returned _
+  }
 
   // It's never tested against itself.
   claim before Outlines.shadow(_, caster, shaded, _, _) {
