@@ -8,9 +8,9 @@ import ./rays { Blocker, Lengths, Rays }
 import ./samples { PerSide }
 import ./shade_map { ShadeMap }
 import ./shadow { Shadow }
-import ./sightlines { Sightlines }
+import ./sightlines { Obstacle, Sightlines }
 import ./survey { WeightedView }
-import ./tracking { Weight }
+import ./tracking { Pose, Vector, View }
 
 // Only the ledger carries anything from one sun to the next.
 pub type Blocking { rays: Rays, ledger: Ledger, poses: Poses, blockers: List<Blocker> = [] }
@@ -32,21 +32,70 @@ pub simd fn Blocking.add_sun(
   sun: WeightedView,
   map: ShadeMap,
 ) {
+  // Each mirror is traced at most once, with this sun's shade and weight.
+  claim before Rays.trace(_, mirror, shade, _, _, weight, _) {
+    shade == map
+      and weight == sun.weight
+      and every Rays.trace(_, earlier, _, _, _, _, _) returned _ { earlier < mirror }
+  }
+
   @poses.reset(sun.view)
   for mirror in 0..tile.size {
+    invariant @poses.are_for(field, sun.view)
+    invariant every Rays.trace(_, earlier, _, _, _, _, _) returned _ { earlier < mirror }
+
     place = tile.first_block * lanes + mirror
     (ray, own) = (field.mirror_at(place).aim(), @poses.at(field, place))
-    @blockers.clear()
-    lines.each_obstacle(field, place, obstacle => {
-      shadow = Shadow.along(ray, @poses.at(field, obstacle.place), own, field.shape) else return
-      if not shadow.misses() { @blockers.push(Blocker { index: obstacle.index, shadow }) }
-    })
-
+    lines.with_obstacles(field, place, obstacles => @list_blockers(field, obstacles, ray, own))
     if @blockers.is_empty() { continue }
     @rays.trace(mirror, map, @blockers, Lengths.of(ray, own), sun.weight, edit @ledger)
   }
 }
 
-// Passes on the blame of each mirror that may have any, by its place in the tile, and starts again
-// from nothing.
-pub simd fn Blocking.drain(edit self, visit: fn(Int, Blame)) { @ledger.drain(visit) }
+// Keeps those of the obstacles that may be in the way of a mirror's rays, as they're all turned
+// now.
+inline fn Blocking.list_blockers(
+  edit self,
+  field: Field,
+  obstacles: [Obstacle],
+  ray: Vector,
+  own: Pose,
+) {
+  proved require @poses.are_for(field, @poses.view)
+  spec view = old @poses.view
+  claim @poses.are_for(field, view)
+  claim identical(@blockers, blockers_among(obstacles, field, view, ray, own))
+
+  @blockers.clear()
+  for at, obstacle in obstacles {
+    invariant @poses.are_for(field, view)
+    invariant identical(@blockers, blockers_among(obstacles[..at], field, view, ray, own))
+
+    shadow = Shadow.along(ray, @poses.at(field, obstacle.place), own, field.shape) else continue
+    if not shadow.misses() { @blockers.push(Blocker { index: obstacle.index, shadow }) }
+  }
+}
+
+// Each is aimed afresh for this sun, and is only left out if it's edge-on or its shadow misses.
+spec fn blockers_among(
+  obstacles: [Obstacle],
+  field: Field,
+  view: View,
+  ray: Vector,
+  own: Pose,
+) -> List<Blocker> {
+  obstacles.filter_map(obstacle => {
+    block = try field.blocks.get(obstacle.place / lanes)
+    pose = block.mirror(obstacle.place % lanes).pose(field.shape, view)
+    shadow = try Shadow.along(ray, pose, own, field.shape)
+    if shadow.misses() { none } else { some(Blocker { index: obstacle.index, shadow }) }
+  })
+}
+
+// Passes on the blame of each mirror that may have any, by its place in the tile.
+pub simd fn Blocking.drain(edit self, visit: fn(Int, Blame)) {
+  // Nothing is left for the next tile or sun.
+  claim @ledger.is_empty()
+
+  @ledger.drain(visit)
+}

@@ -5,7 +5,7 @@ import ./field { Field }
 import ./tracking { Pose, Shape, Sun, Vector, View }
 
 pub type Poses {
-  view: View = View.from(Sun { azimuth: 0.0, elevation: 0.0 }),
+  pub readonly view: View = View.from(Sun { azimuth: 0.0, elevation: 0.0 }),
 
   // These have an item for each block.
   poses: List<BlockPoses>,
@@ -17,26 +17,36 @@ pub fn Poses.new(field: Field) -> Poses {
   Poses { poses: List.filled(blocks, BlockPoses {}), is_known: List.filled(blocks, false) }
 }
 
+// Every pose that's known is that of the field's mirror under this sun.
+pub spec fn Poses.are_for(self, field: Field, view: View) -> Bool {
+  identical(@view, view) and every number, is_known in @is_known {
+    if is_known {
+      number < min(@poses.size, field.blocks.size)
+        and @poses[number].are_for(field.blocks[number], field.shape, view, lanes)
+    }
+  }
+}
+
 // Forgets the last sun's poses.
 pub fn Poses.reset(edit self, view: View) {
+  claim every field: Field { @are_for(field, view) }
+
   @view = view
   @is_known.fill(false)
 }
 
 pub inline fn Poses.at(edit self, field: Field, place: Size) -> Pose {
+  proved require @are_for(field, @view)
+  claim @are_for(field, old @view)
+  claim identical(result, field.mirror_at(place).pose(field.shape, @view))
+
   (number, lane) = (place / lanes, place % lanes)
   if not @is_known[number] {
     @poses[number].aim(field.blocks[number], field.shape, @view)
     @is_known[number] = true
   }
 
-  known = @poses[number]
-  Pose {
-    center: field.mirror_at(place).from_tower,
-    across: known.across.at(lane),
-    up: known.up.at(lane),
-    normal: known.normal.at(lane),
-  }
+  @poses[number].at(field.blocks[number], lane)
 }
 
 type BlockPoses {
@@ -45,8 +55,27 @@ type BlockPoses {
   normal: Vectors = Vectors {},
 }
 
+inline fn BlockPoses.at(self, block: Block, lane: Int) -> Pose {
+  Pose {
+    center: block.mirror(lane).from_tower,
+    across: @across.at(lane),
+    up: @up.at(lane),
+    normal: @normal.at(lane),
+  }
+}
+
+spec fn BlockPoses.are_for(self, block: Block, shape: Shape, view: View, count: Int) -> Bool {
+  every lane in 0..min(count, lanes) {
+    identical(@at(block, lane), block.mirror(lane).pose(shape, view))
+  }
+}
+
 simd fn BlockPoses.aim(edit self, block: Block, shape: Shape, view: View) {
+  claim @are_for(block, shape, view, lanes)
+
   for k in 0..lanes {
+    invariant @are_for(block, shape, view, k)
+
     pose = block.mirror(k).pose(shape, view)
     @across.set(k, pose.across)
     @up.set(k, pose.up)

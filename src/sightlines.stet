@@ -29,16 +29,16 @@ pub fn Sightlines.of(field: Field) -> Sightlines {
   }
 }
 
-// Visits the obstacles of the mirror at this place, in the order of the input.
-pub inline fn Sightlines.each_obstacle(self, field: Field, place: Size, visit: fn(Obstacle)) {
-  if @kept[place] is some(obstacles) {
-    for obstacle in obstacles { visit(obstacle) }
-  } else {
-    for obstacle in obstacles_of(field, place) { visit(obstacle) }
-  }
+// Passes on the obstacles of the mirror at this place, which are in the order of the input.
+pub inline fn Sightlines.with_obstacles(self, field: Field, place: Size, visit: fn([Obstacle])) {
+  if @kept[place] is some(obstacles) { visit(obstacles) } else { visit(obstacles_of(field, place)) }
 }
 
 fn obstacles_of(field: Field, place: Size) -> List<Obstacle> {
+  // No mirror blocks itself, and of two that tie, the first listed comes first.
+  claim every obstacle in result { obstacle.place != place }
+  claim every at in 1..result.size { result[at - 1].index <= result[at].index }
+
   (mirror, reach) = (field.mirror_at(place), reach_of(field.diagonal))
   var obstacles = List<Obstacle>()
   beam = Beam.new(point(mirror.from_tower), reach, mirror.aim())

@@ -10,7 +10,7 @@ fn indexes_for(shape: Shape, centers: [Vector], tower: Vector) -> List<List<Int>
   var all = List<List<Int>>()
   for place in field.places {
     var found = List<Obstacle>()
-    lines.each_obstacle(field, place, obstacle => found.push(obstacle))
+    lines.with_obstacles(field, place, obstacles => found.extend(obstacles))
     expect found.all(obstacle => field.places[obstacle.index] == obstacle.place)
     all.push(found.map(obstacle => Int(obstacle.index)))
   }
