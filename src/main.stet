@@ -14,6 +14,10 @@ import ./sightlines { Sightlines }
 import ./tracking { Shape, Side, Sun }
 
 // Finds which solar mirrors shade one another. Lengths are in meters, with x east, y north, z up.
+//
+// With --blocking, lost points are those shaded plus those blocked on the way to the tower. They
+// aren't a plant's whole loss: the slant of the mirrors, haze and light that misses the receiver
+// aren't counted. A year of 50,000 mirrors then takes about 7 seconds on four cores.
 data Options {
   mirrors: cli.File,      // a CSV file with the columns id, x, y and z, for each mirror's center
   suns: cli.File,         // a CSV file with the columns azimuth and elevation, in degrees
