@@ -1,6 +1,6 @@
 # shadows
 
-Finds which tracking mirrors of a solar tower plant shade one another. For each sun direction it aims every mirror at the tower, hashes their outlines into a grid as the sun sees them, and tests sample points only between mirrors that share a cell.
+Finds which tracking mirrors of a solar tower plant shade one another. For each sun direction it aims every mirror at the tower, hashes their outlines into a grid as the sun sees them, and tests sample points only between mirrors that share a cell. With `--blocking` it also finds which ones block one another's reflected light.
 
     stet build -o tmp/shadows
     tmp/shadows demo/mirrors.csv demo/suns.csv --tower 0,0,120 --width 12 --height 10 --top 2
@@ -20,6 +20,23 @@ The whole field's total, by which to compare layouts, goes to standard error. If
     shadows: warning: 2 mirrors could collide, such as B2 and C1
     6 mirrors, 3 suns: 249 of 1152 points shaded (21.615%)
 
+## Blocking
+Shade alone can favor the wrong layout, since a mirror also loses light when its reflection hits another mirror on the way to the tower. Add `--blocking` to the command above, and each row goes on with its blocked points and the blockers that are most to blame:
+
+    id,samples,shaded,neighbor_1,points_1,neighbor_2,points_2,blocked,blocker_1,blocked_1,blocker_2,blocked_2
+    A1,192,4,A2,4,,,0,,,,
+    A2,192,7,A1,7,,,0,,,,
+    B1,192,41,A1,23,A2,12,3,A1,3,,
+    B2,192,57,A2,26,A1,24,0,,,,
+    B3,192,48,A2,21,A1,20,2,A2,2,,
+    C1,192,92,B1,35,B3,35,0,,,,
+
+A blocked point is blamed on the first mirror along its ray. A shaded point reflects nothing, so it's never blocked too, and the summary adds the two kinds up as lost:
+
+    6 mirrors, 3 suns: 249 of 1152 points shaded (21.615%), 5 blocked (0.434%), 254 lost (22.049%)
+
+Lost points aren't a plant's whole loss: the slant of the mirrors, haze and light that misses the receiver aren't counted.
+
 ## Input
 Both files are CSV with a header row. Lengths are in meters, with x east, y north and z up.
 
@@ -30,9 +47,10 @@ Both files are CSV with a header row. Lengths are in meters, with x east, y nort
 | `--tower X,Y,Z` | The point that the mirrors aim at |
 | `--width`, `--height` | The size of every mirror. It's flat, and the edge along its width stays level |
 | `--samples N` | Test N by N points on each mirror (8 by default) |
-| `--top N` | List up to N neighbors (3 by default) |
+| `--top N` | List up to N neighbors, and with `--blocking` as many blockers (3 by default) |
 | `--weight COLUMN` | Multiply each sun's points by this column of `SUNS`, such as `dni`, so that low suns don't decide the total. A weight is a whole number from 0 to 100,000. A row of weight 0 is left out, and may be below the horizon |
 | `--each-sun` | Print a row for each sun and mirror, in place of the totals over all suns |
+| `--blocking` | Also count the points whose reflected light another mirror blocks. `--samples`, `--weight` and `--each-sun` apply to them just as to shaded ones |
 
 It exits with 2 for bad input, before it prints any of the report, and with 3 if the report can't be written. A closed pipe, as with `| head`, ends it quietly with 141. NOTES.md has the finer rules.
 
@@ -49,8 +67,14 @@ Add `rings` to plant.py's arguments for staggered rings on level ground. On four
 |-|-|-|
 | The totals for the year | 1.5 s | 26 MB |
 | `--each-sun --samples 16` for twelve days (144 suns, a report of 258 MB) | 0.2 s | 28 MB |
+| The year with `--blocking` | 7 s (6 s for the rings) | 48 MB |
+| The twelve days with `--blocking` | 0.7 s | 50 MB |
 
-With only AVX2 it takes about a fifth longer. It's slower for each mirror if they'd collide, or with more than 31 by 31 samples, since those need the exact test below. If they're all in one heap, the time grows with the square of their number, but the warning still comes at once. `python3 demo/timing.py tmp/shadows` times these runs, and with `--unusual` some that are unlike a real plant.
+With only AVX2 it takes about a fifth longer, or a third with `--blocking`. It's slower for each mirror if they'd collide, or with more than 31 by 31 samples, since those need the exact test below. If they're all in one heap, the time grows with the square of their number, but the warning still comes at once.
+
+Blocking takes longer when more mirrors stand near each one's line to the tower: the spiral's year takes 14 s if the tower is only 120 m high. At worst it grows with the square of their number, and 50,000 in one line toward a level tower take 18 s for each sun.
+
+`python3 demo/timing.py tmp/shadows` times the runs in the table, with or without `--blocking`, and with `--unusual` some that are unlike a real plant. `python3 slow/year.py tmp/shadows` checks that a year with blocking takes at most 15 s.
 
 ## How it works
 1. The field is cut into tiles of up to 1,024 mirrors, and each core takes a tile at a time (job.stet, field.stet).
@@ -59,6 +83,12 @@ With only AVX2 it takes about a fifth longer. It's slower for each mirror if the
 4. The quick test draws each shadow as a set of bits, in single precision with a bound on its errors (cover.stet, light.stet).
 5. What that can't be sure of gets the exact test, in double precision: a point on the very edge of a shadow, or mirrors whose order isn't clear from their centers (shadow.stet, samples.stet).
 6. Each count is multiplied by its sun's weight as it's added up, and the totals have 128 bits (ledger.stet, blame.stet).
+
+`--blocking` adds three steps:
+
+1. A mirror's rays stay near its line to the tower, whatever the sun. So its obstacles, the mirrors within a diagonal of that line, are found once for all the suns, unless there are too many to keep (sightlines.stet).
+2. For each sun, both tests above mark the tile's shaded points in a map (shade_map.stet).
+3. Each mirror's obstacles are aimed for that sun, and its unshaded points' rays are followed to them, 64 at a time and in double precision. The counts go in a second ledger (poses.stet, blocking.stet, rays.stet).
 
 The warning has a search of its own, which puts the centers in cubes and only compares those that are near (collisions.stet).
 
@@ -88,6 +118,13 @@ These rule out counting too much. It's also proved that neither test stops while
 - No neighbor has two shares of a mirror's blame. A mirror's ranking has its whole count, and its neighbors in order of blame, and leaves out none that's more to blame than one that it keeps.
 - The report is only started once both files have been read without a refusal. It's then always started, and the exit code is 0 if writing it succeeds and 3 if that fails. Which files are refused is only tested.
 
+**Blocking**
+- A point that the map marks as shaded is never counted as blocked, so a mirror can't lose more points to blocking than the map leaves it. The map gains just the points that the two tests of shade count. That it starts empty for each sun, and that its bits stand for the same points as the rays do, are only tested.
+- Each other point counts once if its ray meets any of the blockers that it's given before the ray ends, and otherwise not at all. It's blamed on the nearest, or in a tie on the earliest in that list, and no other total changes. Where a ray meets a mirror, and where it ends, are only tested.
+- A tile's mirror has its rays followed at most once for each sun, with that sun's weight. That no mirror with a blocker is skipped is only tested.
+- A mirror's blockers are its obstacles, each aimed for the sun at hand and never for an earlier one, less those that are found to be edge-on or to miss it altogether. That those block nothing is only tested.
+- The search for a mirror's obstacles never gives the mirror itself, and gives them in the order of the input. That it misses none, and that each mirror is given its own, are only tested.
+
 **Collisions**
 - The search gives the same count as comparing every pair of centers, so it misses no mirror that could collide, and counts none that couldn't. It names the first such mirror, and that one's first partner. That the comparison itself means "less than a diagonal apart" is only tested.
 - The check is made once, after both files are accepted and before the report is started. It prints one line if the search finds any, and otherwise none. That the search is given the file's centers, and what the line says, are only tested.
@@ -102,6 +139,7 @@ These are proved of the constants and of one formula at a time, and not of the c
 
 ### Only tested
 - That the parts together give the counts from testing every pair, whatever suns came before. Generated fields are compared with a plain version that has no grid, and with a separate ray tracer. They include mirrors that collide, mirrors that meet corner to corner, casters up to 100,000 km away, and tiles of several batches. On 50,000 mirrors, test/full_size.py checks a sample of them against all the others, and that the number of cores changes nothing.
+- That the blocked counts and their blame are those from testing every unshaded point's ray against every other mirror, and that `--blocking` changes no figure about shade. These have a plain version and a ray tracer of their own, and the same checks in test/full_size.py.
 - That a sun of weight k gives the same totals as listing it k times, including the samples and totals beyond 64 bits.
 - That the warning about 50,000 mirrors comes within two seconds, even for a heap or a stack (test/warning.py).
 - The geometry: aiming a mirror, where its shadow falls, and that each box holds the outline or the points that it stands for.
