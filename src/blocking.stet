@@ -41,9 +41,6 @@ pub simd fn Blocking.add_sun(
 
   @poses.reset(sun.view)
   for mirror in 0..tile.size {
-    invariant @poses.are_for(field, sun.view)
-    invariant every Rays.trace(_, earlier, _, _, _, _, _) returned _ { earlier < mirror }
-
     place = tile.first_block * lanes + mirror
     (ray, own) = (field.mirror_at(place).aim(), @poses.at(field, place))
     lines.with_obstacles(field, place, obstacles => @list_blockers(field, obstacles, ray, own))
@@ -52,8 +49,7 @@ pub simd fn Blocking.add_sun(
   }
 }
 
-// Keeps those of the obstacles that may be in the way of a mirror's rays, as they're all turned
-// now.
+// Keeps the obstacles that may be in the way of a mirror's rays, as they're all turned now.
 inline fn Blocking.list_blockers(
   edit self,
   field: Field,

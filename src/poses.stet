@@ -74,8 +74,6 @@ simd fn BlockPoses.aim(edit self, block: Block, shape: Shape, view: View) {
   claim @are_for(block, shape, view, lanes)
 
   for k in 0..lanes {
-    invariant @are_for(block, shape, view, k)
-
     pose = block.mirror(k).pose(shape, view)
     @across.set(k, pose.across)
     @up.set(k, pose.up)

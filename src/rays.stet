@@ -88,6 +88,7 @@ inline fn Bundle.first_hits(self, blockers: [Blocker], lengths: Lengths) -> [Int
   var nearest = [0.0; 64], hits = [-1; 64]
   for k in 0..64 { nearest[k] = lengths.at(@s[k], @t[k]) }
   for at, blocker in blockers {
+    // Each ray stops at the nearest blocker so far, or else at the tower's plane.
     invariant every bit in 0..64 {
       @stops_at(bit, hits[bit], nearest[bit], blockers[..at], lengths)
     }

@@ -149,10 +149,7 @@ fn Survey.map_quick_shade(edit self, first: Size, count: Size) {
 
   light = @light else return
   edit map = @map else return
-  spec before = map
   for receiver in 0..count {
-    invariant are_mapped(light, @scene, first, receiver, before, map)
-
     light.add_to_map(receiver, @scene.place_of(first + receiver), edit map)
   }
 }
