@@ -65,7 +65,7 @@ Add `rings` to plant.py's arguments for staggered rings on level ground. On four
 
 | Run | Time | Memory |
 |-|-|-|
-| The totals for the year | 1.5 s | 26 MB |
+| The totals for the year | 1 s | 26 MB |
 | `--each-sun --samples 16` for twelve days (144 suns, a report of 258 MB) | 0.2 s | 28 MB |
 | The year with `--blocking` | 7 s (6 s for the rings) | 48 MB |
 | The twelve days with `--blocking` | 0.7 s | 50 MB |
