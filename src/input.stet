@@ -1,4 +1,4 @@
-// Reads the mirrors and the sun directions, which are CSV files with a header row.
+// Reads the mirrors, the sun directions and the chosen ids, which are CSV files with a header row.
 import csv
 import vectors { vec3 }
 import sorted/numbers
@@ -151,6 +151,24 @@ fn read_weight(reader: csv.Reader, column: WeightColumn) -> Int {
   }
 
   fail at_line(reader.line, "{column.name}: must be a whole number from 0 to 100000")
+}
+
+data ChosenRow { id: Text }
+
+ChosenRow is csv.Csv
+
+// Returns whether the file names each of the layout's mirrors.
+pub fn read_choice(text: Str, layout: Layout) -> List<Bool> {
+  var indexes = Map<Text, Size>(), is_chosen = List.filled(layout.mirrors.size, false)
+  for mirror in 0..layout.mirrors.size { indexes[layout.id_of(mirror)] = mirror }
+  each_row(text, ["id"], reader => {
+    ChosenRow { id } = reader.decode<ChosenRow>(trimmed)
+    if id.is_blank() { fail at_line(reader.line, "the id is blank") }
+    mirror = indexes.get(id) else fail at_line(reader.line, "no mirror has the id {id}")
+    is_chosen[mirror] = true
+  })
+
+  is_chosen
 }
 
 // The header is checked first, so that the wrong file is refused even if it has no other rows.

@@ -89,6 +89,36 @@ test "the weights can't be in a column that's blank or has the sun's direction" 
   expect WeightColumn.read(each("", " ", "\u{a0}", "azimuth", " Elevation")) is none
 }
 
+fn chosen_by(text: Str) -> Text {
+  layout = read_layout("id,x,y,z\na,1,0,0\nA,2,0,0\n\"b, c\",3,0,0\n07,4,0,0\n", tower)
+  is_chosen = read_choice(text, layout) catch e { return e.message }
+  is_chosen.map(one => if one { "x" } else { "-" }).join("")
+}
+
+test chosen_by {
+  "id"                               => "----"
+  "id\n07\na\n07\n"                  => "x--x"
+  "\u{feff}n, ID \r\n1, A\t\r\n\r\n" => "-x--"
+  "id\n\n\"b, c\"\n\n"               => "--x-"
+  "id,neighbor_1\na,A\n"             => "x---"
+  ""                                 => "the header has no id column"
+  "name\na\n"                        => "the header has no id column"
+  "id,Id\na,a\n"                     => "two columns have the same name, on line 1"
+  "id\nb, c\n"                       => "a row has a different number of cells than the header, on line 2"
+  "id\na\n\n7\n"                     => "no mirror has the id 7, on line 4"
+  "id\n\"B, C\"\n"                   => "no mirror has the id B, C, on line 2"
+  "id\na\u{a0}\n"                    => "no mirror has the id a\u{a0}, on line 2"
+  "id\na\n \t\n"                     => "the id is blank, on line 3"
+  "id\n\"\"\n"                       => "the id is blank, on line 2"
+  "id,n\n,1\n"                       => "the id is blank, on line 2"
+}
+
+test "a cell that's an id in the layout chooses that mirror, whichever reader took it" {
+  cell = each(odd_cells + ["\" 1 \"", "\"1\n\"", `\.`])
+  layout = read_layout("id,x,y,z\nother,1,2,3\n{cell},4,5,6\n", tower) catch _ { return }
+  expect read_choice("id,n\n{cell},0\n", layout) == [false, true]
+}
+
 test "a point is three numbers in range" {
   expect Point.read("-1, 2.5,3") == Point { x: -1.0, y: 2.5, z: 3.0 }
   expect Point.read(each("", "1,2", "1,2,3,4", "1,2,x", "1,2,inf", "1e9,2,3")) is none
