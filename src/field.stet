@@ -1,7 +1,8 @@
 // The mirrors, in an order that keeps neighbors together.
 //
 // A position in that order is called a place. Sixteen places make a block, and a run of blocks
-// makes a tile, which one core surveys at a time.
+// makes a plot. A plot's chosen mirrors have its first places. They make a tile, which one core
+// surveys at a time, while the rest only shade and block.
 import parallel
 import sorted
 import vectors { vec3 }
@@ -11,6 +12,7 @@ import ./extents { Beam, Extent, Tree, extent_of, point }
 import ./horizon { Horizon, SkySpot }
 import ./tracking { Mirror, Shape, Vector }
 
+// Its last block may go on with mirrors that weren't chosen. Its size and extent leave those out.
 pub data Tile { first_block: Size, end_block: Size, size: Size, extent: Extent }
 
 pub type Field {
@@ -19,7 +21,7 @@ pub type Field {
   pub readonly blocks: List<Block>,
   pub readonly tiles: List<Tile>,
 
-  // Every tile but the last has this many mirrors.
+  // Every plot but the last has this many mirrors, so no tile has more.
   pub readonly tile_size: Size,
 
   // The place of each mirror, by its index in the input.
@@ -34,13 +36,35 @@ pub type Field {
 const largest_tile = 1024
 const smallest_tile = 64
 
-// A small field has smaller tiles, so that there are `least_tiles` to share among the cores.
-pub fn Field.new(shape: Shape, mirrors: [Mirror], least_tiles: Size = 16) -> Field {
+// `only` says whether each mirror is chosen, and without it they all are. If few are, the tiles are
+// smaller, so that there are `least_tiles` to share among the cores.
+pub fn Field.new(
+  shape: Shape,
+  mirrors: [Mirror],
+  least_tiles: Size = 16,
+  only: List<Bool>? = none,
+) -> Field {
+  is_chosen = only else List.filled(mirrors.size, true)
+  chosen = is_chosen.count(one => one)
   var tile_size = largest_tile
-  while tile_size > smallest_tile and mirrors.size < least_tiles * tile_size { tile_size /= 2 }
+  while tile_size > smallest_tile and chosen < least_tiles * tile_size { tile_size /= 2 }
 
   var order = List.filled_by(mirrors.size, index => u64(index))
   arrange(edit order, mirrors)
+  var tiles = List<Tile>()
+  for first in 0..order.size by tile_size {
+    edit plot = order[first..min(first + tile_size, order.size)]
+    size = plot.count(item => is_chosen[index_of(item)])
+    if size == 0 { continue }
+    if size < plot.size { plot.sort_by(item => not is_chosen[index_of(item)]) }
+    tiles.push(Tile {
+      first_block: first / lanes,
+      end_block: (first + size).ceil_div(lanes),
+      size,
+      extent: extent_of(size, at => point(mirrors[index_of(plot[at])].from_tower)),
+    })
+  }
+
   var places = List.filled(mirrors.size, u32(0))
   for place, item in order { places[index_of(item)] = u32(place) }
 
@@ -50,14 +74,6 @@ pub fn Field.new(shape: Shape, mirrors: [Mirror], least_tiles: Size = 16) -> Fie
   })
 
   extents = blocks.map(block => extent_of(block.size, lane => point(block.mirror(lane).from_tower)))
-  tiles = List.filled_by(mirrors.size.ceil_div(tile_size), tile => {
-    first_block = tile * tile_size / lanes
-    size = min(tile_size, mirrors.size - tile * tile_size)
-    count = size.ceil_div(lanes)
-    extent = extent_of(count, at => extents[first_block + at])
-    Tile { first_block, end_block: first_block + count, size, extent }
-  })
-
   tree = Tree.over(extents)
   reach = reach_of(shape.diagonal())
   crowded = parallel.filled_by(
@@ -74,7 +90,7 @@ pub fn Field.new(shape: Shape, mirrors: [Mirror], least_tiles: Size = 16) -> Fie
 inline fn index_of(item: u64) -> MirrorIndex { u32.wrap(item) }
 
 // Cuts the mirrors in two across their longest side, and then each part. The first part's size is a
-// power of two, so no tile, block or node lies on both sides of a cut that's larger than it.
+// power of two, so no plot, block or node lies on both sides of a cut that's larger than it.
 fn arrange(edit order: [u64], mirrors: [Mirror]) {
   if order.size <= lanes { return }
 
@@ -130,7 +146,7 @@ pub fn Field.blocks_in_view(self, tile: Tile, sunward: Vector, edit found: List<
   for block in tile.first_block..tile.end_block {
     if @horizons[block].is_above(sun) {
       found.push(u32(block))
-      own += @blocks[block].size
+      own += min(lanes, tile.size - (block - tile.first_block) * lanes)
     }
   }
 

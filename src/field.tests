@@ -1,4 +1,5 @@
 import random
+import ./plants { random_choice }
 import ./tracking { Sun, View }
 
 const heliostat = Shape { width: 12.0, height: 10.0 }
@@ -26,6 +27,23 @@ test "every mirror has a place of its own, in one tile" {
 
   expect field.blocks.sum(block => block.size) == mirrors.size
   expect field.tiles.sum(tile => tile.size) == mirrors.size
+}
+
+test "the tiles have each chosen mirror once, and no other" (seed: u32) {
+  var rng = random.new(seed)
+  mirrors = scattered(seed, rng.below(300))
+  is_chosen = random_choice(edit rng, mirrors.size)
+  field = Field.new(heliostat, mirrors, least_tiles: rng.below(3), only: is_chosen)
+  var times = List.filled(mirrors.size, 0)
+  for tile in field.tiles {
+    expect 0 < tile.size <= field.tile_size
+    for place in tile.first_block * lanes..tile.first_block * lanes + tile.size {
+      times[field.blocks[place / lanes].indexes[place % lanes]] += 1
+    }
+  }
+
+  expect times == is_chosen.map(one => if one { 1 } else { 0 })
+  for index, mirror in mirrors { expect field.mirror(u32(index)) == mirror }
 }
 
 test "a tile's view has each block that could shade it, once" (seed: u32, sun: Sun) {

@@ -85,3 +85,14 @@ pub fn random_sun(edit rng: random.Rng) -> Sun {
 pub fn of_any_order(edit rng: random.Rng, least: F64) -> F64 { least.pow(rng.float()) }
 
 pub fn either_sign(edit rng: random.Rng) -> F64 { F64(2 * rng.below(2) - 1) }
+
+// Chooses anything from a mirror or two to nearly all of them.
+pub fn random_choice(edit rng: random.Rng, count: Size) -> List<Bool> {
+  share = of_any_order(edit rng, 0.02)
+  List.filled_by(count, _ => rng.float() < share)
+}
+
+// The same counts, but with none for the mirrors that weren't chosen.
+pub fn just_chosen(counts: Counts, is_chosen: [Bool]) -> Counts {
+  List.filled_by(counts.size, mirror => if is_chosen[mirror] { counts[mirror] } else { Map() })
+}

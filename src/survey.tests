@@ -3,7 +3,7 @@ import vectors { vec3 }
 import ./block { lanes }
 import ./plants {
   Counts, FewPerSide, Plant, count_every_pair, counts_of, either_sign, heliostat, in_rows,
-  of_any_order, plant_of, random_sun, scattered,
+  just_chosen, of_any_order, plant_of, random_choice, random_sun, scattered,
 }
 import ./tracking { Mirror, Shape, Vector }
 import ./shadow { Shadow }
@@ -108,6 +108,30 @@ test "a field of several tiles agrees with testing every pair" {
   counts = counts_for(plant, 1, [sun])
   expect counts == plain_counts(plant, 1, sun)
   expect counts.count(shares => shares.size > 0) > 300
+}
+
+// The mirrors may collide, or be so far apart that whole blocks are in the clear.
+test "chosen mirrors are shaded as in the whole field, and no others are tested" (seed: u32) {
+  var rng = random.new(seed)
+  spacing = 8.0 + 30.0 * rng.float()
+  centers = in_rows(edit rng, 10, 1 + rng.below(15), spacing, 6.0)
+  plant = plant_of(heliostat, centers, vec3(100.0, -200.0, 60.0))
+  suns = List.filled_by(2, _ => random_sun(edit rng))
+  is_chosen = random_choice(edit rng, centers.size)
+  few = Field.new(plant.shape, plant.mirrors, least_tiles: rng.below(3), only: is_chosen)
+  var survey = Survey.new(few, 3)
+  expect survey.counts(few, suns) == just_chosen(counts_for(plant, 3, suns), is_chosen)
+}
+
+test "chosen mirrors agree with testing every pair, in several batches or by the exact test" {
+  (rows, per_side) = each((40, 2), (2, 32))
+  var rng = random.new(1)
+  plant = plant_of(heliostat, in_rows(edit rng, 9, rows, 15.0, 3.0), vec3(30.0, -200.0, 90.0))
+  sun = Sun { azimuth: 172.0, elevation: 5.0 }
+  is_chosen = List.filled_by(plant.mirrors.size, index => index % 5 != 0)
+  most = Field.new(plant.shape, plant.mirrors, least_tiles: 0, only: is_chosen)
+  var survey = Survey.new(most, per_side)
+  expect survey.counts(most, [sun]) == just_chosen(plain_counts(plant, per_side, sun), is_chosen)
 }
 
 test "earlier suns don't affect a later one, and the totals add them all up" (seed: u32) {
