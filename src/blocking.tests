@@ -2,13 +2,19 @@ import random
 import vectors { vec3 }
 import ./plants {
   Counts, FewPerSide, Plant, count_every_pair, counts_of, either_sign, heliostat, in_rows,
-  of_any_order, plant_of, random_sun, scattered,
+  just_chosen, of_any_order, plant_of, random_choice, random_sun, scattered,
 }
 import ./survey { Survey }
 import ./tracking { Mirror, Shape, Sun, Vector, View }
 
-fn counts_for(plant: Plant, per_side: PerSide, suns: [Sun], least_tiles: Size = 16) -> Counts {
-  whole = Field.new(plant.shape, plant.mirrors, least_tiles)
+fn counts_for(
+  plant: Plant,
+  per_side: PerSide,
+  suns: [Sun],
+  least_tiles: Size = 16,
+  only: List<Bool>? = none,
+) -> Counts {
+  whole = Field.new(plant.shape, plant.mirrors, least_tiles, only)
   lines = Sightlines.of(whole)
   var shade = Survey.new(whole, per_side, has_map: true), blocking = Blocking.new(whole, per_side)
   var by_place = List.filled_by(whole.places.size, _ => Map<Int, Int>())
@@ -143,6 +149,17 @@ test "several tiles, or one tile of several batches, agree with testing every pa
   expected = plain_counts(plant, 2, sun)
   for least_tiles in [0, 16] { expect counts_for(plant, 2, [sun], least_tiles) == expected }
   expect expected.count(shares => shares.size > 0) > 100
+}
+
+test "chosen mirrors are blocked as in the whole field, and no others are tested" (seed: u32) {
+  var rng = random.new(seed)
+  spacing = 8.0 + 30.0 * rng.float()
+  centers = in_rows(edit rng, 10, 1 + rng.below(15), spacing, 6.0)
+  plant = plant_of(heliostat, centers, vec3(100.0, -200.0, 60.0))
+  suns = List.filled_by(2, _ => random_sun(edit rng))
+  is_chosen = random_choice(edit rng, centers.size)
+  expect counts_for(plant, 3, suns, least_tiles: rng.below(3), only: is_chosen)
+    == just_chosen(counts_for(plant, 3, suns), is_chosen)
 }
 
 test "earlier suns don't affect a later one, and the totals add them all up" (seed: u32) {

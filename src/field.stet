@@ -27,6 +27,9 @@ pub type Field {
   // The place of each mirror, by its index in the input.
   pub readonly places: List<u32>,
 
+  // Whether each mirror is chosen, by that index too.
+  is_chosen: List<Bool>,
+
   // These have an item or a leaf for each block.
   horizons: List<Horizon>,
   tree: Tree,
@@ -83,7 +86,17 @@ pub fn Field.new(
   for number, edit block in blocks { block.crowded = crowded[number] }
   horizons =
     parallel.filled_by(blocks.size, number => Horizon.of(number, blocks, extents, tree, reach))
-  Field { shape, diagonal: shape.diagonal(), blocks, tiles, tile_size, places, horizons, tree }
+  Field {
+    shape,
+    diagonal: shape.diagonal(),
+    blocks,
+    tiles,
+    tile_size,
+    places,
+    is_chosen,
+    horizons,
+    tree,
+  }
 }
 
 // While the mirrors are arranged, an item has a mirror's index below the key that it's sorted by.
@@ -117,6 +130,10 @@ pub inline fn Field.mirror(self, index: MirrorIndex) -> Mirror { @mirror_at(@pla
 
 pub inline fn Field.mirror_at(self, place: Size) -> Mirror {
   @blocks[place / lanes].mirror(place % lanes)
+}
+
+pub fn Field.is_chosen_at(self, place: Size) -> Bool {
+  @is_chosen[@blocks[place / lanes].indexes[place % lanes]]
 }
 
 // No ray joins two mirrors whose centers are this far apart, as seen along it. The 1% is far more

@@ -13,7 +13,8 @@ import ./tracking { Mirror }
 // A mirror whose center is within reach of another's sightline.
 pub data Obstacle { index: MirrorIndex, place: u32 }
 
-// Each mirror's obstacles, by its place. It's none if there are too many to keep.
+// Each mirror's obstacles, by its place. It's none if the mirror wasn't chosen, or if there are too
+// many to keep.
 pub type Sightlines { kept: List<List<Obstacle>?> }
 
 // A real plant's mirrors have under a dozen each. In a heap they have all the others, which would
@@ -23,6 +24,7 @@ const most_kept = 128
 pub fn Sightlines.of(field: Field) -> Sightlines {
   Sightlines {
     kept: parallel.filled_by(field.places.size, place => {
+      if not field.is_chosen_at(place) { return none }
       found = obstacles_of(field, place)
       if found.size <= most_kept { some(found) } else { none }
     }),

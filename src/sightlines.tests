@@ -57,3 +57,12 @@ test "a heap's obstacles aren't kept" {
   heap = plant_of(heliostat, scattered(edit rng, 200, 5.0), vec3(0.0, 90.0, 50.0))
   expect Sightlines.of(Field.new(heliostat, heap.mirrors)).kept.all(found => found is none)
 }
+
+test "obstacles are only found for the chosen mirrors" {
+  var rng = random.new(1)
+  plant = plant_of(heliostat, scattered(edit rng, 200, 900.0), vec3(0.0, 90.0, 50.0))
+  is_chosen = List.filled_by(200, index => index % 7 == 0)
+  field = Field.new(heliostat, plant.mirrors, only: is_chosen)
+  lines = Sightlines.of(field)
+  expect field.places.map(place => lines.kept[place] is not none) == is_chosen
+}
