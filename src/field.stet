@@ -15,6 +15,9 @@ import ./tracking { Mirror, Shape, Vector }
 // Its last block may go on with mirrors that weren't chosen. Its size and extent leave those out.
 pub data Tile { first_block: Size, end_block: Size, size: Size, extent: Extent }
 
+// Where a chosen mirror is surveyed: its tile's number, and its place in that tile.
+pub data Seat { mirror: MirrorIndex, tile: u32, place: u32 }
+
 pub type Field {
   pub readonly shape: Shape,
   pub readonly diagonal: F64,
@@ -134,6 +137,18 @@ pub inline fn Field.mirror_at(self, place: Size) -> Mirror {
 
 pub fn Field.is_chosen_at(self, place: Size) -> Bool {
   @is_chosen[@blocks[place / lanes].indexes[place % lanes]]
+}
+
+// The chosen mirrors, in the order of the input.
+pub fn Field.seats(self) -> List<Seat> {
+  var seats = List<Seat>()
+  for mirror, place in @places {
+    if not @is_chosen[mirror] { continue }
+    tile = @tiles.partition_point(one => one.end_block * lanes <= place)
+    seats.push(Seat { mirror: u32(mirror), tile: u32(tile), place: u32(place % @tile_size) })
+  }
+
+  seats
 }
 
 // No ray joins two mirrors whose centers are this far apart, as seen along it. The 1% is far more

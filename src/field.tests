@@ -46,6 +46,20 @@ test "the tiles have each chosen mirror once, and no other" (seed: u32) {
   for index, mirror in mirrors { expect field.mirror(u32(index)) == mirror }
 }
 
+test "the seats are the chosen mirrors in order, each where its tile has it" (seed: u32) {
+  var rng = random.new(seed)
+  mirrors = scattered(seed, rng.below(300))
+  is_chosen = random_choice(edit rng, mirrors.size)
+  field = Field.new(heliostat, mirrors, least_tiles: rng.below(3), only: is_chosen)
+  everyone = List.filled_by(mirrors.size, index => u32(index))
+  expect field.seats().map(seat => seat.mirror) == everyone.filter(index => is_chosen[index])
+  for seat in field.seats() {
+    tile = field.tiles[seat.tile]
+    expect seat.place < tile.size
+    expect tile.first_block * lanes + seat.place == field.places[seat.mirror]
+  }
+}
+
 test "a tile's view has each block that could shade it, once" (seed: u32, sun: Sun) {
   mirrors = scattered(seed, 300)
   field = Field.new(heliostat, mirrors)

@@ -2,15 +2,21 @@
 import cores
 import io
 import ./blocking { Blocking }
-import ./field { Field }
+import ./field { Field, Seat }
 import ./report { Endings, Losses, Rankings, Table }
 import ./samples { PerSide }
 import ./sightlines { Sightlines }
 import ./survey { Survey, WeightedView }
 import ./tracking { Sun }
 
-// Blocked points are only counted if it has sightlines.
-pub data Job { plant: Field, table: Table, per_side: PerSide, sightlines: Sightlines? }
+// It prints a row for each seat. Blocked points are only counted if it has sightlines.
+pub data Job {
+  plant: Field,
+  seats: List<Seat>,
+  table: Table,
+  per_side: PerSide,
+  sightlines: Sightlines?,
+}
 
 // Both of these return how many points were lost in all.
 pub fn Job.print_totals(self, suns: [Sun]) -> Losses {
@@ -29,7 +35,7 @@ pub fn Job.print_each_sun(self, suns: [Sun]) -> Losses {
 // Each sun is shared among this many cores, so that few suns are under way at once.
 const parts_per_sun = 4
 
-// Prints every mirror's row for each label, from the next `views_each` views. One label's rows are
+// Prints every seat's row for each label, from the next `views_each` views. One label's rows are
 // printed while the other cores go on to the next, a part of this many tiles at a time.
 fn Job.print_tables(
   self,
@@ -117,7 +123,7 @@ fn Job.survey(self, first_tile: Size, end_tile: Size, views: [WeightedView]) -> 
 
 // Returns how many points were lost.
 fn Job.print_rows(self, sun: Sun?, tiles: [Endings]) -> Losses {
-  io.with_stdout(print => @table.print_rows(sun, @plant.places, @plant.tile_size, tiles, print))
+  io.with_stdout(print => @table.print_rows(sun, @seats, tiles, print))
   var losses = Losses {}
   for endings in tiles { losses.add(endings.losses) }
   losses

@@ -106,7 +106,7 @@ fn print_report(take layout: Layout, suns: [Sun], options: Options) -> Losses {
   table = Table.new(ids, options.top)
   plant = Field.new(options.shape(), mirrors)
   lines = if options.blocking { some(Sightlines.of(plant)) } else { none }
-  work = Job { plant, table, per_side: options.samples, sightlines: lines }
+  work = Job { seats: plant.seats(), plant, table, per_side: options.samples, sightlines: lines }
   io.with_stdout(print => print(work.table.header(options.each_sun, options.blocking)))
   if options.each_sun { work.print_each_sun(suns) } else { work.print_totals(suns) }
 }

@@ -4,6 +4,7 @@
 // tiles, and the rows are then put together in the order of the input.
 import csv
 import ./blame { Blame, Points, Share }
+import ./field { Seat }
 import ./pieces { Buffer, Piece, Pieces }
 import ./tracking { Sun }
 
@@ -183,17 +184,14 @@ inline fn Table.add_ending(self, edit endings: Pieces, lead: Piece, total: Point
 // Rows are printed about this many bytes at a time, which stay in the cache.
 const print_size = 128 * 1024
 
-// Prints a row for each mirror. Its place says which tile has its ending, and where.
+// Prints a row for each seat, which says which tile has its ending, and where.
 pub simd fn Table.print_rows<E>(
   self,
   sun: Sun?,
-  places: [u32],
-  tile_size: Size,
+  seats: [Seat],
   tiles: [Endings],
   print: fn([u8]) fails E,
 ) {
-  require places.size == @ids.count(), tile_size.is_power_of_two()
-
   var start = Pieces.new(), out = Buffer.with_capacity(print_size + 16_384)
   start.add(if sun is some(one) { "{one.azimuth},{one.elevation}," } else { "" })
 
@@ -203,10 +201,9 @@ pub simd fn Table.print_rows<E>(
     pieces.prefetch_all(endings.cells.chosen, 2)
   }
 
-  tile_bits = tile_size.trailing_zeros()
   prefix = start.at(0)
-  for mirror, place in places {
-    ending = tiles[place >> tile_bits].cells.of_row(place & (tile_size - 1))
+  for Seat { mirror, tile, place } in seats {
+    ending = tiles[tile].cells.of_row(place)
     if sun is none and @ids.at(mirror).bytes() == `\.` {
       // At the start of a line, this id would end a Postgres COPY.
       out.add(`"\."`)

@@ -16,7 +16,11 @@ fn table_of(names: [Text], top: Top) -> Table {
 
 // The mirrors are in tiles of two, in the opposite order.
 fn Table.rows(self, samples: Points, blames: [Blame], sun: Sun?, blockers: [Blame] = []) -> Text {
-  places = List.filled_by(blames.size, mirror => u32(blames.size - 1 - mirror))
+  seats = List.filled_by(blames.size, mirror => {
+    place = u32(blames.size - 1 - mirror)
+    Seat { mirror: u32(mirror), tile: place / 2, place: place % 2 }
+  })
+
   var rankings = Rankings.new(), tiles = List<Endings>(), out = List<u8>()
   for first in 0..blames.size by 2 {
     rankings.add_tile(first, blames, @top)
@@ -29,7 +33,7 @@ fn Table.rows(self, samples: Points, blames: [Blame], sun: Sun?, blockers: [Blam
     tiles.push(endings)
   }
 
-  @print_rows(sun, places, 2, tiles, bytes => out.extend(bytes))
+  @print_rows(sun, seats, tiles, bytes => out.extend(bytes))
   out.into_text() else panic("the report isn't UTF-8")
 }
 
