@@ -1,6 +1,6 @@
 // shadows MIRRORS SUNS --tower X,Y,Z --width METERS --height METERS
 //
-// Prints a row for each mirror on standard output, and the whole field's total on standard error.
+// Prints a row for each mirror on standard output, and their total on standard error.
 import cli
 import io
 import system
@@ -18,6 +18,10 @@ import ./tracking { Shape, Side, Sun }
 // With --blocking, lost points are those shaded plus those blocked on the way to the tower. They
 // aren't a plant's whole loss: the slant of the mirrors, haze and light that misses the receiver
 // aren't counted. A year of 50,000 mirrors then takes about 7 seconds on four cores.
+//
+// With --only, the rows and the summary cover just the mirrors that FILE names, in the order of
+// MIRRORS. The others still shade and block them. Rows cut from an earlier report will do as FILE,
+// along with its header.
 data Options {
   mirrors: cli.File,      // a CSV file with the columns id, x, y and z, for each mirror's center
   suns: cli.File,         // a CSV file with the columns azimuth and elevation, in degrees
@@ -29,6 +33,7 @@ data Options {
   weight: WeightColumn?,  // multiply each sun's points by this column of SUNS, such as dni
   each_sun: Bool,         // report each sun direction by itself, in place of the totals
   blocking: Bool,         // also count the points whose reflected light another mirror blocks
+  only: cli.File?,        // report just the mirrors in the id column of this CSV file
 }
 
 Options is cli.Cli {
@@ -37,31 +42,36 @@ Options is cli.Cli {
   tower as "--tower X,Y,Z",
   width as "--width METERS",
   height as "--height METERS",
-  weight as "--weight COLUMN"
+  weight as "--weight COLUMN",
+  only as "--only FILE"
 }
 
 fn Options.shape(self) -> Shape { Shape { width: @width, height: @height } }
 
 fn main() -> u8 {
-  // There's no report unless both files were understood.
-  claim before print_report(_, _, _) { input.read_layout returned _ and input.read_suns returned _ }
+  // There's no report unless all the files were understood.
+  claim before print_report(_, _, _, _) {
+    input.read_layout returned _ and input.read_suns returned _ and read_only returned _
+  }
+
   claim if refuse called { print_report never called and result == 2 }
 
-  // If both were, there is one, and it's only a success if all of it was written.
-  claim after input.read_suns(_, _) returned _ { print_report called }
+  // If they were, there is one, and it's only a success if all of it was written.
+  claim after input.read_suns(_, _) returned _ { read_only called }
+  claim after read_only(_, _) returned _ { print_report called }
   claim if print_report returned _ { result == 0 } else { print_report never called or result == 3 }
 
   // Refused input gets no warning, and any other is checked for collisions before its report.
   claim before warn_of_collisions(_, _) {
-    input.read_layout returned _ and input.read_suns returned _
+    input.read_layout returned _ and input.read_suns returned _ and read_only returned _
   }
 
-  claim before print_report(_, _, _) { warn_of_collisions returned _ }
+  claim before print_report(_, _, _, _) { warn_of_collisions returned _ }
   claim warn_of_collisions.calls.size <= 1
 
   options = cli.read<Options>("shadows") catch e { return cli.report(e) }
 
-  // Both files are read in full first, so bad input never leaves half a report.
+  // The files are read in full first, so bad input never leaves half a report.
   layout = input.read_layout(io.read_text(options.mirrors.path()), options.tower) catch e {
     return match e {
       BadInput(problem) => refuse("{options.mirrors.text()}: {problem.message}")
@@ -76,16 +86,32 @@ fn main() -> u8 {
     }
   }
 
+  only = read_only(options.only, layout) catch e { return refuse(e.message) }
+
   warn_of_collisions(layout, options.shape())
 
   mirrors = layout.mirrors.size
-  losses = print_report(layout, suns, options) catch e {
+  losses = print_report(layout, suns, only, options) catch e {
     return io.report(3, "shadows: the report is incomplete: {e}")
   }
 
   blocked = if options.blocking { some(losses.blocked) } else { none }
-  io.print_error(report.summary(mirrors, suns, options.samples.pow(2), losses.shaded, blocked))
+  chosen = only.map(is_chosen => is_chosen.count(one => one))
+  io.print_error(
+    report.summary(mirrors, suns, options.samples.pow(2), losses.shaded, blocked, chosen)
+  )
   0
+}
+
+// Returns whether each mirror is chosen, if there's a file to say so.
+fn read_only(only: cli.File?, layout: Layout) -> List<Bool>? {
+  file = try only
+  input.read_choice(io.read_text(file.path()), layout) catch e {
+    fail match e {
+      BadInput(problem) => BadInput { message: "{file.text()}: {problem.message}" }
+      io.Error(problem) => BadInput { message: problem.unquoted() }
+    }
+  }
 }
 
 fn refuse(message: Str) -> u8 { io.report(2, "shadows: {system.unquoted_line(message)}") }
@@ -101,10 +127,10 @@ fn warn_of_collisions(layout: Layout, shape: Shape) {
 }
 
 // Returns how many points were lost in all.
-fn print_report(take layout: Layout, suns: [Sun], options: Options) -> Losses {
+fn print_report(take layout: Layout, suns: [Sun], only: List<Bool>?, options: Options) -> Losses {
   Layout { ids, mirrors, .. } = take layout
   table = Table.new(ids, options.top)
-  plant = Field.new(options.shape(), mirrors)
+  plant = Field.new(options.shape(), mirrors, only: only)
   lines = if options.blocking { some(Sightlines.of(plant)) } else { none }
   work = Job { seats: plant.seats(), plant, table, per_side: options.samples, sightlines: lines }
   io.with_stdout(print => print(work.table.header(options.each_sun, options.blocking)))

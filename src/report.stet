@@ -221,16 +221,18 @@ pub simd fn Table.print_rows<E>(
   print(out.contents())
 }
 
-// One line for the whole field, by which to compare layouts.
+// One line for the whole field, by which to compare layouts, or for the mirrors that were chosen.
 pub fn summary(
   mirrors: Size,
   suns: [Sun],
   samples_each: Int,
   shaded: Points,
   blocked: Points?,
+  chosen: Size? = none,
 ) -> Text {
-  counts = "{mirrors.with_noun("mirror", "mirrors")}, {suns.size.with_noun("sun", "suns")}"
-  samples = suns.sum(sun => i128(sun.weight)) * mirrors * samples_each
+  lead = if chosen is some(count) { "{count.with_commas()} of " } else { "" }
+  counts = "{lead}{mirrors.with_noun("mirror", "mirrors")}, {suns.size.with_noun("sun", "suns")}"
+  samples = suns.sum(sun => i128(sun.weight)) * (chosen else mirrors) * samples_each
   if samples == 0 { return "{counts}: no points to test" }
   shade = "{counts}: {shaded} of {samples} points shaded ({percent(shaded, samples)})"
   points = blocked else return shade
