@@ -50,6 +50,10 @@ pub fn Field.new(
   least_tiles: Size = 16,
   only: List<Bool>? = none,
 ) -> Field {
+  // It has all the mirrors, and just the choice that it was given.
+  claim result.places.size == mirrors.size
+  claim result.is_chosen == (only else List.filled(mirrors.size, true))
+
   is_chosen = only else List.filled(mirrors.size, true)
   chosen = is_chosen.count(one => one)
   var tile_size = largest_tile
@@ -141,8 +145,15 @@ pub fn Field.is_chosen_at(self, place: Size) -> Bool {
 
 // The chosen mirrors, in the order of the input.
 pub fn Field.seats(self) -> List<Seat> {
+  // Each chosen mirror has one seat, and no other has any.
+  claim result.map(seat => Int(seat.mirror))
+    == range_list(0, @places.size).filter(at => @is_chosen[at])
+
   var seats = List<Seat>()
   for mirror, place in @places {
+    invariant seats.map(seat => Int(seat.mirror))
+      == range_list(0, mirror).filter(at => @is_chosen[at])
+
     if not @is_chosen[mirror] { continue }
     tile = @tiles.partition_point(one => one.end_block * lanes <= place)
     seats.push(Seat { mirror: u32(mirror), tile: u32(tile), place: u32(place % @tile_size) })

@@ -61,6 +61,9 @@ fn main() -> u8 {
   claim after read_only(_, _) returned _ { print_report called }
   claim if print_report returned _ { result == 0 } else { print_report never called or result == 3 }
 
+  // The report is about the choice that was read.
+  claim before print_report(_, _, choice, _) { read_only returned choice }
+
   // Refused input gets no warning, and any other is checked for collisions before its report.
   claim before warn_of_collisions(_, _) {
     input.read_layout returned _ and input.read_suns returned _ and read_only returned _
