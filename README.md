@@ -37,8 +37,31 @@ A blocked point is blamed on the first mirror along its ray. A shaded point refl
 
 Lost points aren't a plant's whole loss: the slant of the mirrors, haze and light that misses the receiver aren't counted.
 
+## Following a few mirrors
+`--only FILE` reports on just the mirrors in that file's `id` column. Other columns are ignored, so rows cut from an earlier report will do, along with its header. This follows two mirrors from sun to sun:
+
+    printf 'id\nC1\nB1\n' > tmp/worst.csv
+    tmp/shadows demo/mirrors.csv demo/suns.csv --tower 0,0,120 --width 12 --height 10 --top 2 --each-sun --only tmp/worst.csv
+
+Their rows are the ones that they have in the whole field's report, and in the same order. The other mirrors still shade and block them:
+
+    azimuth,elevation,id,samples,shaded,neighbor_1,points_1,neighbor_2,points_2
+    130,10,B1,64,38,A1,20,A2,12
+    130,10,C1,64,41,B3,35,B2,6
+    180,35,B1,64,3,A1,3,,
+    180,35,C1,64,16,B2,16,,
+    235,8,B1,64,0,,,,
+    235,8,C1,64,35,B1,35,,
+
+The summary adds up just those rows, though the warning is still about the whole field:
+
+    shadows: warning: 2 mirrors could collide, such as B2 and C1
+    2 of 6 mirrors, 3 suns: 133 of 384 points shaded (34.635%)
+
+Ids match exactly, including case, and one that's given several times counts once. An id that's blank or isn't in `MIRRORS` is refused with its line. A file with only its header chooses none.
+
 ## Input
-Both files are CSV with a header row. Lengths are in meters, with x east, y north and z up.
+All the files are CSV with a header row. Lengths are in meters, with x east, y north and z up.
 
 | Argument | What it is |
 |-|-|
@@ -51,6 +74,7 @@ Both files are CSV with a header row. Lengths are in meters, with x east, y nort
 | `--weight COLUMN` | Multiply each sun's points by this column of `SUNS`, such as `dni`, so that low suns don't decide the total. A weight is a whole number from 0 to 100,000. A row of weight 0 is left out, and may be below the horizon |
 | `--each-sun` | Print a row for each sun and mirror, in place of the totals over all suns |
 | `--blocking` | Also count the points whose reflected light another mirror blocks. `--samples`, `--weight` and `--each-sun` apply to them just as to shaded ones |
+| `--only FILE` | Report on just the mirrors in the column `id` of this file. It works with all the other options |
 
 It exits with 2 for bad input, before it prints any of the report, and with 3 if the report can't be written. A closed pipe, as with `| head`, ends it quietly with 141. NOTES.md has the finer rules.
 
@@ -74,7 +98,9 @@ With only AVX2 it takes about a fifth longer, or a third with `--blocking`. It's
 
 Blocking takes longer when more mirrors stand near each one's line to the tower: the spiral's year takes 14 s if the tower is only 120 m high. At worst it grows with the square of their number, and 50,000 in one line toward a level tower take 18 s for each sun.
 
-`python3 demo/timing.py tmp/shadows` times the runs in the table, with or without `--blocking`, and with `--unusual` some that are unlike a real plant. `python3 slow/year.py tmp/shadows` checks that a year with blocking takes at most 15 s.
+With `--only`, the year with `--each-sun --blocking` takes about 0.1 s for ten mirrors anywhere in the field, and 1.4 s for a thousand scattered ones.
+
+`python3 demo/timing.py tmp/shadows` times the runs in the table, with or without `--blocking`, and with `--unusual` some that are unlike a real plant. `python3 slow/year.py tmp/shadows` checks that a year with blocking takes at most 15 s, and at most 1 s for ten chosen mirrors with `--each-sun`.
 
 ## How it works
 1. The field is cut into tiles of up to 1,024 mirrors, and each core takes a tile at a time (job.stet, field.stet).
@@ -89,6 +115,8 @@ Blocking takes longer when more mirrors stand near each one's line to the tower:
 1. A mirror's rays stay near its line to the tower, whatever the sun. So its obstacles, the mirrors within a diagonal of that line, are found once for all the suns, unless there are too many to keep (sightlines.stet).
 2. For each sun, both tests above mark the tile's shaded points in a map (shade_map.stet).
 3. Each mirror's obstacles are aimed for that sun, and its unshaded points' rays are followed to them, 64 at a time and in double precision. The counts go in a second ledger (poses.stet, blocking.stet, rays.stet).
+
+With `--only`, the tiles have just the chosen mirrors, so only their points are tested and only their obstacles are found. The others stay in the field, to cast shadows and to block (field.stet).
 
 The warning has a search of its own, which puts the centers in cubes and only compares those that are near (collisions.stet).
 
@@ -116,7 +144,7 @@ These rule out counting too much. It's also proved that neither test stops while
 - Both tests' counts are multiplied by the weight that their batch was given. That this is the sun's own weight is only tested.
 - Draining the ledger passes on each mirror that has blame, once, with just what was added for each neighbor. It leaves nothing for the next tile or sun.
 - No neighbor has two shares of a mirror's blame. A mirror's ranking has its whole count, and its neighbors in order of blame, and leaves out none that's more to blame than one that it keeps.
-- The report is only started once both files have been read without a refusal. It's then always started, and the exit code is 0 if writing it succeeds and 3 if that fails. Which files are refused is only tested.
+- The report is only started once all the files have been read without a refusal. It's then always started, and the exit code is 0 if writing it succeeds and 3 if that fails. Which files are refused is only tested.
 
 **Blocking**
 - A point that the map marks as shaded is never counted as blocked, so a mirror can't lose more points to blocking than the map leaves it. The map gains just the points that the two tests of shade count. That it starts empty for each sun, and that its bits stand for the same points as the rays do, are only tested.
@@ -125,9 +153,13 @@ These rule out counting too much. It's also proved that neither test stops while
 - A mirror's blockers are its obstacles, each aimed for the sun at hand and never for an earlier one, less those that are found to be edge-on or to miss it altogether. That those block nothing is only tested.
 - The search for a mirror's obstacles never gives the mirror itself, and gives them in the order of the input. That it misses none, and that each mirror is given its own, are only tested.
 
+**Choosing mirrors**
+- The report is started with the choice that was read, and a field keeps just the choice that it's given, or else every mirror.
+- The field's list of mirrors to print has each chosen one once, in the order of the input, and no other. Matching the file's ids, handing the choice to the field, printing the right row for each mirror on that list, and adding up the summary are only tested.
+
 **Collisions**
 - The search gives the same count as comparing every pair of centers, so it misses no mirror that could collide, and counts none that couldn't. It names the first such mirror, and that one's first partner. That the comparison itself means "less than a diagonal apart" is only tested.
-- The check is made once, after both files are accepted and before the report is started. It prints one line if the search finds any, and otherwise none. That the search is given the file's centers, and what the line says, are only tested.
+- The check is made once, after all the files are accepted and before the report is started. It prints one line if the search finds any, and otherwise none. That the search is given the file's centers, and what the line says, are only tested.
 
 **Margins**
 
@@ -140,6 +172,7 @@ These are proved of the constants and of one formula at a time, and not of the c
 ### Only tested
 - That the parts together give the counts from testing every pair, whatever suns came before. Generated fields are compared with a plain version that has no grid, and with a separate ray tracer. They include mirrors that collide, mirrors that meet corner to corner, casters up to 100,000 km away, and tiles of several batches. On 50,000 mirrors, test/full_size.py checks a sample of them against all the others, and that the number of cores changes nothing.
 - That the blocked counts and their blame are those from testing every unshaded point's ray against every other mirror, and that `--blocking` changes no figure about shade. These have a plain version and a ray tracer of their own, and the same checks in test/full_size.py.
+- That `--only` gives just the chosen mirrors' rows from the whole field's report, that the summary adds up just those, and that no other mirror's points are tested. test/only.py checks the rows and the summary for choices of 10 to 50,000 mirrors.
 - That a sun of weight k gives the same totals as listing it k times, including the samples and totals beyond 64 bits.
 - That the warning about 50,000 mirrors comes within two seconds, even for a heap or a stack (test/warning.py).
 - The geometry: aiming a mirror, where its shadow falls, and that each box holds the outline or the points that it stands for.
