@@ -124,8 +124,10 @@ The warning has a search of its own, which puts the centers in cubes and only co
 The bookkeeping is proved, and the geometry is tested. So it isn't proved that the counts are those from testing every pair. `stet prove --list-claims` lists the claims, and src/proofs/ has their lemmas.
 
 ### Proved
+Each rule below is about one step of the work. It's only tested that each sun is taken just once, and that every step gets that sun's own direction and weight. So the promise that an earlier sun can't affect a later one is only partly proved.
+
 **The grid**
-- A rebuilt grid has each of the boxes that it was given, and nothing from an earlier sun, even when its generation number starts again. Each batch of mirrors starts with the grid of the sun at hand.
+- A rebuilt grid has each of the boxes that it was given, and none from before, even when its generation number starts again. Each batch of mirrors starts with a grid of the boxes that were last projected.
 - A search finds every box that overlaps the one that it's asked about, among the depths that it covers. If it stops at the end of a layer, the next layer starts just there.
 - It finds no other box, except an echo: one that would overlap if it were moved by a multiple of 32,768 ticks (about 132 mirror diagonals). That an echo casts no shadow is only tested.
 - Each mirror's casters come out in order of their centers' depths, nearest first.
@@ -137,25 +139,24 @@ The bookkeeping is proved, and the geometry is tested. So it isn't proved that t
 - The two tests never both count a point. The exact one only counts points that were set aside, and each mirror that has any is listed for it. That it then counts all of those that are shaded is only tested.
 - For one sun, a batch blames no more points on a mirror's neighbors than the mirror has, times the sun's weight. This assumes that no mirror is in the batch twice, which is tested.
 
-These rule out counting too much. It's also proved that neither test stops while one of its queries has a deeper layer to search. That the tests are given every shadow that the grid finds is only tested.
+These rule out counting too much, but not too little. It's proved that neither test leaves a search waiting for a deeper layer. That the quick test only calls off a search when the mirror has no lit points left, and that both tests get every shadow that the grid finds, are only tested.
 
 **Adding up**
 - Adding to one total of the ledger changes no other, and each of the quick test's counts is added for its own mirror and caster. Working out where that mirror is in its tile is only tested.
-- Both tests' counts are multiplied by the weight that their batch was given. That this is the sun's own weight is only tested.
+- Both tests' counts are multiplied by the weight that their batch was given.
 - Draining the ledger passes on each mirror that has blame, once, with just what was added for each neighbor. It leaves nothing for the next tile or sun.
 - No neighbor has two shares of a mirror's blame. A mirror's ranking has its whole count, and its neighbors in order of blame, and leaves out none that's more to blame than one that it keeps.
-- The report is only started once all the files have been read without a refusal. It's then always started, and the exit code is 0 if writing it succeeds and 3 if that fails. Which files are refused is only tested.
+- The report is only started once all the files have been read without a refusal. It's then always started, and the exit code is 3 if a failed write is noticed, and otherwise 0. Which files are refused, and that every failed write is noticed, are only tested.
 
 **Blocking**
-- A point that the map marks as shaded is never counted as blocked, so a mirror can't lose more points to blocking than the map leaves it. The map gains just the points that the two tests of shade count. That it starts empty for each sun, and that its bits stand for the same points as the rays do, are only tested.
-- Each other point counts once if its ray meets any of the blockers that it's given before the ray ends, and otherwise not at all. It's blamed on the nearest, or in a tie on the earliest in that list, and no other total changes. Where a ray meets a mirror, and where it ends, are only tested.
-- A tile's mirror has its rays followed at most once for each sun, with that sun's weight. That no mirror with a blocker is skipped is only tested.
-- A mirror's blockers are its obstacles, each aimed for the sun at hand and never for an earlier one, less those that are found to be edge-on or to miss it altogether. That those block nothing is only tested.
+- No point should count as both shaded and blocked. It's proved that both tests mark the points that they count in the map of shade, and that a marked point is never counted as blocked. That the map has just this sun's marks when the rays are followed, and that each sample point has one ray and the matching mark, are only tested.
+- An unmarked point counts once if its ray, before it ends, meets any of the blockers that it's given. Otherwise it doesn't count. It's blamed on the nearest, or in a tie on the earliest in that list, and no other total changes. Where a ray meets a mirror, and where it ends, are only tested.
+- One pass over a tile follows each mirror's rays at most once, with the weight that the pass was given. That no mirror with a blocker is skipped is only tested.
+- A mirror's blockers are its obstacles, all aimed for the same sun. One is only left out if it's found to be edge-on, or to miss the mirror altogether. That those block nothing is only tested.
 - The search for a mirror's obstacles never gives the mirror itself, and gives them in the order of the input. That it misses none, and that each mirror is given its own, are only tested.
 
 **Choosing mirrors**
-- The report is started with the choice that was read, and a field keeps just the choice that it's given, or else every mirror.
-- The field's list of mirrors to print has each chosen one once, in the order of the input, and no other. Matching the file's ids, handing the choice to the field, printing the right row for each mirror on that list, and adding up the summary are only tested.
+- Given a choice, the list of mirrors to print has each chosen one once, in the order of the input, and no other. Given none, it has every mirror. That the choice is the one in `--only`'s file, that each mirror on the list gets its own row, and that the summary adds up just those rows are only tested.
 
 **Collisions**
 - The search gives the same count as comparing every pair of centers, so it misses no mirror that could collide, and counts none that couldn't. It names the first such mirror, and that one's first partner. That the comparison itself means "less than a diagonal apart" is only tested.
