@@ -601,3 +601,55 @@ test "several cores work on chosen mirrors, whose rows are those of the whole re
       == "84 of 400 mirrors, 2 suns: 332 of 672 points shaded (49.405%), 332 blocked (49.405%), 664 lost (98.810%)\n"
   })
 }
+
+const too_far = "shadows: warning: the tower is more than 10 km from every mirror"
+const too_low = "shadows: warning: the tower is below every mirror"
+
+test "a tower that isn't in the mirrors' map coordinates gets a warning" with scenarios {
+  layout = """
+    id,x,y,z
+    A1,699992,3430100,1256
+    A2,700008,3430100,1256
+    B1,699984,3430114,1256
+    B2,700000,3430114,1256
+    B3,700016,3430114,1256
+    C1,700000,3430128,1256
+
+    """
+  with_input(layout, three_suns, () => {
+    expect run_command("mirrors suns {demo_plant} --top 1") == CommandResult {
+      stdout: """
+        id,samples,shaded,neighbor_1,points_1
+        A1,192,0,,
+        A2,192,7,A1,7
+        B1,192,44,A1,24
+        B2,192,52,A2,24
+        B3,192,48,A2,21
+        C1,192,84,B3,40
+
+        """,
+      stderr: """
+        {too_far}
+        shadows: warning: 2 mirrors could collide, such as B2 and C1
+        6 mirrors, 3 suns: 235 of 1152 points shaded (20.399%)
+
+        """,
+    }
+  })
+}
+
+// The chosen mirror is 20 km from the tower, but the others aren't.
+test "a tower that lacks the mirrors' altitude gets a warning" with scenarios {
+  layout = six_mirrors.replace(",6\n", ",1256\n") + "far,0,20000,1256\n"
+  with_choice(layout, three_suns, "id\nfar\n", () => {
+    expect run_command("{only_few} --top 1") == CommandResult {
+      stdout: "id,samples,shaded,neighbor_1,points_1\nfar,192,0,,\n",
+      stderr: """
+        {too_low}
+        shadows: warning: 2 mirrors could collide, such as B2 and C1
+        1 of 7 mirrors, 3 suns: 0 of 192 points shaded (0.000%)
+
+        """,
+    }
+  })
+}
