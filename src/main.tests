@@ -1,4 +1,5 @@
 // These tests run the real main on a simulated machine.
+import random
 import server/scenarios { CommandResult, run_command }
 
 // The tower is far to the south, so with the sun on the southern horizon the mirrors stand upright
@@ -651,5 +652,49 @@ test "a tower that lacks the mirrors' altitude gets a warning" with scenarios {
 
         """,
     }
+  })
+}
+
+// Whole meters keep the sums exact. Many of these are level with the tower, just 10 km from it or a
+// meter off either, and some are only that far in three dimensions.
+fn offset_from_tower(edit rng: random.Rng) -> [Int; 3] {
+  var offset = [[0, 0, 10_000], [0, 6000, 8000], [3600, 4800, 8000], [0, 90, 90]][rng.below(4)]
+  rng.shuffle(edit offset)
+  offset[rng.below(3)] += [-1, 0, 0, 1, 1, 3_000_000][rng.below(6)]
+  for edit part in offset { part *= 2 * rng.below(2) - 1 }
+  offset
+}
+
+// The first mirror has a twin, so there's a collision warning too. None is chosen.
+test "wherever the tower is, it gets the first warning that's true of every mirror" (seed: u32)
+    with scenarios {
+  var rng = random.new(seed)
+  tower = List.filled_by(3, _ => (rng.below(2001) - 1000) * [1, 90_000][rng.below(2)])
+  var offsets = List.filled_by(rng.below(4), _ => offset_from_tower(edit rng))
+  if offsets.first() is some(twin) { offsets.push(twin) }
+
+  var layout = "id,x,y,z\n"
+  for at, [x, y, z] in offsets {
+    layout.add("m{at},{tower[0] + x},{tower[1] + y},{tower[2] + z}\n")
+  }
+
+  expected: List<Str> = if offsets.is_empty() {
+    []
+  } else if offsets.all(offset => offset.sum(part => part * part) > 10_000 * 10_000) {
+    [too_far]
+  } else if offsets.all(offset => offset[2] > 0) {
+    [too_low]
+  } else {
+    []
+  }
+
+  suns = ["azimuth,elevation\n", three_suns][rng.below(2)]
+  with_choice(layout, suns, "id\n", () => {
+    result =
+      run_command("mirrors suns --tower {tower[0]},{tower[1]},{tower[2]} {demo_shape} --only few")
+    expect result.exit_code == 0
+
+    lines = result.stderr.lines()
+    expect lines[..lines.size - if offsets.is_empty() { 1 } else { 2 }] == expected
   })
 }
