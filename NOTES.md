@@ -11,7 +11,7 @@ None.
 5. The neighbors that are listed are the ones most to blame.
 6. Input that can't be understood is refused, and never turned into a report.
 7. A sun of weight k adds to every total of points exactly what listing it k times would, however large the totals get.
-8. The warning misses no mirror that could collide, and counts none that couldn't.
+8. The collision warning misses no mirror that could collide, and counts none that couldn't.
 9. Without `--weight`, every sun weighs 1, whatever columns its file has.
 10. No blocked point is missed or made up: the counts and blame are those from testing every unshaded point's ray against every other mirror, whatever suns came before.
 11. No point counts as both shaded and blocked. A blocked point counts once, and is blamed on the first mirror along its ray, or in a tie on the first listed.
@@ -19,6 +19,7 @@ None.
 13. With `--only`, each chosen mirror has exactly one row, or one for each sun with `--each-sun`, and no other mirror has any. The summary adds up just those rows.
 14. A chosen mirror's row is the one that it has in the whole field's report. Mirrors that weren't chosen still shade it, block it and are blamed, but their own points aren't tested.
 15. Without `--only`, every mirror has its rows, and neither the report nor the summary says anything of a choice.
+16. The tower gets a warning exactly when there are mirrors, and it's more than 10 km from every one or below every one. If both are true, it only gets the first.
 
 ## Other rules
 - The tower casts no shadow, and `shaded` doesn't include light that's blocked on its way to the tower.
@@ -44,8 +45,9 @@ None.
 - A weight multiplies its sun's samples, its shaded and blocked points, and each neighbor's and blocker's share of them. Both lists are ranked by weighted points. The summary counts each sun once in its number of suns.
 - A row of weight 0 is checked, and then left out as if it weren't in the file. Its elevation may be as low as -90. Any other sun below the horizon is refused.
 - Two mirrors could collide if their centers, in three dimensions, are less than a mirror's diagonal apart. Exactly a diagonal is clear, though rounding may decide a near tie.
-- The warning counts each such mirror once. It names the first-listed one, and the first-listed mirror that it could collide with, and shows their ids as refusals do.
-- The warning comes once all the files are accepted and before any shading is worked out, even if there are no suns. For 50,000 mirrors it takes at most a second or two, even in one heap. It changes neither the report, the summary nor the exit code.
-- The warning is about the whole field, whichever mirrors `--only` chooses, and even if it chooses none. All of MIRRORS is still checked, too.
+- The collision warning counts each such mirror once. It names the first-listed one, and the first-listed mirror that it could collide with, and shows their ids as refusals do.
+- The tower's point is compared with the mirrors' centers, in three dimensions. Exactly 10 km isn't more, though rounding may decide a near miss, and level isn't below.
+- The warnings come once all the files are accepted and before any shading is worked out, even if there are no suns. The tower's is first. For 50,000 mirrors they take at most a second or two, even in one heap. They change neither the report, the summary nor the exit code.
+- The warnings are about the whole field, whichever mirrors `--only` chooses, and even if it chooses none. All of MIRRORS is still checked, too.
 - An empty line in `--only`'s file is skipped, as in the other files. A line of only spaces, or `""`, is a blank id. That file is read last, so a fault in MIRRORS or SUNS is the one that's reported.
 - With `--only`, the summary gives both numbers even if every mirror is chosen, and each has commas, as in `1,200 of 50,000 mirrors`.

@@ -20,6 +20,13 @@ The whole field's total, by which to compare layouts, goes to standard error. If
     shadows: warning: 2 mirrors could collide, such as B2 and C1
     6 mirrors, 3 suns: 249 of 1152 points shaded (21.615%)
 
+The tower and the mirrors must use the same coordinates, including their altitude. If either of these lines is true, the first that is comes before any other:
+
+    shadows: warning: the tower is more than 10 km from every mirror
+    shadows: warning: the tower is below every mirror
+
+The run still goes on. Smaller mistakes get no warning, and can give believable figures that are wrong.
+
 ## Blocking
 Shade alone can favor the wrong layout, since a mirror also loses light when its reflection hits another mirror on the way to the tower. Add `--blocking` to the command above, and each row goes on with its blocked points and the blockers that are most to blame:
 
@@ -53,7 +60,7 @@ Their rows are the ones that they have in the whole field's report, and in the s
     235,8,B1,64,0,,,,
     235,8,C1,64,35,B1,35,,
 
-The summary adds up just those rows, though the warning is still about the whole field:
+The summary adds up just those rows, though the warnings are still about the whole field:
 
     shadows: warning: 2 mirrors could collide, such as B2 and C1
     2 of 6 mirrors, 3 suns: 133 of 384 points shaded (34.635%)
@@ -67,7 +74,7 @@ All the files are CSV with a header row. Lengths are in meters, with x east, y n
 |-|-|
 | `MIRRORS` | The columns `id`, `x`, `y` and `z`, for each mirror's center |
 | `SUNS` | The columns `azimuth` (clockwise from north) and `elevation` (0 to 90), in degrees |
-| `--tower X,Y,Z` | The point that the mirrors aim at |
+| `--tower X,Y,Z` | The point that the mirrors aim at, in the same coordinates as theirs |
 | `--width`, `--height` | The size of every mirror. It's flat, and the edge along its width stays level |
 | `--samples N` | Test N by N points on each mirror (8 by default) |
 | `--top N` | List up to N neighbors, and with `--blocking` as many blockers (3 by default) |
@@ -94,7 +101,7 @@ Add `rings` to plant.py's arguments for staggered rings on level ground. On four
 | The year with `--blocking` | 7 s (6 s for the rings) | 48 MB |
 | The twelve days with `--blocking` | 0.7 s | 50 MB |
 
-With only AVX2 it takes about a fifth longer, or a third with `--blocking`. It's slower for each mirror if they'd collide, or with more than 31 by 31 samples, since those need the exact test below. If they're all in one heap, the time grows with the square of their number, but the warning still comes at once.
+With only AVX2 it takes about a fifth longer, or a third with `--blocking`. It's slower for each mirror if they'd collide, or with more than 31 by 31 samples, since those need the exact test below. If they're all in one heap, the time grows with the square of their number, but the collision warning still comes at once.
 
 Blocking takes longer when more mirrors stand near each one's line to the tower: the spiral's year takes 14 s if the tower is only 120 m high. At worst it grows with the square of their number, and 50,000 in one line toward a level tower take 18 s for each sun.
 
@@ -118,7 +125,7 @@ With `--only`, the year with `--each-sun --blocking` takes about 0.1 s for ten m
 
 With `--only`, the tiles have just the chosen mirrors, so only their points are tested and only their obstacles are found. The others stay in the field, to cast shadows and to block (field.stet).
 
-The warning has a search of its own, which puts the centers in cubes and only compares those that are near (collisions.stet).
+The collision warning has a search of its own, which puts the centers in cubes and only compares those that are near (collisions.stet).
 
 ## What's proved, and what's tested
 The bookkeeping is proved, and the geometry is tested. So it isn't proved that the counts are those from testing every pair. `stet prove --list-claims` lists the claims, and src/proofs/ has their lemmas.
@@ -162,6 +169,10 @@ These rule out counting too much, but not too little. It's proved that neither t
 - The search gives the same count as comparing every pair of centers, so it misses no mirror that could collide, and counts none that couldn't. It names the first such mirror, and that one's first partner. That the comparison itself means "less than a diagonal apart" is only tested.
 - The check is made once, after all the files are accepted and before the report is started. It prints one line if the search finds any, and otherwise none. That the search is given the file's centers, and what the line says, are only tested.
 
+**The tower**
+- It's checked once, against the whole layout that was read, after all the files are accepted and before the check for collisions.
+- That prints one line if there are mirrors, and the tower is more than 10 km from every center or below every one, and otherwise none. Which line it prints is only tested.
+
 **Margins**
 
 These are proved of the constants and of one formula at a time, and not of the code that feeds them.
@@ -175,7 +186,7 @@ These are proved of the constants and of one formula at a time, and not of the c
 - That the blocked counts and their blame are those from testing every unshaded point's ray against every other mirror, and that `--blocking` changes no figure about shade. These have a plain version and a ray tracer of their own, and the same checks in test/full_size.py.
 - That `--only` gives just the chosen mirrors' rows from the whole field's report, that the summary adds up just those, and that no other mirror's points are tested. test/only.py checks the rows and the summary for choices of 10 to 50,000 mirrors.
 - That a sun of weight k gives the same totals as listing it k times, including the samples and totals beyond 64 bits.
-- That the warning about 50,000 mirrors comes within two seconds, even for a heap or a stack (test/warning.py).
+- That the collision warning about 50,000 mirrors comes within two seconds, even for a heap or a stack (test/warning.py).
 - The geometry: aiming a mirror, where its shadow falls, and that each box holds the outline or the points that it stands for.
 - That no mirror that matters is left out of the grid, by a horizon or a tile's beam. Each of those is tested on pairs that are only just in reach.
 - That the quick test is right whenever it's sure. Its error bound is worked out by hand. The tests check the errors that it allows for in a mirror's outline, and shadows whose edges all but touch a point. They also try echoes that are nearly edge-on, but none of those needs its extra allowance for echoes.

@@ -11,9 +11,13 @@ import ./job { Job }
 import ./report { Losses, Table, Top }
 import ./samples { PerSide }
 import ./sightlines { Sightlines }
+import ./tower
 import ./tracking { Shape, Side, Sun }
 
 // Finds which solar mirrors shade one another. Lengths are in meters, with x east, y north, z up.
+//
+// The tower and the mirrors must use the same coordinates. There's a warning if the tower is more
+// than 10 km from every mirror, or below them all, but none for a smaller mistake.
 //
 // With --blocking, lost points are those shaded plus those blocked on the way to the tower. They
 // aren't a plant's whole loss: the slant of the mirrors, haze and light that misses the receiver
@@ -72,6 +76,18 @@ fn main() -> u8 {
   claim before print_report(_, _, _, _) { warn_of_collisions returned _ }
   claim warn_of_collisions.calls.size <= 1
 
+  // The tower is checked before that, against every mirror that was read.
+  claim before warn_of_tower(point, whole) {
+    input.read_suns returned _
+      and read_only returned _
+      and any input.read_layout(_, given) returned layout {
+        identical(given, point) and identical(layout, whole)
+      }
+  }
+
+  claim before warn_of_collisions(_, _) { warn_of_tower returned _ }
+  claim warn_of_tower.calls.size <= 1
+
   options = cli.read<Options>("shadows") catch e { return cli.report(e) }
 
   // The files are read in full first, so bad input never leaves half a report.
@@ -91,6 +107,7 @@ fn main() -> u8 {
 
   only = read_only(options.only, layout) catch e { return refuse(e.message) }
 
+  warn_of_tower(options.tower, layout)
   warn_of_collisions(layout, options.shape())
 
   mirrors = layout.mirrors.size
@@ -118,6 +135,20 @@ fn read_only(only: cli.File?, layout: Layout) -> List<Bool>? {
 }
 
 fn refuse(message: Str) -> u8 { io.report(2, "shadows: {system.unquoted_line(message)}") }
+
+fn warn_of_tower(point: Point, layout: Layout) {
+  // A tower that's far from every mirror, or below them all, gets one line, and any other gets
+  // none.
+  spec is_far = every center in layout.centers {
+    (center.vector() - point.vector()).length_squared() > 10_000.0 * 10_000.0
+  }
+
+  spec is_low = every center in layout.centers { point.z < center.z }
+  claim Log.line.calls.size == if layout.centers.size > 0 and (is_far or is_low) { 1 } else { 0 }
+
+  fault = tower.misplaced(point, layout.centers) else return
+  Log.line("shadows: warning: {fault.message}")
+}
 
 fn warn_of_collisions(layout: Layout, shape: Shape) {
   claim collisions.among called

@@ -30,7 +30,7 @@ test "the report adds up all the suns" with scenarios {
         aside,192,0,,,,,,
 
         """,
-      stderr: "4 mirrors, 3 suns: 160 of 768 points shaded (20.833%)\n",
+      stderr: "{too_far}\n4 mirrors, 3 suns: 160 of 768 points shaded (20.833%)\n",
     }
   })
 }
@@ -41,7 +41,7 @@ test "each sun can be reported by itself" with scenarios {
     high = "180,60,front,16,0,,\n180,60,middle,16,0,,\n180,60,back,16,0,,\n180,60,aside,16,0,,\n"
     expect run_command("mirrors suns {plant} --each-sun --samples 4 --top 1") == CommandResult {
       stdout: "azimuth,elevation,id,samples,shaded,neighbor_1,points_1\n{low}{high}{low}",
-      stderr: "4 mirrors, 3 suns: 40 of 192 points shaded (20.833%)\n",
+      stderr: "{too_far}\n4 mirrors, 3 suns: 40 of 192 points shaded (20.833%)\n",
     }
   })
 }
@@ -77,7 +77,7 @@ test "either list can be empty" with scenarios {
 
     expect run_command("mirrors no-suns {plant} --top 0") == CommandResult {
       stdout: "id,samples,shaded\nfront,0,0\nmiddle,0,0\nback,0,0\naside,0,0\n",
-      stderr: "4 mirrors, 0 suns: no points to test\n",
+      stderr: "{too_far}\n4 mirrors, 0 suns: no points to test\n",
     }
   })
 }
@@ -599,7 +599,7 @@ test "several cores work on chosen mirrors, whose rows are those of the whole re
     expect few.stdout.lines() == whole.lines()
       .filter(row => row.split(',').get(id_column) is some(id) and (id == "id" or ids.has(id)))
     expect few.stderr
-      == "84 of 400 mirrors, 2 suns: 332 of 672 points shaded (49.405%), 332 blocked (49.405%), 664 lost (98.810%)\n"
+      == "{too_far}\n84 of 400 mirrors, 2 suns: 332 of 672 points shaded (49.405%), 332 blocked (49.405%), 664 lost (98.810%)\n"
   })
 }
 
