@@ -698,3 +698,17 @@ test "wherever the tower is, it gets the first warning that's true of every mirr
     expect lines[..lines.size - if offsets.is_empty() { 1 } else { 2 }] == expected
   })
 }
+
+test "a second --only or --weight is refused" with scenarios {
+  files = [
+    ("mirrors", two_mirrors),
+    ("suns", "azimuth,elevation,dni,hours\n130,10,420,3\n"),
+    ("a", "id\nA1\n"),
+    ("b", "id\nB2\n"),
+  ]
+  (options, name) =
+    each(("--only a --only b", "--only"), ("--weight dni --weight=hours", "--weight"))
+  scenarios.run(main, autostart: false, files: files.map(x => (x.0, x.1.bytes)), () => {
+    expect_refused("mirrors suns {demo_plant} {options}", "{name} was given twice (see --help)")
+  })
+}
