@@ -712,3 +712,35 @@ test "a second --only or --weight is refused" with scenarios {
     expect_refused("mirrors suns {demo_plant} {options}", "{name} was given twice (see --help)")
   })
 }
+
+// The options come from the help, so a new one fails this until it's given a value here.
+test "every option that takes a value is refused if it's repeated, and no flag is" with scenarios {
+  values = Map.of_pairs([
+    ("--tower", "0,0,120"),
+    ("--width", "12"),
+    ("--height", "10"),
+    ("--samples", "8"),
+    ("--top", "3"),
+    ("--weight", "dni"),
+    ("--only", "few"),
+  ])
+  command = "mirrors suns " + values.map((name, value) => "{name} {value}").join(" ")
+  with_choice(six_mirrors, "azimuth,elevation,dni\n130,10,420\n", "id\nB1\n", () => {
+    options = run_command("--help").stdout.lines().filter(line => line.starts_with("  --"))
+    expect options.size > values.size
+    for line in options {
+      (name, placeholder) = line.trim().cut_text("  ").0.cut(' ')
+      if placeholder is none {
+        once = run_command("{command} {name}")
+        expect once.exit_code == 0 and once != run_command(command)
+        expect run_command("{name} {command} {name}") == once
+        continue
+      }
+
+      value = values.get(name) else panic("the option needs a value above")
+      for repeated in ["{name} {value} {command}", "{command} {name}={value}"] {
+        expect_refused(repeated, "{name} was given twice (see --help)")
+      }
+    }
+  })
+}
