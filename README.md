@@ -83,6 +83,8 @@ All the files are CSV with a header row. Lengths are in meters, with x east, y n
 | `--blocking` | Also count the points whose reflected light another mirror blocks. `--samples`, `--weight` and `--each-sun` apply to them just as to shaded ones |
 | `--only FILE` | Report on just the mirrors in the column `id` of this file. It works with all the other options |
 
+An option that takes a value is refused if it's given twice, even with the same value. Repeating `--blocking` or `--each-sun` is harmless.
+
 It exits with 2 for bad input, before it prints any of the report, and with 3 if the report can't be written. A closed pipe, as with `| head`, ends it quietly with 141. NOTES.md has the finer rules.
 
 ## At full size

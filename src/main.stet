@@ -88,7 +88,7 @@ fn main() -> u8 {
   claim before warn_of_collisions(_, _) { warn_of_tower returned _ }
   claim warn_of_tower.calls.size <= 1
 
-  options = cli.read<Options>("shadows") catch e { return cli.report(e) }
+  options = cli.read<Options>("shadows", reject_repeats: true) catch e { return cli.report(e) }
 
   // The files are read in full first, so bad input never leaves half a report.
   layout = input.read_layout(io.read_text(options.mirrors.path()), options.tower) catch e {
