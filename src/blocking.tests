@@ -2,7 +2,8 @@ import random
 import vectors { vec3 }
 import ./plants {
   Counts, FewPerSide, Plant, count_every_pair, counts_of, either_sign, heliostat, in_rows,
-  just_chosen, of_any_order, plant_of, random_choice, random_sun, scattered,
+  just_chosen, north_or_south, of_any_order, plant_of, random_choice, random_sun, scattered,
+  with_ties,
 }
 import ./survey { Survey }
 import ./tracking { Mirror, Shape, Sun, Vector, View }
@@ -100,6 +101,23 @@ test "the counts are those from following every unshaded point's ray to every mi
   sun = Sun { ..random_sun(edit rng), weight: 1 + rng.below(100_000) }
   expect counts_for(plant_of(shape, centers, tower), per_side, [sun])
     == ray_counts(shape, centers, tower, per_side, sun)
+}
+
+test "a point is blamed on the first blocker that's within a micrometer of the nearest" (
+  seed: u32,
+  per_side: FewPerSide,
+) {
+  var rng = random.new(seed)
+  side = 10.0 * of_any_order(edit rng, 1e-4)
+  shape = Shape { width: 1.2 * side, height: side }
+  tower = vec3(0.0, -100.0, 20.0 * rng.float()).scale(side)
+  centers = with_ties(edit rng, shape)
+  sun = north_or_south(edit rng)
+  is_chosen = random_choice(edit rng, centers.size)
+  plant = plant_of(shape, centers, tower)
+  expected = ray_counts(shape, centers, tower, per_side, sun)
+  expect counts_for(plant, per_side, [sun]) == expected
+  expect counts_for(plant, per_side, [sun], only: is_chosen) == just_chosen(expected, is_chosen)
 }
 
 // A small lattice makes ties: mirrors in one place, in one plane or edge-on, and points on edges.

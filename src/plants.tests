@@ -20,7 +20,8 @@ pub fn plant_of(shape: Shape, centers: [Vector], tower: Vector) -> Plant {
   Plant { shape, mirrors: centers.filter_map(center => Mirror.at(center, tower)) }
 }
 
-// Asks `distance` about every point of every mirror and every other mirror, and blames the nearest.
+// Asks `distance` about every point of every mirror and every other mirror, and blames the first
+// that's no more than a micrometer beyond the nearest.
 pub fn count_every_pair(
   count: Int,
   per_side: Int,
@@ -32,14 +33,16 @@ pub fn count_every_pair(
   for receiver in 0..count {
     for s in steps {
       for t in steps {
-        var nearest = F64.infinity(), blamed: Int? = none
+        var nearest = F64.infinity(), hits = List<(Int, F64)>()
         for caster in 0..count {
           if caster == receiver { continue }
           found = distance(caster, receiver, s, t)
-          if found < nearest { (nearest, blamed) = (found, caster) }
+          if found.is_finite() { hits.push((caster, found)) }
+          nearest = min(nearest, found)
         }
 
-        if blamed is some(neighbor) { counts[receiver].get_or_insert(neighbor, 0) += weight }
+        (neighbor, _) = hits.first_where(((_, found)) => found - nearest <= 1e-6) else continue
+        counts[receiver].get_or_insert(neighbor, 0) += weight
       }
     }
   }
@@ -74,6 +77,31 @@ pub fn in_rows(
   }
 
   centers
+}
+
+// Mirrors that tie, in no order. Some are on the plane x = 0 and some are each other's reflections
+// in it, so their ties are exact if the sun and the tower are in it too. Others are in clusters a
+// few micrometers wide, where one may tie with a second, and that with a third, but not with both.
+pub fn with_ties(edit rng: random.Rng, shape: Shape) -> List<Vector> {
+  var centers = List<Vector>()
+  for _ in 0..3 {
+    spots = List.filled_by(
+      3,
+      _ => vec3(rng.float() - 0.5, 8.0 * rng.float(), rng.float()).scale(shape.width / 2.0),
+    )
+    centers.extend([Vector { ..spots[0], x: 0.0 }, spots[1], Vector { ..spots[1], x: -spots[1].x }])
+    for _ in 0..4 {
+      centers.push(spots[2] + vec3(rng.float(), rng.float(), rng.float()).scale(3e-6))
+    }
+  }
+
+  rng.shuffle(edit centers)
+  centers
+}
+
+// A sun in the plane x = 0, written in any of the ways that it can be.
+pub fn north_or_south(edit rng: random.Rng) -> Sun {
+  Sun { azimuth: F64(rng.below(5) - 2) * 180.0, elevation: rng.float() * 90.0 }
 }
 
 // Most are low, where the shadows are long.

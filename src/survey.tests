@@ -3,13 +3,14 @@ import vectors { vec3 }
 import ./block { lanes }
 import ./plants {
   Counts, FewPerSide, Plant, count_every_pair, counts_of, either_sign, heliostat, in_rows,
-  just_chosen, of_any_order, plant_of, random_choice, random_sun, scattered,
+  just_chosen, north_or_south, of_any_order, plant_of, random_choice, random_sun, scattered,
+  with_ties,
 }
 import ./tracking { Mirror, Shape, Vector }
 import ./shadow { Shadow }
 
-fn counts_for(plant: Plant, per_side: PerSide, suns: [Sun]) -> Counts {
-  whole = Field.new(plant.shape, plant.mirrors)
+fn counts_for(plant: Plant, per_side: PerSide, suns: [Sun], only: List<Bool>? = none) -> Counts {
+  whole = Field.new(plant.shape, plant.mirrors, only: only)
   var survey = Survey.new(whole, per_side)
   survey.counts(whole, suns)
 }
@@ -56,7 +57,7 @@ fn ray_counts(shape: Shape, centers: [Vector], tower: Vector, per_side: Int, sun
     hit = point + ray.scale(distance) - centers[caster]
     is_inside = hit.dot(levels[caster]).abs() <= shape.width / 2.0
       and hit.dot(slopes[caster]).abs() <= shape.height / 2.0
-    if is_inside and distance > 0.0 { distance } else { F64.infinity() }
+    if is_inside and distance > 1e-6 { distance } else { F64.infinity() }
   })
 }
 
@@ -71,6 +72,23 @@ test "the counts are those from following every ray to every mirror" (
   sun = random_sun(edit rng)
   expect counts_for(plant_of(shape, centers, tower), per_side, [sun])
     == ray_counts(shape, centers, tower, per_side, sun)
+}
+
+test "a point is blamed on the first caster that's within a micrometer of the nearest" (
+  seed: u32,
+  per_side: FewPerSide,
+) {
+  var rng = random.new(seed)
+  side = 10.0 * of_any_order(edit rng, 1e-4)
+  shape = Shape { width: 1.2 * side, height: side }
+  tower = vec3(0.0, -100.0, 20.0 * rng.float()).scale(side)
+  centers = with_ties(edit rng, shape)
+  sun = north_or_south(edit rng)
+  is_chosen = random_choice(edit rng, centers.size)
+  plant = plant_of(shape, centers, tower)
+  expected = ray_counts(shape, centers, tower, per_side, sun)
+  expect counts_for(plant, per_side, [sun]) == expected
+  expect counts_for(plant, per_side, [sun], only: is_chosen) == just_chosen(expected, is_chosen)
 }
 
 // A small lattice makes ties: mirrors in one place, in one plane or edge-on, and points on edges.
