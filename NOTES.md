@@ -6,7 +6,7 @@ None.
 ## Rules that must always hold
 1. No shadow is missed or made up: the counts are those from testing every pair of mirrors at the same sample points.
 2. A point that several mirrors shade counts once.
-3. A shaded point is blamed on the nearest mirror that shades it, and never on its own.
+3. A shaded point is never blamed on its own mirror. Among the mirrors that stop its ray, it's blamed on the first-listed one that the ray meets no more than a micrometer beyond the nearest.
 4. Nothing from an earlier sun position affects a later one, even when the generation number runs out and starts again.
 5. The neighbors that are listed are the ones most to blame.
 6. Input that can't be understood is refused, and never turned into a report.
@@ -14,7 +14,7 @@ None.
 8. The collision warning misses no mirror that could collide, and counts none that couldn't.
 9. Without `--weight`, every sun weighs 1, whatever columns its file has.
 10. No blocked point is missed or made up: the counts and blame are those from testing every unshaded point's ray against every other mirror, whatever suns came before.
-11. No point counts as both shaded and blocked. A blocked point counts once, and is blamed on the first mirror along its ray, or in a tie on the first listed.
+11. No point counts as both shaded and blocked. A blocked point counts once, and is blamed as in rule 3.
 12. `--blocking` changes no figure about shade. Without it, neither the report nor the summary says anything of blocking, and no time goes to it.
 13. With `--only`, each chosen mirror has exactly one row, or one for each sun with `--each-sun`, and no other mirror has any. The summary adds up just those rows.
 14. A chosen mirror's row is the one that it has in the whole field's report. Mirrors that weren't chosen still shade it, block it and are blamed, but their own points aren't tested.
@@ -23,7 +23,7 @@ None.
 
 ## Other rules
 - The tower casts no shadow, and `shaded` doesn't include light that's blocked on its way to the tower.
-- The nearest mirror is the first that a ray meets on its way from the point to the sun. A tie goes to the one that's listed first.
+- The nearest mirror is the first that a ray meets on its way from the point to the sun, or to the tower. Rounding may only decide blame when a gap is within rounding of rule 3's micrometer.
 - There's a grid for each sun and each tile of the field. It may also pair two mirrors whose boxes are a multiple of about 132 diagonals apart. Such an echo casts no shadow, and keeps its spare allowance for errors.
 - A vertical stack of mirrors may take time that grows with the square of their number.
 - The sample points are the centers of N by N equal rectangles.
@@ -31,7 +31,7 @@ None.
 - A mirror shades a point only from more than a micrometer away, so two mirrors in one place don't shade each other.
 - A mirror that lies flat has its width running east and west. One that's exactly between the sun and the tower is edge-on, and casts no shadow.
 - A mirror's reflected rays are parallel to the line from its center to the tower's point. Each starts at its sample point, and ends at the plane through the tower's point at right angles to it. Nothing at or past that plane blocks it, and what's within rounding of the plane is at it.
-- Any other mirror blocks a ray that meets it more than a micrometer away, on either face, however distant, and even if it's in shade. Its very edge blocks, though rounding may decide a near tie.
+- Any other mirror blocks a ray that meets it more than a micrometer away, on either face, however distant, and even if it's in shade. Its very edge blocks, though rounding can put a ray on either side.
 - A mirror that's edge-on to a ray, to within a millionth of a radian, doesn't block it. One that's edge-on to the sun faces as high as it can, and blocks and is blocked like any other.
 - Blockers are ranked by blocked points alone, with ties in the order of the input, and `blocked` includes the points of those that aren't listed. A mirror may be in both of a row's lists.
 - Each of the summary's percentages is of all the points, and is rounded by itself. With no points to test, `--blocking` adds nothing to the summary.

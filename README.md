@@ -15,6 +15,8 @@ That prints a row for each mirror, with the neighbors that are most to blame:
     B3,192,48,A2,21,A1,20
     C1,192,92,B1,35,B3,35
 
+A point that several mirrors shade counts once, and is blamed on the nearest. Any that its ray meets no more than a micrometer beyond that one tie with it, and a tie goes to the first listed.
+
 The whole field's total, by which to compare layouts, goes to standard error. If any mirrors' centers are less than a diagonal apart, a warning comes there first, before the shading is worked out:
 
     shadows: warning: 2 mirrors could collide, such as B2 and C1
@@ -38,7 +40,7 @@ Shade alone can favor the wrong layout, since a mirror also loses light when its
     B3,192,48,A2,21,A1,20,2,A2,2,,
     C1,192,92,B1,35,B3,35,0,,,,
 
-A blocked point is blamed on the first mirror along its ray. A shaded point reflects nothing, so it's never blocked too, and the summary adds the two kinds up as lost:
+A blocked point is blamed on the first mirror along its ray, with the same rule for ties. A shaded point reflects nothing, so it's never blocked too, and the summary adds the two kinds up as lost:
 
     6 mirrors, 3 suns: 249 of 1152 points shaded (21.615%), 5 blocked (0.434%), 254 lost (22.049%)
 
@@ -143,8 +145,8 @@ Each rule below is about one step of the work. It's only tested that each sun is
 
 **Counting a point once**
 - The quick test gives a point to the first shadow that covers it, and to no other. That shadow either counts the point or sets it aside. What a shadow covers is only tested.
-- Its shadows come in order of their casters' centers, across all the layers, and each is from a mirror whose center is in front. That this is also the order in which a ray meets them is only tested.
-- The exact test never pairs a mirror with itself. Each point keeps the nearer of the casters that it's given, or in a tie the one that's listed first, and counts once for that one. Every point is then reset for the next mirror.
+- Its shadows come in order of their casters' centers, across all the layers, and each is from a mirror whose center is in front. That this is also the order in which a ray meets them, and that every tie is left to the exact test, are only tested.
+- The exact test never pairs a mirror with itself. Of the casters that it's given, in whatever order, each shaded point counts once, for the first listed that's no more than a micrometer beyond the nearest. Every point is then reset for the next mirror.
 - The two tests never both count a point. The exact one only counts points that were set aside, and each mirror that has any is listed for it. That it then counts all of those that are shaded is only tested.
 - For one sun, a batch blames no more points on a mirror's neighbors than the mirror has, times the sun's weight. This assumes that no mirror is in the batch twice, which is tested.
 
@@ -159,7 +161,7 @@ These rule out counting too much, but not too little. It's proved that neither t
 
 **Blocking**
 - No point should count as both shaded and blocked. It's proved that both tests mark the points that they count in the map of shade, and that a marked point is never counted as blocked. That the map has just this sun's marks when the rays are followed, and that each sample point has one ray and the matching mark, are only tested.
-- An unmarked point counts once if its ray, before it ends, meets any of the blockers that it's given. Otherwise it doesn't count. It's blamed on the nearest, or in a tie on the earliest in that list, and no other total changes. Where a ray meets a mirror, and where it ends, are only tested.
+- An unmarked point counts once if its ray, before it ends, meets any of the blockers that it's given. Otherwise it doesn't count. It's blamed on the earliest in that list that it meets no more than a micrometer beyond the nearest, and no other total changes. Where a ray meets a mirror, and where it ends, are only tested.
 - One pass over a tile follows each mirror's rays at most once, with the weight that the pass was given. That no mirror with a blocker is skipped is only tested.
 - A mirror's blockers are its obstacles, all aimed for the same sun. One is only left out if it's found to be edge-on, or to miss the mirror altogether. That those block nothing is only tested.
 - The search for a mirror's obstacles never gives the mirror itself, and gives them in the order of the input. That it misses none, and that each mirror is given its own, are only tested.
@@ -179,12 +181,13 @@ These rule out counting too much, but not too little. It's proved that neither t
 
 These are proved of the constants and of one formula at a time, and not of the code that feeds them.
 - Two centers that are within a diagonal along the sun's rays are within `depth_reach`. Two mirrors on one ray that aren't crowded have different depths, unless they're very far from the tile.
+- Even for the smallest mirrors, the room that's left around one that isn't crowded is over nine times a tie's micrometer.
 - Half a box's side has 0.59 ticks to spare, and the box still fits the grid.
 - A horizon's sectors leave no azimuth out.
 - The offset between two mirrors that the quick test trusts can't overflow, and its limit for a nearly flat or edge-on mirror is wider than the exact test's.
 
 ### Only tested
-- That the parts together give the counts from testing every pair, whatever suns came before. Generated fields are compared with a plain version that has no grid, and with a separate ray tracer. They include mirrors that collide, mirrors that meet corner to corner, casters up to 100,000 km away, and tiles of several batches. On 50,000 mirrors, test/full_size.py checks a sample of them against all the others, and that the number of cores changes nothing.
+- That the parts together give the counts from testing every pair, whatever suns came before. Generated fields are compared with a plain version that has no grid, and with a separate ray tracer. They include mirrors that collide, mirrors that tie or nearly tie, mirrors that meet corner to corner, casters up to 100,000 km away, and tiles of several batches. On 50,000 mirrors, test/full_size.py checks a sample of them against all the others, and that the number of cores changes nothing.
 - That the blocked counts and their blame are those from testing every unshaded point's ray against every other mirror, and that `--blocking` changes no figure about shade. These have a plain version and a ray tracer of their own, and the same checks in test/full_size.py.
 - That `--only` gives just the chosen mirrors' rows from the whole field's report, that the summary adds up just those, and that no other mirror's points are tested. test/only.py checks the rows and the summary for choices of 10 to 50,000 mirrors.
 - That a sun of weight k gives the same totals as listing it k times, including the samples and totals beyond 64 bits.

@@ -1,4 +1,5 @@
 import vectors { vec3 }
+import ./samples { Caster }
 import ./shadow { Shadow }
 import ./tracking { Outline }
 
@@ -38,7 +39,9 @@ test "a total can outgrow 32 bits, and includes what was added directly" {
   var ledger = Ledger.new(1)
   for _ in 0..70_000 { ledger.add(0, 5, 65_000) }
   var samples = Samples.new(1)
-  samples.add_shadow(Shadow.cast(square_at(9.0), square_at(0.0)) else panic("it isn't edge-on"), 5)
+  shadow = Shadow.cast(square_at(9.0), square_at(0.0)) else panic("it isn't edge-on")
+  var casters = [Caster { index: 5, shadow }]
+  samples.add_shadows(edit casters)
   ledger.add_samples(0, edit samples, 1)
   expect ledger.take_totals() == Map.of_pairs([((0, u32(5)), 70_000 * 65_000 + 1)])
 }

@@ -5,11 +5,12 @@ part proofs/rays
 
 import masks { Lane64 }
 import ./blame { MirrorIndex }
+import ./block { lower }
 import ./ledger { Ledger }
 import ./light
 import ./samples { PerSide, position }
 import ./shade_map { ShadeMap, bits_per_row }
-import ./shadow { Shadow }
+import ./shadow { Shadow, is_tied }
 import ./tracking { Pose, Vector, Weight }
 
 // A mirror that may be in the way, and its shadow along the rays.
@@ -57,74 +58,94 @@ spec fn Bundle.meets(self, bit: Lane64, blocker: Blocker, lengths: Lengths) -> B
   @distance(bit, blocker) < lengths.at(@s[bit], @t[bit])
 }
 
-// The ray meets the blocker at this position. No other is nearer, and no earlier one is as near.
-spec fn Bundle.meets_first(
+// The ray meets this blocker, no more than a micrometer beyond any other.
+spec fn Bundle.ties(
   self,
   bit: Lane64,
-  at: Int,
+  blocker: Blocker,
   blockers: [Blocker],
   lengths: Lengths,
 ) -> Bool {
-  0 <= at < blockers.size
-    and @meets(bit, blockers[at], lengths)
-    and every other, blocker in blockers {
-      (own, its) = (@distance(bit, blockers[at]), @distance(bit, blocker))
-      own < its or (own == its and at <= other)
-    }
+  @meets(bit, blocker, lengths)
+    and every other in blockers { @distance(bit, blocker) <= @distance(bit, other) + 1e-6 }
 }
 
-// The hit is the first blocker along the ray, or -1 if the ray meets none.
+// The blocker at this position is the earliest that ties.
+spec fn Bundle.blames(self, bit: Lane64, at: Int, blockers: [Blocker], lengths: Lengths) -> Bool {
+  0 <= at < blockers.size
+    and @ties(bit, blockers[at], blockers, lengths)
+    and every earlier in 0..at { not @ties(bit, blockers[earlier], blockers, lengths) }
+}
+
+// The hit is the blocker to blame, or -1 if the ray meets none.
 spec fn Bundle.is_hit(self, bit: Lane64, hit: Int, blockers: [Blocker], lengths: Lengths) -> Bool {
   if hit == -1 {
     every blocker in blockers { not @meets(bit, blocker, lengths) }
   } else {
-    @meets_first(bit, hit, blockers, lengths)
+    @blames(bit, hit, blockers, lengths)
   }
 }
 
+// It goes from the last blocker to the first, so any that ties with the nearest so far takes over.
 inline fn Bundle.first_hits(self, blockers: [Blocker], lengths: Lengths) -> [Int; 64] {
   claim every bit in 0..64 { @is_hit(bit, result[bit], blockers, lengths) }
 
-  var nearest = [0.0; 64], hits = [-1; 64]
-  for k in 0..64 { nearest[k] = lengths.at(@s[k], @t[k]) }
-  for at, blocker in blockers {
-    // Each ray stops at the nearest blocker so far, or else at the tower's plane.
+  var ends = [0.0; 64], nearest = [F64.infinity(); 64], hits = [-1; 64]
+  for k in 0..64 { ends[k] = lengths.at(@s[k], @t[k]) }
+  for at, blocker in reverse blockers {
     invariant every bit in 0..64 {
-      @stops_at(bit, hits[bit], nearest[bit], blockers[..at], lengths)
+      @has_followed(bit, at, hits[bit], nearest[bit], blockers, lengths)
     }
 
     for k in 0..64 {
       invariant every bit in 0..k {
-        @stops_at(bit, hits[bit], nearest[bit], blockers[..at + 1], lengths)
+        @has_followed(bit, at, hits[bit], nearest[bit], blockers, lengths)
       }
 
       invariant every bit in k..64 {
-        @stops_at(bit, hits[bit], nearest[bit], blockers[..at], lengths)
+        @has_followed(bit, at + 1, hits[bit], nearest[bit], blockers, lengths)
       }
 
       distance = blocker.shadow.distance_at(@s[k], @t[k])
-      is_nearer = distance < nearest[k]
-      nearest[k] = if is_nearer { distance } else { nearest[k] }
-      hits[k] = if is_nearer { at } else { hits[k] }
+      nearest[k] = lower(distance, nearest[k])
+      is_blamed = (distance < ends[k]) & is_tied(distance, nearest[k])
+      hits[k] = if is_blamed { at } else { hits[k] }
     }
+  }
+
+  prove every bit in 0..64 {
+    every other in blockers { nearest[bit] + 1e-6 <= @distance(bit, other) + 1e-6 }
+  } by {
+    rounding_keeps_order(nearest[bit], @distance(bit, other))
   }
 
   hits
 }
 
-spec fn Bundle.stops_at(
+// The nearest distance and the hit are right for the blockers from this position on.
+spec fn Bundle.has_followed(
   self,
   bit: Lane64,
+  from: Size,
   hit: Int,
-  distance: F64,
+  nearest: F64,
   blockers: [Blocker],
   lengths: Lengths,
 ) -> Bool {
-  @is_hit(bit, hit, blockers, lengths)
-    and identical(
-      distance,
-      if hit == -1 { lengths.at(@s[bit], @t[bit]) } else { @distance(bit, blockers[hit]) },
-    )
+  (every at in from..blockers.size { nearest <= @distance(bit, blockers[at]) })
+    and (nearest == F64.infinity()
+      or any at in from..blockers.size { identical(nearest, @distance(bit, blockers[at])) })
+    and if hit == -1 {
+      not nearest < lengths.at(@s[bit], @t[bit])
+    } else {
+      from <= hit < blockers.size
+        and @meets(bit, blockers[hit], lengths)
+        and is_tied(@distance(bit, blockers[hit]), nearest)
+        and every at in from..hit {
+          not (@meets(bit, blockers[at], lengths)
+            and is_tied(@distance(bit, blockers[at]), nearest))
+        }
+    }
 }
 
 // How many of the points that aren't shaded have a ray that meets a blocker.
@@ -134,7 +155,7 @@ spec fn Bundle.blocked(self, shaded: u64, blockers: [Blocker], lengths: Lengths)
   )
 }
 
-// How many of them meet this neighbor first.
+// How many of them are blamed on this neighbor.
 spec fn Bundle.blocked_by(
   self,
   neighbor: MirrorIndex,
@@ -144,7 +165,7 @@ spec fn Bundle.blocked_by(
 ) -> Int {
   range_list(0, 64).count(
     bit => @is_lit(bit, shaded) and any at, blocker in blockers {
-      blocker.index == neighbor and @meets_first(bit, at, blockers, lengths)
+      blocker.index == neighbor and @blames(bit, at, blockers, lengths)
     }
   )
 }
@@ -251,8 +272,8 @@ pub inline fn Rays.trace(
   }
 }
 
-// Each blocked point of the first few bundles has counted once, for the first blocker along its
-// ray, and nothing else has.
+// Each blocked point of the first few bundles has counted once, for the blocker that's to
+// blame, and nothing else has.
 spec fn Rays.are_entered(
   self,
   words: Int,

@@ -45,6 +45,16 @@ test "a tie goes to the earlier blocker, and the other has no share" {
   expect shares_of([(3, 0.0, 5.0), (4, 0.0, 5.0)]) == [(3, 16)]
 }
 
+test "a tie reaches a micrometer beyond the nearest blocker, and no farther" {
+  expect shares_of([(3, 0.0, 5.0 + 0.999e-6), (4, 0.0, 5.0)]) == [(3, 16)]
+  expect shares_of([(3, 0.0, 5.0 + 1.001e-6), (4, 0.0, 5.0)]) == [(4, 16)]
+  expect shares_of([(3, 0.0, 5.0 + 1.4e-6), (4, 0.0, 5.0 + 0.7e-6), (5, 0.0, 5.0)]) == [(4, 16)]
+}
+
+test "a mirror that's past the tower's plane doesn't tie with one that's before it" {
+  expect shares_of([(3, 0.0, 20.0 + 1e-7), (4, 0.0, 20.0 - 1e-7)]) == [(4, 16)]
+}
+
 test "a shaded point isn't blocked" {
   expect shares_of([(3, 2.0, 5.0)]) == [(3, 8)]
   expect shares_of([(3, 2.0, 5.0)], shaded: 0x0703) == [(3, 7)]

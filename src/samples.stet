@@ -1,16 +1,19 @@
-// The sample points of one mirror, and the nearest caster that has been found for each.
+// The sample points of one mirror, and the caster that's to blame for each.
 import ./blame { Blame, MirrorIndex, points_of, total_points }
-import ./shadow { Shadow }
+import ./block { lower }
+import ./shadow { Shadow, is_tied }
 import ./tracking { Weight }
 
 pub type PerSide = Int where 1 <= it <= 1000
+
+pub data Caster { index: MirrorIndex, shadow: Shadow }
 
 // The mirror is divided into equal rectangles, with a point at the center of each. Every field has
 // a list of its own, so that the loop over the points is vectorized.
 pub type Samples {
   s: List<F64>,
   t: List<F64>,
-  distances: List<F64>,  // It's infinity for a point that's in the sun.
+  distances: List<F64>,  // To the nearest caster, or infinity for a point that's in the sun.
   casters: List<MirrorIndex>,
 } where s.size == t.size == distances.size == casters.size
 
@@ -57,26 +60,49 @@ pub fn position(step: Int, per_side: PerSide) -> F64 {
   F64(2 * step + 1 - per_side) / F64(per_side)
 }
 
-// Gives the caster each point that it shades, unless a nearer one has it. Ties go to the lower
-// index, so it doesn't matter in what order shadows are added, or how often.
-pub simd fn Samples.add_shadow(edit self, shadow: Shadow, caster: MirrorIndex) {
+// Gives each shaded point to the first-listed caster that ties with its nearest. It goes from the
+// last listed to the first, so any that ties with the nearest so far takes over.
+pub simd fn Samples.add_shadows(edit self, edit casters: [Caster]) {
+  proved require every distance in @distances { distance == F64.infinity() }
+  claim @are_blamed_on(casters) and is_permutation(casters, old casters)
+
+  casters.sort_by_int(caster => caster.index)
+  for at, caster in reverse casters {
+    invariant @are_blamed_on(casters[at..])
+
+    @add_shadow(caster)
+  }
+}
+
+// Each point has the distance to its nearest caster, and is blamed on the first listed that ties.
+spec fn Samples.are_blamed_on(self, casters: [Caster]) -> Bool {
+  every point, nearest in @distances {
+    (s, t, blamed) = (@s[point], @t[point], @casters[point])
+    (every caster in casters { nearest <= caster.shadow.distance_at(s, t) })
+      and (nearest == F64.infinity()
+        or ((any caster in casters { nearest == caster.shadow.distance_at(s, t) })
+          and (any caster in casters { caster.index == blamed and caster.ties(s, t, nearest) })
+          and every caster in casters { caster.index >= blamed or not caster.ties(s, t, nearest) }))
+  }
+}
+
+spec fn Caster.ties(self, s: F64, t: F64, nearest: F64) -> Bool {
+  @shadow.distance_at(s, t) <= nearest + 1e-6
+}
+
+inline fn Samples.add_shadow(edit self, caster: Caster) {
   claim every point in 0..@s.size {
-    distance = shadow.distance_at(@s[point], @t[point])
-    (nearest, blamed) = ((old @distances)[point], (old @casters)[point])
-    if distance < nearest or (distance == nearest and caster < blamed) {
-      identical(@distances[point], distance) and @casters[point] == caster
-    } else {
-      identical(@distances[point], nearest) and @casters[point] == blamed
-    }
+    distance = caster.shadow.distance_at(@s[point], @t[point])
+    identical(@distances[point], lower(distance, (old @distances)[point]))
+      and @casters[point]
+        == if is_tied(distance, @distances[point]) { caster.index } else { (old @casters)[point] }
   }
 
   for point in 0..@s.size {
-    distance = shadow.distance_at(@s[point], @t[point])
-    nearest = @distances[point]
-    blamed = @casters[point]
-    is_nearer = (distance < nearest) | ((distance == nearest) & (caster < blamed))
-    @distances[point] = if is_nearer { distance } else { nearest }
-    @casters[point] = if is_nearer { caster } else { blamed }
+    distance = caster.shadow.distance_at(@s[point], @t[point])
+    nearest = lower(distance, @distances[point])
+    @distances[point] = nearest
+    @casters[point] = if is_tied(distance, nearest) { caster.index } else { @casters[point] }
   }
 }
 
@@ -161,7 +187,7 @@ pub fn Samples.move_to(edit self, edit blame: Blame, weight: Weight) {
   @distances.fill(F64.infinity())
 }
 
-// How many of the first `count` points are shaded, with this neighbor as the nearest caster.
+// How many of the first `count` points are shaded, and blamed on this neighbor.
 spec fn points_shaded_by(
   neighbor: MirrorIndex,
   distances: [F64],

@@ -13,10 +13,12 @@ fn facing_sun(x: F64, z: F64) -> Outline {
 
 // Each caster is its index, how far it is to the side, and how far it is in front.
 fn shares_of(edit samples: Samples, casters: [(u32, F64, F64)]) -> List<(u32, Int)> {
-  for (index, x, z) in casters {
-    shadow = Shadow.cast(facing_sun(x, z), facing_sun(0.0, 0.0)) else panic("it isn't edge-on")
-    samples.add_shadow(shadow, index)
-  }
+  var found = casters.map(((index, x, z)) => Caster {
+    index,
+    shadow: Shadow.cast(facing_sun(x, z), facing_sun(0.0, 0.0)) else panic("it isn't edge-on"),
+  })
+
+  samples.add_shadows(edit found)
 
   var blame = Blame.new()
   samples.move_to(edit blame, 1)

@@ -10,6 +10,7 @@ import ./grid { Bounds, Boxes }
 import ./pairs { Depth, depth_bits }
 import ./samples { PerSide }
 import ./scratch
+import ./shadow
 import ./tracking { Vector, View }
 
 // With its margins, the box around an outline still fits the grid.
@@ -80,6 +81,9 @@ pub const usual: Status = 0
 pub const crowded: Status = 1
 pub const tangled: Status = 2
 pub const inexact: Status = 3
+
+// Even the smallest mirror's sphere is too far from any other for a tie, unless it's crowded.
+claim field.reach_of(0.001) - 0.001 > 9.0 * shadow.tie_distance
 
 pub type Scene {
   pub readonly size: Size = 0,

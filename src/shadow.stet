@@ -8,6 +8,12 @@ import ./tracking { Outline, Pose, Shape, Vector, tiny_angle }
 // mirrors in the same plane shade each other.
 const least_distance = 1e-6
 
+// A mirror that a ray meets no more than this many meters beyond the nearest ties with it.
+// Otherwise rounding would decide which of two that are equally far is blamed.
+pub const tie_distance = 1e-6
+
+pub inline fn is_tied(distance: F64, nearest: F64) -> Bool { distance <= nearest + tie_distance }
+
 // The ray from the receiver's point (s, t) meets the caster's plane at
 // `middle + s * per_s + t * per_t`. There, x and y are the caster's own s and t, and z is how far
 // the ray has gone.

@@ -10,7 +10,7 @@ import ./ledger { Ledger }
 import ./light { Light, Shade, are_entered, counted_for }
 import ./outlines { Outlines }
 import ./pairs { Pair, Pairs }
-import ./samples { PerSide, Samples }
+import ./samples { Caster, PerSide, Samples }
 import ./scene { Scene, crowded, depth_reach, tangled, usual }
 import ./shade_map { ShadeMap }
 import ./tracking { Sun, View, Weight }
@@ -42,6 +42,9 @@ pub type Survey {
 
   // The receivers of this batch that need the exact test.
   doubted: List<u8> = [],
+
+  // The mirrors that may shade one of those.
+  casters: List<Caster> = [],
 }
   claim if @light is some(light) { light.lattice.per_side == @per_side }
 
@@ -195,8 +198,8 @@ spec fn Survey.left_for_exact(self, receiver: Int) -> Int {
 // centers' depths say. In a heap of mirrors, the first few mark all the rest, so it takes a few at
 // a time and skips those that are marked.
 simd fn Survey.find_tangles(edit self, field: Field) {
-  // This is far more than the rounding errors, and than the least distance at which a mirror
-  // shades.
+  // This is far more than the rounding errors, the least distance at which a mirror shades, and the
+  // distance within which two tie.
   clear_gap = field.diagonal / 1000.0 + 1e-5
   for first in 0..@scene.suspects.size by 32 {
     @queries.clear()
@@ -497,22 +500,21 @@ inline fn Survey.test_receiver(
   }
 
   receiver = @pairs.receiver(start)
-  var pair = start, has_shadow = false
+  var pair = start
+  @casters.clear()
   while pair < @pairs.size and @pairs.receiver(pair) == receiver {
     invariant start <= pair
-      and @samples.has_side(@per_side)
-      and (has_shadow or @samples.are_fresh(@per_side))
 
     caster = @pairs.caster(pair)
     pair += 1
     if caster == first + receiver { continue }
     shadow = @outlines.shadow(caster, first + receiver, field, @scene) else continue
     if shadow.misses() { continue }
-    @samples.add_shadow(shadow, @scene.index_of(caster))
-    has_shadow = true
+    @casters.push(Caster { index: @scene.index_of(caster), shadow })
   }
 
-  if not has_shadow { return pair }
+  if @casters.is_empty() { return pair }
+  @samples.add_shadows(edit @casters)
   if @light is some(light) {
     @samples.keep_only(@per_side, (column, row) => light.is_doubtful(receiver, column, row))
     prove every point in 0..@per_side * @per_side {

@@ -71,6 +71,11 @@ def hits(point, ray, others, end):
     return found
 
 
+def blamed(found):
+    nearest = min(found)[0]
+    return min(index for distance, index in found if distance - nearest <= 1e-6)
+
+
 def cells(mirrors, blame):
     row = [str(sum(blame.values()))]
     for index in sorted(blame, key=lambda index: (-blame[index], index))[:TOP]:
@@ -93,9 +98,9 @@ def expected_row(mirrors, per_side, receiver, sun):
         for t in steps:
             point = plus(plus(center, own_level, s * WIDTH), own_slope, t * HEIGHT)
             if found := hits(point, ray, casters, inf):
-                shaded[min(found)[1]] += 1
+                shaded[blamed(found)] += 1
             elif found := hits(point, aim, blockers, dot(plus(TOWER, point, -1), aim)):
-                blocked[min(found)[1]] += 1
+                blocked[blamed(found)] += 1
 
     row = [mirrors[receiver][0], str(per_side**2), *cells(mirrors, shaded)]
     return row, cells(mirrors, blocked)
