@@ -67,6 +67,7 @@ fn mark_all(centers: [Point], shape: Shape) -> List<Bool> {
       if marks[at] { is_at_risk(centers, shape, at) }
     }
 
+    // No earlier mirror was missed.
     invariant every at in 0..one {
       if is_at_risk(centers, shape, at) { marks[at] }
     }

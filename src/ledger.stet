@@ -148,6 +148,7 @@ pub inline fn Ledger.drain(edit self, visit: fn(Int, Blame)) {
   spec var done = 0
   var whole = Blame.new()
   for first in 0..@touched.size by 64 {
+    // The earlier mirrors have been passed on if they were touched, and no later one has.
     invariant done <= first and whole.shares.is_empty()
     invariant is_drained_until(first, @recent, @older, before)
     invariant every mirror in first..@touched.size { @touched[mirror] == before.touched[mirror] }

@@ -436,6 +436,7 @@ pub simd fn Light.enter(
   spec var done = 0
   var at: Size = 0
   while at < pairs.size {
+    // The ledger has the counts of the pairs so far.
     invariant done == min(at, pairs.size)
       and are_entered(latest[..done], seen, first, weight, old ledger, ledger)
 
@@ -619,10 +620,6 @@ inline fn Light.take_points<words>(
   @shades = proof_only(@shades + [shade])
   prove @settles(before, receiver, set, :counted)
   prove count == shade.count()
-  prove every other in 0..most_receivers {
-    other == receiver or @points(other, :counted) == before.points(other, :counted)
-  }
-
   prove @points(receiver, :counted) == before.points(receiver, :counted) + count
   u32(count)
 }

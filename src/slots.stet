@@ -41,6 +41,8 @@ pub simd fn Slots.refill(edit self, slots: [u32], edit ranks: [u32], edit starts
   var total: u32 = 0, at = 0
   while at + 16 <= starts.size {
     invariant at % 16 == 0 and total == items_before(slots, at)
+
+    // The slots so far have their final starts.
     invariant every slot in 0..at { starts[slot] == items_before(slots, slot) }
 
     var counts = [u32(0); 16]
