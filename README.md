@@ -78,7 +78,7 @@ All the files are CSV with a header row. Lengths are in meters, with x east, y n
 | `SUNS` | The columns `azimuth` (clockwise from north) and `elevation` (0 to 90), in degrees |
 | `--tower X,Y,Z` | The point that the mirrors aim at, in the same coordinates as theirs |
 | `--width`, `--height` | The size of every mirror. It's flat, and the edge along its width stays level |
-| `--samples N` | Test N by N points on each mirror (8 by default) |
+| `--samples N` | Test N by N points on each mirror (8 by default). Going above 31 takes ten or more times as long |
 | `--top N` | List up to N neighbors, and with `--blocking` as many blockers (3 by default) |
 | `--weight COLUMN` | Multiply each sun's points by this column of `SUNS`, such as `dni`, so that low suns don't decide the total. A weight is a whole number from 0 to 100,000. A row of weight 0 is left out, and may be below the horizon |
 | `--each-sun` | Print a row for each sun and mirror, in place of the totals over all suns |
@@ -105,7 +105,9 @@ Add `rings` to plant.py's arguments for staggered rings on level ground. On four
 | The year with `--blocking` | 7 s (6 s for the rings) | 48 MB |
 | The twelve days with `--blocking` | 0.7 s | 50 MB |
 
-With only AVX2 it takes about a fifth longer, or a third with `--blocking`. It's slower for each mirror if they'd collide, or with more than 31 by 31 samples, since those need the exact test below. If they're all in one heap, the time grows with the square of their number, but the collision warning still comes at once.
+With only AVX2 it takes about a fifth longer, or a third with `--blocking`. It's slower for each mirror if they'd collide, since those need the exact test below. If they're all in one heap, the time grows with the square of their number, but the collision warning still comes at once.
+
+Going above `--samples 31` takes ten or more times as long, since every point then needs the exact test. The spiral's year takes 2.5 s with 31 and 25 s with 32, and both give 6.580%.
 
 Blocking takes longer when more mirrors stand near each one's line to the tower: the spiral's year takes 14 s if the tower is only 120 m high. At worst it grows with the square of their number, and 50,000 in one line toward a level tower take 18 s for each sun.
 

@@ -19,6 +19,8 @@ import ./tracking { Shape, Side, Sun }
 // The tower and the mirrors must use the same coordinates. There's a warning if the tower is more
 // than 10 km from every mirror, or below them all, but none for a smaller mistake.
 //
+// Going above --samples 31 takes ten or more times as long.
+//
 // With --blocking, lost points are those shaded plus those blocked on the way to the tower. They
 // aren't a plant's whole loss: the slant of the mirrors, haze and light that misses the receiver
 // aren't counted. A year of 50,000 mirrors then takes about 7 seconds on four cores.
