@@ -105,7 +105,9 @@ Add `rings` to plant.py's arguments for staggered rings on level ground. On four
 | The year with `--blocking` | 7 s (6 s for the rings) | 48 MB |
 | The twelve days with `--blocking` | 0.7 s | 50 MB |
 
-With only AVX2 it takes about a fifth longer, or a third with `--blocking`. It's slower for each mirror if they'd collide, since those need the exact test below. If they're all in one heap, the time grows with the square of their number, but the collision warning still comes at once.
+With only AVX2 it takes about a fifth longer, or a third with `--blocking`.
+
+Mirrors that nearly collide take about three times as long, even though they're safe and get no warning. That's when their centers are from 1 to 1.01 diagonals apart: for 12 by 10 m mirrors in a 224 by 224 grid, a year takes 2 s at a spacing of 15.8 m, and 7 s at 15.7 m. Those that could collide are slower still, since they need the exact test below. If they're all in one heap, the time grows with the square of their number, but the collision warning still comes at once.
 
 Going above `--samples 31` takes ten or more times as long, since every point then needs the exact test. The spiral's year takes 2.5 s with 31 and 25 s with 32, and both give 6.580%.
 
