@@ -48,8 +48,8 @@ pub type Survey {
 }
   claim if @light is some(light) { light.lattice.per_side == @per_side }
 
-  // No shadow is left on the samples from an earlier mirror or sun.
-  claim @samples.are_fresh(@per_side)
+  // No shadow is left from an earlier mirror or sun.
+  claim @samples.are_fresh(@per_side) and @casters.is_empty()
 
 pub fn Survey.new(field: Field, per_side: PerSide, has_map: Bool = false) -> Survey {
   (half_width, half_height) = scene.half_sides(field)
@@ -501,7 +501,6 @@ inline fn Survey.test_receiver(
 
   receiver = @pairs.receiver(start)
   var pair = start
-  @casters.clear()
   while pair < @pairs.size and @pairs.receiver(pair) == receiver {
     invariant start <= pair
 
@@ -515,6 +514,7 @@ inline fn Survey.test_receiver(
 
   if @casters.is_empty() { return pair }
   @samples.add_shadows(edit @casters)
+  @casters.clear()
   if @light is some(light) {
     @samples.keep_only(@per_side, (column, row) => light.is_doubtful(receiver, column, row))
     prove every point in 0..@per_side * @per_side {
