@@ -17,12 +17,12 @@ That prints a row for each mirror, with the neighbors that are most to blame:
 
 A point that several mirrors shade counts once, and is blamed on the nearest. Any that its ray meets no more than a micrometer beyond that one tie with it, and a tie goes to the first listed.
 
-The whole field's total, by which to compare layouts, goes to standard error. If any mirrors' centers are less than a diagonal apart, a warning comes there first, before the shading is worked out:
+The whole field's total, by which to compare layouts, goes to standard error. If any mirrors' centers are less than a diagonal apart, a warning comes there too, before the shading is worked out:
 
     shadows: warning: 2 mirrors could collide, such as B2 and C1
     6 mirrors, 3 suns: 249 of 1152 points shaded (21.615%)
 
-The tower and the mirrors must use the same coordinates, including their altitude. If either of these lines is true, the first that is comes before any other:
+The tower and the mirrors must use the same coordinates, including their altitude. The first of these lines that's true, if either is, comes before any other warning:
 
     shadows: warning: the tower is more than 10 km from every mirror
     shadows: warning: the tower is below every mirror
