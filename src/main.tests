@@ -835,3 +835,103 @@ test "the help says what more than the quick test's samples cost" with scenarios
       .contains("Going above --samples {cover.most_per_side} takes ten or more times as long.")
   })
 }
+
+test "shade and blocking are counted on each side of the quick test's limit" with scenarios {
+  command = "mirrors suns --tower 0,0,40 {demo_shape} --top 1 --blocking"
+  with_input(six_mirrors, three_suns, () => {
+    expect run_command("{command} --samples 31") == CommandResult {
+      stdout: """
+        id,samples,shaded,neighbor_1,points_1,blocked,blocker_1,blocked_1
+        A1,2883,33,A2,33,0,,
+        A2,2883,108,A1,108,0,,
+        B1,2883,683,A1,407,446,A1,446
+        B2,2883,849,A2,396,499,A2,269
+        B3,2883,731,A2,331,467,A2,467
+        C1,2883,1304,B3,569,564,B2,552
+
+        """,
+      stderr: """
+        shadows: warning: 2 mirrors could collide, such as B2 and C1
+        6 mirrors, 3 suns: 3708 of 17298 points shaded (21.436%), 1976 blocked (11.423%), 5684 lost (32.859%)
+
+        """,
+    }
+
+    expect run_command("{command} --samples 32") == CommandResult {
+      stdout: """
+        id,samples,shaded,neighbor_1,points_1,blocked,blocker_1,blocked_1
+        A1,3072,36,A2,36,0,,
+        A2,3072,112,A1,112,0,,
+        B1,3072,719,A1,429,500,A1,500
+        B2,3072,894,A2,417,533,A2,287
+        B3,3072,779,A2,360,510,A2,510
+        C1,3072,1390,B3,607,600,B2,588
+
+        """,
+      stderr: """
+        shadows: warning: 2 mirrors could collide, such as B2 and C1
+        6 mirrors, 3 suns: 3930 of 18432 points shaded (21.322%), 2143 blocked (11.627%), 6073 lost (32.948%)
+
+        """,
+    }
+  })
+}
+
+test "untidy files and repeated flags still give each sun's rows" with scenarios {
+  layout = "\u{feff}Z, y ,X,ring,ID\r\n0,5.2e2,2,b, north 1\r\n\r\n1.5,500,0,a,south 1"
+  options = "--tower 0,0,100 {demo_shape} --samples 13 --top 1"
+  with_input(layout, "time,Elevation,Azimuth\r\n11:20,6,170\r\n15:30,45,-90", () => {
+    expect run_command("mirrors suns {options} --each-sun --blocking --each-sun --blocking")
+      == CommandResult {
+        stdout: """
+          azimuth,elevation,id,samples,shaded,neighbor_1,points_1,blocked,blocker_1,blocked_1
+          170,6,north 1,169,84,south 1,84,40,south 1,40
+          170,6,south 1,169,0,,,0,,
+          -90,45,north 1,169,0,,,108,south 1,108
+          -90,45,south 1,169,0,,,0,,
+
+          """,
+        stderr: "2 mirrors, 2 suns: 84 of 676 points shaded (12.426%), 148 blocked (21.893%), 232 lost (34.320%)\n",
+      }
+  })
+}
+
+test "a mirror that lies flat shades and blocks one that's under it" with scenarios {
+  options = "--tower 0,0,100 --width 12 --height 4 --samples 8 --top 1"
+  with_input("id,x,y,z\nflat,0,0,10\nunder,5,1,-20\n", "azimuth,elevation\n37,90\n", () => {
+    expect run_command("mirrors suns {options} --blocking") == CommandResult {
+      stdout: """
+        id,samples,shaded,neighbor_1,points_1,blocked,blocker_1,blocked_1
+        flat,64,0,,,0,,
+        under,64,17,flat,17,7,flat,7
+
+        """,
+      stderr: "2 mirrors, 1 sun: 17 of 128 points shaded (13.281%), 7 blocked (5.469%), 24 lost (18.750%)\n",
+    }
+  })
+}
+
+test "with no mirrors, each sun's blocking has only the header" with scenarios {
+  with_input("id,x,y,z\n", three_suns, () => {
+    expect run_command("mirrors suns {demo_plant} --samples 8 --top 1 --each-sun --blocking")
+      == CommandResult {
+        stdout: "azimuth,elevation,id,samples,shaded,neighbor_1,points_1,blocked,blocker_1,blocked_1\n",
+        stderr: "0 mirrors, 3 suns: no points to test\n",
+      }
+  })
+}
+
+test "a bad layout is reported before bad suns" with scenarios {
+  repeated_id = "id,x,y,z\nA1,-8,100,6\nA2,8,100,6\nA1,0,114,6\n"
+  with_input(repeated_id, "azimuth,elevation\n130,-10\n", () => {
+    expect_refused("mirrors suns {demo_plant}", "mirrors: the id A1 is already taken, on line 4")
+  })
+}
+
+test "bad or missing suns are reported before a bad or missing choice" with scenarios {
+  layout = "id,x,y,z\nA1,-8,100,6\nA2,8,100,6\n"
+  with_choice(layout, "azimuth,elevation\n130,10\n361,10\n", "id\nnobody\n", () => {
+    expect_refused(only_few, "suns: azimuth: must be from -360 to 360 degrees, on line 3")
+    expect_refused("mirrors gone {demo_plant} --only lost", "gone: no such file or folder")
+  })
+}
