@@ -1,6 +1,6 @@
 // Counts a mirror's shaded points by the neighbor that's to blame for them.
 
-// A mirror's position in the field's list.
+// A mirror's position in the input.
 pub type MirrorIndex = u32
 
 // A total of points. One weighted sun can add 10^11 to a mirror's, so an Int would be too small.

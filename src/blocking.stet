@@ -18,7 +18,7 @@ pub type Blocking { rays: Rays, ledger: Ledger, poses: Poses, blockers: List<Blo
 pub fn Blocking.new(field: Field, per_side: PerSide) -> Blocking {
   Blocking {
     rays: Rays.new(per_side),
-    ledger: Ledger.new(field.tile_size),
+    ledger: Ledger.new(field.plot_size),
     poses: Poses.new(field),
   }
 }
@@ -33,19 +33,19 @@ pub simd fn Blocking.add_sun(
   map: ShadeMap,
 ) {
   // Each mirror is traced at most once, with this sun's shade and weight.
-  claim before Rays.trace(_, mirror, shade, _, _, weight, _) {
+  claim before Rays.trace(_, seat, shade, _, _, weight, _) {
     shade == map
       and weight == sun.weight
-      and every Rays.trace(_, earlier, _, _, _, _, _) returned _ { earlier < mirror }
+      and every Rays.trace(_, earlier, _, _, _, _, _) returned _ { earlier < seat }
   }
 
   @poses.reset(sun.view)
-  for mirror in 0..tile.size {
-    place = tile.first_block * lanes + mirror
+  for seat in 0..tile.size {
+    place = tile.place_of(seat)
     (ray, own) = (field.mirror_at(place).aim(), @poses.at(field, place))
     lines.with_obstacles(field, place, obstacles => @list_blockers(field, obstacles, ray, own))
     if @blockers.is_empty() { continue }
-    @rays.trace(mirror, map, @blockers, Lengths.of(ray, own), sun.weight, edit @ledger)
+    @rays.trace(seat, map, @blockers, Lengths.of(ray, own), sun.weight, edit @ledger)
   }
 }
 
@@ -88,7 +88,7 @@ spec fn blockers_among(
   })
 }
 
-// Passes on the blame of each mirror that may have any, by its place in the tile.
+// Passes on the blame of each mirror that may have any, by its seat.
 pub simd fn Blocking.drain(edit self, visit: fn(Int, Blame)) {
   // Nothing is left for the next tile or sun.
   claim @ledger.is_empty()

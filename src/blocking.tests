@@ -27,9 +27,7 @@ fn counts_for(
       (sun, map) => blocking.add_sun(whole, lines, tile, sun, map),
       (_, _) => {},
     )
-    blocking.drain((mirror, blame) => {
-      by_place[tile.first_block * lanes + mirror] = counts_of(blame)
-    })
+    blocking.drain((seat, blame) => { by_place[tile.place_of(seat)] = counts_of(blame) })
   }
 
   whole.places.map(place => by_place[place])

@@ -1,8 +1,13 @@
 // The mirrors, in an order that keeps neighbors together.
 //
-// A position in that order is called a place. Sixteen places make a block, and a run of blocks
-// makes a plot. A plot's chosen mirrors have its first places. They make a tile, which one core
-// surveys at a time, while the rest only shade and block.
+// Sixteen mirrors in that order make a block, and a run of blocks makes a plot. A plot's chosen
+// mirrors come first in it. They make a tile, which one core surveys at a time, while the rest
+// only shade and block.
+//
+// A mirror is known by one of these numbers, which have the same names everywhere:
+// - Its index is its position in the input.
+// - Its place is its position in the field's order.
+// - Its seat is its position in its tile, so only a chosen mirror has one.
 import parallel
 import sorted
 import vectors { vec3 }
@@ -15,8 +20,10 @@ import ./tracking { Mirror, Shape, Vector }
 // Its last block may go on with mirrors that weren't chosen. Its size and extent leave those out.
 pub data Tile { first_block: Size, end_block: Size, size: Size, extent: Extent }
 
-// Where a chosen mirror is surveyed: its tile's number, and its place in that tile.
-pub data Seat { mirror: MirrorIndex, tile: u32, place: u32 }
+pub inline fn Tile.place_of(self, seat: Int) -> Int { @first_block * lanes + seat }
+
+// Where a chosen mirror is surveyed: its tile's number, and its seat in that tile.
+pub data Seating { index: MirrorIndex, tile: u32, seat: u32 }
 
 pub type Field {
   pub readonly shape: Shape,
@@ -25,12 +32,12 @@ pub type Field {
   pub readonly tiles: List<Tile>,
 
   // Every plot but the last has this many mirrors, so no tile has more.
-  pub readonly tile_size: Size,
+  pub readonly plot_size: Size,
 
-  // The place of each mirror, by its index in the input.
+  // The place of each mirror, by its index.
   pub readonly places: List<u32>,
 
-  // Whether each mirror is chosen, by that index too.
+  // Whether each mirror is chosen, by its index.
   is_chosen: List<Bool>,
 
   // These have an item or a leaf for each block.
@@ -56,14 +63,14 @@ pub fn Field.new(
 
   is_chosen = only else List.filled(mirrors.size, true)
   chosen = is_chosen.count(one => one)
-  var tile_size = largest_tile
-  while tile_size > smallest_tile and chosen < least_tiles * tile_size { tile_size /= 2 }
+  var plot_size = largest_tile
+  while plot_size > smallest_tile and chosen < least_tiles * plot_size { plot_size /= 2 }
 
   var order = List.filled_by(mirrors.size, index => u64(index))
   arrange(edit order, mirrors)
   var tiles = List<Tile>()
-  for first in 0..order.size by tile_size {
-    edit plot = order[first..min(first + tile_size, order.size)]
+  for first in 0..order.size by plot_size {
+    edit plot = order[first..min(first + plot_size, order.size)]
     size = plot.count(item => is_chosen[index_of(item)])
     if size == 0 { continue }
     if size < plot.size { plot.sort_by(item => not is_chosen[index_of(item)]) }
@@ -98,7 +105,7 @@ pub fn Field.new(
     diagonal: shape.diagonal(),
     blocks,
     tiles,
-    tile_size,
+    plot_size,
     places,
     is_chosen,
     horizons,
@@ -144,22 +151,22 @@ pub fn Field.is_chosen_at(self, place: Size) -> Bool {
 }
 
 // The chosen mirrors, in the order of the input.
-pub fn Field.seats(self) -> List<Seat> {
-  // Each chosen mirror has one seat, and no other has any.
-  claim result.map(seat => Int(seat.mirror))
+pub fn Field.seatings(self) -> List<Seating> {
+  // Each chosen mirror is listed once, and no other is.
+  claim result.map(seating => Int(seating.index))
     == range_list(0, @places.size).filter(at => @is_chosen[at])
 
-  var seats = List<Seat>()
-  for mirror, place in @places {
-    invariant seats.map(seat => Int(seat.mirror))
-      == range_list(0, mirror).filter(at => @is_chosen[at])
+  var seatings = List<Seating>()
+  for index, place in @places {
+    invariant seatings.map(seating => Int(seating.index))
+      == range_list(0, index).filter(at => @is_chosen[at])
 
-    if not @is_chosen[mirror] { continue }
+    if not @is_chosen[index] { continue }
     tile = @tiles.partition_point(one => one.end_block * lanes <= place)
-    seats.push(Seat { mirror: u32(mirror), tile: u32(tile), place: u32(place % @tile_size) })
+    seatings.push(Seating { index: u32(index), tile: u32(tile), seat: u32(place % @plot_size) })
   }
 
-  seats
+  seatings
 }
 
 // No ray joins two mirrors whose centers are this far apart, as seen along it. The 1% is far more

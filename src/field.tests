@@ -21,7 +21,7 @@ test "every mirror has a place of its own, in one tile" {
     block = field.blocks[place / lanes]
     expect place % lanes < block.size and block.indexes[place % lanes] == index
     expect block.mirror(place % lanes) == mirrors[index]
-    tile = field.tiles[place / field.tile_size]
+    tile = field.tiles[place / field.plot_size]
     expect tile.first_block <= place / lanes < tile.end_block
   }
 
@@ -36,7 +36,7 @@ test "the tiles have each chosen mirror once, and no other" (seed: u32) {
   field = Field.new(heliostat, mirrors, least_tiles: rng.below(3), only: is_chosen)
   var times = List.filled(mirrors.size, 0)
   for tile in field.tiles {
-    expect 0 < tile.size <= field.tile_size
+    expect 0 < tile.size <= field.plot_size
     for place in tile.first_block * lanes..tile.first_block * lanes + tile.size {
       times[field.blocks[place / lanes].indexes[place % lanes]] += 1
     }
@@ -46,17 +46,17 @@ test "the tiles have each chosen mirror once, and no other" (seed: u32) {
   for index, mirror in mirrors { expect field.mirror(u32(index)) == mirror }
 }
 
-test "the seats are the chosen mirrors in order, each where its tile has it" (seed: u32) {
+test "the seatings are the chosen mirrors in order, each where its tile has it" (seed: u32) {
   var rng = random.new(seed)
   mirrors = scattered(seed, rng.below(300))
   is_chosen = random_choice(edit rng, mirrors.size)
   field = Field.new(heliostat, mirrors, least_tiles: rng.below(3), only: is_chosen)
   everyone = List.filled_by(mirrors.size, index => u32(index))
-  expect field.seats().map(seat => seat.mirror) == everyone.filter(index => is_chosen[index])
-  for seat in field.seats() {
-    tile = field.tiles[seat.tile]
-    expect seat.place < tile.size
-    expect tile.first_block * lanes + seat.place == field.places[seat.mirror]
+  expect field.seatings().map(seating => seating.index)
+    == everyone.filter(index => is_chosen[index])
+  for Seating { index, tile, seat } in field.seatings() {
+    expect seat < field.tiles[tile].size
+    expect field.tiles[tile].place_of(seat) == field.places[index]
   }
 }
 
@@ -73,7 +73,7 @@ test "a tile's view has each block that could shade it, once" (seed: u32, sun: S
   expect own == own_blocks.sum(block => field.blocks[block].size)
 
   for receiver, place in field.places {
-    if place / field.tile_size != seed % 5 { continue }
+    if place / field.plot_size != seed % 5 { continue }
     for caster, mirror in mirrors {
       offset = view.project(mirror.from_tower - mirrors[receiver].from_tower)
 
@@ -114,7 +114,7 @@ test "a tile's view has mirrors that are a whole diagonal beside its rays, or be
   centers = List.filled(smallest_tile, heap) + List.filled(smallest_tile, heap + offset)
   field = Field.new(heliostat, centers.filter_map(center => Mirror.at(center, vec3(0.0, 0.0, 0.0))))
   var found = List<u32>()
-  _ = field.blocks_in_view(field.tiles[field.places[0] / field.tile_size], view.sunward, edit found)
+  _ = field.blocks_in_view(field.tiles[field.places[0] / field.plot_size], view.sunward, edit found)
   expect found.size == field.blocks.size
 }
 

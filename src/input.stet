@@ -16,8 +16,8 @@ MirrorRow is csv.Csv
 // The lists are in the file's order.
 pub data Layout { ids: Pieces, centers: List<Point>, mirrors: List<Mirror> }
 
-pub fn Layout.id_of(self, mirror: Size) -> Str {
-  @ids.at(mirror).bytes().utf8() else panic("an id is text")
+pub fn Layout.id_of(self, index: Size) -> Str {
+  @ids.at(index).bytes().utf8() else panic("an id is text")
 }
 
 pub data BadInput { message: Text }
@@ -160,12 +160,12 @@ ChosenRow is csv.Csv
 // Returns whether the file names each of the layout's mirrors.
 pub fn read_choice(text: Str, layout: Layout) -> List<Bool> {
   var indexes = Map<Text, Size>(), is_chosen = List.filled(layout.mirrors.size, false)
-  for mirror in 0..layout.mirrors.size { indexes[layout.id_of(mirror)] = mirror }
+  for index in 0..layout.mirrors.size { indexes[layout.id_of(index)] = index }
   each_row(text, ["id"], reader => {
     ChosenRow { id } = reader.decode<ChosenRow>(trimmed)
     if id.is_blank() { fail at_line(reader.line, "the id is blank") }
-    mirror = indexes.get(id) else fail at_line(reader.line, "no mirror has the id {id}")
-    is_chosen[mirror] = true
+    index = indexes.get(id) else fail at_line(reader.line, "no mirror has the id {id}")
+    is_chosen[index] = true
   })
 
   is_chosen

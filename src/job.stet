@@ -2,17 +2,17 @@
 import cores
 import io
 import ./blocking { Blocking }
-import ./field { Field, Seat }
+import ./field { Field, Seating }
 import ./report { Endings, Losses, Rankings, Table }
 import ./samples { PerSide }
 import ./sightlines { Sightlines }
 import ./survey { Survey, WeightedView }
 import ./tracking { Sun }
 
-// It prints a row for each seat. Blocked points are only counted if it has sightlines.
+// It prints a row for each seating. Blocked points are only counted if it has sightlines.
 pub data Job {
   plant: Field,
-  seats: List<Seat>,
+  seatings: List<Seating>,
   table: Table,
   per_side: PerSide,
   sightlines: Sightlines?,
@@ -35,8 +35,8 @@ pub fn Job.print_each_sun(self, suns: [Sun]) -> Losses {
 // Each sun is shared among this many cores, so that few suns are under way at once.
 const parts_per_sun = 4
 
-// Prints every seat's row for each label, from the next `views_each` views. One label's rows are
-// printed while the other cores go on to the next, a part of this many tiles at a time.
+// Prints every chosen mirror's row for each label, from the next `views_each` views. One label's
+// rows are printed while the other cores go on to the next, a part of this many tiles at a time.
 fn Job.print_tables(
   self,
   labels: [Sun?],
@@ -106,11 +106,11 @@ fn Job.survey(self, first_tile: Size, end_tile: Size, views: [WeightedView]) -> 
           blocking.add_sun(@plant, lines, tile, sun, map)
         }
       },
-      (mirror, blame) => bench.rankings.add(mirror, blame, @table.top),
+      (seat, blame) => bench.rankings.add(seat, blame, @table.top),
     )
     var endings = @table.take_endings(edit bench.rankings, tile.size, samples)
     if edit bench.blocking is some(blocking) {
-      blocking.drain((mirror, blame) => bench.rankings.add(mirror, blame, @table.top))
+      blocking.drain((seat, blame) => bench.rankings.add(seat, blame, @table.top))
       @table.add_blocking(edit endings, edit bench.rankings)
     }
 
@@ -123,7 +123,7 @@ fn Job.survey(self, first_tile: Size, end_tile: Size, views: [WeightedView]) -> 
 
 // Returns how many points were lost.
 fn Job.print_rows(self, sun: Sun?, tiles: [Endings]) -> Losses {
-  io.with_stdout(print => @table.print_rows(sun, @seats, tiles, print))
+  io.with_stdout(print => @table.print_rows(sun, @seatings, tiles, print))
   var losses = Losses {}
   for endings in tiles { losses.add(endings.losses) }
   losses

@@ -5,8 +5,8 @@ import ./tracking { Outline }
 
 fn Ledger.take_totals(edit self) -> Map<(Int, u32), Int> {
   var totals = Map<(Int, u32), Int>()
-  @drain((mirror, blame) => {
-    for share in blame.shares { totals[(mirror, share.neighbor)] = Int(share.points) }
+  @drain((seat, blame) => {
+    for share in blame.shares { totals[(seat, share.neighbor)] = Int(share.points) }
   })
 
   totals
@@ -18,11 +18,11 @@ test "the totals are those of what was added since the last drain" (rounds: List
     var expected = Map<(Int, u32), Int>()
     for (choice, points) in additions {
       // Each addition goes to several neighbors, so that some totals have to make way.
-      mirror = [0, 63, 64, 69][choice % 4]
+      seat = [0, 63, 64, 69][choice % 4]
       for step in 0..choice % 23 {
         neighbor = u32(choice / 16 + step)
-        ledger.add(mirror, neighbor, points)
-        if points > 0 { expected.get_or_insert((mirror, neighbor), 0) += points }
+        ledger.add(seat, neighbor, points)
+        if points > 0 { expected.get_or_insert((seat, neighbor), 0) += points }
       }
     }
 

@@ -281,12 +281,12 @@ pub spec fn Light.has_counted(self, receiver: Int, bit: Int) -> Bool {
     and @fate(receiver, bit) is :counted
 }
 
-// Adds the points of a receiver that the quick test has counted to this mirror's in the map.
-pub inline fn Light.add_to_map(self, receiver: Size, mirror: Int, edit map: ShadeMap) {
+// Adds the points of a receiver that the quick test has counted to the map, at this seat.
+pub inline fn Light.add_to_map(self, receiver: Size, seat: Int, edit map: ShadeMap) {
   claim every one: Int {
     every bit: Int {
       map.has(one, bit)
-        == ((old map).has(one, bit) or (one == mirror and @has_counted(receiver, bit)))
+        == ((old map).has(one, bit) or (one == seat and @has_counted(receiver, bit)))
     }
   }
 
@@ -295,12 +295,12 @@ pub inline fn Light.add_to_map(self, receiver: Size, mirror: Int, edit map: Shad
       every bit: Int {
         map.has(one, bit)
           == ((old map).has(one, bit)
-            or (one == mirror and bit < 64 * word and @has_counted(receiver, bit)))
+            or (one == seat and bit < 64 * word and @has_counted(receiver, bit)))
       }
     }
 
     at = receiver * @words + word
-    map.add(mirror, word, points & ~(@lit[at] | @doubtful[at]))
+    map.add(seat, word, points & ~(@lit[at] | @doubtful[at]))
   }
 }
 
@@ -398,14 +398,14 @@ pub spec fn are_entered(
   before: Ledger,
   after: Ledger,
 ) -> Bool {
-  every mirror: Int {
-    after.total(mirror)
-        == before.total(mirror) + weight * shades.sum(shade => shade.count_on(mirror, seen, first))
+  every seat: Int {
+    after.total(seat)
+        == before.total(seat) + weight * shades.sum(shade => shade.count_on(seat, seen, first))
       and every neighbor: MirrorIndex {
-        after.points(mirror, neighbor)
-          == before.points(mirror, neighbor)
+        after.points(seat, neighbor)
+          == before.points(seat, neighbor)
             + weight * shades.sum(shade => if seen.neighbor(shade.pair.caster) == neighbor {
-              shade.count_on(mirror, seen, first)
+              shade.count_on(seat, seen, first)
             } else {
               0
             })
@@ -413,8 +413,8 @@ pub spec fn are_entered(
   }
 }
 
-pub spec fn Shade.count_on(self, mirror: Int, seen: Scene, first: Int) -> Int {
-  if seen.place(first + @pair.receiver) == mirror { @count() } else { 0 }
+pub spec fn Shade.count_on(self, seat: Int, seen: Scene, first: Int) -> Int {
+  if seen.seat(first + @pair.receiver) == seat { @count() } else { 0 }
 }
 
 // Adds the counts of the pairs that `add_shadows` was just given to the ledger.
@@ -454,7 +454,7 @@ pub simd fn Light.enter(
       k = masks.first_set_bit(left)
       proof blank_shades_add_nothing(latest, done, at + k, seen, first, weight, old ledger, ledger)
       left = masks.clear_first_set_bit(left)
-      ledger.add(seen.place_of(first + pairs.receiver(at + k)), blamed[k], u32(weight * counts[k]))
+      ledger.add(seen.seat_of(first + pairs.receiver(at + k)), blamed[k], u32(weight * counts[k]))
       spec done = at + k + 1
     }
 

@@ -168,7 +168,14 @@ fn print_report(take layout: Layout, suns: [Sun], only: List<Bool>?, options: Op
   table = Table.new(ids, options.top)
   plant = Field.new(options.shape(), mirrors, only: only)
   lines = if options.blocking { some(Sightlines.of(plant)) } else { none }
-  work = Job { seats: plant.seats(), plant, table, per_side: options.samples, sightlines: lines }
+  work = Job {
+    seatings: plant.seatings(),
+    plant,
+    table,
+    per_side: options.samples,
+    sightlines: lines,
+  }
+
   io.with_stdout(print => print(work.table.header(options.each_sun, options.blocking)))
   if options.each_sun { work.print_each_sun(suns) } else { work.print_totals(suns) }
 }

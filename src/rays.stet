@@ -176,7 +176,7 @@ spec fn Bundle.is_lit(self, bit: Int, shaded: u64) -> Bool {
 
 inline fn Bundle.trace(
   self,
-  mirror: Int,
+  seat: Int,
   shaded: u64,
   blockers: [Blocker],
   lengths: Lengths,
@@ -186,23 +186,19 @@ inline fn Bundle.trace(
   claim every one: Int {
     ledger.total(one)
       == (old ledger).total(one)
-        + if one == mirror { weight * @blocked(shaded, blockers, lengths) } else { 0 }
+        + if one == seat { weight * @blocked(shaded, blockers, lengths) } else { 0 }
   }
 
   claim every one: Int {
     every neighbor: MirrorIndex {
       ledger.points(one, neighbor)
         == (old ledger).points(one, neighbor)
-          + if one == mirror {
-            weight * @blocked_by(neighbor, shaded, blockers, lengths)
-          } else {
-            0
-          }
+          + if one == seat { weight * @blocked_by(neighbor, shaded, blockers, lengths) } else { 0 }
     }
   }
 
   // Whatever is in the way, a mirror can't lose more light than the shade left it.
-  claim ledger.total(mirror) - (old ledger).total(mirror)
+  claim ledger.total(seat) - (old ledger).total(seat)
     <= weight * range_list(0, 64).count(bit => @is_lit(bit, shaded))
 
   lit = @points & ~shaded
@@ -214,20 +210,20 @@ inline fn Bundle.trace(
     invariant every one: Int {
       ledger.total(one)
         == (old ledger).total(one)
-          + if one == mirror { weight * hits_before(at, hits, lit) } else { 0 }
+          + if one == seat { weight * hits_before(at, hits, lit) } else { 0 }
     }
 
     invariant every one: Int {
       every neighbor: MirrorIndex {
         ledger.points(one, neighbor)
           == (old ledger).points(one, neighbor)
-            + if one == mirror { weight * hits_on(neighbor, blockers, at, hits, lit) } else { 0 }
+            + if one == seat { weight * hits_on(neighbor, blockers, at, hits, lit) } else { 0 }
       }
     }
 
     blocked = lit & masks.bitmask_x64(k => hits[k] == at)
     proof one_more_blocker(blockers, at, hits, lit, blocked)
-    ledger.add(mirror, blocker.index, u32(weight * blocked.count_ones()))
+    ledger.add(seat, blocker.index, u32(weight * blocked.count_ones()))
   }
 
   proof @hits_are_blocked(shaded, blockers, lengths, hits, lit)
@@ -241,34 +237,28 @@ pub fn Rays.new(per_side: PerSide) -> Rays {
 }
 
 // Adds up a count over the first few bundles, each with its word of the mirror's shade.
-spec fn Rays.sum(
-  self,
-  words: Int,
-  mirror: Int,
-  map: ShadeMap,
-  count: fn(Bundle, u64) -> Int,
-) -> Int {
+spec fn Rays.sum(self, words: Int, seat: Int, map: ShadeMap, count: fn(Bundle, u64) -> Int) -> Int {
   range_list(0, min(words, @bundles.size))
-    .sum(word => count(@bundles[word], map.word_of(mirror, word)))
+    .sum(word => count(@bundles[word], map.word_of(seat, word)))
 }
 
 // Adds the weight to a mirror's blame for each unshaded point whose ray is blocked. A tie goes to
 // the blocker that's earlier in the list.
 pub inline fn Rays.trace(
   self,
-  mirror: Int,
+  seat: Int,
   map: ShadeMap,
   blockers: [Blocker],
   lengths: Lengths,
   weight: Weight,
   edit ledger: Ledger,
 ) {
-  claim @are_entered(@bundles.size, mirror, map, blockers, lengths, weight, old ledger, ledger)
+  claim @are_entered(@bundles.size, seat, map, blockers, lengths, weight, old ledger, ledger)
 
   for word, bundle in @bundles {
-    invariant @are_entered(word, mirror, map, blockers, lengths, weight, old ledger, ledger)
+    invariant @are_entered(word, seat, map, blockers, lengths, weight, old ledger, ledger)
 
-    bundle.trace(mirror, map.shaded(mirror, word), blockers, lengths, weight, edit ledger)
+    bundle.trace(seat, map.shaded(seat, word), blockers, lengths, weight, edit ledger)
   }
 }
 
@@ -277,7 +267,7 @@ pub inline fn Rays.trace(
 spec fn Rays.are_entered(
   self,
   words: Int,
-  mirror: Int,
+  seat: Int,
   map: ShadeMap,
   blockers: [Blocker],
   lengths: Lengths,
@@ -286,12 +276,12 @@ spec fn Rays.are_entered(
   after: Ledger,
 ) -> Bool {
   every one: Int {
-    times = if one == mirror { weight } else { 0 }
+    times = if one == seat { weight } else { 0 }
     after.total(one)
         == before.total(one)
           + times * @sum(
             words,
-            mirror,
+            seat,
             map,
             (bundle, shaded) => bundle.blocked(shaded, blockers, lengths),
           )
@@ -300,7 +290,7 @@ spec fn Rays.are_entered(
           == before.points(one, neighbor)
             + times * @sum(
               words,
-              mirror,
+              seat,
               map,
               (bundle, shaded) => bundle.blocked_by(neighbor, shaded, blockers, lengths),
             )

@@ -4,7 +4,7 @@
 // tiles, and the rows are then put together in the order of the input.
 import csv
 import ./blame { Blame, Points, Share }
-import ./field { Seat }
+import ./field { Seating }
 import ./pieces { Buffer, Piece, Pieces }
 import ./tracking { Sun }
 
@@ -31,8 +31,8 @@ fn as_cells(take ids: Pieces) -> Pieces {
   if is_plain(ids.text.contents()) { return ids }
 
   var cells = Pieces.new()
-  for mirror in 0..ids.count() {
-    id = ids.at(mirror).bytes()
+  for index in 0..ids.count() {
+    id = ids.at(index).bytes()
     if is_plain(id) {
       cells.add(id)
     } else {
@@ -65,23 +65,23 @@ pub fn Table.header(self, has_sun: Bool, has_blocking: Bool = false) -> Text {
 
 // The mirrors of a tile that have one kind of loss, each with its neighbors that are most to blame.
 pub type Rankings {
-  mirrors: List<Ranking> = [],
+  ranked: List<Ranking> = [],
   shares: List<Share> = [],
   text: Pieces = Pieces.new(),
 }
 
-data Ranking { mirror: Size, total: Points, listed: Size }
+data Ranking { seat: Size, total: Points, listed: Size }
 
 pub fn Rankings.new() -> Rankings { Rankings {} }
 
-pub inline fn Rankings.add(edit self, mirror: Int, blame: Blame, top: Top) {
+pub inline fn Rankings.add(edit self, seat: Int, blame: Blame, top: Top) {
   // The row gets the whole count, and the neighbors that are most to blame.
-  claim @mirrors
-    == old @mirrors + [Ranking { mirror, total: blame.total(), listed: blame.worst(top).size }]
+  claim @ranked
+    == old @ranked + [Ranking { seat, total: blame.total(), listed: blame.worst(top).size }]
   claim @shares == old @shares + blame.worst(top)
 
   listed = min(blame.shares.size, top)
-  @mirrors.push(Ranking { mirror, total: blame.total(), listed })
+  @ranked.push(Ranking { seat, total: blame.total(), listed })
   if blame.shares.size == 1 and top > 0 {
     @shares.push(blame.shares[0])
   } else {
@@ -100,57 +100,51 @@ pub fn Losses.add(edit self, more: Losses) {
 pub type Endings { cells: Cells, pub readonly losses: Losses }
 
 // The last cells of each of a tile's rows, with its newline. Rows may share a piece.
-type Cells { pieces: Pieces, chosen: List<u16> }
+type Cells { pieces: Pieces, piece_of_seat: List<u16> }
 
-inline fn Cells.of_row(self, mirror: Int) -> Piece { @pieces.at(@chosen[mirror]) }
+inline fn Cells.of_row(self, seat: Int) -> Piece { @pieces.at(@piece_of_seat[seat]) }
 
-// Writes the endings of a tile of this many mirrors, and empties the rankings. `samples` is how
+// Writes the endings of a tile of this many seats, and empties the rankings. `samples` is how
 // many points were tested on each.
-pub fn Table.take_endings(
-  self,
-  edit rankings: Rankings,
-  mirrors: Size,
-  samples: Points,
-) -> Endings {
-  (cells, shaded) = @take_cells(edit rankings, mirrors, ",{samples},")
+pub fn Table.take_endings(self, edit rankings: Rankings, seats: Size, samples: Points) -> Endings {
+  (cells, shaded) = @take_cells(edit rankings, seats, ",{samples},")
   Endings { cells, losses: Losses { shaded } }
 }
 
 // Adds the columns for these rankings of blockers to each ending, and empties the rankings.
 pub fn Table.add_blocking(self, edit endings: Endings, edit rankings: Rankings) {
-  mirrors = endings.cells.chosen.size
-  (cells, blocked) = @take_cells(edit rankings, mirrors, ",")
+  seats = endings.cells.piece_of_seat.size
+  (cells, blocked) = @take_cells(edit rankings, seats, ",")
   edit joined = rankings.text
   joined.clear()
-  for mirror in 0..mirrors {
-    joined.text.add_piece(endings.cells.of_row(mirror).without_last_byte())
-    joined.text.add_piece(cells.of_row(mirror))
+  for seat in 0..seats {
+    joined.text.add_piece(endings.cells.of_row(seat).without_last_byte())
+    joined.text.add_piece(cells.of_row(seat))
     joined.end_piece()
   }
 
-  endings.cells = Cells { pieces: joined.trimmed(), chosen: List.filled_by(mirrors, at => u16(at)) }
+  endings.cells = Cells {
+    pieces: joined.trimmed(),
+    piece_of_seat: List.filled_by(seats, at => u16(at)),
+  }
+
   endings.losses.blocked = blocked
 }
 
 // Writes each mirror's count and neighbors after `lead`, and also returns the sum of the counts.
 // Mirrors that have no ranking all share the first piece.
-simd fn Table.take_cells(
-  self,
-  edit rankings: Rankings,
-  mirrors: Size,
-  lead: Str,
-) -> (Cells, Points) {
+simd fn Table.take_cells(self, edit rankings: Rankings, seats: Size, lead: Str) -> (Cells, Points) {
   // The neighbors' ids can be anywhere in memory, so they're all asked for at once.
   for share in rankings.shares { @ids.prefetch(share.neighbor) }
 
   var start = Pieces.new()
   start.add(lead)
 
-  var chosen = List.filled(mirrors, u16(0)), total: Points = 0, first = 0
+  var piece_of_seat = List.filled(seats, u16(0)), total: Points = 0, first = 0
   rankings.text.clear()
   @add_ending(edit rankings.text, start.at(0), 0, [])
-  for ranking in rankings.mirrors {
-    chosen[ranking.mirror] = u16(rankings.text.count())
+  for ranking in rankings.ranked {
+    piece_of_seat[ranking.seat] = u16(rankings.text.count())
     @add_ending(
       edit rankings.text,
       start.at(0),
@@ -161,9 +155,9 @@ simd fn Table.take_cells(
     first += ranking.listed
   }
 
-  rankings.mirrors.clear()
+  rankings.ranked.clear()
   rankings.shares.clear()
-  (Cells { pieces: rankings.text.trimmed(), chosen }, total)
+  (Cells { pieces: rankings.text.trimmed(), piece_of_seat }, total)
 }
 
 inline fn Table.add_ending(self, edit endings: Pieces, lead: Piece, total: Points, worst: [Share]) {
@@ -184,11 +178,11 @@ inline fn Table.add_ending(self, edit endings: Pieces, lead: Piece, total: Point
 // Rows are printed about this many bytes at a time, which stay in the cache.
 const print_size = 128 * 1024
 
-// Prints a row for each seat, which says which tile has its ending, and where.
+// Prints a row for each seating, which says which tile has its ending, and where.
 pub simd fn Table.print_rows<E>(
   self,
   sun: Sun?,
-  seats: [Seat],
+  seatings: [Seating],
   tiles: [Endings],
   print: fn([u8]) fails E,
 ) {
@@ -198,18 +192,18 @@ pub simd fn Table.print_rows<E>(
   // Other cores wrote the endings, and it's far quicker to fetch them in order than as they come.
   for endings in tiles {
     endings.cells.pieces.prefetch_all()
-    pieces.prefetch_all(endings.cells.chosen, 2)
+    pieces.prefetch_all(endings.cells.piece_of_seat, 2)
   }
 
   prefix = start.at(0)
-  for Seat { mirror, tile, place } in seats {
-    ending = tiles[tile].cells.of_row(place)
-    if sun is none and @ids.at(mirror).bytes() == `\.` {
+  for Seating { index, tile, seat } in seatings {
+    ending = tiles[tile].cells.of_row(seat)
+    if sun is none and @ids.at(index).bytes() == `\.` {
       // At the start of a line, this id would end a Postgres COPY.
       out.add(`"\."`)
       out.add(ending.bytes())
     } else {
-      out.add_three(prefix, @ids.at(mirror), ending)
+      out.add_three(prefix, @ids.at(index), ending)
     }
 
     if out.size >= print_size {

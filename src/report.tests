@@ -16,9 +16,9 @@ fn table_of(names: [Text], top: Top) -> Table {
 
 // The mirrors are in tiles of two, in the opposite order.
 fn Table.rows(self, samples: Points, blames: [Blame], sun: Sun?, blockers: [Blame] = []) -> Text {
-  seats = List.filled_by(blames.size, mirror => {
-    place = u32(blames.size - 1 - mirror)
-    Seat { mirror: u32(mirror), tile: place / 2, place: place % 2 }
+  seatings = List.filled_by(blames.size, index => {
+    place = u32(blames.size - 1 - index)
+    Seating { index: u32(index), tile: place / 2, seat: place % 2 }
   })
 
   var rankings = Rankings.new(), tiles = List<Endings>(), out = List<u8>()
@@ -33,7 +33,7 @@ fn Table.rows(self, samples: Points, blames: [Blame], sun: Sun?, blockers: [Blam
     tiles.push(endings)
   }
 
-  @print_rows(sun, seats, tiles, bytes => out.extend(bytes))
+  @print_rows(sun, seatings, tiles, bytes => out.extend(bytes))
   out.into_text() else panic("the report isn't UTF-8")
 }
 

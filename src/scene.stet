@@ -103,9 +103,9 @@ pub inline fn Scene.index_of(self, id: Int) -> MirrorIndex {
   @silhouettes[id][7]
 }
 
-// A receiver's place in its tile.
-pub inline fn Scene.place_of(self, id: Size) -> Int {
-  claim result == @place(id)
+// A receiver's seat in its tile.
+pub inline fn Scene.seat_of(self, id: Size) -> Int {
+  claim result == @seat(id)
 
   (Int(@blocks[id / lanes]) - @first_block) * lanes + id % lanes
 }
@@ -115,7 +115,7 @@ pub spec fn Scene.neighbor(self, id: Int) -> Int {
   if 0 <= id < @silhouettes.size { @silhouettes[id][7] } else { -1 }
 }
 
-pub spec fn Scene.place(self, id: Int) -> Int {
+pub spec fn Scene.seat(self, id: Int) -> Int {
   if 0 <= id < @blocks.size * lanes {
     (@blocks[id / lanes] - @first_block) * lanes + id % lanes
   } else {

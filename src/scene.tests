@@ -114,7 +114,7 @@ test "a silhouette is within the errors that the quick test allows for" (seed: u
   }
 }
 
-test "each receiver has its own mirror's place in the tile" (seed: u32, sun: Sun) {
+test "each receiver has its own mirror's seat in the tile" (seed: u32, sun: Sun) {
   var rng = random.new(seed), mirrors = List<Mirror>()
   for _ in 0..150 {
     center = vec3(rng.float() * 2000.0, rng.float() * 2000.0, -100.0)
@@ -125,10 +125,10 @@ test "each receiver has its own mirror's place in the tile" (seed: u32, sun: Sun
   var scene = Scene.new()
   for tile in field.tiles {
     scene.project(field, tile, View.from(sun))
-    places = List.filled_by(scene.receivers, id => scene.place_of(id))
-    expect Set.of(places).size == places.size
-    for id, place in places {
-      expect field.places[scene.index_of(id)] == tile.first_block * lanes + place
+    seats = List.filled_by(scene.receivers, id => scene.seat_of(id))
+    expect Set.of(seats).size == seats.size
+    for id, seat in seats {
+      expect field.places[scene.index_of(id)] == tile.place_of(seat)
     }
   }
 }

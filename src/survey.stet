@@ -55,18 +55,18 @@ pub fn Survey.new(field: Field, per_side: PerSide, has_map: Bool = false) -> Sur
   (half_width, half_height) = scene.half_sides(field)
   light = PerRow.of(per_side)
     .map(per_row => Light.new(Lattice { per_side: per_row, half_width, half_height }))
-  map = if has_map { some(ShadeMap.new(field.tile_size)) } else { none }
+  map = if has_map { some(ShadeMap.new(field.plot_size)) } else { none }
   Survey {
     per_side,
     light,
     samples: Samples.new(per_side),
-    ledger: Ledger.new(field.tile_size),
+    ledger: Ledger.new(field.plot_size),
     map,
   }
 }
 
 // Passes on the blame of each of the tile's mirrors that may have any, over all of these views. A
-// mirror is given by its place in the tile. A survey that has a map passes that on after each sun.
+// mirror is given by its seat. A survey that has a map passes that on after each sun.
 pub simd fn Survey.run(
   edit self,
   field: Field,
@@ -116,8 +116,8 @@ fn Survey.test_batch(
 
   // The two tests together never blame more points than a mirror has, times the sun's weight.
   claim every receiver in 0..count {
-    if has_own_place(@scene, first, count, receiver) {
-      gain(old @ledger, @ledger, @scene.place(first + receiver)) <= weight * (@per_side * @per_side)
+    if has_own_seat(@scene, first, count, receiver) {
+      gain(old @ledger, @ledger, @scene.seat(first + receiver)) <= weight * (@per_side * @per_side)
     }
   }
 
@@ -127,15 +127,14 @@ fn Survey.test_batch(
 
   @test_quickly(field, first, count, thickness, weight)
   prove every receiver in 0..count {
-    if has_own_place(@scene, first, count, receiver) {
-      gain(old @ledger, @ledger, @scene.place(first + receiver))
-          + weight * @left_for_exact(receiver)
+    if has_own_seat(@scene, first, count, receiver) {
+      gain(old @ledger, @ledger, @scene.seat(first + receiver)) + weight * @left_for_exact(receiver)
         <= weight * (@per_side * @per_side)
     }
   } by {
     if @light is some(light) {
       light.leaves_room(receiver)
-      prove light.shades.sum(shade => shade.count_on(@scene.place(first + receiver), @scene, first))
+      prove light.shades.sum(shade => shade.count_on(@scene.seat(first + receiver), @scene, first))
         == counted_for(light.shades, receiver)
     }
   }
@@ -153,7 +152,7 @@ fn Survey.map_quick_shade(edit self, first: Size, count: Size) {
   light = @light else return
   edit map = @map else return
   for receiver in 0..count {
-    light.add_to_map(receiver, @scene.place_of(first + receiver), edit map)
+    light.add_to_map(receiver, @scene.seat_of(first + receiver), edit map)
   }
 }
 
@@ -166,24 +165,24 @@ spec fn are_mapped(
   before: ShadeMap,
   after: ShadeMap,
 ) -> Bool {
-  every mirror: Int {
+  every seat: Int {
     every bit: Int {
-      after.has(mirror, bit)
-        == (before.has(mirror, bit) or any receiver in 0..count {
-          seen.place(first + receiver) == mirror and light.has_counted(receiver, bit)
+      after.has(seat, bit)
+        == (before.has(seat, bit) or any receiver in 0..count {
+          seen.seat(first + receiver) == seat and light.has_counted(receiver, bit)
         })
     }
   }
 }
 
-spec fn gain(before: Ledger, after: Ledger, mirror: Int) -> Int {
-  after.total(mirror) - before.total(mirror)
+spec fn gain(before: Ledger, after: Ledger, seat: Int) -> Int {
+  after.total(seat) - before.total(seat)
 }
 
 // No other receiver of the batch is the same mirror.
-spec fn has_own_place(seen: Scene, first: Int, count: Int, receiver: Int) -> Bool {
+spec fn has_own_seat(seen: Scene, first: Int, count: Int, receiver: Int) -> Bool {
   every other in 0..count {
-    other == receiver or seen.place(first + other) != seen.place(first + receiver)
+    other == receiver or seen.seat(first + other) != seen.seat(first + receiver)
   }
 }
 
@@ -406,8 +405,8 @@ simd fn Survey.test_exactly(
 ) {
   proved require every receiver in @doubted { receiver < count }
   claim every receiver in 0..count {
-    if has_own_place(@scene, first, count, receiver) {
-      gain(old @ledger, @ledger, @scene.place(first + receiver))
+    if has_own_seat(@scene, first, count, receiver) {
+      gain(old @ledger, @ledger, @scene.seat(first + receiver))
         <= weight * @left_for_exact(receiver)
     }
   }
@@ -453,8 +452,8 @@ spec fn Survey.has_tested(
   weight: Int,
 ) -> Bool {
   every receiver in 0..count {
-    if has_own_place(@scene, first, count, receiver) {
-      gain(before, @ledger, @scene.place(first + receiver))
+    if has_own_seat(@scene, first, count, receiver) {
+      gain(before, @ledger, @scene.seat(first + receiver))
         <= if receiver < done { weight * @left_for_exact(receiver) } else { 0 }
     }
   }
@@ -471,9 +470,9 @@ inline fn Survey.test_receiver(
   proved require start < @pairs.size
   spec own = (old @pairs).items[start].receiver
   claim start < result and every at in result..@pairs.size { @pairs.items[at].receiver > own }
-  claim every mirror: Int {
-    gain(old @ledger, @ledger, mirror)
-      <= if mirror == @scene.place(first + own) { weight * @left_for_exact(own) } else { 0 }
+  claim every seat: Int {
+    gain(old @ledger, @ledger, seat)
+      <= if seat == @scene.seat(first + own) { weight * @left_for_exact(own) } else { 0 }
   }
 
   // It only counts points that the quick test set aside, and so didn't count.
@@ -490,8 +489,8 @@ inline fn Survey.test_receiver(
   claim before Ledger.add_samples(_, _, _, used) { used == weight }
 
   // If there's a map, the same points go in it.
-  claim before Ledger.add_samples(_, mirror, shaded, _) {
-    old @map is none or ShadeMap.add_samples(_, mirror, shaded, old @per_side) returned _
+  claim before Ledger.add_samples(_, seat, shaded, _) {
+    old @map is none or ShadeMap.add_samples(_, seat, shaded, old @per_side) returned _
   }
 
   // It's never tested against itself.
@@ -522,8 +521,8 @@ inline fn Survey.test_receiver(
     }
   }
 
-  place = @scene.place_of(first + receiver)
-  if edit @map is some(map) { map.add_samples(place, @samples, @per_side) }
-  @ledger.add_samples(place, edit @samples, weight)
+  seat = @scene.seat_of(first + receiver)
+  if edit @map is some(map) { map.add_samples(seat, @samples, @per_side) }
+  @ledger.add_samples(seat, edit @samples, weight)
   pair
 }

@@ -1,6 +1,5 @@
 import random
 import vectors { vec3 }
-import ./block { lanes }
 import ./plants {
   Counts, FewPerSide, Plant, count_every_pair, counts_of, either_sign, heliostat, in_rows,
   just_chosen, north_or_south, of_any_order, plant_of, random_choice, random_sun, scattered,
@@ -23,9 +22,7 @@ fn Survey.counts(edit self, whole: Field, suns: [Sun]) -> Counts {
       tile,
       views_of(suns),
       (_, _) => {},
-      (mirror, blame) => {
-        by_place[tile.first_block * lanes + mirror] = counts_of(blame)
-      },
+      (seat, blame) => { by_place[tile.place_of(seat)] = counts_of(blame) },
     )
   }
 
@@ -474,9 +471,9 @@ test "each sun's map has just its shaded points, and keeping it changes no count
   expect maps.size == suns.size
   for (view, map) in maps {
     outlines = plant.mirrors.map(mirror => mirror.outline(plant.shape, view))
-    for receiver, place in whole.places {
+    for receiver, seat in whole.places {
       for word, points in plain_set(outlines, receiver, per_side) {
-        expect map.shaded(place, word) == points
+        expect map.shaded(seat, word) == points
       }
     }
   }
