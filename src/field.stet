@@ -45,12 +45,11 @@ pub type Field {
   tree: Tree,
 }
 
-// A larger tile has less border for its area, but has to fit in a core's cache.
-const largest_tile = 1024
-const smallest_tile = 64
+// A larger plot has less border for its area, but has to fit in a core's cache.
+const largest_plot = 1024
+const smallest_plot = 64
 
-// `only` says whether each mirror is chosen, and without it they all are. If few are, the tiles are
-// smaller, so that there are `least_tiles` to share among the cores.
+// `only` says whether each mirror is chosen, and without it they all are.
 pub fn Field.new(
   shape: Shape,
   mirrors: [Mirror],
@@ -62,55 +61,30 @@ pub fn Field.new(
   claim result.is_chosen == (only else List.filled(mirrors.size, true))
 
   is_chosen = only else List.filled(mirrors.size, true)
-  chosen = is_chosen.count(one => one)
-  var plot_size = largest_tile
-  while plot_size > smallest_tile and chosen < least_tiles * plot_size { plot_size /= 2 }
-
+  plot_size = plot_size_for(is_chosen.count(one => one), least_tiles)
   var order = List.filled_by(mirrors.size, index => u64(index))
   arrange(edit order, mirrors)
-  var tiles = List<Tile>()
-  for first in 0..order.size by plot_size {
-    edit plot = order[first..min(first + plot_size, order.size)]
-    size = plot.count(item => is_chosen[index_of(item)])
-    if size == 0 { continue }
-    if size < plot.size { plot.sort_by(item => not is_chosen[index_of(item)]) }
-    tiles.push(Tile {
-      first_block: first / lanes,
-      end_block: (first + size).ceil_div(lanes),
-      size,
-      extent: extent_of(size, at => point(mirrors[index_of(plot[at])].from_tower)),
-    })
-  }
+  tiles = cut_tiles(edit order, mirrors, is_chosen, plot_size)
+  places = places_in(order)
 
-  var places = List.filled(mirrors.size, u32(0))
-  for place, item in order { places[index_of(item)] = u32(place) }
-
-  var blocks = List.filled_by(order.size.ceil_div(lanes), block => {
-    first = block * lanes
-    Block.of(mirrors, min(lanes, order.size - first), lane => index_of(order[first + lane]))
-  })
-
+  var blocks = blocks_in(order, mirrors)
   extents = blocks.map(block => extent_of(block.size, lane => point(block.mirror(lane).from_tower)))
   tree = Tree.over(extents)
-  reach = reach_of(shape.diagonal())
-  crowded = parallel.filled_by(
-    blocks.size,
-    number => crowded_in(number, blocks, extents[number], tree, reach),
-  )
-  for number, edit block in blocks { block.crowded = crowded[number] }
+  diagonal = shape.diagonal()
+  reach = reach_of(diagonal)
+  mark_crowded(edit blocks, extents, tree, reach)
   horizons =
     parallel.filled_by(blocks.size, number => Horizon.of(number, blocks, extents, tree, reach))
-  Field {
-    shape,
-    diagonal: shape.diagonal(),
-    blocks,
-    tiles,
-    plot_size,
-    places,
-    is_chosen,
-    horizons,
-    tree,
-  }
+
+  Field { shape, diagonal, blocks, tiles, plot_size, places, is_chosen, horizons, tree }
+}
+
+// If few mirrors are chosen, the plots are smaller, so that there are `least_tiles` to share among
+// the cores.
+fn plot_size_for(choice_size: Size, least_tiles: Size) -> Size {
+  var size = largest_plot
+  while size > smallest_plot and choice_size < least_tiles * size { size /= 2 }
+  size
 }
 
 // While the mirrors are arranged, an item has a mirror's index below the key that it's sorted by.
@@ -132,12 +106,73 @@ fn arrange(edit order: [u64], mirrors: [Mirror]) {
 
   cut = 1 << ((order.size - 1).bit_width() - 1)
   sorted.select_nth(edit order, cut, (a, b) => a < b)
-  if order.size > largest_tile {
+  if order.size > largest_plot {
     parallel.parts(edit order, [0, cut, order.size], (_, edit part) => arrange(edit part, mirrors))
   } else {
     arrange(edit order[..cut], mirrors)
     arrange(edit order[cut..], mirrors)
   }
+}
+
+// Moves each plot's chosen mirrors to its start, and returns a tile for each plot that has any.
+fn cut_tiles(
+  edit order: [u64],
+  mirrors: [Mirror],
+  is_chosen: [Bool],
+  plot_size: Size,
+) -> List<Tile> {
+  var tiles = List<Tile>()
+  for first in 0..order.size by plot_size {
+    edit plot = order[first..min(first + plot_size, order.size)]
+    size = plot.count(item => is_chosen[index_of(item)])
+    if size == 0 { continue }
+    if size < plot.size { plot.sort_by(item => not is_chosen[index_of(item)]) }
+    tiles.push(Tile {
+      first_block: first / lanes,
+      end_block: (first + size).ceil_div(lanes),
+      size,
+      extent: extent_of(size, seat => point(mirrors[index_of(plot[seat])].from_tower)),
+    })
+  }
+
+  tiles
+}
+
+fn places_in(order: [u64]) -> List<u32> {
+  claim result.size == order.size
+
+  var places = List.filled(order.size, u32(0))
+  for place, item in order { places[index_of(item)] = u32(place) }
+  places
+}
+
+fn blocks_in(order: [u64], mirrors: [Mirror]) -> List<Block> {
+  List.filled_by(order.size.ceil_div(lanes), number => {
+    first = number * lanes
+    Block.of(mirrors, min(lanes, order.size - first), lane => index_of(order[first + lane]))
+  })
+}
+
+fn mark_crowded(edit blocks: [Block], extents: [Extent], tree: Tree, reach: F64) {
+  crowded = parallel.filled_by(
+    blocks.size,
+    number => crowded_in(number, blocks, extents[number], tree, reach),
+  )
+  for number, edit block in blocks { block.crowded = crowded[number] }
+}
+
+fn crowded_in(number: Int, blocks: [Block], extent: Extent, tree: Tree, reach: F64) -> u16 {
+  around = Beam.new(extent, reach, vec3(0.0, 0.0, 0.0))
+  var crowded: u16 = 0
+  tree.search(
+    edit crowded,
+    (found, node) => if found == u16.max_value() { 0 } else { node.touched_by(around) },
+    (edit found, other) => {
+      found |= blocks[number].near(blocks[other], other == number, reach)
+    },
+  )
+
+  crowded
 }
 
 pub inline fn Field.mirror(self, index: MirrorIndex) -> Mirror { @mirror_at(@places[index]) }
@@ -172,20 +207,6 @@ pub fn Field.seatings(self) -> List<Seating> {
 // No ray joins two mirrors whose centers are this far apart, as seen along it. The 1% is far more
 // than any rounding error.
 pub fn reach_of(diagonal: F64) -> F64 { 1.01 * diagonal }
-
-fn crowded_in(number: Int, blocks: [Block], extent: Extent, tree: Tree, reach: F64) -> u16 {
-  around = Beam.new(extent, reach, vec3(0.0, 0.0, 0.0))
-  var crowded: u16 = 0
-  tree.search(
-    edit crowded,
-    (found, node) => if found == u16.max_value() { 0 } else { node.touched_by(around) },
-    (edit found, other) => {
-      found |= blocks[number].near(blocks[other], other == number, reach)
-    },
-  )
-
-  crowded
-}
 
 // Replaces `found` with the tile's blocks that could be shaded or cast shade, and then the other
 // blocks that could shade it. Returns how many of the tile's own mirrors are in them.

@@ -111,7 +111,7 @@ test "a tile's view has mirrors that are a whole diagonal beside its rays, or be
   aside = each(view.right, view.up).scale(each(-1.0, 1.0) * heliostat.diagonal())
   offset = each(aside, aside + view.sunward.scale(900.0), view.sunward.scale(-heliostat.diagonal()))
   heap = vec3(300.0, 200.0, -100.0)
-  centers = List.filled(smallest_tile, heap) + List.filled(smallest_tile, heap + offset)
+  centers = List.filled(smallest_plot, heap) + List.filled(smallest_plot, heap + offset)
   field = Field.new(heliostat, centers.filter_map(center => Mirror.at(center, vec3(0.0, 0.0, 0.0))))
   var found = List<u32>()
   _ = field.blocks_in_view(field.tiles[field.places[0] / field.plot_size], view.sunward, edit found)
