@@ -9,8 +9,7 @@ import ./samples { PerSide }
 import ./shade_map { ShadeMap }
 import ./shadow { Shadow }
 import ./sightlines { Obstacle, Sightlines }
-import ./survey { WeightedView }
-import ./tracking { Pose, Vector, View }
+import ./tracking { Pose, Vector, View, WeightedView }
 
 // Only the ledger carries anything from one sun to the next.
 pub type Blocking { rays: Rays, ledger: Ledger, poses: Poses, blockers: List<Blocker> = [] }

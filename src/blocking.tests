@@ -6,7 +6,7 @@ import ./plants {
   with_ties,
 }
 import ./survey { Survey }
-import ./tracking { Mirror, Shape, Sun, Vector, View }
+import ./tracking { Mirror, Shape, Sun, Vector, View, views_of }
 
 fn counts_for(
   plant: Plant,
@@ -23,7 +23,7 @@ fn counts_for(
     shade.run(
       whole,
       tile,
-      survey.views_of(suns),
+      views_of(suns),
       (sun, map) => blocking.add_sun(whole, lines, tile, sun, map),
       (_, _) => {},
     )

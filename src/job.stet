@@ -6,8 +6,8 @@ import ./field { Field, Seating }
 import ./report { Endings, Losses, Rankings, Table }
 import ./samples { PerSide }
 import ./sightlines { Sightlines }
-import ./survey { Survey, WeightedView }
-import ./tracking { Sun }
+import ./survey { Survey }
+import ./tracking { Sun, WeightedView }
 
 // It prints a row for each seating. Blocked points are only counted if it has sightlines.
 pub data Job {
@@ -20,7 +20,7 @@ pub data Job {
 
 // Both of these return how many points were lost in all.
 pub fn Job.print_totals(self, suns: [Sun]) -> Losses {
-  @print_tables([none], survey.views_of(suns), suns.size, 1)
+  @print_tables([none], tracking.views_of(suns), suns.size, 1)
 }
 
 pub fn Job.print_each_sun(self, suns: [Sun]) -> Losses {

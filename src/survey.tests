@@ -5,7 +5,7 @@ import ./plants {
   just_chosen, north_or_south, of_any_order, plant_of, random_choice, random_sun, scattered,
   with_ties,
 }
-import ./tracking { Mirror, Shape, Vector }
+import ./tracking { Mirror, Shape, Sun, Vector, views_of }
 import ./shadow { Shadow }
 
 fn counts_for(plant: Plant, per_side: PerSide, suns: [Sun], only: List<Bool>? = none) -> Counts {

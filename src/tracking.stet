@@ -55,6 +55,18 @@ pub inline fn View.project(self, ground: Vector) -> Vector {
   vec3(ground.dot(@right), ground.dot(@up), ground.dot(@sunward))
 }
 
+// A sun as the survey and blocking take it.
+pub data WeightedView { view: View, weight: Weight }
+
+pub fn WeightedView.from(sun: Sun) -> WeightedView {
+  WeightedView { view: View.from(sun), weight: sun.weight }
+}
+
+// Suns that follow one another in this order tend to blame the same neighbors.
+pub fn views_of(suns: [Sun]) -> List<WeightedView> {
+  suns.sorted_by(sun => sun.azimuth).map(sun => WeightedView.from(sun))
+}
+
 // A mirror in the sun's view. Its points are `center + s * across + t * up`, for s and t from -1
 // to 1. One that's edge-on to the sun casts no shadow.
 pub data Outline { center: Vector, across: Vector, up: Vector, is_edge_on: Bool }
