@@ -12,10 +12,17 @@ import ./sightlines { Obstacle, Sightlines }
 import ./tracking { Pose, Vector, View, WeightedView }
 
 // Only the ledger carries anything from one sun to the next.
-pub type Blocking { rays: Rays, ledger: Ledger, poses: Poses, blockers: List<Blocker> = [] }
+pub type Blocking {
+  pub shade: ShadeMap,  // A survey fills this in before each sun is added.
+  rays: Rays,
+  ledger: Ledger,
+  poses: Poses,
+  blockers: List<Blocker> = [],
+}
 
 pub fn Blocking.new(field: Field, per_side: PerSide) -> Blocking {
   Blocking {
+    shade: ShadeMap.new(field.plot_size),
     rays: Rays.new(per_side),
     ledger: Ledger.new(field.plot_size),
     poses: Poses.new(field),
@@ -29,11 +36,10 @@ pub simd fn Blocking.add_sun(
   lines: Sightlines,
   tile: Tile,
   sun: WeightedView,
-  map: ShadeMap,
 ) {
   // Each mirror is traced at most once, with this sun's shade and weight.
   claim before Rays.trace(_, seat, shade, _, _, weight, _) {
-    shade == map
+    shade == old @shade
       and weight == sun.weight
       and every Rays.trace(_, earlier, _, _, _, _, _) returned _ { earlier < seat }
   }
@@ -44,7 +50,7 @@ pub simd fn Blocking.add_sun(
     (ray, own) = (field.mirror_at(place).aim(), @poses.at(field, place))
     lines.with_obstacles(field, place, obstacles => @list_blockers(field, obstacles, ray, own))
     if @blockers.is_empty() { continue }
-    @rays.trace(seat, map, @blockers, Lengths.of(ray, own), sun.weight, edit @ledger)
+    @rays.trace(seat, @shade, @blockers, Lengths.of(ray, own), sun.weight, edit @ledger)
   }
 }
 
@@ -89,8 +95,9 @@ spec fn blockers_among(
 
 // Passes on the blame of each mirror that may have any, by its seat.
 pub simd fn Blocking.drain(edit self, visit: fn(Int, Blame)) {
-  // Nothing is left for the next tile or sun.
-  claim @ledger.is_empty()
+  claim @is_drained()
 
   @ledger.drain(visit)
 }
+
+pub spec fn Blocking.is_drained(self) -> Bool { @ledger.is_empty() }

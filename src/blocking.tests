@@ -17,16 +17,15 @@ fn counts_for(
 ) -> Counts {
   whole = Field.new(plant.shape, plant.mirrors, least_tiles, only)
   lines = Sightlines.of(whole)
-  var shade = Survey.new(whole, per_side, has_map: true), blocking = Blocking.new(whole, per_side)
+  var survey = Survey.new(whole, per_side), blocking = Blocking.new(whole, per_side)
   var by_place = List.filled_by(whole.places.size, _ => Map<Int, Int>())
   for tile in whole.tiles {
-    shade.run(
-      whole,
-      tile,
-      views_of(suns),
-      (sun, map) => blocking.add_sun(whole, lines, tile, sun, map),
-      (_, _) => {},
-    )
+    for sun in views_of(suns) {
+      survey.add_and_map_sun(whole, tile, sun, edit blocking.shade)
+      blocking.add_sun(whole, lines, tile, sun)
+    }
+
+    survey.drain((_, _) => {})
     blocking.drain((seat, blame) => { by_place[tile.place_of(seat)] = counts_of(blame) })
   }
 

@@ -8,6 +8,7 @@ simd fn Survey.test_exactly(
   first: Size,
   count: ProofOnly<Int>,
   weight: Weight,
+  edit map: ShadeMap,
 ) {
   proved require every receiver in @doubted { receiver < count }
   claim every receiver in 0..count {
@@ -43,7 +44,7 @@ simd fn Survey.test_exactly(
       invariant every query in next..@queries.size { done <= @queries.at(query).receiver }
 
       spec done = @pairs.items[pair].receiver + 1
-      pair = @test_receiver(field, first, pair, weight)
+      pair = @test_receiver(field, first, pair, weight, edit map)
     }
   }
 }
@@ -72,6 +73,7 @@ inline fn Survey.test_receiver(
   first: Size,
   start: Size,
   weight: Weight,
+  edit map: ShadeMap,
 ) -> Size {
   proved require start < @pairs.size
   spec own = (old @pairs).items[start].receiver
@@ -94,9 +96,9 @@ inline fn Survey.test_receiver(
   // Those points weigh as much as the quick test's.
   claim before Ledger.add_samples(_, _, _, used) { used == weight }
 
-  // If there's a map, the same points go in it.
+  // If the map is used, the same points go in it.
   claim before Ledger.add_samples(_, seat, shaded, _) {
-    old @map is none or ShadeMap.add_samples(_, seat, shaded, old @per_side) returned _
+    not (old map).is_used() or ShadeMap.add_samples(_, seat, shaded, old @per_side) returned _
   }
 
   // It's never tested against itself.
@@ -128,7 +130,7 @@ inline fn Survey.test_receiver(
   }
 
   seat = @scene.seat_of(first + receiver)
-  if edit @map is some(map) { map.add_samples(seat, @samples, @per_side) }
+  if map.is_used() { map.add_samples(seat, @samples, @per_side) }
   @ledger.add_samples(seat, edit @samples, weight)
   pair
 }

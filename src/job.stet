@@ -1,8 +1,9 @@
 // Shares the tiles and suns among the cores, and prints the rows in order.
 import cores
 import io
+import ./blame { Points }
 import ./blocking { Blocking }
-import ./field { Field, Seating }
+import ./field { Field, Seating, Tile }
 import ./report { Endings, Losses, Rankings, Table }
 import ./samples { PerSide }
 import ./sightlines { Sightlines }
@@ -84,10 +85,9 @@ fn Shelf.put_back(edit self, take bench: Bench) { @spare.push(bench) }
 locked port Benches = Shelf { borrow, put_back }
 
 fn Job.new_bench(self) -> Bench {
-  has_blocking = @sightlines is not none
   Bench {
-    survey: Survey.new(@plant, @per_side, has_map: has_blocking),
-    blocking: if has_blocking { some(Blocking.new(@plant, @per_side)) } else { none },
+    survey: Survey.new(@plant, @per_side),
+    blocking: if @sightlines is none { none } else { some(Blocking.new(@plant, @per_side)) },
     rankings: Rankings.new(),
   }
 }
@@ -97,28 +97,45 @@ fn Job.survey(self, first_tile: Size, end_tile: Size, views: [WeightedView]) -> 
   samples = views.sum(sun => i128(sun.weight)) * @per_side.pow(2)
   var done = List<Endings>()
   for tile in @plant.tiles[first_tile..end_tile] {
-    bench.survey.run(
-      @plant,
-      tile,
-      views,
-      (sun, map) => {
-        if @sightlines is some(lines) and edit bench.blocking is some(blocking) {
-          blocking.add_sun(@plant, lines, tile, sun, map)
-        }
-      },
-      (seat, blame) => bench.rankings.add(seat, blame, @table.top),
-    )
-    var endings = @table.take_endings(edit bench.rankings, tile.size, samples)
-    if edit bench.blocking is some(blocking) {
-      blocking.drain((seat, blame) => bench.rankings.add(seat, blame, @table.top))
-      @table.add_blocking(edit endings, edit bench.rankings)
-    }
-
-    done.push(endings)
+    done.push(@survey_tile(tile, views, samples, edit bench))
   }
 
   Benches.put_back(bench)
   done
+}
+
+// Returns the endings of a tile's rows, for all of these suns together.
+fn Job.survey_tile(
+  self,
+  tile: Tile,
+  views: [WeightedView],
+  samples: Points,
+  edit bench: Bench,
+) -> Endings {
+  // Nothing is left for the next tile or sun.
+  claim bench.survey.is_drained()
+  claim if bench.blocking is some(blocking) { blocking.is_drained() }
+
+  for sun in views { @add_sun(tile, sun, edit bench) }
+
+  bench.survey.drain((seat, blame) => bench.rankings.add(seat, blame, @table.top))
+  var endings = @table.take_endings(edit bench.rankings, tile.size, samples)
+  if edit bench.blocking is some(blocking) {
+    blocking.drain((seat, blame) => bench.rankings.add(seat, blame, @table.top))
+    @table.add_blocking(edit endings, edit bench.rankings)
+  }
+
+  endings
+}
+
+// Shade comes first, since only the points that it leaves lit can be blocked.
+fn Job.add_sun(self, tile: Tile, sun: WeightedView, edit bench: Bench) {
+  if @sightlines is some(lines) and edit bench.blocking is some(blocking) {
+    bench.survey.add_and_map_sun(@plant, tile, sun, edit blocking.shade)
+    blocking.add_sun(@plant, lines, tile, sun)
+  } else {
+    bench.survey.add_sun(@plant, tile, sun)
+  }
 }
 
 // Returns how many points were lost.

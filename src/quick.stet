@@ -1,5 +1,4 @@
-// Runs the quick test on a batch of receivers, in single precision and a layer of casters at a
-// time.
+// Runs the quick test on a batch of receivers, a layer of casters at a time.
 part of survey
 
 // Blames the points that single precision can decide, and lists the receivers that have others.
@@ -157,14 +156,14 @@ simd fn ask_about_points(
   )
 }
 
-// Adds the points that the quick test counted to the map, if there is one.
-fn Survey.map_quick_shade(edit self, first: Size, count: Size) {
-  claim if @light is some(light) and old @map is some(before) {
-    @map is some(after) and are_mapped(light, @scene, first, count, before, after)
+// Adds the points that the quick test counted to the map.
+fn Survey.map_quick_shade(self, first: Size, count: Size, edit map: ShadeMap) {
+  claim if @light is some(light) and (old map).is_used() {
+    are_mapped(light, @scene, first, count, old map, map)
   }
 
+  if not map.is_used() { return }
   light = @light else return
-  edit map = @map else return
   for receiver in 0..count {
     light.add_to_map(receiver, @scene.seat_of(first + receiver), edit map)
   }

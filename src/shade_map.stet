@@ -31,6 +31,11 @@ pub fn ShadeMap.new(seats: Size) -> ShadeMap {
   ShadeMap { sets: List.filled_by(seats, _ => List<u64>()) }
 }
 
+// A map with no seats, for a run without blocking. A survey spends no time on marking it.
+pub fn ShadeMap.unused() -> ShadeMap { ShadeMap { sets: [] } }
+
+pub inline fn ShadeMap.is_used(self) -> Bool { not @sets.is_empty() }
+
 pub fn ShadeMap.clear(edit self) {
   claim every set in @sets { set.is_empty() }
 

@@ -16,7 +16,7 @@ import ./pairs { Pair, Pairs }
 import ./samples { Caster, PerSide, Samples }
 import ./scene { Scene, crowded, depth_reach, tangled, usual }
 import ./shade_map { ShadeMap }
-import ./tracking { View, Weight, WeightedView }
+import ./tracking { Weight, WeightedView }
 
 // All but the ledger is rebuilt for each sun position, and is only kept so that its memory is
 // reused.
@@ -25,7 +25,6 @@ pub type Survey {
   light: Light?,  // It's none if a row has too many points for the quick test.
   samples: Samples,
   ledger: Ledger,
-  map: ShadeMap?,  // It's none unless it was asked for.
   scene: Scene = Scene.new(),
   outlines: Outlines = Outlines.new(),
   grid: Grid = Grid.new(),
@@ -43,56 +42,50 @@ pub type Survey {
   // No shadow is left from an earlier mirror or sun.
   claim @samples.are_fresh(@per_side) and @casters.is_empty()
 
-pub fn Survey.new(field: Field, per_side: PerSide, has_map: Bool = false) -> Survey {
+pub fn Survey.new(field: Field, per_side: PerSide) -> Survey {
   (half_width, half_height) = scene.half_sides(field)
   light = PerRow.of(per_side)
     .map(per_row => Light.new(Lattice { per_side: per_row, half_width, half_height }))
-  map = if has_map { some(ShadeMap.new(field.plot_size)) } else { none }
-  Survey {
-    per_side,
-    light,
-    samples: Samples.new(per_side),
-    ledger: Ledger.new(field.plot_size),
-    map,
-  }
+  Survey { per_side, light, samples: Samples.new(per_side), ledger: Ledger.new(field.plot_size) }
 }
 
-// Passes on the blame of each of the tile's mirrors that may have any, over all of these views. A
-// mirror is given by its seat. A survey that has a map passes that on after each sun.
-pub simd fn Survey.run(
+// Adds the points that are shaded under this sun to the blame of each of the tile's mirrors.
+pub fn Survey.add_sun(edit self, field: Field, tile: Tile, sun: WeightedView) {
+  var no_map = ShadeMap.unused()
+  @add_and_map_sun(field, tile, sun, edit no_map)
+}
+
+// The same, but it also leaves just those points in the map.
+pub simd fn Survey.add_and_map_sun(
   edit self,
   field: Field,
   tile: Tile,
-  views: [WeightedView],
-  visit_map: fn(WeightedView, ShadeMap),
-  visit: fn(Int, Blame),
+  sun: WeightedView,
+  edit map: ShadeMap,
 ) {
-  // Nothing is left for the next tile or sun.
-  claim @ledger.is_empty()
-
-  for sun in views {
-    if edit @map is some(map) { map.clear() }
-    @add_sun(field, tile, sun.view, sun.weight)
-    if @map is some(map) { visit_map(sun, map) }
-  }
-
-  @ledger.drain(visit)
-}
-
-// Adds the points that are shaded in this view to the blame of each of the tile's mirrors.
-fn Survey.add_sun(edit self, field: Field, tile: Tile, view: View, weight: Weight) {
-  @scene.project(field, tile, view)
+  map.clear()
+  @scene.project(field, tile, sun.view)
   if @scene.receivers == 0 { return }
 
   @grid.rebuild(@scene.boxes, @scene.size)
-  @outlines.reset(view)
+  @outlines.reset(sun.view)
   if @light is not none { @find_tangles(field) }
 
   thickness = scene.layer_thickness(field, tile)
   for first in 0..@scene.receivers by most_queries {
-    @test_batch(field, first, min(most_queries, @scene.receivers - first), thickness, weight)
+    count = min(most_queries, @scene.receivers - first)
+    @test_batch(field, first, count, thickness, sun.weight, edit map)
   }
 }
+
+// Passes on the blame of each mirror that may have any, by its seat.
+pub simd fn Survey.drain(edit self, visit: fn(Int, Blame)) {
+  claim @is_drained()
+
+  @ledger.drain(visit)
+}
+
+pub spec fn Survey.is_drained(self) -> Bool { @ledger.is_empty() }
 
 // Blames the shaded points of `count` receivers, from the id `first` on.
 fn Survey.test_batch(
@@ -102,6 +95,7 @@ fn Survey.test_batch(
   count: Size,
   thickness: u32,
   weight: Weight,
+  edit map: ShadeMap,
 ) {
   require count <= most_queries
   proved require is_grid_of(@scene, @grid)
@@ -114,8 +108,8 @@ fn Survey.test_batch(
   }
 
   // The map gets the quick test's points, once those are final.
-  claim Survey.map_quick_shade(_, first, count) returned _
-  claim before Survey.map_quick_shade(_, _, _) { Survey.test_quickly returned _ }
+  claim Survey.map_quick_shade(_, first, count, _) returned _
+  claim before Survey.map_quick_shade(_, _, _, _) { Survey.test_quickly returned _ }
 
   @test_quickly(field, first, count, thickness, weight)
   prove every receiver in 0..count {
@@ -131,8 +125,8 @@ fn Survey.test_batch(
     }
   }
 
-  @map_quick_shade(first, count)
-  @test_exactly(field, first, proof_only(count), weight)
+  @map_quick_shade(first, count, edit map)
+  @test_exactly(field, first, proof_only(count), weight, edit map)
 }
 
 // The grid has this sun's mirrors.

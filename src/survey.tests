@@ -5,7 +5,7 @@ import ./plants {
   just_chosen, north_or_south, of_any_order, plant_of, random_choice, random_sun, scattered,
   with_ties,
 }
-import ./tracking { Mirror, Shape, Sun, Vector, views_of }
+import ./tracking { Mirror, Shape, Sun, Vector, View, views_of }
 import ./shadow { Shadow }
 
 fn counts_for(plant: Plant, per_side: PerSide, suns: [Sun], only: List<Bool>? = none) -> Counts {
@@ -17,13 +17,8 @@ fn counts_for(plant: Plant, per_side: PerSide, suns: [Sun], only: List<Bool>? = 
 fn Survey.counts(edit self, whole: Field, suns: [Sun]) -> Counts {
   var by_place = List.filled_by(whole.places.size, _ => Map<Int, Int>())
   for tile in whole.tiles {
-    @run(
-      whole,
-      tile,
-      views_of(suns),
-      (_, _) => {},
-      (seat, blame) => { by_place[tile.place_of(seat)] = counts_of(blame) },
-    )
+    for sun in views_of(suns) { @add_sun(whole, tile, sun) }
+    @drain((seat, blame) => { by_place[tile.place_of(seat)] = counts_of(blame) })
   }
 
   whole.places.map(place => by_place[place])
@@ -458,23 +453,17 @@ test "each sun's map has just its shaded points, and keeping it changes no count
   plant = plant_of(heliostat, scattered(edit rng, 18, 80.0), vec3(0.0, -80.0, 60.0))
   suns = List.filled_by(3, _ => random_sun(edit rng))
   whole = Field.new(plant.shape, plant.mirrors)
-  var survey = Survey.new(whole, per_side, has_map: true), maps = List<(View, ShadeMap)>()
-  expect survey.counts(whole, suns) == counts_for(plant, per_side, suns)
-
-  survey.run(
-    whole,
-    whole.tiles[0],
-    views_of(suns),
-    (sun, map) => maps.push((sun.view, map)),
-    (_, _) => {},
-  )
-  expect maps.size == suns.size
-  for (view, map) in maps {
-    outlines = plant.mirrors.map(mirror => mirror.outline(plant.shape, view))
+  var survey = Survey.new(whole, per_side), map = ShadeMap.new(whole.plot_size)
+  for sun in views_of(suns) {
+    survey.add_and_map_sun(whole, whole.tiles[0], sun, edit map)
+    outlines = plant.mirrors.map(mirror => mirror.outline(plant.shape, sun.view))
     for receiver, seat in whole.places {
       for word, points in plain_set(outlines, receiver, per_side) {
         expect map.shaded(seat, word) == points
       }
     }
   }
+
+  // It has no more suns to add, so these are the counts of those that were mapped.
+  expect survey.counts(whole, []) == counts_for(plant, per_side, suns)
 }

@@ -1,5 +1,4 @@
-// Finds the mirrors that a ray may not meet in the order of their centers, which need the exact
-// test.
+// Finds the mirrors that a ray may not meet in the order of their centers.
 part of survey
 
 // Marks each crowded mirror that may overlap another, and not be on the side of it that their
