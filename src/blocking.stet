@@ -4,10 +4,10 @@ import ./block { lanes }
 import ./field { Field, Tile }
 import ./ledger { Ledger }
 import ./poses { Poses }
-import ./rays { Blocker, Lengths, Rays }
+import ./rays { Lengths, Rays }
 import ./samples { PerSide }
 import ./shade_map { ShadeMap }
-import ./shadow { Shadow }
+import ./shadow { Caster, Shadow }
 import ./sightlines { Obstacle, Sightlines }
 import ./tracking { Pose, Vector, View, WeightedView }
 
@@ -17,7 +17,7 @@ pub type Blocking {
   rays: Rays,
   ledger: Ledger,
   poses: Poses,
-  blockers: List<Blocker> = [],
+  blockers: List<Caster> = [],
 }
 
 pub fn Blocking.new(field: Field, per_side: PerSide) -> Blocking {
@@ -73,7 +73,7 @@ inline fn Blocking.list_blockers(
     invariant identical(@blockers, blockers_among(obstacles[..at], field, view, ray, own))
 
     shadow = Shadow.along(ray, @poses.at(field, obstacle.place), own, field.shape) else continue
-    if not shadow.misses() { @blockers.push(Blocker { index: obstacle.index, shadow }) }
+    if not shadow.misses() { @blockers.push(Caster { index: obstacle.index, shadow }) }
   }
 }
 
@@ -84,12 +84,12 @@ spec fn blockers_among(
   view: View,
   ray: Vector,
   own: Pose,
-) -> List<Blocker> {
+) -> List<Caster> {
   obstacles.filter_map(obstacle => {
     block = try field.blocks.get(obstacle.place / lanes)
     pose = block.mirror(obstacle.place % lanes).pose(field.shape, view)
     shadow = try Shadow.along(ray, pose, own, field.shape)
-    if shadow.misses() { none } else { some(Blocker { index: obstacle.index, shadow }) }
+    if shadow.misses() { none } else { some(Caster { index: obstacle.index, shadow }) }
   })
 }
 

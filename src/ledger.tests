@@ -1,6 +1,5 @@
 import vectors { vec3 }
-import ./samples { Caster }
-import ./shadow { Shadow }
+import ./shadow { Caster, Shadow }
 import ./tracking { Outline }
 
 fn Ledger.take_totals(edit self) -> Map<(Int, u32), Int> {

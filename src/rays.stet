@@ -10,11 +10,8 @@ import ./ledger { Ledger }
 import ./light
 import ./samples { PerSide, position }
 import ./shade_map { ShadeMap, bits_per_row }
-import ./shadow { Shadow, is_tied }
+import ./shadow { Caster, is_tied }
 import ./tracking { Pose, Vector, Weight }
-
-// A mirror that may be in the way, and its shadow along the rays.
-pub data Blocker { index: MirrorIndex, shadow: Shadow }
 
 // The ray from the point (s, t) ends at the tower's plane, after `middle + s * per_s + t * per_t`.
 pub data Lengths { middle: F64, per_s: F64, per_t: F64 }
@@ -50,11 +47,11 @@ fn Bundle.new(word: Size, per_side: PerSide) -> Bundle {
 }
 
 // How far the ray of this bit goes before it meets the blocker, if it goes on past the tower.
-spec fn Bundle.distance(self, bit: Lane64, blocker: Blocker) -> F64 {
+spec fn Bundle.distance(self, bit: Lane64, blocker: Caster) -> F64 {
   blocker.shadow.distance_at(@s[bit], @t[bit])
 }
 
-spec fn Bundle.meets(self, bit: Lane64, blocker: Blocker, lengths: Lengths) -> Bool {
+spec fn Bundle.meets(self, bit: Lane64, blocker: Caster, lengths: Lengths) -> Bool {
   @distance(bit, blocker) < lengths.at(@s[bit], @t[bit])
 }
 
@@ -62,8 +59,8 @@ spec fn Bundle.meets(self, bit: Lane64, blocker: Blocker, lengths: Lengths) -> B
 spec fn Bundle.ties(
   self,
   bit: Lane64,
-  blocker: Blocker,
-  blockers: [Blocker],
+  blocker: Caster,
+  blockers: [Caster],
   lengths: Lengths,
 ) -> Bool {
   @meets(bit, blocker, lengths)
@@ -71,14 +68,14 @@ spec fn Bundle.ties(
 }
 
 // The blocker at this position is the earliest that ties.
-spec fn Bundle.blames(self, bit: Lane64, at: Int, blockers: [Blocker], lengths: Lengths) -> Bool {
+spec fn Bundle.blames(self, bit: Lane64, at: Int, blockers: [Caster], lengths: Lengths) -> Bool {
   0 <= at < blockers.size
     and @ties(bit, blockers[at], blockers, lengths)
     and every earlier in 0..at { not @ties(bit, blockers[earlier], blockers, lengths) }
 }
 
 // The hit is the blocker to blame, or -1 if the ray meets none.
-spec fn Bundle.is_hit(self, bit: Lane64, hit: Int, blockers: [Blocker], lengths: Lengths) -> Bool {
+spec fn Bundle.is_hit(self, bit: Lane64, hit: Int, blockers: [Caster], lengths: Lengths) -> Bool {
   if hit == -1 {
     every blocker in blockers { not @meets(bit, blocker, lengths) }
   } else {
@@ -87,7 +84,7 @@ spec fn Bundle.is_hit(self, bit: Lane64, hit: Int, blockers: [Blocker], lengths:
 }
 
 // It goes from the last blocker to the first, so any that ties with the nearest so far takes over.
-inline fn Bundle.first_hits(self, blockers: [Blocker], lengths: Lengths) -> [Int; 64] {
+inline fn Bundle.first_hits(self, blockers: [Caster], lengths: Lengths) -> [Int; 64] {
   claim every bit in 0..64 { @is_hit(bit, result[bit], blockers, lengths) }
 
   var ends = [0.0; 64], nearest = [F64.infinity(); 64], hits = [-1; 64]
@@ -129,7 +126,7 @@ spec fn Bundle.has_followed(
   from: Size,
   hit: Int,
   nearest: F64,
-  blockers: [Blocker],
+  blockers: [Caster],
   lengths: Lengths,
 ) -> Bool {
   (every at in from..blockers.size { nearest <= @distance(bit, blockers[at]) })
@@ -149,7 +146,7 @@ spec fn Bundle.has_followed(
 }
 
 // How many of the points that aren't shaded have a ray that meets a blocker.
-spec fn Bundle.blocked(self, shaded: u64, blockers: [Blocker], lengths: Lengths) -> Int {
+spec fn Bundle.blocked(self, shaded: u64, blockers: [Caster], lengths: Lengths) -> Int {
   range_list(0, 64).count(
     bit => @is_lit(bit, shaded) and any blocker in blockers { @meets(bit, blocker, lengths) }
   )
@@ -160,7 +157,7 @@ spec fn Bundle.blocked_by(
   self,
   neighbor: MirrorIndex,
   shaded: u64,
-  blockers: [Blocker],
+  blockers: [Caster],
   lengths: Lengths,
 ) -> Int {
   range_list(0, 64).count(
@@ -178,7 +175,7 @@ inline fn Bundle.trace(
   self,
   seat: Int,
   shaded: u64,
-  blockers: [Blocker],
+  blockers: [Caster],
   lengths: Lengths,
   weight: Weight,
   edit ledger: Ledger,
@@ -248,7 +245,7 @@ pub inline fn Rays.trace(
   self,
   seat: Int,
   map: ShadeMap,
-  blockers: [Blocker],
+  blockers: [Caster],
   lengths: Lengths,
   weight: Weight,
   edit ledger: Ledger,
@@ -269,7 +266,7 @@ spec fn Rays.are_entered(
   words: Int,
   seat: Int,
   map: ShadeMap,
-  blockers: [Blocker],
+  blockers: [Caster],
   lengths: Lengths,
   weight: Int,
   before: Ledger,

@@ -1,4 +1,5 @@
 import vectors { vec3 }
+import ./shadow { Shadow }
 import ./tracking { Shape }
 
 const upward = vec3(0.0, 0.0, 1.0)
@@ -18,7 +19,7 @@ fn shares_of(
   tilt: F64 = 0.0,
 ) -> List<(u32, Int)> {
   own = Pose { ..lying_at(0.0, 0.0), across: vec3(2.0, 0.0, tilt) }
-  blockers = others.map(((index, x, z)) => Blocker {
+  blockers = others.map(((index, x, z)) => Caster {
     index,
     shadow: Shadow.along(upward, lying_at(x, z), own, Shape { width: 4.0, height: 2.0 })
       else panic("it isn't edge-on"),

@@ -1,12 +1,10 @@
 // The sample points of one mirror, and the caster that's to blame for each.
 import ./blame { Blame, MirrorIndex, points_of, total_points }
 import ./block { lower }
-import ./shadow { Shadow, is_tied }
+import ./shadow { Caster, is_tied }
 import ./tracking { Weight }
 
 pub type PerSide = Int where 1 <= it <= 1000
-
-pub data Caster { index: MirrorIndex, shadow: Shadow }
 
 // The mirror is divided into equal rectangles, with a point at the center of each. Every field has
 // a list of its own, so that the loop over the points is vectorized.
@@ -81,13 +79,15 @@ spec fn Samples.are_blamed_on(self, casters: [Caster]) -> Bool {
     (every caster in casters { nearest <= caster.shadow.distance_at(s, t) })
       and (nearest == F64.infinity()
         or ((any caster in casters { nearest == caster.shadow.distance_at(s, t) })
-          and (any caster in casters { caster.index == blamed and caster.ties(s, t, nearest) })
-          and every caster in casters { caster.index >= blamed or not caster.ties(s, t, nearest) }))
+          and (any caster in casters { caster.index == blamed and ties(caster, s, t, nearest) })
+          and every caster in casters {
+            caster.index >= blamed or not ties(caster, s, t, nearest)
+          }))
   }
 }
 
-spec fn Caster.ties(self, s: F64, t: F64, nearest: F64) -> Bool {
-  @shadow.distance_at(s, t) <= nearest + 1e-6
+spec fn ties(caster: Caster, s: F64, t: F64, nearest: F64) -> Bool {
+  caster.shadow.distance_at(s, t) <= nearest + 1e-6
 }
 
 inline fn Samples.add_shadow(edit self, caster: Caster) {

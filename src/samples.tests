@@ -1,4 +1,5 @@
 import vectors { vec3 }
+import ./shadow { Shadow }
 import ./tracking { Outline }
 
 // A 4 by 2 mirror that faces the sun squarely.

@@ -2,6 +2,7 @@
 //
 // A mirror that blocks reflected light casts a shadow too, along the rays to the tower.
 import vectors { vec3 }
+import ./blame { MirrorIndex }
 import ./tracking { Outline, Pose, Shape, Vector, tiny_angle }
 
 // A caster has to be more than this many meters away. Otherwise rounding would decide whether two
@@ -18,6 +19,9 @@ pub inline fn is_tied(distance: F64, nearest: F64) -> Bool { distance <= nearest
 // `middle + s * per_s + t * per_t`. There, x and y are the caster's own s and t, and z is how far
 // the ray has gone.
 pub type Shadow { middle: Vector, per_s: Vector, per_t: Vector }
+
+// A mirror that may be in the way of a receiver's rays, to the sun or the tower, and its shadow.
+pub data Caster { index: MirrorIndex, shadow: Shadow }
 
 // Returns none if the caster is edge-on to the sun.
 pub inline fn Shadow.cast(caster: Outline, receiver: Outline) -> Shadow? {

@@ -13,9 +13,10 @@ import ./ledger { Ledger }
 import ./light { Light, Shade, are_entered, counted_for }
 import ./outlines { Outlines }
 import ./pairs { Pair, Pairs }
-import ./samples { Caster, PerSide, Samples }
+import ./samples { PerSide, Samples }
 import ./scene { Scene, crowded, depth_reach, tangled, usual }
 import ./shade_map { ShadeMap }
+import ./shadow { Caster }
 import ./tracking { Weight, WeightedView }
 
 // All but the ledger is rebuilt for each sun position, and is only kept so that its memory is

@@ -9,7 +9,7 @@ spec fn hits_before(end: Int, hits: [Int; 64], lit: u64) -> Int {
 // How many of those hit this neighbor.
 spec fn hits_on(
   neighbor: MirrorIndex,
-  blockers: [Blocker],
+  blockers: [Caster],
   end: Int,
   hits: [Int; 64],
   lit: u64,
@@ -21,7 +21,7 @@ spec fn hits_on(
   )
 }
 
-proof fn one_more_blocker(blockers: [Blocker], at: Int, hits: [Int; 64], lit: u64, blocked: u64) {
+proof fn one_more_blocker(blockers: [Caster], at: Int, hits: [Int; 64], lit: u64, blocked: u64) {
   require 0 <= at < blockers.size
   require every bit in 0..64 {
     has_bit(blocked, bit) == (has_bit(lit, bit) and hits[bit] == at)
@@ -40,7 +40,7 @@ proof fn one_more_blocker(blockers: [Blocker], at: Int, hits: [Int; 64], lit: u6
 proof fn Bundle.hits_are_blocked(
   self,
   shaded: u64,
-  blockers: [Blocker],
+  blockers: [Caster],
   lengths: Lengths,
   hits: [Int; 64],
   lit: u64,
