@@ -1,4 +1,5 @@
-// Follows a mirror's reflected rays, 64 at a time, and blames each on the first mirror in its way.
+// Follows a mirror's reflected rays, 64 at a time. A blocked ray is blamed on the first-listed
+// mirror that it meets no more than a micrometer beyond the nearest.
 //
 // It's all in double precision, with the same arithmetic as testing every pair.
 part proofs/rays
@@ -10,7 +11,7 @@ import ./ledger { Ledger }
 import ./light
 import ./samples { PerSide, position }
 import ./shade_map { ShadeMap, bits_per_row }
-import ./shadow { Caster, is_tied }
+import ./shadow { Caster, is_tied, micrometer }
 import ./tracking { Pose, Vector, Weight }
 
 // The ray from the point (s, t) ends at the tower's plane, after `middle + s * per_s + t * per_t`.
@@ -63,8 +64,9 @@ spec fn Bundle.ties(
   blockers: [Caster],
   lengths: Lengths,
 ) -> Bool {
-  @meets(bit, blocker, lengths)
-    and every other in blockers { @distance(bit, blocker) <= @distance(bit, other) + 1e-6 }
+  @meets(bit, blocker, lengths) and every other in blockers {
+    @distance(bit, blocker) <= @distance(bit, other) + micrometer
+  }
 }
 
 // The blocker at this position is the earliest that ties.
@@ -111,7 +113,9 @@ inline fn Bundle.first_hits(self, blockers: [Caster], lengths: Lengths) -> [Int;
   }
 
   prove every bit in 0..64 {
-    every other in blockers { nearest[bit] + 1e-6 <= @distance(bit, other) + 1e-6 }
+    every other in blockers {
+      nearest[bit] + micrometer <= @distance(bit, other) + micrometer
+    }
   } by {
     rounding_keeps_order(nearest[bit], @distance(bit, other))
   }

@@ -1,7 +1,7 @@
 // The sample points of one mirror, and the caster that's to blame for each.
 import ./blame { Blame, MirrorIndex, points_of, total_points }
 import ./block { lower }
-import ./shadow { Caster, is_tied }
+import ./shadow { Caster, is_tied, micrometer }
 import ./tracking { Weight }
 
 pub type PerSide = Int where 1 <= it <= 1000
@@ -87,7 +87,7 @@ spec fn Samples.are_blamed_on(self, casters: [Caster]) -> Bool {
 }
 
 spec fn ties(caster: Caster, s: F64, t: F64, nearest: F64) -> Bool {
-  caster.shadow.distance_at(s, t) <= nearest + 1e-6
+  caster.shadow.distance_at(s, t) <= nearest + micrometer
 }
 
 inline fn Samples.add_shadow(edit self, caster: Caster) {

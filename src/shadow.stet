@@ -15,6 +15,10 @@ pub const tie_distance = 1e-6
 
 pub inline fn is_tied(distance: F64, nearest: F64) -> Bool { distance <= nearest + tie_distance }
 
+// The claims about ties give the rule's own figure, and don't use `tie_distance`. If they did, a
+// slip in that would change them along with the code, and they'd still be proved.
+pub const micrometer = 1e-6
+
 // The ray from the receiver's point (s, t) meets the caster's plane at
 // `middle + s * per_s + t * per_t`. There, x and y are the caster's own s and t, and z is how far
 // the ray has gone.

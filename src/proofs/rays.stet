@@ -56,5 +56,5 @@ proof fn Bundle.hits_are_blocked(
 
 // So what ties with the nearest blocker is within a micrometer beyond any other.
 proof fn rounding_keeps_order(near: F64, far: F64) {
-  claim if near <= far { near + 1e-6 <= far + 1e-6 }
+  claim if near <= far { near + micrometer <= far + micrometer }
 }
