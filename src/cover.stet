@@ -5,20 +5,8 @@
 import masks
 import ./blame { MirrorIndex }
 import ./block { higher, lanes, lower }
+import ./point_sets { Packing, PerRow, most_per_side }
 import ./scene { Silhouette }
-
-// A set of points has a bit for each, row by row. It takes 1, 4 or 16 words, for rows of 8, 16 or
-// 32 bits. A row has fewer than 32 points, so that its end is a valid shift.
-pub const most_per_side = 31
-pub type PerRow = Int where 1 <= it <= most_per_side
-
-pub inline fn row_bits(words: Int) -> Int {
-  if words == 1 { 8 } else if words == 4 { 16 } else { 32 }
-}
-
-pub fn words_for(per_side: PerRow) -> Int {
-  if per_side <= 8 { 1 } else if per_side <= 16 { 4 } else { 16 }
-}
 
 // The sample points of a mirror. Its half width and half height are in the silhouettes' units.
 pub data Lattice { per_side: PerRow, half_width: F32, half_height: F32 }
@@ -153,7 +141,7 @@ pub inline fn Edges.of(
 pub inline fn Edges.draw<words>(self) -> Covers<words> {
   (first, second) = (@bands[0], @bands[1])
   var points = [[u64(0); lanes]; words], doubts = [u32(0); lanes]
-  bits = row_bits(words)
+  bits = Packing.in_words(words).row_bits
   for word in 0..words {
     var halves = [[u32(0); lanes]; 2]
     for half in 0..2 {

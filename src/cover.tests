@@ -1,6 +1,7 @@
 import random
 import vectors { vec3 }
 import ./field { Field }
+import ./point_sets { words_for }
 import ./samples
 import ./scene { Scene }
 import ./shadow { Shadow }
@@ -40,7 +41,7 @@ fn compare<words>(field: Field, view: View, per_side: PerRow) -> Int {
     is_unsure = (found.unsure >> caster) & 1 == 1
     for row, t in steps {
       for column, s in steps {
-        bit = row * row_bits(words) + column
+        bit = row * Packing.in_words(words).row_bits + column
         is_covered = (found.points[bit / 64][caster] >> (bit % 64)) & 1 == 1
         expect is_covered == shadow.distance_at(s, t).is_finite() or (is_covered and is_unsure)
       }

@@ -8,10 +8,11 @@ part proofs/light
 
 import masks
 import ./blame { MirrorIndex }
-import ./cover { Covers, Edges, Lattice, PerRow, row_bits, words_for }
+import ./cover { Covers, Edges, Lattice }
 import ./block { lanes }
 import ./ledger { Ledger }
 import ./pairs { Pair, Pairs, most_receivers, receiver_of }
+import ./point_sets { Packing, PerRow, ones_are_counted, words_for }
 import ./samples { position }
 import ./shade_map { ShadeMap }
 import ./shadow { Shadow }
@@ -137,14 +138,15 @@ pub fn Light.new(lattice: Lattice) -> Light {
   claim identical(result.lattice, lattice)
 
   words = words_for(lattice.per_side)
+  packing = Packing.in_words(words)
   var every_point = List.filled(words, u64(0))
   for row in 0..lattice.per_side {
     invariant every bit in 0..64 * words {
       has_point(every_point, bit)
-        == (bit < row * row_bits(words) and is_sample(bit, lattice.per_side, words))
+        == (bit < row * packing.row_bits and is_sample(bit, lattice.per_side, words))
     }
 
-    bit = row * row_bits(words)
+    bit = packing.bit_of(0, row)
     proof adding_a_row(every_point[bit / 64], bit % 64, lattice.per_side)
     every_point[bit / 64] |= ((u64(1) << lattice.per_side) - 1) << (bit % 64)
   }
@@ -251,7 +253,7 @@ inline fn each_bit(words: [u64], visit: fn(Int)) {
 }
 
 pub spec fn Light.doubts(self, receiver: Int, column: Int, row: Int) -> Bool {
-  @fate(receiver, row * row_bits(@words) + column) is :doubtful
+  @fate(receiver, row * Packing.in_words(@words).row_bits + column) is :doubtful
 }
 
 // The points that were counted and those that are doubtful are different ones.
@@ -271,7 +273,7 @@ pub inline fn Light.is_doubtful(self, receiver: u8, column: Int, row: Int) -> Bo
     result == @doubts(receiver, column, row)
   }
 
-  bit = row * row_bits(@words) + column
+  bit = Packing.in_words(@words).bit_of(column, row)
   (@doubtful[receiver * @words + bit / 64] >> (bit % 64)) & 1 == 1
 }
 
@@ -306,7 +308,7 @@ pub inline fn Light.add_to_map(self, receiver: Size, seat: Int, edit map: ShadeM
 
 // The smallest patch that holds the receiver's lit points, or none if it has none.
 pub fn Light.lit_patch(self, receiver: u8) -> Patch? {
-  bits = row_bits(@words)
+  bits = Packing.in_words(@words).row_bits
   var columns: u64 = 0, first_bit = 64 * @words, end_bit = 0
   for word, points in @lit.chunk(receiver, @words) {
     columns |= points
@@ -322,6 +324,7 @@ pub fn Light.lit_patch(self, receiver: u8) -> Patch? {
   if bits <= 8 { columns |= columns >> 8 }
   columns &= (u64(1) << bits) - 1
 
+  // A row's bits are a power of two, so this finds a bit's row without dividing.
   shift = bits.bit_width() - 1
   per_step = 1.0 / F32(@lattice.per_side)
   (left, right) = (columns.trailing_zeros(), columns.bit_width() - 1)
@@ -630,7 +633,7 @@ fn shaded_among<words>(points: [u64; words], cast: Shadow?, per_side: Int) -> [u
   var shaded = [u64(0); words]
   shadow = cast else return shaded
   each_bit(points, bit => {
-    (column, row) = (bit % row_bits(words), bit / row_bits(words))
+    (column, row) = Packing.in_words(words).point_at(bit)
     distance = shadow.distance_at(position(column, per_side), position(row, per_side))
     shaded[bit / 64] |= u64(distance < F64.infinity()) << (bit % 64)
   })

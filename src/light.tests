@@ -1,5 +1,3 @@
-import ./cover { PerRow }
-
 fn Light.take(edit self, receiver: u8, set: [u64]) {
   @set_aside(receiver, set, proof_only(Pair { receiver, depth: 0, caster: 0 }))
 }
@@ -13,7 +11,7 @@ test "the lit patch is the smallest that holds a receiver's lit points" (
   lit = spots.first_items(4).map(((column, row)) => (column % per_side, row % per_side))
   var others = List.filled(light.words, u64.max_value())
   for (column, row) in lit {
-    bit = row * row_bits(light.words) + column
+    bit = row * Packing.in_words(light.words).row_bits + column
     others[bit / 64] &= ~(u64(1) << (bit % 64))
   }
 

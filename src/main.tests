@@ -1,7 +1,7 @@
 // These tests run the real main on a simulated machine.
 import random
 import server/scenarios { CommandResult, run_command }
-import ./cover
+import ./point_sets
 
 // The tower is far to the south, so with the sun on the southern horizon the mirrors stand upright
 // and face it. Then front covers the east half of middle, and the east quarter of back. Middle
@@ -832,7 +832,7 @@ test "a tie is measured from the nearest mirror" with scenarios {
 test "the help says what more than the quick test's samples cost" with scenarios {
   with_files(() => {
     expect run_command("--help").stdout
-      .contains("Going above --samples {cover.most_per_side} takes ten or more times as long.")
+      .contains("Going above --samples {point_sets.most_per_side} takes ten or more times as long.")
   })
 }
 

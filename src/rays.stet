@@ -8,9 +8,9 @@ import masks { Lane64 }
 import ./blame { MirrorIndex }
 import ./block { lower }
 import ./ledger { Ledger }
-import ./light
+import ./point_sets { Packing }
 import ./samples { PerSide, position }
-import ./shade_map { ShadeMap, bits_per_row }
+import ./shade_map { ShadeMap }
 import ./shadow { Caster, is_tied, micrometer }
 import ./tracking { Pose, Vector, Weight }
 
@@ -35,15 +35,14 @@ pub inline fn Lengths.at(self, s: F64, t: F64) -> F64 { @middle + @per_s * s + @
 type Bundle { s: [F64; 64], t: [F64; 64], points: u64 }
 
 fn Bundle.new(word: Size, per_side: PerSide) -> Bundle {
-  (first, row_bits) = (64 * word, bits_per_row(per_side))
-  var s = [0.0; 64], t = [0.0; 64]
+  packing = Packing.of(per_side)
+  var s = [0.0; 64], t = [0.0; 64], points: u64 = 0
   for k in 0..64 {
-    s[k] = position((first + k) % row_bits, per_side)
-    t[k] = position((first + k) / row_bits, per_side)
+    (column, row) = packing.point_at(64 * word + k)
+    (s[k], t[k]) = (position(column, per_side), position(row, per_side))
+    points |= u64(column < per_side and row < per_side) << k
   }
 
-  points =
-    masks.bitmask_x64(k => (first + k) % row_bits < per_side and (first + k) / row_bits < per_side)
   Bundle { s, t, points }
 }
 
@@ -233,7 +232,7 @@ inline fn Bundle.trace(
 pub type Rays { bundles: List<Bundle> }
 
 pub fn Rays.new(per_side: PerSide) -> Rays {
-  words = (bits_per_row(per_side) * per_side).ceil_div(64)
+  words = (Packing.of(per_side).row_bits * per_side).ceil_div(64)
   Rays { bundles: List.filled_by(words, word => Bundle.new(word, per_side)) }
 }
 

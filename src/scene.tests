@@ -1,6 +1,6 @@
 import random
 import vectors { vec3 }
-import ./cover
+import ./point_sets { PerRow }
 import ./tracking { Mirror, Shape, Sun }
 
 // The first mirror lies flat under a sun that's overhead, and the second is edge-on to one on the
@@ -53,7 +53,7 @@ fn holds(box: Bounds, point: Vector) -> Bool {
 test "a query's box holds the corners of its patch, or of all the sample points" (
   seed: u32,
   sun: Sun,
-  per_side: cover.PerRow,
+  per_side: PerRow,
 ) {
   (field, view) = (field_of(seed), View.from(sun))
   var scene = Scene.new(), rng = random.new(seed)

@@ -1,17 +1,10 @@
 // Which sample points of a tile's mirrors are shaded under one sun, as a bit for each.
-import ./cover { PerRow }
+import ./point_sets { Packing }
 import ./samples { PerSide, Samples }
-
-// A mirror's points go row by row, and a row takes this many bits. That's as in the quick test's
-// sets, for the sizes that it handles.
-pub fn bits_per_row(per_side: PerSide) -> PerSide {
-  per_row = PerRow.of(per_side) else return per_side
-  cover.row_bits(cover.words_for(per_row))
-}
 
 // The bit for a point of `Samples`.
 spec fn bit_of(point: Int, per_side: PerSide) -> Int {
-  point / per_side * bits_per_row(per_side) + point % per_side
+  point / per_side * Packing.of(per_side).row_bits + point % per_side
 }
 
 // It has a set for each seat. A set ends with its last word that has any shade, so a
@@ -67,12 +60,12 @@ pub inline fn ShadeMap.add(edit self, seat: Int, word: Size, points: u64) {
 pub fn ShadeMap.add_samples(edit self, seat: Int, samples: Samples, per_side: PerSide) {
   claim @has_added(old self, seat, samples, per_side, per_side * per_side)
 
-  row_bits = bits_per_row(per_side)
+  packing = Packing.of(per_side)
   for point in 0..per_side * per_side {
     invariant @has_added(old self, seat, samples, per_side, point)
 
     if samples.has_caster(point) {
-      bit = point / per_side * row_bits + point % per_side
+      bit = packing.bit_of(point % per_side, point / per_side)
       @add(seat, bit / 64, u64(1) << (bit % 64))
     }
   }

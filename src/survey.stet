@@ -6,13 +6,14 @@
 part tangles, quick, exact
 
 import ./blame { Blame }
-import ./cover { Lattice, PerRow }
+import ./cover { Lattice }
 import ./field { Field, Tile }
 import ./grid { Grid, Queries, most_queries }
 import ./ledger { Ledger }
 import ./light { Light, Shade, are_entered, counted_for }
 import ./outlines { Outlines }
 import ./pairs { Pair, Pairs }
+import ./point_sets { PerRow }
 import ./samples { PerSide, Samples }
 import ./scene { Scene, crowded, depth_reach, tangled, usual }
 import ./shade_map { ShadeMap }

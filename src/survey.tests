@@ -428,7 +428,7 @@ test "an echo casts no shadow, even if it's nearly edge-on" (seed: u32) {
 
 // The bits that a map should have for one mirror, from testing it against every other.
 fn plain_set(outlines: [tracking.Outline], receiver: Int, per_side: PerSide) -> List<u64> {
-  row_bits = shade_map.bits_per_row(per_side)
+  row_bits = point_sets.Packing.of(per_side).row_bits
   var set = List.filled(row_bits.pow(2).ceil_div(64), u64(0))
   for caster, outline in outlines {
     if caster == receiver { continue }

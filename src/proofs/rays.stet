@@ -34,7 +34,7 @@ proof fn one_more_blocker(blockers: [Caster], at: Int, hits: [Int; 64], lit: u64
         + if neighbor == blockers[at].index { blocked.count_ones() } else { 0 }
   }
 
-  light.ones_are_counted(blocked, 0, bit => 0 <= bit < 64 and has_bit(blocked, bit))
+  point_sets.ones_are_counted(blocked, 0, bit => 0 <= bit < 64 and has_bit(blocked, bit))
 }
 
 proof fn Bundle.hits_are_blocked(
