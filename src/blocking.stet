@@ -1,7 +1,7 @@
 // Counts the blocked points of one tile, from the map of each sun's shade.
 import ./blame { Blame }
-import ./block { lanes }
 import ./field { Field, Tile }
+import ./lanewise { lanes }
 import ./ledger { Ledger }
 import ./poses { Poses }
 import ./rays { Lengths, Rays }
@@ -86,8 +86,8 @@ spec fn blockers_among(
   own: Pose,
 ) -> List<Caster> {
   obstacles.filter_map(obstacle => {
-    block = try field.blocks.get(obstacle.place / lanes)
-    pose = block.mirror(obstacle.place % lanes).pose(field.shape, view)
+    group = try field.groups.get(obstacle.place / lanes)
+    pose = group.mirror(obstacle.place % lanes).pose(field.shape, view)
     shadow = try Shadow.along(ray, pose, own, field.shape)
     if shadow.misses() { none } else { some(Caster { index: obstacle.index, shadow }) }
   })

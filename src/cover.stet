@@ -4,7 +4,7 @@
 // too large and a little too small, and is only sure of the answer if both cover the same points.
 import masks
 import ./blame { MirrorIndex }
-import ./block { higher, lanes, lower }
+import ./lanewise { higher, lanes, lower }
 import ./point_sets { Packing, PerRow, most_per_side }
 import ./scene { Silhouette }
 

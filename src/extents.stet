@@ -1,7 +1,7 @@
 // A tree of boxes on the ground, in which a node's 16 children are tested at once.
 import masks
 import vectors { vec3 }
-import ./block { lanes }
+import ./lanewise { lanes }
 import ./tracking { Vector }
 
 // A box on the ground that holds some mirrors' centers.

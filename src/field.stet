@@ -1,6 +1,6 @@
 // The mirrors, in an order that keeps neighbors together.
 //
-// Sixteen mirrors in that order make a block, and a run of blocks makes a plot. A plot's chosen
+// Sixteen mirrors in that order make a group, and a run of groups makes a plot. A plot's chosen
 // mirrors come first in it. They make a tile, which one core surveys at a time, while the rest
 // only shade and block.
 //
@@ -12,15 +12,16 @@ import parallel
 import sorted
 import vectors { vec3 }
 import ./blame { MirrorIndex }
-import ./block { Block, lanes }
 import ./extents { Beam, Extent, Tree, extent_of, point }
+import ./group { Group }
 import ./horizon { Horizon, SkySpot }
+import ./lanewise { lanes }
 import ./tracking { Mirror, Shape, Vector }
 
-// Its last block may go on with mirrors that weren't chosen. Its size and extent leave those out.
-pub data Tile { first_block: Size, end_block: Size, size: Size, extent: Extent }
+// Its last group may go on with mirrors that weren't chosen. Its size and extent leave those out.
+pub data Tile { first_group: Size, end_group: Size, size: Size, extent: Extent }
 
-pub inline fn Tile.place_of(self, seat: Int) -> Int { @first_block * lanes + seat }
+pub inline fn Tile.place_of(self, seat: Int) -> Int { @first_group * lanes + seat }
 
 // Where a chosen mirror is surveyed: its tile's number, and its seat in that tile.
 pub data Seating { index: MirrorIndex, tile: u32, seat: u32 }
@@ -28,7 +29,7 @@ pub data Seating { index: MirrorIndex, tile: u32, seat: u32 }
 pub type Field {
   pub readonly shape: Shape,
   pub readonly diagonal: F64,
-  pub readonly blocks: List<Block>,
+  pub readonly groups: List<Group>,
   pub readonly tiles: List<Tile>,
 
   // Every plot but the last has this many mirrors, so no tile has more.
@@ -40,7 +41,7 @@ pub type Field {
   // Whether each mirror is chosen, by its index.
   is_chosen: List<Bool>,
 
-  // These have an item or a leaf for each block.
+  // These have an item or a leaf for each group.
   horizons: List<Horizon>,
   tree: Tree,
 }
@@ -67,16 +68,16 @@ pub fn Field.new(
   tiles = cut_tiles(edit order, mirrors, is_chosen, plot_size)
   places = places_in(order)
 
-  var blocks = blocks_in(order, mirrors)
-  extents = blocks.map(block => extent_of(block.size, lane => point(block.mirror(lane).from_tower)))
+  var groups = groups_in(order, mirrors)
+  extents = groups.map(group => extent_of(group.size, lane => point(group.mirror(lane).from_tower)))
   tree = Tree.over(extents)
   diagonal = shape.diagonal()
   reach = reach_of(diagonal)
-  mark_crowded(edit blocks, extents, tree, reach)
+  mark_crowded(edit groups, extents, tree, reach)
   horizons =
-    parallel.filled_by(blocks.size, number => Horizon.of(number, blocks, extents, tree, reach))
+    parallel.filled_by(groups.size, number => Horizon.of(number, groups, extents, tree, reach))
 
-  Field { shape, diagonal, blocks, tiles, plot_size, places, is_chosen, horizons, tree }
+  Field { shape, diagonal, groups, tiles, plot_size, places, is_chosen, horizons, tree }
 }
 
 // If few mirrors are chosen, the plots are smaller, so that there are `least_tiles` to share among
@@ -91,7 +92,7 @@ fn plot_size_for(choice_size: Size, least_tiles: Size) -> Size {
 inline fn index_of(item: u64) -> MirrorIndex { u32.wrap(item) }
 
 // Cuts the mirrors in two across their longest side, and then each part. The first part's size is a
-// power of two, so no plot, block or node lies on both sides of a cut that's larger than it.
+// power of two, so no plot, group or node lies on both sides of a cut that's larger than it.
 fn arrange(edit order: [u64], mirrors: [Mirror]) {
   if order.size <= lanes { return }
 
@@ -128,8 +129,8 @@ fn cut_tiles(
     if size == 0 { continue }
     if size < plot.size { plot.sort_by(item => not is_chosen[index_of(item)]) }
     tiles.push(Tile {
-      first_block: first / lanes,
-      end_block: (first + size).ceil_div(lanes),
+      first_group: first / lanes,
+      end_group: (first + size).ceil_div(lanes),
       size,
       extent: extent_of(size, seat => point(mirrors[index_of(plot[seat])].from_tower)),
     })
@@ -146,29 +147,29 @@ fn places_in(order: [u64]) -> List<u32> {
   places
 }
 
-fn blocks_in(order: [u64], mirrors: [Mirror]) -> List<Block> {
+fn groups_in(order: [u64], mirrors: [Mirror]) -> List<Group> {
   List.filled_by(order.size.ceil_div(lanes), number => {
     first = number * lanes
-    Block.of(mirrors, min(lanes, order.size - first), lane => index_of(order[first + lane]))
+    Group.of(mirrors, min(lanes, order.size - first), lane => index_of(order[first + lane]))
   })
 }
 
-fn mark_crowded(edit blocks: [Block], extents: [Extent], tree: Tree, reach: F64) {
+fn mark_crowded(edit groups: [Group], extents: [Extent], tree: Tree, reach: F64) {
   crowded = parallel.filled_by(
-    blocks.size,
-    number => crowded_in(number, blocks, extents[number], tree, reach),
+    groups.size,
+    number => crowded_in(number, groups, extents[number], tree, reach),
   )
-  for number, edit block in blocks { block.crowded = crowded[number] }
+  for number, edit group in groups { group.crowded = crowded[number] }
 }
 
-fn crowded_in(number: Int, blocks: [Block], extent: Extent, tree: Tree, reach: F64) -> u16 {
+fn crowded_in(number: Int, groups: [Group], extent: Extent, tree: Tree, reach: F64) -> u16 {
   around = Beam.new(extent, reach, vec3(0.0, 0.0, 0.0))
   var crowded: u16 = 0
   tree.search(
     edit crowded,
     (found, node) => if found == u16.max_value() { 0 } else { node.touched_by(around) },
     (edit found, other) => {
-      found |= blocks[number].near(blocks[other], other == number, reach)
+      found |= groups[number].near(groups[other], other == number, reach)
     },
   )
 
@@ -178,11 +179,11 @@ fn crowded_in(number: Int, blocks: [Block], extent: Extent, tree: Tree, reach: F
 pub inline fn Field.mirror(self, index: MirrorIndex) -> Mirror { @mirror_at(@places[index]) }
 
 pub inline fn Field.mirror_at(self, place: Size) -> Mirror {
-  @blocks[place / lanes].mirror(place % lanes)
+  @groups[place / lanes].mirror(place % lanes)
 }
 
 pub fn Field.is_chosen_at(self, place: Size) -> Bool {
-  @is_chosen[@blocks[place / lanes].indexes[place % lanes]]
+  @is_chosen[@groups[place / lanes].indexes[place % lanes]]
 }
 
 // The chosen mirrors, in the order of the input.
@@ -197,7 +198,7 @@ pub fn Field.seatings(self) -> List<Seating> {
       == range_list(0, index).filter(at => @is_chosen[at])
 
     if not @is_chosen[index] { continue }
-    tile = @tiles.partition_point(one => one.end_block * lanes <= place)
+    tile = @tiles.partition_point(one => one.end_group * lanes <= place)
     seatings.push(Seating { index: u32(index), tile: u32(tile), seat: u32(place % @plot_size) })
   }
 
@@ -208,16 +209,16 @@ pub fn Field.seatings(self) -> List<Seating> {
 // than any rounding error.
 pub fn reach_of(diagonal: F64) -> F64 { 1.01 * diagonal }
 
-// Replaces `found` with the tile's blocks that could be shaded or cast shade, and then the other
-// blocks that could shade it. Returns how many of the tile's own mirrors are in them.
-pub fn Field.blocks_in_view(self, tile: Tile, sunward: Vector, edit found: List<u32>) -> Size {
+// Replaces `found` with the tile's groups that could be shaded or cast shade, and then the other
+// groups that could shade it. Returns how many of the tile's own mirrors are in them.
+pub fn Field.groups_in_view(self, tile: Tile, sunward: Vector, edit found: List<u32>) -> Size {
   sun = SkySpot.of(sunward)
   found.clear()
   var own: Size = 0
-  for block in tile.first_block..tile.end_block {
-    if @horizons[block].is_above(sun) {
-      found.push(u32(block))
-      own += min(lanes, tile.size - (block - tile.first_block) * lanes)
+  for group in tile.first_group..tile.end_group {
+    if @horizons[group].is_above(sun) {
+      found.push(u32(group))
+      own += min(lanes, tile.size - (group - tile.first_group) * lanes)
     }
   }
 
@@ -226,16 +227,16 @@ pub fn Field.blocks_in_view(self, tile: Tile, sunward: Vector, edit found: List<
   @tree.search(
     edit found,
     (_, node) => node.touched_by(beam),
-    (edit blocks, block) => {
-      is_own = tile.first_block <= block < tile.end_block
-      if not is_own and @horizons[block].is_above(sun) { blocks.push(u32(block)) }
+    (edit groups, group) => {
+      is_own = tile.first_group <= group < tile.end_group
+      if not is_own and @horizons[group].is_above(sun) { groups.push(u32(group)) }
     },
   )
 
   own
 }
 
-// Visits each block whose box the beam touches.
+// Visits each group whose box the beam touches.
 pub fn Field.search<T: Any>(self, beam: Beam, edit found: T, visit: fn(edit T, Int)) {
   @tree.search(edit found, (_, node) => node.touched_by(beam), visit)
 }

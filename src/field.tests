@@ -18,14 +18,14 @@ test "every mirror has a place of its own, in one tile" {
   mirrors = scattered(1, each(0, 1, 16, 17, 64, 65, 257, 4200))
   field = Field.new(heliostat, mirrors)
   for index, place in field.places {
-    block = field.blocks[place / lanes]
-    expect place % lanes < block.size and block.indexes[place % lanes] == index
-    expect block.mirror(place % lanes) == mirrors[index]
+    group = field.groups[place / lanes]
+    expect place % lanes < group.size and group.indexes[place % lanes] == index
+    expect group.mirror(place % lanes) == mirrors[index]
     tile = field.tiles[place / field.plot_size]
-    expect tile.first_block <= place / lanes < tile.end_block
+    expect tile.first_group <= place / lanes < tile.end_group
   }
 
-  expect field.blocks.sum(block => block.size) == mirrors.size
+  expect field.groups.sum(group => group.size) == mirrors.size
   expect field.tiles.sum(tile => tile.size) == mirrors.size
 }
 
@@ -37,8 +37,8 @@ test "the tiles have each chosen mirror once, and no other" (seed: u32) {
   var times = List.filled(mirrors.size, 0)
   for tile in field.tiles {
     expect 0 < tile.size <= field.plot_size
-    for place in tile.first_block * lanes..tile.first_block * lanes + tile.size {
-      times[field.blocks[place / lanes].indexes[place % lanes]] += 1
+    for place in tile.first_group * lanes..tile.first_group * lanes + tile.size {
+      times[field.groups[place / lanes].indexes[place % lanes]] += 1
     }
   }
 
@@ -60,17 +60,17 @@ test "the seatings are the chosen mirrors in order, each where its tile has it" 
   }
 }
 
-test "a tile's view has each block that could shade it, once" (seed: u32, sun: Sun) {
+test "a tile's view has each group that could shade it, once" (seed: u32, sun: Sun) {
   mirrors = scattered(seed, 300)
   field = Field.new(heliostat, mirrors)
   view = View.from(sun)
   tile = field.tiles[seed % 5]
   var found: List<u32> = [999]
-  own = field.blocks_in_view(tile, view.sunward, edit found)
+  own = field.groups_in_view(tile, view.sunward, edit found)
   expect Set.of(found).size == found.size
-  own_blocks = found.filter(block => tile.first_block <= block < tile.end_block)
-  expect found[..own_blocks.size] == own_blocks.sorted()
-  expect own == own_blocks.sum(block => field.blocks[block].size)
+  own_groups = found.filter(group => tile.first_group <= group < tile.end_group)
+  expect found[..own_groups.size] == own_groups.sorted()
+  expect own == own_groups.sum(group => field.groups[group].size)
 
   for receiver, place in field.places {
     if place / field.plot_size != seed % 5 { continue }
@@ -86,11 +86,11 @@ test "a tile's view has each block that could shade it, once" (seed: u32, sun: S
   }
 }
 
-test "a high sun leaves most blocks out of a tile's view" {
+test "a high sun leaves most groups out of a tile's view" {
   field = Field.new(heliostat, scattered(1, 2000))
   var found = List<u32>()
-  _ = field.blocks_in_view(field.tiles[7], vec3(0.0, 0.6, 0.8), edit found)
-  expect found.size < field.blocks.size / 4
+  _ = field.groups_in_view(field.tiles[7], vec3(0.0, 0.6, 0.8), edit found)
+  expect found.size < field.groups.size / 4
 }
 
 test "a mirror is crowded if another is within reach" (seed: u32, count: u8) {
@@ -100,7 +100,7 @@ test "a mirror is crowded if another is within reach" (seed: u32, count: u8) {
     center = mirrors[index].from_tower
     within_reach =
       mirrors.count(other => (other.from_tower - center).length() <= reach_of(field.diagonal))
-    expect ((field.blocks[place / lanes].crowded >> (place % lanes)) & 1 == 1) == (within_reach > 1)
+    expect ((field.groups[place / lanes].crowded >> (place % lanes)) & 1 == 1) == (within_reach > 1)
   }
 }
 
@@ -114,8 +114,8 @@ test "a tile's view has mirrors that are a whole diagonal beside its rays, or be
   centers = List.filled(smallest_plot, heap) + List.filled(smallest_plot, heap + offset)
   field = Field.new(heliostat, centers.filter_map(center => Mirror.at(center, vec3(0.0, 0.0, 0.0))))
   var found = List<u32>()
-  _ = field.blocks_in_view(field.tiles[field.places[0] / field.plot_size], view.sunward, edit found)
-  expect found.size == field.blocks.size
+  _ = field.groups_in_view(field.tiles[field.places[0] / field.plot_size], view.sunward, edit found)
+  expect found.size == field.groups.size
 }
 
 test "two lone mirrors are in view when the sun sees them a whole diagonal apart" {
@@ -125,5 +125,5 @@ test "two lone mirrors are in view when the sun sees them a whole diagonal apart
   centers = [vec3(300.0, 200.0, -100.0), vec3(300.0, 200.0, -100.0) + level]
   field = Field.new(heliostat, centers.filter_map(center => Mirror.at(center, vec3(0.0, 0.0, 0.0))))
   var found = List<u32>()
-  expect field.blocks_in_view(field.tiles[0], view.sunward, edit found) == 2
+  expect field.groups_in_view(field.tiles[0], view.sunward, edit found) == 2
 }

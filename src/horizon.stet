@@ -1,4 +1,4 @@
-// How high the sun has to be for a block's mirrors to be clear of all others, in its view. Above
+// How high the sun has to be for a group's mirrors to be clear of all others, in its view. Above
 // that they can't shade or be shaded, so they needn't be put in the grid.
 //
 // Lengths here are in reaches. Say that one mirror is `aside` from another across the sun's
@@ -6,8 +6,9 @@
 // under 1, and the sine of the sun's elevation is under (sqrt(1 - aside^2) + rise) / along.
 import masks
 import math { pi }
-import ./block { Block, lanes }
 import ./extents { Extent, Tree }
+import ./group { Group }
+import ./lanewise { lanes }
 import ./tracking { Vector }
 
 // Half a turn of azimuth is cut into sectors. Opposite directions are in the same one.
@@ -35,17 +36,17 @@ pub inline fn Horizon.is_above(self, sun: SkySpot) -> Bool { sun.sine <= @sines[
 // No horizon is lower than this sine, which lets the search stop a few mirrors away.
 const lowest = 0.3
 
-// A block that's farther than this is judged by its box, and raises the horizon all around.
+// A group that's farther than this is judged by its box, and raises the horizon all around.
 const nearby = 4.0
 
 pub fn Horizon.of(
   number: Int,
-  blocks: [Block],
+  groups: [Group],
   extents: [Extent],
   tree: Tree,
   reach: F64,
 ) -> Horizon {
-  if blocks[number].crowded != 0 { return Horizon { sines: [255; sectors] } }
+  if groups[number].crowded != 0 { return Horizon { sines: [255; sectors] } }
 
   var all_around = lowest, sines = [F32(0); sectors]
   tree.search(
@@ -56,7 +57,7 @@ pub fn Horizon.of(
       if slope.run > nearby * reach {
         sine = max(sine, (reach + slope.rise) / slope.run)
       } else {
-        raise(edit sines, blocks[number], blocks[other], other == number, reach)
+        raise(edit sines, groups[number], groups[other], other == number, reach)
       }
     },
   )
@@ -86,14 +87,14 @@ const half_sector = ((sector_angle / 2.0).sin(), (sector_angle / 2.0).cos())
 
 claim F64(edge_sine) >= half_sector.0 + 1e-5 and F64(edge_cosine) <= half_sector.1 - 1e-5
 
-// Raises each sector's sine to clear every pair of a mirror from each block.
-simd fn raise(edit sines: [F32; sectors], block: Block, other: Block, is_same: Bool, reach: F64) {
+// Raises each sector's sine to clear every pair of a mirror from each group.
+simd fn raise(edit sines: [F32; sectors], group: Group, other: Group, is_same: Bool, reach: F64) {
   var highest = sines
   for lane in 0..other.size {
     center = other.mirror(lane).from_tower
     var east = [F32(0); lanes], north = [F32(0); lanes], rise = [F32(0); lanes]
     for k in 0..lanes {
-      offset = (block.mirror(k).from_tower - center).scale(1.0 / reach).to_f32()
+      offset = (group.mirror(k).from_tower - center).scale(1.0 / reach).to_f32()
       (east[k], north[k], rise[k]) = (offset.x, offset.y, offset.z.abs())
     }
 
@@ -102,8 +103,8 @@ simd fn raise(edit sines: [F32; sectors], block: Block, other: Block, is_same: B
       east[k] * east[k] + north[k] * north[k] < run * run
     })
 
-    // Within one block, each pair only has to be seen once.
-    var pairs = u64(steep) & ((u64(1) << (if is_same { lane } else { block.size })) - 1)
+    // Within one group, each pair only has to be seen once.
+    var pairs = u64(steep) & ((u64(1) << (if is_same { lane } else { group.size })) - 1)
     while pairs != 0 {
       pair = masks.first_set_bit(pairs)
       pairs = masks.clear_first_set_bit(pairs)

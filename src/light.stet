@@ -9,14 +9,14 @@ part proofs/light
 import masks
 import ./blame { MirrorIndex }
 import ./cover { Covers, Edges, Lattice }
-import ./block { lanes }
+import ./lanewise { lanes }
 import ./ledger { Ledger }
 import ./pairs { Pair, Pairs, most_receivers, receiver_of }
 import ./point_sets { Packing, PerRow, ones_are_counted, words_for }
 import ./samples { position }
+import ./scene { Patch, Scene, Silhouette }
 import ./shade_map { ShadeMap }
 import ./shadow { Shadow }
-import ./scene { Patch, Scene, Silhouette }
 import ./tracking { Weight }
 
 pub type Light {

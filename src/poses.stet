@@ -1,28 +1,29 @@
-// The mirrors' poses under one sun. A block's are worked out when one of them is first needed.
+// The mirrors' poses under one sun. A group's are worked out when one of them is first needed.
 import vectors { vec3 }
-import ./block { Block, lanes }
 import ./field { Field }
+import ./group { Group }
+import ./lanewise { lanes }
 import ./tracking { Pose, Shape, Sun, Vector, View }
 
 pub type Poses {
   pub readonly view: View = View.from(Sun { azimuth: 0.0, elevation: 0.0 }),
 
-  // These have an item for each block.
-  poses: List<BlockPoses>,
+  // These have an item for each group.
+  poses: List<GroupPoses>,
   is_known: List<Bool>,
 }
 
 pub fn Poses.new(field: Field) -> Poses {
-  blocks = field.blocks.size
-  Poses { poses: List.filled(blocks, BlockPoses {}), is_known: List.filled(blocks, false) }
+  groups = field.groups.size
+  Poses { poses: List.filled(groups, GroupPoses {}), is_known: List.filled(groups, false) }
 }
 
 // Every pose that's known is that of the field's mirror under this sun.
 pub spec fn Poses.are_for(self, field: Field, view: View) -> Bool {
   identical(@view, view) and every number, is_known in @is_known {
     if is_known {
-      number < min(@poses.size, field.blocks.size)
-        and @poses[number].are_for(field.blocks[number], field.shape, view, lanes)
+      number < min(@poses.size, field.groups.size)
+        and @poses[number].are_for(field.groups[number], field.shape, view, lanes)
     }
   }
 }
@@ -42,39 +43,39 @@ pub inline fn Poses.at(edit self, field: Field, place: Size) -> Pose {
 
   (number, lane) = (place / lanes, place % lanes)
   if not @is_known[number] {
-    @poses[number].aim(field.blocks[number], field.shape, @view)
+    @poses[number].aim(field.groups[number], field.shape, @view)
     @is_known[number] = true
   }
 
-  @poses[number].at(field.blocks[number], lane)
+  @poses[number].at(field.groups[number], lane)
 }
 
-type BlockPoses {
+type GroupPoses {
   across: Vectors = Vectors {},
   up: Vectors = Vectors {},
   normal: Vectors = Vectors {},
 }
 
-inline fn BlockPoses.at(self, block: Block, lane: Int) -> Pose {
+inline fn GroupPoses.at(self, group: Group, lane: Int) -> Pose {
   Pose {
-    center: block.mirror(lane).from_tower,
+    center: group.mirror(lane).from_tower,
     across: @across.at(lane),
     up: @up.at(lane),
     normal: @normal.at(lane),
   }
 }
 
-spec fn BlockPoses.are_for(self, block: Block, shape: Shape, view: View, count: Int) -> Bool {
+spec fn GroupPoses.are_for(self, group: Group, shape: Shape, view: View, count: Int) -> Bool {
   every lane in 0..min(count, lanes) {
-    identical(@at(block, lane), block.mirror(lane).pose(shape, view))
+    identical(@at(group, lane), group.mirror(lane).pose(shape, view))
   }
 }
 
-simd fn BlockPoses.aim(edit self, block: Block, shape: Shape, view: View) {
-  claim @are_for(block, shape, view, lanes)
+simd fn GroupPoses.aim(edit self, group: Group, shape: Shape, view: View) {
+  claim @are_for(group, shape, view, lanes)
 
   for k in 0..lanes {
-    pose = block.mirror(k).pose(shape, view)
+    pose = group.mirror(k).pose(shape, view)
     @across.set(k, pose.across)
     @up.set(k, pose.up)
     @normal.set(k, pose.normal)

@@ -6,7 +6,7 @@ part proofs/rays
 
 import masks { Lane64 }
 import ./blame { MirrorIndex }
-import ./block { lower }
+import ./lanewise { lower }
 import ./ledger { Ledger }
 import ./point_sets { Packing }
 import ./samples { PerSide, position }

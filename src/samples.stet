@@ -1,6 +1,6 @@
 // The sample points of one mirror, and the caster that's to blame for each.
 import ./blame { Blame, MirrorIndex, points_of, total_points }
-import ./block { lower }
+import ./lanewise { lower }
 import ./shadow { Caster, is_tied, micrometer }
 import ./tracking { Weight }
 

@@ -4,9 +4,10 @@
 // receivers, come first.
 import masks { Lane16 }
 import ./blame { MirrorIndex }
-import ./block { Block, higher, lanes }
 import ./field { Field, Tile }
 import ./grid { Bounds, Boxes }
+import ./group { Group }
+import ./lanewise { higher, lanes }
 import ./pairs { Depth, depth_bits }
 import ./samples { PerSide }
 import ./scratch
@@ -90,8 +91,8 @@ pub type Scene {
   pub readonly receivers: Size = 0,
   pub readonly boxes: Boxes = Boxes {},
   pub readonly silhouettes: List<Silhouette> = [],
-  blocks: List<u32> = [],
-  first_block: u32 = 0,  // This is the tile's, which may not be in the scene.
+  groups: List<u32> = [],
+  first_group: u32 = 0,  // This is the tile's, which may not be in the scene.
 
   // The ids of the mirrors whose status isn't `usual`, in order.
   pub readonly suspects: List<u32> = [],
@@ -107,7 +108,7 @@ pub inline fn Scene.index_of(self, id: Int) -> MirrorIndex {
 pub inline fn Scene.seat_of(self, id: Size) -> Int {
   claim result == @seat(id)
 
-  (Int(@blocks[id / lanes]) - @first_block) * lanes + id % lanes
+  (Int(@groups[id / lanes]) - @first_group) * lanes + id % lanes
 }
 
 // These are the same for claims, which need an answer for any id.
@@ -116,8 +117,8 @@ pub spec fn Scene.neighbor(self, id: Int) -> Int {
 }
 
 pub spec fn Scene.seat(self, id: Int) -> Int {
-  if 0 <= id < @blocks.size * lanes {
-    (@blocks[id / lanes] - @first_block) * lanes + id % lanes
+  if 0 <= id < @groups.size * lanes {
+    (@groups[id / lanes] - @first_group) * lanes + id % lanes
   } else {
     -1
   }
@@ -182,9 +183,9 @@ pub fn Scene.new() -> Scene { Scene {} }
 type Camera { view: View, origin: Vector, ticks_per_meter: F64, half_width: F32, half_height: F32 }
 
 pub fn Scene.project(edit self, field: Field, tile: Tile, view: View) {
-  @receivers = field.blocks_in_view(tile, view.sunward, edit @blocks)
-  @first_block = u32(tile.first_block)
-  room = @blocks.size * lanes
+  @receivers = field.groups_in_view(tile, view.sunward, edit @groups)
+  @first_group = u32(tile.first_group)
+  room = @groups.size * lanes
   if @silhouettes.size < room {
     @boxes = replace(edit @boxes, Boxes {}).grown(room)
     scratch.grow(edit @silhouettes, room, [0; 8])
@@ -192,7 +193,7 @@ pub fn Scene.project(edit self, field: Field, tile: Tile, view: View) {
 
   @suspects.clear()
   (half_width, half_height) = half_sides(field)
-  @project_blocks(field.blocks, Camera {
+  @project_groups(field.groups, Camera {
     view,
     origin: view.project(tile.extent.middle()),
     ticks_per_meter: ticks_per_diagonal / field.diagonal,
@@ -210,16 +211,16 @@ claim F64(least_level_squared) >= 16.0 * tracking.tiny_angle * tracking.tiny_ang
 
 // This is `Mirror.outline` in single precision. Each part of `across` is off by less than 16 units
 // of 2^-24 of half the width, and of `up` by less than 28 such units of half the height.
-simd fn Scene.project_blocks(edit self, blocks: [Block], camera: Camera) {
+simd fn Scene.project_groups(edit self, groups: [Group], camera: Camera) {
   (right, up) = (camera.view.right.to_f32(), camera.view.up.to_f32())
   var at: Size = 0
-  for number in @blocks {
-    block = blocks[number]
+  for number in @groups {
+    group = groups[number]
     var x = [u32(0); lanes], y = [u32(0); lanes], depth = [u32(0); lanes]
     var parts = [[u32(0); lanes]; 8], spread = [F32(0); lanes]
     var east = [F32(0); lanes], north = [F32(0); lanes], rise = [F32(0); lanes]
     for k in 0..lanes {
-      mirror = block.mirror(k)
+      mirror = group.mirror(k)
       center =
         (camera.view.project(mirror.from_tower) - camera.origin).scale(camera.ticks_per_meter)
       (x[k], y[k]) = (round_and_wrap(center.x, 1.0), round_and_wrap(center.y, 1.0))
@@ -251,7 +252,7 @@ simd fn Scene.project_blocks(edit self, blocks: [Block], camera: Camera) {
       may_turn = level_squared <= least_level_squared
       half_x[k] = half_side(across_x.abs() + up_x.abs(), may_turn)
       half_y[k] = half_side(across_y.abs() + up_y.abs(), may_turn)
-      is_crowded = u32(block.crowded) & (u32(1) << k) != 0
+      is_crowded = u32(group.crowded) & (u32(1) << k) != 0
       parts[6][k] = if may_turn | (spread[k] > F32(farthest)) {
         inexact
       } else if is_crowded {
@@ -260,7 +261,7 @@ simd fn Scene.project_blocks(edit self, blocks: [Block], camera: Camera) {
         usual
       }
 
-      parts[7][k] = block.indexes[k]
+      parts[7][k] = group.indexes[k]
     }
 
     edit silhouettes = @silhouettes[at..at + lanes]
@@ -268,7 +269,7 @@ simd fn Scene.project_blocks(edit self, blocks: [Block], camera: Camera) {
       for part in 0..8 { silhouettes[k][part] = parts[part][k] }
     }
 
-    var suspects = u64(masks.bitmask_x16(k => parts[6][k] != usual)) & ((u64(1) << block.size) - 1)
+    var suspects = u64(masks.bitmask_x16(k => parts[6][k] != usual)) & ((u64(1) << group.size) - 1)
     while suspects != 0 {
       @suspects.push(u32(at + masks.first_set_bit(suspects)))
       suspects = masks.clear_first_set_bit(suspects)
@@ -280,7 +281,7 @@ simd fn Scene.project_blocks(edit self, blocks: [Block], camera: Camera) {
     store(edit boxes.right, at, k => x[k] +% half_x[k])
     store(edit boxes.top, at, k => y[k] +% half_y[k])
     store(edit boxes.depths, at, k => depth[k])
-    at += block.size
+    at += group.size
   }
 
   @size = at

@@ -5,9 +5,10 @@
 import masks
 import parallel
 import ./blame { MirrorIndex }
-import ./block { Block, higher, lanes, lower }
 import ./extents { Beam, point }
 import ./field { Field, reach_of }
+import ./group { Group }
+import ./lanewise { higher, lanes, lower }
 import ./tracking { Mirror }
 
 // A mirror whose center is within reach of another's sightline.
@@ -45,12 +46,12 @@ fn obstacles_of(field: Field, place: Size) -> List<Obstacle> {
   var obstacles = List<Obstacle>()
   beam = Beam.new(point(mirror.from_tower), reach, mirror.aim())
   field.search(beam, edit obstacles, (edit found, number) => {
-    block = field.blocks[number]
-    var near = u64(near_sightline(block, mirror, reach))
+    group = field.groups[number]
+    var near = u64(near_sightline(group, mirror, reach))
     while near != 0 {
       lane = masks.first_set_bit(near)
       near = masks.clear_first_set_bit(near)
-      found.push(Obstacle { index: block.indexes[lane], place: u32(number * lanes + lane) })
+      found.push(Obstacle { index: group.indexes[lane], place: u32(number * lanes + lane) })
     }
   })
 
@@ -59,14 +60,14 @@ fn obstacles_of(field: Field, place: Size) -> List<Obstacle> {
   obstacles
 }
 
-// Returns a bit for each of the block's mirrors that's within reach of this one's sightline.
-simd fn near_sightline(block: Block, mirror: Mirror, reach: F64) -> u16 {
+// Returns a bit for each of the group's mirrors that's within reach of this one's sightline.
+simd fn near_sightline(group: Group, mirror: Mirror, reach: F64) -> u16 {
   (aim, length) = (mirror.aim(), mirror.from_tower.length())
   near = masks.bitmask_x16(k => {
-    offset = block.mirror(k).from_tower - mirror.from_tower
+    offset = group.mirror(k).from_tower - mirror.from_tower
     nearest = aim.scale(lower(higher(offset.dot(aim), 0.0), length))
     (offset - nearest).length_squared() <= reach * reach
   })
 
-  near & u16((1 << block.size) - 1)
+  near & u16((1 << group.size) - 1)
 }

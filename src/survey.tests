@@ -120,7 +120,7 @@ test "a field of several tiles agrees with testing every pair" {
   expect counts.count(shares => shares.size > 0) > 300
 }
 
-// The mirrors may collide, or be so far apart that whole blocks are in the clear.
+// The mirrors may collide, or be so far apart that whole groups are in the clear.
 test "chosen mirrors are shaded as in the whole field, and no others are tested" (seed: u32) {
   var rng = random.new(seed)
   spacing = 8.0 + 30.0 * rng.float()

@@ -2,12 +2,11 @@
 import masks
 import vectors { vec3 }
 import ./blame { MirrorIndex }
+import ./lanewise { lanes }
 import ./tracking { Mirror }
 
-pub const lanes = 16
-
-// A block may have fewer than 16 mirrors. It repeats one of them in the spare lanes.
-pub data Block {
+// A group may have fewer than 16 mirrors. It repeats one of them in the spare lanes.
+pub data Group {
   x: [F64; lanes],
   y: [F64; lanes],
   z: [F64; lanes],
@@ -19,26 +18,26 @@ pub data Block {
   crowded: u16 = 0,
 }
 
-pub inline fn Block.mirror(self, lane: Int) -> Mirror {
+pub inline fn Group.mirror(self, lane: Int) -> Mirror {
   Mirror { from_tower: vec3(@x[lane], @y[lane], @z[lane]), per_distance: @per_distance[lane] }
 }
 
 // `index_at` says which of the mirrors goes in each lane.
-pub fn Block.of(mirrors: [Mirror], size: Size, index_at: fn(Int) -> MirrorIndex) -> Block {
+pub fn Group.of(mirrors: [Mirror], size: Size, index_at: fn(Int) -> MirrorIndex) -> Group {
   zeros = [0.0; lanes]
-  var block = Block { x: zeros, y: zeros, z: zeros, per_distance: zeros, indexes: [0; lanes], size }
+  var group = Group { x: zeros, y: zeros, z: zeros, per_distance: zeros, indexes: [0; lanes], size }
   for lane in 0..lanes {
     index = index_at(min(lane, size - 1))
     Mirror { from_tower, per_distance } = mirrors[index]
-    (block.x[lane], block.y[lane], block.z[lane]) = (from_tower.x, from_tower.y, from_tower.z)
-    (block.per_distance[lane], block.indexes[lane]) = (per_distance, index)
+    (group.x[lane], group.y[lane], group.z[lane]) = (from_tower.x, from_tower.y, from_tower.z)
+    (group.per_distance[lane], group.indexes[lane]) = (per_distance, index)
   }
 
-  block
+  group
 }
 
-// Returns a bit for each mirror that's within reach of a different one in the other block.
-pub simd fn Block.near(self, other: Block, is_same: Bool, reach: F64) -> u16 {
+// Returns a bit for each mirror that's within reach of a different one in the other group.
+pub simd fn Group.near(self, other: Group, is_same: Bool, reach: F64) -> u16 {
   var found: u16 = 0
   for lane in 0..other.size {
     center = other.mirror(lane).from_tower
@@ -48,13 +47,4 @@ pub simd fn Block.near(self, other: Block, is_same: Bool, reach: F64) -> u16 {
   }
 
   found & u16((1 << @size) - 1)
-}
-
-// These take one vector instruction, where `max` and `min` take three to deal with NaNs.
-pub inline fn higher<T: Ordered + Plain>(a: T, b: T) -> T {
-  if a > b { a } else { b }
-}
-
-pub inline fn lower<T: Ordered + Plain>(a: T, b: T) -> T {
-  if a < b { a } else { b }
 }
