@@ -6,7 +6,7 @@ import masks
 import ./blame { MirrorIndex }
 import ./lanewise { higher, lanes, lower }
 import ./point_sets { Packing, PerRow, most_per_side }
-import ./scene { Silhouette }
+import ./silhouette { Silhouette, Silhouettes, Status, inexact, tangled }
 
 // The sample points of a mirror. Its half width and half height are in the silhouettes' units.
 pub data Lattice { per_side: PerRow, half_width: F32, half_height: F32 }
@@ -59,7 +59,7 @@ inline fn cross(a: (F32, F32), b: (F32, F32)) -> F32 { a.0.mul_add(b.1, -a.1 * b
 // Where each of 16 shadows' edges are, which is all that's needed to draw them.
 pub type Edges {
   bands: [Bands; 2],
-  statuses: [scene.Status; lanes],
+  statuses: [Status; lanes],
   pub readonly casters: [MirrorIndex; lanes],
 }
 
@@ -84,33 +84,21 @@ pub inline fn Edges.of(
   lattice: Lattice,
 ) -> Edges {
   claim every k in 0..lanes {
-    0 <= caster_at(k) < casters.size and result.casters[k] == casters[caster_at(k)][7]
+    0 <= caster_at(k) < casters.size and result.casters[k] == casters[caster_at(k)].index()
   }
 
-  var rows = [[u32(0); 16]; lanes]
-  for pair in 0..lanes {
-    (receiver, caster) = (receivers[receiver_at(pair)], casters[caster_at(pair)])
-    for k in 0..16 {
-      rows[pair][k] = if k < 8 { receiver[k & 7] } else { caster[k & 7] }
-    }
-  }
-
-  var parts = [[u32(0); lanes]; 16]
-  for part in 0..16 {
-    for k in 0..lanes { parts[part][k] = rows[k][part] }
-  }
-
+  (behind, in_front) = Silhouettes.of_pairs(receivers, receiver_at, casters, caster_at)
   side = F32(lattice.per_side)
   half_diagonal =
     lattice.half_width.mul_add(lattice.half_width, lattice.half_height * lattice.half_height).sqrt()
   zeros = [F32(0); lanes]
   var bands = [Bands { middles: zeros, slopes: zeros, outers: zeros, inners: zeros }; 2]
   for k in 0..lanes {
-    offset = (F32(i32.wrap(parts[0][k] -% parts[8][k])), F32(i32.wrap(parts[1][k] -% parts[9][k])))
-    per_s = (F32.from_bits(parts[2][k]), F32.from_bits(parts[3][k]))
-    per_t = (F32.from_bits(parts[4][k]), F32.from_bits(parts[5][k]))
-    across = (F32.from_bits(parts[10][k]), F32.from_bits(parts[11][k]))
-    up = (F32.from_bits(parts[12][k]), F32.from_bits(parts[13][k]))
+    (receiver, caster) = (behind.at(k), in_front.at(k))
+    (to, from) = (receiver.center(), caster.center())
+    offset = (F32(i32.wrap(to.0 -% from.0)), F32(i32.wrap(to.1 -% from.1)))
+    (per_s, per_t) = (receiver.across(), receiver.up())
+    (across, up) = (caster.across(), caster.up())
     area = cross(across, up)
 
     // The grid can pair mirrors that are far apart, and then the errors are larger.
@@ -135,7 +123,7 @@ pub inline fn Edges.of(
     bands[1].set(k, second)
   }
 
-  Edges { bands, statuses: parts[14], casters: parts[15] }
+  Edges { bands, statuses: in_front.statuses(), casters: in_front.indexes() }
 }
 
 pub inline fn Edges.draw<words>(self) -> Covers<words> {
@@ -164,15 +152,15 @@ pub inline fn Edges.draw<words>(self) -> Covers<words> {
     }
 
     for k in 0..lanes {
-      anywhere = if @statuses[k] == scene.inexact { u32.max_value() } else { 0 }
+      anywhere = if @statuses[k] == inexact { u32.max_value() } else { 0 }
       points[word][k] = u64(halves[0][k] | anywhere) | (u64(halves[1][k] | anywhere) << 32)
     }
   }
 
   Covers {
     points,
-    unsure: masks.bitmask_x16(k => (doubts[k] != 0) | (@statuses[k] >= scene.tangled)),
-    unusual: masks.bitmask_x16(k => @statuses[k] >= scene.tangled),
+    unsure: masks.bitmask_x16(k => (doubts[k] != 0) | (@statuses[k] >= tangled)),
+    unusual: masks.bitmask_x16(k => @statuses[k] >= tangled),
   }
 }
 

@@ -7,6 +7,7 @@
 part proofs/light
 
 import masks
+import cpu/simd512
 import ./blame { MirrorIndex }
 import ./cover { Covers, Edges, Lattice }
 import ./lanewise { lanes }
@@ -14,9 +15,10 @@ import ./ledger { Ledger }
 import ./pairs { Pair, Pairs, most_receivers, receiver_of }
 import ./point_sets { Packing, PerRow, ones_are_counted, words_for }
 import ./samples { position }
-import ./scene { Patch, Scene, Silhouette }
+import ./scene { Patch, Scene }
 import ./shade_map { ShadeMap }
 import ./shadow { Shadow }
+import ./silhouette { Silhouette }
 import ./tracking { Weight }
 
 pub type Light {
@@ -352,7 +354,7 @@ pub spec fn Light.has_added(self, earlier: [Shade], pairs: Pairs, size: Int) -> 
 pub spec fn Light.blames(self, pairs: Pairs, silhouettes: [Silhouette], size: Int) -> Bool {
   size <= min(pairs.size, @blamed.size) and every at in 0..size {
     caster = pairs.items[at].caster
-    caster < silhouettes.size and @blamed[at] == silhouettes[caster][7]
+    caster < silhouettes.size and @blamed[at] == silhouettes[caster].index()
   }
 }
 
@@ -478,6 +480,9 @@ simd fn Light.add_shadows_of<words>(
   claim @has_added(old @shades, pairs, pairs.size)
   claim @blames(pairs, silhouettes, pairs.size)
 
+  // Left to itself, the compiler makes no AVX-512 version for 4 words, and a run takes a tenth
+  // longer.
+  simd512.enable()
   if pairs.size == 0 { return }
 
   // Finding edges is one long chain of steps, so it's done a row early, to overlap with the
@@ -490,7 +495,7 @@ simd fn Light.add_shadows_of<words>(
 
     invariant every k in 0..min(pairs.size - at, lanes) {
       pairs.items[at + k].caster < silhouettes.size
-        and next.casters[k] == silhouettes[pairs.items[at + k].caster][7]
+        and next.casters[k] == silhouettes[pairs.items[at + k].caster].index()
     }
 
     edges = next
@@ -573,7 +578,7 @@ inline fn edges_at(
 ) -> Edges {
   claim every k in 0..min(pairs.size - at, lanes) {
     pairs.items[at + k].caster < silhouettes.size
-      and result.casters[k] == silhouettes[pairs.items[at + k].caster][7]
+      and result.casters[k] == silhouettes[pairs.items[at + k].caster].index()
   }
 
   (keys, casters) = pairs.row(at)

@@ -12,6 +12,7 @@ import ./pairs { Depth, depth_bits }
 import ./samples { PerSide }
 import ./scratch
 import ./shadow
+import ./silhouette { Silhouette, Silhouettes, Status, crowded, inexact, tangled, usual }
 import ./tracking { Vector, View }
 
 // With its margins, the box around an outline still fits the grid.
@@ -64,25 +65,6 @@ const farthest = 250_000.0
 
 claim 2.0 * (farthest + 1.0) * units_per_tick < F64(i32.max_value())
 
-// What's needed to find a mirror's shadow, in one row so that it takes one load:
-// - 0 and 1 are the center, as integers that wrap around.
-// - 2 and 3 are `across`, and 4 and 5 are `up`, as the bits of F32s.
-// - 6 is its `Status`.
-// - 7 is its index in the input.
-pub type Silhouette = [u32; 8]
-
-// A mirror that's `usual` or `crowded` meets every ray in the order of its center's depth, among
-// all the mirrors on that ray. For the first, that's because its bounding sphere touches no other.
-// The second is only so once a survey has checked its neighbors, and marked it `tangled` otherwise.
-//
-// An `inexact` mirror is nearly flat or edge-on, or very far from the tile's middle, so its
-// silhouette can't be trusted. That and a tangled one are unusual, and need the exact test.
-pub type Status = u32
-pub const usual: Status = 0
-pub const crowded: Status = 1
-pub const tangled: Status = 2
-pub const inexact: Status = 3
-
 // Even the smallest mirror's sphere is too far from any other for a tie, unless it's crowded.
 claim field.reach_of(0.001) - 0.001 > 9.0 * shadow.tie_distance
 
@@ -101,7 +83,7 @@ pub type Scene {
 pub inline fn Scene.index_of(self, id: Int) -> MirrorIndex {
   claim result == @neighbor(id)
 
-  @silhouettes[id][7]
+  @silhouettes[id].index()
 }
 
 // A receiver's seat in its tile.
@@ -113,7 +95,7 @@ pub inline fn Scene.seat_of(self, id: Size) -> Int {
 
 // These are the same for claims, which need an answer for any id.
 pub spec fn Scene.neighbor(self, id: Int) -> Int {
-  if 0 <= id < @silhouettes.size { @silhouettes[id][7] } else { -1 }
+  if 0 <= id < @silhouettes.size { @silhouettes[id].index() } else { -1 }
 }
 
 pub spec fn Scene.seat(self, id: Int) -> Int {
@@ -124,10 +106,10 @@ pub spec fn Scene.seat(self, id: Int) -> Int {
   }
 }
 
-pub inline fn Scene.status_of(self, id: Int) -> Status { @silhouettes[id][6] }
+pub inline fn Scene.status_of(self, id: Int) -> Status { @silhouettes[id].status() }
 
 pub inline fn Scene.mark_tangled(edit self, id: Int) {
-  @silhouettes[id][6] = max(@status_of(id), tangled)
+  @silhouettes[id].set_status(max(@status_of(id), tangled))
 }
 
 // A rectangle on a mirror, by its middle and half its sides. The whole mirror is from -1 to 1.
@@ -135,9 +117,9 @@ pub data Patch { s: F32, t: F32, half_s: F32, half_t: F32 }
 
 // The box around a patch of a mirror that isn't unusual.
 pub inline fn Scene.bounds_of(self, id: Int, patch: Patch) -> Bounds {
-  (box, parts) = (@boxes.at(id), @silhouettes[id])
-  (left, right) = patch.span(box.left, box.right, F32.from_bits(parts[2]), F32.from_bits(parts[4]))
-  (bottom, top) = patch.span(box.bottom, box.top, F32.from_bits(parts[3]), F32.from_bits(parts[5]))
+  (box, across, up) = (@boxes.at(id), @silhouettes[id].across(), @silhouettes[id].up())
+  (left, right) = patch.span(box.left, box.right, across.0, up.0)
+  (bottom, top) = patch.span(box.bottom, box.top, across.1, up.1)
   Bounds { left, bottom, right, top }
 }
 
@@ -188,7 +170,7 @@ pub fn Scene.project(edit self, field: Field, tile: Tile, view: View) {
   room = @groups.size * lanes
   if @silhouettes.size < room {
     @boxes = replace(edit @boxes, Boxes {}).grown(room)
-    scratch.grow(edit @silhouettes, room, [0; 8])
+    scratch.grow(edit @silhouettes, room, Silhouette.blank())
   }
 
   @suspects.clear()
@@ -217,15 +199,15 @@ simd fn Scene.project_groups(edit self, groups: [Group], camera: Camera) {
   for number in @groups {
     group = groups[number]
     var x = [u32(0); lanes], y = [u32(0); lanes], depth = [u32(0); lanes]
-    var parts = [[u32(0); lanes]; 8], spread = [F32(0); lanes]
+    var fine_x = [u32(0); lanes], fine_y = [u32(0); lanes], spread = [F32(0); lanes]
     var east = [F32(0); lanes], north = [F32(0); lanes], rise = [F32(0); lanes]
     for k in 0..lanes {
       mirror = group.mirror(k)
       center =
         (camera.view.project(mirror.from_tower) - camera.origin).scale(camera.ticks_per_meter)
       (x[k], y[k]) = (round_and_wrap(center.x, 1.0), round_and_wrap(center.y, 1.0))
-      parts[0][k] = round_and_wrap(center.x, units_per_tick)
-      parts[1][k] = round_and_wrap(center.y, units_per_tick)
+      fine_x[k] = round_and_wrap(center.x, units_per_tick)
+      fine_y[k] = round_and_wrap(center.y, units_per_tick)
       depth[k] = depth_of(center.z)
       spread[k] = F32(higher(higher(center.x.abs(), center.y.abs()), center.z.abs() / 64.0))
 
@@ -234,7 +216,7 @@ simd fn Scene.project_groups(edit self, groups: [Group], camera: Camera) {
       (east[k], north[k], rise[k]) = (halfway.x, halfway.y, halfway.z)
     }
 
-    var half_x = [u32(0); lanes], half_y = [u32(0); lanes]
+    var half_x = [u32(0); lanes], half_y = [u32(0); lanes], silhouettes = Silhouettes.blank()
     for k in 0..lanes {
       level_squared = higher(east[k].mul_add(east[k], north[k] * north[k]), least_level_squared)
       (level, length) = (level_squared.sqrt(), rise[k].mul_add(rise[k], level_squared).sqrt())
@@ -246,14 +228,12 @@ simd fn Scene.project_groups(edit self, groups: [Group], camera: Camera) {
       across_y = width * east[k].mul_add(up.y, -north[k] * up.x)
       up_x = lean * east[k].mul_add(right.x, north[k] * right.y)
       up_y = lean.mul_add(east[k].mul_add(up.x, north[k] * up.y), height * up.z)
-      (parts[2][k], parts[3][k]) = (across_x.bits(), across_y.bits())
-      (parts[4][k], parts[5][k]) = (up_x.bits(), up_y.bits())
 
       may_turn = level_squared <= least_level_squared
       half_x[k] = half_side(across_x.abs() + up_x.abs(), may_turn)
       half_y[k] = half_side(across_y.abs() + up_y.abs(), may_turn)
       is_crowded = u32(group.crowded) & (u32(1) << k) != 0
-      parts[6][k] = if may_turn | (spread[k] > F32(farthest)) {
+      status = if may_turn | (spread[k] > F32(farthest)) {
         inexact
       } else if is_crowded {
         crowded
@@ -261,15 +241,16 @@ simd fn Scene.project_groups(edit self, groups: [Group], camera: Camera) {
         usual
       }
 
-      parts[7][k] = group.indexes[k]
+      center = (fine_x[k], fine_y[k])
+      silhouettes.set(
+        k,
+        Silhouette.new(center, (across_x, across_y), (up_x, up_y), status, group.indexes[k]),
+      )
     }
 
-    edit silhouettes = @silhouettes[at..at + lanes]
-    for k in 0..lanes {
-      for part in 0..8 { silhouettes[k][part] = parts[part][k] }
-    }
-
-    var suspects = u64(masks.bitmask_x16(k => parts[6][k] != usual)) & ((u64(1) << group.size) - 1)
+    silhouettes.store(edit @silhouettes, at)
+    statuses = silhouettes.statuses()
+    var suspects = u64(masks.bitmask_x16(k => statuses[k] != usual)) & ((u64(1) << group.size) - 1)
     while suspects != 0 {
       @suspects.push(u32(at + masks.first_set_bit(suspects)))
       suspects = masks.clear_first_set_bit(suspects)

@@ -100,14 +100,18 @@ test "a silhouette is within the errors that the quick test allows for" (seed: u
   (half_width, half_height) = half_sides(field)
   for id in 0..scene.size {
     if scene.status_of(id) == inexact { continue }
-    parts = scene.silhouettes[id]
+    found = scene.silhouettes[id]
+    axes = [
+      (found.center().0, found.across().0, found.up().0),
+      (found.center().1, found.across().1, found.up().1),
+    ]
     [center, right, top] = [(0.0, 0.0), (1.0, 0.0), (0.0, 1.0)].map(
       ((s, t)) => ticks_of(field, view, scene.index_of(id), s, t).scale(units_per_tick)
     ) else panic("there are three")
-    for axis in 0..2 {
-      across = F64(F32.from_bits(parts[2 + axis])) - (right - center).component(axis)
-      up = F64(F32.from_bits(parts[4 + axis])) - (top - center).component(axis)
-      expect (F64(i32.wrap(parts[axis])) - center.component(axis)).abs() < 0.501
+    for axis, (found_center, found_across, found_up) in axes {
+      across = F64(found_across) - (right - center).component(axis)
+      up = F64(found_up) - (top - center).component(axis)
+      expect (F64(i32.wrap(found_center)) - center.component(axis)).abs() < 0.501
       expect across.abs() < 16.0 * F64(half_width) / F64(1 << 24)
       expect up.abs() < 28.0 * F64(half_height) / F64(1 << 24)
     }

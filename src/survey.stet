@@ -15,9 +15,10 @@ import ./outlines { Outlines }
 import ./pairs { Pair, Pairs }
 import ./point_sets { PerRow }
 import ./samples { PerSide, Samples }
-import ./scene { Scene, crowded, depth_reach, tangled, usual }
+import ./scene { Scene, depth_reach }
 import ./shade_map { ShadeMap }
 import ./shadow { Caster }
+import ./silhouette { crowded, tangled, usual }
 import ./tracking { Weight, WeightedView }
 
 // All but the ledger is rebuilt for each sun position, and is only kept so that its memory is
