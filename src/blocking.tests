@@ -1,5 +1,6 @@
 import random
 import vectors { vec3 }
+import ./field { Choice }
 import ./plants {
   Counts, FewPerSide, Plant, count_every_pair, counts_of, either_sign, heliostat, in_rows,
   just_chosen, north_or_south, of_any_order, plant_of, random_choice, random_sun, scattered,
@@ -13,9 +14,9 @@ fn counts_for(
   per_side: PerSide,
   suns: [Sun],
   least_tiles: Size = 16,
-  only: List<Bool>? = none,
+  choice: Choice? = none,
 ) -> Counts {
-  whole = Field.new(plant.shape, plant.mirrors, least_tiles, only)
+  whole = Field.new(plant.shape, plant.mirrors, least_tiles, choice)
   lines = Sightlines.of(whole)
   var survey = Survey.new(whole, per_side), blocking = Blocking.new(whole, per_side)
   var by_place = List.filled_by(whole.places.size, _ => Map<Int, Int>())
@@ -110,11 +111,11 @@ test "a point is blamed on the first blocker that's within a micrometer of the n
   tower = vec3(0.0, -100.0, 20.0 * rng.float()).scale(side)
   centers = with_ties(edit rng, shape)
   sun = north_or_south(edit rng)
-  is_chosen = random_choice(edit rng, centers.size)
+  choice = random_choice(edit rng, centers.size)
   plant = plant_of(shape, centers, tower)
   expected = ray_counts(shape, centers, tower, per_side, sun)
   expect counts_for(plant, per_side, [sun]) == expected
-  expect counts_for(plant, per_side, [sun], only: is_chosen) == just_chosen(expected, is_chosen)
+  expect counts_for(plant, per_side, [sun], choice: choice) == just_chosen(expected, choice)
 }
 
 // A small lattice makes ties: mirrors in one place, in one plane or edge-on, and points on edges.
@@ -172,9 +173,9 @@ test "chosen mirrors are blocked as in the whole field, and no others are tested
   centers = in_rows(edit rng, 10, 1 + rng.below(15), spacing, 6.0)
   plant = plant_of(heliostat, centers, vec3(100.0, -200.0, 60.0))
   suns = List.filled_by(2, _ => random_sun(edit rng))
-  is_chosen = random_choice(edit rng, centers.size)
-  expect counts_for(plant, 3, suns, least_tiles: rng.below(3), only: is_chosen)
-    == just_chosen(counts_for(plant, 3, suns), is_chosen)
+  choice = random_choice(edit rng, centers.size)
+  expect counts_for(plant, 3, suns, least_tiles: rng.below(3), choice: choice)
+    == just_chosen(counts_for(plant, 3, suns), choice)
 }
 
 test "earlier suns don't affect a later one, and the totals add them all up" (seed: u32) {

@@ -26,6 +26,11 @@ pub inline fn Tile.place_of(self, seat: Int) -> Int { @first_group * lanes + sea
 // Where a chosen mirror is surveyed: its tile's number, and its seat in that tile.
 pub data Seating { index: MirrorIndex, tile: u32, seat: u32 }
 
+// Whether each mirror is to be reported on, by its index.
+pub type Choice = List<Bool>
+
+pub fn size_of(choice: Choice) -> Size { choice.count(is_chosen => is_chosen) }
+
 pub type Field {
   pub readonly shape: Shape,
   pub readonly diagonal: F64,
@@ -38,8 +43,7 @@ pub type Field {
   // The place of each mirror, by its index.
   pub readonly places: List<u32>,
 
-  // Whether each mirror is chosen, by its index.
-  is_chosen: List<Bool>,
+  choice: Choice,
 
   // These have an item or a leaf for each group.
   horizons: List<Horizon>,
@@ -50,22 +54,22 @@ pub type Field {
 const largest_plot = 1024
 const smallest_plot = 64
 
-// `only` says whether each mirror is chosen, and without it they all are.
+// Without a choice, every mirror is chosen.
 pub fn Field.new(
   shape: Shape,
   mirrors: [Mirror],
   least_tiles: Size = 16,
-  only: List<Bool>? = none,
+  choice: Choice? = none,
 ) -> Field {
   // It has all the mirrors, and just the choice that it was given.
   claim result.places.size == mirrors.size
-  claim result.is_chosen == (only else List.filled(mirrors.size, true))
+  claim result.choice == (choice else List.filled(mirrors.size, true))
 
-  is_chosen = only else List.filled(mirrors.size, true)
-  plot_size = plot_size_for(is_chosen.count(one => one), least_tiles)
+  full_choice = choice else List.filled(mirrors.size, true)
+  plot_size = plot_size_for(size_of(full_choice), least_tiles)
   var order = List.filled_by(mirrors.size, index => u64(index))
   arrange(edit order, mirrors)
-  tiles = cut_tiles(edit order, mirrors, is_chosen, plot_size)
+  tiles = cut_tiles(edit order, mirrors, full_choice, plot_size)
   places = places_in(order)
 
   var groups = groups_in(order, mirrors)
@@ -77,7 +81,7 @@ pub fn Field.new(
   horizons =
     parallel.filled_by(groups.size, number => Horizon.of(number, groups, extents, tree, reach))
 
-  Field { shape, diagonal, groups, tiles, plot_size, places, is_chosen, horizons, tree }
+  Field { shape, diagonal, groups, tiles, plot_size, places, choice: full_choice, horizons, tree }
 }
 
 // If few mirrors are chosen, the plots are smaller, so that there are `least_tiles` to share among
@@ -116,18 +120,13 @@ fn arrange(edit order: [u64], mirrors: [Mirror]) {
 }
 
 // Moves each plot's chosen mirrors to its start, and returns a tile for each plot that has any.
-fn cut_tiles(
-  edit order: [u64],
-  mirrors: [Mirror],
-  is_chosen: [Bool],
-  plot_size: Size,
-) -> List<Tile> {
+fn cut_tiles(edit order: [u64], mirrors: [Mirror], choice: Choice, plot_size: Size) -> List<Tile> {
   var tiles = List<Tile>()
   for first in 0..order.size by plot_size {
     edit plot = order[first..min(first + plot_size, order.size)]
-    size = plot.count(item => is_chosen[index_of(item)])
+    size = plot.count(item => choice[index_of(item)])
     if size == 0 { continue }
-    if size < plot.size { plot.sort_by(item => not is_chosen[index_of(item)]) }
+    if size < plot.size { plot.sort_by(item => not choice[index_of(item)]) }
     tiles.push(Tile {
       first_group: first / lanes,
       end_group: (first + size).ceil_div(lanes),
@@ -183,21 +182,21 @@ pub inline fn Field.mirror_at(self, place: Size) -> Mirror {
 }
 
 pub fn Field.is_chosen_at(self, place: Size) -> Bool {
-  @is_chosen[@groups[place / lanes].indexes[place % lanes]]
+  @choice[@groups[place / lanes].indexes[place % lanes]]
 }
 
 // The chosen mirrors, in the order of the input.
 pub fn Field.seatings(self) -> List<Seating> {
   // Each chosen mirror is listed once, and no other is.
   claim result.map(seating => Int(seating.index))
-    == range_list(0, @places.size).filter(at => @is_chosen[at])
+    == range_list(0, @places.size).filter(at => @choice[at])
 
   var seatings = List<Seating>()
   for index, place in @places {
     invariant seatings.map(seating => Int(seating.index))
-      == range_list(0, index).filter(at => @is_chosen[at])
+      == range_list(0, index).filter(at => @choice[at])
 
-    if not @is_chosen[index] { continue }
+    if not @choice[index] { continue }
     tile = @tiles.partition_point(one => one.end_group * lanes <= place)
     seatings.push(Seating { index: u32(index), tile: u32(tile), seat: u32(place % @plot_size) })
   }

@@ -32,8 +32,8 @@ test "every mirror has a place of its own, in one tile" {
 test "the tiles have each chosen mirror once, and no other" (seed: u32) {
   var rng = random.new(seed)
   mirrors = scattered(seed, rng.below(300))
-  is_chosen = random_choice(edit rng, mirrors.size)
-  field = Field.new(heliostat, mirrors, least_tiles: rng.below(3), only: is_chosen)
+  choice = random_choice(edit rng, mirrors.size)
+  field = Field.new(heliostat, mirrors, least_tiles: rng.below(3), choice: choice)
   var times = List.filled(mirrors.size, 0)
   for tile in field.tiles {
     expect 0 < tile.size <= field.plot_size
@@ -42,18 +42,17 @@ test "the tiles have each chosen mirror once, and no other" (seed: u32) {
     }
   }
 
-  expect times == is_chosen.map(one => if one { 1 } else { 0 })
+  expect times == choice.map(one => if one { 1 } else { 0 })
   for index, mirror in mirrors { expect field.mirror(u32(index)) == mirror }
 }
 
 test "the seatings are the chosen mirrors in order, each where its tile has it" (seed: u32) {
   var rng = random.new(seed)
   mirrors = scattered(seed, rng.below(300))
-  is_chosen = random_choice(edit rng, mirrors.size)
-  field = Field.new(heliostat, mirrors, least_tiles: rng.below(3), only: is_chosen)
+  choice = random_choice(edit rng, mirrors.size)
+  field = Field.new(heliostat, mirrors, least_tiles: rng.below(3), choice: choice)
   everyone = List.filled_by(mirrors.size, index => u32(index))
-  expect field.seatings().map(seating => seating.index)
-    == everyone.filter(index => is_chosen[index])
+  expect field.seatings().map(seating => seating.index) == everyone.filter(index => choice[index])
   for Seating { index, tile, seat } in field.seatings() {
     expect seat < field.tiles[tile].size
     expect field.tiles[tile].place_of(seat) == field.places[index]

@@ -2,6 +2,7 @@
 import csv
 import vectors { vec3 }
 import sorted/numbers
+import ./field { Choice }
 import ./pieces { Pieces }
 import ./tracking { Azimuth, Coordinate, Elevation, Mirror, Sun, Vector, Weight }
 
@@ -153,22 +154,22 @@ fn read_weight(reader: csv.Reader, column: WeightColumn) -> Int {
   fail at_line(reader.line, "{column.name}: must be a whole number from 0 to 100000")
 }
 
-data ChosenRow { id: Text }
+data ChoiceRow { id: Text }
 
-ChosenRow is csv.Csv
+ChoiceRow is csv.Csv
 
-// Returns whether the file names each of the layout's mirrors.
-pub fn read_choice(text: Str, layout: Layout) -> List<Bool> {
-  var indexes = Map<Text, Size>(), is_chosen = List.filled(layout.mirrors.size, false)
+// Chooses those of the layout's mirrors that the file names.
+pub fn read_choice(text: Str, layout: Layout) -> Choice {
+  var indexes = Map<Text, Size>(), choice = List.filled(layout.mirrors.size, false)
   for index in 0..layout.mirrors.size { indexes[layout.id_of(index)] = index }
   each_row(text, ["id"], reader => {
-    ChosenRow { id } = reader.decode<ChosenRow>(trimmed)
+    ChoiceRow { id } = reader.decode<ChoiceRow>(trimmed)
     if id.is_blank() { fail at_line(reader.line, "the id is blank") }
     index = indexes.get(id) else fail at_line(reader.line, "no mirror has the id {id}")
-    is_chosen[index] = true
+    choice[index] = true
   })
 
-  is_chosen
+  choice
 }
 
 // The header is checked first, so that the wrong file is refused even if it has no other rows.

@@ -91,8 +91,8 @@ test "the weights can't be in a column that's blank or has the sun's direction" 
 
 fn chosen_by(text: Str) -> Text {
   layout = read_layout("id,x,y,z\na,1,0,0\nA,2,0,0\n\"b, c\",3,0,0\n07,4,0,0\n", tower)
-  is_chosen = read_choice(text, layout) catch e { return e.message }
-  is_chosen.map(one => if one { "x" } else { "-" }).join("")
+  choice = read_choice(text, layout) catch e { return e.message }
+  choice.map(one => if one { "x" } else { "-" }).join("")
 }
 
 test chosen_by {

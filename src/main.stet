@@ -5,7 +5,7 @@ import cli
 import io
 import system
 import ./collisions
-import ./field { Field }
+import ./field { Choice, Field }
 import ./input { BadInput, Layout, Point, WeightColumn }
 import ./job { Job }
 import ./report { Losses, Table, Top }
@@ -39,7 +39,7 @@ data Options {
   weight: WeightColumn?,  // multiply each sun's points by this column of SUNS, such as dni
   each_sun: Bool,         // report each sun direction by itself, in place of the totals
   blocking: Bool,         // also count the points whose reflected light another mirror blocks
-  only: cli.File?,        // report just the mirrors in the id column of this CSV file
+  choice: cli.File?,      // report just the mirrors in the id column of this CSV file
 }
 
 Options is cli.Cli {
@@ -49,7 +49,7 @@ Options is cli.Cli {
   width as "--width METERS",
   height as "--height METERS",
   weight as "--weight COLUMN",
-  only as "--only FILE"
+  choice as "--only FILE"
 }
 
 fn Options.shape(self) -> Shape { Shape { width: @width, height: @height } }
@@ -57,22 +57,22 @@ fn Options.shape(self) -> Shape { Shape { width: @width, height: @height } }
 fn main() -> u8 {
   // There's no report unless all the files were understood.
   claim before print_report(_, _, _, _) {
-    input.read_layout returned _ and input.read_suns returned _ and read_only returned _
+    input.read_layout returned _ and input.read_suns returned _ and read_choice_file returned _
   }
 
   claim if refuse called { print_report never called and result == 2 }
 
   // If they were, there is one, and it's only a success if all of it was written.
-  claim after input.read_suns(_, _) returned _ { read_only called }
-  claim after read_only(_, _) returned _ { print_report called }
+  claim after input.read_suns(_, _) returned _ { read_choice_file called }
+  claim after read_choice_file(_, _) returned _ { print_report called }
   claim if print_report returned _ { result == 0 } else { print_report never called or result == 3 }
 
   // The report is about the choice that was read.
-  claim before print_report(_, _, choice, _) { read_only returned choice }
+  claim before print_report(_, _, choice, _) { read_choice_file returned choice }
 
   // Refused input gets no warning, and any other is checked for collisions before its report.
   claim before warn_of_collisions(_, _) {
-    input.read_layout returned _ and input.read_suns returned _ and read_only returned _
+    input.read_layout returned _ and input.read_suns returned _ and read_choice_file returned _
   }
 
   claim before print_report(_, _, _, _) { warn_of_collisions returned _ }
@@ -81,7 +81,7 @@ fn main() -> u8 {
   // The tower is checked before that, against every mirror that was read.
   claim before warn_of_tower(point, whole) {
     input.read_suns returned _
-      and read_only returned _
+      and read_choice_file returned _
       and any input.read_layout(_, given) returned layout {
         identical(given, point) and identical(layout, whole)
       }
@@ -107,27 +107,27 @@ fn main() -> u8 {
     }
   }
 
-  only = read_only(options.only, layout) catch e { return refuse(e.message) }
+  choice = read_choice_file(options.choice, layout) catch e { return refuse(e.message) }
 
   warn_of_tower(options.tower, layout)
   warn_of_collisions(layout, options.shape())
 
   mirrors = layout.mirrors.size
-  losses = print_report(layout, suns, only, options) catch e {
+  losses = print_report(layout, suns, choice, options) catch e {
     return io.report(3, "shadows: the report is incomplete: {e}")
   }
 
   blocked = if options.blocking { some(losses.blocked) } else { none }
-  chosen = only.map(is_chosen => is_chosen.count(one => one))
+  choice_size = choice.map(some_choice => field.size_of(some_choice))
   io.print_error(
-    report.summary(mirrors, suns, options.samples.pow(2), losses.shaded, blocked, chosen)
+    report.summary(mirrors, suns, options.samples.pow(2), losses.shaded, blocked, choice_size)
   )
   0
 }
 
 // Returns whether each mirror is chosen, if there's a file to say so.
-fn read_only(only: cli.File?, layout: Layout) -> List<Bool>? {
-  file = try only
+fn read_choice_file(given: cli.File?, layout: Layout) -> Choice? {
+  file = try given
   input.read_choice(io.read_text(file.path()), layout) catch e {
     fail match e {
       BadInput(problem) => BadInput { message: "{file.text()}: {problem.message}" }
@@ -163,10 +163,10 @@ fn warn_of_collisions(layout: Layout, shape: Shape) {
 }
 
 // Returns how many points were lost in all.
-fn print_report(take layout: Layout, suns: [Sun], only: List<Bool>?, options: Options) -> Losses {
+fn print_report(take layout: Layout, suns: [Sun], choice: Choice?, options: Options) -> Losses {
   Layout { ids, mirrors, .. } = take layout
   table = Table.new(ids, options.top)
-  plant = Field.new(options.shape(), mirrors, only: only)
+  plant = Field.new(options.shape(), mirrors, choice: choice)
   lines = if options.blocking { some(Sightlines.of(plant)) } else { none }
   work = Job {
     seatings: plant.seatings(),

@@ -2,6 +2,7 @@
 import random
 import vectors { vec3 }
 import ./blame { Blame }
+import ./field { Choice }
 import ./tracking { Mirror, Shape, Sun, Vector }
 
 // For each mirror, how many of its points are blamed on each neighbor.
@@ -115,12 +116,12 @@ pub fn of_any_order(edit rng: random.Rng, least: F64) -> F64 { least.pow(rng.flo
 pub fn either_sign(edit rng: random.Rng) -> F64 { F64(2 * rng.below(2) - 1) }
 
 // Chooses anything from a mirror or two to nearly all of them.
-pub fn random_choice(edit rng: random.Rng, count: Size) -> List<Bool> {
+pub fn random_choice(edit rng: random.Rng, count: Size) -> Choice {
   share = of_any_order(edit rng, 0.02)
   List.filled_by(count, _ => rng.float() < share)
 }
 
 // The same counts, but with none for the mirrors that weren't chosen.
-pub fn just_chosen(counts: Counts, is_chosen: [Bool]) -> Counts {
-  List.filled_by(counts.size, mirror => if is_chosen[mirror] { counts[mirror] } else { Map() })
+pub fn just_chosen(counts: Counts, choice: Choice) -> Counts {
+  List.filled_by(counts.size, mirror => if choice[mirror] { counts[mirror] } else { Map() })
 }

@@ -222,11 +222,11 @@ pub fn summary(
   samples_each: Int,
   shaded: Points,
   blocked: Points?,
-  chosen: Size? = none,
+  choice_size: Size? = none,
 ) -> Text {
-  lead = if chosen is some(count) { "{count.with_commas()} of " } else { "" }
+  lead = if choice_size is some(count) { "{count.with_commas()} of " } else { "" }
   counts = "{lead}{mirrors.with_noun("mirror", "mirrors")}, {suns.size.with_noun("sun", "suns")}"
-  samples = suns.sum(sun => i128(sun.weight)) * (chosen else mirrors) * samples_each
+  samples = suns.sum(sun => i128(sun.weight)) * (choice_size else mirrors) * samples_each
   if samples == 0 { return "{counts}: no points to test" }
   shade = "{counts}: {shaded} of {samples} points shaded ({percent(shaded, samples)})"
   points = blocked else return shade

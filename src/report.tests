@@ -149,11 +149,12 @@ test summary {
 }
 
 test "the summary of a choice has just its points, and the noun goes with the whole field" {
-  expect summary(50_000, suns_of([2, 3]), 4, 6000, 240, chosen: 1200)
+  expect summary(50_000, suns_of([2, 3]), 4, 6000, 240, choice_size: 1200)
     == "1,200 of 50,000 mirrors, 2 suns: 6000 of 24000 points shaded (25.000%), 240 blocked (1.000%), 6240 lost (26.000%)"
-  expect summary(6, suns_of([1]), 4, 1, none, chosen: 1)
+  expect summary(6, suns_of([1]), 4, 1, none, choice_size: 1)
     == "1 of 6 mirrors, 1 sun: 1 of 4 points shaded (25.000%)"
-  expect summary(1, suns_of([1]), 4, 0, 0, chosen: 0) == "0 of 1 mirror, 1 sun: no points to test"
+  expect summary(1, suns_of([1]), 4, 0, 0, choice_size: 0)
+    == "0 of 1 mirror, 1 sun: no points to test"
 }
 
 test "totals that outgrow 64 bits are added, ranked and written exactly" {

@@ -61,8 +61,8 @@ test "a heap's obstacles aren't kept" {
 test "obstacles are only found for the chosen mirrors" {
   var rng = random.new(1)
   plant = plant_of(heliostat, scattered(edit rng, 200, 900.0), vec3(0.0, 90.0, 50.0))
-  is_chosen = List.filled_by(200, index => index % 7 == 0)
-  field = Field.new(heliostat, plant.mirrors, only: is_chosen)
+  choice = List.filled_by(200, index => index % 7 == 0)
+  field = Field.new(heliostat, plant.mirrors, choice: choice)
   lines = Sightlines.of(field)
-  expect field.places.map(place => lines.kept[place] is not none) == is_chosen
+  expect field.places.map(place => lines.kept[place] is not none) == choice
 }

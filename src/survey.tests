@@ -1,5 +1,6 @@
 import random
 import vectors { vec3 }
+import ./field { Choice }
 import ./plants {
   Counts, FewPerSide, Plant, count_every_pair, counts_of, either_sign, heliostat, in_rows,
   just_chosen, north_or_south, of_any_order, plant_of, random_choice, random_sun, scattered,
@@ -8,8 +9,8 @@ import ./plants {
 import ./tracking { Mirror, Shape, Sun, Vector, View, views_of }
 import ./shadow { Shadow }
 
-fn counts_for(plant: Plant, per_side: PerSide, suns: [Sun], only: List<Bool>? = none) -> Counts {
-  whole = Field.new(plant.shape, plant.mirrors, only: only)
+fn counts_for(plant: Plant, per_side: PerSide, suns: [Sun], choice: Choice? = none) -> Counts {
+  whole = Field.new(plant.shape, plant.mirrors, choice: choice)
   var survey = Survey.new(whole, per_side)
   survey.counts(whole, suns)
 }
@@ -76,11 +77,11 @@ test "a point is blamed on the first caster that's within a micrometer of the ne
   tower = vec3(0.0, -100.0, 20.0 * rng.float()).scale(side)
   centers = with_ties(edit rng, shape)
   sun = north_or_south(edit rng)
-  is_chosen = random_choice(edit rng, centers.size)
+  choice = random_choice(edit rng, centers.size)
   plant = plant_of(shape, centers, tower)
   expected = ray_counts(shape, centers, tower, per_side, sun)
   expect counts_for(plant, per_side, [sun]) == expected
-  expect counts_for(plant, per_side, [sun], only: is_chosen) == just_chosen(expected, is_chosen)
+  expect counts_for(plant, per_side, [sun], choice: choice) == just_chosen(expected, choice)
 }
 
 // A small lattice makes ties: mirrors in one place, in one plane or edge-on, and points on edges.
@@ -127,10 +128,10 @@ test "chosen mirrors are shaded as in the whole field, and no others are tested"
   centers = in_rows(edit rng, 10, 1 + rng.below(15), spacing, 6.0)
   plant = plant_of(heliostat, centers, vec3(100.0, -200.0, 60.0))
   suns = List.filled_by(2, _ => random_sun(edit rng))
-  is_chosen = random_choice(edit rng, centers.size)
-  few = Field.new(plant.shape, plant.mirrors, least_tiles: rng.below(3), only: is_chosen)
+  choice = random_choice(edit rng, centers.size)
+  few = Field.new(plant.shape, plant.mirrors, least_tiles: rng.below(3), choice: choice)
   var survey = Survey.new(few, 3)
-  expect survey.counts(few, suns) == just_chosen(counts_for(plant, 3, suns), is_chosen)
+  expect survey.counts(few, suns) == just_chosen(counts_for(plant, 3, suns), choice)
 }
 
 test "chosen mirrors agree with testing every pair, in several batches or by the exact test" {
@@ -138,10 +139,10 @@ test "chosen mirrors agree with testing every pair, in several batches or by the
   var rng = random.new(1)
   plant = plant_of(heliostat, in_rows(edit rng, 9, rows, 15.0, 3.0), vec3(30.0, -200.0, 90.0))
   sun = Sun { azimuth: 172.0, elevation: 5.0 }
-  is_chosen = List.filled_by(plant.mirrors.size, index => index % 5 != 0)
-  most = Field.new(plant.shape, plant.mirrors, least_tiles: 0, only: is_chosen)
+  choice = List.filled_by(plant.mirrors.size, index => index % 5 != 0)
+  most = Field.new(plant.shape, plant.mirrors, least_tiles: 0, choice: choice)
   var survey = Survey.new(most, per_side)
-  expect survey.counts(most, [sun]) == just_chosen(plain_counts(plant, per_side, sun), is_chosen)
+  expect survey.counts(most, [sun]) == just_chosen(plain_counts(plant, per_side, sun), choice)
 }
 
 test "earlier suns don't affect a later one, and the totals add them all up" (seed: u32) {
