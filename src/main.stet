@@ -55,59 +55,36 @@ Options is cli.Cli {
 fn Options.shape(self) -> Shape { Shape { width: @width, height: @height } }
 
 fn main() -> u8 {
-  // There's no report unless all the files were understood.
-  claim before print_report(_, _, _, _) {
-    input.read_layout returned _ and input.read_suns returned _ and read_choice_file returned _
+  // There's no report unless all the files were understood, and it's about their choice.
+  claim before print_report(_, _, choice, _) {
+    any read_inputs(_) returned inputs { choice == inputs.choice }
   }
 
   claim if refuse called { print_report never called and result == 2 }
 
   // If they were, there is one, and it's only a success if all of it was written.
-  claim after input.read_suns(_, _) returned _ { read_choice_file called }
-  claim after read_choice_file(_, _) returned _ { print_report called }
+  claim after read_inputs(_) returned _ { print_report called }
   claim if print_report returned _ { result == 0 } else { print_report never called or result == 3 }
 
-  // The report is about the choice that was read.
-  claim before print_report(_, _, choice, _) { read_choice_file returned choice }
-
-  // Refused input gets no warning, and any other is checked for collisions before its report.
-  claim before warn_of_collisions(_, _) {
-    input.read_layout returned _ and input.read_suns returned _ and read_choice_file returned _
+  // Refused input gets no warning. Otherwise the tower is checked first, against every mirror that
+  // was read.
+  claim before warn_of_tower(point, layout) {
+    any read_inputs(options) returned inputs {
+      identical(point, options.tower) and identical(layout, inputs.layout)
+    }
   }
 
+  claim warn_of_tower.calls.size <= 1
+
+  // The check for collisions comes between that and the report.
+  claim before warn_of_collisions(_, _) { warn_of_tower returned _ }
   claim before print_report(_, _, _, _) { warn_of_collisions returned _ }
   claim warn_of_collisions.calls.size <= 1
-
-  // The tower is checked before that, against every mirror that was read.
-  claim before warn_of_tower(point, whole) {
-    input.read_suns returned _
-      and read_choice_file returned _
-      and any input.read_layout(_, given) returned layout {
-        identical(given, point) and identical(layout, whole)
-      }
-  }
-
-  claim before warn_of_collisions(_, _) { warn_of_tower returned _ }
-  claim warn_of_tower.calls.size <= 1
 
   options = cli.read<Options>("shadows", reject_repeats: true) catch e { return cli.report(e) }
 
   // The files are read in full first, so bad input never leaves half a report.
-  layout = input.read_layout(io.read_text(options.mirrors.path()), options.tower) catch e {
-    return match e {
-      BadInput(problem) => refuse("{options.mirrors.text()}: {problem.message}")
-      io.Error(problem) => refuse(problem.unquoted())
-    }
-  }
-
-  suns = input.read_suns(io.read_text(options.suns.path()), options.weight) catch e {
-    return match e {
-      BadInput(problem) => refuse("{options.suns.text()}: {problem.message}")
-      io.Error(problem) => refuse(problem.unquoted())
-    }
-  }
-
-  choice = read_choice_file(options.choice, layout) catch e { return refuse(e.message) }
+  Inputs { layout, suns, choice } = read_inputs(options) catch e { return refuse(e.message) }
 
   warn_of_tower(options.tower, layout)
   warn_of_collisions(layout, options.shape())
@@ -125,10 +102,37 @@ fn main() -> u8 {
   0
 }
 
-// Returns whether each mirror is chosen, if there's a file to say so.
-fn read_choice_file(given: cli.File?, layout: Layout) -> Choice? {
-  file = try given
-  input.read_choice(io.read_text(file.path()), layout) catch e {
+data Inputs { layout: Layout, suns: List<Sun>, choice: Choice? }
+
+fn read_inputs(options: Options) -> Inputs {
+  // It only succeeds if every file was understood, and then it has what they say.
+  claim if succeeds {
+    (any input.read_layout(_, point) returned layout {
+      identical(point, options.tower) and identical(layout, result.layout)
+    })
+      and input.read_suns returned _
+      and if options.choice is none {
+        result.choice is none
+      } else {
+        any input.read_choice(_, _) returned choice { result.choice == choice }
+      }
+  }
+
+  // It only fails if a file is refused, and never once the last one has been understood.
+  claim succeeds or read_file failed _
+  claim if input.read_choice returned _ or (options.choice is none and input.read_suns returned _) {
+    succeeds
+  }
+
+  layout = read_file(options.mirrors, text => input.read_layout(text, options.tower))
+  suns = read_file(options.suns, text => input.read_suns(text, options.weight))
+  choice = options.choice.map(file => read_file(file, text => input.read_choice(text, layout)))
+  Inputs { layout, suns, choice }
+}
+
+// Whether the file can't be read or can't be understood, the failure names it.
+fn read_file<T: Owned>(file: cli.File, parse: fn(Str) -> T fails BadInput) -> T {
+  parse(io.read_text(file.path())) catch e {
     fail match e {
       BadInput(problem) => BadInput { message: "{file.text()}: {problem.message}" }
       io.Error(problem) => BadInput { message: problem.unquoted() }
