@@ -8,7 +8,7 @@ import ./collisions
 import ./field { Choice, Field }
 import ./input { BadInput, Layout, Point, WeightColumn }
 import ./job { Job }
-import ./report { Losses, Table, Top }
+import ./report { Losses, Scope, Table, Top }
 import ./samples { PerSide }
 import ./sightlines { Sightlines }
 import ./tower
@@ -89,16 +89,19 @@ fn main() -> u8 {
   warn_of_tower(options.tower, layout)
   warn_of_collisions(layout, options.shape())
 
-  mirrors = layout.mirrors.size
+  scope = Scope {
+    mirrors: layout.mirrors.size,
+    choice_size: choice.map(given => field.size_of(given)),
+    suns,
+    samples_each: options.samples.pow(2),
+    has_blocking: options.blocking,
+  }
+
   losses = print_report(layout, suns, choice, options) catch e {
     return io.report(3, "shadows: the report is incomplete: {e}")
   }
 
-  blocked = if options.blocking { some(losses.blocked) } else { none }
-  choice_size = choice.map(some_choice => field.size_of(some_choice))
-  io.print_error(
-    report.summary(mirrors, suns, options.samples.pow(2), losses.shaded, blocked, choice_size)
-  )
+  io.print_error(report.summary(scope, losses))
   0
 }
 

@@ -215,23 +215,28 @@ pub simd fn Table.print_rows<E>(
   print(out.contents())
 }
 
-// One line for the whole field, by which to compare layouts, or for the mirrors that were chosen.
-pub fn summary(
+// What a report covers. `choice_size` is none if it's the whole field.
+pub data Scope {
   mirrors: Size,
+  choice_size: Size? = none,
   suns: [Sun],
   samples_each: Int,
-  shaded: Points,
-  blocked: Points?,
-  choice_size: Size? = none,
-) -> Text {
-  lead = if choice_size is some(count) { "{count.with_commas()} of " } else { "" }
+  has_blocking: Bool = false,
+}
+
+// One line for the whole field, by which to compare layouts, or for the mirrors that were chosen.
+pub fn summary(scope: Scope, losses: Losses) -> Text {
+  Scope { mirrors, choice_size, suns, samples_each, has_blocking } = scope
+  lead = if choice_size is some(size) { "{size.with_commas()} of " } else { "" }
   counts = "{lead}{mirrors.with_noun("mirror", "mirrors")}, {suns.size.with_noun("sun", "suns")}"
   samples = suns.sum(sun => i128(sun.weight)) * (choice_size else mirrors) * samples_each
   if samples == 0 { return "{counts}: no points to test" }
+
+  Losses { shaded, blocked } = losses
   shade = "{counts}: {shaded} of {samples} points shaded ({percent(shaded, samples)})"
-  points = blocked else return shade
-  lost = shaded + points
-  "{shade}, {points} blocked ({percent(points, samples)}), {lost} lost ({percent(lost, samples)})"
+  if not has_blocking { return shade }
+  lost = shaded + blocked
+  "{shade}, {blocked} blocked ({percent(blocked, samples)}), {lost} lost ({percent(lost, samples)})"
 }
 
 fn percent(part: Points, whole: Points) -> Text {

@@ -130,30 +130,43 @@ fn suns_of(weights: [tracking.Weight]) -> List<Sun> {
 }
 
 test "the summary's total can outgrow 64 bits" {
-  expect summary(50_000, suns_of([100_000; 2000]), 1_000_000, 9_500_000_000_000_000_000, none)
+  suns = suns_of([100_000; 2000])
+  scope = Scope { mirrors: 50_000, suns, samples_each: 1_000_000 }
+  huge: Points = 9_500_000_000_000_000_000
+  expect summary(scope, Losses { shaded: huge })
     .ends_with("9500000000000000000 of 10000000000000000000 points shaded (95.000%)")
-  expect summary(50_000, suns_of([100_000; 2000]), 1_000_000, 1, 9_500_000_000_000_000_000)
+  expect summary(Scope { ..scope, has_blocking: true }, Losses { shaded: 1, blocked: huge })
     .ends_with("9500000000000000000 blocked (95.000%), 9500000000000000001 lost (95.000%)")
 }
 
 test "each of the summary's percentages is rounded by itself" {
-  expect summary(3, suns_of([1]), 1, 1, 1)
+  suns = suns_of([1])
+  scope = Scope { mirrors: 3, suns, samples_each: 1, has_blocking: true }
+  expect summary(scope, Losses { shaded: 1, blocked: 1 })
     == "3 mirrors, 1 sun: 1 of 3 points shaded (33.333%), 1 blocked (33.333%), 2 lost (66.667%)"
 }
 
-test summary {
-  3, suns_of([2, 5]), 16, 84, none => "3 mirrors, 2 suns: 84 of 336 points shaded (25.000%)"
-  3, suns_of([1]), 16, 10, none    => "3 mirrors, 1 sun: 10 of 48 points shaded (20.833%)"
-  1, suns_of([]), 16, 0, none      => "1 mirror, 0 suns: no points to test"
-  1, suns_of([]), 16, 0, 0         => "1 mirror, 0 suns: no points to test"
+fn summary_of(mirrors: Size, suns: [Sun], shaded: Points, has_blocking: Bool) -> Text {
+  summary(Scope { mirrors, suns, samples_each: 16, has_blocking }, Losses { shaded })
+}
+
+test summary_of {
+  3, suns_of([2, 5]), 84, false => "3 mirrors, 2 suns: 84 of 336 points shaded (25.000%)"
+  3, suns_of([1]), 10, false    => "3 mirrors, 1 sun: 10 of 48 points shaded (20.833%)"
+  1, suns_of([]), 0, false      => "1 mirror, 0 suns: no points to test"
+  1, suns_of([]), 0, true       => "1 mirror, 0 suns: no points to test"
 }
 
 test "the summary of a choice has just its points, and the noun goes with the whole field" {
-  expect summary(50_000, suns_of([2, 3]), 4, 6000, 240, choice_size: 1200)
+  (one_sun, two_suns) = (suns_of([1]), suns_of([2, 3]))
+  large = Scope { mirrors: 50_000, choice_size: 1200, suns: two_suns, samples_each: 4 }
+  expect summary(Scope { ..large, has_blocking: true }, Losses { shaded: 6000, blocked: 240 })
     == "1,200 of 50,000 mirrors, 2 suns: 6000 of 24000 points shaded (25.000%), 240 blocked (1.000%), 6240 lost (26.000%)"
-  expect summary(6, suns_of([1]), 4, 1, none, choice_size: 1)
+
+  small = Scope { mirrors: 6, choice_size: 1, suns: one_sun, samples_each: 4 }
+  expect summary(small, Losses { shaded: 1 })
     == "1 of 6 mirrors, 1 sun: 1 of 4 points shaded (25.000%)"
-  expect summary(1, suns_of([1]), 4, 0, 0, choice_size: 0)
+  expect summary(Scope { ..small, mirrors: 1, choice_size: 0, has_blocking: true }, Losses {})
     == "0 of 1 mirror, 1 sun: no points to test"
 }
 
