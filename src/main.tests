@@ -1,28 +1,55 @@
 // These tests run the real main on a simulated machine.
 import random
-import server/scenarios { CommandResult, run_command }
+import server/scenarios { CommandResult, run_command, write_file }
 import ./point_sets
 
-// The tower is far to the south, so with the sun on the southern horizon the mirrors stand upright
-// and face it. Then front covers the east half of middle, and the east quarter of back. Middle
-// covers the east three quarters of back, and is nearer to it.
-const mirrors = "id,x,y,z\nfront,3,0,0\nmiddle,1,10,0\nback,0,20,0\naside,50,0,0\n"
-const plant = "--tower 0,-1000000,0 --width 4 --height 2"
+// Gives the machine the files `mirrors` and `suns`. A scene that needs others writes them.
+fn with_input(layout: Str, suns: Str, scene: fn()) {
+  files = [("mirrors", layout.bytes), ("suns", suns.bytes)]
+  scenarios.run(main, autostart: false, files: files, scene)
+}
 
-fn with_files(scene: fn()) {
-  files = [
-    ("mirrors", mirrors),
-    ("suns", "azimuth,elevation\n180,0\n180,60\n180,0\n"),
-    ("no-suns", "azimuth,elevation\n"),
-    ("no-mirrors", "id,x,y,z\n"),
-    ("night", "azimuth,elevation\n180,10\n0,-20\n"),
-  ]
-  scenarios.run(main, autostart: false, files: files.map(x => (x.0, x.1.bytes)), scene)
+fn expect_refused(arguments: Str, message: Str) {
+  result = run_command(arguments)
+  expect result.exit_code == 2 and result.stdout == ""
+  expect result.stderr.lines()[0] == "shadows: {message}"
+}
+
+const too_far = "shadows: warning: the tower is more than 10 km from every mirror"
+const too_low = "shadows: warning: the tower is below every mirror"
+
+const demo_shape = "--width 12 --height 10"
+const demo_plant = "--tower 0,0,120 {demo_shape}"
+const only_few = "mirrors suns {demo_plant} --only few"
+
+const two_mirrors = "id,x,y,z\nA1,-8,100,6\nB2,0,114,6\n"
+
+const six_mirrors =
+  "id,x,y,z\nA1,-8,100,6\nA2,8,100,6\nB1,-16,114,6\nB2,0,114,6\nB3,16,114,6\nC1,0,128,6\n"
+
+const no_suns = "azimuth,elevation\n"
+const three_suns = "azimuth,elevation\n130,10\n180,35\n235,8\n"
+
+// The tower is far to the south, so with the sun on the southern horizon the mirrors stand upright
+// and face it.
+const south_plant = "--tower 0,-1000000,0 --width 4 --height 2"
+const south_suns = "azimuth,elevation\n180,0\n180,60\n180,0\n"
+
+// Under that low sun, front covers the east half of middle, and the east quarter of back. Middle
+// covers the east three quarters of back, and is nearer to it.
+const four_mirrors = "id,x,y,z\nfront,3,0,0\nmiddle,1,10,0\nback,0,20,0\naside,50,0,0\n"
+
+// A row of mirrors that runs north, in no order. Returns how many steps along it each one is, and
+// their layout. In the south plant, each is wholly shaded by the one before it under the low sun,
+// and wholly blocked by it under the high one.
+fn shuffled_row(count: Size) -> (List<Int>, Text) {
+  steps = List.filled_by(count, at => at * 37 % count)
+  (steps, "id,x,y,z\n" + steps.map(step => "m{step},0,{10 * step},0\n").join(""))
 }
 
 test "the report adds up all the suns" with scenarios {
-  with_files(() => {
-    expect run_command("mirrors suns {plant}") == CommandResult {
+  with_input(four_mirrors, south_suns, () => {
+    expect run_command("mirrors suns {south_plant}") == CommandResult {
       stdout: """
         id,samples,shaded,neighbor_1,points_1,neighbor_2,points_2,neighbor_3,points_3
         front,192,0,,,,,,
@@ -37,23 +64,19 @@ test "the report adds up all the suns" with scenarios {
 }
 
 test "each sun can be reported by itself" with scenarios {
-  with_files(() => {
+  with_input(four_mirrors, south_suns, () => {
     low = "180,0,front,16,0,,\n180,0,middle,16,8,front,8\n180,0,back,16,12,middle,12\n180,0,aside,16,0,,\n"
     high = "180,60,front,16,0,,\n180,60,middle,16,0,,\n180,60,back,16,0,,\n180,60,aside,16,0,,\n"
-    expect run_command("mirrors suns {plant} --each-sun --samples 4 --top 1") == CommandResult {
-      stdout: "azimuth,elevation,id,samples,shaded,neighbor_1,points_1\n{low}{high}{low}",
-      stderr: "{too_far}\n4 mirrors, 3 suns: 40 of 192 points shaded (20.833%)\n",
-    }
+    expect run_command("mirrors suns {south_plant} --each-sun --samples 4 --top 1")
+      == CommandResult {
+        stdout: "azimuth,elevation,id,samples,shaded,neighbor_1,points_1\n{low}{high}{low}",
+        stderr: "{too_far}\n4 mirrors, 3 suns: 40 of 192 points shaded (20.833%)\n",
+      }
   })
 }
 
-// A row of mirrors that runs north, in no order. Each is wholly in the shade of the one before it
-// when the sun is on the southern horizon, and in the sun when it's high.
 test "several cores work on a field of several tiles, and the rows stay in order" with scenarios {
-  count = 200
-  steps = List.filled_by(count, at => at * 37 % count)
-  layout = "id,x,y,z\n" + steps.map(step => "m{step},0,{10 * step},0\n").join("")
-  files = [("mirrors", layout), ("suns", "azimuth,elevation\n180,0\n180,60\n180,0\n")]
+  (steps, layout) = shuffled_row(200)
   var low = "", high = "", totals = ""
   for step in steps {
     low.add(if step == 0 { "180,0,m0,4,0,,\n" } else { "180,0,m{step},4,4,m{step - 1},4\n" })
@@ -61,48 +84,45 @@ test "several cores work on a field of several tiles, and the rows stay in order
     totals.add(if step == 0 { "m0,12,0,,\n" } else { "m{step},12,8,m{step - 1},8\n" })
   }
 
-  scenarios.run(main, autostart: false, files: files.map(x => (x.0, x.1.bytes)), () => {
+  with_input(layout, south_suns, () => {
     header = "id,samples,shaded,neighbor_1,points_1\n"
-    expect run_command("mirrors suns {plant} --samples 2 --top 1").stdout == header + totals
-    expect run_command("mirrors suns {plant} --samples 2 --top 1 --each-sun").stdout
+    expect run_command("mirrors suns {south_plant} --samples 2 --top 1").stdout == header + totals
+    expect run_command("mirrors suns {south_plant} --samples 2 --top 1 --each-sun").stdout
       == "azimuth,elevation,{header}{low}{high}{low}"
   })
 }
 
 test "either list can be empty" with scenarios {
-  with_files(() => {
-    expect run_command("no-mirrors suns {plant} --top 0") == CommandResult {
+  with_input(four_mirrors, south_suns, () => {
+    write_file("no-mirrors", "id,x,y,z\n")
+    write_file("no-suns", no_suns)
+    expect run_command("no-mirrors suns {south_plant} --top 0") == CommandResult {
       stdout: "id,samples,shaded\n",
       stderr: "0 mirrors, 3 suns: no points to test\n",
     }
 
-    expect run_command("mirrors no-suns {plant} --top 0") == CommandResult {
+    expect run_command("mirrors no-suns {south_plant} --top 0") == CommandResult {
       stdout: "id,samples,shaded\nfront,0,0\nmiddle,0,0\nback,0,0\naside,0,0\n",
       stderr: "{too_far}\n4 mirrors, 0 suns: no points to test\n",
     }
   })
 }
 
-fn expect_refused(arguments: Str, message: Str) {
-  result = run_command(arguments)
-  expect result.exit_code == 2 and result.stdout == ""
-  expect result.stderr.lines()[0] == "shadows: {message}"
-}
-
 test "a bad file is refused, with no report" with scenarios {
-  with_files(() => {
-    expect_refused("nothing suns {plant}", "nothing: no such file or folder")
-    expect_refused("mirrors nothing {plant}", "nothing: no such file or folder")
-    expect_refused("suns mirrors {plant}", "suns: the header has no id column")
+  with_input(four_mirrors, south_suns, () => {
+    write_file("night", "azimuth,elevation\n180,10\n0,-20\n")
+    expect_refused("nothing suns {south_plant}", "nothing: no such file or folder")
+    expect_refused("mirrors nothing {south_plant}", "nothing: no such file or folder")
+    expect_refused("suns mirrors {south_plant}", "suns: the header has no id column")
     expect_refused(
-      "mirrors night {plant} --each-sun",
+      "mirrors night {south_plant} --each-sun",
       "night: elevation: must be from 0 to 90 degrees, on line 3",
     )
   })
 }
 
 test "a bad option is refused, with no report" with scenarios {
-  with_files(() => {
+  with_input(four_mirrors, south_suns, () => {
     expect_refused("mirrors suns --width 4 --height 2", "--tower is needed (see --help)")
     expect_refused(
       "mirrors suns --width 4 --height 2 --tower 1,2",
@@ -112,28 +132,16 @@ test "a bad option is refused, with no report" with scenarios {
       "mirrors suns --width 0 --height 2 --tower 1,2,3",
       "--width: must be from 0.001 to 1000 meters (see --help)",
     )
-    expect_refused("mirrors suns {plant} --samples 0", "--samples must be 1 to 1000 (see --help)")
-    expect_refused("mirrors suns {plant} --top -1", "--top must be 0 to 1000 (see --help)")
     expect_refused(
-      "mirrors suns {plant} --weight Azimuth",
+      "mirrors suns {south_plant} --samples 0",
+      "--samples must be 1 to 1000 (see --help)",
+    )
+    expect_refused("mirrors suns {south_plant} --top -1", "--top must be 0 to 1000 (see --help)")
+    expect_refused(
+      "mirrors suns {south_plant} --weight Azimuth",
       "--weight must name a column of SUNS other than azimuth and elevation (see --help)",
     )
   })
-}
-
-const demo_plant = "--tower 0,0,120 --width 12 --height 10"
-const two_mirrors = "id,x,y,z\nA1,-8,100,6\nB2,0,114,6\n"
-
-const six_mirrors =
-  "id,x,y,z\nA1,-8,100,6\nA2,8,100,6\nB1,-16,114,6\nB2,0,114,6\nB3,16,114,6\nC1,0,128,6\n"
-
-fn with_input(layout: Str, suns: Str, scene: fn()) {
-  scenarios.run(
-    main,
-    autostart: false,
-    files: [("mirrors", layout.bytes), ("suns", suns.bytes)],
-    scene,
-  )
 }
 
 test "weights multiply the totals, and decide the ranking" with scenarios {
@@ -241,7 +249,7 @@ test "mirrors that could collide get a warning, and the run goes on" with scenar
 }
 
 test "the warning comes even with no suns, and is one line whatever the ids" with scenarios {
-  with_input("id,x,y,z\n\"a,\nb\",0,9,0\n é\u{1b}[31m 2 ,0,9,0\n", "azimuth,elevation\n", () => {
+  with_input("id,x,y,z\n\"a,\nb\",0,9,0\n é\u{1b}[31m 2 ,0,9,0\n", no_suns, () => {
     expect run_command("mirrors suns {demo_plant}").stderr.lines() == [
       `shadows: warning: 2 mirrors could collide, such as a,\x0ab and é\x1b[31m 2`,
       "2 mirrors, 0 suns: no points to test",
@@ -260,18 +268,16 @@ test "refused input gets no warning" with scenarios {
 
 // Measured from this tower, they'd be 4.999999999999999 apart.
 test "the tower doesn't bring mirrors within a diagonal" with scenarios {
-  with_input("id,x,y,z\na,4,100,6\nb,9,100,6\n", "azimuth,elevation\n", () => {
+  with_input("id,x,y,z\na,4,100,6\nb,9,100,6\n", no_suns, () => {
     expect run_command("mirrors suns --tower 0.3,0,120 --width 4 --height 3").stderr
       == "2 mirrors, 0 suns: no points to test\n"
   })
 }
 
-const demo_shape = "--width 12 --height 10"
-
 test "blocking adds its columns after those for shade, and goes on with the summary"
     with scenarios {
   options = "--tower 0,0,120 {demo_shape} --top 2"
-  with_input(six_mirrors, "azimuth,elevation\n130,10\n180,35\n235,8\n", () => {
+  with_input(six_mirrors, three_suns, () => {
     expect run_command("mirrors suns {options} --blocking") == CommandResult {
       stdout: """
         id,samples,shaded,neighbor_1,points_1,neighbor_2,points_2,blocked,blocker_1,blocked_1,blocker_2,blocked_2
@@ -428,7 +434,7 @@ test "with no blockers listed, there's still the weighted total" with scenarios 
 test "with no points to test, blocking adds nothing to the summary" with scenarios {
   options = "--tower 0,0,120 {demo_shape} --top 1"
   layout = "id,x,y,z\nA1,-8,100,6\nA2,8,100,6\n"
-  with_input(layout, "azimuth,elevation\n", () => {
+  with_input(layout, no_suns, () => {
     expect run_command("mirrors suns {options} --blocking") == CommandResult {
       stdout: """
         id,samples,shaded,neighbor_1,points_1,blocked,blocker_1,blocked_1
@@ -444,10 +450,8 @@ test "with no points to test, blocking adds nothing to the summary" with scenari
   })
 }
 
-// This is the same row of mirrors as above. Under the high sun, each is wholly blocked instead.
 test "several cores count blocked points, and the rows stay in order" with scenarios {
-  steps = List.filled_by(200, at => at * 37 % 200)
-  layout = "id,x,y,z\n" + steps.map(step => "m{step},0,{10 * step},0\n").join("")
+  (steps, layout) = shuffled_row(200)
   var low = "", high = "", totals = ""
   for step in steps {
     all = if step == 0 { "0,," } else { "4,m{step - 1},4" }
@@ -457,7 +461,7 @@ test "several cores count blocked points, and the rows stay in order" with scena
   }
 
   with_input(layout, "azimuth,elevation\n180,0\n180,60\n", () => {
-    command = "mirrors suns {plant} --samples 2 --top 1 --blocking"
+    command = "mirrors suns {south_plant} --samples 2 --top 1 --blocking"
     header = "id,samples,shaded,neighbor_1,points_1,blocked,blocker_1,blocked_1\n"
     expect run_command(command).stdout == header + totals
     expect run_command("{command} --each-sun").stdout == "azimuth,elevation,{header}{low}{high}"
@@ -466,16 +470,9 @@ test "several cores count blocked points, and the rows stay in order" with scena
 
 const three_pairs = "id,x,y,z\nN1,-8,100,6\nE1,600,-300,0\nN2,8,100,6\nW1,-500,-400,0\nE2,618,-309,0\nW2,-516,-413,0\n"
 
-const three_suns = "azimuth,elevation\n130,10\n180,35\n235,8\n"
-const only_few = "mirrors suns {demo_plant} --only few"
-
-fn with_choice(layout: Str, suns: Str, few: Str, scene: fn()) {
-  files = [("mirrors", layout.bytes), ("suns", suns.bytes), ("few", few.bytes)]
-  scenarios.run(main, autostart: false, files: files, scene)
-}
-
 test "the report has just the chosen mirrors, in the layout's order" with scenarios {
-  with_choice(three_pairs, three_suns, "id\nN2\nN1\n", () => {
+  with_input(three_pairs, three_suns, () => {
+    write_file("few", "id\nN2\nN1\n")
     expect run_command("{only_few} --top 2") == CommandResult {
       stdout: """
         id,samples,shaded,neighbor_1,points_1,neighbor_2,points_2
@@ -490,7 +487,8 @@ test "the report has just the chosen mirrors, in the layout's order" with scenar
 
 test "rows from an earlier report can choose the mirrors" with scenarios {
   few = "id,samples,shaded\nW2,192,9\nE2,192,8\nE1,192,0\nW1,192,0\n"
-  with_choice(three_pairs, three_suns, few, () => {
+  with_input(three_pairs, three_suns, () => {
+    write_file("few", few)
     expect run_command("{only_few} --top 1 --blocking") == CommandResult {
       stdout: """
         id,samples,shaded,neighbor_1,points_1,blocked,blocker_1,blocked_1
@@ -508,7 +506,8 @@ test "rows from an earlier report can choose the mirrors" with scenarios {
 test "a choice works with all the other options, and a repeated id counts once" with scenarios {
   suns = "azimuth,elevation,dni\n130,10,300\n0,-20,0\n235,8,250\n"
   few = "azimuth,elevation, ID\n130,10,E2\n130,10, E1 \n235,8,E2\n"
-  with_choice(three_pairs, suns, few, () => {
+  with_input(three_pairs, suns, () => {
+    write_file("few", few)
     expect run_command("{only_few} --top 1 --samples 4 --each-sun --weight dni --blocking")
       == CommandResult {
         stdout: """
@@ -526,7 +525,8 @@ test "a choice works with all the other options, and a repeated id counts once" 
 
 test "a chosen id can need quotes" with scenarios {
   layout = "id,x,y,z\nN1,-8,100,6\n\"east, 7\",600,-300,0\nN2,8,100,6\n"
-  with_choice(layout, "azimuth,elevation\n130,10\n", "id\n\"east, 7\"\n", () => {
+  with_input(layout, "azimuth,elevation\n130,10\n", () => {
+    write_file("few", "id\n\"east, 7\"\n")
     expect run_command("{only_few} --top 0") == CommandResult {
       stdout: "id,samples,shaded\n\"east, 7\",64,0\n",
       stderr: "1 of 3 mirrors, 1 sun: 0 of 64 points shaded (0.000%)\n",
@@ -536,7 +536,8 @@ test "a chosen id can need quotes" with scenarios {
 
 test "a file with only its header chooses none" with scenarios {
   (option, sun_columns) = each(("", ""), (" --each-sun", "azimuth,elevation,"))
-  with_choice(three_pairs, three_suns, "id\n", () => {
+  with_input(three_pairs, three_suns, () => {
+    write_file("few", "id\n")
     expect run_command("{only_few} --top 1 --blocking{option}") == CommandResult {
       stdout: "{sun_columns}id,samples,shaded,neighbor_1,points_1,blocked,blocker_1,blocked_1\n",
       stderr: "0 of 6 mirrors, 3 suns: no points to test\n",
@@ -545,7 +546,8 @@ test "a file with only its header chooses none" with scenarios {
 }
 
 test "the summary has both numbers even if every mirror is chosen" with scenarios {
-  with_choice("id,x,y,z\nsolo,0,100,6\n", "azimuth,elevation\n130,10\n", "id\nsolo\nsolo\n", () => {
+  with_input("id,x,y,z\nsolo,0,100,6\n", "azimuth,elevation\n130,10\n", () => {
+    write_file("few", "id\nsolo\nsolo\n")
     expect run_command("{only_few} --top 1") == CommandResult {
       stdout: "id,samples,shaded,neighbor_1,points_1\nsolo,64,0,,\n",
       stderr: "1 of 1 mirror, 1 sun: 0 of 64 points shaded (0.000%)\n",
@@ -559,7 +561,10 @@ test "a bad choice is refused, with no report" with scenarios {
     ("id,note\nN1,\n ,worst\n", "few: the id is blank, on line 3"),
     ("name\nN1\n", "few: the header has no id column"),
   )
-  with_choice(three_pairs, three_suns, few, () => expect_refused("{only_few} --top 1", message))
+  with_input(three_pairs, three_suns, () => {
+    write_file("few", few)
+    expect_refused("{only_few} --top 1", message)
+  })
 }
 
 test "a choice that can't be read is refused, with no warning" with scenarios {
@@ -570,7 +575,8 @@ test "a choice that can't be read is refused, with no warning" with scenarios {
 }
 
 test "mirrors that weren't chosen still shade, block and get their warning" with scenarios {
-  with_choice(six_mirrors, three_suns, "id\nB1\n", () => {
+  with_input(six_mirrors, three_suns, () => {
+    write_file("few", "id\nB1\n")
     expect run_command("{only_few} --top 2 --blocking") == CommandResult {
       stdout: """
         id,samples,shaded,neighbor_1,points_1,neighbor_2,points_2,blocked,blocker_1,blocked_1,blocker_2,blocked_2
@@ -586,15 +592,15 @@ test "mirrors that weren't chosen still shade, block and get their warning" with
   })
 }
 
-// It's the same row of mirrors again. The choice skips a stretch that's longer than a tile.
+// The choice skips a stretch that's longer than a tile.
 test "several cores work on chosen mirrors, whose rows are those of the whole report"
     with scenarios {
-  steps = List.filled_by(400, at => at * 37 % 400)
-  layout = "id,x,y,z\n" + steps.map(step => "m{step},0,{10 * step},0\n").join("")
+  (steps, layout) = shuffled_row(400)
   ids = steps.filter(step => step % 3 == 0 and not 50 < step < 200).map(step => "m{step}")
   (option, id_column) = each(("", 0), (" --each-sun", 2))
-  with_choice(layout, "azimuth,elevation\n180,0\n180,60\n", "id\n{ids.sorted().join("\n")}", () => {
-    command = "mirrors suns {plant} --samples 2 --top 1 --blocking{option}"
+  with_input(layout, "azimuth,elevation\n180,0\n180,60\n", () => {
+    write_file("few", "id\n{ids.sorted().join("\n")}")
+    command = "mirrors suns {south_plant} --samples 2 --top 1 --blocking{option}"
     whole = run_command(command).stdout
     few = run_command("{command} --only few")
     expect few.stdout.lines() == whole.lines()
@@ -603,9 +609,6 @@ test "several cores work on chosen mirrors, whose rows are those of the whole re
       == "{too_far}\n84 of 400 mirrors, 2 suns: 332 of 672 points shaded (49.405%), 332 blocked (49.405%), 664 lost (98.810%)\n"
   })
 }
-
-const too_far = "shadows: warning: the tower is more than 10 km from every mirror"
-const too_low = "shadows: warning: the tower is below every mirror"
 
 test "a tower that isn't in the mirrors' map coordinates gets a warning" with scenarios {
   layout = """
@@ -643,7 +646,8 @@ test "a tower that isn't in the mirrors' map coordinates gets a warning" with sc
 // The chosen mirror is 20 km from the tower, but the others aren't.
 test "a tower that lacks the mirrors' altitude gets a warning" with scenarios {
   layout = six_mirrors.replace(",6\n", ",1256\n") + "far,0,20000,1256\n"
-  with_choice(layout, three_suns, "id\nfar\n", () => {
+  with_input(layout, three_suns, () => {
+    write_file("few", "id\nfar\n")
     expect run_command("{only_few} --top 1") == CommandResult {
       stdout: "id,samples,shaded,neighbor_1,points_1\nfar,192,0,,\n",
       stderr: """
@@ -689,8 +693,9 @@ test "wherever the tower is, it gets the first warning that's true of every mirr
     []
   }
 
-  suns = ["azimuth,elevation\n", three_suns][rng.below(2)]
-  with_choice(layout, suns, "id\n", () => {
+  suns = [no_suns, three_suns][rng.below(2)]
+  with_input(layout, suns, () => {
+    write_file("few", "id\n")
     result =
       run_command("mirrors suns --tower {tower[0]},{tower[1]},{tower[2]} {demo_shape} --only few")
     expect result.exit_code == 0
@@ -701,15 +706,11 @@ test "wherever the tower is, it gets the first warning that's true of every mirr
 }
 
 test "a second --only or --weight is refused" with scenarios {
-  files = [
-    ("mirrors", two_mirrors),
-    ("suns", "azimuth,elevation,dni,hours\n130,10,420,3\n"),
-    ("a", "id\nA1\n"),
-    ("b", "id\nB2\n"),
-  ]
   (options, name) =
     each(("--only a --only b", "--only"), ("--weight dni --weight=hours", "--weight"))
-  scenarios.run(main, autostart: false, files: files.map(x => (x.0, x.1.bytes)), () => {
+  with_input(two_mirrors, "azimuth,elevation,dni,hours\n130,10,420,3\n", () => {
+    write_file("a", "id\nA1\n")
+    write_file("b", "id\nB2\n")
     expect_refused("mirrors suns {demo_plant} {options}", "{name} was given twice (see --help)")
   })
 }
@@ -726,7 +727,8 @@ test "every option that takes a value is refused if it's repeated, and no flag i
     ("--only", "few"),
   ])
   command = "mirrors suns " + values.map((name, value) => "{name} {value}").join(" ")
-  with_choice(six_mirrors, "azimuth,elevation,dni\n130,10,420\n", "id\nB1\n", () => {
+  with_input(six_mirrors, "azimuth,elevation,dni\n130,10,420\n", () => {
+    write_file("few", "id\nB1\n")
     options = run_command("--help").stdout.lines().filter(line => line.starts_with("  --"))
     expect options.size > values.size
     for line in options {
@@ -774,7 +776,8 @@ test "a tie in shade goes to the first listed, however the sun is written" with 
 }
 
 test "a tie goes to the first listed, even if neither is chosen" with scenarios {
-  with_choice("id,x,y,z\nB,5,110,0\nA,-5,110,0\nC,0,115,0\n", due_south, "id\nC\n", () => {
+  with_input("id,x,y,z\nB,5,110,0\nA,-5,110,0\nC,0,115,0\n", due_south, () => {
+    write_file("few", "id\nC\n")
     expect run_command("mirrors suns {tied_plant} --samples 3 --only few") == CommandResult {
       stdout: """
         azimuth,elevation,id,samples,shaded,neighbor_1,points_1,neighbor_2,points_2
@@ -817,7 +820,8 @@ test "a tie in blocking goes to the first listed, however the sun is written" wi
 // Far is within a micrometer of mid, but not of near.
 test "a tie is measured from the nearest mirror" with scenarios {
   layout = "id,x,y,z\nfar,0,99.9999986,0\nmid,0,99.9999993,0\nnear,0,100,0\nback,2,120,0\n"
-  with_choice(layout, "azimuth,elevation\n180,0\n", "id\nback\n", () => {
+  with_input(layout, "azimuth,elevation\n180,0\n", () => {
+    write_file("few", "id\nback\n")
     expect run_command("{only_few} --top 2") == CommandResult {
       stdout: "id,samples,shaded,neighbor_1,points_1,neighbor_2,points_2\nback,64,56,mid,56,,\n",
       stderr: """
@@ -830,7 +834,7 @@ test "a tie is measured from the nearest mirror" with scenarios {
 }
 
 test "the help says what more than the quick test's samples cost" with scenarios {
-  with_files(() => {
+  with_input(four_mirrors, south_suns, () => {
     expect run_command("--help").stdout
       .contains("Going above --samples {point_sets.most_per_side} takes ten or more times as long.")
   })
@@ -930,7 +934,8 @@ test "a bad layout is reported before bad suns" with scenarios {
 
 test "bad or missing suns are reported before a bad or missing choice" with scenarios {
   layout = "id,x,y,z\nA1,-8,100,6\nA2,8,100,6\n"
-  with_choice(layout, "azimuth,elevation\n130,10\n361,10\n", "id\nnobody\n", () => {
+  with_input(layout, "azimuth,elevation\n130,10\n361,10\n", () => {
+    write_file("few", "id\nnobody\n")
     expect_refused(only_few, "suns: azimuth: must be from -360 to 360 degrees, on line 3")
     expect_refused("mirrors gone {demo_plant} --only lost", "gone: no such file or folder")
   })
