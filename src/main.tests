@@ -1,48 +1,48 @@
-// These tests run the real main on a simulated machine.
-import random
+// These tests run the real main on a simulated machine. They cover the plain report, and those in
+// runs/ cover a subject each, with the helpers here.
 import server/scenarios { CommandResult, run_command, write_file }
 import ./point_sets
 
 // Gives the machine the files `mirrors` and `suns`. A scene that needs others writes them.
-fn with_input(layout: Str, suns: Str, scene: fn()) {
+pub fn with_input(layout: Str, suns: Str, scene: fn()) {
   files = [("mirrors", layout.bytes), ("suns", suns.bytes)]
   scenarios.run(main, autostart: false, files: files, scene)
 }
 
-fn expect_refused(arguments: Str, message: Str) {
+pub fn expect_refused(arguments: Str, message: Str) {
   result = run_command(arguments)
   expect result.exit_code == 2 and result.stdout == ""
   expect result.stderr.lines()[0] == "shadows: {message}"
 }
 
-const too_far = "shadows: warning: the tower is more than 10 km from every mirror"
-const too_low = "shadows: warning: the tower is below every mirror"
+pub const too_far = "shadows: warning: the tower is more than 10 km from every mirror"
+pub const too_low = "shadows: warning: the tower is below every mirror"
 
-const demo_shape = "--width 12 --height 10"
-const demo_plant = "--tower 0,0,120 {demo_shape}"
-const only_few = "mirrors suns {demo_plant} --only few"
+pub const demo_shape = "--width 12 --height 10"
+pub const demo_plant = "--tower 0,0,120 {demo_shape}"
+pub const only_few = "mirrors suns {demo_plant} --only few"
 
-const two_mirrors = "id,x,y,z\nA1,-8,100,6\nB2,0,114,6\n"
+pub const two_mirrors = "id,x,y,z\nA1,-8,100,6\nB2,0,114,6\n"
 
-const six_mirrors =
+pub const six_mirrors =
   "id,x,y,z\nA1,-8,100,6\nA2,8,100,6\nB1,-16,114,6\nB2,0,114,6\nB3,16,114,6\nC1,0,128,6\n"
 
-const no_suns = "azimuth,elevation\n"
-const three_suns = "azimuth,elevation\n130,10\n180,35\n235,8\n"
+pub const no_suns = "azimuth,elevation\n"
+pub const three_suns = "azimuth,elevation\n130,10\n180,35\n235,8\n"
 
 // The tower is far to the south, so with the sun on the southern horizon the mirrors stand upright
 // and face it.
-const south_plant = "--tower 0,-1000000,0 --width 4 --height 2"
-const south_suns = "azimuth,elevation\n180,0\n180,60\n180,0\n"
+pub const south_plant = "--tower 0,-1000000,0 --width 4 --height 2"
+pub const south_suns = "azimuth,elevation\n180,0\n180,60\n180,0\n"
 
 // Under that low sun, front covers the east half of middle, and the east quarter of back. Middle
 // covers the east three quarters of back, and is nearer to it.
-const four_mirrors = "id,x,y,z\nfront,3,0,0\nmiddle,1,10,0\nback,0,20,0\naside,50,0,0\n"
+pub const four_mirrors = "id,x,y,z\nfront,3,0,0\nmiddle,1,10,0\nback,0,20,0\naside,50,0,0\n"
 
 // A row of mirrors that runs north, in no order. Returns how many steps along it each one is, and
 // their layout. In the south plant, each is wholly shaded by the one before it under the low sun,
 // and wholly blocked by it under the high one.
-fn shuffled_row(count: Size) -> (List<Int>, Text) {
+pub fn shuffled_row(count: Size) -> (List<Int>, Text) {
   steps = List.filled_by(count, at => at * 37 % count)
   (steps, "id,x,y,z\n" + steps.map(step => "m{step},0,{10 * step},0\n").join(""))
 }
@@ -105,172 +105,6 @@ test "either list can be empty" with scenarios {
       stdout: "id,samples,shaded\nfront,0,0\nmiddle,0,0\nback,0,0\naside,0,0\n",
       stderr: "{too_far}\n4 mirrors, 0 suns: no points to test\n",
     }
-  })
-}
-
-test "a bad file is refused, with no report" with scenarios {
-  with_input(four_mirrors, south_suns, () => {
-    write_file("night", "azimuth,elevation\n180,10\n0,-20\n")
-    expect_refused("nothing suns {south_plant}", "nothing: no such file or folder")
-    expect_refused("mirrors nothing {south_plant}", "nothing: no such file or folder")
-    expect_refused("suns mirrors {south_plant}", "suns: the header has no id column")
-    expect_refused(
-      "mirrors night {south_plant} --each-sun",
-      "night: elevation: must be from 0 to 90 degrees, on line 3",
-    )
-  })
-}
-
-test "a bad option is refused, with no report" with scenarios {
-  with_input(four_mirrors, south_suns, () => {
-    expect_refused("mirrors suns --width 4 --height 2", "--tower is needed (see --help)")
-    expect_refused(
-      "mirrors suns --width 4 --height 2 --tower 1,2",
-      "--tower must be X,Y,Z, each from -100000000 to 100000000 meters (see --help)",
-    )
-    expect_refused(
-      "mirrors suns --width 0 --height 2 --tower 1,2,3",
-      "--width: must be from 0.001 to 1000 meters (see --help)",
-    )
-    expect_refused(
-      "mirrors suns {south_plant} --samples 0",
-      "--samples must be 1 to 1000 (see --help)",
-    )
-    expect_refused("mirrors suns {south_plant} --top -1", "--top must be 0 to 1000 (see --help)")
-    expect_refused(
-      "mirrors suns {south_plant} --weight Azimuth",
-      "--weight must name a column of SUNS other than azimuth and elevation (see --help)",
-    )
-  })
-}
-
-test "weights multiply the totals, and decide the ranking" with scenarios {
-  suns = "azimuth,elevation,DNI\n20,-55,0\n130,10,420\n180,35,850.0\n200,30,0\n235,8,35\n"
-  with_input(six_mirrors, suns, () => {
-    expect run_command("mirrors suns {demo_plant} --weight dni --top 2") == CommandResult {
-      stdout: """
-        id,samples,shaded,neighbor_1,points_1,neighbor_2,points_2
-        A1,83520,1680,A2,1680,,
-        A2,83520,245,A1,245,,
-        B1,83520,18510,A1,10950,A2,5040
-        B2,83520,19475,A2,13500,A1,5730
-        B3,83520,4125,A2,3180,A1,700
-        C1,83520,32045,B2,16120,B3,14700
-
-        """,
-      stderr: """
-        shadows: warning: 2 mirrors could collide, such as B2 and C1
-        6 mirrors, 3 suns: 76080 of 501120 points shaded (15.182%)
-
-        """,
-    }
-  })
-}
-
-test "each sun's rows have its own weight, and one of weight 0 has no rows" with scenarios {
-  with_input(two_mirrors, "azimuth,hours,elevation\n130,3,10\n0,0,-90\n180,20,35\n", () => {
-    expect run_command("mirrors suns {demo_plant} --weight Hours --each-sun --top 1")
-      == CommandResult {
-        stdout: """
-          azimuth,elevation,id,samples,shaded,neighbor_1,points_1
-          130,10,A1,192,0,,
-          130,10,B2,192,0,,
-          180,35,A1,1280,0,,
-          180,35,B2,1280,120,A1,120
-
-          """,
-        stderr: "2 mirrors, 2 suns: 120 of 2944 points shaded (4.076%)\n",
-      }
-  })
-}
-
-test "the heaviest suns can have many samples" with scenarios {
-  with_input(two_mirrors, "azimuth,elevation,weight\n208,3,100000\n211,4,100000\n", () => {
-    expect run_command("mirrors suns {demo_plant} --weight weight --samples 200 --top 1")
-      == CommandResult {
-        stdout: """
-          id,samples,shaded,neighbor_1,points_1
-          A1,8000000000,0,,
-          B2,8000000000,6827300000,A1,6827300000
-
-          """,
-        stderr: "2 mirrors, 2 suns: 6827300000 of 16000000000 points shaded (42.671%)\n",
-      }
-  })
-}
-
-test "a file whose weights are all 0 has no suns" with scenarios {
-  with_input(two_mirrors, "azimuth,elevation,dni\n20,-55,0\n180,35,0\n", () => {
-    expect run_command("mirrors suns {demo_plant} --weight dni --top 0") == CommandResult {
-      stdout: "id,samples,shaded\nA1,0,0\nB2,0,0\n",
-      stderr: "2 mirrors, 0 suns: no points to test\n",
-    }
-  })
-}
-
-test "bad weights are refused, with no report" with scenarios {
-  (rest, message) = each(
-    (",dni\n130,10,420\n180,35,850.5\n", "dni: must be a whole number from 0 to 100000, on line 3"),
-    (
-      ",dni\n20,-55,0\n130,10,420\n250,-0.5,1\n",
-      "elevation: must be from 0 to 90 degrees, on line 4",
-    ),
-    ("\n130,10\n", "the header has no dni column"),
-    ("\n", "the header has no dni column"),
-  )
-  with_input(two_mirrors, "azimuth,elevation{rest}", () => {
-    expect_refused("mirrors suns {demo_plant} --weight dni", "suns: {message}")
-  })
-}
-
-// E1 and E2 are exactly a diagonal apart, and Up is well above P. The weights aren't asked for.
-test "mirrors that could collide get a warning, and the run goes on" with scenarios {
-  layout = "id,x,y,z\nE1,40,100,6\nE2,45,100,6\nP,0,100,6\nQ,4.5,100,6\nR,0,103,6\nUp,0,100,12\n"
-  with_input(layout, "azimuth,elevation,weight\n130,10,7\n185,20,x\n", () => {
-    expect run_command("mirrors suns --tower 0,0,120 --width 4 --height 3 --top 1")
-      == CommandResult {
-        stdout: """
-          id,samples,shaded,neighbor_1,points_1
-          E1,128,0,,
-          E2,128,0,,
-          P,128,14,Q,14
-          Q,128,0,,
-          R,128,86,P,61
-          Up,128,0,,
-
-          """,
-        stderr: """
-          shadows: warning: 3 mirrors could collide, such as P and Q
-          6 mirrors, 2 suns: 100 of 768 points shaded (13.021%)
-
-          """,
-      }
-  })
-}
-
-test "the warning comes even with no suns, and is one line whatever the ids" with scenarios {
-  with_input("id,x,y,z\n\"a,\nb\",0,9,0\n é\u{1b}[31m 2 ,0,9,0\n", no_suns, () => {
-    expect run_command("mirrors suns {demo_plant}").stderr.lines() == [
-      `shadows: warning: 2 mirrors could collide, such as a,\x0ab and é\x1b[31m 2`,
-      "2 mirrors, 0 suns: no points to test",
-    ]
-  })
-}
-
-test "refused input gets no warning" with scenarios {
-  with_input(six_mirrors, "azimuth\n", () => {
-    expect run_command("mirrors suns {demo_plant}") == CommandResult {
-      exit_code: 2,
-      stderr: "shadows: suns: the header has no elevation column\n",
-    }
-  })
-}
-
-// Measured from this tower, they'd be 4.999999999999999 apart.
-test "the tower doesn't bring mirrors within a diagonal" with scenarios {
-  with_input("id,x,y,z\na,4,100,6\nb,9,100,6\n", no_suns, () => {
-    expect run_command("mirrors suns --tower 0.3,0,120 --width 4 --height 3").stderr
-      == "2 mirrors, 0 suns: no points to test\n"
   })
 }
 
@@ -610,144 +444,6 @@ test "several cores work on chosen mirrors, whose rows are those of the whole re
   })
 }
 
-test "a tower that isn't in the mirrors' map coordinates gets a warning" with scenarios {
-  layout = """
-    id,x,y,z
-    A1,699992,3430100,1256
-    A2,700008,3430100,1256
-    B1,699984,3430114,1256
-    B2,700000,3430114,1256
-    B3,700016,3430114,1256
-    C1,700000,3430128,1256
-
-    """
-  with_input(layout, three_suns, () => {
-    expect run_command("mirrors suns {demo_plant} --top 1") == CommandResult {
-      stdout: """
-        id,samples,shaded,neighbor_1,points_1
-        A1,192,0,,
-        A2,192,7,A1,7
-        B1,192,44,A1,24
-        B2,192,52,A2,24
-        B3,192,48,A2,21
-        C1,192,84,B3,40
-
-        """,
-      stderr: """
-        {too_far}
-        shadows: warning: 2 mirrors could collide, such as B2 and C1
-        6 mirrors, 3 suns: 235 of 1152 points shaded (20.399%)
-
-        """,
-    }
-  })
-}
-
-// The chosen mirror is 20 km from the tower, but the others aren't.
-test "a tower that lacks the mirrors' altitude gets a warning" with scenarios {
-  layout = six_mirrors.replace(",6\n", ",1256\n") + "far,0,20000,1256\n"
-  with_input(layout, three_suns, () => {
-    write_file("few", "id\nfar\n")
-    expect run_command("{only_few} --top 1") == CommandResult {
-      stdout: "id,samples,shaded,neighbor_1,points_1\nfar,192,0,,\n",
-      stderr: """
-        {too_low}
-        shadows: warning: 2 mirrors could collide, such as B2 and C1
-        1 of 7 mirrors, 3 suns: 0 of 192 points shaded (0.000%)
-
-        """,
-    }
-  })
-}
-
-// Whole meters keep the sums exact. Many of these are level with the tower, just 10 km from it or a
-// meter off either, and some are only that far in three dimensions.
-fn offset_from_tower(edit rng: random.Rng) -> [Int; 3] {
-  var offset = [[0, 0, 10_000], [0, 6000, 8000], [3600, 4800, 8000], [0, 90, 90]][rng.below(4)]
-  rng.shuffle(edit offset)
-  offset[rng.below(3)] += [-1, 0, 0, 1, 1, 3_000_000][rng.below(6)]
-  for edit part in offset { part *= 2 * rng.below(2) - 1 }
-  offset
-}
-
-// The first mirror has a twin, so there's a collision warning too. None is chosen.
-test "wherever the tower is, it gets the first warning that's true of every mirror" (seed: u32)
-    with scenarios {
-  var rng = random.new(seed)
-  tower = List.filled_by(3, _ => (rng.below(2001) - 1000) * [1, 90_000][rng.below(2)])
-  var offsets = List.filled_by(rng.below(4), _ => offset_from_tower(edit rng))
-  if offsets.first() is some(twin) { offsets.push(twin) }
-
-  var layout = "id,x,y,z\n"
-  for at, [x, y, z] in offsets {
-    layout.add("m{at},{tower[0] + x},{tower[1] + y},{tower[2] + z}\n")
-  }
-
-  expected: List<Str> = if offsets.is_empty() {
-    []
-  } else if offsets.all(offset => offset.sum(part => part * part) > 10_000 * 10_000) {
-    [too_far]
-  } else if offsets.all(offset => offset[2] > 0) {
-    [too_low]
-  } else {
-    []
-  }
-
-  suns = [no_suns, three_suns][rng.below(2)]
-  with_input(layout, suns, () => {
-    write_file("few", "id\n")
-    result =
-      run_command("mirrors suns --tower {tower[0]},{tower[1]},{tower[2]} {demo_shape} --only few")
-    expect result.exit_code == 0
-
-    lines = result.stderr.lines()
-    expect lines[..lines.size - if offsets.is_empty() { 1 } else { 2 }] == expected
-  })
-}
-
-test "a second --only or --weight is refused" with scenarios {
-  (options, name) =
-    each(("--only a --only b", "--only"), ("--weight dni --weight=hours", "--weight"))
-  with_input(two_mirrors, "azimuth,elevation,dni,hours\n130,10,420,3\n", () => {
-    write_file("a", "id\nA1\n")
-    write_file("b", "id\nB2\n")
-    expect_refused("mirrors suns {demo_plant} {options}", "{name} was given twice (see --help)")
-  })
-}
-
-// The options come from the help, so a new one fails this until it's given a value here.
-test "every option that takes a value is refused if it's repeated, and no flag is" with scenarios {
-  values = Map.of_pairs([
-    ("--tower", "0,0,120"),
-    ("--width", "12"),
-    ("--height", "10"),
-    ("--samples", "8"),
-    ("--top", "3"),
-    ("--weight", "dni"),
-    ("--only", "few"),
-  ])
-  command = "mirrors suns " + values.map((name, value) => "{name} {value}").join(" ")
-  with_input(six_mirrors, "azimuth,elevation,dni\n130,10,420\n", () => {
-    write_file("few", "id\nB1\n")
-    options = run_command("--help").stdout.lines().filter(line => line.starts_with("  --"))
-    expect options.size > values.size
-    for line in options {
-      (name, placeholder) = line.trim().cut_text("  ").0.cut(' ')
-      if placeholder is none {
-        once = run_command("{command} {name}")
-        expect once.exit_code == 0 and once != run_command(command)
-        expect run_command("{name} {command} {name}") == once
-        continue
-      }
-
-      value = values.get(name) else panic("the option needs a value above")
-      for repeated in ["{name} {value} {command}", "{command} {name}={value}"] {
-        expect_refused(repeated, "{name} was given twice (see --help)")
-      }
-    }
-  })
-}
-
 // These are the same sun. It and the tower are in the plane x = 0, and A is B's reflection in that
 // plane, so the rays from C's middle column meet both at once.
 const due_south = "azimuth,elevation\n180,10\n-180,10\n"
@@ -881,25 +577,6 @@ test "shade and blocking are counted on each side of the quick test's limit" wit
   })
 }
 
-test "untidy files and repeated flags still give each sun's rows" with scenarios {
-  layout = "\u{feff}Z, y ,X,ring,ID\r\n0,5.2e2,2,b, north 1\r\n\r\n1.5,500,0,a,south 1"
-  options = "--tower 0,0,100 {demo_shape} --samples 13 --top 1"
-  with_input(layout, "time,Elevation,Azimuth\r\n11:20,6,170\r\n15:30,45,-90", () => {
-    expect run_command("mirrors suns {options} --each-sun --blocking --each-sun --blocking")
-      == CommandResult {
-        stdout: """
-          azimuth,elevation,id,samples,shaded,neighbor_1,points_1,blocked,blocker_1,blocked_1
-          170,6,north 1,169,84,south 1,84,40,south 1,40
-          170,6,south 1,169,0,,,0,,
-          -90,45,north 1,169,0,,,108,south 1,108
-          -90,45,south 1,169,0,,,0,,
-
-          """,
-        stderr: "2 mirrors, 2 suns: 84 of 676 points shaded (12.426%), 148 blocked (21.893%), 232 lost (34.320%)\n",
-      }
-  })
-}
-
 test "a mirror that lies flat shades and blocks one that's under it" with scenarios {
   options = "--tower 0,0,100 --width 12 --height 4 --samples 8 --top 1"
   with_input("id,x,y,z\nflat,0,0,10\nunder,5,1,-20\n", "azimuth,elevation\n37,90\n", () => {
@@ -922,21 +599,5 @@ test "with no mirrors, each sun's blocking has only the header" with scenarios {
         stdout: "azimuth,elevation,id,samples,shaded,neighbor_1,points_1,blocked,blocker_1,blocked_1\n",
         stderr: "0 mirrors, 3 suns: no points to test\n",
       }
-  })
-}
-
-test "a bad layout is reported before bad suns" with scenarios {
-  repeated_id = "id,x,y,z\nA1,-8,100,6\nA2,8,100,6\nA1,0,114,6\n"
-  with_input(repeated_id, "azimuth,elevation\n130,-10\n", () => {
-    expect_refused("mirrors suns {demo_plant}", "mirrors: the id A1 is already taken, on line 4")
-  })
-}
-
-test "bad or missing suns are reported before a bad or missing choice" with scenarios {
-  layout = "id,x,y,z\nA1,-8,100,6\nA2,8,100,6\n"
-  with_input(layout, "azimuth,elevation\n130,10\n361,10\n", () => {
-    write_file("few", "id\nnobody\n")
-    expect_refused(only_few, "suns: azimuth: must be from -360 to 360 degrees, on line 3")
-    expect_refused("mirrors gone {demo_plant} --only lost", "gone: no such file or folder")
   })
 }
