@@ -1,13 +1,14 @@
 import random
 import vectors { vec3 }
 import ./field { Choice }
+import ./fixtures { four_by_two, mirror_at, origin }
 import ./plants {
   Counts, FewPerSide, Plant, count_every_pair, counts_of, either_sign, heliostat, in_rows,
   just_chosen, north_or_south, of_any_order, plant_of, random_choice, random_sun, scattered,
   with_ties,
 }
 import ./survey { Survey }
-import ./tracking { Mirror, Shape, Sun, Vector, View, views_of }
+import ./tracking { Shape, Sun, Vector, View, views_of }
 
 fn counts_for(
   plant: Plant,
@@ -128,7 +129,7 @@ test "the counts are those from testing every pair, even with ties" (
   per_side: FewPerSide,
 ) {
   centers = spots.map(((x, y, z)) => vec3(F64(x), F64(y), F64(z)))
-  plant = plant_of(Shape { width: 4.0, height: 2.0 }, centers, vec3(0.0, 0.0, each(0.0, 1e8)))
+  plant = plant_of(four_by_two, centers, vec3(0.0, 0.0, each(0.0, 1e8)))
   sun = Sun { azimuth: F64(turn % 8) * 45.0, elevation: each(0.0, 45.0, 90.0) }
   expect counts_for(plant, per_side, [sun]) == plain_counts(plant, per_side, sun)
 }
@@ -192,16 +193,10 @@ test "earlier suns don't affect a later one, and the totals add them all up" (se
   expect counts_for(plant, 3, suns) == totals
 }
 
-const origin = vec3(0.0, 0.0, 0.0)
-
 test "the heaviest suns add up exactly" {
   plant = plant_of(heliostat, [origin, vec3(0.0, 30.0, 0.0)], vec3(0.0, -1e6, 0.0))
   suns = List.filled(100, Sun { azimuth: 180.0, elevation: 90.0, weight: 100_000 })
   expect counts_for(plant, 32, suns) == [Map(), Map.of_pairs([(0, 100 * 100_000 * 32 * 32)])]
-}
-
-fn mirror_at(center: Vector) -> Mirror {
-  Mirror.at(center, origin) else panic("the mirror is at the tower")
 }
 
 // How the blocker is turned depends on where it is, so placing it takes a few tries.

@@ -1,6 +1,7 @@
 import random
 import vectors { vec3 }
 import ./field { Field }
+import ./fixtures { four_by_two, mirror_at }
 import ./point_sets { words_for }
 import ./samples
 import ./scene { Scene }
@@ -15,7 +16,7 @@ fn in_line(edit rng: random.Rng, view: View) -> Field {
   for step in 0..lanes {
     aside = view.right.scale(rng.float() * shape.width) + view.up.scale(rng.float() * shape.height)
     center = view.sunward.scale(20.0 * F64(step)) + aside
-    mirrors.push(Mirror.at(center, tower) else panic("the mirror is at the tower"))
+    mirrors.push(mirror_at(center, tower))
   }
 
   Field.new(shape, mirrors)
@@ -82,7 +83,7 @@ test "a cover whose edge is on a point isn't sure" {
     step => vec3(right, 0.0, up).scale(F64(min(step, 1))) + vec3(0.0, 20.0 * F64(step), 0.0),
   )
   mirrors = centers.filter_map(center => Mirror.at(center, vec3(0.0, 1e8, 0.0)))
-  expect compare<1>(Field.new(Shape { width: 4.0, height: 2.0 }, mirrors), view, 4) == 0
+  expect compare<1>(Field.new(four_by_two, mirrors), view, 4) == 0
 }
 
 // Moves each caster sideways, until one of its edges is next to a sample point of the first mirror.
@@ -100,7 +101,7 @@ fn on_edges(edit rng: random.Rng, field: Field, view: View, per_side: PerRow) ->
       outline = mirror.outline(field.shape, view)
       miss = point - outline.center - outline.across.scale(across) - outline.up.scale(up)
       center = mirror.from_tower + view.right.scale(miss.x) + view.up.scale(miss.y)
-      mirror = Mirror.at(center, vec3(0.0, 0.0, 0.0)) else panic("the mirror is at the tower")
+      mirror = mirror_at(center)
     }
   }
 

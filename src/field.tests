@@ -1,21 +1,17 @@
 import random
-import ./plants { random_choice }
+import ./fixtures { mirror_at }
+import ./plants { heliostat, random_choice, scattered }
 import ./tracking { Sun, View }
 
-const heliostat = Shape { width: 12.0, height: 10.0 }
-
-fn scattered(seed: u32, count: Size) -> List<Mirror> {
-  var rng = random.new(seed), mirrors = List<Mirror>()
-  for _ in 0..count {
-    center = vec3(rng.float() * 900.0, rng.float() * 600.0, rng.float() * 30.0)
-    mirrors.push(Mirror.at(center, vec3(400.0, 0.0, 200.0)) else panic("the tower is higher"))
-  }
-
-  mirrors
+// The ground is stretched to 900 by 600 m, and 30 m high, with the tower at its southern edge.
+fn on_hills(seed: u32, count: Size) -> List<Mirror> {
+  var rng = random.new(seed)
+  scattered(edit rng, count, 600.0)
+    .map(spot => mirror_at(vec3(1.5 * spot.x, spot.y, 7.5 * spot.z), vec3(-50.0, -300.0, 200.0)))
 }
 
 test "every mirror has a place of its own, in one tile" {
-  mirrors = scattered(1, each(0, 1, 16, 17, 64, 65, 257, 4200))
+  mirrors = on_hills(1, each(0, 1, 16, 17, 64, 65, 257, 4200))
   field = Field.new(heliostat, mirrors)
   for index, place in field.places {
     group = field.groups[place / lanes]
@@ -31,7 +27,7 @@ test "every mirror has a place of its own, in one tile" {
 
 test "the tiles have each chosen mirror once, and no other" (seed: u32) {
   var rng = random.new(seed)
-  mirrors = scattered(seed, rng.below(300))
+  mirrors = on_hills(seed, rng.below(300))
   choice = random_choice(edit rng, mirrors.size)
   field = Field.new(heliostat, mirrors, least_tiles: rng.below(3), choice: choice)
   var times = List.filled(mirrors.size, 0)
@@ -48,7 +44,7 @@ test "the tiles have each chosen mirror once, and no other" (seed: u32) {
 
 test "the seatings are the chosen mirrors in order, each where its tile has it" (seed: u32) {
   var rng = random.new(seed)
-  mirrors = scattered(seed, rng.below(300))
+  mirrors = on_hills(seed, rng.below(300))
   choice = random_choice(edit rng, mirrors.size)
   field = Field.new(heliostat, mirrors, least_tiles: rng.below(3), choice: choice)
   everyone = List.filled_by(mirrors.size, index => u32(index))
@@ -60,7 +56,7 @@ test "the seatings are the chosen mirrors in order, each where its tile has it" 
 }
 
 test "a tile's view has each group that could shade it, once" (seed: u32, sun: Sun) {
-  mirrors = scattered(seed, 300)
+  mirrors = on_hills(seed, 300)
   field = Field.new(heliostat, mirrors)
   view = View.from(sun)
   tile = field.tiles[seed % 5]
@@ -86,14 +82,14 @@ test "a tile's view has each group that could shade it, once" (seed: u32, sun: S
 }
 
 test "a high sun leaves most groups out of a tile's view" {
-  field = Field.new(heliostat, scattered(1, 2000))
+  field = Field.new(heliostat, on_hills(1, 2000))
   var found = List<u32>()
   _ = field.groups_in_view(field.tiles[7], vec3(0.0, 0.6, 0.8), edit found)
   expect found.size < field.groups.size / 4
 }
 
 test "a mirror is crowded if another is within reach" (seed: u32, count: u8) {
-  mirrors = scattered(seed, count)
+  mirrors = on_hills(seed, count)
   field = Field.new(heliostat, mirrors)
   for index, place in field.places {
     center = mirrors[index].from_tower

@@ -83,14 +83,6 @@ pub spec fn Boxes.first(self, count: Int) -> List<Listed> {
   })
 }
 
-pub inline fn Boxes.set(edit self, id: Int, bounds: Bounds, depth: Depth) {
-  @left[id] = bounds.left
-  @bottom[id] = bounds.bottom
-  @right[id] = bounds.right
-  @top[id] = bounds.top
-  @depths[id] = depth
-}
-
 // A corner has 15 bits of x and of y in one word. A high corner has a 1 above each, so that a low
 // one can be subtracted from it with no borrow between the two.
 inline fn Bounds.low_corner(self) -> u32 { (@left & 0x7fff) | ((@bottom & 0x7fff) << 16) }

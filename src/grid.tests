@@ -19,6 +19,14 @@ fn box(left: Int, bottom: Int, width: Int, height: Int) -> Bounds {
 
 fn square(left: Int, bottom: Int, side: Int) -> Bounds { box(left, bottom, side, side) }
 
+fn Boxes.set(edit self, id: Int, bounds: Bounds, depth: Depth) {
+  @left[id] = bounds.left
+  @bottom[id] = bounds.bottom
+  @right[id] = bounds.right
+  @top[id] = bounds.top
+  @depths[id] = depth
+}
+
 fn Grid.fill(edit self, items: [(Bounds, Depth)]) {
   var boxes = Boxes {}.grown(items.size)
   for id, (bounds, depth) in items { boxes.set(id, bounds, depth) }

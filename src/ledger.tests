@@ -1,6 +1,5 @@
-import vectors { vec3 }
+import ./fixtures { facing_sun }
 import ./shadow { Caster, Shadow }
-import ./tracking { Outline }
 
 fn Ledger.take_totals(edit self) -> Map<(Int, u32), Int> {
   var totals = Map<(Int, u32), Int>()
@@ -29,16 +28,12 @@ test "the totals are those of what was added since the last drain" (rounds: List
   }
 }
 
-fn square_at(z: F64) -> Outline {
-  (across, up) = (vec3(1.0, 0.0, 0.0), vec3(0.0, 1.0, 0.0))
-  Outline { center: vec3(0.0, 0.0, z), across, up, is_edge_on: false }
-}
-
 test "a total can outgrow 32 bits, and includes what was added directly" {
   var ledger = Ledger.new(1)
   for _ in 0..70_000 { ledger.add(0, 5, 65_000) }
   var samples = Samples.new(1)
-  shadow = Shadow.cast(square_at(9.0), square_at(0.0)) else panic("it isn't edge-on")
+  shadow =
+    Shadow.cast(facing_sun(0.0, 0.0, 9.0), facing_sun(0.0, 0.0, 0.0)) else panic("it isn't edge-on")
   var casters = [Caster { index: 5, shadow }]
   samples.add_shadows(edit casters)
   ledger.add_samples(0, edit samples, 1)

@@ -1,16 +1,9 @@
 import vectors { vec3 }
+import ./fixtures { four_by_two, lying_at, upward }
 import ./shadow { Shadow }
-import ./tracking { Shape }
 
-const upward = vec3(0.0, 0.0, 1.0)
-
-// A 4 by 2 mirror that lies flat, at this height above one that's 20 below the tower.
-fn lying_at(x: F64, z: F64) -> Pose {
-  (across, up) = (vec3(2.0, 0.0, 0.0), vec3(0.0, 1.0, 0.0))
-  Pose { center: vec3(x, 0.0, z - 20.0), across, up, normal: across.cross(up) }
-}
-
-// Each blocker is its index, how far it is to the side, and how far it is above.
+// Each blocker is its index, how far it is to the side, and how far it is above a mirror
+// that's 20 below the tower.
 fn shares_of(
   others: [(u32, F64, F64)],
   per_side: PerSide = 4,
@@ -18,10 +11,10 @@ fn shares_of(
   weight: Weight = 1,
   tilt: F64 = 0.0,
 ) -> List<(u32, Int)> {
-  own = Pose { ..lying_at(0.0, 0.0), across: vec3(2.0, 0.0, tilt) }
+  own = Pose { ..lying_at(0.0, 0.0, -20.0), across: vec3(2.0, 0.0, tilt) }
   blockers = others.map(((index, x, z)) => Caster {
     index,
-    shadow: Shadow.along(upward, lying_at(x, z), own, Shape { width: 4.0, height: 2.0 })
+    shadow: Shadow.along(upward, lying_at(x, 0.0, z - 20.0), own, four_by_two)
       else panic("it isn't edge-on"),
   })
 

@@ -1,22 +1,12 @@
-import vectors { vec3 }
+import ./fixtures { facing_sun }
 import ./shadow { Shadow }
-import ./tracking { Outline }
-
-// A 4 by 2 mirror that faces the sun squarely.
-fn facing_sun(x: F64, z: F64) -> Outline {
-  Outline {
-    center: vec3(x, 0.0, z),
-    across: vec3(2.0, 0.0, 0.0),
-    up: vec3(0.0, 1.0, 0.0),
-    is_edge_on: false,
-  }
-}
 
 // Each caster is its index, how far it is to the side, and how far it is in front.
 fn shares_of(edit samples: Samples, casters: [(u32, F64, F64)]) -> List<(u32, Int)> {
   var found = casters.map(((index, x, z)) => Caster {
     index,
-    shadow: Shadow.cast(facing_sun(x, z), facing_sun(0.0, 0.0)) else panic("it isn't edge-on"),
+    shadow: Shadow.cast(facing_sun(x, 0.0, z), facing_sun(0.0, 0.0, 0.0))
+      else panic("it isn't edge-on"),
   })
 
   samples.add_shadows(edit found)

@@ -1,5 +1,7 @@
 import random
 import vectors { vec3 }
+import ./fixtures { mirror_at }
+import ./plants { heliostat }
 import ./point_sets { PerRow }
 import ./tracking { Mirror, Shape, Sun }
 
@@ -122,10 +124,10 @@ test "each receiver has its own mirror's seat in the tile" (seed: u32, sun: Sun)
   var rng = random.new(seed), mirrors = List<Mirror>()
   for _ in 0..150 {
     center = vec3(rng.float() * 2000.0, rng.float() * 2000.0, -100.0)
-    mirrors.push(Mirror.at(center, vec3(0.0, 0.0, 0.0)) else panic("the tower is higher"))
+    mirrors.push(mirror_at(center))
   }
 
-  field = Field.new(Shape { width: 12.0, height: 10.0 }, mirrors)
+  field = Field.new(heliostat, mirrors)
   var scene = Scene.new()
   for tile in field.tiles {
     scene.project(field, tile, View.from(sun))

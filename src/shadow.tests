@@ -1,12 +1,4 @@
-// A 4 by 2 mirror that faces the sun squarely.
-fn facing_sun(x: F64, y: F64, z: F64) -> Outline {
-  Outline {
-    center: vec3(x, y, z),
-    across: vec3(2.0, 0.0, 0.0),
-    up: vec3(0.0, 1.0, 0.0),
-    is_edge_on: false,
-  }
-}
+import ./fixtures { facing_sun, four_by_two, lying_at, upward }
 
 fn shadow_of(caster: Outline) -> Shadow {
   Shadow.cast(caster, facing_sun(0.0, 0.0, 0.0)) else panic("the caster is edge-on")
@@ -62,19 +54,10 @@ test "a shadow that misses shades no point" (middle: [i8; 3], per_s: [i8; 3], pe
   expect not (shadow.misses() and shades_any)
 }
 
-const shape = Shape { width: 4.0, height: 2.0 }
-
-// A 4 by 2 mirror that lies flat, with its face up if `face` is 1 and down if it's -1.
-fn lying_at(x: F64, y: F64, z: F64, face: F64 = 1.0) -> Pose {
-  (across, up) = (vec3(2.0 * face, 0.0, 0.0), vec3(0.0, 1.0, 0.0))
-  Pose { center: vec3(x, y, z), across, up, normal: across.cross(up) }
-}
-
 fn distance_along(ray: Vector, caster: Pose, s: F64, t: F64) -> F64? {
-  Shadow.along(ray, caster, lying_at(0.0, 0.0, 0.0), shape).map(shadow => shadow.distance_at(s, t))
+  Shadow.along(ray, caster, lying_at(0.0, 0.0, 0.0), four_by_two)
+    .map(shadow => shadow.distance_at(s, t))
 }
-
-const upward = vec3(0.0, 0.0, 1.0)
 
 test "either face of a mirror blocks a ray, up to and including its edge" {
   caster = lying_at(2.0, 1.0, 7.0, each(1.0, -1.0))

@@ -1,6 +1,7 @@
 import random
 import vectors { vec3 }
 import ./field { Choice }
+import ./fixtures { four_by_two, mirror_at }
 import ./plants {
   Counts, FewPerSide, Plant, count_every_pair, counts_of, either_sign, heliostat, in_rows,
   just_chosen, north_or_south, of_any_order, plant_of, random_choice, random_sun, scattered,
@@ -95,7 +96,7 @@ test "the counts are those from testing every pair, even with ties" (
 ) {
   centers = spots.map(((x, y, z)) => vec3(F64(x), F64(y), F64(z)))
   tower = vec3(0.0, 0.0, each(0.0, 1e8))
-  plant = plant_of(Shape { width: 4.0, height: 2.0 }, centers, tower)
+  plant = plant_of(four_by_two, centers, tower)
   sun = Sun { azimuth: F64(turn % 8) * 45.0, elevation: each(0.0, 45.0, 90.0) }
   expect counts_for(plant, per_side, [sun]) == plain_counts(plant, per_side, sun)
 }
@@ -214,7 +215,7 @@ test "the counts are those from testing every pair, for exact rows" {
   var rng = random.new(1)
   centers = in_rows(edit rng, 4, 4, 5.0, 0.0)
   tower = each(vec3(5.0, 5.0, 9.0), vec3(5.0, -30.0, 0.0), vec3(0.0, 1e8, 0.0), vec3(0.0, 0.0, 1e8))
-  plant = plant_of(Shape { width: 4.0, height: 2.0 }, centers, tower)
+  plant = plant_of(four_by_two, centers, tower)
   sun = Sun {
     azimuth: each(0.0, 45.0, 90.0, 180.0, 0.25.atan().to_degrees()),
     elevation: each(0.0, 0.05.atan().to_degrees(), 0.15.asin().to_degrees(), 90.0),
@@ -260,16 +261,16 @@ test "the counts are those from testing every pair, for mirrors that nearly coll
 fn mirror_through(spot: Vector, s: F64, t: F64, shape: Shape, view: View) -> Mirror {
   var center = spot
   for _ in 0..4 {
-    outline = mirror_at(center, view).outline(shape, view)
+    outline = mirror_seen_at(center, view).outline(shape, view)
     center = spot - outline.across.scale(s) - outline.up.scale(t)
   }
 
-  mirror_at(center, view)
+  mirror_seen_at(center, view)
 }
 
-fn mirror_at(center: Vector, view: View) -> Mirror {
-  ground = view.right.scale(center.x) + view.up.scale(center.y) + view.sunward.scale(center.z)
-  Mirror.at(ground, vec3(0.0, 0.0, 0.0)) else panic("the mirror is at the tower")
+// The center is in the sun's view.
+fn mirror_seen_at(center: Vector, view: View) -> Mirror {
+  mirror_at(view.right.scale(center.x) + view.up.scale(center.y) + view.sunward.scale(center.z))
 }
 
 // Each caster has a corner on the ray from a corner sample of one mirror, so their centers
@@ -282,7 +283,7 @@ fn corner_to_corner(edit rng: random.Rng, per_side: PerSide, view: View) -> Plan
   // it's behind the tower.
   skew = vec3(rng.float() - 0.5, rng.float() - 0.5, 0.0).scale(4.0 * of_any_order(edit rng, 0.01))
   center = (skew + vec3(0.0, 0.0, either_sign(edit rng))).scale(2e4)
-  var mirrors = [mirror_at(center, view)].map(mirror => mirror)
+  var mirrors = [mirror_seen_at(center, view)].map(mirror => mirror)
 
   first = mirrors[0].outline(shape, view)
   corner = samples.position(per_side - 1, per_side)
@@ -312,7 +313,7 @@ test "the counts are those from testing every pair, for mirrors that meet corner
 test "a long mirror is shaded by the tip of one whose center is far behind its own" {
   sun = Sun { azimuth: 0.0, elevation: 0.0 }
   (view, shape, per_side) = (View.from(sun), Shape { width: 14.0, height: 0.6 }, each(16, 31, 32))
-  receiver = mirror_at(vec3(2e3, 0.0, 2e4), view)
+  receiver = mirror_seen_at(vec3(2e3, 0.0, 2e4), view)
   outline = receiver.outline(shape, view)
   back = -outline.across.z.abs() / outline.across.z
   spot = outline.center + outline.across.scale(back * samples.position(per_side - 1, per_side))
@@ -332,7 +333,7 @@ test "a long mirror is shaded by the tip of one whose center is far behind its o
 
 // Only a field of 8,192 mirrors or more would have such a tile.
 fn expect_every_pair_in_one_tile(centers: [Vector], tower: Vector, sun: Sun) {
-  plant = plant_of(Shape { width: 4.0, height: 2.0 }, centers, tower)
+  plant = plant_of(four_by_two, centers, tower)
   whole = Field.new(plant.shape, plant.mirrors, least_tiles: 0)
   expect whole.tiles.size == 1 and whole.tiles[0].size > most_queries
 
@@ -377,7 +378,7 @@ test "a shadow is counted however far away its caster is" (seed: u32, has_twins:
   length = 1e8 * of_any_order(edit rng, 1e-5)
   for _ in 0..30 {
     center = vec3(rng.float() * 20.0, 100.0 + rng.float() * 20.0, -rng.float() * length)
-    mirror = mirror_at(center, View.from(sun))
+    mirror = mirror_seen_at(center, View.from(sun))
     mirrors.grow_by(if has_twins { 2 } else { 1 }, mirror)
   }
 
@@ -419,7 +420,7 @@ test "an echo casts no shadow, even if it's nearly edge-on" (seed: u32) {
   aside = 1e8 * of_any_order(edit rng, 1e-6)
   for at in 0..8 {
     center = vec3(aside, F64(at % 2) * apart, 1e8 + F64(at))
-    mirrors.push(mirror_at(center, View.from(sun)))
+    mirrors.push(mirror_seen_at(center, View.from(sun)))
   }
 
   for mirror, shares in counts_for(Plant { shape, mirrors }, 8, [sun]) {

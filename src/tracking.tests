@@ -1,8 +1,4 @@
-const shape = Shape { width: 4.0, height: 2.0 }
-
-fn mirror_at(x: F64, y: F64, z: F64) -> Mirror {
-  Mirror.at(vec3(x, y, z), Vec3.zero()) else panic("the mirror is at the tower")
-}
+import ./fixtures { four_by_two, mirror_at }
 
 fn is_near(a: Vector, b: Vector) -> Bool { (a - b).length() < 1e-9 }
 
@@ -21,8 +17,8 @@ test "a mirror reflects the sun onto the tower, and keeps its size and a level e
   north: i16,
 ) {
   view = View.from(sun)
-  mirror = mirror_at(F64(east), F64(north) + 0.5, -100.0)
-  outline = mirror.outline(shape, view)
+  mirror = mirror_at(vec3(F64(east), F64(north) + 0.5, -100.0))
+  outline = mirror.outline(four_by_two, view)
   normal = outline.across.cross(outline.up).normalize_or_zero()
   reflected = normal.scale(2.0 * normal.z) - vec3(0.0, 0.0, 1.0)
   expect is_near(reflected, outline.center.scale(-1.0).normalize_or_zero())
@@ -33,14 +29,14 @@ test "a mirror reflects the sun onto the tower, and keeps its size and a level e
 
 test "a mirror that lies flat has its width running east and west" {
   view = View.from(Sun { azimuth: 37.0, elevation: 90.0 })
-  outline = mirror_at(0.0, 0.0, -100.0).outline(shape, view)
+  outline = mirror_at(vec3(0.0, 0.0, -100.0)).outline(four_by_two, view)
   expect is_near(outline.across, view.project(vec3(2.0, 0.0, 0.0)))
   expect is_near(outline.up, view.project(vec3(0.0, 1.0, 0.0)))
 }
 
 test "a mirror between the sun and the tower is edge-on" {
-  outline =
-    mirror_at(0.0, 50.0, 0.0).outline(shape, View.from(Sun { azimuth: 0.0, elevation: 0.0 }))
+  outline = mirror_at(vec3(0.0, 50.0, 0.0))
+    .outline(four_by_two, View.from(Sun { azimuth: 0.0, elevation: 0.0 }))
   expect outline.is_edge_on
   expect outline.across.length() == 2.0 and outline.up.length() == 1.0
 }
@@ -59,8 +55,8 @@ test "a mirror's pose is its outline on the ground, even if it's flat or edge-on
     view.sunward,
     vec3(view.sunward.x, view.sunward.y, -view.sunward.z),
   )
-  mirror = mirror_at(from.x, from.y, from.z)
-  (pose, outline) = (mirror.pose(shape, view), mirror.outline(shape, view))
+  mirror = mirror_at(from)
+  (pose, outline) = (mirror.pose(four_by_two, view), mirror.outline(four_by_two, view))
   expect is_near(view.project(pose.center), outline.center)
   expect is_near(view.project(pose.across), outline.across)
   expect is_near(view.project(pose.up), outline.up)
