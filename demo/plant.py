@@ -11,6 +11,7 @@ from itertools import islice
 from math import asin, atan2, cos, degrees, pi, radians, sin, sqrt
 
 LATITUDE = radians(31)
+TOWER, WIDTH, HEIGHT = (0, 0, 250), 12, 10
 
 
 def spiral(count):
@@ -58,7 +59,22 @@ def write(name, header, rows):
             print(*row, sep=",", file=file)
 
 
+def write_mirrors(rows):
+    write("mirrors.csv", ("id", "x", "y", "z"), rows)
+
+
+def write_suns(rows, is_weighted=False):
+    write("suns.csv", ["azimuth", "elevation"] + (["dni"] if is_weighted else []), rows)
+
+
+def command(program, *options):
+    """The command line that runs the program on those two files, for this plant."""
+    tower = ",".join(map(str, TOWER))
+    sizes = "--width", str(WIDTH), "--height", str(HEIGHT)
+    return [program, "mirrors.csv", "suns.csv", "--tower", tower, *sizes, *options]
+
+
 if __name__ == "__main__":
     layout = {"spiral": spiral, "rings": rings}[sys.argv[3] if len(sys.argv) > 3 else "spiral"]
-    write("mirrors.csv", ("id", "x", "y", "z"), layout(int(sys.argv[1])))
-    write("suns.csv", ("azimuth", "elevation"), suns(int(sys.argv[2])))
+    write_mirrors(layout(int(sys.argv[1])))
+    write_suns(suns(int(sys.argv[2])))

@@ -44,8 +44,7 @@ def unusual():
 
 
 def measure(program, options):
-    command = ["time", "-f", "%M", "-o", "memory", program, "mirrors.csv", "suns.csv", *options]
-    command += ["--tower", "0,0,250", "--width", "12", "--height", "10"]
+    command = ["time", "-f", "%M", "-o", "memory", *plant.command(program, *options)]
     command += ["--blocking"] if arguments.blocking else []
     with open("report.csv", "wb") as report:
         start = time.perf_counter()
@@ -68,8 +67,8 @@ arguments = parser.parse_args()
 with tempfile.TemporaryDirectory() as folder:
     os.chdir(folder)
     for name, mirrors, suns, options in unusual() if arguments.unusual else comparison():
-        plant.write("mirrors.csv", ("id", "x", "y", "z"), mirrors)
-        plant.write("suns.csv", ("azimuth", "elevation"), suns)
+        plant.write_mirrors(mirrors)
+        plant.write_suns(suns)
         line, answers = f"{name:20}", set()
         for program in arguments.programs:
             times, sizes, found = zip(*(measure(program, options) for _ in range(arguments.runs)))

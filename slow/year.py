@@ -17,8 +17,7 @@ sys.dont_write_bytecode = True
 sys.path.insert(0, os.path.join(os.path.dirname(os.path.abspath(__file__)), "..", "demo"))
 import plant
 
-command = [os.path.abspath(sys.argv[1]), "mirrors.csv", "suns.csv", "--tower", "0,0,250"]
-command += ["--width", "12", "--height", "10", "--blocking"]
+command = plant.command(os.path.abspath(sys.argv[1]), "--blocking")
 
 
 def timed(name, rows, *options):
@@ -32,9 +31,9 @@ def timed(name, rows, *options):
 
 with tempfile.TemporaryDirectory() as folder:
     os.chdir(folder)
-    plant.write("suns.csv", ("azimuth", "elevation"), plant.suns(365))
+    plant.write_suns(plant.suns(365))
     for layout in plant.spiral, plant.rings:
-        plant.write("mirrors.csv", ("id", "x", "y", "z"), layout(50_000))
+        plant.write_mirrors(layout(50_000))
         for few in range(10), range(49_990, 50_000), random.Random(1).sample(range(50_000), 10):
             plant.write("few.csv", ("id",), [(f"m{index + 1}",) for index in few])
             assert timed(layout.__name__, 10 * 4378, "--each-sun", "--only", "few.csv") <= 1

@@ -11,16 +11,16 @@ from math import cos, inf, radians, sin, sqrt
 sys.dont_write_bytecode = True
 sys.path.insert(0, os.path.join(os.path.dirname(os.path.abspath(__file__)), "..", "demo"))
 import plant
+from plant import HEIGHT, TOWER, WIDTH
 
-TOWER, WIDTH, HEIGHT, TOP = (0, 0, 250), 12, 10, 3
+TOP = 3
 BLOCKED = -1 - 2 * TOP  # The first column that --blocking adds, counted from the end.
 SUNS = [(97.3, 0.0), (251.8, 0.7), (118.2, 6.0), (205.5, 24.0)]
 
 
 def run(suns, *options, cores=None, summary=None):
-    plant.write("suns.csv", ("azimuth", "elevation", "dni")[: len(suns[0])], suns)
-    command = [os.environ["PROGRAM"], "mirrors.csv", "suns.csv", "--tower", "0,0,250"]
-    command += ["--width", str(WIDTH), "--height", str(HEIGHT), *options]
+    plant.write_suns(suns, is_weighted=len(suns[0]) == 3)
+    command = plant.command(os.environ["PROGRAM"], *options)
     env = {**os.environ, "STET_CORES": cores} if cores else None
     done = subprocess.run(command, env=env, check=True, capture_output=True, text=True)
     assert summary in (None, done.stderr.splitlines()[-1]), done.stderr
@@ -108,7 +108,7 @@ def expected_row(mirrors, per_side, receiver, sun):
 
 def check(mirrors, per_side, also=()):
     samples = "--samples", str(per_side)
-    plant.write("mirrors.csv", ("id", "x", "y", "z"), mirrors)
+    plant.write_mirrors(mirrors)
     count = len(mirrors)
     rows = run(SUNS, *samples, "--each-sun")
     assert len(rows) == count * len(SUNS)
@@ -153,7 +153,7 @@ check(list(plant.rings(50_000)), 16, also=range(910, 1120, 34))
 
 # The summary's total outgrows 64 bits. These mirrors are far apart, which keeps the run short.
 spread_out = [(id, 9 * x, 9 * y, z) for id, x, y, z in plant.spiral(50_000)]
-plant.write("mirrors.csv", ("id", "x", "y", "z"), spread_out)
+plant.write_mirrors(spread_out)
 total = f"50,000 mirrors, 4,000 suns: 0 of {2 * 10**19} points shaded (0.000%)"
 rows = run([(180, 80, 100_000)] * 4000, "--samples", "1000", "--weight", "dni", summary=total)
 assert {row[1] for row in rows} == {str(4 * 10**14)}

@@ -15,8 +15,7 @@ SUNS = [(97.3, 0.0), (118.2, 6.0), (205.5, 24.0)]
 
 def run(*options):
     """Returns the header, the rows and the summary."""
-    command = [os.environ["PROGRAM"], "mirrors.csv", "suns.csv", "--tower", "0,0,250"]
-    command += ["--width", "12", "--height", "10", "--each-sun", "--blocking", *options]
+    command = plant.command(os.environ["PROGRAM"], "--each-sun", "--blocking", *options)
     done = subprocess.run(command, check=True, capture_output=True, text=True)
     header, *rows = csv.reader(done.stdout.splitlines())
     return header, rows, done.stderr.splitlines()[-1]
@@ -38,11 +37,11 @@ def summary_of(count, header, rows):
     )
 
 
-plant.write("suns.csv", ("azimuth", "elevation"), SUNS)
+plant.write_suns(SUNS)
 chooser = random.Random(1)
 for layout in plant.spiral, plant.rings:
     mirrors = list(layout(50_000))
-    plant.write("mirrors.csv", ("id", "x", "y", "z"), mirrors)
+    plant.write_mirrors(mirrors)
     header, whole, _ = run()
 
     # Each of these counts gets tiles of another size.

@@ -10,14 +10,13 @@ sys.dont_write_bytecode = True
 sys.path.insert(0, os.path.join(os.path.dirname(os.path.abspath(__file__)), "..", "demo"))
 import plant
 
-COUNT, DIAGONAL = 50_000, hypot(12, 10)
+COUNT, DIAGONAL = 50_000, hypot(plant.WIDTH, plant.HEIGHT)
 
 
 def check(centers, count, first, partner):
     mirrors = [(f"m{index}", *center) for index, center in enumerate(centers)]
-    plant.write("mirrors.csv", ("id", "x", "y", "z"), mirrors)
-    command = [os.environ["PROGRAM"], "mirrors.csv", "suns.csv", "--tower", "0,0,250"]
-    command += ["--width", "12", "--height", "10"]
+    plant.write_mirrors(mirrors)
+    command = plant.command(os.environ["PROGRAM"])
     start = time.monotonic()
     with subprocess.Popen(command, stdout=subprocess.DEVNULL, stderr=subprocess.PIPE) as process:
         line = process.stderr.readline().decode()
@@ -42,7 +41,7 @@ def close_pairs(centers):
                 yield min(one, other), max(one, other)
 
 
-plant.write("suns.csv", ("azimuth", "elevation"), plant.suns(365))
+plant.write_suns(plant.suns(365))
 
 rings = [mirror[1:] for mirror in plant.rings(COUNT)]
 pairs = list(close_pairs(rings))
