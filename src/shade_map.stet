@@ -21,6 +21,9 @@ pub spec fn ShadeMap.has(self, seat: Int, bit: Int) -> Bool {
 }
 
 pub fn ShadeMap.new(seats: Size) -> ShadeMap {
+  // The survey's claims about marking points only apply to a map that's used.
+  claim if seats > 0 { result.is_used() }
+
   ShadeMap { sets: List.filled_by(seats, _ => List<u64>()) }
 }
 
